@@ -1,0 +1,28 @@
+// Whole cents, and the rounding that turns exact amounts into them.
+import ./fraction { Fraction }
+
+// All of a case's money is in one currency.
+pub type Money = Decimal(2)
+
+pub fn exact_cents(amount: Money) -> Fraction { Fraction.whole(amount.units) }
+
+// Rounds the exact parts of `total`, which are in cents, so that they still add up to it. Each
+// moves by less than a cent.
+//
+// It rounds the running total and not each part, so a part's rounding depends only on the parts
+// before it. Corrections rely on that to leave bystanders alone.
+pub fn round_parts(total: Money, parts: [Fraction]) -> List<Money> {
+  claim result.size == parts.size and result.sum() == total
+
+  // Adding half a cent and rounding down breaks ties the same way on both sides of zero.
+  var running_total = Fraction.of(1, 2), given: Money = 0, rounded = List<Money>()
+  for part in parts {
+    running_total = running_total.plus(part)
+    cents = running_total.round(:floor) else panic("a case's money fits in an Int")
+    rounded.push(Money.units(cents) - given)
+    given = Money.units(cents)
+  }
+
+  if given != total { panic("the exact parts add up to the total") }
+  rounded
+}
