@@ -1,0 +1,75 @@
+import json
+import time { Date }
+
+fn ownership_of(terms: Str) -> Ownership { Ownership.of(json.decode_strict<Terms>(terms)) }
+
+// Why the terms are refused, or none if they're accepted.
+fn refusal(terms: Str) -> Text? {
+  _ = ownership_of(terms) catch e { return "{e}" }
+  none
+}
+
+fn on(territory: terms.Territory, date: Str) -> Occasion {
+  Occasion { territory, day: (Date.read(date) else panic("that's a date")).day_number() }
+}
+
+fn first_payee(ownership: Ownership, payee: Payee, occasion: Occasion) -> Payee? {
+  (try ownership.portions(payee, occasion))[0].payee
+}
+
+test "owners, samples and disputed shares have to total one whole together" {
+  expect refusal(`
+    {"splits": {"A": [
+      {"owners": {"Ann": "1/3"}, "samples": {"B": "1/3"}, "disputed": {"hook": "1/3"}}]}}
+    `)
+    is none
+  expect refusal(`{"splits": {"A": [{"owners": {"Ann": "66.66%", "Bo": "33.33%"}}]}}`)
+    == `split 1 of "A" totals 99.99%, not 100%`
+  expect refusal(`{"splits": {"A": [{"owners": {"Ann": "100%"}, "samples": {"B": "1/3"}}]}}`)
+    == `split 1 of "A" totals 4/3, not 100%`
+  expect refusal(`{"splits": {"A": [{"owners": {"Ann": "100%"}}, {}]}}`)
+    == `split 2 of "A" totals 0%, not 100%`
+}
+
+test "a negative share can't make up a whole" {
+  expect ownership_of(
+    `{"splits": {"A": [{"owners": {"Ann": "-10%", "Bo": "110%"}}]}}`
+  ) fails json.Error { .. }
+}
+
+test "a name, a territory or a scope that would quietly match nothing is refused" {
+  split = each(
+    `{"owners": {"Ann ": "100%"}}`,
+    `{"owners": {"": "100%"}}`,
+    `{"owners": {"Ann": "100%", "Ann": "100%"}}`,
+    `{"owners": {"Ann": "100%"}, "scope": {"territories": ["de"]}}`,
+    `{"owners": {"Ann": "100%"}, "scope": {"territories": ["WORLD"]}}`,
+    `{"owners": {"Ann": "100%"}, "scope": {"from": "2025-01-02", "through": "2025-01-01"}}`,
+  )
+  expect ownership_of(`{"splits": {"A": [` + split + "]}}") fails json.Error { .. }
+}
+
+test "a territory's split replaces the worldwide one, from its first day through its last" {
+  ownership = ownership_of(`
+    {"splits": {"A": [
+      {"scope": {"territories": ["DE", "AT", "DE"], "from": "2025-03-01", "through": "2025-03-31"},
+        "owners": {"Bo": "100%"}},
+      {"scope": {"from": "2025-01-01"}, "owners": {"Ann": "100%"}}]}}
+    `)
+
+  expect first_payee(ownership, :song("A"), on(each("DE", "AT"), each("2025-03-01", "2025-03-31")))
+    == :account(:person("Bo"))
+  expect first_payee(ownership, :song("A"), on("DE", each("2025-02-28", "2025-04-01")))
+    == :account(:person("Ann"))
+  expect first_payee(ownership, :song("A"), on("US", "2025-03-15")) == :account(:person("Ann"))
+  expect first_payee(ownership, :song("A"), on("US", "2024-12-31")) is none
+}
+
+test "two splits can't share even one day in a territory" {
+  expect refusal(`
+    {"splits": {"A": [
+      {"scope": {"territories": ["FR", "DE"], "from": "2025-03-31"}, "owners": {"Bo": "100%"}},
+      {"scope": {"territories": ["DE"], "through": "2025-03-31"}, "owners": {"Ann": "100%"}}]}}
+    `)
+    == `two splits of "A" apply in DE on 2025-03-31`
+}

@@ -1,0 +1,71 @@
+// Which of one song's terms apply in each territory and on each day.
+import time { Date, DayNumber }
+import ./terms { Scope, Territory }
+
+pub const first_day: DayNumber = -719_528
+const last_day: DayNumber = 2_932_896
+
+// Where and when income was earned. A territory of none stands for any that the terms don't name.
+pub data Occasion { territory: Territory?, day: DayNumber }
+
+pub Occasion is Shown {
+  fn text(self) -> Text {
+    place = if @territory is some(territory) { " in {territory}" } else { "" }
+    if @day == first_day { place } else { "{place} on {Date.from_day_number(@day)}" }
+  }
+}
+
+// Two entries apply on this occasion, and neither is more specific.
+pub data Overlap { occasion: Occasion }
+
+pub data Entry<T: Owned> { scope: Scope, value: T }
+
+type Period { first: DayNumber, last: DayNumber, entry: Size }
+
+// Each list of periods is sorted, and has no overlaps.
+pub type Schedule<T: Owned> {
+  pub readonly entries: List<Entry<T>>,
+  periods: Map<Territory?, List<Period>>,
+}
+
+pub fn Schedule.of(take entries: List<Entry<T>>) -> Schedule<T> {
+  var periods = Map<Territory?, List<Period>>()
+  for at, entry in entries {
+    period = Period {
+      first: entry.scope.from.map(date => date.day_number()) else first_day,
+      last: entry.scope.through.map(date => date.day_number()) else last_day,
+      entry: at,
+    }
+
+    for territory in each_or_any(entry.scope.territories) {
+      periods.get_or_insert(territory, []).push(period)
+    }
+  }
+
+  for territory, edit list in periods {
+    list.sort_by(period => period.first)
+    for at in 1..list.size {
+      day = list[at].first
+      if day <= list[at - 1].last { fail Overlap { occasion: Occasion { territory, day } } }
+    }
+  }
+
+  Schedule { entries, periods }
+}
+
+// The distinct names in a list, or just none if the list is empty and so has no limit.
+fn each_or_any(names: [Territory]) -> List<Territory?> {
+  if names.is_empty() { [none] } else { Set.of(names).map(name => some(name)) }
+}
+
+// Terms that name the territory come before worldwide ones.
+pub fn Schedule.in_force(self, occasion: Occasion) -> read T? {
+  at = try (@find(occasion.territory, occasion.day) else @find(none, occasion.day))
+  @entries[at].value
+}
+
+fn Schedule.find(self, territory: Territory?, day: DayNumber) -> Size? {
+  periods = try @periods.get(territory)
+  period = try periods.get(periods.partition_point(period => period.last < day))
+  if period.first <= day { period.entry } else { none }
+}

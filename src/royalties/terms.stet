@@ -1,0 +1,47 @@
+// Who owns what, as the parties wrote it down. Nothing here has been checked as a whole: that's
+// done by `Ownership.of`.
+import json { Json }
+import time { Date }
+import unicode
+import ./fraction { Fraction, Share }
+
+// A song, a person, a publisher or a dispute. Names are compared exactly, so a stray space would
+// quietly make two people of one.
+pub type Name = Text where is_name(it), "must be one line, with no space at either end"
+
+// A code has only one spelling, or "de" would quietly miss the terms for "DE".
+pub type Territory = Text where is_territory(it), "must be two capital letters, such as \"DE\""
+
+pub fn is_name(text: Str) -> Bool {
+  not text.is_empty() and unicode.trim(text) == text and text.bytes.all(byte => byte >= ' ')
+}
+
+pub fn is_territory(text: Str) -> Bool {
+  text.size == 2 and text.bytes.all(byte => byte is 'A'..='Z')
+}
+
+// Where and when some terms apply. Both dates are included, and what's left out isn't limited.
+pub data Scope { territories: List<Territory> = [], from: Date? = none, through: Date? = none }
+  where is_in_order(from, through), "can't end before it begins"
+
+pub fn is_in_order(from: Date?, through: Date?) -> Bool {
+  (from else return true) <= (through else return true)
+}
+
+// How a song's income is divided. All of the shares together have to total one whole.
+pub data Split {
+  scope: Scope = Scope {},
+  owners: Map<Name, Share> = Map(),
+  samples: Map<Name, Share> = Map(),   // Each goes to the owners of a song that this one samples.
+  disputed: Map<Name, Share> = Map(),  // Each is held in a fund that's named for the dispute.
+}
+
+pub fn Split.total(self) -> Fraction {
+  fraction.sum(@owners.values() + @samples.values() + @disputed.values())
+}
+
+pub data Terms {
+  splits: Map<Name, List<Split>> = Map(),  // by song
+}
+
+pub Terms is Json
