@@ -73,3 +73,49 @@ test "two splits can't share even one day in a territory" {
     `)
     == `two splits of "A" apply in DE on 2025-03-31`
 }
+
+test "samples can't loop" {
+  expect refusal(`{"splits": {"A": [{"owners": {"Ann": "90%"}, "samples": {"A": "10%"}}]}}`)
+    == `"A" pays "A", which is a loop`
+
+  terms = `
+    {"splits": {
+      "A": [{"owners": {"Ann": "90%"}, "samples": {"B": "10%"}}],
+      "B": [{"samples": {"C": "100%"}}],
+      "C": [{"samples": {"A": "100%"}, "scope": {"territories": ["JP"], "from": "2031-05-01"}}]}}
+    `
+  expect refusal(terms) == `"A" pays "B" pays "C" pays "A", which is a loop in JP on 2031-05-01`
+}
+
+test "two ways to the same song aren't a loop" {
+  terms = `
+    {"splits": {
+      "A": [{"samples": {"B": "50%", "C": "50%"}}],
+      "B": [{"samples": {"C": "100%"}}],
+      "C": [{"owners": {"Ann": "100%"}}]}}
+    `
+  expect refusal(terms) is none
+}
+
+test "links that are never in force together aren't a loop" {
+  terms = `
+    {"splits": {
+      "A": [{"samples": {"B": "100%"}, "scope": {"through": "2024-12-31"}}],
+      "B": [{"samples": {"A": "100%"}, "scope": {"from": "2025-01-01"}}]}}
+    `
+  expect refusal(terms) is none
+  expect refusal(terms.replace("2024-12-31", "2025-01-01"))
+    == `"A" pays "B" pays "A", which is a loop on 2025-01-01`
+}
+
+test "a loop is found when the territory's split that hid it runs out" {
+  terms = `
+    {"splits": {
+      "A": [{"samples": {"B": "100%"}, "scope": {"territories": ["DE"]}}],
+      "B": [
+        {"samples": {"A": "100%"}},
+        {"owners": {"Bo": "100%"}, "scope": {"territories": ["DE"], "through": "2025-06-30"}}]}}
+    `
+  expect refusal(terms) == `"A" pays "B" pays "A", which is a loop in DE on 2025-07-01`
+  expect refusal(terms.replace("2025-06-30", "9999-12-31")) is none
+}

@@ -69,3 +69,29 @@ fn Schedule.find(self, territory: Territory?, day: DayNumber) -> Size? {
   period = try periods.get(periods.partition_point(period => period.last < day))
   if period.first <= day { period.entry } else { none }
 }
+
+// The occasions that some scopes can tell apart: each territory that they name and one for all the
+// others, and each day on which a scope starts or stops applying.
+pub type Occasions { territories: Set<Territory>, turning_days: List<DayNumber> }
+
+pub fn Occasions.of(scopes: [Scope]) -> Occasions {
+  var territories = Set<Territory>(), days = Set<DayNumber>()
+  days.add(first_day)
+  for scope in scopes {
+    territories.extend(scope.territories)
+    if scope.from is some(from) { days.add(from.day_number()) }
+    if scope.through?.plus_days(1) is some(day_after) { days.add(day_after.day_number()) }
+  }
+
+  Occasions { territories, turning_days: days.keys().sorted() }
+}
+
+pub fn Occasions.all(self) -> List<Occasion> {
+  var all = List<Occasion>()
+  for day in @turning_days {
+    all.push(Occasion { territory: none, day })
+    for territory in @territories { all.push(Occasion { territory, day }) }
+  }
+
+  all
+}
