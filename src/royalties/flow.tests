@@ -52,3 +52,32 @@ test "a chain with 2^60 routes is followed in one pass" {
   terms.splits["R60"] = [Split { owners: Map.of_pairs([("Bo", Fraction.whole(1))]) }]
   expect parts(json.encode(terms), "L0") == "Ann 50%, Bo 50%"
 }
+
+test "a publisher's cut is passed on to its sub-publisher, in the territory and term of each deal" {
+  terms = `
+    {"splits": {"A": [{"owners": {"Ann": "80%", "Bo": "20%"}}]},
+      "deals": {
+        "Ann": [{"scope": {"from": "2025-01-01"}, "cuts": {"Pub": "25%"}}],
+        "Pub": [{"scope": {"territories": ["DE"]}, "cuts": {"Sub": "10%"}, "disputed": {"fee": "5%"}}]}}
+    `
+  expect parts(terms, "A", "DE", "2024-12-31") == "Ann 80%, Bo 20%"
+  expect parts(terms, "A", "US") == "Ann 60%, Bo 20%, Pub 20%"
+  expect parts(terms, "A", "DE") == "Ann 60%, Bo 20%, Pub 17%, Sub 2%, held for fee 1%"
+}
+
+test "a deal for one song comes first, and covers that song's income from samples" {
+  terms = `
+    {"splits": {
+        "Original": [{"owners": {"Ann": "100%"}}],
+        "Remix": [{"owners": {"Ann": "60%"}, "samples": {"Original": "40%"}}]},
+      "deals": {"Ann": [
+        {"scope": {"territories": ["US"]}, "cuts": {"New": "10%"}},
+        {"songs": ["Original"], "cuts": {"Old": "50%"}}]}}
+    `
+  expect parts(terms, "Remix") == "Ann 74%, New 6%, Old 20%"
+}
+
+test "a song, a person and a dispute can have the same name" {
+  terms = `{"splits": {"X": [{"owners": {"X": "50%"}, "disputed": {"X": "50%"}}]}}`
+  expect parts(terms, "X") == "X 50%, held for X 50%"
+}

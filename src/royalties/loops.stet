@@ -23,13 +23,25 @@ fn Ownership.pays_itself(self, payee: Payee) -> Bool {
 }
 
 fn Ownership.refuse_loops_within(self, group: [Payee]) {
-  scopes = group.flat_map(payee => @schedules[payee].entries.map(entry => entry.scope))
-  for occasion in Occasions.of(scopes).all() {
-    var links = List<(Payee, Payee)>()
-    for payee in group {
-      for portion in @portions(payee, occasion) else [] { links.push((payee, portion.payee)) }
-    }
+  entries = group.flat_map(payee => copy @schedules[payee].entries)
+  var songs = Set<Name?>()
+  songs.add(none)
+  for entry in entries {
+    for song in entry.songs { songs.add(song) }
+  }
 
-    if graph.dependency_order(group, links) is :cycle(chain) { fail Flaw.loops(chain, occasion) }
+  for occasion in Occasions.of(entries.map(entry => entry.scope)).all() {
+    for song in songs { @refuse_loop_on(group, song, occasion) }
+  }
+}
+
+fn Ownership.refuse_loop_on(self, group: [Payee], song: Name?, occasion: Occasion) {
+  var links = List<(Payee, Payee)>()
+  for payee in group {
+    for portion in @portions(payee, song, occasion) else [] { links.push((payee, portion.payee)) }
+  }
+
+  if graph.dependency_order(group, links) is :cycle(chain) {
+    fail Flaw.loops(chain, song, occasion)
   }
 }

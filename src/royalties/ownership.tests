@@ -14,7 +14,7 @@ fn on(territory: terms.Territory, date: Str) -> Occasion {
 }
 
 fn first_payee(ownership: Ownership, payee: Payee, occasion: Occasion) -> Payee? {
-  (try ownership.portions(payee, occasion))[0].payee
+  (try ownership.portions(payee, none, occasion))[0].payee
 }
 
 test "owners, samples and disputed shares have to total one whole together" {
@@ -58,10 +58,10 @@ test "a territory's split replaces the worldwide one, from its first day through
     `)
 
   expect first_payee(ownership, :song("A"), on(each("DE", "AT"), each("2025-03-01", "2025-03-31")))
-    == :account(:person("Bo"))
+    == :earner("Bo")
   expect first_payee(ownership, :song("A"), on("DE", each("2025-02-28", "2025-04-01")))
-    == :account(:person("Ann"))
-  expect first_payee(ownership, :song("A"), on("US", "2025-03-15")) == :account(:person("Ann"))
+    == :earner("Ann")
+  expect first_payee(ownership, :song("A"), on("US", "2025-03-15")) == :earner("Ann")
   expect first_payee(ownership, :song("A"), on("US", "2024-12-31")) is none
 }
 
@@ -118,4 +118,30 @@ test "a loop is found when the territory's split that hid it runs out" {
     `
   expect refusal(terms) == `"A" pays "B" pays "A", which is a loop in DE on 2025-07-01`
   expect refusal(terms.replace("2025-06-30", "9999-12-31")) is none
+}
+
+test "a deal's cuts can take everything, but no more" {
+  terms = `{"deals": {"Ann": [{"cuts": {"Pub": "60%"}, "disputed": {"fee": "40%"}}]}}`
+  expect refusal(terms) is none
+  expect refusal(terms.replace("40%", "40.01%"))
+    == `the cuts in deal 1 of "Ann" total 100.01%, which is over 100%`
+}
+
+test "two deals can't cover the same song at once" {
+  expect refusal(`{"deals": {"Ann": [{"songs": ["A", "B"]}, {"songs": ["B"]}]}}`)
+    == `two deals of "Ann" apply for "B"`
+}
+
+test "publishers can't loop, but two people can publish each other on different songs" {
+  expect refusal(`{"deals": {"Ann": [{"cuts": {"Ann": "1%"}}]}}`)
+    == `"Ann" pays "Ann", which is a loop`
+
+  terms = `
+    {"deals": {
+      "Ann": [{"songs": ["A"], "cuts": {"Bo": "10%"}}],
+      "Bo": [{"songs": ["B"], "cuts": {"Ann": "10%"}}]}}
+    `
+  expect refusal(terms) is none
+  expect refusal(terms.replace(`["B"]`, "[]"))
+    == `"Ann" pays "Bo" pays "Ann", which is a loop for "A"`
 }

@@ -1,6 +1,6 @@
-// Which of one song's terms apply in each territory and on each day.
+// Which of a song's splits, or a person's deals, applies in each territory and on each day.
 import time { Date, DayNumber }
-import ./terms { Scope, Territory }
+import ./terms { Name, Scope, Territory }
 
 pub const first_day: DayNumber = -719_528
 const last_day: DayNumber = 2_932_896
@@ -16,20 +16,21 @@ pub Occasion is Shown {
 }
 
 // Two entries apply on this occasion, and neither is more specific.
-pub data Overlap { occasion: Occasion }
+pub data Overlap { song: Name?, occasion: Occasion }
 
-pub data Entry<T: Owned> { scope: Scope, value: T }
+// An entry that lists no songs is for all of them.
+pub data Entry<T: Owned> { scope: Scope, songs: List<Name> = [], value: T }
 
 type Period { first: DayNumber, last: DayNumber, entry: Size }
 
 // Each list of periods is sorted, and has no overlaps.
 pub type Schedule<T: Owned> {
   pub readonly entries: List<Entry<T>>,
-  periods: Map<Territory?, List<Period>>,
+  periods: Map<(Name?, Territory?), List<Period>>,
 }
 
 pub fn Schedule.of(take entries: List<Entry<T>>) -> Schedule<T> {
-  var periods = Map<Territory?, List<Period>>()
+  var periods = Map<(Name?, Territory?), List<Period>>()
   for at, entry in entries {
     period = Period {
       first: entry.scope.from.map(date => date.day_number()) else first_day,
@@ -37,16 +38,18 @@ pub fn Schedule.of(take entries: List<Entry<T>>) -> Schedule<T> {
       entry: at,
     }
 
-    for territory in each_or_any(entry.scope.territories) {
-      periods.get_or_insert(territory, []).push(period)
+    for song in each_or_any(entry.songs) {
+      for territory in each_or_any(entry.scope.territories) {
+        periods.get_or_insert((song, territory), []).push(period)
+      }
     }
   }
 
-  for territory, edit list in periods {
+  for (song, territory), edit list in periods {
     list.sort_by(period => period.first)
     for at in 1..list.size {
       day = list[at].first
-      if day <= list[at - 1].last { fail Overlap { occasion: Occasion { territory, day } } }
+      if day <= list[at - 1].last { fail Overlap { song, occasion: Occasion { territory, day } } }
     }
   }
 
@@ -54,18 +57,21 @@ pub fn Schedule.of(take entries: List<Entry<T>>) -> Schedule<T> {
 }
 
 // The distinct names in a list, or just none if the list is empty and so has no limit.
-fn each_or_any(names: [Territory]) -> List<Territory?> {
+fn each_or_any<N: Key + Copy + Owned>(names: [N]) -> List<N?> {
   if names.is_empty() { [none] } else { Set.of(names).map(name => some(name)) }
 }
 
-// Terms that name the territory come before worldwide ones.
-pub fn Schedule.in_force(self, occasion: Occasion) -> read T? {
-  at = try (@find(occasion.territory, occasion.day) else @find(none, occasion.day))
-  @entries[at].value
+// An entry that names the song comes first, and then one that names the territory.
+pub fn Schedule.in_force(self, song: Name?, occasion: Occasion) -> read T? {
+  at = @find(song, occasion.territory, occasion.day)
+    else @find(song, none, occasion.day)
+    else @find(none, occasion.territory, occasion.day)
+    else @find(none, none, occasion.day)
+  @entries[try at].value
 }
 
-fn Schedule.find(self, territory: Territory?, day: DayNumber) -> Size? {
-  periods = try @periods.get(territory)
+fn Schedule.find(self, song: Name?, territory: Territory?, day: DayNumber) -> Size? {
+  periods = try @periods.get((song, territory))
   period = try periods.get(periods.partition_point(period => period.last < day))
   if period.first <= day { period.entry } else { none }
 }

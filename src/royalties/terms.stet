@@ -40,8 +40,20 @@ pub fn Split.total(self) -> Fraction {
   fraction.sum(@owners.values() + @samples.values() + @disputed.values())
 }
 
+// The cuts that others take from someone's shares, who then keeps the rest. A publisher can have a
+// deal too, which is how a sub-publisher is paid.
+pub data Deal {
+  scope: Scope = Scope {},
+  songs: List<Name> = [],  // If this is empty, the deal covers every song.
+  cuts: Map<Name, Share> = Map(),
+  disputed: Map<Name, Share> = Map(),
+}
+
+pub fn Deal.total(self) -> Fraction { fraction.sum(@cuts.values() + @disputed.values()) }
+
 pub data Terms {
   splits: Map<Name, List<Split>> = Map(),  // by song
+  deals: Map<Name, List<Deal>> = Map(),    // by who gives up the cuts
 }
 
 pub Terms is Json
