@@ -1,12 +1,18 @@
 // Follows a song's income along the ownership chain to the accounts where it ends up.
 import graph
+import time { Date }
 import ./fraction { Fraction }
+import ./money { Money, exact_cents }
 import ./ownership { Account, Ownership, Payee }
 import ./schedule { Occasion }
-import ./terms { Name }
+import ./terms { Name, Territory }
+
+pub data Income { song: Name, territory: Territory, date: Date, amount: Money }
 
 // Income reached a song that has no split in force, so its ownership totals nothing.
-pub data Unowned { song: Name }
+pub data Unowned { song: Name, territory: Territory, date: Date }
+
+data NoSplit { song: Name }
 
 // An exact amount for each account.
 pub type Tally = Map<Account, Fraction>
@@ -14,6 +20,10 @@ pub type Tally = Map<Account, Fraction>
 pub fn add_to<K: Key + Copy + Owned>(edit amounts: Map<K, Fraction>, key: K, amount: Fraction) {
   edit total = amounts.get_or_insert(key, Fraction.whole(0))
   total = total.plus(amount)
+}
+
+pub fn add_all(edit tally: Tally, more: Tally) {
+  for account, amount in more { add_to(edit tally, account, amount) }
 }
 
 // A payee, and the song whose share it's receiving. That decides which of an earner's deals apply,
@@ -24,8 +34,28 @@ fn Stop.next(self, payee: Payee) -> Stop {
   Stop { payee, song: if payee is :song(sampled) { sampled } else { @song } }
 }
 
-// Divides income from a song among its final recipients, with no rounding.
-pub fn distribute(ownership: Ownership, song: Name, occasion: Occasion, income: Fraction) -> Tally {
+// Divides each song's income among its final recipients, in exact cents.
+pub fn distribute(ownership: Ownership, incomes: [Income]) -> Map<Name, Tally> {
+  // Incomes that have the same terms are added up first, since a statement has many lines.
+  var batches = Map<(Name, Occasion), Income>()
+  for income in incomes {
+    key = (income.song, ownership.occasions.standing_for(income.territory, income.date))
+    batches.get_or_insert_by(key, () => Income { ..income, amount: 0 }).amount += income.amount
+  }
+
+  var by_song = Map<Name, Tally>()
+  for (song, occasion), batch in batches {
+    tally = follow(ownership, song, occasion, exact_cents(batch.amount)) catch e {
+      fail Unowned { song: e.song, territory: batch.territory, date: batch.date }
+    }
+
+    add_all(edit by_song.get_or_insert(song, Tally()), tally)
+  }
+
+  by_song
+}
+
+fn follow(ownership: Ownership, song: Name, occasion: Occasion, income: Fraction) -> Tally {
   start = Stop { payee: :song(song), song }
   var arrived = Map<Stop, Fraction>(), tally = Tally()
   arrived[start] = income
@@ -48,7 +78,7 @@ fn final_account(payee: Payee) -> Account {
   match payee {
     :account(account) => account
     :earner(name) => :person(name)
-    :song(song) => fail Unowned { song }
+    :song(song) => fail NoSplit { song }
   }
 }
 

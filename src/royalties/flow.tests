@@ -1,12 +1,13 @@
 import json
-import time { Date }
-import ./terms { Split, Terms, Territory }
+import ./terms { Split, Terms }
+
+fn day(text: Str) -> Date { Date.read(text) else panic("that's a date") }
 
 // Each account's part of a song's income, in order of name.
 fn parts(terms: Str, song: Name, territory: Territory = "US", date: Str = "2025-06-01") -> Text {
   ownership = Ownership.of(json.decode_strict<Terms>(terms))
-  day = (Date.read(date) else panic("that's a date")).day_number()
-  tally = distribute(ownership, song, Occasion { territory, day }, Fraction.whole(1))
+  income = Income { song, territory, date: day(date), amount: 0.01 }
+  tally = distribute(ownership, [income])[song]
   lines = tally.map((account, amount) => match account {
     :person(name) => "{name} {amount}"
     :held(name) => "held for {name} {amount}"
@@ -36,8 +37,8 @@ test "a dispute in the sampled song holds only its own share, in its own territo
 
 test "income can't go to a song that nobody owns" {
   terms = `{"splits": {"A": [{"scope": {"from": "2025-01-01"}, "samples": {"B": "100%"}}]}}`
-  expect parts(terms, "A") fails Unowned { song: "B" }
-  expect parts(terms, "A", date: "2024-12-31") fails Unowned { song: "A" }
+  expect parts(terms, "A") fails Unowned { song: "B", territory: "US", date: day("2025-06-01") }
+  expect parts(terms, "A", date: "2024-12-31") fails Unowned { song: "A", .. }
 }
 
 test "a chain with 2^60 routes is followed in one pass" {
@@ -80,4 +81,24 @@ test "a deal for one song comes first, and covers that song's income from sample
 test "a song, a person and a dispute can have the same name" {
   terms = `{"splits": {"X": [{"owners": {"X": "50%"}, "disputed": {"X": "50%"}}]}}`
   expect parts(terms, "X") == "X 50%, held for X 50%"
+}
+
+test "each of many incomes follows the terms of its own territory and day" {
+  terms = `
+    {"splits": {"A": [
+      {"scope": {"through": "2025-01-31"}, "owners": {"Ann": "100%"}},
+      {"scope": {"from": "2025-02-01"}, "owners": {"Bo": "100%"}},
+      {"scope": {"territories": ["DE"]}, "owners": {"Cy": "100%"}}]}}
+    `
+  incomes = [
+    Income { song: "A", territory: "US", date: day("2025-01-31"), amount: 0.01 },
+    Income { song: "A", territory: "US", date: day("2025-02-01"), amount: 0.20 },
+    Income { song: "A", territory: "DE", date: day("2025-02-01"), amount: 3.00 },
+    Income { song: "A", territory: "FR", date: day("2019-07-04"), amount: 40.00 },
+  ]
+
+  tally = distribute(Ownership.of(json.decode_strict<Terms>(terms)), incomes)["A"]
+  expect tally[:person("Ann")] == exact_cents(40.01)
+  expect tally[:person("Bo")] == exact_cents(0.20)
+  expect tally[:person("Cy")] == exact_cents(3.00)
 }

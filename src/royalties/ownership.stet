@@ -50,14 +50,18 @@ fn for_song(song: Name?) -> Text {
   if song is some(name) { " for \"{name}\"" } else { "" }
 }
 
-pub type Ownership { schedules: Map<Payee, Schedule<List<Portion>>> }
+pub type Ownership {
+  schedules: Map<Payee, Schedule<List<Portion>>>,
+  pub readonly occasions: Occasions,
+}
 
 pub fn Ownership.of(terms: Terms) -> Ownership {
   var schedules = Map<Payee, Schedule<List<Portion>>>()
   for song, splits in terms.splits { schedules[:song(song)] = schedule_splits(song, splits) }
   for earner, deals in terms.deals { schedules[:earner(earner)] = schedule_deals(earner, deals) }
 
-  ownership = Ownership { schedules }
+  scopes = schedules.values().flat_map(schedule => schedule.entries.map(entry => entry.scope))
+  ownership = Ownership { schedules, occasions: Occasions.of(scopes) }
   ownership.refuse_loops()
   ownership
 }

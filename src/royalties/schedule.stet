@@ -92,6 +92,15 @@ pub fn Occasions.of(scopes: [Scope]) -> Occasions {
   Occasions { territories, turning_days: days.keys().sorted() }
 }
 
+// The occasion that stands for this territory and date, and for all that have the same terms.
+pub fn Occasions.standing_for(self, territory: Territory, date: Date) -> Occasion {
+  days_so_far = @turning_days.partition_point(day => day <= date.day_number())
+  Occasion {
+    territory: if @territories.has(territory) { territory } else { none },
+    day: @turning_days[days_so_far - 1],
+  }
+}
+
 pub fn Occasions.all(self) -> List<Occasion> {
   var all = List<Occasion>()
   for day in @turning_days {
