@@ -10,6 +10,24 @@ import ./terms { Deal, Name, Split, Terms }
 // Where money ends up: with a person or a company, or held until a dispute is resolved.
 pub type Account = person(Name) | held(Name)
 
+pub Account is Shown {
+  fn text(self) -> Text {
+    match self {
+      :person(name) => name
+      :held(dispute) => "(held) {dispute}"
+    }
+  }
+}
+
+// A key that sorts people before held funds, and each by name. Rounding goes in this order, so that
+// it doesn't depend on the order of the input.
+pub fn Account.order(self) -> (Bool, Str) {
+  match self {
+    :person(name) => (false, name)
+    :held(dispute) => (true, dispute)
+  }
+}
+
 // What a share is paid to. A song passes its income on to its owners, an earner passes it on to
 // their publishers and their own account, and an account keeps it.
 pub type Payee = song(Name) | earner(Name) | account(Account)

@@ -1,0 +1,103 @@
+// Sends past income through the corrected ownership, and compares that with what was paid.
+import json { Json }
+import time { Date }
+import ./flow { Income, Tally }
+import ./fraction { Fraction }
+import ./money { Money }
+import ./ownership { Account, Ownership }
+import ./refusal { Refusal, Side }
+import ./terms { Name, Territory }
+
+// One line of a past royalty statement. A negative amount is income that was taken back.
+pub data Statement is Json { song: Name, territory: Territory, date: Date, amount: Money }
+
+fn Statement.income(self) -> Income {
+  Income { song: @song, territory: @territory, date: @date, amount: @amount }
+}
+
+pub data Line { account: Account, paid: Money, due: Money }
+
+// This is positive if the account was underpaid, and negative if it was overpaid.
+pub fn Line.balance(self) -> Money { @due - @paid }
+
+// The sum of the lines' balances, in cents.
+pub spec fn net(lines: [Line]) -> Int { lines.sum(line => line.due.units - line.paid.units) }
+
+// What became of the income on one song's statements, and what should have.
+pub type SongCorrection {
+  pub readonly song: Name,
+  pub readonly income: Money,
+  pub readonly lines: List<Line>,
+}
+  claim @lines.sum(line => line.paid) == @income
+  claim @lines.sum(line => line.due) == @income
+  claim net(@lines) == 0
+
+// Returns a correction for each song that has statements, in order of name.
+pub fn correct(
+  statements: [Statement],
+  before: Ownership,
+  after: Ownership,
+) -> List<SongCorrection> {
+  if not money.is_within_limit(statements.map(statement => statement.amount)) {
+    fail Refusal.too_much_money
+  }
+
+  incomes = statements.map(statement => statement.income())
+  paid = distribute(:before, before, incomes)
+  due = distribute(:after, after, incomes)
+
+  var totals = Map<Name, Money>()
+  for income in incomes { totals.get_or_insert(income.song, 0) += income.amount }
+  totals.keys().sorted().map(song => correct_song(song, totals[song], paid[song], due[song]))
+}
+
+pub fn distribute(side: Side, ownership: Ownership, incomes: [Income]) -> Map<Name, Tally> {
+  flow.distribute(ownership, incomes) catch gap { fail Refusal.unowned(side, gap) }
+}
+
+fn correct_song(song: Name, income: Money, paid: Tally, due: Tally) -> SongCorrection {
+  // Bystanders, whose exact income didn't change, are rounded first. They're then rounded the same
+  // way in both columns, so that none of them is billed for a cent of rounding.
+  var accounts = Set.of(paid.keys() + due.keys()).keys()
+  accounts.sort_by(
+    account => (amount_for(paid, account) != amount_for(due, account), account.order())
+  )
+
+  paid_cents = money.round_parts(income, accounts.map(account => amount_for(paid, account)))
+  due_cents = money.round_parts(income, accounts.map(account => amount_for(due, account)))
+  var lines = List<Line>()
+  for at, account in accounts {
+    lines.push(Line { account, paid: paid_cents[at], due: due_cents[at] })
+  }
+
+  lines.sort_by(line => line.account.order())
+  SongCorrection { song, income, lines }
+}
+
+fn amount_for(tally: Tally, account: Account) -> Fraction {
+  tally.get(account) else Fraction.whole(0)
+}
+
+// Adds up each account's lines over all of the songs.
+pub fn balances(songs: [SongCorrection]) -> List<Line> {
+  claim net(result) == 0
+
+  var totals = Map<Account, Line>()
+  for song in songs {
+    invariant net(totals.values()) == 0
+
+    for at, line in song.lines {
+      invariant net(totals.values()) == net(song.lines[..at])
+
+      total = totals.get(line.account) else Line { ..line, paid: 0, due: 0 }
+      totals[line.account] = Line {
+        ..line,
+        paid: total.paid + line.paid,
+        due: total.due + line.due,
+      }
+    }
+  }
+
+  totals.values().sorted_by(line => line.account.order())
+}

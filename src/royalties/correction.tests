@@ -1,0 +1,81 @@
+import json
+import ./terms { Terms }
+
+fn ownership_of(splits: Str) -> Ownership {
+  Ownership.of(json.decode_strict<Terms>("\{\"splits\": {splits}}"))
+}
+
+fn earned(song: Name, amount: Money) -> Statement {
+  Statement { song, territory: "US", date: Date { year: 2025, month: 6, day: 30 }, amount }
+}
+
+fn summary(lines: [Line]) -> Text {
+  lines.map(line => "{line.account} {line.paid} > {line.due}").join(", ")
+}
+
+// The balances after the owners of song A change.
+fn after_change(statements: [Statement], before: Str, after: Str) -> Text {
+  songs = correct(
+    statements,
+    ownership_of(`{"A": [{"owners": ` + before + "}]}"),
+    ownership_of(`{"A": [{"owners": ` + after + "}]}"),
+  )
+  summary(balances(songs))
+}
+
+test "a collaborator gets her part of the song, and of the song that samples it" {
+  remix = `"Remix": [{"owners": {"Cy": "80%"}, "samples": {"A": "20%"}}]}`
+  before = ownership_of(`{"A": [{"owners": {"Ann": "100%"}}], ` + remix)
+  after = ownership_of(
+    `{"A": [{"owners": {"Ann": "60%", "Bo": "30%"}, "disputed": {"hook": "10%"}}], ` + remix
+  )
+  songs = correct([earned("Remix", 500), earned("A", 100)], before, after)
+
+  expect songs.map(song => "{song.song} {song.income}: {summary(song.lines)}") == [
+    "A 100.00: Ann 100.00 > 60.00, Bo 0.00 > 30.00, (held) hook 0.00 > 10.00",
+    "Remix 500.00: Ann 100.00 > 60.00, Bo 0.00 > 30.00, Cy 400.00 > 400.00, (held) hook 0.00 > 10.00",
+  ]
+  expect balances(songs).map(line => line.balance()) == [-80, 60, 0, 20]
+}
+
+test "a small share of many one-cent lines isn't rounded away" {
+  pennies = List.filled(1000, earned("A", 0.01))
+  expect after_change(pennies, `{"Ann": "100%"}`, `{"Ann": "99%", "Bo": "1%"}`)
+    == "Ann 10.00 > 9.90, Bo 0.00 > 0.10"
+}
+
+test "a bystander isn't billed for rounding" {
+  before = `{"Ann": "1/3", "Bo": "1/3", "Cy": "1/3"}`
+  after = `{"Ann": "50%", "Bo": "1/3", "Cy": "1/6"}`
+  expect after_change([earned("A", 1)], before, after)
+    == "Ann 0.34 > 0.50, Bo 0.33 > 0.33, Cy 0.33 > 0.17"
+}
+
+test "income that was taken back is shared too" {
+  statements = [earned("A", 10), earned("A", -14)]
+  expect after_change(statements, `{"Ann": "100%"}`, `{"Ann": "75%", "Bo": "25%"}`)
+    == "Ann -4.00 > -3.00, Bo 0.00 > -1.00"
+}
+
+test "the largest amount is exact, and a cent more is refused" {
+  before = `{"Ann": "100%"}`
+  after = `{"Ann": "1/3", "Bo": "2/3"}`
+  expect after_change([earned("A", money.max_gross)], before, after)
+    == "Ann 10000000000000000.00 > 3333333333333333.33, Bo 0.00 > 6666666666666666.67"
+  expect after_change(
+    [earned("A", money.max_gross), earned("A", -0.01)],
+    before,
+    after,
+  ) fails :too_much_money
+  expect after_change(
+    [earned("A", Money.units(Int.min_value()))],
+    before,
+    after,
+  ) fails :too_much_money
+}
+
+test "income is refused if either ownership doesn't cover it" {
+  owned = ownership_of(`{"A": [{"owners": {"Ann": "100%"}}]}`)
+  expect correct([earned("A", 1)], ownership_of(`{}`), owned) fails :unowned(:before, _)
+  expect correct([earned("A", 1)], owned, ownership_of(`{}`)) fails :unowned(:after, _)
+}

@@ -1,0 +1,26 @@
+// The reasons for refusing a case. A refused case reassigns nothing.
+import ./flow { Unowned }
+import ./money
+import ./ownership { Flaw }
+
+pub type Side = before | after
+
+pub type Refusal = flawed(Side, Flaw) | unowned(Side, Unowned) | too_much_money
+
+fn Side.label(self) -> Str {
+  match self {
+    :before => "old ownership"
+    :after => "new ownership"
+  }
+}
+
+pub Refusal is Shown {
+  fn text(self) -> Text {
+    match self {
+      :flawed(side, flaw) => "{side.label()}: {flaw}"
+      :unowned(side, gap) =>
+        "{side.label()}: \"{gap.song}\" has income but no split in {gap.territory} on {gap.date}"
+      :too_much_money => "the amounts come to more than {money.max_gross.text().with_commas()}"
+    }
+  }
+}
