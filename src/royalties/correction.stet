@@ -9,7 +9,24 @@ import ./refusal { Refusal, Side }
 import ./terms { Name, Territory }
 
 // One line of a past royalty statement. A negative amount is income that was taken back.
-pub data Statement is Json { song: Name, territory: Territory, date: Date, amount: Money }
+pub data Statement is Json {
+  song: Name,
+  territory: Territory,
+  date: Date,
+  amount: Money,
+  paid: Payments? = none,  // If this is none, the amount was paid as the old ownership says.
+}
+
+// Where a statement's money really went.
+pub data Payments is Json { people: Map<Name, Money> = Map(), held: Map<Name, Money> = Map() }
+
+fn Statement.listed_payments(self) -> List<(Account, Money)> {
+  paid = @paid else return []
+  paid.people.map((name, amount) => (Account.person(name), amount))
+    + paid.held.map((dispute, amount) => (Account.held(dispute), amount))
+}
+
+fn Statement.listed_amounts(self) -> List<Money> { @listed_payments().map(((_, amount)) => amount) }
 
 fn Statement.income(self) -> Income {
   Income { song: @song, territory: @territory, date: @date, amount: @amount }
@@ -39,17 +56,40 @@ pub fn correct(
   before: Ownership,
   after: Ownership,
 ) -> List<SongCorrection> {
-  if not money.is_within_limit(statements.map(statement => statement.amount)) {
-    fail Refusal.too_much_money
-  }
-
+  check_amounts(statements)
   incomes = statements.map(statement => statement.income())
-  paid = distribute(:before, before, incomes)
+  paid = what_was_paid(statements, before)
   due = distribute(:after, after, incomes)
 
   var totals = Map<Name, Money>()
   for income in incomes { totals.get_or_insert(income.song, 0) += income.amount }
   totals.keys().sorted().map(song => correct_song(song, totals[song], paid[song], due[song]))
+}
+
+fn check_amounts(statements: [Statement]) {
+  amounts = statements.flat_map(statement => statement.listed_amounts() + [statement.amount])
+  if not money.is_within_limit(amounts) { fail Refusal.too_much_money }
+
+  // Money that's missing from a list of payments was paid by or to nobody that we could correct.
+  for at, statement in statements {
+    listed = statement.listed_amounts().sum()
+    if statement.paid is not none and listed != statement.amount {
+      fail Refusal.unbalanced_statement(at + 1, statement.amount, listed)
+    }
+  }
+}
+
+fn what_was_paid(statements: [Statement], before: Ownership) -> Map<Name, Tally> {
+  unlisted = statements.filter_map(each => if each.paid is none { each.income() } else { none })
+  var paid = distribute(:before, before, unlisted)
+  for statement in statements {
+    edit tally = paid.get_or_insert(statement.song, Tally())
+    for (account, amount) in statement.listed_payments() {
+      flow.add_to(edit tally, account, money.exact_cents(amount))
+    }
+  }
+
+  paid
 }
 
 pub fn distribute(side: Side, ownership: Ownership, incomes: [Income]) -> Map<Name, Tally> {

@@ -79,3 +79,37 @@ test "income is refused if either ownership doesn't cover it" {
   expect correct([earned("A", 1)], ownership_of(`{}`), owned) fails :unowned(:before, _)
   expect correct([earned("A", 1)], owned, ownership_of(`{}`)) fails :unowned(:after, _)
 }
+
+fn paid_out(amount: Money, payments: Str) -> Statement {
+  Statement { ..earned("A", amount), paid: json.decode_strict<Payments>(payments) }
+}
+
+test "listed payments count in place of the old ownership, statement by statement" {
+  owners = `{"Ann": "50%", "Bo": "50%"}`
+  statements = [earned("A", 10), paid_out(6, `{"people": {"Al": 5.01}, "held": {"Bo": 0.99}}`)]
+  expect after_change(statements, owners, owners)
+    == "Al 5.01 > 0.00, Ann 5.00 > 8.00, Bo 5.00 > 8.00, (held) Bo 0.99 > 0.00"
+}
+
+test "no old ownership is needed when every payment is listed" {
+  after = ownership_of(`{"A": [{"owners": {"Bo": "100%"}}]}`)
+  songs = correct([paid_out(6, `{"people": {"Ann": 6}}`)], ownership_of(`{}`), after)
+  expect summary(songs[0].lines) == "Ann 6.00 > 0.00, Bo 0.00 > 6.00"
+}
+
+test "listed payments have to add up to their statement" {
+  owners = `{"Ann": "100%"}`
+  expect after_change(
+    [earned("A", 1), paid_out(6, `{"people": {"Ann": 5.99}}`)],
+    owners,
+    owners,
+  ) fails :unbalanced_statement(2, 6.00, 5.99)
+  expect after_change([paid_out(6, `{}`)], owners, owners) fails :unbalanced_statement(
+    1,
+    6.00,
+    0.00,
+  )
+
+  huge = paid_out(0, `{"people": {"Ann": 90000000000000000, "Bo": -90000000000000000}}`)
+  expect after_change([huge], owners, owners) fails :too_much_money
+}

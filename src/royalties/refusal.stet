@@ -1,11 +1,15 @@
 // The reasons for refusing a case. A refused case reassigns nothing.
 import ./flow { Unowned }
-import ./money
+import ./money { Money }
 import ./ownership { Flaw }
 
 pub type Side = before | after
 
-pub type Refusal = flawed(Side, Flaw) | unowned(Side, Unowned) | too_much_money
+pub type Refusal =
+  | flawed(Side, Flaw)
+  | unowned(Side, Unowned)
+  | unbalanced_statement(number: Int, amount: Money, listed: Money)
+  | too_much_money
 
 fn Side.label(self) -> Str {
   match self {
@@ -20,6 +24,8 @@ pub Refusal is Shown {
       :flawed(side, flaw) => "{side.label()}: {flaw}"
       :unowned(side, gap) =>
         "{side.label()}: \"{gap.song}\" has income but no split in {gap.territory} on {gap.date}"
+      :unbalanced_statement(number, amount, listed) =>
+        "statement {number} is for {amount}, but its payments total {listed}"
       :too_much_money => "the amounts come to more than {money.max_gross.text().with_commas()}"
     }
   }
