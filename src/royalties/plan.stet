@@ -1,0 +1,97 @@
+// Settles balances over the paydays to come.
+import time { Date }
+import ./fraction { Share }
+import ./money { Money }
+import ./ownership { Account }
+import ./payout { Earnings, Payout, Position, is_part_of, pay_out, respects_rate }
+
+// What each account is expected to earn on one day.
+pub data Payday { date: Date, earned: Map<Account, Earnings> }
+
+const no_earnings: Map<Account, Earnings> = Map()
+
+// Every round of a plan lists the same accounts in the same order.
+pub data Round {
+  date: Date?,  // This is none for the first round, which releases held money straight away.
+  payouts: List<Payout>,
+}
+
+pub data Plan {
+  rounds: List<Round>,
+  unsettled: List<Balance>,  // every account, as it stands when the forecast runs out
+}
+
+pub data Balance { account: Account, balance: Money }
+
+// Whether a round only moves money from account to account, and takes no more than the rate.
+pub spec fn is_fair(round: Round, accounts: [Balance], rate: Share) -> Bool {
+  round.payouts.size == accounts.size
+    and round.payouts.sum(payout => payout.adjustment.units) == 0
+    and every at, payout in round.payouts {
+      payout.account == accounts[at].account and respects_rate(payout, rate)
+    }
+}
+
+pub spec fn uses_earnings(round: Round, date: Date?, earned: Map<Account, Earnings>) -> Bool {
+  round.date == date
+    and every payout in round.payouts { payout.earned == (earned.get(payout.account) else 0) }
+}
+
+// All that the rounds add to one account's pay, in cents.
+pub spec fn adjusted(rounds: [Round], at: Int) -> Int {
+  rounds.sum(round => round.payouts.get(at)?.adjustment.units else 0)
+}
+
+// Whether each account has only moved toward 0 from its opening balance, by what the rounds say.
+pub spec fn is_accounted_for(opening: [Balance], rounds: [Round], closing: [Balance]) -> Bool {
+  closing.size == opening.size and every at, start in opening {
+    closing[at].account == start.account
+      and closing[at].balance.units == start.balance.units - adjusted(rounds, at)
+      and is_part_of(closing[at].balance.units, start.balance.units)
+      and every round in rounds {
+        is_part_of(round.payouts.get(at)?.adjustment.units else 0, start.balance.units)
+      }
+  }
+}
+
+// `opening` has to list everyone who earns on the paydays, and its balances have to sum to zero.
+pub fn settle(opening: [Balance], paydays: [Payday], rate: Share) -> Plan {
+  require opening.sum(each => each.balance) == 0
+  claim result.rounds.size == paydays.size + 1
+  claim every round in result.rounds { is_fair(round, opening, rate) }
+  claim is_accounted_for(opening, result.rounds, result.unsettled)
+  claim uses_earnings(result.rounds[0], none, no_earnings)
+  claim every at, payday in paydays {
+    uses_earnings(result.rounds[at + 1], payday.date, payday.earned)
+  }
+
+  var plan = Plan { rounds: [], unsettled: copy opening }
+  plan.add_round(none, no_earnings, rate)
+  for done, payday in paydays {
+    invariant plan.rounds.size == done + 1
+    invariant every round in plan.rounds { is_fair(round, opening, rate) }
+    invariant is_accounted_for(opening, plan.rounds, plan.unsettled)
+    invariant uses_earnings(plan.rounds[0], none, no_earnings)
+    invariant every at in 0..done {
+      uses_earnings(plan.rounds[at + 1], paydays[at].date, paydays[at].earned)
+    }
+
+    plan.add_round(payday.date, payday.earned, rate)
+  }
+
+  plan
+}
+
+fn Plan.add_round(edit self, date: Date?, earned: Map<Account, Earnings>, rate: Share) {
+  positions = @unsettled.map(each => {
+    Position {
+      account: each.account,
+      balance: each.balance,
+      earned: earned.get(each.account) else 0,
+    }
+  })
+
+  payouts = pay_out(positions, rate)
+  @unsettled = payouts.map(payout => Balance { account: payout.account, balance: payout.balance })
+  @rounds.push(Round { date, payouts })
+}
