@@ -9,6 +9,7 @@ pub type Refusal =
   | flawed(Side, Flaw)
   | unowned(Side, Unowned)
   | unbalanced_statement(number: Int, amount: Money, listed: Money)
+  | negative_forecast(number: Int)
   | too_much_money
 
 fn Side.label(self) -> Str {
@@ -26,6 +27,7 @@ pub Refusal is Shown {
         "{side.label()}: \"{gap.song}\" has income but no split in {gap.territory} on {gap.date}"
       :unbalanced_statement(number, amount, listed) =>
         "statement {number} is for {amount}, but its payments total {listed}"
+      :negative_forecast(number) => "forecast {number} is negative"
       :too_much_money => "the amounts come to more than {money.max_gross.text().with_commas()}"
     }
   }

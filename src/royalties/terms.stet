@@ -57,3 +57,12 @@ pub data Terms {
 }
 
 pub Terms is Json
+
+// Each song or person in `changes` gets all of its splits or deals from there, and the others keep
+// the ones that they have.
+pub fn Terms.with_changes(self, changes: Terms) -> Terms {
+  var changed = copy self
+  for song, splits in changes.splits { changed.splits[song] = splits }
+  for earner, deals in changes.deals { changed.deals[earner] = deals }
+  changed
+}

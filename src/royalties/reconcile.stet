@@ -1,0 +1,64 @@
+// The library's entry point: give `reconcile` a Case, and it returns a Report or a Refusal.
+import json { Json }
+import ./correction { Line, SongCorrection, Statement, net }
+import ./flow { Income }
+import ./forecast
+import ./fraction { Fraction, Share }
+import ./ownership { Ownership }
+import ./plan { Balance, Payday, Plan }
+import ./refusal { Refusal, Side }
+import ./terms { Terms }
+
+const half: Share = Fraction.of(1, 2)
+
+pub data Case {
+  before: Terms = Terms {},   // the ownership that past statements were paid by
+  changes: Terms = Terms {},  // Each song or person here replaces all that `before` has for it.
+  statements: List<Statement>,
+  forecast: List<Income> = [],    // the future royalties to settle from
+  recoupment_rate: Share = half,  // the most to withhold from an overpaid person's royalties
+}
+
+pub Case is Json {
+  before as "old"
+  changes as "new"
+}
+
+pub data Report {
+  songs: List<SongCorrection>,
+  balances: List<Line>,  // each account's total over all of the songs
+  plan: Plan,
+}
+
+pub fn reconcile(case: Case) -> Report fails Refusal {
+  claim if succeeds { net(result.balances) == 0 }
+
+  before = checked(:before, case.before)
+  after = checked(:after, case.before.with_changes(case.changes))
+
+  songs = correction.correct(case.statements, before, after)
+  balances = correction.balances(songs)
+  paydays = forecast.paydays(case.forecast, after)
+  Report {
+    songs,
+    balances,
+    plan: plan.settle(opening(balances, paydays), paydays, case.recoupment_rate),
+  }
+}
+
+fn checked(side: Side, terms: Terms) -> Ownership {
+  Ownership.of(terms) catch flaw { fail Refusal.flawed(side, flaw) }
+}
+
+// The balances to settle, followed by a zero for each account that only earns in the future.
+fn opening(balances: [Line], paydays: [Payday]) -> List<Balance> {
+  var listed = balances.map(line => Balance { account: line.account, balance: line.balance() })
+  var seen = Set.of(balances.map(line => line.account))
+  for payday in paydays {
+    for account, _ in payday.earned {
+      if seen.add(account) { listed.push(Balance { account, balance: 0 }) }
+    }
+  }
+
+  listed
+}

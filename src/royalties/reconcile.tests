@@ -1,0 +1,94 @@
+import json
+
+fn report_for(case: Str) -> Report { reconcile(json.decode_strict<Case>(case)) }
+
+fn balances_for(case: Str) -> List<Text> {
+  report_for(case).balances.map(line => "{line.account} {line.balance()}")
+}
+
+// What each account is paid in each round.
+fn payments_for(case: Str) -> List<Text> {
+  report_for(case).plan.rounds.map(round => {
+    round.payouts.map(payout => "{payout.account} {payout.payable()}").join(", ")
+  })
+}
+
+const late_credit = `
+  {
+    "old": {
+      "splits": {"A": [{"owners": {"Ann": "100%"}}], "B": [{"owners": {"Cy": "100%"}}]},
+      "deals": {"Ann": [{"cuts": {"Pub": "20%"}}]}},
+    "new": {"splits": {"A": [{"owners": {"Ann": "50%", "Bo": "40%"}, "disputed": {"hook": "10%"}}]}},
+    "statements": [{"song": "A", "territory": "US", "date": "2025-06-30", "amount": 100}],
+    "forecast": [
+      {"song": "A", "territory": "US", "date": "2027-06-30", "amount": 200},
+      {"song": "A", "territory": "US", "date": "2027-03-31", "amount": 100},
+      {"song": "B", "territory": "US", "date": "2027-03-31", "amount": 7}]}
+  `
+
+test "what the correction doesn't name is kept, and an empty list of deals ends them" {
+  expect balances_for(late_credit) == ["Ann -40.00", "Bo 40.00", "Pub -10.00", "(held) hook 10.00"]
+  expect balances_for(late_credit.replace(`"new": {`, `"new": {"deals": {"Ann": []}, `))
+    == ["Ann -30.00", "Bo 40.00", "Pub -20.00", "(held) hook 10.00"]
+}
+
+test "future royalties settle the past in order of date, while the disputed share is held" {
+  expect payments_for(late_credit) == [
+    "Ann 0.00, Bo 0.00, Pub 0.00, (held) hook 0.00, Cy 0.00",
+    "Ann 20.00, Bo 60.00, Pub 5.00, (held) hook 15.00, Cy 7.00",
+    "Ann 60.00, Bo 100.00, Pub 15.00, (held) hook 25.00, Cy 0.00",
+  ]
+}
+
+test "the case can choose the rate" {
+  case = late_credit.replace(`"forecast"`, `"recoupment_rate": "100%", "forecast"`)
+  expect payments_for(case)[1] == "Ann 0.00, Bo 80.00, Pub 0.00, (held) hook 20.00, Cy 7.00"
+}
+
+test "resolving a dispute releases its fund at once, through the winner's publisher" {
+  case = `
+    {
+      "old": {"splits": {"A": [{"owners": {"Ann": "90%"}, "disputed": {"hook": "10%"}}]}},
+      "new": {
+        "splits": {"A": [{"owners": {"Ann": "90%", "Bo": "10%"}}]},
+        "deals": {"Bo": [{"cuts": {"Pub": "25%"}}]}},
+      "statements": [{"song": "A", "territory": "US", "date": "2025-06-30", "amount": 100}]}
+    `
+  expect payments_for(case) == ["Ann 0.00, Bo 7.50, Pub 2.50, (held) hook -10.00"]
+}
+
+test "flawed ownership is refused on either side, even if no income reaches it" {
+  expect report_for(late_credit.replace(`"Bo": "40%"`, `"Bo": "41%"`)) fails Refusal.flawed(
+    :after,
+    :not_whole("A", 1, _),
+  )
+  expect report_for(late_credit.replace(`"Cy": "100%"`, `"Cy": "99%"`)) fails Refusal.flawed(
+    :before,
+    :not_whole("B", 1, _),
+  )
+
+  closes_loop =
+    `"new": {"deals": {"Pub": [{"scope": {"from": "2090-01-01"}, "cuts": {"Ann": "1%"}}]}, `
+  expect report_for(late_credit.replace(`"new": {`, closes_loop)) fails Refusal.flawed(
+    :after,
+    :loops(_, _, _),
+  )
+}
+
+test "a forecast can't be negative, too large or for a song that nobody owns" {
+  expect report_for(
+    late_credit.replace(`"amount": 7`, `"amount": -7`)
+  ) fails Refusal.negative_forecast(3)
+  expect report_for(
+    late_credit.replace(`"amount": 7`, `"amount": 10000000000000000`)
+  ) fails Refusal.too_much_money
+  expect report_for(late_credit.replace(`"song": "B"`, `"song": "C"`)) fails Refusal.unowned(
+    :after, _,
+  )
+}
+
+test "a fraction of a cent is refused, and not rounded" {
+  expect report_for(late_credit.replace(`"amount": 7`, `"amount": 0.004`)) fails json.Error { .. }
+}
+
+expect balances_for(`{"statements": []}`) == []
