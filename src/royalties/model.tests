@@ -1,0 +1,302 @@
+// Compares the library with a slow, plain model, on small generated worlds. The model follows each
+// sixth of each statement separately, in whole numbers, and calls none of the library's code.
+import time { Date }
+import ./correction { Statement }
+import ./flow { Income }
+import ./fraction { Fraction, Share }
+import ./money { Money }
+import ./ownership { Account }
+import ./reconcile { Case, reconcile }
+import ./refusal { Refusal }
+import ./terms { Deal, Name, Scope, Split, Terms }
+
+// There are three songs, three people and three disputes, each named by a number.
+type Id = Int where 0 <= it <= 2
+type Day = Int where 1 <= it <= 4
+
+table Place | code: Str {
+  germany   | "DE"
+  france    | "FR"
+  elsewhere | "US"
+}
+
+// Who gets one sixth. In a deal, `sample` stands for a sixth that the earner keeps.
+type Sixth = person(Id) | sample(Id) | dispute(Id)
+
+// A split of the song `id`, or a deal of the person `id`. One for `elsewhere` is worldwide.
+data Rule { id: Id, song: Id?, place: Place, days: (Day, Day), sixths: [Sixth; 6] }
+data Book { splits: List<Rule>, deals: List<Rule> }
+data Draft { worldwide: [[Sixth; 6]; 3], splits: List<Rule>, deals: List<Rule> }
+data Sale { song: Id, place: Place, day: Day, cents: i16 }
+
+fn Rule.covers(self, day: Day) -> Bool { min(@days.0, @days.1) <= day <= max(@days.0, @days.1) }
+
+fn without_overlaps(rules: [Rule]) -> List<Rule> {
+  var kept = List<Rule>()
+  for rule in rules {
+    clashes = kept.any(other => {
+      (other.id, other.song, other.place) == (rule.id, rule.song, rule.place)
+        and [1, 2, 3, 4].any(day => other.covers(day) and rule.covers(day))
+    })
+
+    if not clashes { kept.push(rule) }
+  }
+
+  kept
+}
+
+// Most drafts loop. With `may_loop` false, a song or a person only pays those with higher numbers.
+fn Draft.book(self, may_loop: Bool) -> Book {
+  worldwide = List.filled_by(3, id => {
+    Rule { id, song: none, place: :elsewhere, days: (1, 4), sixths: @worldwide[id] }
+  })
+
+  var splits = without_overlaps(worldwide + @splits.map(rule => Rule { ..rule, song: none }))
+  var deals = without_overlaps(@deals)
+  if may_loop { return Book { splits, deals } }
+
+  for edit rule in splits {
+    for at in 0..6 {
+      if rule.sixths[at] is :sample(id) and id <= rule.id { rule.sixths[at] = :person(id) }
+    }
+  }
+
+  for edit rule in deals {
+    for at in 0..6 {
+      if rule.sixths[at] is :person(id) and id <= rule.id { rule.sixths[at] = :sample(id) }
+    }
+  }
+
+  Book { splits, deals }
+}
+
+// The model. Money passes through at most three songs and three deals, so with this many units to a
+// cent, every sixth is whole.
+const cent = 6 * 6 * 6 * 6 * 6 * 6
+
+data Looped {}
+
+fn rule_for(rules: [Rule], id: Id, song: Id, sale: Sale) -> Rule? {
+  rules
+    .filter(rule => {
+      rule.id == id
+        and (rule.song is none or rule.song == song)
+        and (rule.place == :elsewhere or rule.place == sale.place)
+        and rule.covers(sale.day)
+    })
+    .max_by(rule => (rule.song is not none, rule.place != :elsewhere))
+}
+
+fn Book.pay_song(self, song: Id, sale: Sale, units: Int, depth: Int, edit got: Map<Account, Int>) {
+  if depth == 3 { fail Looped {} }
+  rule = rule_for(@splits, song, song, sale) else panic("every song has a worldwide split")
+  for sixth in rule.sixths {
+    match sixth {
+      :person(id) => @pay_person(id, song, sale, units / 6, 0, edit got)
+      :sample(id) => @pay_song(id, sale, units / 6, depth + 1, edit got)
+      :dispute(id) => got.get_or_insert(:held("{id}"), 0) += units / 6
+    }
+  }
+}
+
+fn Book.pay_person(
+  self,
+  person: Id,
+  song: Id,
+  sale: Sale,
+  units: Int,
+  depth: Int,
+  edit got: Map<Account, Int>,
+) {
+  if depth == 3 { fail Looped {} }
+  sixths = rule_for(@deals, person, song, sale)?.sixths else [Sixth.sample(0); 6]
+  for sixth in sixths {
+    match sixth {
+      :person(id) => @pay_person(id, song, sale, units / 6, depth + 1, edit got)
+      :sample(_) => got.get_or_insert(:person("{person}"), 0) += units / 6
+      :dispute(id) => got.get_or_insert(:held("{id}"), 0) += units / 6
+    }
+  }
+}
+
+fn Book.pay(self, sales: [Sale]) -> Map<Account, Int> {
+  var got = Map<Account, Int>()
+  for sale in sales { @pay_song(sale.song, sale, cent * sale.cents, 0, edit got) }
+  got
+}
+
+fn Book.loops(self) -> Bool {
+  var got = Map<Account, Int>()
+  for song in 0..3 {
+    for place in Place.all {
+      for day in 1..=4 {
+        sale = Sale { song, place, day, cents: 0 }
+        @pay_song(song, sale, 0, 0, edit got) catch _ { return true }
+        for person in 0..3 {
+          @pay_person(person, song, sale, 0, 0, edit got) catch _ { return true }
+        }
+      }
+    }
+  }
+
+  false
+}
+
+// The same world, in the library's types.
+fn date(day: Day) -> Date { Date { year: 2025, month: 1, day } }
+
+fn Rule.scope(self) -> Scope {
+  Scope {
+    territories: if @place == :elsewhere { [] } else { [Text(@place.code)] },
+    from: date(min(@days.0, @days.1)),
+    through: date(max(@days.0, @days.1)),
+  }
+}
+
+fn Rule.shares(self, kind: fn(Id) -> Sixth) -> Map<Name, Share> {
+  var shares = Map<Name, Share>()
+  for id in 0..3 {
+    count = @sixths.count(sixth => sixth == kind(id))
+    if count > 0 { shares["{id}"] = Fraction.of(count, 6) }
+  }
+
+  shares
+}
+
+fn Book.terms(self) -> Terms {
+  var terms = Terms {}
+  for id in 0..3 {
+    terms.splits["{id}"] = @splits.filter(rule => rule.id == id).map(rule => Split {
+      scope: rule.scope(),
+      owners: rule.shares(other => :person(other)),
+      samples: rule.shares(other => :sample(other)),
+      disputed: rule.shares(other => :dispute(other)),
+    })
+
+    terms.deals["{id}"] = @deals.filter(rule => rule.id == id).map(rule => Deal {
+      scope: rule.scope(),
+      songs: if rule.song is some(song) { ["{song}"] } else { [] },
+      cuts: rule.shares(other => :person(other)),
+      disputed: rule.shares(other => :dispute(other)),
+    })
+  }
+
+  terms
+}
+
+fn case_of(before: Book, after: Book, sales: [Sale]) -> Case {
+  Case {
+    before: before.terms(),
+    changes: after.terms(),
+    statements: sales.map(sale => Statement {
+      song: "{sale.song}",
+      territory: sale.place.code,
+      date: date(sale.day),
+      amount: Money.units(sale.cents),
+    }),
+  }
+}
+
+fn is_within_a_cent(amount: Money, units: Int) -> Bool {
+  (amount.units * cent - units).abs() < cent
+}
+
+test "what's paid and due is within a cent of the model, and a bystander owes nothing" (
+  first: Draft,
+  second: Draft,
+  sales: List<Sale>,
+) {
+  before = first.book(false)
+
+  // The second way changes just one song, which leaves more bystanders.
+  var one_changed = first
+  one_changed.worldwide[2] = second.worldwide[2]
+  after = each(second, one_changed).book(false)
+
+  report = reconcile(case_of(before, after, sales))
+  expect report.songs.map(song => song.song)
+    == Set.of(sales.map(sale => "{sale.song}")).keys().sorted()
+  for song in report.songs {
+    own_sales = sales.filter(sale => "{sale.song}" == song.song)
+    paid = before.pay(own_sales)
+    due = after.pay(own_sales)
+    expect song.income.units == own_sales.sum(sale => Int(sale.cents))
+    expect (paid.keys() + due.keys()).all(
+      account => song.lines.any(line => line.account == account)
+    )
+    for line in song.lines {
+      exact_paid = paid.get(line.account) else 0
+      exact_due = due.get(line.account) else 0
+      expect is_within_a_cent(line.paid, exact_paid) and is_within_a_cent(line.due, exact_due)
+      expect exact_paid != exact_due or line.balance() == 0
+    }
+  }
+
+  lines = report.songs.flat_map(song => song.lines)
+  expect report.balances.size == Set.of(lines.map(line => line.account)).size
+  for at, total in report.balances {
+    own_lines = lines.filter(line => line.account == total.account)
+    expect total.paid == own_lines.sum(line => line.paid)
+    expect total.due == own_lines.sum(line => line.due)
+
+    // With no forecast, only released funds have moved.
+    first_payout = report.plan.rounds[0].payouts[at]
+    expect first_payout.account == total.account
+    expect first_payout.adjustment + first_payout.balance == total.balance()
+  }
+}
+
+test "future earnings are within a cent of the model" (draft: Draft, drawn: List<Sale>) {
+  book = draft.book(false)
+  sales = drawn.filter(sale => sale.cents >= 0)
+  forecast = case_of(book, book, sales).statements.map(each => {
+    Income { song: each.song, territory: each.territory, date: each.date, amount: each.amount }
+  })
+
+  report = reconcile(Case { ..case_of(book, book, []), forecast })
+  rounds = report.plan.rounds[1..]
+  expect rounds.filter_map(round => round.date)
+    == Set.of(forecast.map(each => each.date)).keys().sorted()
+  for round in rounds {
+    earned = book.pay(sales.filter(sale => date(sale.day) == round.date))
+    expect round.payouts.sum(payout => payout.payable().units) * cent == earned.values().sum()
+    for payout in round.payouts {
+      expect is_within_a_cent(payout.payable(), earned.get(payout.account) else 0)
+    }
+  }
+}
+
+test "ownership is refused just when the model finds a loop" (draft: Draft, sales: List<Sale>) {
+  sound = draft.book(false)
+  wild = draft.book(true)
+
+  // One wild rule at a time often leaves a loop that's only in force somewhere, or nowhere.
+  var books: List<Book> = [wild]
+  for at, rule in wild.splits.first_items(5) {
+    var book = sound
+    book.splits[at] = rule
+    books.push(book)
+  }
+
+  for at, rule in wild.deals.first_items(3) {
+    var book = sound
+    book.deals[at] = rule
+    books.push(book)
+  }
+
+  for book in books {
+    if book.loops() {
+      expect reconcile(case_of(sound, book, sales)) fails Refusal.flawed(:after, :loops(_, _, _))
+    } else {
+      _ = reconcile(case_of(sound, book, sales))
+    }
+  }
+}
+
+test "the order of the input doesn't move a cent" (first: Draft, second: Draft, sales: List<Sale>) {
+  before = first.book(false)
+  after = second.book(false)
+  backward = Book { splits: after.splits.reversed(), deals: after.deals.reversed() }
+  expect reconcile(case_of(before, after, sales)).balances
+    == reconcile(case_of(before, backward, sales.reversed())).balances
+}
