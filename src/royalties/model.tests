@@ -76,7 +76,7 @@ const cent = 6 * 6 * 6 * 6 * 6 * 6
 
 data Looped {}
 
-fn rule_for(rules: [Rule], id: Id, song: Id, sale: Sale) -> Rule? {
+fn rule_for(rules: [Rule], id: Id, song: Id?, sale: Sale) -> Rule? {
   rules
     .filter(rule => {
       rule.id == id
@@ -102,7 +102,7 @@ fn Book.pay_song(self, song: Id, sale: Sale, units: Int, depth: Int, edit got: M
 fn Book.pay_person(
   self,
   person: Id,
-  song: Id,
+  song: Id?,  // This is none for a song that no deal names.
   sale: Sale,
   units: Int,
   depth: Int,
@@ -134,6 +134,7 @@ fn Book.loops(self) -> Bool {
         @pay_song(song, sale, 0, 0, edit got) catch _ { return true }
         for person in 0..3 {
           @pay_person(person, song, sale, 0, 0, edit got) catch _ { return true }
+          @pay_person(person, none, sale, 0, 0, edit got) catch _ { return true }
         }
       }
     }

@@ -145,3 +145,11 @@ test "publishers can't loop, but two people can publish each other on different 
   expect refusal(terms.replace(`["B"]`, "[]"))
     == `"Ann" pays "Bo" pays "Ann", which is a loop for "A"`
 }
+
+test "a deal for all songs can't loop, even if the known songs have deals of their own" {
+  terms = `
+    {"splits": {"A": [{"owners": {"Ann": "100%"}}]},
+      "deals": {"Ann": [{"songs": ["A"]}, {"cuts": {"Ann": "1%"}}]}}
+    `
+  expect refusal(terms) == `"Ann" pays "Ann", which is a loop`
+}
