@@ -35,6 +35,7 @@ pub fn reconcile(case: Case) -> Report fails Refusal {
 
   before = checked(:before, case.before)
   after = checked(:after, case.before.with_changes(case.changes))
+  refuse_misspelled_changes(case)
 
   songs = correction.correct(case.statements, before, after)
   balances = correction.balances(songs)
@@ -48,6 +49,30 @@ pub fn reconcile(case: Case) -> Report fails Refusal {
 
 fn checked(side: Side, terms: Terms) -> Ownership {
   Ownership.of(terms) catch flaw { fail Refusal.flawed(side, flaw) }
+}
+
+// A change under a misspelled name would apply to nothing, and the report would say that nobody is
+// owed anything.
+fn refuse_misspelled_changes(case: Case) {
+  var songs = Set.of(case.before.splits.keys()), earners = Set.of(case.before.deals.keys())
+  for statement in case.statements { songs.add(statement.song) }
+  for income in case.forecast { songs.add(income.song) }
+  for terms in [case.before, case.changes] {
+    for split in terms.splits.values().flat_map(splits => splits) {
+      songs.extend(split.samples.keys())
+      earners.extend(split.owners.keys())
+    }
+
+    for deal in terms.deals.values().flat_map(deals => deals) { earners.extend(deal.cuts.keys()) }
+  }
+
+  for song, _ in case.changes.splits {
+    if not songs.has(song) { fail Refusal.unknown_song(song) }
+  }
+
+  for earner, _ in case.changes.deals {
+    if not earners.has(earner) { fail Refusal.unknown_earner(earner) }
+  }
 }
 
 // The balances to settle, followed by a zero for each account that only earns in the future.

@@ -92,3 +92,24 @@ test "a fraction of a cent is refused, and not rounded" {
 }
 
 expect balances_for(`{"statements": []}`) == []
+
+test "a change under a misspelled name is refused" {
+  expect report_for(
+    late_credit.replace(`"new": {"splits": {"A"`, `"new": {"splits": {"a"`)
+  ) fails Refusal.unknown_song("a")
+  expect report_for(
+    late_credit.replace(`"new": {`, `"new": {"deals": {"Anne": []}, `)
+  ) fails Refusal.unknown_earner("Anne")
+}
+
+test "a change can bring in a song that turns out to have been sampled" {
+  case = `
+    {
+      "old": {"splits": {"A": [{"owners": {"Ann": "100%"}}]}},
+      "new": {"splits": {
+        "A": [{"owners": {"Ann": "85%"}, "samples": {"B": "15%"}}],
+        "B": [{"owners": {"Bo": "100%"}}]}},
+      "statements": [{"song": "A", "territory": "US", "date": "2025-06-30", "amount": 100}]}
+    `
+  expect balances_for(case) == ["Ann -15.00", "Bo 15.00"]
+}

@@ -2,6 +2,7 @@
 import ./flow { Unowned }
 import ./money { Money }
 import ./ownership { Flaw }
+import ./terms { Name }
 
 pub type Side = before | after
 
@@ -10,6 +11,8 @@ pub type Refusal =
   | unowned(Side, Unowned)
   | unbalanced_statement(number: Int, amount: Money, listed: Money)
   | negative_forecast(number: Int)
+  | unknown_song(Name)
+  | unknown_earner(Name)
   | too_much_money
 
 fn Side.label(self) -> Str {
@@ -28,6 +31,8 @@ pub Refusal is Shown {
       :unbalanced_statement(number, amount, listed) =>
         "statement {number} is for {amount}, but its payments total {listed}"
       :negative_forecast(number) => "forecast {number} is negative"
+      :unknown_song(song) => "new ownership: nothing else in the case names the song \"{song}\""
+      :unknown_earner(name) => "new ownership: \"{name}\" has deals, but no share to take them from"
       :too_much_money => "the amounts come to more than {money.max_gross.text().with_commas()}"
     }
   }
