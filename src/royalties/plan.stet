@@ -16,10 +16,17 @@ pub data Round {
   payouts: List<Payout>,
 }
 
+// The payouts of the accounts that earn, repay or receive something in this round.
+pub fn Round.active_payouts(self) -> List<Payout> {
+  @payouts.filter(payout => payout.earned != 0 or payout.adjustment != 0)
+}
+
 pub data Plan {
   rounds: List<Round>,
   unsettled: List<Balance>,  // every account, as it stands when the forecast runs out
 }
+
+pub fn Plan.open_balances(self) -> List<Balance> { @unsettled.filter(each => each.balance != 0) }
 
 pub data Balance { account: Account, balance: Money }
 

@@ -1,0 +1,71 @@
+// These tests run the real main on a simulated machine.
+import server/scenarios { CommandResult, run_command }
+
+const example: Str = embed "../examples/night-bus.json"
+const example_report: Str = embed "../examples/night-bus.txt"
+
+fn with_tool(scene: fn()) {
+  scenarios.run(main, autostart: false, files: [("case.json", example)], scene)
+}
+
+// Runs the example with one edit.
+fn run_edited(original: Str, replacement: Str) -> CommandResult {
+  run_command("-", input: example.replace(original, replacement))
+}
+
+fn refused(message: Str) -> CommandResult {
+  CommandResult { exit_code: 1, stderr: "song-splits: refused: {message}\n" }
+}
+
+test "the example, from a file and from standard input" with scenarios {
+  with_tool(() => {
+    expect run_command("case.json") == CommandResult { stdout: example_report }
+    expect run_command("-", input: example) == CommandResult { stdout: example_report }
+  })
+}
+
+test "released funds are shown first, and a finished plan says so" with scenarios {
+  case = `
+    {"new": {"splits": {"A": [{"owners": {"Bo": "100%"}}]}},
+      "statements": [{"song": "A", "territory": "US", "date": "2025-06-30", "amount": 5,
+        "paid": {"held": {"hook": 5}}}]}
+    `
+  ending = """
+    Release from held funds now
+                   earns  adjustment   gets  balance
+      Bo            0.00       +5.00   5.00     0.00
+      (held) hook   0.00       -5.00  -5.00     0.00
+
+    Nothing is left to settle.
+
+    """
+  with_tool(() => {
+    expect run_command("-", input: case).stdout.ends_with(ending)
+  })
+}
+
+test "a refused case says why, and prints no balances" with scenarios {
+  with_tool(() => {
+    expect run_edited(`"Theo": "1/3"`, `"Theo": "33%"`)
+      == refused(`new ownership: split 1 of "Night Bus" totals 299/300, not 100%`)
+    expect run_edited(`"Theo": "1/3"}`, `"Theo": "1/6"}, "samples": {"Last Stop": "1/6"}`)
+      == refused(`new ownership: "Night Bus" pays "Last Stop" pays "Night Bus", which is a loop`)
+    expect run_edited(`"Nordlicht"`, `"Mara"`)
+      == refused(`old ownership: "Mara" pays "Northlight" pays "Mara", which is a loop in DE`)
+    expect run_edited(`"song": "Last Stop"`, `"song": "Lost Stop"`)
+      == refused(`old ownership: "Lost Stop" has income but no split in US on 2026-06-30`)
+    expect run_edited(`1500.00`, `1500.00, "paid": {"people": {"Mara": 15}}`)
+      == refused("statement 3 is for 1500.00, but its payments total 15.00")
+  })
+}
+
+test "input that can't be read exits with 2" with scenarios {
+  with_tool(() => {
+    expect run_command("x")
+      == CommandResult { exit_code: 2, stderr: "song-splits: \"x\": no such file or folder\n" }
+    expect run_command("").exit_code == 2
+
+    misspelled = run_edited(`"disputed"`, `"dispute"`)
+    expect misspelled.exit_code == 2 and misspelled.stderr.contains("dispute")
+  })
+}
