@@ -3,15 +3,17 @@ import cli
 import io
 import json
 import system
+import ./json_report
 import ./royalties/reconcile { Case, reconcile }
 import ./text_report
 
 // Redistributes past royalties after a song's ownership is corrected, and plans the settlement.
 data Options {
   case: cli.FileOrDash,  // a JSON file of statements and ownership, or - for standard input
+  as_json: Bool,         // print the report as JSON
 }
 
-Options is cli.Cli { case as "CASE" }
+Options is cli.Cli { case as "CASE", as_json as "--json" }
 
 fn report_error(exit_code: u8, message: Str) -> u8 {
   io.report(exit_code, "song-splits: {system.unquoted_line(message)}")
@@ -25,7 +27,7 @@ fn main() -> u8 {
   options = cli.read<Options>("song-splits") catch e { return cli.report(e) }
   case = read_case(options.case) catch e { return report_error(2, "{e}") }
   report = reconcile(case) catch refusal { return report_error(1, "refused: {refusal}") }
-  output = text_report.render(report)
+  output = if options.as_json { json_report.render(report) } else { text_report.render(report) }
   io.write_stdout(output) catch e { return report_error(3, "the output is incomplete: {e}") }
   0
 }

@@ -69,3 +69,29 @@ test "input that can't be read exits with 2" with scenarios {
     expect misspelled.exit_code == 2 and misspelled.stderr.contains("dispute")
   })
 }
+
+test "--json has the balances, the plan and what's left" with scenarios {
+  case = `
+    {"new": {"splits": {"A": [{"owners": {"Bo": "100%"}}]}},
+      "statements": [{"song": "A", "territory": "US", "date": "2025-06-30", "amount": 5,
+        "paid": {"people": {"Ann": 3}, "held": {"hook": 2}}}],
+      "forecast": [{"song": "A", "territory": "US", "date": "2027-06-30", "amount": 1}]}
+    `
+  lines = `[{"account":{"person":"Ann"},"paid":3.00,"due":0.00,"balance":-3.00},`
+    + `{"account":{"person":"Bo"},"paid":0.00,"due":5.00,"balance":5.00},`
+    + `{"account":{"held":"hook"},"paid":2.00,"due":0.00,"balance":-2.00}]`
+  expected = `{"songs":[{"song":"A","income":5.00,"lines":`
+    + lines
+    + `}],"balances":`
+    + lines
+    + `,"plan":[{"payouts":[`
+    + `{"account":{"person":"Bo"},"earned":0.00,"adjustment":2.00,"balance":3.00},`
+    + `{"account":{"held":"hook"},"earned":0.00,"adjustment":-2.00,"balance":0.00}]},`
+    + `{"date":"2027-06-30","payouts":[`
+    + `{"account":{"person":"Bo"},"earned":1.00,"adjustment":0.00,"balance":3.00}]}],`
+    + `"unsettled":[{"account":{"person":"Ann"},"balance":-3.00},`
+    + `{"account":{"person":"Bo"},"balance":3.00}]}`
+  with_tool(() => {
+    expect run_command("- --json", input: case) == CommandResult { stdout: expected + "\n" }
+  })
+}

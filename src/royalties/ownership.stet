@@ -3,12 +3,15 @@
 part loops
 
 import graph
+import json { Json }
 import ./fraction { Fraction, Share }
 import ./schedule { Entry, Occasion, Occasions, Schedule }
 import ./terms { Deal, Name, Split, Terms }
 
 // Where money ends up: with a person or a company, or held until a dispute is resolved.
 pub type Account = person(Name) | held(Name)
+
+pub Account is Json
 
 pub Account is Shown {
   fn text(self) -> Text {

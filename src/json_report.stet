@@ -1,0 +1,46 @@
+// Writes a report as JSON, for another program to read.
+import json { Json }
+import time { Date }
+import ./royalties/correction { Line }
+import ./royalties/money { Money }
+import ./royalties/ownership { Account }
+import ./royalties/payout { Payout }
+import ./royalties/plan { Balance }
+import ./royalties/reconcile { Report }
+
+data ReportView is Json {
+  songs: List<SongView>,
+  balances: List<LineView>,
+  plan: List<RoundView>,
+  unsettled: List<Balance>,
+}
+
+data SongView { song: Text, income: Money, lines: List<LineView> }
+data LineView { account: Account, paid: Money, due: Money, balance: Money }
+data RoundView { date: Date?, payouts: List<Payout> }
+
+pub fn render(report: Report) -> Text {
+  rounds =
+    report.plan.rounds.map(round => RoundView { date: round.date, payouts: round.active_payouts() })
+  view = ReportView {
+    songs: report.songs.map(song => SongView {
+      song: song.song,
+      income: song.income,
+      lines: line_views(song.lines),
+    }),
+    balances: line_views(report.balances),
+    plan: rounds.filter(round => not round.payouts.is_empty()),
+    unsettled: report.plan.open_balances(),
+  }
+
+  "{json.encode(view)}\n"
+}
+
+fn line_views(lines: [Line]) -> List<LineView> {
+  lines.map(line => LineView {
+    account: line.account,
+    paid: line.paid,
+    due: line.due,
+    balance: line.balance(),
+  })
+}
