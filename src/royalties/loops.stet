@@ -1,37 +1,31 @@
 // Finds ownership that would send money round in a circle. Only links that are in force together
-// count, so two songs may owe each other a share in different years or territories.
+// count, so two publishers may each take a cut from the other in different territories.
+//
+// Trying every song, territory and day would be too slow. So the search keeps only the groups that
+// could still loop: first with scopes ignored, then for each song, and then for each territory.
 part of ownership
 
+type Rule = Entry<List<Portion>>
+
 fn Ownership.refuse_loops(self) {
-  // A loop can only be within a group that reaches itself when scopes are ignored. Real terms have
-  // few such groups, so most catalogs are never searched an occasion at a time.
-  var links = List<(Payee, Payee)>()
-  for payee, schedule in @schedules {
-    for entry in schedule.entries {
-      for portion in entry.value { links.push((payee, portion.payee)) }
+  for group in @circles(@schedules.keys(), _ => true) {
+    for song in any_and_each(@rules(group, _ => true).flat_map(rule => rule.songs)) {
+      for circle in @circles(group, rule => covers(rule.songs, song)) {
+        @refuse_loops_for_song(circle, song)
+      }
     }
   }
-
-  for group in graph.strongly_connected_components(@schedules.keys(), links) {
-    if group.size > 1 or @pays_itself(group[0]) { @refuse_loops_within(group) }
-  }
 }
 
-fn Ownership.pays_itself(self, payee: Payee) -> Bool {
-  schedule = @schedules.get(payee) else return false
-  schedule.entries.any(entry => entry.value.any(portion => portion.payee == payee))
-}
-
-fn Ownership.refuse_loops_within(self, group: [Payee]) {
-  entries = group.flat_map(payee => copy @schedules[payee].entries)
-  var songs = Set<Name?>()
-  songs.add(none)
-  for entry in entries {
-    for song in entry.songs { songs.add(song) }
-  }
-
-  for occasion in Occasions.of(entries.map(entry => entry.scope)).all() {
-    for song in songs { @refuse_loop_on(group, song, occasion) }
+fn Ownership.refuse_loops_for_song(self, group: [Payee], song: Name?) {
+  rules = @rules(group, rule => covers(rule.songs, song))
+  for territory in any_and_each(rules.flat_map(rule => rule.scope.territories)) {
+    for circle in @circles(group, rule => may_apply(rule, song, territory)) {
+      scopes = @rules(circle, rule => may_apply(rule, song, territory)).map(rule => rule.scope)
+      for day in Occasions.of(scopes).turning_days {
+        @refuse_loop_on(circle, song, Occasion { territory, day })
+      }
+    }
   }
 }
 
@@ -44,4 +38,37 @@ fn Ownership.refuse_loop_on(self, group: [Payee], song: Name?, occasion: Occasio
   if graph.dependency_order(group, links) is :cycle(chain) {
     fail Flaw.loops(chain, song, occasion)
   }
+}
+
+// The groups whose members would all reach themselves, if the chosen rules were in force at once.
+fn Ownership.circles(self, payees: [Payee], is_chosen: fn(Rule) -> Bool) -> List<List<Payee>> {
+  var links = Set<(Payee, Payee)>()
+  for payee in payees {
+    for rule in @schedules[payee].entries {
+      if not is_chosen(rule) { continue }
+      for portion in rule.value { links.add((payee, portion.payee)) }
+    }
+  }
+
+  groups = graph.strongly_connected_components(payees, links.keys())
+  groups.filter(group => group.size > 1 or links.has((group[0], group[0])))
+}
+
+fn Ownership.rules(self, payees: [Payee], is_chosen: fn(Rule) -> Bool) -> List<Rule> {
+  payees.flat_map(payee => @schedules[payee].entries.filter(is_chosen))
+}
+
+fn may_apply(rule: Rule, song: Name?, territory: Territory?) -> Bool {
+  covers(rule.songs, song) and covers(rule.scope.territories, territory)
+}
+
+// An empty list covers every name. Only that covers none, which stands for any unlisted name.
+fn covers<N: Equal>(listed: [N], name: N?) -> Bool {
+  listed.is_empty() or (name is some(wanted) and listed.has(wanted))
+}
+
+fn any_and_each<N: Key + Copy + Owned>(names: [N]) -> List<N?> {
+  var all: List<N?> = [none]
+  for name in Set.of(names) { all.push(name) }
+  all
 }

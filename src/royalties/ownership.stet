@@ -6,7 +6,7 @@ import graph
 import json { Json }
 import ./fraction { Fraction, Share }
 import ./schedule { Entry, Occasion, Occasions, Schedule }
-import ./terms { Deal, Name, Split, Terms }
+import ./terms { Deal, Name, Split, Terms, Territory }
 
 // Where money ends up: with a person or a company, or held until a dispute is resolved.
 pub type Account = person(Name) | held(Name)

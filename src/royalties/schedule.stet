@@ -78,7 +78,7 @@ fn Schedule.find(self, song: Name?, territory: Territory?, day: DayNumber) -> Si
 
 // The occasions that some scopes can tell apart: each territory that they name and one for all the
 // others, and each day on which a scope starts or stops applying.
-pub type Occasions { territories: Set<Territory>, turning_days: List<DayNumber> }
+pub type Occasions { territories: Set<Territory>, pub readonly turning_days: List<DayNumber> }
 
 pub fn Occasions.of(scopes: [Scope]) -> Occasions {
   var territories = Set<Territory>(), days = Set<DayNumber>()
@@ -99,14 +99,4 @@ pub fn Occasions.standing_for(self, territory: Territory, date: Date) -> Occasio
     territory: if @territories.has(territory) { territory } else { none },
     day: @turning_days[days_so_far - 1],
   }
-}
-
-pub fn Occasions.all(self) -> List<Occasion> {
-  var all = List<Occasion>()
-  for day in @turning_days {
-    all.push(Occasion { territory: none, day })
-    for territory in @territories { all.push(Occasion { territory, day }) }
-  }
-
-  all
 }

@@ -1,0 +1,106 @@
+#!/usr/bin/env python3
+"""Runs large cases through the built program, and checks them against Python's exact fractions."""
+import json
+import os
+import subprocess
+from collections import Counter
+from datetime import date, timedelta
+from decimal import Decimal
+from fractions import Fraction
+from string import ascii_uppercase
+
+TERRITORIES = [a + b for a in ascii_uppercase for b in ascii_uppercase][:200]
+
+
+def day(number):
+    return str(date(2024, 1, 1) + timedelta(number))
+
+
+def line(song, territory, number, cents):
+    return {"song": song, "territory": territory, "date": day(number), "amount": cents / 100}
+
+
+def run(case):
+    done = subprocess.run(
+        [os.environ["PROGRAM"], "--json", "-"], input=json.dumps(case), text=True, capture_output=True
+    )
+    return done.returncode, done.stdout, done.stderr
+
+
+def report_for(case):
+    code, output, error = run(case)
+    assert code == 0, error
+    report = json.loads(output, parse_float=Decimal)
+    for song in report["songs"]:
+        assert sum(each["balance"] for each in song["lines"]) == 0
+    return report
+
+
+def check_due(report, expected):
+    (song,) = report["songs"]
+    due = {each["account"]["person"]: int(each["due"] * 100) for each in song["lines"]}
+    for name in due.keys() | expected.keys():
+        assert abs(due[name] - expected[name]) < 1, name
+
+
+def two_years_of_daily_statements():
+    """Theo gets a third from the second year on, and Mara's publisher takes a cut in AB."""
+    statements, expected = [], Counter()
+    for number in range(730):
+        for at, territory in enumerate(TERRITORIES):
+            cents = (number * 7 + at) % 5
+            statements.append(line("A", territory, number, cents))
+            theo = Fraction(cents, 3) if number >= 365 else 0
+            cut = (cents - theo) * Fraction(15, 100) if territory == "AB" else 0
+            expected.update({"Theo": theo, "Pub": cut, "Mara": cents - theo - cut})
+
+    alone = {"owners": {"Mara": "100%"}}
+    shared = {"scope": {"from": day(365)}, "owners": {"Mara": "2/3", "Theo": "1/3"}}
+    deal = {"scope": {"territories": ["AB"]}, "cuts": {"Pub": "15%"}}
+    report = report_for({
+        "old": {"splits": {"A": [alone]}, "deals": {"Mara": [deal]}},
+        "new": {"splits": {"A": [{**alone, "scope": {"through": day(364)}}, shared]}},
+        "statements": statements,
+        "forecast": [line("A", "AB", 1100 + number, 1000) for number in range(365)],
+    })
+    check_due(report, expected)
+    assert report["unsettled"] == []
+
+
+def a_thousand_samples_deep():
+    splits, expected, cents = {}, Counter(), Fraction(10**11)
+    for at in range(1000):
+        splits[f"S{at}"] = [{"owners": {f"W{at}": "1/97"}, "samples": {f"S{at + 1}": "96/97"}}]
+        expected[f"W{at}"] = cents / 97
+        cents -= cents / 97
+
+    expected["Theo"] = cents
+    check_due(report_for({
+        "old": {"splits": {**splits, "S1000": [{"owners": {"Mara": "100%"}}]}},
+        "new": {"splits": {"S1000": [{"owners": {"Theo": "100%"}}]}},
+        "statements": [line("S0", "US", 0, 10**11)],
+    }), expected)
+
+
+def a_ring_of_publishers():
+    """Each takes a cut from the last, which only loops once they do so in the same territory."""
+    deals = {
+        f"P{at}": [{
+            "songs": [f"S{at}", "Hit"],
+            "scope": {"territories": [territory], "from": day(at)},
+            "cuts": {f"P{(at + 1) % len(TERRITORIES)}": "10%"},
+        }]
+        for at, territory in enumerate(TERRITORIES)
+    }
+    report_for({"old": {"deals": deals}, "statements": []})
+
+    for (deal,) in deals.values():
+        deal["scope"]["territories"].append("ZZ")
+    code, output, error = run({"old": {"deals": deals}, "statements": []})
+    assert (code, output) == (1, "")
+    assert error.endswith(f'a loop for "Hit" in ZZ on {day(199)}\n'), error
+
+
+two_years_of_daily_statements()
+a_thousand_samples_deep()
+a_ring_of_publishers()
