@@ -72,9 +72,31 @@ pub fn Fraction.times(self, other: Fraction) -> Fraction {
   in_lowest_terms(@numerator.mul(other.numerator), @denominator.mul(other.denominator))
 }
 
+// The sum of some fractions as it's taught in school, over the product of their denominators.
+pub spec fn common_denominator(fractions: [Fraction]) -> Int {
+  claim result > 0
+
+  last = fractions.last() else return 1
+  common_denominator(fractions[..fractions.size - 1]) * last.denominator.value()
+}
+
+pub spec fn summed_numerator(fractions: [Fraction]) -> Int {
+  last = fractions.last() else return 0
+  rest = fractions[..fractions.size - 1]
+  summed_numerator(rest) * last.denominator.value()
+    + last.numerator.value() * common_denominator(rest)
+}
+
 pub fn sum(fractions: [Fraction]) -> Fraction {
+  claim result.equals(summed_numerator(fractions), common_denominator(fractions))
+
   var total = Fraction.whole(0)
-  for fraction in fractions { total = total.plus(fraction) }
+  for at, fraction in fractions {
+    invariant total.equals(summed_numerator(fractions[..at]), common_denominator(fractions[..at]))
+
+    total = total.plus(fraction)
+  }
+
   total
 }
 

@@ -77,6 +77,8 @@ pub type Ownership {
 }
 
 pub fn Ownership.of(terms: Terms) -> Ownership {
+  claim if succeeds { terms.has_whole_splits() }
+
   var schedules = Map<Payee, Schedule<List<Portion>>>()
   for song, splits in terms.splits { schedules[:song(song)] = schedule_splits(song, splits) }
   for earner, deals in terms.deals { schedules[:earner(earner)] = schedule_deals(earner, deals) }
@@ -88,6 +90,10 @@ pub fn Ownership.of(terms: Terms) -> Ownership {
 }
 
 fn schedule_splits(song: Name, splits: [Split]) -> Schedule<List<Portion>> {
+  claim if succeeds {
+    every split in splits { split.is_whole() }
+  }
+
   for at, split in splits {
     total = split.total()
     if not total.is_one() { fail Flaw.not_whole(song, at + 1, total) }

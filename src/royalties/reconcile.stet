@@ -5,6 +5,7 @@ import ./flow { Income }
 import ./forecast
 import ./fraction { Fraction, Share }
 import ./ownership { Ownership }
+import ./payout { is_part_of }
 import ./plan { Balance, Payday, Plan }
 import ./refusal { Refusal, Side }
 import ./terms { Terms }
@@ -30,8 +31,30 @@ pub data Report {
   plan: Plan,
 }
 
+// Whether the plan's account at this position is the line's, and gets no more than its balance.
+pub spec fn settles(planned: Plan, at: Int, line: Line) -> Bool {
+  left = planned.unsettled.get(at) else return false
+  balance = line.due.units - line.paid.units
+  left.account == line.account
+    and plan.adjusted(planned.rounds, at) + left.balance.units == balance
+    and is_part_of(left.balance.units, balance)
+}
+
 pub fn reconcile(case: Case) -> Report fails Refusal {
   claim if succeeds { net(result.balances) == 0 }
+  claim if succeeds {
+    case.before.has_whole_splits() and case.changes.has_whole_splits()
+  }
+
+  claim if succeeds {
+    every round in result.plan.rounds {
+      plan.is_fair(round, result.plan.unsettled, case.recoupment_rate)
+    }
+  }
+
+  claim if succeeds {
+    every at, line in result.balances { settles(result.plan, at, line) }
+  }
 
   before = checked(:before, case.before)
   after = checked(:after, case.before.with_changes(case.changes))
@@ -48,6 +71,8 @@ pub fn reconcile(case: Case) -> Report fails Refusal {
 }
 
 fn checked(side: Side, terms: Terms) -> Ownership {
+  claim if succeeds { terms.has_whole_splits() }
+
   Ownership.of(terms) catch flaw { fail Refusal.flawed(side, flaw) }
 }
 
@@ -77,6 +102,11 @@ fn refuse_misspelled_changes(case: Case) {
 
 // The balances to settle, followed by a zero for each account that only earns in the future.
 fn opening(balances: [Line], paydays: [Payday]) -> List<Balance> {
+  claim result.size >= balances.size
+  claim every at, line in balances {
+    result[at].account == line.account and result[at].balance == line.due - line.paid
+  }
+
   var listed = balances.map(line => Balance { account: line.account, balance: line.balance() })
   var seen = Set.of(balances.map(line => line.account))
   for payday in paydays {

@@ -36,7 +36,14 @@ pub data Split {
   disputed: Map<Name, Share> = Map(),  // Each is held in a fund that's named for the dispute.
 }
 
+pub spec fn Split.is_whole(self) -> Bool {
+  shares = @owners.values() + @samples.values() + @disputed.values()
+  fraction.summed_numerator(shares) == fraction.common_denominator(shares)
+}
+
 pub fn Split.total(self) -> Fraction {
+  claim result.equals(1, 1) == @is_whole()
+
   fraction.sum(@owners.values() + @samples.values() + @disputed.values())
 }
 
@@ -58,9 +65,19 @@ pub data Terms {
 
 pub Terms is Json
 
+pub spec fn Terms.has_whole_splits(self) -> Bool {
+  every _, splits in @splits {
+    every split in splits { split.is_whole() }
+  }
+}
+
 // Each song or person in `changes` gets all of its splits or deals from there, and the others keep
 // the ones that they have.
 pub fn Terms.with_changes(self, changes: Terms) -> Terms {
+  claim every song, splits in changes.splits {
+    result.splits.get(song) is some(kept) and identical(kept, splits)
+  }
+
   var changed = copy self
   for song, splits in changes.splits { changed.splits[song] = splits }
   for earner, deals in changes.deals { changed.deals[earner] = deals }
