@@ -32,9 +32,9 @@ test "released funds are shown first, and a finished plan says so" with scenario
     `
   ending = """
     Release from held funds now
-                   earns  adjustment   gets  balance
-      Bo            0.00       +5.00   5.00     0.00
-      (held) hook   0.00       -5.00  -5.00     0.00
+                   frees  adjustment  gets  balance
+      Bo            0.00       +5.00  5.00     0.00
+      (held) hook   5.00       -5.00  0.00     0.00
 
     Nothing is left to settle.
 
@@ -86,7 +86,7 @@ test "--json has the balances, the plan and what's left" with scenarios {
     + lines
     + `,"plan":[{"payouts":[`
     + `{"account":{"person":"Bo"},"earned":0.00,"adjustment":2.00,"balance":3.00},`
-    + `{"account":{"held":"hook"},"earned":0.00,"adjustment":-2.00,"balance":0.00}]},`
+    + `{"account":{"held":"hook"},"earned":2.00,"adjustment":-2.00,"balance":0.00}]},`
     + `{"date":"2027-06-30","payouts":[`
     + `{"account":{"person":"Bo"},"earned":1.00,"adjustment":0.00,"balance":3.00}]}],`
     + `"unsettled":[{"account":{"person":"Ann"},"balance":-3.00},`

@@ -35,7 +35,8 @@ fn round_table(round: Round) -> Text? {
 
   if rows.is_empty() { return none }
   title = if round.date is some(date) { "Plan for {date}" } else { "Release from held funds now" }
-  section(title, ["", "earns", "adjustment", "gets", "balance"], rows)
+  source = if round.date is none { "frees" } else { "earns" }
+  section(title, ["", source, "adjustment", "gets", "balance"], rows)
 }
 
 fn unsettled_table(plan: Plan) -> Text {

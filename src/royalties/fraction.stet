@@ -100,8 +100,6 @@ pub fn sum(fractions: [Fraction]) -> Fraction {
   total
 }
 
-pub fn Fraction.is_zero(self) -> Bool { @numerator.is_zero() }
-
 pub fn Fraction.is_one(self) -> Bool {
   claim result == @equals(1, 1)
 

@@ -242,6 +242,8 @@ test "what's paid and due is within a cent of the model, and a bystander owes no
 
     // With no forecast, only released funds have moved.
     first_payout = report.plan.rounds[0].payouts[at]
+    can_release = if total.account is :held(_) { max(total.paid, 0) } else { Money(0) }
+    expect -first_payout.adjustment == min(can_release, -total.balance()) or total.balance() > 0
     expect first_payout.account == total.account
     expect first_payout.adjustment + first_payout.balance == total.balance()
   }

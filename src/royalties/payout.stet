@@ -16,7 +16,7 @@ pub data Payout {
   balance: Money,     // what's left to settle afterward
 }
 
-// What the account is paid in this round. It's negative only for money that leaves a held fund.
+// What the account is paid in this round.
 pub fn Payout.payable(self) -> Money { @earned + @adjustment }
 
 // Whether `cents` is no more than `rate` of the earnings.
@@ -27,10 +27,14 @@ pub spec fn is_within_rate(cents: Int, earned: Money, rate: Share) -> Bool {
 // Whether `part` is from 0 to `whole`, on whichever side of 0 that is.
 pub spec fn is_part_of(part: Int, whole: Int) -> Bool { min(whole, 0) <= part <= max(whole, 0) }
 
-// No person gives up more than the rate, and the rate is all that ever keeps a debt open.
+// No person gives up more than the rate, and no fund more than it has. Only those limits ever keep
+// a debt open.
 pub spec fn respects_rate(payout: Payout, rate: Share) -> Bool {
   taken = -payout.adjustment.units
-  if payout.account is :held(_) { return payout.balance >= 0 }
+  if payout.account is :held(_) {
+    return taken <= payout.earned.units and (payout.balance >= 0 or taken == payout.earned.units)
+  }
+
   is_within_rate(taken, payout.earned, rate)
     and (payout.balance >= 0 or not is_within_rate(taken + 1, payout.earned, rate))
 }
@@ -40,6 +44,7 @@ pub fn pay_out(positions: [Position], rate: Share) -> List<Payout> {
   claim result.size == positions.size
   claim result.sum(payout => payout.adjustment) == 0
   claim result.sum(payout => payout.balance) == 0
+  claim every payout in result { payout.earned + payout.adjustment >= 0 }
   claim every at, payout in result {
     payout.account == positions[at].account
       and payout.earned == positions[at].earned
@@ -91,8 +96,8 @@ proof fn repayments_are_owed(positions: [Position], repayments: [Money], owed: [
 fn repayment(position: Position, rate: Share) -> Money {
   debt = max(-position.balance, 0)
   match position.account {
-    // Held money was never paid out, so it can all be released at once.
-    :held(_) => debt
+    // Held money was never paid out, so nobody is living on it and there's no rate.
+    :held(_) => min(debt, position.earned)
     :person(_) => min(debt, most_to_withhold(position.earned, rate))
   }
 }

@@ -25,8 +25,9 @@ test "the rate is rounded in the earner's favor, and stops at the debt" {
   expect adjustments([person("Ann", -9, 5), person("Bo", 9, 0)], 0) == [0, 0]
 }
 
-test "held money is released whatever the rate" {
-  fund = Position { account: :held("hook"), balance: -7, earned: 0 }
+test "held money is released whatever the rate, but only what the fund has" {
+  fund = Position { account: :held("hook"), balance: -7, earned: 7 }
+  expect adjustments([Position { ..fund, earned: 3 }, person("Bo", 7, 0)], 0) == [-3, 3]
   expect adjustments([fund, person("Bo", 7, 0)], 0) == [-7, 7]
 }
 

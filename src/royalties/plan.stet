@@ -8,8 +8,6 @@ import ./payout { Earnings, Payout, Position, is_part_of, pay_out, respects_rate
 // What each account is expected to earn on one day.
 pub data Payday { date: Date, earned: Map<Account, Earnings> }
 
-const no_earnings: Map<Account, Earnings> = Map()
-
 // Every round of a plan lists the same accounts in the same order.
 pub data Round {
   date: Date?,  // This is none for the first round, which releases held money straight away.
@@ -62,23 +60,30 @@ pub spec fn is_accounted_for(opening: [Balance], rounds: [Round], closing: [Bala
 }
 
 // `opening` has to list everyone who earns on the paydays, and its balances have to sum to zero.
-pub fn settle(opening: [Balance], paydays: [Payday], rate: Share) -> Plan {
+// `released` is the money that held funds can hand over now, which is their earnings in the first
+// round.
+pub fn settle(
+  opening: [Balance],
+  released: Map<Account, Earnings>,
+  paydays: [Payday],
+  rate: Share,
+) -> Plan {
   require opening.sum(each => each.balance) == 0
   claim result.rounds.size == paydays.size + 1
   claim every round in result.rounds { is_fair(round, opening, rate) }
   claim is_accounted_for(opening, result.rounds, result.unsettled)
-  claim uses_earnings(result.rounds[0], none, no_earnings)
+  claim uses_earnings(result.rounds[0], none, released)
   claim every at, payday in paydays {
     uses_earnings(result.rounds[at + 1], payday.date, payday.earned)
   }
 
   var plan = Plan { rounds: [], unsettled: copy opening }
-  plan.add_round(none, no_earnings, rate)
+  plan.add_round(none, released, rate)
   for done, payday in paydays {
     invariant plan.rounds.size == done + 1
     invariant every round in plan.rounds { is_fair(round, opening, rate) }
     invariant is_accounted_for(opening, plan.rounds, plan.unsettled)
-    invariant uses_earnings(plan.rounds[0], none, no_earnings)
+    invariant uses_earnings(plan.rounds[0], none, released)
     invariant every at in 0..done {
       uses_earnings(plan.rounds[at + 1], paydays[at].date, paydays[at].earned)
     }

@@ -20,14 +20,15 @@ fn adjustments(plan: Plan) -> List<List<Money>> {
 
 test "a debt is repaid over several paydays, and then withholding stops" {
   paydays = [payday(1, 100), payday(2, 0), payday(3, 100), payday(4, 100)]
-  plan = settle(opening([-80, 60, 20]), paydays, Fraction.of(1, 2))
+  plan = settle(opening([-80, 60, 20]), Map(), paydays, Fraction.of(1, 2))
   expect adjustments(plan)
     == [[0, 0, 0], [-50, 37.50, 12.50], [0, 0, 0], [-30, 22.50, 7.50], [0, 0, 0]]
   expect plan.unsettled == opening([0, 0, 0])
 }
 
 test "held money is released first, and what the forecast can't cover is left unsettled" {
-  plan = settle(opening([-80, 100, -20]), [payday(1, 10)], Fraction.of(1, 2))
+  released = Map.of_pairs([(hook, Earnings(20))])
+  plan = settle(opening([-80, 100, -20]), released, [payday(1, 10)], Fraction.of(1, 2))
   expect plan.rounds[0].date is none
   expect adjustments(plan) == [[0, 20, -20], [-5, 5, 0]]
   expect plan.unsettled == opening([-75, 75, 0])

@@ -4,8 +4,8 @@ import ./correction { Line, SongCorrection, Statement, net }
 import ./flow { Income }
 import ./forecast
 import ./fraction { Fraction, Share }
-import ./ownership { Ownership }
-import ./payout { is_part_of }
+import ./ownership { Account, Ownership }
+import ./payout { Earnings, is_part_of }
 import ./plan { Balance, Payday, Plan }
 import ./refusal { Refusal, Side }
 import ./terms { Terms }
@@ -66,7 +66,12 @@ pub fn reconcile(case: Case) -> Report fails Refusal {
   Report {
     songs,
     balances,
-    plan: plan.settle(opening(balances, paydays), paydays, case.recoupment_rate),
+    plan: plan.settle(
+      opening(balances, paydays),
+      released(balances),
+      paydays,
+      case.recoupment_rate,
+    ),
   }
 }
 
@@ -98,6 +103,18 @@ fn refuse_misspelled_changes(case: Case) {
   for earner, _ in case.changes.deals {
     if not earners.has(earner) { fail Refusal.unknown_earner(earner) }
   }
+}
+
+// What each held fund has beyond its due. If its share was of income that was taken back, a fund
+// can owe more than it was ever paid, and the rest has to come from its future income.
+fn released(balances: [Line]) -> Map<Account, Earnings> {
+  var amounts = Map<Account, Earnings>()
+  for line in balances {
+    spare = line.paid - max(line.due, 0)
+    if line.account is :held(_) and spare > 0 { amounts[line.account] = spare }
+  }
+
+  amounts
 }
 
 // The balances to settle, followed by a zero for each account that only earns in the future.

@@ -54,7 +54,19 @@ test "resolving a dispute releases its fund at once, through the winner's publis
         "deals": {"Bo": [{"cuts": {"Pub": "25%"}}]}},
       "statements": [{"song": "A", "territory": "US", "date": "2025-06-30", "amount": 100}]}
     `
-  expect payments_for(case) == ["Ann 0.00, Bo 7.50, Pub 2.50, (held) hook -10.00"]
+  expect payments_for(case) == ["Ann 0.00, Bo 7.50, Pub 2.50, (held) hook 0.00"]
+}
+
+test "a fund can't release money that it never held" {
+  case = `
+    {
+      "old": {"splits": {"A": [{"owners": {"Ann": "100%"}}]}},
+      "new": {"splits": {"A": [{"owners": {"Ann": "75%"}, "disputed": {"hook": "25%"}}]}},
+      "statements": [{"song": "A", "territory": "US", "date": "2025-06-30", "amount": -4}],
+      "forecast": [{"song": "A", "territory": "US", "date": "2027-06-30", "amount": 6}]}
+    `
+  expect balances_for(case) == ["Ann 1.00", "(held) hook -1.00"]
+  expect payments_for(case) == ["Ann 0.00, (held) hook 0.00", "Ann 5.50, (held) hook 0.50"]
 }
 
 test "flawed ownership is refused on either side, even if no income reaches it" {
