@@ -24,3 +24,31 @@ SPEC.md is a short brief. These are the choices that its owner is most likely to
 5. I never repay more than I was overpaid, or more of my royalties than the recoupment rate. If I
    wasn't overpaid, nothing is taken from me.
 6. Every cent that's taken back goes to someone who is owed it, and nobody gets more than that.
+
+## Other rules
+- A case has one currency, and its amounts are whole cents. A fraction of a cent is refused.
+- Its statements and listed payments may come to 10^16 in all, ignoring signs, and so may its
+  forecast. That keeps every total within 64 bits.
+- A statement can be negative, and is then shared like any other. A forecast can't be.
+- "A song" in rule 1 is the song on the statement. What a sample earns is shown under the song that
+  was streamed.
+- Past income is rounded once for each song, and future income once for each date. What's paid and
+  what's due are each within a cent of exact, so a song's balance is within two.
+- Terms that name a territory come before worldwide ones, and a deal that names the song comes before
+  both. Only one deal applies at a time. Two that are equally specific and overlap are refused.
+- A deal for a song covers the person's share of that song, even when it arrives through a sample.
+- A deal's cuts can't total more than one whole.
+- Links only loop if they're in force together, for one song in one territory on one day. Such a loop
+  is refused even if no income would reach it.
+- Income is refused if it reaches a song that has no split in force there and then.
+- A statement's listed payments have to add up to its amount.
+- Names are compared exactly, and can't be empty, have a space at either end or span lines. Disputes
+  with the same name share one fund. A song or a deal in `new` is refused if nothing else in the case
+  uses its name, since it's probably misspelled.
+- No publisher's cut is taken from a held share until it's released.
+- What a fund holds beyond its due is released before the first payday. If it owes more than it
+  holds, the rest comes from its future income, with no recoupment rate.
+- A person's balances are netted across songs, and are recouped from all of their forecast royalties.
+  What the forecast doesn't cover is reported as unsettled.
+- Nothing is remembered between cases. To correct a song again after some of a plan has been paid,
+  list on the statements what each account has really had.
