@@ -81,9 +81,10 @@ pub fn settle(
   plan.add_round(none, released, rate)
   for done, payday in paydays {
     invariant plan.rounds.size == done + 1
+
+    // Each round is fair by itself, and `pay_out` only ever moves a balance toward 0.
     invariant every round in plan.rounds { is_fair(round, opening, rate) }
     invariant is_accounted_for(opening, plan.rounds, plan.unsettled)
-    invariant uses_earnings(plan.rounds[0], none, released)
     invariant every at in 0..done {
       uses_earnings(plan.rounds[at + 1], paydays[at].date, paydays[at].earned)
     }

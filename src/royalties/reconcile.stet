@@ -56,6 +56,13 @@ pub fn reconcile(case: Case) -> Report fails Refusal {
     every at, line in result.balances { settles(result.plan, at, line) }
   }
 
+  // Someone who only earns in the future is left alone.
+  claim if succeeds {
+    every at in result.balances.size..result.plan.unsettled.size {
+      plan.adjusted(result.plan.rounds, at) == 0
+    }
+  }
+
   before = checked(:before, case.before)
   after = checked(:after, case.before.with_changes(case.changes))
   refuse_misspelled_changes(case)
@@ -120,6 +127,7 @@ fn released(balances: [Line]) -> Map<Account, Earnings> {
 // The balances to settle, followed by a zero for each account that only earns in the future.
 fn opening(balances: [Line], paydays: [Payday]) -> List<Balance> {
   claim result.size >= balances.size
+  claim every at in balances.size..result.size { result[at].balance == 0 }
   claim every at, line in balances {
     result[at].account == line.account and result[at].balance == line.due - line.paid
   }
