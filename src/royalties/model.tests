@@ -8,34 +8,61 @@ import ./money { Money }
 import ./ownership { Account }
 import ./reconcile { Case, reconcile }
 import ./refusal { Refusal }
-import ./terms { Deal, Name, Scope, Split, Terms }
+import ./terms { Deal, Name, Scope, Split, Terms, Territory }
 
 // There are three songs, three people and three disputes, each named by a number.
 type Id = Int where 0 <= it <= 2
 type Day = Int where 1 <= it <= 4
+type AnyDay = Int where 0 <= it <= 5  // Only an open-ended rule covers the first or the last.
 
 table Place | code: Str {
   germany   | "DE"
   france    | "FR"
+  japan     | "JP"
   elsewhere | "US"
 }
 
 // Who gets one sixth. In a deal, `sample` stands for a sixth that the earner keeps.
 type Sixth = person(Id) | sample(Id) | dispute(Id)
 
-// A split of the song `id`, or a deal of the person `id`. One for `elsewhere` is worldwide.
-data Rule { id: Id, song: Id?, place: Place, days: (Day, Day), sixths: [Sixth; 6] }
+// A split of the song `id`, or a deal of the person `id`.
+data Rule {
+  id: Id,
+  songs: [Id?; 2],
+  places: [Place; 2],  // If both are `elsewhere`, the rule is worldwide.
+  days: (Day, Day),
+  is_open_ended: Bool,  // If so, it has no start in place of day 1, and no end in place of day 4.
+  sixths: [Sixth; 6],
+}
+
 data Book { splits: List<Rule>, deals: List<Rule> }
 data Draft { worldwide: [[Sixth; 6]; 3], splits: List<Rule>, deals: List<Rule> }
 data Sale { song: Id, place: Place, day: Day, cents: i16 }
 
-fn Rule.covers(self, day: Day) -> Bool { min(@days.0, @days.1) <= day <= max(@days.0, @days.1) }
+// Where and when a song was played.
+data Play { place: Place, day: AnyDay }
+
+fn Rule.named_songs(self) -> List<Id> { @songs.filter_map(song => song) }
+
+fn Rule.named_places(self) -> List<Place> { @places.filter(place => place != :elsewhere) }
+
+fn Rule.covers(self, day: AnyDay) -> Bool {
+  nearest = if @is_open_ended { day.clamp(1, 4) } else { day }
+  min(@days.0, @days.1) <= nearest <= max(@days.0, @days.1)
+}
+
+// Whether two lists have a name in common, or both have no limit.
+fn meet<T: Equal>(first: [T], second: [T]) -> Bool {
+  first.any(name => second.has(name)) or (first.is_empty() and second.is_empty())
+}
 
 fn without_overlaps(rules: [Rule]) -> List<Rule> {
   var kept = List<Rule>()
   for rule in rules {
     clashes = kept.any(other => {
-      (other.id, other.song, other.place) == (rule.id, rule.song, rule.place)
+      other.id == rule.id
+        and meet(other.named_songs(), rule.named_songs())
+        and meet(other.named_places(), rule.named_places())
         and [1, 2, 3, 4].any(day => other.covers(day) and rule.covers(day))
     })
 
@@ -47,11 +74,17 @@ fn without_overlaps(rules: [Rule]) -> List<Rule> {
 
 // Most drafts loop. With `may_loop` false, a song or a person only pays those with higher numbers.
 fn Draft.book(self, may_loop: Bool) -> Book {
-  worldwide = List.filled_by(3, id => {
-    Rule { id, song: none, place: :elsewhere, days: (1, 4), sixths: @worldwide[id] }
+  worldwide = List.filled_by(3, id => Rule {
+    id,
+    songs: [none, none],
+    places: [:elsewhere, :elsewhere],
+    days: (1, 4),
+    is_open_ended: false,
+    sixths: @worldwide[id],
   })
 
-  var splits = without_overlaps(worldwide + @splits.map(rule => Rule { ..rule, song: none }))
+  var splits =
+    without_overlaps(worldwide + @splits.map(rule => Rule { ..rule, songs: [none, none] }))
   var deals = without_overlaps(@deals)
   if may_loop { return Book { splits, deals } }
 
@@ -76,24 +109,31 @@ const cent = 6 * 6 * 6 * 6 * 6 * 6
 
 data Looped {}
 
-fn rule_for(rules: [Rule], id: Id, song: Id?, sale: Sale) -> Rule? {
+fn rule_for(rules: [Rule], id: Id, song: Id?, play: Play) -> Rule? {
   rules
     .filter(rule => {
       rule.id == id
-        and (rule.song is none or rule.song == song)
-        and (rule.place == :elsewhere or rule.place == sale.place)
-        and rule.covers(sale.day)
+        and (rule.named_songs().is_empty() or rule.named_songs().any(named => named == song))
+        and (rule.named_places().is_empty() or rule.named_places().has(play.place))
+        and rule.covers(play.day)
     })
-    .max_by(rule => (rule.song is not none, rule.place != :elsewhere))
+    .max_by(rule => (not rule.named_songs().is_empty(), not rule.named_places().is_empty()))
 }
 
-fn Book.pay_song(self, song: Id, sale: Sale, units: Int, depth: Int, edit got: Map<Account, Int>) {
+fn Book.pay_song(self, song: Id, play: Play, units: Int, depth: Int, edit got: Map<Account, Int>) {
   if depth == 3 { fail Looped {} }
-  rule = rule_for(@splits, song, song, sale) else panic("every song has a worldwide split")
+  rule = rule_for(@splits, song, song, play) else {
+    if 1 <= play.day <= 4 {
+      panic("every song has a worldwide split on the days of its sales")
+    }
+
+    return
+  }
+
   for sixth in rule.sixths {
     match sixth {
-      :person(id) => @pay_person(id, song, sale, units / 6, 0, edit got)
-      :sample(id) => @pay_song(id, sale, units / 6, depth + 1, edit got)
+      :person(id) => @pay_person(id, song, play, units / 6, 0, edit got)
+      :sample(id) => @pay_song(id, play, units / 6, depth + 1, edit got)
       :dispute(id) => got.get_or_insert(:held("{id}"), 0) += units / 6
     }
   }
@@ -103,16 +143,16 @@ fn Book.pay_person(
   self,
   person: Id,
   song: Id?,  // This is none for a song that no deal names.
-  sale: Sale,
+  play: Play,
   units: Int,
   depth: Int,
   edit got: Map<Account, Int>,
 ) {
   if depth == 3 { fail Looped {} }
-  sixths = rule_for(@deals, person, song, sale)?.sixths else [Sixth.sample(0); 6]
+  sixths = rule_for(@deals, person, song, play)?.sixths else [Sixth.sample(0); 6]
   for sixth in sixths {
     match sixth {
-      :person(id) => @pay_person(id, song, sale, units / 6, depth + 1, edit got)
+      :person(id) => @pay_person(id, song, play, units / 6, depth + 1, edit got)
       :sample(_) => got.get_or_insert(:person("{person}"), 0) += units / 6
       :dispute(id) => got.get_or_insert(:held("{id}"), 0) += units / 6
     }
@@ -121,7 +161,10 @@ fn Book.pay_person(
 
 fn Book.pay(self, sales: [Sale]) -> Map<Account, Int> {
   var got = Map<Account, Int>()
-  for sale in sales { @pay_song(sale.song, sale, cent * sale.cents, 0, edit got) }
+  for sale in sales {
+    @pay_song(sale.song, Play { place: sale.place, day: sale.day }, cent * sale.cents, 0, edit got)
+  }
+
   got
 }
 
@@ -129,12 +172,12 @@ fn Book.loops(self) -> Bool {
   var got = Map<Account, Int>()
   for song in 0..3 {
     for place in Place.all {
-      for day in 1..=4 {
-        sale = Sale { song, place, day, cents: 0 }
-        @pay_song(song, sale, 0, 0, edit got) catch _ { return true }
+      for day in 0..=5 {
+        play = Play { place, day }
+        @pay_song(song, play, 0, 0, edit got) catch _ { return true }
         for person in 0..3 {
-          @pay_person(person, song, sale, 0, 0, edit got) catch _ { return true }
-          @pay_person(person, none, sale, 0, 0, edit got) catch _ { return true }
+          @pay_person(person, song, play, 0, 0, edit got) catch _ { return true }
+          @pay_person(person, none, play, 0, 0, edit got) catch _ { return true }
         }
       }
     }
@@ -148,9 +191,9 @@ fn date(day: Day) -> Date { Date { year: 2025, month: 1, day } }
 
 fn Rule.scope(self) -> Scope {
   Scope {
-    territories: if @place == :elsewhere { [] } else { [Text(@place.code)] },
-    from: date(min(@days.0, @days.1)),
-    through: date(max(@days.0, @days.1)),
+    territories: @named_places().map(place => Territory(place.code)),
+    from: if @covers(0) { none } else { date(min(@days.0, @days.1)) },
+    through: if @covers(5) { none } else { date(max(@days.0, @days.1)) },
   }
 }
 
@@ -176,7 +219,7 @@ fn Book.terms(self) -> Terms {
 
     terms.deals["{id}"] = @deals.filter(rule => rule.id == id).map(rule => Deal {
       scope: rule.scope(),
-      songs: if rule.song is some(song) { ["{song}"] } else { [] },
+      songs: rule.named_songs().map(song => Name("{song}")),
       cuts: rule.shares(other => :person(other)),
       disputed: rule.shares(other => :dispute(other)),
     })
