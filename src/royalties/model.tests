@@ -1,7 +1,7 @@
 // Compares the library with a slow, plain model, on small generated worlds. The model follows each
 // sixth of each statement separately, in whole numbers, and calls none of the library's code.
 import time { Date }
-import ./correction { Statement }
+import ./correction { Payments, Statement }
 import ./flow { Income }
 import ./fraction { Fraction, Share }
 import ./money { Money }
@@ -37,7 +37,11 @@ data Rule {
 
 data Book { splits: List<Rule>, deals: List<Rule> }
 data Draft { worldwide: [[Sixth; 6]; 3], splits: List<Rule>, deals: List<Rule> }
-data Sale { song: Id, place: Place, day: Day, cents: i16 }
+data Sale { song: Id, place: Place, day: Day, cents: i16, receipt: Receipt? }
+
+// Where a sale's money really went. Number 3 is someone whom no rule names.
+data Recipient { id: Int, is_fund: Bool } where 0 <= id <= 3
+data Receipt { payments: [(Recipient, i16)?; 2], gets_the_rest: Recipient }
 
 // Where and when a song was played.
 data Play { place: Place, day: AnyDay }
@@ -168,6 +172,28 @@ fn Book.pay(self, sales: [Sale]) -> Map<Account, Int> {
   got
 }
 
+// The cents that each account was paid, or none if the sale has no receipt.
+fn Sale.payments(self) -> Map<Account, Int>? {
+  receipt = try @receipt
+  listed = receipt.payments.filter_map(each => each).map(((who, cents)) => (who, Int(cents)))
+  var got = Map<Account, Int>()
+  for (who, cents) in listed + [(receipt.gets_the_rest, @cents - listed.sum(each => each.1))] {
+    account: Account = if who.is_fund { :held("{who.id}") } else { :person("{who.id}") }
+    got.get_or_insert(account, 0) += cents
+  }
+
+  got
+}
+
+fn Book.really_paid(self, sales: [Sale]) -> Map<Account, Int> {
+  var got = @pay(sales.filter(sale => sale.receipt is none))
+  for payments in sales.filter_map(sale => sale.payments()) {
+    for account, cents in payments { got.get_or_insert(account, 0) += cent * cents }
+  }
+
+  got
+}
+
 fn Book.loops(self) -> Bool {
   var got = Map<Account, Int>()
   for song in 0..3 {
@@ -184,6 +210,19 @@ fn Book.loops(self) -> Bool {
   }
 
   false
+}
+
+// Shares a pool by the largest remainders, handing out the odd cents one at a time.
+fn in_proportion(pool: Int, owed: [Int]) -> List<Int> {
+  if pool == 0 { return owed.map(_ => 0) }
+  var shares = owed.map(cents => pool * cents / owed.sum())
+  while shares.sum() < pool {
+    shortfalls = List.filled_by(owed.size, at => pool * owed[at] - shares[at] * owed.sum())
+    most = shortfalls.find_where(each => each == shortfalls.max()) else panic("somebody is owed")
+    shares[most] += 1
+  }
+
+  shares
 }
 
 // The same world, in the library's types.
@@ -228,6 +267,27 @@ fn Book.terms(self) -> Terms {
   terms
 }
 
+fn listed(got: Map<Account, Int>) -> Payments {
+  var payments = Payments {}
+  for account, cents in got {
+    match account {
+      :person(name) => payments.people[name] = Money.units(cents)
+      :held(dispute) => payments.held[dispute] = Money.units(cents)
+    }
+  }
+
+  payments
+}
+
+fn forecast_of(sales: [Sale]) -> List<Income> {
+  sales.map(sale => Income {
+    song: "{sale.song}",
+    territory: sale.place.code,
+    date: date(sale.day),
+    amount: Money.units(sale.cents),
+  })
+}
+
 fn case_of(before: Book, after: Book, sales: [Sale]) -> Case {
   Case {
     before: before.terms(),
@@ -237,6 +297,7 @@ fn case_of(before: Book, after: Book, sales: [Sale]) -> Case {
       territory: sale.place.code,
       date: date(sale.day),
       amount: Money.units(sale.cents),
+      paid: sale.payments().map(got => listed(got)),
     }),
   }
 }
@@ -262,7 +323,7 @@ test "what's paid and due is within a cent of the model, and a bystander owes no
     == Set.of(sales.map(sale => "{sale.song}")).keys().sorted()
   for song in report.songs {
     own_sales = sales.filter(sale => "{sale.song}" == song.song)
-    paid = before.pay(own_sales)
+    paid = before.really_paid(own_sales)
     due = after.pay(own_sales)
     expect song.income.units == own_sales.sum(sale => Int(sale.cents))
     expect (paid.keys() + due.keys()).all(
@@ -295,10 +356,7 @@ test "what's paid and due is within a cent of the model, and a bystander owes no
 test "future earnings are within a cent of the model" (draft: Draft, drawn: List<Sale>) {
   book = draft.book(false)
   sales = drawn.filter(sale => sale.cents >= 0)
-  forecast = case_of(book, book, sales).statements.map(each => {
-    Income { song: each.song, territory: each.territory, date: each.date, amount: each.amount }
-  })
-
+  forecast = forecast_of(sales)
   report = reconcile(Case { ..case_of(book, book, []), forecast })
   rounds = report.plan.rounds[1..]
   expect rounds.filter_map(round => round.date)
@@ -310,6 +368,61 @@ test "future earnings are within a cent of the model" (draft: Draft, drawn: List
       expect is_within_a_cent(payout.payable(), earned.get(payout.account) else 0)
     }
   }
+}
+
+type Sevenths = Int where 0 <= it <= 7
+
+test "a correction is settled from the forecast just as the model settles it" (
+  first: Draft,
+  second: Draft,
+  past: List<Sale>,
+  drawn: List<Sale>,
+  rate: Sevenths,
+) {
+  after = second.book(false)
+  future = drawn.filter(sale => sale.cents >= 0)
+  report = reconcile(Case {
+    ..case_of(first.book(false), after, past),
+    forecast: forecast_of(future),
+    recoupment_rate: Fraction.of(rate, 7),
+  })
+
+  days = Set.of(future.map(sale => sale.day)).keys().sorted()
+  expect report.plan.rounds[0].date is none
+  expect report.plan.rounds[1..].map(round => round.date) == days.map(day => some(date(day)))
+
+  accounts = report.plan.unsettled.map(each => each.account)
+  lines = Map.of(report.balances, line => (line.account, line))
+  expect Set.of(accounts).size == accounts.size
+  expect (lines.keys() + after.pay(future).keys()).all(account => accounts.has(account))
+
+  var balances = accounts.map(account => lines.get(account)?.balance().units else 0)
+  for round in report.plan.rounds {
+    expect round.payouts.map(payout => payout.account) == accounts
+
+    exact = after.pay(future.filter(sale => date(sale.day) == round.date))
+    var taken = List<Int>()
+    for at, payout in round.payouts {
+      debt = max(-balances[at], 0)
+      is_fund = payout.account is :held(_)
+      if round.date is none and is_fund {
+        expect payout.earned.units == (lines.get(payout.account)?.paid.units else 0).clamp(0, debt)
+      } else {
+        expect is_within_a_cent(payout.earned, exact.get(payout.account) else 0)
+      }
+
+      taken.push(min(debt, payout.earned.units * (if is_fund { 7 } else { rate }) / 7))
+    }
+
+    given = in_proportion(taken.sum(), balances.map(balance => max(balance, 0)))
+    for at, payout in round.payouts {
+      balances[at] -= given[at] - taken[at]
+      expect payout.adjustment.units == given[at] - taken[at]
+      expect payout.balance.units == balances[at]
+    }
+  }
+
+  expect report.plan.unsettled.map(each => each.balance.units) == balances
 }
 
 test "ownership is refused just when the model finds a loop" (draft: Draft, sales: List<Sale>) {
