@@ -39,11 +39,26 @@ pub spec fn respects_rate(payout: Payout, rate: Share) -> Bool {
     and (payout.balance >= 0 or not is_within_rate(taken + 1, payout.earned, rate))
 }
 
+// The cents that the account was owed as the round began.
+pub spec fn Payout.was_owed(self) -> Int { max(@balance.units + @adjustment.units, 0) }
+
+// Whether all that's repaid is shared in proportion to what's owed, to within a cent.
+pub spec fn is_in_proportion(payouts: [Payout]) -> Bool {
+  repaid = payouts.sum(payout => max(-payout.adjustment.units, 0))
+  owed = payouts.sum(payout => payout.was_owed())
+  every payout in payouts {
+    if payout.was_owed() > 0 {
+      -owed < payout.adjustment.units * owed - repaid * payout.was_owed() < owed
+    }
+  }
+}
+
 pub fn pay_out(positions: [Position], rate: Share) -> List<Payout> {
   require positions.sum(position => position.balance) == 0
   claim result.size == positions.size
   claim result.sum(payout => payout.adjustment) == 0
   claim result.sum(payout => payout.balance) == 0
+  claim is_in_proportion(result)
   claim every payout in result { payout.earned + payout.adjustment >= 0 }
   claim every at, payout in result {
     payout.account == positions[at].account
@@ -72,6 +87,13 @@ pub fn pay_out(positions: [Position], rate: Share) -> List<Payout> {
       adjustment,
       balance: position.balance - adjustment,
     })
+  }
+
+  prove payouts.map(payout => payout.was_owed()) == owed
+  prove payouts.map(payout => max(-payout.adjustment.units, 0))
+    == repayments.map(each => each.units)
+  prove every at, payout in payouts {
+    if owed[at] > 0 { payout.adjustment == catch_ups[at] }
   }
 
   payouts
@@ -117,6 +139,11 @@ fn share_out(pool: Money, owed: [Int]) -> List<Money> {
   proved require 0 <= pool.units <= owed.sum() and every cents in owed { cents >= 0 }
   claim result.size == owed.size and result.sum() == pool
   claim every at, share in result { 0 <= share.units <= owed[at] }
+  claim every at, share in result {
+    if owed[at] > 0 {
+      -owed.sum() < share.units * owed.sum() - pool.units * owed[at] < owed.sum()
+    }
+  }
 
   if pool == 0 { return List.filled(owed.size, Money(0)) }
   pool.split_by_weights(owed) else panic("what's repaid is owed to somebody")

@@ -3,7 +3,7 @@ import time { Date }
 import ./fraction { Share }
 import ./money { Money }
 import ./ownership { Account }
-import ./payout { Earnings, Payout, Position, is_part_of, pay_out, respects_rate }
+import ./payout { Earnings, Payout, Position, is_in_proportion, is_part_of, pay_out, respects_rate }
 
 // What each account is expected to earn on one day.
 pub data Payday { date: Date, earned: Map<Account, Earnings> }
@@ -28,10 +28,12 @@ pub fn Plan.open_balances(self) -> List<Balance> { @unsettled.filter(each => eac
 
 pub data Balance { account: Account, balance: Money }
 
-// Whether a round only moves money from account to account, and takes no more than the rate.
+// Whether a round only moves money from account to account, takes no more than the rate, and shares
+// that in proportion.
 pub spec fn is_fair(round: Round, accounts: [Balance], rate: Share) -> Bool {
   round.payouts.size == accounts.size
     and round.payouts.sum(payout => payout.adjustment.units) == 0
+    and is_in_proportion(round.payouts)
     and every at, payout in round.payouts {
       payout.account == accounts[at].account and respects_rate(payout, rate)
     }
@@ -59,6 +61,16 @@ pub spec fn is_accounted_for(opening: [Balance], rounds: [Round], closing: [Bala
   }
 }
 
+// Whether the balances in each round are the opening ones, less all that has been moved so far.
+pub spec fn shows_balances(opening: [Balance], rounds: [Round]) -> Bool {
+  every number, round in rounds {
+    every at, start in opening {
+      round.payouts.get(at) is some(payout)
+        and payout.balance.units == start.balance.units - adjusted(rounds[..=number], at)
+    }
+  }
+}
+
 // `opening` has to list everyone who earns on the paydays, and its balances have to sum to zero.
 // `released` is the money that held funds can hand over now, which is their earnings in the first
 // round.
@@ -72,6 +84,7 @@ pub fn settle(
   claim result.rounds.size == paydays.size + 1
   claim every round in result.rounds { is_fair(round, opening, rate) }
   claim is_accounted_for(opening, result.rounds, result.unsettled)
+  claim shows_balances(opening, result.rounds)
   claim uses_earnings(result.rounds[0], none, released)
   claim every at, payday in paydays {
     uses_earnings(result.rounds[at + 1], payday.date, payday.earned)
@@ -85,6 +98,7 @@ pub fn settle(
     // Each round is fair by itself, and `pay_out` only ever moves a balance toward 0.
     invariant every round in plan.rounds { is_fair(round, opening, rate) }
     invariant is_accounted_for(opening, plan.rounds, plan.unsettled)
+    invariant shows_balances(opening, plan.rounds)
     invariant every at in 0..done {
       uses_earnings(plan.rounds[at + 1], paydays[at].date, paydays[at].earned)
     }

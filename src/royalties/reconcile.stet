@@ -31,13 +31,16 @@ pub data Report {
   plan: Plan,
 }
 
-// Whether the plan's account at this position is the line's, and gets no more than its balance.
-pub spec fn settles(planned: Plan, at: Int, line: Line) -> Bool {
+// Whether the plan moves the account at this position toward 0 from its balance, and never past it.
+pub spec fn settles(planned: Plan, at: Int, balance: Int) -> Bool {
   left = planned.unsettled.get(at) else return false
-  balance = line.due.units - line.paid.units
-  left.account == line.account
-    and plan.adjusted(planned.rounds, at) + left.balance.units == balance
+  plan.adjusted(planned.rounds, at) + left.balance.units == balance
     and is_part_of(left.balance.units, balance)
+    and every number, round in planned.rounds {
+      round.payouts.get(at) is some(payout)
+        and is_part_of(payout.adjustment.units, balance)
+        and payout.balance.units == balance - plan.adjusted(planned.rounds[..=number], at)
+    }
 }
 
 pub fn reconcile(case: Case) -> Report fails Refusal {
@@ -53,14 +56,15 @@ pub fn reconcile(case: Case) -> Report fails Refusal {
   }
 
   claim if succeeds {
-    every at, line in result.balances { settles(result.plan, at, line) }
+    every at, line in result.balances {
+      settles(result.plan, at, line.due.units - line.paid.units)
+        and result.plan.unsettled[at].account == line.account
+    }
   }
 
   // Someone who only earns in the future is left alone.
   claim if succeeds {
-    every at in result.balances.size..result.plan.unsettled.size {
-      plan.adjusted(result.plan.rounds, at) == 0
-    }
+    every at in result.balances.size..result.plan.unsettled.size { settles(result.plan, at, 0) }
   }
 
   before = checked(:before, case.before)
