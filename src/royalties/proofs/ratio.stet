@@ -1,0 +1,216 @@
+// The algebra of ratios, from Euclid's algorithm up to sums.
+part of ratio
+
+spec fn gcd(a: Int, b: Int) -> Int {
+  opaque
+  require b > 0
+  decreases b
+  claim result > 0
+
+  if a.floor_mod(b) == 0 { b } else { gcd(b, a.floor_mod(b)) }
+}
+
+// `a` and `b`, each divided by their greatest common divisor.
+spec fn reduced(a: Int, b: Int) -> (Int, Int) {
+  require b > 0
+  decreases b
+  claim result.0 * gcd(a, b) == a and result.1 * gcd(a, b) == b
+
+  if a.floor_mod(b) == 0 { return (a.floor_div(b), 1) }
+  rest = reduced(b, a.floor_mod(b))
+  (a.floor_div(b) * rest.0 + rest.1, rest.0)
+}
+
+proof fn gcd_scales(a: Int, b: Int, factor: Int) {
+  require b > 0, factor > 0
+  decreases b
+  claim gcd(a * factor, b * factor) == gcd(a, b) * factor
+
+  prove (a * factor).floor_mod(b * factor) == a.floor_mod(b) * factor
+  if a.floor_mod(b) != 0 { gcd_scales(b, a.floor_mod(b), factor) }
+}
+
+// `of` only divides out a common factor.
+proof fn factors(top: Int, bottom: Int) {
+  require bottom > 0
+  claim top == of(top, bottom).top * gcd(top, bottom)
+  claim bottom == of(top, bottom).bottom * gcd(top, bottom)
+
+  unfold of(top, bottom)
+}
+
+pub proof fn of_equals(top: Int, bottom: Int) {
+  require bottom > 0
+  claim of(top, bottom).equals(top, bottom)
+
+  factors(top, bottom)
+}
+
+pub proof fn has_one_form(a: Ratio, top: Int, bottom: Int) {
+  require bottom > 0, a.equals(top, bottom)
+  claim a == of(top, bottom)
+
+  gcd_scales(a.top, a.bottom, bottom)
+  gcd_scales(top, bottom, a.bottom)
+  factors(top, bottom)
+  prove a.bottom == of(top, bottom).bottom
+}
+
+pub proof fn cross_multiplies(a: Int, b: Int, c: Int, d: Int) {
+  require b > 0, d > 0, a * d == c * b
+  claim of(a, b) == of(c, d)
+
+  of_equals(a, b)
+  has_one_form(of(a, b), c, d)
+}
+
+// Arithmetic gives the same answers whether or not a / b and c / d are reduced first.
+pub proof fn unreduced(a: Int, b: Int, c: Int, d: Int) {
+  require b > 0, d > 0
+  claim of(a, b).plus(of(c, d)) == of(a * d + c * b, b * d)
+  claim of(a, b).minus(of(c, d)) == of(a * d - c * b, b * d)
+  claim of(a, b).times(of(c, d)) == of(a * c, b * d)
+
+  x = of(a, b)
+  y = of(c, d)
+  of_equals(a, b)
+  of_equals(c, d)
+  cross_multiplies(x.top * y.bottom + y.top * x.bottom, x.bottom * y.bottom, a * d + c * b, b * d)
+  cross_multiplies(x.top * y.bottom - y.top * x.bottom, x.bottom * y.bottom, a * d - c * b, b * d)
+  cross_multiplies(x.top * y.top, x.bottom * y.bottom, a * c, b * d)
+  unfold x.plus(y)
+  unfold x.minus(y)
+  unfold x.times(y)
+}
+
+pub proof fn identities(a: Ratio) {
+  claim a.plus(zero()) == a and zero().plus(a) == a
+  claim a.times(one()) == a
+  claim a.times(zero()) == zero() and zero().times(a) == zero()
+
+  has_one_form(a, a.top, a.bottom)
+  has_one_form(zero(), 0, a.bottom)
+}
+
+pub proof fn wholes_add(a: Int, b: Int) {
+  claim whole(a).plus(whole(b)) == whole(a + b)
+
+  has_one_form(whole(a + b), a + b, 1)
+}
+
+pub proof fn plus_commutes(a: Ratio, b: Ratio) {
+  claim a.plus(b) == b.plus(a)
+
+  unfold a.plus(b)
+  unfold b.plus(a)
+}
+
+pub proof fn plus_regroups(a: Ratio, b: Ratio, c: Ratio) {
+  claim a.plus(b).plus(c) == a.plus(b.plus(c))
+
+  has_one_form(a, a.top, a.bottom)
+  has_one_form(c, c.top, c.bottom)
+  unfold a.plus(b)
+  unfold b.plus(c)
+  unreduced(a.top * b.bottom + b.top * a.bottom, a.bottom * b.bottom, c.top, c.bottom)
+  unreduced(a.top, a.bottom, b.top * c.bottom + c.top * b.bottom, b.bottom * c.bottom)
+}
+
+pub proof fn plus_swaps(a: Ratio, b: Ratio, c: Ratio) {
+  claim a.plus(b).plus(c) == a.plus(c).plus(b)
+
+  plus_regroups(a, b, c)
+  plus_regroups(a, c, b)
+  plus_commutes(b, c)
+}
+
+pub proof fn times_regroups(a: Ratio, b: Ratio, c: Ratio) {
+  claim a.times(b).times(c) == a.times(b.times(c))
+
+  has_one_form(a, a.top, a.bottom)
+  has_one_form(c, c.top, c.bottom)
+  unfold a.times(b)
+  unfold b.times(c)
+  unreduced(a.top * b.top, a.bottom * b.bottom, c.top, c.bottom)
+  unreduced(a.top, a.bottom, b.top * c.top, b.bottom * c.bottom)
+}
+
+pub proof fn times_commutes(a: Ratio, b: Ratio) {
+  claim a.times(b) == b.times(a)
+
+  unfold a.times(b)
+  unfold b.times(a)
+}
+
+pub proof fn distributes(a: Ratio, b: Ratio, c: Ratio) {
+  claim a.plus(b).times(c) == a.times(c).plus(b.times(c))
+
+  top = a.top * b.bottom + b.top * a.bottom
+  has_one_form(c, c.top, c.bottom)
+  unfold a.plus(b)
+  unfold a.times(c)
+  unfold b.times(c)
+  unreduced(top, a.bottom * b.bottom, c.top, c.bottom)
+  unreduced(a.top * c.top, a.bottom * c.bottom, b.top * c.top, b.bottom * c.bottom)
+  cross_multiplies(
+    top * c.top,
+    a.bottom * b.bottom * c.bottom,
+    a.top * c.top * (b.bottom * c.bottom) + b.top * c.top * (a.bottom * c.bottom),
+    a.bottom * c.bottom * (b.bottom * c.bottom),
+  )
+}
+
+// A share and what it leaves make one whole.
+pub proof fn leaves_the_rest(share: Ratio) {
+  claim share.plus(one().minus(share)) == one()
+  claim if share.is_at_most(one()) { not one().minus(share).is_negative() }
+
+  rest = share.bottom - share.top
+  unfold one().minus(share)
+  has_one_form(share, share.top, share.bottom)
+  unreduced(share.top, share.bottom, rest, share.bottom)
+  has_one_form(one(), share.top * share.bottom + rest * share.bottom, share.bottom * share.bottom)
+  factors(rest, share.bottom)
+}
+
+pub proof fn sum_joins(first: [Ratio], second: [Ratio]) {
+  claim sum(first + second) == sum(first).plus(sum(second))
+
+  identities(sum(first))
+  if second.last() is some(last) {
+    rest = second[..second.size - 1]
+    sum_joins(first, rest)
+    prove (first + second)[..first.size + rest.size] == first + rest
+    plus_regroups(sum(first), sum(rest), last)
+  }
+}
+
+// Adding to one item adds the same to the sum.
+pub proof fn sum_grows_at(before: [Ratio], after: [Ratio], at: Int, more: Ratio) {
+  require 0 <= at < before.size, after == before.with_item_at(at, before[at].plus(more))
+  claim sum(after) == sum(before).plus(more)
+
+  end = before.size - 1
+  if at < end {
+    sum_grows_at(before[..end], after[..end], at, more)
+    plus_swaps(sum(before[..end]), more, before[end])
+  } else {
+    prove after[..end] == before[..end]
+    plus_regroups(sum(before[..end]), before[end], more)
+  }
+}
+
+pub proof fn sum_scales(ratios: [Ratio], factor: Ratio, scaled: [Ratio]) {
+  require scaled == ratios.map(each => factor.times(each))
+  claim sum(scaled) == factor.times(sum(ratios))
+
+  identities(factor)
+  if ratios.last() is some(last) {
+    rest = ratios[..ratios.size - 1]
+    sum_scales(rest, factor, scaled[..rest.size])
+    distributes(sum(rest), last, factor)
+    times_commutes(factor, sum(rest))
+    times_commutes(factor, last)
+    times_commutes(factor, sum(ratios))
+  }
+}
