@@ -1,6 +1,7 @@
 // Exact fractions of any size. A third of a fifth of a cent stays exactly that, however long the
 // chain of shares is, so nothing has to be rounded until the end.
 import big { Integer }
+import ./ratio { Ratio }
 
 // A Fraction is kept in its lowest terms, so `==` compares values.
 pub type Fraction { pub readonly numerator: Integer, pub readonly denominator: Integer }
@@ -10,27 +11,35 @@ pub Fraction is Equal
 
 pub type Share = Fraction where it.is_share(), "must be from 0% to 100%"
 
-// Whether this is the same number as `numerator / denominator`.
-pub spec fn Fraction.equals(self, numerator: Int, denominator: Int) -> Bool {
-  @numerator.value() * denominator == numerator * @denominator.value()
-}
+pub spec fn Fraction.value(self) -> Ratio { ratio.of(@numerator.value(), @denominator.value()) }
+
+pub spec fn total(fractions: [Fraction]) -> Ratio { ratio.sum(fractions.map(each => each.value())) }
 
 pub fn Fraction.whole(n: Int) -> Fraction {
   claim result.numerator.value() == n and result.denominator.value() == 1
+  claim result.value() == ratio.whole(n)
 
+  proof ratio.has_one_form(ratio.whole(n), n, 1)
   Fraction { numerator: Integer.from_int(n), denominator: Integer.from_int(1) }
 }
 
 pub fn Fraction.of(numerator: Int, denominator: Int) -> Fraction {
   require denominator > 0
-  claim result.equals(numerator, denominator)
+  claim result.value() == ratio.of(numerator, denominator)
 
   in_lowest_terms(Integer.from_int(numerator), Integer.from_int(denominator))
 }
 
 fn in_lowest_terms(numerator: Integer, denominator: Integer) -> Fraction {
   proved require denominator.value() > 0
-  claim result.equals(numerator.value(), denominator.value())
+  claim result.value() == ratio.of(numerator.value(), denominator.value()) by {
+    ratio.cross_multiplies(
+      result.numerator.value(),
+      result.denominator.value(),
+      numerator.value(),
+      denominator.value(),
+    )
+  }
 
   divisor = numerator.magnitude.gcd(denominator.magnitude).to_integer()
   Fraction {
@@ -48,11 +57,9 @@ fn divide_exactly(n: Integer, divisor: Integer) -> Integer {
 }
 
 pub fn Fraction.plus(self, other: Fraction) -> Fraction {
-  claim result.equals(
-    @numerator.value() * other.denominator.value() + other.numerator.value() * @denominator.value(),
-    @denominator.value() * other.denominator.value(),
-  )
+  claim result.value() == @value().plus(other.value())
 
+  proof by_parts(self, other)
   in_lowest_terms(
     @numerator.mul(other.denominator).add(other.numerator.mul(@denominator)),
     @denominator.mul(other.denominator),
@@ -60,60 +67,78 @@ pub fn Fraction.plus(self, other: Fraction) -> Fraction {
 }
 
 pub fn Fraction.minus(self, other: Fraction) -> Fraction {
-  @plus(Fraction { numerator: other.numerator.neg(), denominator: other.denominator })
+  claim result.value() == @value().minus(other.value())
+
+  negated = Fraction { numerator: other.numerator.neg(), denominator: other.denominator }
+  proof {
+    by_parts(self, other)
+    by_parts(self, negated)
+  }
+
+  @plus(negated)
 }
 
 pub fn Fraction.times(self, other: Fraction) -> Fraction {
-  claim result.equals(
-    @numerator.value() * other.numerator.value(),
-    @denominator.value() * other.denominator.value(),
-  )
+  claim result.value() == @value().times(other.value())
 
+  proof by_parts(self, other)
   in_lowest_terms(@numerator.mul(other.numerator), @denominator.mul(other.denominator))
 }
 
-// The sum of some fractions as it's taught in school, over the product of their denominators.
-pub spec fn common_denominator(fractions: [Fraction]) -> Int {
-  claim result > 0
+proof fn by_parts(first: Fraction, second: Fraction) {
+  spec (a, b) = (first.numerator.value(), first.denominator.value())
+  spec (c, d) = (second.numerator.value(), second.denominator.value())
+  claim first.value().plus(second.value()) == ratio.of(a * d + c * b, b * d)
+  claim first.value().minus(second.value()) == ratio.of(a * d - c * b, b * d)
+  claim first.value().times(second.value()) == ratio.of(a * c, b * d)
+  claim (first.value() == second.value()) == (a * d == c * b)
 
-  last = fractions.last() else return 1
-  common_denominator(fractions[..fractions.size - 1]) * last.denominator.value()
-}
-
-pub spec fn summed_numerator(fractions: [Fraction]) -> Int {
-  last = fractions.last() else return 0
-  rest = fractions[..fractions.size - 1]
-  summed_numerator(rest) * last.denominator.value()
-    + last.numerator.value() * common_denominator(rest)
+  ratio.unreduced(a, b, c, d)
+  ratio.of_equals(a, b)
+  ratio.of_equals(c, d)
+  if a * d == c * b { ratio.cross_multiplies(a, b, c, d) }
 }
 
 pub fn sum(fractions: [Fraction]) -> Fraction {
-  claim result.equals(summed_numerator(fractions), common_denominator(fractions))
+  claim result.value() == total(fractions)
 
-  var total = Fraction.whole(0)
+  var so_far = Fraction.whole(0)
   for at, fraction in fractions {
-    invariant total.equals(summed_numerator(fractions[..at]), common_denominator(fractions[..at]))
+    invariant so_far.value() == total(fractions[..at])
 
-    total = total.plus(fraction)
+    so_far = so_far.plus(fraction)
   }
 
-  total
+  so_far
+}
+
+// This is `==` for code with claims, since lowest terms rest on a gcd that's only tested.
+pub fn Fraction.is_worth(self, other: Fraction) -> Bool {
+  claim result == (@value() == other.value())
+
+  proof by_parts(self, other)
+  @numerator.mul(other.denominator).compare(other.numerator.mul(@denominator)) == 0
 }
 
 pub fn Fraction.is_one(self) -> Bool {
-  claim result == @equals(1, 1)
+  claim result == (@value() == ratio.one())
 
-  @numerator.compare(@denominator) == 0
+  @is_worth(Fraction.whole(1))
 }
 
 pub fn Fraction.is_share(self) -> Bool {
   claim result == (0 <= @numerator.value() <= @denominator.value())
+  claim result == (not @value().is_negative() and @value().is_at_most(ratio.one()))
 
+  proof ratio.of_equals(@numerator.value(), @denominator.value())
   @numerator.compare(Integer.from_int(0)) >= 0 and @numerator.compare(@denominator) <= 0
 }
 
 // Returns none if the answer doesn't fit in an Int.
 pub fn Fraction.round(self, rounding: Round) -> Int? {
+  claim if rounding is :floor and result is some(n) { n == @value().floor() }
+
+  proof ratio.floor_of(@numerator.value(), @denominator.value())
   rounded = @numerator.div_rounded(@denominator, rounding) else panic("a denominator isn't 0")
   rounded.to_int()
 }

@@ -42,3 +42,8 @@ test "a long chain of shares loses nothing" {
   for _ in 0..100 { part = part.times(Fraction.whole(7)) }
   expect part.is_one()
 }
+
+test "equal values have equal forms" (a: i8, b: Denominator, c: i8, d: Denominator) {
+  expect Fraction.of(a, b).is_worth(Fraction.of(a * d, b * d))
+  expect Fraction.of(a, b).is_worth(Fraction.of(c, d)) == (Fraction.of(a, b) == Fraction.of(c, d))
+}

@@ -13,6 +13,7 @@ pub spec fn one() -> Ratio { whole(1) }
 
 pub spec fn of(top: Int, bottom: Int) -> Ratio {
   opaque
+
   require bottom > 0
 
   lowest = reduced(top, bottom)
@@ -34,6 +35,14 @@ pub spec fn Ratio.is_near(self, n: Int) -> Bool {
   opaque
   (n - 1) * @bottom < @top < (n + 1) * @bottom
 }
+
+pub spec fn Ratio.floor(self) -> Int {
+  opaque
+  @top.floor_div(@bottom)
+}
+
+// The nearest whole number, or the higher of two that tie.
+pub spec fn Ratio.nearest(self) -> Int { of(1, 2).plus(self).floor() }
 
 pub spec fn Ratio.plus(self, other: Ratio) -> Ratio {
   opaque

@@ -4,6 +4,7 @@ import json { Json }
 import time { Date }
 import unicode
 import ./fraction { Fraction, Share }
+import ./ratio
 
 // A song, a person, a publisher or a dispute. Names are compared exactly, so a stray space would
 // quietly make two people of one.
@@ -37,12 +38,11 @@ pub data Split {
 }
 
 pub spec fn Split.is_whole(self) -> Bool {
-  shares = @owners.values() + @samples.values() + @disputed.values()
-  fraction.summed_numerator(shares) == fraction.common_denominator(shares)
+  fraction.total(@owners.values() + @samples.values() + @disputed.values()) == ratio.one()
 }
 
 pub fn Split.total(self) -> Fraction {
-  claim result.equals(1, 1) == @is_whole()
+  claim (result.value() == ratio.one()) == @is_whole()
 
   fraction.sum(@owners.values() + @samples.values() + @disputed.values())
 }

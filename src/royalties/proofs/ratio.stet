@@ -3,6 +3,7 @@ part of ratio
 
 spec fn gcd(a: Int, b: Int) -> Int {
   opaque
+
   require b > 0
   decreases b
   claim result > 0
@@ -27,6 +28,7 @@ proof fn gcd_scales(a: Int, b: Int, factor: Int) {
   claim gcd(a * factor, b * factor) == gcd(a, b) * factor
 
   prove (a * factor).floor_mod(b * factor) == a.floor_mod(b) * factor
+
   if a.floor_mod(b) != 0 { gcd_scales(b, a.floor_mod(b), factor) }
 }
 
@@ -171,6 +173,25 @@ pub proof fn leaves_the_rest(share: Ratio) {
   unreduced(share.top, share.bottom, rest, share.bottom)
   has_one_form(one(), share.top * share.bottom + rest * share.bottom, share.bottom * share.bottom)
   factors(rest, share.bottom)
+}
+
+pub proof fn floor_of(top: Int, bottom: Int) {
+  require bottom > 0
+  claim of(top, bottom).floor() == top.floor_div(bottom)
+
+  factors(top, bottom)
+  unfold of(top, bottom).floor()
+}
+
+// Rounding both ends of a step changes its length by less than 1.
+pub proof fn rounded_step_is_near(start: Ratio, step: Ratio) {
+  claim step.is_near(start.plus(step).nearest() - start.nearest())
+
+  from = of(1, 2).plus(start)
+  plus_regroups(of(1, 2), start, step)
+  unfold from.plus(step)
+  unfold from.floor()
+  floor_of(from.top * step.bottom + step.top * from.bottom, from.bottom * step.bottom)
 }
 
 pub proof fn sum_joins(first: [Ratio], second: [Ratio]) {
