@@ -3,10 +3,14 @@ import time { Date, DayNumber }
 import ./terms { Name, Scope, Territory }
 
 pub const first_day: DayNumber = -719_528
-const last_day: DayNumber = 2_932_896
+pub const last_day: DayNumber = 2_932_896
 
 // Where and when income was earned. A territory of none stands for any that the terms don't name.
 pub data Occasion { territory: Territory?, day: DayNumber }
+
+pub spec fn Occasion.of(territory: Territory, date: Date) -> Occasion {
+  Occasion { territory, day: date.day_number() }
+}
 
 pub Occasion is Shown {
   fn text(self) -> Text {
@@ -21,59 +25,277 @@ pub data Overlap { song: Name?, occasion: Occasion }
 // An entry that lists no songs is for all of them.
 pub data Entry<T: Owned> { scope: Scope, songs: List<Name> = [], value: T }
 
-type Period { first: DayNumber, last: DayNumber, entry: Size }
-
-// Each list of periods is sorted, and has no overlaps.
-pub type Schedule<T: Owned> {
-  pub readonly entries: List<Entry<T>>,
-  periods: Map<(Name?, Territory?), List<Period>>,
+pub fn first_day_of(scope: Scope) -> DayNumber {
+  if scope.from is some(date) { date.day_number() } else { first_day }
 }
 
-pub fn Schedule.of(take entries: List<Entry<T>>) -> Schedule<T> {
-  var periods = Map<(Name?, Territory?), List<Period>>()
-  for at, entry in entries {
-    period = Period {
-      first: entry.scope.from.map(date => date.day_number()) else first_day,
-      last: entry.scope.through.map(date => date.day_number()) else last_day,
-      entry: at,
-    }
+pub fn last_day_of(scope: Scope) -> DayNumber {
+  if scope.through is some(date) { date.day_number() } else { last_day }
+}
 
-    for song in each_or_any(entry.songs) {
-      for territory in each_or_any(entry.scope.territories) {
-        periods.get_or_insert((song, territory), []).push(period)
+pub spec fn spans(scope: Scope, day: Int) -> Bool {
+  first_day_of(scope) <= day <= last_day_of(scope)
+}
+
+// An empty list has no limit. Only that allows none, which stands for any unlisted name.
+pub spec fn allows<N: Equal>(listed: [N], name: N?) -> Bool {
+  listed.is_empty() or (name is some(wanted) and listed.has(wanted))
+}
+
+pub spec fn includes(scope: Scope, occasion: Occasion) -> Bool {
+  allows(scope.territories, occasion.territory) and spans(scope, occasion.day)
+}
+
+// What a split or a deal is limited to.
+pub spec data Limits { scope: Scope, songs: List<Name> }
+
+pub spec fn Entry.limits(self) -> Limits { Limits { scope: @scope, songs: @songs } }
+
+pub spec fn Limits.apply(self, song: Name?, occasion: Occasion) -> Bool {
+  allows(@songs, song) and includes(@scope, occasion)
+}
+
+// Naming the song counts for more than naming the territory.
+pub spec fn Limits.specificity(self) -> Int {
+  (if @songs.is_empty() { 0 } else { 2 }) + (if @scope.territories.is_empty() { 0 } else { 1 })
+}
+
+// The position of the most specific limits that apply.
+pub spec fn chosen(all: [Limits], song: Name?, occasion: Occasion) -> Int? {
+  opaque
+
+  claim if result is some(at) { 0 <= at < all.size and all[at].apply(song, occasion) }
+  claim every other in all {
+    if other.apply(song, occasion) {
+      result is some(at) and all[at].specificity() >= other.specificity()
+    }
+  }
+
+  applying(all, 3, song, occasion)
+    else applying(all, 2, song, occasion)
+    else applying(all, 1, song, occasion)
+    else applying(all, 0, song, occasion)
+}
+
+spec fn applying(all: [Limits], specificity: Int, song: Name?, occasion: Occasion) -> Int? {
+  all.find_where(limits => limits.specificity() == specificity and limits.apply(song, occasion))
+}
+
+// The choice only depends on which of the limits apply.
+pub proof fn same_choice(
+  all: [Limits],
+  song: Name?,
+  occasion: Occasion,
+  other_song: Name?,
+  other: Occasion,
+) {
+  require every limits in all {
+    limits.apply(song, occasion) == limits.apply(other_song, other)
+  }
+
+  claim chosen(all, song, occasion) == chosen(all, other_song, other)
+
+  prove every n in 0..4 {
+    applying(all, n, song, occasion) == applying(all, n, other_song, other)
+  }
+
+  unfold chosen(all, song, occasion)
+  unfold chosen(all, other_song, other)
+}
+
+type Period { first: DayNumber, last: DayNumber, entry: Size }
+
+// The periods of the entries that name each song and territory. A none is for those that name none.
+type Index = Map<(Name?, Territory?), List<Period>>
+
+spec fn is_listed<N: Equal>(listed: [N], name: N?) -> Bool {
+  if name is some(wanted) { listed.has(wanted) } else { listed.is_empty() }
+}
+
+spec fn Limits.lists(self, key: (Name?, Territory?)) -> Bool {
+  is_listed(@songs, key.0) and is_listed(@scope.territories, key.1)
+}
+
+spec fn is_filed(index: Index, key: (Name?, Territory?), period: Period) -> Bool {
+  index.get(key) is some(list) and list.has(period)
+}
+
+spec fn belongs(all: [Limits], key: (Name?, Territory?), period: Period) -> Bool {
+  limits = all.get(period.entry) else return false
+  limits.lists(key)
+    and period.first == first_day_of(limits.scope)
+    and period.last == last_day_of(limits.scope)
+}
+
+spec fn is_index_of(index: Index, all: [Limits]) -> Bool {
+  every key: (Name?, Territory?) {
+    every period: Period { is_filed(index, key, period) == belongs(all, key, period) }
+  }
+}
+
+spec fn is_one_after_another(list: [Period]) -> Bool {
+  every later in 0..list.size {
+    every at in 0..later {
+      list[at].first <= list[later].first and list[at].last < list[later].first
+    }
+  }
+}
+
+pub type Schedule<T: Owned> { pub readonly entries: List<Entry<T>>, periods: Index }
+  claim is_index_of(@periods, @entries.map(entry => entry.limits()))
+  claim every _, list in @periods { is_one_after_another(list) }
+
+pub spec fn Schedule.limits(self) -> [Limits] { @entries.map(entry => entry.limits()) }
+
+pub fn Schedule.of(take entries: List<Entry<T>>) -> Schedule<T> {
+  claim if succeeds { identical(result.entries, old entries) }
+
+  spec all = entries.map(entry => entry.limits())
+  var periods = Index()
+  for at, entry in entries {
+    invariant is_index_of(periods, all[..at])
+
+    period = Period { first: first_day_of(entry.scope), last: last_day_of(entry.scope), entry: at }
+    file(edit periods, entry.songs, entry.scope.territories, period)
+  }
+
+  sort_periods(edit periods)
+  Schedule { entries, periods }
+}
+
+fn file(edit index: Index, songs: [Name], territories: [Territory], period: Period) {
+  claim every key: (Name?, Territory?) {
+    every other: Period {
+      is_filed(index, key, other)
+        == (is_filed(old index, key, other)
+          or (other == period and is_listed(songs, key.0) and is_listed(territories, key.1)))
+    }
+  }
+
+  places = each_or_any(territories)
+  keys = each_or_any(songs).flat_map(song => places.map(territory => (song, territory)))
+  prove every key: (Name?, Territory?) {
+    keys.has(key) == (is_listed(songs, key.0) and is_listed(territories, key.1))
+  }
+
+  for at, each in keys {
+    invariant every key: (Name?, Territory?) {
+      every other: Period {
+        is_filed(index, key, other)
+          == (is_filed(old index, key, other) or (other == period and keys[..at].has(key)))
       }
     }
-  }
 
-  for (song, territory), edit list in periods {
-    list.sort_by(period => period.first)
-    for at in 1..list.size {
-      day = list[at].first
-      if day <= list[at - 1].last { fail Overlap { song, occasion: Occasion { territory, day } } }
-    }
+    index.get_or_insert(each, []).push(period)
   }
-
-  Schedule { entries, periods }
 }
 
 // The distinct names in a list, or just none if the list is empty and so has no limit.
 fn each_or_any<N: Key + Copy + Owned>(names: [N]) -> List<N?> {
-  if names.is_empty() { [none] } else { Set.of(names).map(name => some(name)) }
+  claim every name: N? { result.has(name) == is_listed(names, name) }
+
+  if names.is_empty() { [none] } else { Set.of(names).keys().map(name => some(name)) }
+}
+
+fn sort_periods(edit index: Index) {
+  claim if succeeds {
+    every _, list in index { is_one_after_another(list) }
+  }
+
+  claim if succeeds {
+    every key: (Name?, Territory?) {
+      every period: Period {
+        is_filed(index, key, period) == is_filed(old index, key, period)
+      }
+    }
+  }
+
+  for (song, territory), edit list in index {
+    if sort_and_find_overlap(edit list) is some(day) {
+      fail Overlap { song, occasion: Occasion { territory, day } }
+    }
+  }
+}
+
+fn sort_and_find_overlap(edit list: List<Period>) -> DayNumber? {
+  claim if result is none { is_one_after_another(list) }
+  claim every period: Period { list.has(period) == (old list).has(period) }
+
+  list.sort_by(period => period.first)
+  for at in 1..list.size {
+    if list[at].first <= list[at - 1].last { return list[at].first }
+  }
+
+  none
 }
 
 // An entry that names the song comes first, and then one that names the territory.
 pub fn Schedule.in_force(self, song: Name?, occasion: Occasion) -> read T? {
+  claim match chosen(@limits(), song, occasion) {
+    some(at) => result is some(value) and identical(value, @entries[at].value)
+    none => result is none
+  }
+
   at = @find(song, occasion.territory, occasion.day)
     else @find(song, none, occasion.day)
     else @find(none, occasion.territory, occasion.day)
     else @find(none, none, occasion.day)
+  proof chosen_by_key(@limits(), song, occasion)
   @entries[try at].value
 }
 
+spec fn found(all: [Limits], song: Name?, territory: Territory?, day: Int) -> Int? {
+  opaque
+  all.find_where(limits => limits.lists((song, territory)) and spans(limits.scope, day))
+}
+
+proof fn chosen_by_key(all: [Limits], song: Name?, occasion: Occasion) {
+  spec (territory, day) = (occasion.territory, occasion.day)
+  claim chosen(all, song, occasion)
+    == (found(all, song, territory, day)
+      else found(all, song, none, day)
+      else found(all, none, territory, day)
+      else found(all, none, none, day))
+
+  prove applying(all, 3, song, occasion)
+    == if song is none or territory is none { none } else { found(all, song, territory, day) }
+  prove applying(all, 2, song, occasion)
+    == if song is none { none } else { found(all, song, none, day) }
+  prove applying(all, 1, song, occasion)
+    == if territory is none { none } else { found(all, none, territory, day) }
+  prove applying(all, 0, song, occasion) == found(all, none, none, day)
+  unfold chosen(all, song, occasion)
+}
+
 fn Schedule.find(self, song: Name?, territory: Territory?, day: DayNumber) -> Size? {
-  periods = try @periods.get((song, territory))
-  period = try periods.get(periods.partition_point(period => period.last < day))
-  if period.first <= day { period.entry } else { none }
+  claim result == found(@limits(), song, territory, day)
+
+  proof {
+    unfold found(@limits(), song, territory, day)
+    if found(@limits(), song, territory, day) is some(at) {
+      scope = @entries[at].scope
+      prove is_filed(@periods, (song, territory), Period {
+        first: first_day_of(scope),
+        last: last_day_of(scope),
+        entry: at,
+      })
+    }
+  }
+
+  period = try period_on(try @periods.get((song, territory)), day)
+  prove belongs(@limits(), (song, territory), period)
+  period.entry
+}
+
+fn period_on(periods: [Period], day: DayNumber) -> Period? {
+  proved require is_one_after_another(periods)
+  claim if result is some(period) { periods.has(period) and period.first <= day <= period.last }
+  claim every period in periods {
+    if period.first <= day <= period.last { result == period }
+  }
+
+  period = try periods.get(periods.partition_point(period => period.first <= day) - 1)
+  if day <= period.last { period } else { none }
 }
 
 // The occasions that some scopes can tell apart: each territory that they name and one for all the
