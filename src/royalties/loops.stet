@@ -5,8 +5,6 @@
 // could still loop: first with scopes ignored, then for each song, and then for each territory.
 part of ownership
 
-type Rule = Entry<List<Portion>>
-
 fn Ownership.refuse_loops(self) {
   for group in @circles(@schedules.keys(), _ => true) {
     for song in any_and_each(@rules(group, _ => true).flat_map(rule => rule.songs)) {
@@ -35,8 +33,8 @@ fn Ownership.refuse_loop_on(self, group: [Payee], song: Name?, occasion: Occasio
     for portion in @portions(payee, song, occasion) else [] { links.push((payee, portion.payee)) }
   }
 
-  if graph.dependency_order(group, links) is :cycle(chain) {
-    fail Flaw.loops(chain, song, occasion)
+  if graph.dependency_order(group, links) is :cycle(payees) {
+    fail Flaw.loops(payees, song, occasion)
   }
 }
 

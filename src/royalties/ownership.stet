@@ -4,7 +4,9 @@ part loops
 
 import graph
 import json { Json }
+import ./chain { Clause, Link }
 import ./fraction { Fraction, Share }
+import ./ratio
 import ./schedule { Entry, Occasion, Occasions, Schedule }
 import ./terms { Deal, Name, Split, Terms, Territory }
 
@@ -43,6 +45,16 @@ pub fn Payee.name(self) -> Name {
 
 pub data Portion { payee: Payee, share: Fraction }
 
+pub spec fn as_links(portions: [Portion]) -> [Link] {
+  portions.map(portion => Link { payee: portion.payee, share: portion.share.value() })
+}
+
+type Rule = Entry<List<Portion>>
+
+spec fn as_clauses(rules: [Rule]) -> [Clause] {
+  rules.map(rule => Clause { limits: rule.limits(), links: as_links(rule.value) })
+}
+
 pub type Flaw =
   | not_whole(song: Name, split_number: Int, total: Fraction)
   | overlapping_splits(song: Name, occasion: Occasion)
@@ -59,8 +71,8 @@ pub Flaw is Shown {
         "the cuts in deal {number} of \"{earner}\" total {total}, which is over 100%"
       :overlapping_deals(earner, song, occasion) =>
         "two deals of \"{earner}\" apply{for_song(song)}{occasion}"
-      :loops(chain, song, occasion) => {
-        names = (chain + chain.first_items(1)).map(payee => "\"{payee.name()}\"")
+      :loops(payees, song, occasion) => {
+        names = (payees + payees.first_items(1)).map(payee => "\"{payee.name()}\"")
         "{names.join(" pays ")}, which is a loop{for_song(song)}{occasion}"
       }
     }
@@ -71,28 +83,73 @@ fn for_song(song: Name?) -> Text {
   if song is some(name) { " for \"{name}\"" } else { "" }
 }
 
-pub type Ownership {
-  schedules: Map<Payee, Schedule<List<Portion>>>,
-  pub readonly occasions: Occasions,
+type Schedules = Map<Payee, Schedule<List<Portion>>>
+
+spec fn rules_of(schedules: Schedules, payee: Payee) -> [Rule] {
+  schedules.get(payee)?.entries else []
 }
 
+spec fn say_the_same(schedules: Schedules, terms: Terms) -> Bool {
+  every payee: Payee {
+    as_clauses(rules_of(schedules, payee)) == chain.clauses(terms, payee)
+  }
+}
+
+pub type Ownership {
+  schedules: Schedules,
+  pub readonly occasions: Occasions,
+  pub readonly terms: ProofOnly<Terms>,  // what it was made from
+}
+  claim say_the_same(@schedules, @terms)
+  claim @terms.has_whole_splits() and @terms.has_cuts_within_whole()
+
 pub fn Ownership.of(terms: Terms) -> Ownership {
-  claim if succeeds { terms.has_whole_splits() }
+  claim if succeeds { identical(result.terms, terms) }
 
-  var schedules = Map<Payee, Schedule<List<Portion>>>()
-  for song, splits in terms.splits { schedules[:song(song)] = schedule_splits(song, splits) }
-  for earner, deals in terms.deals { schedules[:earner(earner)] = schedule_deals(earner, deals) }
-
+  schedules = schedule_all(terms)
   scopes = schedules.values().flat_map(schedule => schedule.entries.map(entry => entry.scope))
-  ownership = Ownership { schedules, occasions: Occasions.of(scopes) }
+  ownership = Ownership { schedules, occasions: Occasions.of(scopes), terms: proof_only(terms) }
   ownership.refuse_loops()
   ownership
+}
+
+fn schedule_all(terms: Terms) -> Schedules {
+  claim if succeeds { terms.has_whole_splits() and terms.has_cuts_within_whole() }
+  claim if succeeds { say_the_same(result, terms) }
+
+  var schedules = Schedules()
+  for song, splits in terms.splits {
+    invariant every payee: Payee {
+      if payee is :song(name) and terms.splits.has(name) and not _rest.has(name) {
+        as_clauses(rules_of(schedules, payee)) == chain.clauses(terms, payee)
+      } else {
+        not schedules.has(payee)
+      }
+    }
+
+    proof unfold chain.clauses(terms, :song(song))
+    schedules[:song(song)] = schedule_splits(song, splits)
+  }
+
+  for earner, deals in terms.deals {
+    invariant every payee: Payee {
+      (payee is :earner(name) and _rest.has(name))
+        or as_clauses(rules_of(schedules, payee)) == chain.clauses(terms, payee)
+    }
+
+    proof unfold chain.clauses(terms, :earner(earner))
+    schedules[:earner(earner)] = schedule_deals(earner, deals)
+  }
+
+  schedules
 }
 
 fn schedule_splits(song: Name, splits: [Split]) -> Schedule<List<Portion>> {
   claim if succeeds {
     every split in splits { split.is_whole() }
   }
+
+  claim if succeeds { as_clauses(result.entries) == chain.split_clauses(splits) }
 
   for at, split in splits {
     total = split.total()
@@ -104,6 +161,14 @@ fn schedule_splits(song: Name, splits: [Split]) -> Schedule<List<Portion>> {
 }
 
 fn schedule_deals(earner: Name, deals: [Deal]) -> Schedule<List<Portion>> {
+  claim if succeeds {
+    every deal in deals { deal.given_up().is_at_most(ratio.one()) }
+  }
+
+  claim if succeeds {
+    as_clauses(result.entries) == chain.deal_clauses(earner, deals)
+  }
+
   for at, deal in deals {
     total = deal.total()
     if not total.is_share() { fail Flaw.cuts_over_whole(earner, at + 1, total) }
@@ -117,12 +182,16 @@ fn schedule_deals(earner: Name, deals: [Deal]) -> Schedule<List<Portion>> {
 }
 
 fn split_portions(split: Split) -> List<Portion> {
+  claim as_links(result) == chain.split_links(split)
+
   split.owners.map((name, share) => Portion { payee: :earner(name), share })
     + split.samples.map((name, share) => Portion { payee: :song(name), share })
     + held_portions(split.disputed)
 }
 
 fn deal_portions(earner: Name, deal: Deal) -> List<Portion> {
+  claim as_links(result) == chain.deal_links(earner, deal)
+
   kept = Fraction.whole(1).minus(deal.total())
   deal.cuts.map((name, share) => Portion { payee: :earner(name), share })
     + held_portions(deal.disputed)
@@ -136,5 +205,15 @@ fn held_portions(disputed: Map<Name, Share>) -> List<Portion> {
 // How a payee divides its share of a song on this occasion, or none if no terms apply. A song of
 // none stands for any that the deals don't name.
 pub fn Ownership.portions(self, payee: Payee, song: Name?, occasion: Occasion) -> [Portion]? {
+  spec links = chain.links(@terms, payee, song, occasion)
+  claim if result is some(found) { links == as_links(found) } else { links is none }
+
+  proof {
+    unfold chain.links(@terms, payee, song, occasion)
+    if @schedules.get(payee) is some(found) {
+      prove found.limits() == chain.clauses(@terms, payee).map(clause => clause.limits)
+    }
+  }
+
   (try @schedules.get(payee)).in_force(song, occasion)
 }

@@ -50,6 +50,10 @@ pub fn reconcile(case: Case) -> Report fails Refusal {
   }
 
   claim if succeeds {
+    case.before.has_cuts_within_whole() and case.changes.has_cuts_within_whole()
+  }
+
+  claim if succeeds {
     every round in result.plan.rounds {
       plan.is_fair(round, result.plan.unsettled, case.recoupment_rate)
     }
@@ -87,7 +91,7 @@ pub fn reconcile(case: Case) -> Report fails Refusal {
 }
 
 fn checked(side: Side, terms: Terms) -> Ownership {
-  claim if succeeds { terms.has_whole_splits() }
+  claim if succeeds { identical(result.terms, terms) }
 
   Ownership.of(terms) catch flaw { fail Refusal.flawed(side, flaw) }
 }

@@ -4,7 +4,7 @@ import json { Json }
 import time { Date }
 import unicode
 import ./fraction { Fraction, Share }
-import ./ratio
+import ./ratio { Ratio }
 
 // A song, a person, a publisher or a dispute. Names are compared exactly, so a stray space would
 // quietly make two people of one.
@@ -56,7 +56,13 @@ pub data Deal {
   disputed: Map<Name, Share> = Map(),
 }
 
-pub fn Deal.total(self) -> Fraction { fraction.sum(@cuts.values() + @disputed.values()) }
+pub spec fn Deal.given_up(self) -> Ratio { fraction.total(@cuts.values() + @disputed.values()) }
+
+pub fn Deal.total(self) -> Fraction {
+  claim result.value() == @given_up()
+
+  fraction.sum(@cuts.values() + @disputed.values())
+}
 
 pub data Terms {
   splits: Map<Name, List<Split>> = Map(),  // by song
@@ -71,6 +77,12 @@ pub spec fn Terms.has_whole_splits(self) -> Bool {
   }
 }
 
+pub spec fn Terms.has_cuts_within_whole(self) -> Bool {
+  every _, deals in @deals {
+    every deal in deals { deal.given_up().is_at_most(ratio.one()) }
+  }
+}
+
 // Each song or person in `changes` gets all of its splits or deals from there, and the others keep
 // the ones that they have.
 pub fn Terms.with_changes(self, changes: Terms) -> Terms {
@@ -78,8 +90,28 @@ pub fn Terms.with_changes(self, changes: Terms) -> Terms {
     result.splits.get(song) is some(kept) and identical(kept, splits)
   }
 
-  var changed = copy self
-  for song, splits in changes.splits { changed.splits[song] = splits }
-  for earner, deals in changes.deals { changed.deals[earner] = deals }
+  claim every name: Name {
+    identical(result.splits.get(name), changes.splits.get(name) else @splits.get(name))
+      and identical(result.deals.get(name), changes.deals.get(name) else @deals.get(name))
+  }
+
+  Terms { splits: overlaid(@splits, changes.splits), deals: overlaid(@deals, changes.deals) }
+}
+
+fn overlaid<T: Copy + Owned>(base: Map<Name, T>, changes: Map<Name, T>) -> Map<Name, T> {
+  claim every name: Name {
+    identical(result.get(name), changes.get(name) else base.get(name))
+  }
+
+  var changed = copy base
+  for key, value in changes {
+    invariant every name: Name {
+      is_changed = changes.has(name) and not _rest.has(name)
+      identical(changed.get(name), if is_changed { changes.get(name) } else { base.get(name) })
+    }
+
+    changed[key] = value
+  }
+
   changed
 }
