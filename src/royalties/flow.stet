@@ -1,6 +1,7 @@
 // Follows a song's income along the ownership chain to the accounts where it ends up.
 import graph
 import time { Date }
+import ./cycles
 import ./fraction { Fraction }
 import ./money { Money, exact_cents }
 import ./ownership { Account, Ownership, Payee }
@@ -94,7 +95,7 @@ fn payers_first(ownership: Ownership, start: Stop, occasion: Occasion) -> List<S
   })
 
   :sorted(order) =
-    graph.dependency_order(reached.keys(), paid_by) else panic("an Ownership has no loops")
+    cycles.dependency_order(reached.keys(), paid_by) else panic("an Ownership has no loops")
 
   order
 }

@@ -33,7 +33,7 @@ fn Ownership.refuse_loop_on(self, group: [Payee], song: Name?, occasion: Occasio
     for portion in @portions(payee, song, occasion) else [] { links.push((payee, portion.payee)) }
   }
 
-  if graph.dependency_order(group, links) is :cycle(payees) {
+  if cycles.dependency_order(group, links) is :cycle(payees) {
     fail Flaw.loops(payees, song, occasion)
   }
 }
@@ -48,8 +48,7 @@ fn Ownership.circles(self, payees: [Payee], is_chosen: fn(Rule) -> Bool) -> List
     }
   }
 
-  groups = graph.strongly_connected_components(payees, links.keys())
-  groups.filter(group => group.size > 1 or links.has((group[0], group[0])))
+  cycles.groups(payees, links)
 }
 
 fn Ownership.rules(self, payees: [Payee], is_chosen: fn(Rule) -> Bool) -> List<Rule> {

@@ -2,9 +2,9 @@
 // `Ownership.of` is the only way to get one.
 part loops
 
-import graph
 import json { Json }
 import ./chain { Clause, Link }
+import ./cycles
 import ./fraction { Fraction, Share }
 import ./ratio
 import ./schedule { Entry, Occasion, Occasions, Schedule }
