@@ -61,6 +61,40 @@ pub spec fn links(terms: Terms, payee: Payee, song: Name?, occasion: Occasion) -
   all[try schedule.chosen(all.map(clause => clause.limits), song, occasion)].links
 }
 
+pub proof fn same_links(
+  terms: Terms,
+  payee: Payee,
+  song: Name?,
+  occasion: Occasion,
+  other_song: Name?,
+  other: Occasion,
+) {
+  require every clause in clauses(terms, payee) {
+    clause.limits.apply(song, occasion) == clause.limits.apply(other_song, other)
+  }
+
+  claim links(terms, payee, song, occasion) == links(terms, payee, other_song, other)
+
+  schedule.same_choice(
+    clauses(terms, payee).map(clause => clause.limits),
+    song,
+    occasion,
+    other_song,
+    other,
+  )
+  unfold links(terms, payee, song, occasion)
+  unfold links(terms, payee, other_song, other)
+}
+
+// Whether the terms say just the same on two occasions.
+pub spec fn are_alike(terms: Terms, first: Occasion, second: Occasion) -> Bool {
+  every payee: Payee {
+    every song: Name {
+      links(terms, payee, song, first) == links(terms, payee, song, second)
+    }
+  }
+}
+
 // Whether the links hand on all that arrives, and take nothing from anyone.
 pub spec fn is_whole(all: [Link]) -> Bool {
   ratio.sum(all.map(link => link.share)) == ratio.one()

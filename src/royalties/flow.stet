@@ -40,7 +40,7 @@ pub fn distribute(ownership: Ownership, incomes: [Income]) -> Map<Name, Tally> {
   // Incomes that have the same terms are added up first, since a statement has many lines.
   var batches = Map<(Name, Occasion), Income>()
   for income in incomes {
-    key = (income.song, ownership.occasions.standing_for(income.territory, income.date))
+    key = (income.song, ownership.standing_for(income.territory, income.date))
     batches.get_or_insert_by(key, () => Income { ..income, amount: 0 }).amount += income.amount
   }
 

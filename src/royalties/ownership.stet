@@ -3,6 +3,7 @@
 part loops
 
 import json { Json }
+import time { Date }
 import ./chain { Clause, Link }
 import ./cycles
 import ./fraction { Fraction, Share }
@@ -97,20 +98,31 @@ spec fn say_the_same(schedules: Schedules, terms: Terms) -> Bool {
 
 pub type Ownership {
   schedules: Schedules,
-  pub readonly occasions: Occasions,
+  occasions: Occasions,
   pub readonly terms: ProofOnly<Terms>,  // what it was made from
 }
   claim say_the_same(@schedules, @terms)
   claim @terms.has_whole_splits() and @terms.has_cuts_within_whole()
+  claim every _, each in @schedules {
+    every rule in each.entries { @occasions.account_for(rule.scope) }
+  }
 
 pub fn Ownership.of(terms: Terms) -> Ownership {
   claim if succeeds { identical(result.terms, terms) }
 
   schedules = schedule_all(terms)
-  scopes = schedules.values().flat_map(schedule => schedule.entries.map(entry => entry.scope))
-  ownership = Ownership { schedules, occasions: Occasions.of(scopes), terms: proof_only(terms) }
+  occasions = occasions_of(schedules)
+  ownership = Ownership { schedules, occasions, terms: proof_only(terms) }
   ownership.refuse_loops()
   ownership
+}
+
+fn occasions_of(schedules: Schedules) -> Occasions {
+  claim every _, each in schedules {
+    every rule in each.entries { result.account_for(rule.scope) }
+  }
+
+  Occasions.of(schedules.values().flat_map(each => each.entries.map(entry => entry.scope)))
 }
 
 fn schedule_all(terms: Terms) -> Schedules {
@@ -216,4 +228,25 @@ pub fn Ownership.portions(self, payee: Payee, song: Name?, occasion: Occasion) -
   }
 
   (try @schedules.get(payee)).in_force(song, occasion)
+}
+
+// The occasion that stands for this territory and date, and for all that have the same terms.
+pub fn Ownership.standing_for(self, territory: Territory, date: Date) -> Occasion {
+  claim chain.are_alike(@terms, result, Occasion.of(territory, date))
+
+  occasion = @occasions.standing_for(territory, date)
+  prove every payee: Payee {
+    every clause in chain.clauses(@terms, payee) { @occasions.account_for(clause.limits.scope) }
+  }
+
+  prove every payee: Payee {
+    every song: Name {
+      chain.links(@terms, payee, song, occasion)
+        == chain.links(@terms, payee, song, Occasion.of(territory, date))
+    }
+  } by {
+    chain.same_links(@terms, payee, song, occasion, song, Occasion.of(territory, date))
+  }
+
+  occasion
 }

@@ -301,22 +301,75 @@ fn period_on(periods: [Period], day: DayNumber) -> Period? {
 // The occasions that some scopes can tell apart: each territory that they name and one for all the
 // others, and each day on which a scope starts or stops applying.
 pub type Occasions { territories: Set<Territory>, pub readonly turning_days: List<DayNumber> }
-
-pub fn Occasions.of(scopes: [Scope]) -> Occasions {
-  var territories = Set<Territory>(), days = Set<DayNumber>()
-  days.add(first_day)
-  for scope in scopes {
-    territories.extend(scope.territories)
-    if scope.from is some(from) { days.add(from.day_number()) }
-    if scope.through?.plus_days(1) is some(day_after) { days.add(day_after.day_number()) }
+  claim @turning_days.has(first_day)
+  claim every later in 0..@turning_days.size {
+    every at in 0..later { @turning_days[at] <= @turning_days[later] }
   }
 
-  Occasions { territories, turning_days: days.keys().sorted() }
+spec fn turns_on(scope: Scope, days: [DayNumber]) -> Bool {
+  last = last_day_of(scope)
+  days.has(first_day_of(scope)) and (last == last_day or days.has(last + 1))
+}
+
+pub spec fn Occasions.account_for(self, scope: Scope) -> Bool {
+  turns_on(scope, @turning_days)
+    and every territory in scope.territories { @territories.has(territory) }
+}
+
+pub fn Occasions.of(scopes: [Scope]) -> Occasions {
+  claim every scope in scopes { result.account_for(scope) }
+
+  var territories = Set<Territory>(), days = Set<DayNumber>()
+  days.add(first_day)
+  for at, scope in scopes {
+    invariant days.has(first_day)
+    invariant every done in scopes[..at] {
+      days.has(first_day_of(done))
+        and (last_day_of(done) == last_day or days.has(last_day_of(done) + 1))
+    }
+
+    invariant every done in scopes[..at] {
+      every territory in done.territories { territories.has(territory) }
+    }
+
+    territories.extend(scope.territories)
+    days.add(first_day_of(scope))
+    last = last_day_of(scope)
+    if last < last_day { days.add(last + 1) }
+  }
+
+  turning_days = days.keys().sorted()
+  prove every day in days { turning_days.has(day) }
+  Occasions { territories, turning_days }
+}
+
+// The latest turning day that isn't after `day`.
+pub spec fn Occasions.last_turn(self, day: DayNumber) -> DayNumber {
+  opaque
+
+  claim @turning_days.has(result) and result <= day
+  claim every turn in @turning_days { turn <= result or turn > day }
+
+  @turning_days.last_where(turn => turn <= day) else first_day
+}
+
+pub proof fn nothing_changes_between_turns(occasions: Occasions, scope: Scope, day: DayNumber) {
+  require occasions.account_for(scope)
+  claim spans(scope, occasions.last_turn(day)) == spans(scope, day)
 }
 
 // The occasion that stands for this territory and date, and for all that have the same terms.
 pub fn Occasions.standing_for(self, territory: Territory, date: Date) -> Occasion {
+  claim every scope: Scope {
+    if @account_for(scope) {
+      includes(scope, result) == includes(scope, Occasion.of(territory, date))
+    }
+  } by {
+    nothing_changes_between_turns(self, scope, date.day_number())
+  }
+
   days_so_far = @turning_days.partition_point(day => day <= date.day_number())
+  prove @turning_days[days_so_far - 1] == @last_turn(date.day_number())
   Occasion {
     territory: if @territories.has(territory) { territory } else { none },
     day: @turning_days[days_so_far - 1],
