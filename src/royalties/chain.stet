@@ -61,6 +61,32 @@ pub spec fn links(terms: Terms, payee: Payee, song: Name?, occasion: Occasion) -
   all[try schedule.chosen(all.map(clause => clause.limits), song, occasion)].links
 }
 
+pub spec fn pays(
+  terms: Terms,
+  payer: Payee,
+  payee: Payee,
+  song: Name?,
+  occasion: Occasion,
+) -> Bool {
+  links(terms, payer, song, occasion) is some(all) and any link in all { link.payee == payee }
+}
+
+// Whether each payee pays the next, and the last pays the first.
+pub spec fn is_loop(terms: Terms, payees: [Payee], song: Name?, occasion: Occasion) -> Bool {
+  payees.size > 0
+    and pays(terms, payees[payees.size - 1], payees[0], song, occasion)
+    and every at in 1..payees.size { pays(terms, payees[at - 1], payees[at], song, occasion) }
+}
+
+pub spec fn never_loops(terms: Terms) -> Bool {
+  opaque
+  every song: Name? {
+    every occasion: Occasion {
+      every payees: List<Payee> { not is_loop(terms, payees, song, occasion) }
+    }
+  }
+}
+
 pub proof fn same_links(
   terms: Terms,
   payee: Payee,

@@ -92,14 +92,18 @@ pub proof fn order_has_no_cycle<N: Key>(order: [N], edges: [(N, N)], cycle: [N])
   }
 }
 
+pub spec fn hold_every_cycle<N: Key>(all: [List<N>], nodes: [N], edges: [(N, N)]) -> Bool {
+  every cycle: List<N> {
+    if is_cycle(cycle, edges) and is_within(cycle, nodes) {
+      any group in all { is_within(cycle, group) }
+    }
+  }
+}
+
 // Groups of nodes, such that every cycle among `nodes` is within one of them. They only narrow the
 // search if every edge starts at one of `nodes`.
 pub fn groups<N: Key + Copy + Owned>(nodes: [N], edges: Set<(N, N)>) -> List<List<N>> {
-  claim every cycle: List<N> {
-    if is_cycle(cycle, edges.keys()) and is_within(cycle, nodes) {
-      any group in result { is_within(cycle, group) }
-    }
-  }
+  claim hold_every_cycle(result, nodes, edges.keys())
 
   listed = edges.keys()
   components = graph.strongly_connected_components(nodes, listed)

@@ -5,53 +5,184 @@
 // could still loop: first with scopes ignored, then for each song, and then for each territory.
 part of ownership
 
+// Whether there's no loop among these payees, for this song on this occasion.
+spec fn Ownership.is_clear(self, group: [Payee], song: Name?, occasion: Occasion) -> Bool {
+  opaque
+  every payees: List<Payee> {
+    not (cycles.is_within(payees, group) and chain.is_loop(@terms, payees, song, occasion))
+  }
+}
+
 fn Ownership.refuse_loops(self) {
-  for group in @circles(@schedules.keys(), _ => true) {
-    for song in any_and_each(@rules(group, _ => true).flat_map(rule => rule.songs)) {
-      for circle in @circles(group, rule => covers(rule.songs, song)) {
-        @refuse_loops_for_song(circle, song)
-      }
+  claim if succeeds { chain.never_loops(@terms) }
+
+  for group in @circles(@schedules.keys(), _ => true) { @refuse_loops_among(group) }
+  proof only_payers_loop(self)
+}
+
+fn Ownership.refuse_loops_among(self, group: [Payee]) {
+  claim if succeeds {
+    every song: Name? {
+      every occasion: Occasion { @is_clear(group, song, occasion) }
     }
+  }
+
+  songs = any_and_each(@rules(group, _ => true).flat_map(rule => rule.songs))
+  for song in songs {
+    for circle in @circles(group, rule => covers(rule.songs, song)) {
+      @refuse_loops_for_song(circle, song)
+    }
+
+    prove every occasion: Occasion { @is_clear(group, song, occasion) }
+  }
+
+  // Any other song has the same rules as none.
+  prove every song: Name? {
+    every occasion: Occasion { @is_clear(group, song, occasion) }
+  } by {
+    if not songs.has(song) { clear_alike(self, group, none, occasion, song, occasion) }
   }
 }
 
 fn Ownership.refuse_loops_for_song(self, group: [Payee], song: Name?) {
+  claim if succeeds {
+    every occasion: Occasion { @is_clear(group, song, occasion) }
+  }
+
   rules = @rules(group, rule => covers(rule.songs, song))
-  for territory in any_and_each(rules.flat_map(rule => rule.scope.territories)) {
+  territories = any_and_each(rules.flat_map(rule => rule.scope.territories))
+  for territory in territories {
     for circle in @circles(group, rule => may_apply(rule, song, territory)) {
-      scopes = @rules(circle, rule => may_apply(rule, song, territory)).map(rule => rule.scope)
-      for day in Occasions.of(scopes).turning_days {
-        @refuse_loop_on(circle, song, Occasion { territory, day })
-      }
+      @refuse_loops_in(circle, song, territory)
     }
+
+    prove every day: DayNumber { @is_clear(group, song, Occasion { territory, day }) }
+  }
+
+  // Any other territory has the same rules as none.
+  prove every occasion: Occasion { @is_clear(group, song, occasion) } by {
+    if not territories.has(occasion.territory) {
+      clear_alike(self, group, song, Occasion { ..occasion, territory: none }, song, occasion)
+    }
+  }
+}
+
+fn Ownership.refuse_loops_in(self, group: [Payee], song: Name?, territory: Territory?) {
+  claim if succeeds {
+    every day: DayNumber { @is_clear(group, song, Occasion { territory, day }) }
+  }
+
+  rules = @rules(group, rule => may_apply(rule, song, territory))
+  occasions = Occasions.of(rules.map(rule => rule.scope))
+  for day in occasions.turning_days { @refuse_loop_on(group, song, Occasion { territory, day }) }
+
+  // Any other day has the same rules as the turning day before it.
+  prove every day: DayNumber { @is_clear(group, song, Occasion { territory, day }) } by {
+    turn = occasions.last_turn(day)
+    prove every rule in rules {
+      schedule.spans(rule.scope, turn) == schedule.spans(rule.scope, day)
+    } by {
+      schedule.nothing_changes_between_turns(occasions, rule.scope, day)
+    }
+
+    clear_alike(self, group, song, Occasion { territory, day: turn }, song, Occasion {
+      territory,
+      day,
+    })
   }
 }
 
 fn Ownership.refuse_loop_on(self, group: [Payee], song: Name?, occasion: Occasion) {
-  var links = List<(Payee, Payee)>()
-  for payee in group {
-    for portion in @portions(payee, song, occasion) else [] { links.push((payee, portion.payee)) }
+  claim if succeeds { @is_clear(group, song, occasion) }
+
+  links = group.flat_map(payer => @links_from(payer, song, occasion))
+  match cycles.dependency_order(group, links) {
+    :cycle(payees) => fail Flaw.loops(payees, song, occasion)
+    :sorted(_order) => {
+      proof order_clears(self, group, song, occasion, links, _order)
+    }
+  }
+}
+
+fn Ownership.links_from(
+  self,
+  payer: Payee,
+  song: Name?,
+  occasion: Occasion,
+) -> List<(Payee, Payee)> {
+  claim every payee: Payee {
+    if chain.pays(@terms, payer, payee, song, occasion) { result.has((payer, payee)) }
   }
 
-  if cycles.dependency_order(group, links) is :cycle(payees) {
-    fail Flaw.loops(payees, song, occasion)
-  }
+  (@portions(payer, song, occasion) else []).map(portion => (payer, portion.payee))
 }
 
 // The groups whose members would all reach themselves, if the chosen rules were in force at once.
 fn Ownership.circles(self, payees: [Payee], is_chosen: fn(Rule) -> Bool) -> List<List<Payee>> {
-  var links = Set<(Payee, Payee)>()
-  for payee in payees {
-    for rule in @schedules[payee].entries {
-      if not is_chosen(rule) { continue }
-      for portion in rule.value { links.add((payee, portion.payee)) }
+  // Wherever only chosen rules apply, a loop has to be inside one of the groups.
+  claim every song: Name? {
+    every occasion: Occasion {
+      only_chosen_apply = every payee in payees {
+        every rule in rules_of(@schedules, payee) {
+          is_chosen(rule) or not rule.limits().apply(song, occasion)
+        }
+      }
+
+      if only_chosen_apply and every group in result { @is_clear(group, song, occasion) } {
+        @is_clear(payees, song, occasion)
+      }
     }
   }
 
-  cycles.groups(payees, links)
+  var links = Set<(Payee, Payee)>()
+  for at, payee in payees {
+    invariant every payer in payees[..at] {
+      every rule in rules_of(@schedules, payer) {
+        if is_chosen(rule) { has_rule(links, payer, rule) }
+      }
+    }
+
+    spec before = links
+    for done, rule in @schedules[payee].entries {
+      invariant every link in before { links.has(link) }
+      invariant every each in rules_of(@schedules, payee)[..done] {
+        if is_chosen(each) { has_rule(links, payee, each) }
+      }
+
+      if is_chosen(rule) { add_rule(edit links, payee, rule) }
+    }
+  }
+
+  groups = cycles.groups(payees, links)
+  prove every song: Name? {
+    every occasion: Occasion {
+      if has_applying_rules(self, links, payees, song, occasion)
+          and every group in groups { @is_clear(group, song, occasion) } {
+        @is_clear(payees, song, occasion)
+      }
+    }
+  } by {
+    groups_clear(self, payees, song, occasion, links, groups)
+  }
+
+  groups
+}
+
+fn add_rule(edit links: Set<(Payee, Payee)>, payer: Payee, rule: Rule) {
+  claim has_rule(links, payer, rule) and every link in old links { links.has(link) }
+
+  for portion in rule.value { links.add((payer, portion.payee)) }
 }
 
 fn Ownership.rules(self, payees: [Payee], is_chosen: fn(Rule) -> Bool) -> List<Rule> {
+  claim every payee in payees {
+    every rule in rules_of(@schedules, payee) {
+      if is_chosen(rule) {
+        any kept in result { identical(kept, rule) }
+      }
+    }
+  }
+
   payees.flat_map(payee => @schedules[payee].entries.filter(is_chosen))
 }
 
@@ -65,6 +196,8 @@ fn covers<N: Equal>(listed: [N], name: N?) -> Bool {
 }
 
 fn any_and_each<N: Key + Copy + Owned>(names: [N]) -> List<N?> {
+  claim result.has(none) and every name in names { result.has(name) }
+
   var all: List<N?> = [none]
   for name in Set.of(names) { all.push(name) }
   all

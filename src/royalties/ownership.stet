@@ -1,9 +1,9 @@
 // Ownership that has been checked. Money is only ever routed through an `Ownership`, and
 // `Ownership.of` is the only way to get one.
-part loops
+part loops, proofs/loops
 
 import json { Json }
-import time { Date }
+import time { Date, DayNumber }
 import ./chain { Clause, Link }
 import ./cycles
 import ./fraction { Fraction, Share }
@@ -108,7 +108,7 @@ pub type Ownership {
   }
 
 pub fn Ownership.of(terms: Terms) -> Ownership {
-  claim if succeeds { identical(result.terms, terms) }
+  claim if succeeds { identical(result.terms, terms) and chain.never_loops(terms) }
 
   schedules = schedule_all(terms)
   occasions = occasions_of(schedules)

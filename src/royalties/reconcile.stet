@@ -1,5 +1,6 @@
 // The library's entry point: give `reconcile` a Case, and it returns a Report or a Refusal.
 import json { Json }
+import ./chain
 import ./correction { Line, SongCorrection, Statement, net }
 import ./flow { Income }
 import ./forecast
@@ -54,6 +55,10 @@ pub fn reconcile(case: Case) -> Report fails Refusal {
   }
 
   claim if succeeds {
+    chain.never_loops(case.before) and chain.never_loops(case.before.with_changes(case.changes))
+  }
+
+  claim if succeeds {
     every round in result.plan.rounds {
       plan.is_fair(round, result.plan.unsettled, case.recoupment_rate)
     }
@@ -91,7 +96,7 @@ pub fn reconcile(case: Case) -> Report fails Refusal {
 }
 
 fn checked(side: Side, terms: Terms) -> Ownership {
-  claim if succeeds { identical(result.terms, terms) }
+  claim if succeeds { identical(result.terms, terms) and chain.never_loops(terms) }
 
   Ownership.of(terms) catch flaw { fail Refusal.flawed(side, flaw) }
 }
