@@ -1,11 +1,12 @@
 // Sends past income through the corrected ownership, and compares that with what was paid.
 import json { Json }
 import time { Date }
-import ./flow { Income, Tally }
+import ./flow { Income }
 import ./fraction { Fraction }
 import ./money { Money }
 import ./ownership { Account, Ownership }
 import ./refusal { Refusal, Side }
+import ./tally { Tally, amount_for }
 import ./terms { Name, Territory }
 
 // One line of a past royalty statement. A negative amount is income that was taken back.
@@ -57,13 +58,8 @@ pub fn correct(
   after: Ownership,
 ) -> List<SongCorrection> {
   check_amounts(statements)
-  incomes = statements.map(statement => statement.income())
-  paid = what_was_paid(statements, before)
-  due = distribute(:after, after, incomes)
-
-  var totals = Map<Name, Money>()
-  for income in incomes { totals.get_or_insert(income.song, 0) += income.amount }
-  totals.keys().sorted().map(song => correct_song(song, totals[song], paid[song], due[song]))
+  by_song = statements.group_by(statement => statement.song)
+  by_song.keys().sorted().map(song => correct_song(song, by_song[song], before, after))
 }
 
 fn check_amounts(statements: [Statement]) {
@@ -79,24 +75,37 @@ fn check_amounts(statements: [Statement]) {
   }
 }
 
-fn what_was_paid(statements: [Statement], before: Ownership) -> Map<Name, Tally> {
+fn what_was_paid(statements: [Statement], before: Ownership) -> Tally {
   unlisted = statements.filter_map(each => if each.paid is none { each.income() } else { none })
   var paid = distribute(:before, before, unlisted)
   for statement in statements {
-    edit tally = paid.get_or_insert(statement.song, Tally())
     for (account, amount) in statement.listed_payments() {
-      flow.add_to(edit tally, account, money.exact_cents(amount))
+      tally.add_to(edit paid, account, money.exact_cents(amount))
     }
   }
 
   paid
 }
 
-pub fn distribute(side: Side, ownership: Ownership, incomes: [Income]) -> Map<Name, Tally> {
+pub fn distribute(side: Side, ownership: Ownership, incomes: [Income]) -> Tally {
   flow.distribute(ownership, incomes) catch gap { fail Refusal.unowned(side, gap) }
 }
 
-fn correct_song(song: Name, income: Money, paid: Tally, due: Tally) -> SongCorrection {
+fn correct_song(
+  song: Name,
+  statements: [Statement],
+  before: Ownership,
+  after: Ownership,
+) -> SongCorrection {
+  income = statements.sum(statement => statement.amount)
+  paid = what_was_paid(statements, before)
+  due = distribute(:after, after, statements.map(statement => statement.income()))
+  SongCorrection { song, income, lines: round_lines(income, paid, due) }
+}
+
+fn round_lines(income: Money, paid: Tally, due: Tally) -> List<Line> {
+  claim result.sum(line => line.paid) == income and result.sum(line => line.due) == income
+
   // Bystanders, whose exact income didn't change, are rounded first. They're then rounded the same
   // way in both columns, so that none of them is billed for a cent of rounding.
   var accounts = Set.of(paid.keys() + due.keys()).keys()
@@ -112,11 +121,7 @@ fn correct_song(song: Name, income: Money, paid: Tally, due: Tally) -> SongCorre
   }
 
   lines.sort_by(line => line.account.order())
-  SongCorrection { song, income, lines }
-}
-
-fn amount_for(tally: Tally, account: Account) -> Fraction {
-  tally.get(account) else Fraction.whole(0)
+  lines
 }
 
 // Adds up each account's lines over all of the songs.

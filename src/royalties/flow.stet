@@ -6,6 +6,7 @@ import ./fraction { Fraction }
 import ./money { Money, exact_cents }
 import ./ownership { Account, Ownership, Payee }
 import ./schedule { Occasion }
+import ./tally { Tally, add_to }
 import ./terms { Name, Territory }
 
 pub data Income { song: Name, territory: Territory, date: Date, amount: Money }
@@ -15,18 +16,6 @@ pub data Unowned { song: Name, territory: Territory, date: Date }
 
 data NoSplit { song: Name }
 
-// An exact amount for each account.
-pub type Tally = Map<Account, Fraction>
-
-pub fn add_to<K: Key + Copy + Owned>(edit amounts: Map<K, Fraction>, key: K, amount: Fraction) {
-  edit total = amounts.get_or_insert(key, Fraction.whole(0))
-  total = total.plus(amount)
-}
-
-pub fn add_all(edit tally: Tally, more: Tally) {
-  for account, amount in more { add_to(edit tally, account, amount) }
-}
-
 // A payee, and the song whose share it's receiving. That decides which of an earner's deals apply,
 // even when the income came from another song that samples it.
 data Stop { payee: Payee, song: Name }
@@ -35,8 +24,8 @@ fn Stop.next(self, payee: Payee) -> Stop {
   Stop { payee, song: if payee is :song(sampled) { sampled } else { @song } }
 }
 
-// Divides each song's income among its final recipients, in exact cents.
-pub fn distribute(ownership: Ownership, incomes: [Income]) -> Map<Name, Tally> {
+// Divides income among its final recipients, in exact cents.
+pub fn distribute(ownership: Ownership, incomes: [Income]) -> Tally {
   // Incomes that have the same terms are added up first, since a statement has many lines.
   var batches = Map<(Name, Occasion), Income>()
   for income in incomes {
@@ -44,21 +33,25 @@ pub fn distribute(ownership: Ownership, incomes: [Income]) -> Map<Name, Tally> {
     batches.get_or_insert_by(key, () => Income { ..income, amount: 0 }).amount += income.amount
   }
 
-  var by_song = Map<Name, Tally>()
+  var kept = Tally()
   for (song, occasion), batch in batches {
-    tally = follow(ownership, song, occasion, exact_cents(batch.amount)) catch e {
+    follow(ownership, song, occasion, exact_cents(batch.amount), edit kept) catch e {
       fail Unowned { song: e.song, territory: batch.territory, date: batch.date }
     }
-
-    add_all(edit by_song.get_or_insert(song, Tally()), tally)
   }
 
-  by_song
+  kept
 }
 
-fn follow(ownership: Ownership, song: Name, occasion: Occasion, income: Fraction) -> Tally {
+fn follow(
+  ownership: Ownership,
+  song: Name,
+  occasion: Occasion,
+  income: Fraction,
+  edit kept: Tally,
+) {
   start = Stop { payee: :song(song), song }
-  var arrived = Map<Stop, Fraction>(), tally = Tally()
+  var arrived = Map<Stop, Fraction>()
   arrived[start] = income
   for stop in payers_first(ownership, start, occasion) {
     amount = arrived.swap_remove(stop) else panic("a stop comes after those that pay it")
@@ -67,11 +60,9 @@ fn follow(ownership: Ownership, song: Name, occasion: Occasion, income: Fraction
         add_to(edit arrived, stop.next(portion.payee), amount.times(portion.share))
       }
     } else {
-      add_to(edit tally, final_account(stop.payee), amount)
+      add_to(edit kept, final_account(stop.payee), amount)
     }
   }
-
-  tally
 }
 
 // Who keeps the income of a payee that has no terms for passing it on.

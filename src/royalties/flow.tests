@@ -7,8 +7,7 @@ fn day(text: Str) -> Date { Date.read(text) else panic("that's a date") }
 fn parts(terms: Str, song: Name, territory: Territory = "US", date: Str = "2025-06-01") -> Text {
   ownership = Ownership.of(json.decode_strict<Terms>(terms))
   income = Income { song, territory, date: day(date), amount: 0.01 }
-  tally = distribute(ownership, [income])[song]
-  lines = tally.map((account, amount) => match account {
+  lines = distribute(ownership, [income]).map((account, amount) => match account {
     :person(name) => "{name} {amount}"
     :held(name) => "held for {name} {amount}"
   })
@@ -97,8 +96,8 @@ test "each of many incomes follows the terms of its own territory and day" {
     Income { song: "A", territory: "FR", date: day("2019-07-04"), amount: 40.00 },
   ]
 
-  tally = distribute(Ownership.of(json.decode_strict<Terms>(terms)), incomes)["A"]
-  expect tally[:person("Ann")] == exact_cents(40.01)
-  expect tally[:person("Bo")] == exact_cents(0.20)
-  expect tally[:person("Cy")] == exact_cents(3.00)
+  kept = distribute(Ownership.of(json.decode_strict<Terms>(terms)), incomes)
+  expect kept[:person("Ann")] == exact_cents(40.01)
+  expect kept[:person("Bo")] == exact_cents(0.20)
+  expect kept[:person("Cy")] == exact_cents(3.00)
 }

@@ -1,7 +1,7 @@
 // Turns expected income into what each account will earn on each payday.
 import time { Date }
 import ./correction
-import ./flow { Income, Tally }
+import ./flow { Income }
 import ./money
 import ./ownership { Account, Ownership }
 import ./payout { Earnings }
@@ -23,11 +23,7 @@ pub fn paydays(forecast: [Income], ownership: Ownership) -> List<Payday> {
 }
 
 fn payday(date: Date, incomes: [Income], ownership: Ownership) -> Payday {
-  var exact = Tally()
-  for _, tally in correction.distribute(:after, ownership, incomes) {
-    flow.add_all(edit exact, tally)
-  }
-
+  exact = correction.distribute(:after, ownership, incomes)
   accounts = exact.keys().sorted_by(account => account.order())
   amounts =
     money.round_parts(incomes.sum(income => income.amount), accounts.map(account => exact[account]))
