@@ -80,7 +80,7 @@ fn what_was_paid(statements: [Statement], before: Ownership) -> Tally {
   var paid = distribute(:before, before, unlisted)
   for statement in statements {
     for (account, amount) in statement.listed_payments() {
-      tally.add_to(edit paid, account, money.exact_cents(amount))
+      tally.credit(edit paid, account, money.exact_cents(amount))
     }
   }
 

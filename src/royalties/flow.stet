@@ -60,7 +60,7 @@ fn follow(
         add_to(edit arrived, stop.next(portion.payee), amount.times(portion.share))
       }
     } else {
-      add_to(edit kept, final_account(stop.payee), amount)
+      tally.credit(edit kept, final_account(stop.payee), amount)
     }
   }
 }

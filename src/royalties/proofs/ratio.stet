@@ -235,3 +235,11 @@ pub proof fn sum_scales(ratios: [Ratio], factor: Ratio, scaled: [Ratio]) {
     times_commutes(factor, sum(ratios))
   }
 }
+
+pub proof fn zeros_add_nothing(ratios: [Ratio]) {
+  require every each in ratios { each == zero() }
+  claim sum(ratios) == zero()
+
+  identities(zero())
+  if ratios.size > 0 { zeros_add_nothing(ratios[..ratios.size - 1]) }
+}
