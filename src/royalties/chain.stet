@@ -1,5 +1,5 @@
-// What the written terms mean: who pays whom, and where a song's income ends up. Claims hold the
-// code to these definitions, so they have to stay plain, and apart from that code.
+// Who pays whom, by the written terms. Claims hold the code to these definitions, so they have to
+// stay plain, and apart from that code.
 import ./fraction { Share }
 import ./ownership { Payee }
 import ./ratio { Ratio }
