@@ -22,8 +22,15 @@ pub spec fn is_in_order<N: Key>(order: [N], edges: [(N, N)]) -> Bool {
   }
 }
 
+pub spec fn is_linked<N: Key>(node: N, edges: [(N, N)]) -> Bool {
+  any edge in edges { edge.0 == node or edge.1 == node }
+}
+
 pub fn dependency_order<N: Key + Copy + Owned>(nodes: [N], edges: [(N, N)]) -> SortResult<N> {
   claim if result is :sorted(order) { is_within(nodes, order) and is_in_order(order, edges) }
+  claim if result is :sorted(order) {
+    every node in order { nodes.has(node) or is_linked(node, edges) }
+  }
 
   (names, numbered) = number(nodes, edges)
   match numbered_order(names.size, numbered) {
@@ -35,6 +42,7 @@ pub fn dependency_order<N: Key + Copy + Owned>(nodes: [N], edges: [(N, N)]) -> S
 // Lists each node once, and gives the edges by their positions in that list.
 fn number<N: Key + Copy + Owned>(nodes: [N], edges: [(N, N)]) -> (List<N>, List<(Int, Int)>) {
   claim is_within(nodes, result.0) and result.0.all_distinct(node => node)
+  claim every node in result.0 { nodes.has(node) or is_linked(node, edges) }
   claim result.1.size == edges.size and every at, edge in result.1 {
     result.0.get(edge.0) == edges[at].0 and result.0.get(edge.1) == edges[at].1
   }
@@ -50,6 +58,7 @@ fn number<N: Key + Copy + Owned>(nodes: [N], edges: [(N, N)]) -> (List<N>, List<
 
 fn number_for<N: Key + Copy + Owned>(edit names: Set<N>, node: N) -> Int {
   claim (old names).keys().is_prefix_of(names.keys()) and names.keys().get(result) == node
+  claim every name in names { name == node or (old names).has(name) }
 
   if names.position(node) is some(at) { return at }
   names.add(node)

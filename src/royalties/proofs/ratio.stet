@@ -162,6 +162,15 @@ pub proof fn distributes(a: Ratio, b: Ratio, c: Ratio) {
   )
 }
 
+pub proof fn distributes_from_left(a: Ratio, b: Ratio, c: Ratio) {
+  claim a.times(b.plus(c)) == a.times(b).plus(a.times(c))
+
+  distributes(b, c, a)
+  times_commutes(a, b)
+  times_commutes(a, c)
+  times_commutes(a, b.plus(c))
+}
+
 // A share and what it leaves make one whole.
 pub proof fn leaves_the_rest(share: Ratio) {
   claim share.plus(one().minus(share)) == one()
@@ -221,25 +230,28 @@ pub proof fn sum_grows_at(before: [Ratio], after: [Ratio], at: Int, more: Ratio)
   }
 }
 
-pub proof fn sum_scales(ratios: [Ratio], factor: Ratio, scaled: [Ratio]) {
-  require scaled == ratios.map(each => factor.times(each))
-  claim sum(scaled) == factor.times(sum(ratios))
-
-  identities(factor)
-  if ratios.last() is some(last) {
-    rest = ratios[..ratios.size - 1]
-    sum_scales(rest, factor, scaled[..rest.size])
-    distributes(sum(rest), last, factor)
-    times_commutes(factor, sum(rest))
-    times_commutes(factor, last)
-    times_commutes(factor, sum(ratios))
-  }
-}
-
 pub proof fn zeros_add_nothing(ratios: [Ratio]) {
   require every each in ratios { each == zero() }
   claim sum(ratios) == zero()
 
   identities(zero())
   if ratios.size > 0 { zeros_add_nothing(ratios[..ratios.size - 1]) }
+}
+
+pub proof fn sum_without(ratios: [Ratio], at: Int) {
+  require 0 <= at < ratios.size
+  claim sum(ratios) == sum(ratios.swap_removed(at)).plus(ratios[at])
+
+  end = ratios.size - 1
+  if at == end {
+    prove ratios.swap_removed(at) == ratios[..end]
+    return
+  }
+
+  others = ratios[..end].with_item_at(at, zero())
+  identities(ratios[at])
+  identities(ratios[end])
+  sum_grows_at(others, ratios[..end], at, ratios[at])
+  sum_grows_at(others, ratios.swap_removed(at), at, ratios[end])
+  plus_swaps(sum(others), ratios[at], ratios[end])
 }
