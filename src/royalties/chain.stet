@@ -114,6 +114,7 @@ pub proof fn same_links(
 
 // Whether the terms say just the same on two occasions.
 pub spec fn are_alike(terms: Terms, first: Occasion, second: Occasion) -> Bool {
+  opaque
   every payee: Payee {
     every song: Name {
       links(terms, payee, song, first) == links(terms, payee, song, second)

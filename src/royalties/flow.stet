@@ -1,5 +1,5 @@
 // Follows a song's income along the ownership chain to the accounts where it ends up.
-part proofs/flow
+part proofs/batches, proofs/flow
 
 import time { Date }
 import ./chain { Link }
@@ -14,6 +14,18 @@ import ./tally { Tally, add_to }
 import ./terms { Name, Terms, Territory }
 
 pub data Income { song: Name, territory: Territory, date: Date, amount: Money }
+
+pub spec fn Income.origin(self) -> Point { reach.start(@song, Occasion.of(@territory, @date)) }
+
+// The exact cents of this income that the terms give to some recipients.
+pub spec fn Income.part_for(self, terms: Terms, whom: Recipients) -> Ratio {
+  ratio.whole(@amount.units).times(reach.share(terms, @origin(), whom))
+}
+
+pub spec fn part_for(incomes: [Income], terms: Terms, whom: Recipients) -> Ratio {
+  opaque
+  ratio.sum(incomes.map(income => income.part_for(terms, whom)))
+}
 
 // Income reached a song that has no split in force, so its ownership totals nothing.
 pub data Unowned { song: Name, territory: Territory, date: Date }
@@ -33,21 +45,88 @@ type Arrivals = Map<Stop, Fraction>
 
 // Divides income among its final recipients, in exact cents.
 pub fn distribute(ownership: Ownership, incomes: [Income]) -> Tally {
-  // Incomes that have the same terms are added up first, since a statement has many lines.
-  var batches = Map<(Name, Occasion), Income>()
-  for income in incomes {
-    key = (income.song, ownership.standing_for(income.territory, income.date))
-    batches.get_or_insert_by(key, () => Income { ..income, amount: 0 }).amount += income.amount
+  spec terms = ownership.terms
+  claim if succeeds {
+    tally.total(result) == ratio.whole(incomes.sum(income => income.amount.units))
   }
 
-  var kept = Tally()
-  for (song, occasion), batch in batches {
-    follow(ownership, song, occasion, exact_cents(batch.amount), edit kept) catch e {
-      fail Unowned { song: e.song, territory: batch.territory, date: batch.date }
+  claim if succeeds {
+    every account: Account {
+      tally.value_for(result, account) == part_for(incomes, terms, :only(account))
     }
   }
 
+  claim if succeeds {
+    every income in incomes { reach.ends(terms, income.origin()) }
+  }
+
+  batches = in_batches(ownership, incomes)
+  var kept = Tally()
+  for at, batch in batches {
+    spec done = incomes_of(batches[..at])
+
+    invariant tally.total(kept) == ratio.whole(done.sum(income => income.amount.units))
+    invariant every account: Account {
+      tally.value_for(kept, account) == part_for(done, terms, :only(account))
+    }
+
+    invariant every each in batches[..at] { reach.ends(terms, each.origin()) }
+
+    spec before = kept
+    income = batch.income
+    follow(ownership, income.song, batch.occasion, exact_cents(income.amount), edit kept) catch e {
+      fail Unowned { song: e.song, territory: income.territory, date: income.date }
+    }
+
+    proof batch_is_followed(terms, done, batch, before, kept)
+    prove incomes_of(batches[..at + 1]) == done + [income]
+  }
+
+  proof batches_end(terms, batches, incomes)
   kept
+}
+
+// The sum of one song's incomes that have the same terms. It has the territory and date of the
+// first.
+data Batch { occasion: Occasion, income: Income }
+
+// Statements have many lines, so they're added up before they're followed.
+fn in_batches(ownership: Ownership, incomes: [Income]) -> List<Batch> {
+  spec terms = ownership.terms
+  claim are_worth_the_same(terms, incomes_of(result), incomes)
+  claim every batch in result { batch.can_hold(terms, batch.income) }
+  claim every income in incomes {
+    any batch in result { batch.can_hold(terms, income) }
+  }
+
+  var batches = List<Batch>(), positions = Map<(Name, Occasion), Size>()
+  for done, income in incomes {
+    invariant are_worth_the_same(terms, incomes_of(batches), incomes[..done])
+    invariant every batch in batches { batch.can_hold(terms, batch.income) }
+    invariant every each in incomes[..done] {
+      any batch in batches { batch.can_hold(terms, each) }
+    }
+
+    invariant every key, at in positions {
+      at < batches.size and key == (batches[at].income.song, batches[at].occasion)
+    }
+
+    spec before = batches
+    occasion = ownership.standing_for(income.territory, income.date)
+    at = copy positions.get_or_insert((income.song, occasion), batches.size)
+    if at < batches.size {
+      batches[at].income.amount += income.amount
+      proof batch_grows(terms, before, batches, at, incomes[..done], income)
+    } else {
+      batches.push(Batch { occasion, income })
+      proof batch_is_added(terms, before, batches[at], incomes[..done])
+    }
+
+    prove incomes[..done + 1] == incomes[..done] + [income]
+    prove batches[at].can_hold(terms, income)
+  }
+
+  batches
 }
 
 fn follow(
