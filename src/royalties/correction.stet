@@ -5,9 +5,10 @@ import ./flow { Income }
 import ./fraction { Fraction }
 import ./money { Money }
 import ./ownership { Account, Ownership }
+import ./ratio { Ratio }
 import ./refusal { Refusal, Side }
 import ./tally { Tally, amount_for }
-import ./terms { Name, Territory }
+import ./terms { Name, Terms, Territory }
 
 // One line of a past royalty statement. A negative amount is income that was taken back.
 pub data Statement is Json {
@@ -21,7 +22,16 @@ pub data Statement is Json {
 // Where a statement's money really went.
 pub data Payments is Json { people: Map<Name, Money> = Map(), held: Map<Name, Money> = Map() }
 
+spec fn Statement.listed_cents(self) -> Int {
+  paid = @paid else return 0
+  paid.people.values().sum(amount => amount.units) + paid.held.values().sum(amount => amount.units)
+}
+
+spec fn Statement.adds_up(self) -> Bool { @paid is none or @listed_cents() == @amount.units }
+
 fn Statement.listed_payments(self) -> List<(Account, Money)> {
+  claim result.sum(payment => payment.1.units) == @listed_cents()
+
   paid = @paid else return []
   paid.people.map((name, amount) => (Account.person(name), amount))
     + paid.held.map((dispute, amount) => (Account.held(dispute), amount))
@@ -51,6 +61,10 @@ pub type SongCorrection {
   claim @lines.sum(line => line.due) == @income
   claim net(@lines) == 0
 
+pub spec fn statements_of(song: Name, statements: [Statement]) -> [Statement] {
+  statements.filter(statement => statement.song == song)
+}
+
 // Returns a correction for each song that has statements, in order of name.
 pub fn correct(
   statements: [Statement],
@@ -59,10 +73,19 @@ pub fn correct(
 ) -> List<SongCorrection> {
   check_amounts(statements)
   by_song = statements.group_by(statement => statement.song)
+  prove every song, own in by_song { identical(own, statements_of(song, statements)) }
+  prove every _, own in by_song {
+    every statement in own { statement.adds_up() }
+  }
+
   by_song.keys().sorted().map(song => correct_song(song, by_song[song], before, after))
 }
 
 fn check_amounts(statements: [Statement]) {
+  claim if succeeds {
+    every statement in statements { statement.adds_up() }
+  }
+
   amounts = statements.flat_map(statement => statement.listed_amounts() + [statement.amount])
   if not money.is_within_limit(amounts) { fail Refusal.too_much_money }
 
@@ -76,15 +99,42 @@ fn check_amounts(statements: [Statement]) {
 }
 
 fn what_was_paid(statements: [Statement], before: Ownership) -> Tally {
+  proved require every statement in statements { statement.adds_up() }
+  claim if succeeds {
+    tally.total(result) == ratio.whole(statements.sum(each => each.amount.units))
+  }
+
   unlisted = statements.filter_map(each => if each.paid is none { each.income() } else { none })
   var paid = distribute(:before, before, unlisted)
-  for statement in statements {
-    for (account, amount) in statement.listed_payments() {
-      tally.credit(edit paid, account, money.exact_cents(amount))
-    }
+  spec by_terms = unlisted.sum(each => each.amount.units)
+  prove by_terms == statements.sum(each => if each.paid is none { each.amount.units } else { 0 })
+  for at, statement in statements {
+    invariant tally.total(paid)
+      == ratio.whole(by_terms + statements[..at].sum(each => each.listed_cents()))
+
+    proof ratio.wholes_add(
+      by_terms + statements[..at].sum(each => each.listed_cents()),
+      statement.listed_cents(),
+    )
+    credit_all(edit paid, statement.listed_payments())
   }
 
   paid
+}
+
+fn credit_all(edit paid: Tally, payments: [(Account, Money)]) {
+  claim tally.total(paid)
+    == tally.total(old paid).plus(ratio.whole(payments.sum(payment => payment.1.units)))
+
+  proof ratio.identities(tally.total(paid))
+  for at, (account, amount) in payments {
+    spec so_far = payments[..at].sum(payment => payment.1.units)
+
+    invariant tally.total(paid) == tally.total(old paid).plus(ratio.whole(so_far))
+
+    proof ratio.wholes_regroup(tally.total(old paid), so_far, amount.units)
+    tally.credit(edit paid, account, money.exact_cents(amount))
+  }
 }
 
 pub fn distribute(side: Side, ownership: Ownership, incomes: [Income]) -> Tally {
@@ -97,6 +147,8 @@ fn correct_song(
   before: Ownership,
   after: Ownership,
 ) -> SongCorrection {
+  proved require every statement in statements { statement.adds_up() }
+
   income = statements.sum(statement => statement.amount)
   paid = what_was_paid(statements, before)
   due = distribute(:after, after, statements.map(statement => statement.income()))
@@ -104,6 +156,8 @@ fn correct_song(
 }
 
 fn round_lines(income: Money, paid: Tally, due: Tally) -> List<Line> {
+  proved require tally.total(paid) == ratio.whole(income.units)
+    and tally.total(due) == ratio.whole(income.units)
   claim result.sum(line => line.paid) == income and result.sum(line => line.due) == income
 
   // Bystanders, whose exact income didn't change, are rounded first. They're then rounded the same
@@ -113,8 +167,8 @@ fn round_lines(income: Money, paid: Tally, due: Tally) -> List<Line> {
     account => (amount_for(paid, account) != amount_for(due, account), account.order())
   )
 
-  paid_cents = money.round_parts(income, accounts.map(account => amount_for(paid, account)))
-  due_cents = money.round_parts(income, accounts.map(account => amount_for(due, account)))
+  paid_cents = tally.in_cents(paid, accounts, income)
+  due_cents = tally.in_cents(due, accounts, income)
   var lines = List<Line>()
   for at, account in accounts {
     lines.push(Line { account, paid: paid_cents[at], due: due_cents[at] })

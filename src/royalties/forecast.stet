@@ -7,6 +7,7 @@ import ./ownership { Account, Ownership }
 import ./payout { Earnings }
 import ./plan { Payday }
 import ./refusal { Refusal }
+import ./tally
 
 // Returns a payday for each date in the forecast, earliest first.
 pub fn paydays(forecast: [Income], ownership: Ownership) -> List<Payday> {
@@ -25,8 +26,7 @@ pub fn paydays(forecast: [Income], ownership: Ownership) -> List<Payday> {
 fn payday(date: Date, incomes: [Income], ownership: Ownership) -> Payday {
   exact = correction.distribute(:after, ownership, incomes)
   accounts = exact.keys().sorted_by(account => account.order())
-  amounts =
-    money.round_parts(incomes.sum(income => income.amount), accounts.map(account => exact[account]))
+  amounts = tally.in_cents(exact, accounts, incomes.sum(income => income.amount))
   var earned = Map<Account, Earnings>()
   for at, account in accounts { earned[account] = amounts[at] }
   Payday { date, earned }

@@ -20,6 +20,7 @@ pub spec fn rounded_total(parts: [Fraction], count: Int) -> Int {
 // It rounds the running total and not each part, so a part's rounding depends only on the parts
 // before it. Corrections rely on that to leave bystanders alone.
 pub fn round_parts(total: Money, parts: [Fraction]) -> List<Money> {
+  proved require fraction.total(parts) == ratio.whole(total.units)
   claim result.size == parts.size and result.sum() == total
   claim every at, part in parts { part.value().is_near(result[at].units) }
   claim every at, amount in result {
@@ -30,7 +31,7 @@ pub fn round_parts(total: Money, parts: [Fraction]) -> List<Money> {
   var running_total = Fraction.of(1, 2), given: Money = 0, rounded = List<Money>()
   proof {
     ratio.identities(ratio.of(1, 2))
-    ratio.floor_of(1, 2)
+    ratio.whole_is_nearest(0)
   }
 
   for at, part in parts {
@@ -52,7 +53,7 @@ pub fn round_parts(total: Money, parts: [Fraction]) -> List<Money> {
     given = Money.units(cents)
   }
 
-  if given != total { panic("the exact parts add up to the total") }
+  proof ratio.whole_is_nearest(total.units)
   rounded
 }
 

@@ -1,5 +1,8 @@
 // Exact amounts, added up by account or by any other key.
+part proofs/tally
+
 import ./fraction { Fraction }
+import ./money { Money }
 import ./ownership { Account }
 import ./ratio { Ratio }
 
@@ -66,66 +69,34 @@ pub fn credit(edit amounts: Tally, account: Account, amount: Fraction) {
   proof total_grows(old amounts, amounts, account, amount.value())
 }
 
-proof fn total_grows(before: Tally, after: Tally, account: Account, more: Ratio) {
-  require is_added(before, after, account, more)
-  claim total(after) == total(before).plus(more)
+pub spec fn lists_each_once(accounts: [Account], amounts: Tally) -> Bool {
+  accounts.all_distinct(account => account)
+    and every account, _ in amounts { accounts.has(account) }
+}
 
-  unfold is_added(before, after, account, more)
-  unfold total(before)
-  unfold total(after)
-  was = before.entry_list().map(entry => entry.value.value())
-  now = after.entry_list().map(entry => entry.value.value())
-  if before.position(account) is some(at) {
-    ratio.sum_grows_at(was, now, at, more)
-  } else {
-    ratio.identities(more)
-    prove now == was + [more]
+// Each account's amount in whole cents, rounded in the order given.
+pub fn in_cents(amounts: Tally, accounts: [Account], income: Money) -> List<Money> {
+  proved require lists_each_once(accounts, amounts) and total(amounts) == ratio.whole(income.units)
+  claim result.size == accounts.size and result.sum() == income
+  claim every at, account in accounts { value_for(amounts, account).is_near(result[at].units) }
+  claim every at, cents in result {
+    cents.units
+      == subtotal(amounts, accounts[..at + 1]).nearest()
+        - subtotal(amounts, accounts[..at]).nearest()
   }
-}
 
-// Listing every account once, in any order, loses nothing.
-pub proof fn total_by_account(amounts: Tally, accounts: [Account]) {
-  require accounts.all_distinct(account => account),
-    every account, _ in amounts { accounts.has(account) }
-  claim ratio.sum(accounts.map(account => value_for(amounts, account))) == total(amounts)
-
-  first_entries_by_account(amounts, accounts, amounts.size)
-  prove spread(amounts, accounts, amounts.size)
-    == accounts.map(account => value_for(amounts, account))
-  unfold total(amounts)
-}
-
-// What the first `count` entries have for each account.
-spec fn spread(amounts: Tally, accounts: [Account], count: Int) -> [Ratio] {
-  accounts.map(account => {
-    if amounts.position(account) is some(at) and at < count {
-      value_for(amounts, account)
-    } else {
-      ratio.zero()
-    }
-  })
-}
-
-proof fn first_entries_by_account(amounts: Tally, accounts: [Account], count: Int) {
-  require accounts.all_distinct(account => account),
-    every account, _ in amounts { accounts.has(account) }
-  require 0 <= count <= amounts.size
-  claim ratio.sum(spread(amounts, accounts, count))
-    == ratio.sum(amounts.entry_list()[..count].map(entry => entry.value.value()))
-
-  if count == 0 {
-    ratio.zeros_add_nothing(spread(amounts, accounts, 0))
-  } else {
-    last = amounts.entry_list()[count - 1]
-    first_entries_by_account(amounts, accounts, count - 1)
-    ratio.identities(last.value.value())
-    if accounts.find(last.key) is some(at) {
-      ratio.sum_grows_at(
-        spread(amounts, accounts, count - 1),
-        spread(amounts, accounts, count),
-        at,
-        last.value.value(),
-      )
-    }
+  parts = accounts.map(account => amount_for(amounts, account))
+  proof total_by_account(amounts, accounts)
+  prove every count in 0..=parts.size {
+    fraction.total(parts[..count]) == subtotal(amounts, accounts[..count])
+  } by {
+    prove parts[..count].map(each => each.value())
+      == accounts[..count].map(account => value_for(amounts, account))
   }
+
+  money.round_parts(income, parts)
+}
+
+pub spec fn subtotal(amounts: Tally, accounts: [Account]) -> Ratio {
+  ratio.sum(accounts.map(account => value_for(amounts, account)))
 }

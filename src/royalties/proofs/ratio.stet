@@ -118,6 +118,13 @@ pub proof fn plus_regroups(a: Ratio, b: Ratio, c: Ratio) {
   unreduced(a.top, a.bottom, b.top * c.bottom + c.top * b.bottom, b.bottom * c.bottom)
 }
 
+pub proof fn wholes_regroup(a: Ratio, b: Int, c: Int) {
+  claim a.plus(whole(b)).plus(whole(c)) == a.plus(whole(b + c))
+
+  plus_regroups(a, whole(b), whole(c))
+  wholes_add(b, c)
+}
+
 pub proof fn plus_swaps(a: Ratio, b: Ratio, c: Ratio) {
   claim a.plus(b).plus(c) == a.plus(c).plus(b)
 
@@ -190,6 +197,14 @@ pub proof fn floor_of(top: Int, bottom: Int) {
 
   factors(top, bottom)
   unfold of(top, bottom).floor()
+}
+
+pub proof fn whole_is_nearest(n: Int) {
+  claim whole(n).nearest() == n
+
+  has_one_form(whole(n), n, 1)
+  unreduced(1, 2, n, 1)
+  floor_of(1 + n * 2, 2)
 }
 
 // Rounding both ends of a step changes its length by less than 1.
