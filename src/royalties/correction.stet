@@ -7,7 +7,7 @@ import ./money { Money }
 import ./ownership { Account, Ownership }
 import ./ratio { Ratio }
 import ./refusal { Refusal, Side }
-import ./tally { Tally, amount_for }
+import ./tally { Tally, amount_for, cents_for, value_for }
 import ./terms { Name, Terms, Territory }
 
 // One line of a past royalty statement. A negative amount is income that was taken back.
@@ -27,10 +27,19 @@ spec fn Statement.listed_cents(self) -> Int {
   paid.people.values().sum(amount => amount.units) + paid.held.values().sum(amount => amount.units)
 }
 
+spec fn Statement.listed_for(self, account: Account) -> Int {
+  paid = @paid else return 0
+  match account {
+    :person(name) => paid.people.get(name)?.units else 0
+    :held(dispute) => paid.held.get(dispute)?.units else 0
+  }
+}
+
 spec fn Statement.adds_up(self) -> Bool { @paid is none or @listed_cents() == @amount.units }
 
 fn Statement.listed_payments(self) -> List<(Account, Money)> {
   claim result.sum(payment => payment.1.units) == @listed_cents()
+  claim every account: Account { cents_for(result, account) == @listed_for(account) }
 
   paid = @paid else return []
   paid.people.map((name, amount) => (Account.person(name), amount))
@@ -43,6 +52,17 @@ fn Statement.income(self) -> Income {
   Income { song: @song, territory: @territory, date: @date, amount: @amount }
 }
 
+// The exact cents that the terms give to an account.
+pub spec fn exactly_due(statements: [Statement], terms: Terms, account: Account) -> Ratio {
+  flow.part_for(statements.map(statement => statement.income()), terms, :only(account))
+}
+
+// What's listed, plus what the old terms give the account from the statements that list nothing.
+pub spec fn exactly_paid(statements: [Statement], before: Terms, account: Account) -> Ratio {
+  exactly_due(statements.filter(statement => statement.paid is none), before, account)
+    .plus(ratio.whole(statements.sum(statement => statement.listed_for(account))))
+}
+
 pub data Line { account: Account, paid: Money, due: Money }
 
 // This is positive if the account was underpaid, and negative if it was overpaid.
@@ -50,6 +70,19 @@ pub fn Line.balance(self) -> Money { @due - @paid }
 
 // The sum of the lines' balances, in cents.
 pub spec fn net(lines: [Line]) -> Int { lines.sum(line => line.due.units - line.paid.units) }
+
+// Whether this has the exact amounts to within a cent, and no balance if they're equal.
+pub spec fn Line.rounds(self, paid: Ratio, due: Ratio) -> Bool {
+  paid.is_near(@paid.units) and due.is_near(@due.units) and (paid != due or @paid == @due)
+}
+
+// An account can only be left out if both of its exact amounts are zero.
+pub spec fn shows(lines: [Line], account: Account, paid: Ratio, due: Ratio) -> Bool {
+  line = lines.first_where(each => each.account == account)
+    else return paid == ratio.zero() and due == ratio.zero()
+
+  line.rounds(paid, due)
+}
 
 // What became of the income on one song's statements, and what should have.
 pub type SongCorrection {
@@ -65,12 +98,42 @@ pub spec fn statements_of(song: Name, statements: [Statement]) -> [Statement] {
   statements.filter(statement => statement.song == song)
 }
 
+// Whether this is the right correction for a song's own statements.
+pub spec fn SongCorrection.corrects(self, own: [Statement], before: Terms, after: Terms) -> Bool {
+  opaque
+  @income.units == own.sum(statement => statement.amount.units)
+    and @lines.all_distinct(line => line.account)
+    and every account: Account {
+      shows(@lines, account, exactly_paid(own, before, account), exactly_due(own, after, account))
+    }
+}
+
+// Whether the songs are those on the statements, once each, and each is corrected rightly.
+pub spec fn correct_all(
+  songs: [SongCorrection],
+  statements: [Statement],
+  before: Terms,
+  after: Terms,
+) -> Bool {
+  opaque
+  songs.all_distinct(each => each.song)
+    and (every statement in statements {
+      any each in songs { each.song == statement.song }
+    })
+    and every each in songs {
+      own = statements_of(each.song, statements)
+      not own.is_empty() and each.corrects(own, before, after)
+    }
+}
+
 // Returns a correction for each song that has statements, in order of name.
 pub fn correct(
   statements: [Statement],
   before: Ownership,
   after: Ownership,
 ) -> List<SongCorrection> {
+  claim if succeeds { correct_all(result, statements, before.terms, after.terms) }
+
   check_amounts(statements)
   by_song = statements.group_by(statement => statement.song)
   prove every song, own in by_song { identical(own, statements_of(song, statements)) }
@@ -78,7 +141,14 @@ pub fn correct(
     every statement in own { statement.adds_up() }
   }
 
-  by_song.keys().sorted().map(song => correct_song(song, by_song[song], before, after))
+  names = by_song.keys().sorted()
+  songs = names.map(song => correct_song(song, by_song[song], before, after))
+  prove every at, each in songs {
+    each.song == names[at] and each.corrects(by_song[names[at]], before.terms, after.terms)
+  }
+
+  prove every statement in statements { names.has(statement.song) }
+  songs
 }
 
 fn check_amounts(statements: [Statement]) {
@@ -104,37 +174,29 @@ fn what_was_paid(statements: [Statement], before: Ownership) -> Tally {
     tally.total(result) == ratio.whole(statements.sum(each => each.amount.units))
   }
 
+  claim if succeeds {
+    every account: Account {
+      tally.value_for(result, account) == exactly_paid(statements, before.terms, account)
+    }
+  }
+
   unlisted = statements.filter_map(each => if each.paid is none { each.income() } else { none })
+  prove unlisted == statements.filter(each => each.paid is none).map(each => each.income())
   var paid = distribute(:before, before, unlisted)
-  spec by_terms = unlisted.sum(each => each.amount.units)
-  prove by_terms == statements.sum(each => if each.paid is none { each.amount.units } else { 0 })
-  for at, statement in statements {
-    invariant tally.total(paid)
-      == ratio.whole(by_terms + statements[..at].sum(each => each.listed_cents()))
-
-    proof ratio.wholes_add(
-      by_terms + statements[..at].sum(each => each.listed_cents()),
-      statement.listed_cents(),
-    )
-    credit_all(edit paid, statement.listed_payments())
+  listed = statements.flat_map(statement => statement.listed_payments())
+  prove listed.sum(payment => payment.1.units) == statements.sum(each => each.listed_cents())
+  prove every account: Account {
+    cents_for(listed, account) == statements.sum(each => each.listed_for(account))
   }
 
+  prove unlisted.sum(each => each.amount.units)
+    == statements.sum(each => each.amount.units - each.listed_cents())
+  proof ratio.wholes_add(
+    unlisted.sum(each => each.amount.units),
+    listed.sum(payment => payment.1.units),
+  )
+  tally.credit_all(edit paid, listed)
   paid
-}
-
-fn credit_all(edit paid: Tally, payments: [(Account, Money)]) {
-  claim tally.total(paid)
-    == tally.total(old paid).plus(ratio.whole(payments.sum(payment => payment.1.units)))
-
-  proof ratio.identities(tally.total(paid))
-  for at, (account, amount) in payments {
-    spec so_far = payments[..at].sum(payment => payment.1.units)
-
-    invariant tally.total(paid) == tally.total(old paid).plus(ratio.whole(so_far))
-
-    proof ratio.wholes_regroup(tally.total(old paid), so_far, amount.units)
-    tally.credit(edit paid, account, money.exact_cents(amount))
-  }
 }
 
 pub fn distribute(side: Side, ownership: Ownership, incomes: [Income]) -> Tally {
@@ -148,6 +210,9 @@ fn correct_song(
   after: Ownership,
 ) -> SongCorrection {
   proved require every statement in statements { statement.adds_up() }
+  claim if succeeds {
+    result.song == song and result.corrects(statements, before.terms, after.terms)
+  }
 
   income = statements.sum(statement => statement.amount)
   paid = what_was_paid(statements, before)
@@ -159,23 +224,71 @@ fn round_lines(income: Money, paid: Tally, due: Tally) -> List<Line> {
   proved require tally.total(paid) == ratio.whole(income.units)
     and tally.total(due) == ratio.whole(income.units)
   claim result.sum(line => line.paid) == income and result.sum(line => line.due) == income
+  claim result.all_distinct(line => line.account)
+  claim every account: Account {
+    shows(result, account, value_for(paid, account), value_for(due, account))
+  }
 
-  // Bystanders, whose exact income didn't change, are rounded first. They're then rounded the same
-  // way in both columns, so that none of them is billed for a cent of rounding.
-  var accounts = Set.of(paid.keys() + due.keys()).keys()
-  accounts.sort_by(
-    account => (amount_for(paid, account) != amount_for(due, account), account.order())
-  )
-
+  accounts = bystanders_first(paid, due)
   paid_cents = tally.in_cents(paid, accounts, income)
   due_cents = tally.in_cents(due, accounts, income)
+  prove every at, account in accounts {
+    if value_for(paid, account) == value_for(due, account) { paid_cents[at] == due_cents[at] }
+  } by {
+    same_subtotal(paid, due, accounts[..at])
+    same_subtotal(paid, due, accounts[..at + 1])
+  }
+
   var lines = List<Line>()
   for at, account in accounts {
+    invariant lines.sum(line => line.paid) == paid_cents[..at].sum()
+      and lines.sum(line => line.due) == due_cents[..at].sum()
+
     lines.push(Line { account, paid: paid_cents[at], due: due_cents[at] })
   }
 
-  lines.sort_by(line => line.account.order())
-  lines
+  prove every line in lines {
+    line.rounds(value_for(paid, line.account), value_for(due, line.account))
+  }
+
+  prove lines.map(line => line.account) == accounts
+  in_order(lines)
+}
+
+proof fn same_subtotal(paid: Tally, due: Tally, accounts: [Account]) {
+  require every account in accounts { value_for(paid, account) == value_for(due, account) }
+  claim tally.subtotal(paid, accounts) == tally.subtotal(due, accounts)
+}
+
+// Bystanders, whose exact income didn't change, are rounded first. They're then rounded the same
+// way in both columns, so that none of them is billed for a cent of rounding.
+fn bystanders_first(paid: Tally, due: Tally) -> List<Account> {
+  claim tally.lists_each_once(result, paid) and tally.lists_each_once(result, due)
+  claim every at, account in result {
+    if value_for(paid, account) == value_for(due, account) {
+      every earlier in result[..at] { value_for(paid, earlier) == value_for(due, earlier) }
+    }
+  }
+
+  accounts = Set.of(paid.keys() + due.keys()).keys()
+  var changed = Set<Account>()
+  for at, account in accounts {
+    invariant every each: Account {
+      changed.has(each)
+        == (accounts[..at].has(each) and value_for(paid, each) != value_for(due, each))
+    }
+
+    if not amount_for(paid, account).is_worth(amount_for(due, account)) { changed.add(account) }
+  }
+
+  accounts.sorted_by(account => (changed.has(account), account.order()))
+}
+
+fn in_order(lines: [Line]) -> List<Line> {
+  claim is_permutation(result, lines)
+  claim if lines.all_distinct(line => line.account) { result.all_distinct(line => line.account) }
+
+  lines.sorted_by(line => line.account.order())
 }
 
 // Adds up each account's lines over all of the songs.

@@ -45,6 +45,15 @@ pub spec fn settles(planned: Plan, at: Int, balance: Int) -> Bool {
 }
 
 pub fn reconcile(case: Case) -> Report fails Refusal {
+  claim if succeeds {
+    correction.correct_all(
+      result.songs,
+      case.statements,
+      case.before,
+      case.before.with_changes(case.changes),
+    )
+  }
+
   claim if succeeds { net(result.balances) == 0 }
   claim if succeeds {
     case.before.has_whole_splits() and case.changes.has_whole_splits()

@@ -100,3 +100,46 @@ pub fn in_cents(amounts: Tally, accounts: [Account], income: Money) -> List<Mone
 pub spec fn subtotal(amounts: Tally, accounts: [Account]) -> Ratio {
   ratio.sum(accounts.map(account => value_for(amounts, account)))
 }
+
+pub spec fn cents_for(payments: [(Account, Money)], account: Account) -> Int {
+  payments.sum(payment => if payment.0 == account { payment.1.units } else { 0 })
+}
+
+pub spec fn has_credits(after: Tally, before: Tally, payments: [(Account, Money)]) -> Bool {
+  total(after) == total(before).plus(ratio.whole(payments.sum(payment => payment.1.units)))
+    and every account: Account {
+      value_for(after, account)
+        == value_for(before, account).plus(ratio.whole(cents_for(payments, account)))
+    }
+}
+
+pub fn credit_all(edit paid: Tally, payments: [(Account, Money)]) {
+  claim has_credits(paid, old paid, payments)
+
+  prove has_credits(paid, paid, payments[..0]) by {
+    ratio.identities(total(paid))
+    prove every each: Account {
+      value_for(paid, each).plus(ratio.zero()) == value_for(paid, each)
+    } by {
+      ratio.identities(value_for(paid, each))
+    }
+  }
+
+  for at, (account, amount) in payments {
+    invariant has_credits(paid, old paid, payments[..at])
+
+    credit(edit paid, account, money.exact_cents(amount))
+    proof ratio.wholes_regroup(
+      total(old paid),
+      payments[..at].sum(payment => payment.1.units),
+      amount.units,
+    )
+    prove every each: Account {
+      value_for(paid, each)
+        == value_for(old paid, each).plus(ratio.whole(cents_for(payments[..at + 1], each)))
+    } by {
+      more = if each == account { amount.units } else { 0 }
+      ratio.wholes_regroup(value_for(old paid, each), cents_for(payments[..at], each), more)
+    }
+  }
+}
