@@ -54,6 +54,7 @@ pub fn reconcile(case: Case) -> Report fails Refusal {
     )
   }
 
+  claim if succeeds { correction.are_totals_of(result.balances, result.songs) }
   claim if succeeds { net(result.balances) == 0 }
   claim if succeeds {
     case.before.has_whole_splits() and case.changes.has_whole_splits()
