@@ -8,9 +8,37 @@ import ./payout { Earnings }
 import ./plan { Payday }
 import ./refusal { Refusal }
 import ./tally
+import ./terms { Terms }
+
+pub spec fn incomes_on(date: Date, forecast: [Income]) -> [Income] {
+  forecast.filter(income => income.date == date)
+}
+
+// Whether the earnings total the incomes, and each is within a cent of what the terms give.
+pub spec fn come_from(earned: Map<Account, Earnings>, incomes: [Income], terms: Terms) -> Bool {
+  earned.values().sum(each => each.units) == incomes.sum(income => income.amount.units)
+    and every account: Account {
+      flow.part_for(incomes, terms, :only(account)).is_near(earned.get(account)?.units else 0)
+    }
+}
+
+// Whether these are the forecast's dates, once each and earliest first.
+pub spec fn are_dates_of(dates: [Date], forecast: [Income]) -> Bool {
+  opaque
+  (every at in 1..dates.size { dates[at - 1] < dates[at] }) and every date: Date {
+    dates.has(date) == any income in forecast { income.date == date }
+  }
+}
 
 // Returns a payday for each date in the forecast, earliest first.
 pub fn paydays(forecast: [Income], ownership: Ownership) -> List<Payday> {
+  claim if succeeds { are_dates_of(result.map(each => each.date), forecast) }
+  claim if succeeds {
+    every each in result {
+      come_from(each.earned, incomes_on(each.date, forecast), ownership.terms)
+    }
+  }
+
   if forecast.find_where(income => income.amount < 0) is some(at) {
     fail Refusal.negative_forecast(at + 1)
   }
@@ -20,14 +48,29 @@ pub fn paydays(forecast: [Income], ownership: Ownership) -> List<Payday> {
   }
 
   by_date = forecast.group_by(income => income.date)
-  by_date.keys().sorted().map(date => payday(date, by_date[date], ownership))
+  prove every date, own in by_date { own == incomes_on(date, forecast) }
+  dates = by_date.keys().sorted()
+  prove are_dates_of(dates, forecast)
+  days = dates.map(date => payday(date, by_date[date], ownership))
+  prove days.map(each => each.date) == dates
+  days
 }
 
 fn payday(date: Date, incomes: [Income], ownership: Ownership) -> Payday {
+  claim if succeeds {
+    result.date == date and come_from(result.earned, incomes, ownership.terms)
+  }
+
   exact = correction.distribute(:after, ownership, incomes)
   accounts = exact.keys().sorted_by(account => account.order())
   amounts = tally.in_cents(exact, accounts, incomes.sum(income => income.amount))
   var earned = Map<Account, Earnings>()
-  for at, account in accounts { earned[account] = amounts[at] }
+  for at, account in accounts {
+    invariant earned.keys() == accounts[..at]
+      and earned.values().map(each => each.units) == amounts[..at].map(each => each.units)
+
+    earned[account] = amounts[at]
+  }
+
   Payday { date, earned }
 }
