@@ -1,11 +1,13 @@
 // Turns expected income into what each account will earn on each payday.
+part proofs/forecast
+
 import time { Date }
 import ./correction
 import ./flow { Income }
 import ./money
 import ./ownership { Account, Ownership }
 import ./payout { Earnings }
-import ./plan { Payday }
+import ./plan { Balance, Payday, Round }
 import ./refusal { Refusal }
 import ./tally
 import ./terms { Terms }
@@ -28,6 +30,23 @@ pub spec fn are_dates_of(dates: [Date], forecast: [Income]) -> Bool {
   (every at in 1..dates.size { dates[at - 1] < dates[at] }) and every date: Date {
     dates.has(date) == any income in forecast { income.date == date }
   }
+}
+
+// Whether the rounds are the forecast's paydays. On each, the earnings total that day's incomes,
+// and every account's are within a cent of what the terms give it.
+pub spec fn is_paid_by(rounds: [Round], forecast: [Income], terms: Terms) -> Bool {
+  opaque
+  are_dates_of(rounds.filter_map(round => round.date), forecast) and every round in rounds {
+    round.date is some(date) and pays(round, incomes_on(date, forecast), terms)
+  }
+}
+
+spec fn pays(round: Round, incomes: [Income], terms: Terms) -> Bool {
+  round.payouts.sum(payout => payout.earned.units) == incomes.sum(income => income.amount.units)
+    and every account: Account {
+      earned = round.payouts.first_where(payout => payout.account == account)?.earned.units else 0
+      flow.part_for(incomes, terms, :only(account)).is_near(earned)
+    }
 }
 
 // Returns a payday for each date in the forecast, earliest first.

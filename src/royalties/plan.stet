@@ -39,6 +39,16 @@ pub spec fn is_fair(round: Round, accounts: [Balance], rate: Share) -> Bool {
     }
 }
 
+pub spec fn has_accounts(round: Round, accounts: [Balance]) -> Bool {
+  round.payouts.map(payout => payout.account) == accounts.map(each => each.account)
+}
+
+pub spec fn lists_all(accounts: [Balance], earned: Map<Account, Earnings>) -> Bool {
+  every account, _ in earned {
+    any each in accounts { each.account == account }
+  }
+}
+
 pub spec fn uses_earnings(round: Round, date: Date?, earned: Map<Account, Earnings>) -> Bool {
   round.date == date
     and every payout in round.payouts { payout.earned == (earned.get(payout.account) else 0) }
@@ -81,6 +91,7 @@ pub fn settle(
   rate: Share,
 ) -> Plan {
   require opening.sum(each => each.balance) == 0
+  proved require every payday in paydays { lists_all(opening, payday.earned) }
   claim result.rounds.size == paydays.size + 1
   claim every round in result.rounds { is_fair(round, opening, rate) }
   claim is_accounted_for(opening, result.rounds, result.unsettled)

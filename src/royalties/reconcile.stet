@@ -7,7 +7,7 @@ import ./forecast
 import ./fraction { Fraction, Share }
 import ./ownership { Account, Ownership }
 import ./payout { Earnings, is_part_of }
-import ./plan { Balance, Payday, Plan }
+import ./plan { Balance, Payday, Plan, Round }
 import ./refusal { Refusal, Side }
 import ./terms { Terms }
 
@@ -44,14 +44,22 @@ pub spec fn settles(planned: Plan, at: Int, balance: Int) -> Bool {
     }
 }
 
+// Whether a round's earnings are just what each fund was really paid beyond its due.
+pub spec fn frees_spare_funds(round: Round, balances: [Line]) -> Bool {
+  round.date is none and every at, payout in round.payouts {
+    if payout.account is :held(_) and balances.get(at) is some(line) {
+      payout.earned.units == max(min(line.paid.units, line.paid.units - line.due.units), 0)
+    } else {
+      payout.earned == 0
+    }
+  }
+}
+
 pub fn reconcile(case: Case) -> Report fails Refusal {
+  spec corrected = case.before.with_changes(case.changes)
+
   claim if succeeds {
-    correction.correct_all(
-      result.songs,
-      case.statements,
-      case.before,
-      case.before.with_changes(case.changes),
-    )
+    correction.correct_all(result.songs, case.statements, case.before, corrected)
   }
 
   claim if succeeds { correction.are_totals_of(result.balances, result.songs) }
@@ -65,7 +73,14 @@ pub fn reconcile(case: Case) -> Report fails Refusal {
   }
 
   claim if succeeds {
-    chain.never_loops(case.before) and chain.never_loops(case.before.with_changes(case.changes))
+    chain.never_loops(case.before) and chain.never_loops(corrected)
+  }
+
+  claim if succeeds { result.plan.unsettled.all_distinct(each => each.account) }
+  claim if succeeds {
+    result.plan.rounds.first() is some(first)
+      and frees_spare_funds(first, result.balances)
+      and forecast.is_paid_by(result.plan.rounds[1..], case.forecast, corrected)
   }
 
   claim if succeeds {
@@ -93,16 +108,12 @@ pub fn reconcile(case: Case) -> Report fails Refusal {
   songs = correction.correct(case.statements, before, after)
   balances = correction.balances(songs)
   paydays = forecast.paydays(case.forecast, after)
-  Report {
-    songs,
-    balances,
-    plan: plan.settle(
-      opening(balances, paydays),
-      released(balances),
-      paydays,
-      case.recoupment_rate,
-    ),
-  }
+  accounts = opening(balances, paydays)
+  planned = plan.settle(accounts, released(balances), paydays, case.recoupment_rate)
+  prove every round in planned.rounds { plan.has_accounts(round, accounts) }
+  prove frees_spare_funds(planned.rounds[0], balances)
+  proof forecast.rounds_pay_it(planned.rounds[1..], accounts, paydays, case.forecast, after.terms)
+  Report { songs, balances, plan: planned }
 }
 
 fn checked(side: Side, terms: Terms) -> Ownership {
@@ -135,11 +146,26 @@ fn refuse_misspelled_changes(case: Case) {
   }
 }
 
+spec fn are_spare(amounts: Map<Account, Earnings>, balances: [Line]) -> Bool {
+  (every account, _ in amounts {
+    account is :held(_) and any line in balances { line.account == account }
+  })
+    and every line in balances {
+      spare = max(line.paid.units - max(line.due.units, 0), 0)
+      if line.account is :held(_) { (amounts.get(line.account)?.units else 0) == spare }
+    }
+}
+
 // What each held fund has beyond its due. If its share was of income that was taken back, a fund
 // can owe more than it was ever paid, and the rest has to come from its future income.
 fn released(balances: [Line]) -> Map<Account, Earnings> {
+  proved require balances.all_distinct(line => line.account)
+  claim are_spare(result, balances)
+
   var amounts = Map<Account, Earnings>()
-  for line in balances {
+  for at, line in balances {
+    invariant are_spare(amounts, balances[..at])
+
     spare = line.paid - max(line.due, 0)
     if line.account is :held(_) and spare > 0 { amounts[line.account] = spare }
   }
@@ -149,6 +175,9 @@ fn released(balances: [Line]) -> Map<Account, Earnings> {
 
 // The balances to settle, followed by a zero for each account that only earns in the future.
 fn opening(balances: [Line], paydays: [Payday]) -> List<Balance> {
+  proved require balances.all_distinct(line => line.account)
+  claim result.all_distinct(each => each.account)
+  claim every payday in paydays { plan.lists_all(result, payday.earned) }
   claim result.size >= balances.size
   claim every at in balances.size..result.size { result[at].balance == 0 }
   claim every at, line in balances {
@@ -157,8 +186,20 @@ fn opening(balances: [Line], paydays: [Payday]) -> List<Balance> {
 
   var listed = balances.map(line => Balance { account: line.account, balance: line.balance() })
   var seen = Set.of(balances.map(line => line.account))
-  for payday in paydays {
+  for done, payday in paydays {
+    invariant seen.keys() == listed.map(each => each.account)
+    invariant every day in paydays[..done] {
+      every each, _ in day.earned { seen.has(each) }
+    }
+
     for account, _ in payday.earned {
+      invariant seen.keys() == listed.map(each => each.account)
+      invariant every day in paydays[..done] {
+        every each, _ in day.earned { seen.has(each) }
+      }
+
+      invariant every each, _ in payday.earned { _rest.has(each) or seen.has(each) }
+
       if seen.add(account) { listed.push(Balance { account, balance: 0 }) }
     }
   }
