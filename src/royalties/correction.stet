@@ -52,14 +52,27 @@ fn Statement.income(self) -> Income {
   Income { song: @song, territory: @territory, date: @date, amount: @amount }
 }
 
+spec fn incomes_on(statements: [Statement]) -> [Income] {
+  statements.map(each => Income {
+    song: each.song,
+    territory: each.territory,
+    date: each.date,
+    amount: each.amount,
+  })
+}
+
+spec fn without_payments(statements: [Statement]) -> [Statement] {
+  statements.filter(each => each.paid is none)
+}
+
 // The exact cents that the terms give to an account.
 pub spec fn exactly_due(statements: [Statement], terms: Terms, account: Account) -> Ratio {
-  flow.part_for(statements.map(statement => statement.income()), terms, :only(account))
+  flow.part_for(incomes_on(statements), terms, :only(account))
 }
 
 // What's listed, plus what the old terms give the account from the statements that list nothing.
 pub spec fn exactly_paid(statements: [Statement], before: Terms, account: Account) -> Ratio {
-  exactly_due(statements.filter(statement => statement.paid is none), before, account)
+  exactly_due(without_payments(statements), before, account)
     .plus(ratio.whole(statements.sum(statement => statement.listed_for(account))))
 }
 
@@ -102,6 +115,8 @@ pub spec fn statements_of(song: Name, statements: [Statement]) -> [Statement] {
 pub spec fn SongCorrection.corrects(self, own: [Statement], before: Terms, after: Terms) -> Bool {
   opaque
   @income.units == own.sum(statement => statement.amount.units)
+    and flow.all_routes_end(incomes_on(without_payments(own)), before)
+    and flow.all_routes_end(incomes_on(own), after)
     and @lines.all_distinct(line => line.account)
     and every account: Account {
       shows(@lines, account, exactly_paid(own, before, account), exactly_due(own, after, account))
@@ -180,8 +195,12 @@ fn what_was_paid(statements: [Statement], before: Ownership) -> Tally {
     }
   }
 
+  claim if succeeds {
+    flow.all_routes_end(incomes_on(without_payments(statements)), before.terms)
+  }
+
   unlisted = statements.filter_map(each => if each.paid is none { each.income() } else { none })
-  prove unlisted == statements.filter(each => each.paid is none).map(each => each.income())
+  prove unlisted == incomes_on(without_payments(statements))
   var paid = distribute(:before, before, unlisted)
   listed = statements.flat_map(statement => statement.listed_payments())
   prove listed.sum(payment => payment.1.units) == statements.sum(each => each.listed_cents())

@@ -27,6 +27,11 @@ pub spec fn part_for(incomes: [Income], terms: Terms, whom: Recipients) -> Ratio
   ratio.sum(incomes.map(income => income.part_for(terms, whom)))
 }
 
+pub spec fn all_routes_end(incomes: [Income], terms: Terms) -> Bool {
+  opaque
+  every income in incomes { reach.ends(terms, income.origin()) }
+}
+
 // Income reached a song that has no split in force, so its ownership totals nothing.
 pub data Unowned { song: Name, territory: Territory, date: Date }
 
@@ -56,9 +61,7 @@ pub fn distribute(ownership: Ownership, incomes: [Income]) -> Tally {
     }
   }
 
-  claim if succeeds {
-    every income in incomes { reach.ends(terms, income.origin()) }
-  }
+  claim if succeeds { all_routes_end(incomes, terms) }
 
   batches = in_batches(ownership, incomes)
   var kept = Tally()

@@ -18,7 +18,8 @@ pub spec fn incomes_on(date: Date, forecast: [Income]) -> [Income] {
 
 // Whether the earnings total the incomes, and each is within a cent of what the terms give.
 pub spec fn come_from(earned: Map<Account, Earnings>, incomes: [Income], terms: Terms) -> Bool {
-  earned.values().sum(each => each.units) == incomes.sum(income => income.amount.units)
+  flow.all_routes_end(incomes, terms)
+    and earned.values().sum(each => each.units) == incomes.sum(income => income.amount.units)
     and every account: Account {
       flow.part_for(incomes, terms, :only(account)).is_near(earned.get(account)?.units else 0)
     }
@@ -42,7 +43,9 @@ pub spec fn is_paid_by(rounds: [Round], forecast: [Income], terms: Terms) -> Boo
 }
 
 spec fn pays(round: Round, incomes: [Income], terms: Terms) -> Bool {
-  round.payouts.sum(payout => payout.earned.units) == incomes.sum(income => income.amount.units)
+  flow.all_routes_end(incomes, terms)
+    and round.payouts.sum(payout => payout.earned.units)
+      == incomes.sum(income => income.amount.units)
     and every account: Account {
       earned = round.payouts.first_where(payout => payout.account == account)?.earned.units else 0
       flow.part_for(incomes, terms, :only(account)).is_near(earned)

@@ -2,6 +2,7 @@
 import json { Json }
 import ./chain
 import ./correction { Line, SongCorrection, Statement, net }
+import ./disputes
 import ./flow { Income }
 import ./forecast
 import ./fraction { Fraction, Share }
@@ -76,6 +77,10 @@ pub fn reconcile(case: Case) -> Report fails Refusal {
     chain.never_loops(case.before) and chain.never_loops(corrected)
   }
 
+  claim if succeeds {
+    disputes.are_held(case.before) and disputes.are_held(corrected)
+  }
+
   claim if succeeds { result.plan.unsettled.all_distinct(each => each.account) }
   claim if succeeds {
     result.plan.rounds.first() is some(first)
@@ -118,6 +123,7 @@ pub fn reconcile(case: Case) -> Report fails Refusal {
 
 fn checked(side: Side, terms: Terms) -> Ownership {
   claim if succeeds { identical(result.terms, terms) and chain.never_loops(terms) }
+  claim if succeeds { disputes.are_held(terms) } by { disputes.whole_terms_hold_them(terms) }
 
   Ownership.of(terms) catch flaw { fail Refusal.flawed(side, flaw) }
 }

@@ -270,3 +270,54 @@ pub proof fn sum_without(ratios: [Ratio], at: Int) {
   sum_grows_at(others, ratios.swap_removed(at), at, ratios[end])
   plus_swaps(sum(others), ratios[at], ratios[end])
 }
+
+pub proof fn adding_never_lowers(a: Ratio, more: Ratio) {
+  require not more.is_negative()
+  claim a.is_at_most(a.plus(more))
+
+  unfold a.plus(more)
+  of_equals(a.top * more.bottom + more.top * a.bottom, a.bottom * more.bottom)
+}
+
+pub proof fn scaling_keeps_order(factor: Ratio, a: Ratio, b: Ratio) {
+  require not factor.is_negative(), a.is_at_most(b)
+  claim factor.times(a).is_at_most(factor.times(b))
+
+  unfold factor.times(a)
+  unfold factor.times(b)
+  of_keeps_order(
+    factor.top * a.top,
+    factor.bottom * a.bottom,
+    factor.top * b.top,
+    factor.bottom * b.bottom,
+  )
+}
+
+proof fn of_keeps_order(a: Int, b: Int, c: Int, d: Int) {
+  require b > 0, d > 0, a * d <= c * b
+  claim of(a, b).is_at_most(of(c, d))
+
+  factors(a, b)
+  factors(c, d)
+}
+
+pub proof fn order_chains(a: Ratio, b: Ratio, c: Ratio) {
+  require a.is_at_most(b), b.is_at_most(c)
+  claim a.is_at_most(c)
+}
+
+pub proof fn sum_covers_each(ratios: [Ratio]) {
+  require every each in ratios { not each.is_negative() }
+  claim not sum(ratios).is_negative() and every each in ratios { each.is_at_most(sum(ratios)) }
+
+  if ratios.last() is some(last) {
+    rest = ratios[..ratios.size - 1]
+    sum_covers_each(rest)
+    adding_never_lowers(sum(rest), last)
+    adding_never_lowers(last, sum(rest))
+    plus_commutes(last, sum(rest))
+    prove every each in rest { each.is_at_most(sum(ratios)) } by {
+      order_chains(each, sum(rest), sum(ratios))
+    }
+  }
+}

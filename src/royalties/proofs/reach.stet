@@ -1,7 +1,7 @@
 // What follows from the definition of a share.
 part of reach
 
-pub proof fn ends_within_more(terms: Terms, point: Point, steps: Int, more: Int) {
+proof fn ends_within_more(terms: Terms, point: Point, steps: Int, more: Int) {
   require ends_within(terms, point, steps), steps <= more
   decreases steps
   claim ends_within(terms, point, more)
@@ -14,6 +14,14 @@ pub proof fn ends_within_more(terms: Terms, point: Point, steps: Int, more: Int)
   }
 
   unfold ends_within(terms, point, more)
+}
+
+pub proof fn ends_along(terms: Terms, point: Point, link: Link) {
+  require ends(terms, point), point.links(terms) is some(links) and links.has(link)
+  claim ends(terms, point.along(link))
+
+  unfold ends_within(terms, point, longest_route)
+  ends_within_more(terms, point.along(link), longest_route - 1, longest_route)
 }
 
 proof fn another_step_adds_nothing(terms: Terms, point: Point, whom: Recipients, steps: Int) {
@@ -133,4 +141,63 @@ proof fn same_share_within(
   unfold share_within(terms, twin, whom, steps)
   unfold ends_within(terms, point, steps)
   unfold ends_within(terms, twin, steps)
+}
+
+proof fn none_is_negative(terms: Terms, point: Point, whom: Recipients, steps: Int) {
+  require terms.has_whole_splits(), terms.has_cuts_within_whole()
+  decreases steps
+  claim not share_within(terms, point, whom, steps).is_negative()
+
+  if steps > 0 and point.links(terms) is some(links) {
+    chain.links_are_whole(terms, point.payee, point.song, point.occasion)
+    prove every link in links {
+      not link.share.times(share_within(terms, point.along(link), whom, steps - 1)).is_negative()
+    } by {
+      none_is_negative(terms, point.along(link), whom, steps - 1)
+      ratio.scaling_keeps_order(
+        link.share,
+        ratio.zero(),
+        share_within(terms, point.along(link), whom, steps - 1),
+      )
+      ratio.identities(link.share)
+    }
+
+    ratio.sum_covers_each(
+      links.map(link => link.share.times(share_within(terms, point.along(link), whom, steps - 1)))
+    )
+  }
+
+  unfold share_within(terms, point, whom, steps)
+}
+
+// If the recipients get at least `onward` of what goes along a link, no other link takes that away.
+pub proof fn every_link_pays(
+  terms: Terms,
+  point: Point,
+  link: Link,
+  whom: Recipients,
+  onward: Ratio,
+) {
+  spec links = point.links(terms) else []
+
+  require terms.has_whole_splits(), terms.has_cuts_within_whole(), ends(terms, point)
+  require links.has(link), onward.is_at_most(share(terms, point.along(link), whom))
+
+  claim link.share.times(onward).is_at_most(share(terms, point, whom))
+
+  chain.links_are_whole(terms, point.payee, point.song, point.occasion)
+  prove every each in links {
+    not each.share.times(share(terms, point.along(each), whom)).is_negative()
+  } by {
+    none_is_negative(terms, point.along(each), whom, longest_route)
+    unfold share(terms, point.along(each), whom)
+    ratio.scaling_keeps_order(each.share, ratio.zero(), share(terms, point.along(each), whom))
+    ratio.identities(each.share)
+  }
+
+  one_step(terms, point, whom)
+  ratio.sum_covers_each(shares_along(terms, point, links, whom))
+  beyond = share(terms, point.along(link), whom)
+  ratio.scaling_keeps_order(link.share, onward, beyond)
+  ratio.order_chains(link.share.times(onward), link.share.times(beyond), share(terms, point, whom))
 }
