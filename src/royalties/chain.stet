@@ -1,5 +1,7 @@
 // Who pays whom, by the written terms. Claims hold the code to these definitions, so they have to
 // stay plain, and apart from that code.
+part proofs/chain
+
 import ./fraction { Share }
 import ./ownership { Payee }
 import ./ratio { Ratio }
@@ -61,6 +63,12 @@ pub spec fn links(terms: Terms, payee: Payee, song: Name?, occasion: Occasion) -
   all[try schedule.chosen(all.map(clause => clause.limits), song, occasion)].links
 }
 
+pub spec fn is_unambiguous(terms: Terms) -> Bool {
+  every payee: Payee {
+    schedule.never_tie(clauses(terms, payee).map(clause => clause.limits))
+  }
+}
+
 pub spec fn pays(
   terms: Terms,
   payer: Payee,
@@ -87,31 +95,6 @@ pub spec fn never_loops(terms: Terms) -> Bool {
   }
 }
 
-pub proof fn same_links(
-  terms: Terms,
-  payee: Payee,
-  song: Name?,
-  occasion: Occasion,
-  other_song: Name?,
-  other: Occasion,
-) {
-  require every clause in clauses(terms, payee) {
-    clause.limits.apply(song, occasion) == clause.limits.apply(other_song, other)
-  }
-
-  claim links(terms, payee, song, occasion) == links(terms, payee, other_song, other)
-
-  schedule.same_choice(
-    clauses(terms, payee).map(clause => clause.limits),
-    song,
-    occasion,
-    other_song,
-    other,
-  )
-  unfold links(terms, payee, song, occasion)
-  unfold links(terms, payee, other_song, other)
-}
-
 // Whether the terms say just the same on two occasions.
 pub spec fn are_alike(terms: Terms, first: Occasion, second: Occasion) -> Bool {
   opaque
@@ -126,45 +109,4 @@ pub spec fn are_alike(terms: Terms, first: Occasion, second: Occasion) -> Bool {
 pub spec fn is_whole(all: [Link]) -> Bool {
   ratio.sum(all.map(link => link.share)) == ratio.one()
     and every link in all { not link.share.is_negative() }
-}
-
-pub proof fn links_are_whole(terms: Terms, payee: Payee, song: Name?, occasion: Occasion) {
-  require terms.has_whole_splits(), terms.has_cuts_within_whole()
-  claim if links(terms, payee, song, occasion) is some(all) { is_whole(all) }
-
-  if payee is :song(name) {
-    prove every split in terms.splits.get(name) else [] { is_whole(split_links(split)) } by {
-      split_is_whole(split)
-    }
-  }
-
-  if payee is :earner(name) {
-    prove every deal in terms.deals.get(name) else [] { is_whole(deal_links(name, deal)) } by {
-      deal_is_whole(name, deal)
-    }
-  }
-
-  prove every clause in clauses(terms, payee) { is_whole(clause.links) } by {
-    unfold clauses(terms, payee)
-  }
-
-  unfold links(terms, payee, song, occasion)
-}
-
-proof fn split_is_whole(split: Split) {
-  require split.is_whole()
-  claim is_whole(split_links(split))
-
-  shares = split.owners.values() + split.samples.values() + split.disputed.values()
-  prove split_links(split).map(link => link.share) == shares.map(share => share.value())
-}
-
-proof fn deal_is_whole(earner: Name, deal: Deal) {
-  require deal.given_up().is_at_most(ratio.one())
-  claim is_whole(deal_links(earner, deal))
-
-  cuts = (deal.cuts.values() + deal.disputed.values()).map(share => share.value())
-  prove deal_links(earner, deal).map(link => link.share)
-    == cuts + [ratio.one().minus(deal.given_up())]
-  ratio.leaves_the_rest(deal.given_up())
 }

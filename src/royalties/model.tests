@@ -452,6 +452,19 @@ test "ownership is refused just when the model finds a loop" (draft: Draft, sale
   }
 }
 
+test "two deals are refused just when they're equally specific and overlap" (
+  first: Rule,
+  second: Rule,
+) {
+  deals = [first, second].map(rule => Rule { ..rule, id: 0, sixths: [Sixth.person(1); 6] })
+  case = Case { before: Book { splits: [], deals }.terms(), statements: [] }
+  if without_overlaps(deals).size == 2 {
+    expect reconcile(case) succeeds
+  } else {
+    expect reconcile(case) fails Refusal.flawed(:before, :overlapping_deals("0", _, _))
+  }
+}
+
 test "the order of the input doesn't move a cent" (first: Draft, second: Draft, sales: List<Sale>) {
   before = first.book(false)
   after = second.book(false)

@@ -109,8 +109,18 @@ pub type Ownership {
 
 pub fn Ownership.of(terms: Terms) -> Ownership {
   claim if succeeds { identical(result.terms, terms) and chain.never_loops(terms) }
+  claim if succeeds { chain.is_unambiguous(terms) }
 
   schedules = schedule_all(terms)
+  prove every payee: Payee {
+    schedule.never_tie(chain.clauses(terms, payee).map(clause => clause.limits))
+  } by {
+    if schedules.get(payee) is some(found) {
+      schedule.has_no_ties(found)
+      prove found.limits() == chain.clauses(terms, payee).map(clause => clause.limits)
+    }
+  }
+
   occasions = occasions_of(schedules)
   ownership = Ownership { schedules, occasions, terms: proof_only(terms) }
   ownership.refuse_loops()

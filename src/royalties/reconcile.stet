@@ -78,6 +78,10 @@ pub fn reconcile(case: Case) -> Report fails Refusal {
   }
 
   claim if succeeds {
+    chain.is_unambiguous(case.before) and chain.is_unambiguous(corrected)
+  }
+
+  claim if succeeds {
     disputes.are_held(case.before) and disputes.are_held(corrected)
   }
 

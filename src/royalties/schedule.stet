@@ -1,9 +1,11 @@
 // Which of a song's splits, or a person's deals, applies in each territory and on each day.
+part proofs/schedule
+
 import time { Date, DayNumber }
 import ./terms { Name, Scope, Territory }
 
 pub const first_day: DayNumber = -719_528
-pub const last_day: DayNumber = 2_932_896
+const last_day: DayNumber = 2_932_896
 
 // Where and when income was earned. A territory of none stands for any that the terms don't name.
 pub data Occasion { territory: Territory?, day: DayNumber }
@@ -25,16 +27,17 @@ pub data Overlap { song: Name?, occasion: Occasion }
 // An entry that lists no songs is for all of them.
 pub data Entry<T: Owned> { scope: Scope, songs: List<Name> = [], value: T }
 
-pub fn first_day_of(scope: Scope) -> DayNumber {
+fn first_day_of(scope: Scope) -> DayNumber {
   if scope.from is some(date) { date.day_number() } else { first_day }
 }
 
-pub fn last_day_of(scope: Scope) -> DayNumber {
+fn last_day_of(scope: Scope) -> DayNumber {
   if scope.through is some(date) { date.day_number() } else { last_day }
 }
 
-pub spec fn spans(scope: Scope, day: Int) -> Bool {
-  first_day_of(scope) <= day <= last_day_of(scope)
+pub spec fn spans(scope: Scope, day: DayNumber) -> Bool {
+  not (scope.from is some(from) and day < from.day_number())
+    and not (scope.through is some(through) and day > through.day_number())
 }
 
 // An empty list has no limit. Only that allows none, which stands for any unlisted name.
@@ -60,6 +63,24 @@ pub spec fn Limits.specificity(self) -> Int {
   (if @songs.is_empty() { 0 } else { 2 }) + (if @scope.territories.is_empty() { 0 } else { 1 })
 }
 
+// Whether no two limits that apply together are equally specific.
+pub spec fn never_tie(all: [Limits]) -> Bool {
+  opaque
+  every song: Name? {
+    every occasion: Occasion {
+      every later in 0..all.size {
+        every at in 0..later { not tie(all[at], all[later], song, occasion) }
+      }
+    }
+  }
+}
+
+spec fn tie(first: Limits, second: Limits, song: Name?, occasion: Occasion) -> Bool {
+  first.apply(song, occasion)
+    and second.apply(song, occasion)
+    and first.specificity() == second.specificity()
+}
+
 // The position of the most specific limits that apply.
 pub spec fn chosen(all: [Limits], song: Name?, occasion: Occasion) -> Int? {
   opaque
@@ -81,29 +102,11 @@ spec fn applying(all: [Limits], specificity: Int, song: Name?, occasion: Occasio
   all.find_where(limits => limits.specificity() == specificity and limits.apply(song, occasion))
 }
 
-// The choice only depends on which of the limits apply.
-pub proof fn same_choice(
-  all: [Limits],
-  song: Name?,
-  occasion: Occasion,
-  other_song: Name?,
-  other: Occasion,
-) {
-  require every limits in all {
-    limits.apply(song, occasion) == limits.apply(other_song, other)
-  }
-
-  claim chosen(all, song, occasion) == chosen(all, other_song, other)
-
-  prove every n in 0..4 {
-    applying(all, n, song, occasion) == applying(all, n, other_song, other)
-  }
-
-  unfold chosen(all, song, occasion)
-  unfold chosen(all, other_song, other)
-}
-
 type Period { first: DayNumber, last: DayNumber, entry: Size }
+
+fn period_of(scope: Scope, entry: Size) -> Period {
+  Period { first: first_day_of(scope), last: last_day_of(scope), entry }
+}
 
 // The periods of the entries that name each song and territory. A none is for those that name none.
 type Index = Map<(Name?, Territory?), List<Period>>
@@ -155,7 +158,7 @@ pub fn Schedule.of(take entries: List<Entry<T>>) -> Schedule<T> {
   for at, entry in entries {
     invariant is_index_of(periods, all[..at])
 
-    period = Period { first: first_day_of(entry.scope), last: last_day_of(entry.scope), entry: at }
+    period = period_of(entry.scope, at)
     file(edit periods, entry.songs, entry.scope.territories, period)
   }
 
@@ -244,27 +247,9 @@ pub fn Schedule.in_force(self, song: Name?, occasion: Occasion) -> read T? {
   @entries[try at].value
 }
 
-spec fn found(all: [Limits], song: Name?, territory: Territory?, day: Int) -> Int? {
+spec fn found(all: [Limits], song: Name?, territory: Territory?, day: DayNumber) -> Int? {
   opaque
   all.find_where(limits => limits.lists((song, territory)) and spans(limits.scope, day))
-}
-
-proof fn chosen_by_key(all: [Limits], song: Name?, occasion: Occasion) {
-  spec (territory, day) = (occasion.territory, occasion.day)
-  claim chosen(all, song, occasion)
-    == (found(all, song, territory, day)
-      else found(all, song, none, day)
-      else found(all, none, territory, day)
-      else found(all, none, none, day))
-
-  prove applying(all, 3, song, occasion)
-    == if song is none or territory is none { none } else { found(all, song, territory, day) }
-  prove applying(all, 2, song, occasion)
-    == if song is none { none } else { found(all, song, none, day) }
-  prove applying(all, 1, song, occasion)
-    == if territory is none { none } else { found(all, none, territory, day) }
-  prove applying(all, 0, song, occasion) == found(all, none, none, day)
-  unfold chosen(all, song, occasion)
 }
 
 fn Schedule.find(self, song: Name?, territory: Territory?, day: DayNumber) -> Size? {
@@ -274,11 +259,7 @@ fn Schedule.find(self, song: Name?, territory: Territory?, day: DayNumber) -> Si
     unfold found(@limits(), song, territory, day)
     if found(@limits(), song, territory, day) is some(at) {
       scope = @entries[at].scope
-      prove is_filed(@periods, (song, territory), Period {
-        first: first_day_of(scope),
-        last: last_day_of(scope),
-        entry: at,
-      })
+      prove is_filed(@periods, (song, territory), period_of(scope, at))
     }
   }
 
