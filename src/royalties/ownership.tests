@@ -41,6 +41,10 @@ test "a name, a territory or a scope that would quietly match nothing is refused
   split = each(
     `{"owners": {"Ann ": "100%"}}`,
     `{"owners": {"": "100%"}}`,
+    `{"owners": {"Ann\nBo": "100%"}}`,
+    `{"owners": {"Ann\u0085Bo": "100%"}}`,
+    `{"owners": {"Ann\u2028Bo": "100%"}}`,
+    `{"owners": {"Ann\u2029Bo": "100%"}}`,
     `{"owners": {"Ann": "100%", "Ann": "100%"}}`,
     `{"owners": {"Ann": "100%"}, "scope": {"territories": ["de"]}}`,
     `{"owners": {"Ann": "100%"}, "scope": {"territories": ["WORLD"]}}`,

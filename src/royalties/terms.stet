@@ -14,7 +14,11 @@ pub type Name = Text where is_name(it), "must be one line, with no space at eith
 pub type Territory = Text where is_territory(it), "must be two capital letters, such as \"DE\""
 
 pub fn is_name(text: Str) -> Bool {
-  not text.is_empty() and unicode.trim(text) == text and text.bytes.all(byte => byte >= ' ')
+  not text.is_empty()
+    and unicode.trim(text) == text
+    and text.bytes.all(byte => byte >= ' ')
+    // Unicode's line breaks
+    and not text.chars.any(char => char is '\u{85}' | '\u{2028}' | '\u{2029}')
 }
 
 pub fn is_territory(text: Str) -> Bool {
