@@ -99,6 +99,19 @@ test "a forecast can't be negative, too large or for a song that nobody owns" {
   )
 }
 
+test "the largest debt is settled from the largest forecast without overflow" {
+  case = `
+    {
+      "old": {"splits": {"A": [{"owners": {"Ann": "100%"}}], "B": [{"owners": {"Ann": "100%"}}]}},
+      "new": {"splits": {"A": [{"owners": {"Bo": "75%"}, "disputed": {"hook": "25%"}}]}},
+      "statements": [{"song": "A", "territory": "US", "date": "0000-01-01", "amount": MOST}],
+      "forecast": [{"song": "B", "territory": "US", "date": "9999-12-31", "amount": MOST}],
+      "recoupment_rate": "100%"}
+    `
+  expect payments_for(case.replace("MOST", "10000000000000000"))[1]
+    == "Ann 0.00, Bo 7500000000000000.00, (held) hook 2500000000000000.00"
+}
+
 test "a fraction of a cent is refused, and not rounded" {
   expect report_for(late_credit.replace(`"amount": 7`, `"amount": 0.004`)) fails json.Error { .. }
 }
