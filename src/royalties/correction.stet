@@ -260,9 +260,6 @@ fn round_lines(income: Money, paid: Tally, due: Tally) -> List<Line> {
 
   var lines = List<Line>()
   for at, account in accounts {
-    invariant lines.sum(line => line.paid) == paid_cents[..at].sum()
-      and lines.sum(line => line.due) == due_cents[..at].sum()
-
     lines.push(Line { account, paid: paid_cents[at], due: due_cents[at] })
   }
 

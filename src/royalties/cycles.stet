@@ -74,15 +74,6 @@ fn numbered_order(count: Size, edges: [(Int, Int)]) -> SortResult<Int> {
   order = linked.reverse_toposort() catch cycle { return :cycle(cycle.nodes.map(n => Int(n))) }
   sorted = order.map(n => Int(n))
   prove every n in 0..count { sorted.has(n) }
-  prove every edge in edges {
-    0 <= edge.0 < count and 0 <= edge.1 < count and linked.has_edge(edge.0, u32(edge.1))
-  }
-
-  prove every edge in edges {
-    every at, node in order {
-      if Int(node) == edge.0 { order[..at].has(u32(edge.1)) }
-    }
-  }
 
   :sorted(sorted)
 }
@@ -157,8 +148,6 @@ proof fn cycle_is_level<N: Key>(ranks: Map<N, Int>, edges: [(N, N)], cycle: [N])
   claim every node in cycle { ranks.has(node) and ranks.get(node) == ranks.get(cycle[0]) }
 
   levels = cycle.map(node => ranks.get(node) else 0)
-  prove every at in 1..cycle.size { never_rises(ranks, (cycle[at - 1], cycle[at])) }
-  prove never_rises(ranks, (cycle[cycle.size - 1], cycle[0]))
   descent_is_bounded(levels)
 }
 

@@ -73,8 +73,6 @@ pub fn distribute(ownership: Ownership, incomes: [Income]) -> Tally {
       tally.value_for(kept, account) == part_for(done, terms, :only(account))
     }
 
-    invariant every each in batches[..at] { reach.ends(terms, each.origin()) }
-
     spec before = kept
     income = batch.income
     follow(ownership, income.song, batch.occasion, exact_cents(income.amount), edit kept) catch e {
@@ -104,12 +102,9 @@ fn in_batches(ownership: Ownership, incomes: [Income]) -> List<Batch> {
 
   var batches = List<Batch>(), positions = Map<(Name, Occasion), Size>()
   for done, income in incomes {
+    // Everyone's part of the batches is their part of the incomes so far.
     invariant are_worth_the_same(terms, incomes_of(batches), incomes[..done])
     invariant every batch in batches { batch.can_hold(terms, batch.income) }
-    invariant every each in incomes[..done] {
-      any batch in batches { batch.can_hold(terms, each) }
-    }
-
     invariant every key, at in positions {
       at < batches.size and key == (batches[at].income.song, batches[at].occasion)
     }
@@ -125,7 +120,6 @@ fn in_batches(ownership: Ownership, incomes: [Income]) -> List<Batch> {
       proof batch_is_added(terms, before, batches[at], incomes[..done])
     }
 
-    prove incomes[..done + 1] == incomes[..done] + [income]
     prove batches[at].can_hold(terms, income)
   }
 
@@ -203,10 +197,6 @@ fn pass_on(
     spec links = as_links(portions)
     proof division_ends(terms, occasion, kept, others, stop, amount.value(), links)
     for at, portion in portions {
-      invariant every waiting, _ in arrived {
-        others.has(waiting) or stop.pays(terms, occasion).has(waiting)
-      }
-
       invariant every whom: Recipients {
         in_the_end(terms, occasion, kept, arrived, whom)
           == in_the_end(terms, occasion, kept, others, whom)

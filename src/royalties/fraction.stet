@@ -19,7 +19,6 @@ pub fn Fraction.whole(n: Int) -> Fraction {
   claim result.numerator.value() == n and result.denominator.value() == 1
   claim result.value() == ratio.whole(n)
 
-  proof ratio.has_one_form(ratio.whole(n), n, 1)
   Fraction { numerator: Integer.from_int(n), denominator: Integer.from_int(1) }
 }
 
@@ -94,8 +93,6 @@ proof fn by_parts(first: Fraction, second: Fraction) {
   claim (first.value() == second.value()) == (a * d == c * b)
 
   ratio.unreduced(a, b, c, d)
-  ratio.of_equals(a, b)
-  ratio.of_equals(c, d)
   if a * d == c * b { ratio.cross_multiplies(a, b, c, d) }
 }
 
@@ -130,7 +127,6 @@ pub fn Fraction.is_share(self) -> Bool {
   claim result == (0 <= @numerator.value() <= @denominator.value())
   claim result == (not @value().is_negative() and @value().is_at_most(ratio.one()))
 
-  proof ratio.of_equals(@numerator.value(), @denominator.value())
   @numerator.compare(Integer.from_int(0)) >= 0 and @numerator.compare(@denominator) <= 0
 }
 

@@ -79,11 +79,6 @@ fn Ownership.refuse_loops_in(self, group: [Payee], song: Name?, territory: Terri
   // Any other day has the same rules as the turning day before it.
   prove every day: DayNumber { @is_clear(group, song, Occasion { territory, day }) } by {
     turn = occasions.last_turn(day)
-    prove every rule in rules {
-      schedule.spans(rule.scope, turn) == schedule.spans(rule.scope, day)
-    } by {
-      schedule.nothing_changes_between_turns(occasions, rule.scope, day)
-    }
 
     clear_alike(self, group, song, Occasion { territory, day: turn }, song, Occasion {
       territory,

@@ -29,10 +29,7 @@ pub fn round_parts(total: Money, parts: [Fraction]) -> List<Money> {
 
   // Adding half a cent and rounding down breaks ties the same way on both sides of zero.
   var running_total = Fraction.of(1, 2), given: Money = 0, rounded = List<Money>()
-  proof {
-    ratio.identities(ratio.of(1, 2))
-    ratio.whole_is_nearest(0)
-  }
+  proof ratio.identities(ratio.of(1, 2))
 
   for at, part in parts {
     spec so_far = fraction.total(parts[..at])

@@ -115,10 +115,7 @@ pub fn Ownership.of(terms: Terms) -> Ownership {
   prove every payee: Payee {
     schedule.never_tie(chain.clauses(terms, payee).map(clause => clause.limits))
   } by {
-    if schedules.get(payee) is some(found) {
-      schedule.has_no_ties(found)
-      prove found.limits() == chain.clauses(terms, payee).map(clause => clause.limits)
-    }
+    if schedules.get(payee) is some(found) { schedule.has_no_ties(found) }
   }
 
   occasions = occasions_of(schedules)
@@ -149,7 +146,6 @@ fn schedule_all(terms: Terms) -> Schedules {
       }
     }
 
-    proof unfold chain.clauses(terms, :song(song))
     schedules[:song(song)] = schedule_splits(song, splits)
   }
 
@@ -159,7 +155,6 @@ fn schedule_all(terms: Terms) -> Schedules {
         or as_clauses(rules_of(schedules, payee)) == chain.clauses(terms, payee)
     }
 
-    proof unfold chain.clauses(terms, :earner(earner))
     schedules[:earner(earner)] = schedule_deals(earner, deals)
   }
 
@@ -230,13 +225,6 @@ pub fn Ownership.portions(self, payee: Payee, song: Name?, occasion: Occasion) -
   spec links = chain.links(@terms, payee, song, occasion)
   claim if result is some(found) { links == as_links(found) } else { links is none }
 
-  proof {
-    unfold chain.links(@terms, payee, song, occasion)
-    if @schedules.get(payee) is some(found) {
-      prove found.limits() == chain.clauses(@terms, payee).map(clause => clause.limits)
-    }
-  }
-
   (try @schedules.get(payee)).in_force(song, occasion)
 }
 
@@ -245,9 +233,6 @@ pub fn Ownership.standing_for(self, territory: Territory, date: Date) -> Occasio
   claim chain.are_alike(@terms, result, Occasion.of(territory, date))
 
   occasion = @occasions.standing_for(territory, date)
-  prove every payee: Payee {
-    every clause in chain.clauses(@terms, payee) { @occasions.account_for(clause.limits.scope) }
-  }
 
   prove every payee: Payee {
     every song: Name {

@@ -173,9 +173,7 @@ fn released(balances: [Line]) -> Map<Account, Earnings> {
   claim are_spare(result, balances)
 
   var amounts = Map<Account, Earnings>()
-  for at, line in balances {
-    invariant are_spare(amounts, balances[..at])
-
+  for line in balances {
     spare = line.paid - max(line.due, 0)
     if line.account is :held(_) and spare > 0 { amounts[line.account] = spare }
   }

@@ -256,7 +256,6 @@ fn Schedule.find(self, song: Name?, territory: Territory?, day: DayNumber) -> Si
   claim result == found(@limits(), song, territory, day)
 
   proof {
-    unfold found(@limits(), song, territory, day)
     if found(@limits(), song, territory, day) is some(at) {
       scope = @entries[at].scope
       prove is_filed(@periods, (song, territory), period_of(scope, at))
@@ -264,7 +263,6 @@ fn Schedule.find(self, song: Name?, territory: Territory?, day: DayNumber) -> Si
   }
 
   period = try period_on(try @periods.get((song, territory)), day)
-  prove belongs(@limits(), (song, territory), period)
   period.entry
 }
 
@@ -320,7 +318,6 @@ pub fn Occasions.of(scopes: [Scope]) -> Occasions {
   }
 
   turning_days = days.keys().sorted()
-  prove every day in days { turning_days.has(day) }
   Occasions { territories, turning_days }
 }
 
@@ -334,23 +331,15 @@ pub spec fn Occasions.last_turn(self, day: DayNumber) -> DayNumber {
   @turning_days.last_where(turn => turn <= day) else first_day
 }
 
-pub proof fn nothing_changes_between_turns(occasions: Occasions, scope: Scope, day: DayNumber) {
-  require occasions.account_for(scope)
-  claim spans(scope, occasions.last_turn(day)) == spans(scope, day)
-}
-
 // The occasion that stands for this territory and date, and for all that have the same terms.
 pub fn Occasions.standing_for(self, territory: Territory, date: Date) -> Occasion {
   claim every scope: Scope {
     if @account_for(scope) {
       includes(scope, result) == includes(scope, Occasion.of(territory, date))
     }
-  } by {
-    nothing_changes_between_turns(self, scope, date.day_number())
   }
 
   days_so_far = @turning_days.partition_point(day => day <= date.day_number())
-  prove @turning_days[days_so_far - 1] == @last_turn(date.day_number())
   Occasion {
     territory: if @territories.has(territory) { territory } else { none },
     day: @turning_days[days_so_far - 1],

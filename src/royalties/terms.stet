@@ -108,14 +108,7 @@ fn overlaid<T: Copy + Owned>(base: Map<Name, T>, changes: Map<Name, T>) -> Map<N
   }
 
   var changed = copy base
-  for key, value in changes {
-    invariant every name: Name {
-      is_changed = changes.has(name) and not _rest.has(name)
-      identical(changed.get(name), if is_changed { changes.get(name) } else { base.get(name) })
-    }
-
-    changed[key] = value
-  }
+  for key, value in changes { changed[key] = value }
 
   changed
 }

@@ -30,8 +30,6 @@ proof fn batch_is_added(terms: Terms, before: [Batch], batch: Batch, done: [Inco
   require are_worth_the_same(terms, incomes_of(before), done)
   claim are_worth_the_same(terms, incomes_of(before + [batch]), done + [batch.income])
 
-  prove incomes_of(before + [batch]) == incomes_of(before) + [batch.income]
-
   one_more_income(terms, incomes_of(before), batch.income)
   one_more_income(terms, done, batch.income)
 }
@@ -56,7 +54,6 @@ proof fn batch_grows(
   batch = before[at]
   one_more_income(terms, done, income)
   ratio.wholes_add(batch.income.amount.units, income.amount.units)
-  prove incomes_of(after) == incomes_of(before).with_item_at(at, after[at].income)
   prove every whom: Recipients {
     part_for(incomes_of(after), terms, whom)
       == part_for(incomes_of(before), terms, whom).plus(income.part_for(terms, whom))
@@ -74,8 +71,6 @@ proof fn batch_grows(
       at,
       income.part_for(terms, whom),
     )
-    unfold part_for(incomes_of(before), terms, whom)
-    unfold part_for(incomes_of(after), terms, whom)
   }
 }
 

@@ -14,16 +14,6 @@ pub proof fn same_links(
   }
 
   claim links(terms, payee, song, occasion) == links(terms, payee, other_song, other)
-
-  schedule.same_choice(
-    clauses(terms, payee).map(clause => clause.limits),
-    song,
-    occasion,
-    other_song,
-    other,
-  )
-  unfold links(terms, payee, song, occasion)
-  unfold links(terms, payee, other_song, other)
 }
 
 pub proof fn links_are_whole(terms: Terms, payee: Payee, song: Name?, occasion: Occasion) {
@@ -42,11 +32,7 @@ pub proof fn links_are_whole(terms: Terms, payee: Payee, song: Name?, occasion: 
     }
   }
 
-  prove every clause in clauses(terms, payee) { is_whole(clause.links) } by {
-    unfold clauses(terms, payee)
-  }
-
-  unfold links(terms, payee, song, occasion)
+  prove every clause in clauses(terms, payee) { is_whole(clause.links) }
 }
 
 proof fn split_is_whole(split: Split) {

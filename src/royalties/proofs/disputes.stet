@@ -10,8 +10,6 @@ pub proof fn whole_terms_hold_them(terms: Terms) {
   } by {
     held_at(terms, point)
   }
-
-  unfold are_held(terms)
 }
 
 spec fn is_sound(terms: Terms, point: Point) -> Bool {
@@ -86,12 +84,8 @@ proof fn account_gets_its_link(terms: Terms, point: Point, account: Account, sha
   claim gets(terms, point, account, share)
 
   link = Link { payee: :account(account), share }
-  reach.ends_along(terms, point, link)
-  links_at(terms, point.along(link))
-  reach.one_step(terms, point.along(link), :only(account))
   reach.every_link_pays(terms, point, link, :only(account), ratio.one())
   ratio.identities(share)
-  unfold gets(terms, point, account, share)
 }
 
 proof fn earner_gets_what_they_keep(terms: Terms, point: Point, earner: Name, share: Ratio) {
@@ -105,13 +99,9 @@ proof fn earner_gets_what_they_keep(terms: Terms, point: Point, earner: Name, sh
   next = point.along(link)
   reach.ends_along(terms, point, link)
   links_at(terms, next)
-  if deal_at(terms, earner, point) is none {
-    reach.one_step(terms, next, :only(:person(earner)))
-  } else {
+  if deal_at(terms, earner, point) is not none {
     account_gets_its_link(terms, next, :person(earner), kept)
-    unfold gets(terms, next, :person(earner), kept)
   }
 
   reach.every_link_pays(terms, point, link, :only(:person(earner)), kept)
-  unfold gets(terms, point, :person(earner), share.times(kept))
 }

@@ -35,13 +35,10 @@ proof fn ends_by_position(terms: Terms, order: [Stop], occasion: Occasion, at: I
     reach.ends_within(terms, point.along(link), steps - 1)
   } by {
     next = order[at].next(link.payee)
-    prove order[at].pays(terms, occasion).has(next)
     if order[..at].find(next) is some(earlier) {
       ends_by_position(terms, order, occasion, earlier, steps - 1)
     }
   }
-
-  unfold reach.ends_within(terms, point, steps)
 }
 
 spec fn kept_by(kept: Tally, whom: Recipients) -> Ratio {
@@ -78,7 +75,6 @@ proof fn nothing_on_its_way(terms: Terms, occasion: Occasion, kept: Tally, arriv
     in_the_end(terms, occasion, kept, arrived, whom) == kept_by(kept, whom)
   } by {
     unfold in_the_end(terms, occasion, kept, arrived, whom)
-    ratio.identities(kept_by(kept, whom))
   }
 }
 
@@ -111,8 +107,6 @@ proof fn arrival(
   }
 
   ratio.plus_regroups(kept_by(kept, whom), ratio.sum(was), amount.times(share))
-  unfold in_the_end(terms, occasion, kept, before, whom)
-  unfold in_the_end(terms, occasion, kept, after, whom)
 }
 
 proof fn first_arrival(
@@ -260,14 +254,11 @@ proof fn route_ends(
       == in_the_end(terms, occasion, before, arrived, whom)
         .plus(amount.times(reach.share(terms, point, whom)))
   } by {
-    reach.one_step(terms, point, whom)
     ratio.identities(amount)
     ratio.plus_swaps(
       kept_by(before, whom),
       amount.times(reach.share(terms, point, whom)),
       ratio.sum(on_its_way(terms, occasion, arrived, whom)),
     )
-    unfold in_the_end(terms, occasion, before, arrived, whom)
-    unfold in_the_end(terms, occasion, after, arrived, whom)
   }
 }

@@ -23,8 +23,6 @@ pub proof fn rounds_pay_it(
   prove every at, day in days { pays(rounds[at], incomes_on(day.date, forecast), terms) } by {
     round_pays(rounds[at], day, incomes_on(day.date, forecast), terms)
   }
-
-  unfold is_paid_by(rounds, forecast, terms)
 }
 
 proof fn round_pays(round: Round, day: Payday, incomes: [Income], terms: Terms) {
@@ -37,13 +35,6 @@ proof fn round_pays(round: Round, day: Payday, incomes: [Income], terms: Terms) 
   claim pays(round, incomes, terms)
 
   entries = day.earned.entry_list()
-  prove every account in accounts {
-    entries.sum(entry => cell(account, entry)) == (day.earned.get(account)?.units else 0)
-  } by {
-    if day.earned.position(account) is some(at) {
-      sum_differs_at(entries, at, entry => cell(account, entry), _ => 0)
-    }
-  }
 
   prove every entry in entries {
     accounts.sum(account => cell(account, entry)) == entry.value.units

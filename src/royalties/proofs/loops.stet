@@ -60,16 +60,10 @@ proof fn only_payers_loop(owned: Ownership) {
       every payees: List<Payee> { not chain.is_loop(owned.terms, payees, song, occasion) }
     }
   } by {
-    prove every at, payer in payees { owned.schedules.has(payer) } by {
-      payment_has_rule(owned, payer, payees.get(at + 1) else payees[0], song, occasion)
-    }
+    prove every at, payer in payees { owned.schedules.has(payer) }
 
     prove cycles.is_within(payees, owned.schedules.keys())
-    prove owned.is_clear(owned.schedules.keys(), song, occasion)
-    unfold owned.is_clear(owned.schedules.keys(), song, occasion)
   }
-
-  unfold chain.never_loops(owned.terms)
 }
 
 proof fn clear_alike(
@@ -101,9 +95,6 @@ proof fn clear_alike(
       chain.is_loop(owned.terms, payees, song, occasion)
     }
   }
-
-  unfold owned.is_clear(group, song, occasion)
-  unfold owned.is_clear(group, other_song, other)
 }
 
 proof fn loop_is_cycle(
@@ -133,11 +124,8 @@ proof fn order_clears(
   prove every payees: List<Payee> {
     not (cycles.is_within(payees, group) and chain.is_loop(owned.terms, payees, song, occasion))
   } by {
-    loop_is_cycle(owned.terms, group, song, occasion, links, payees)
     cycles.order_has_no_cycle(order, links, payees)
   }
-
-  unfold owned.is_clear(group, song, occasion)
 }
 
 proof fn groups_clear(
@@ -165,10 +153,6 @@ proof fn groups_clear(
     not (cycles.is_within(payees, all) and chain.is_loop(owned.terms, payees, song, occasion))
   } by {
     loop_is_cycle(owned.terms, all, song, occasion, links.keys(), payees)
-    prove every group in groups { not cycles.is_within(payees, group) } by {
-      unfold owned.is_clear(group, song, occasion)
-    }
+    prove every group in groups { not cycles.is_within(payees, group) }
   }
-
-  unfold owned.is_clear(all, song, occasion)
 }

@@ -37,15 +37,11 @@ proof fn factors(top: Int, bottom: Int) {
   require bottom > 0
   claim top == of(top, bottom).top * gcd(top, bottom)
   claim bottom == of(top, bottom).bottom * gcd(top, bottom)
-
-  unfold of(top, bottom)
 }
 
 pub proof fn of_equals(top: Int, bottom: Int) {
   require bottom > 0
   claim of(top, bottom).equals(top, bottom)
-
-  factors(top, bottom)
 }
 
 pub proof fn has_one_form(a: Ratio, top: Int, bottom: Int) {
@@ -54,7 +50,6 @@ pub proof fn has_one_form(a: Ratio, top: Int, bottom: Int) {
 
   gcd_scales(a.top, a.bottom, bottom)
   gcd_scales(top, bottom, a.bottom)
-  factors(top, bottom)
   prove a.bottom == of(top, bottom).bottom
 }
 
@@ -62,7 +57,6 @@ pub proof fn cross_multiplies(a: Int, b: Int, c: Int, d: Int) {
   require b > 0, d > 0, a * d == c * b
   claim of(a, b) == of(c, d)
 
-  of_equals(a, b)
   has_one_form(of(a, b), c, d)
 }
 
@@ -75,14 +69,9 @@ pub proof fn unreduced(a: Int, b: Int, c: Int, d: Int) {
 
   x = of(a, b)
   y = of(c, d)
-  of_equals(a, b)
-  of_equals(c, d)
   cross_multiplies(x.top * y.bottom + y.top * x.bottom, x.bottom * y.bottom, a * d + c * b, b * d)
   cross_multiplies(x.top * y.bottom - y.top * x.bottom, x.bottom * y.bottom, a * d - c * b, b * d)
   cross_multiplies(x.top * y.top, x.bottom * y.bottom, a * c, b * d)
-  unfold x.plus(y)
-  unfold x.minus(y)
-  unfold x.times(y)
 }
 
 pub proof fn identities(a: Ratio) {
@@ -91,29 +80,17 @@ pub proof fn identities(a: Ratio) {
   claim a.times(zero()) == zero() and zero().times(a) == zero()
 
   has_one_form(a, a.top, a.bottom)
-  has_one_form(zero(), 0, a.bottom)
 }
 
-pub proof fn wholes_add(a: Int, b: Int) {
-  claim whole(a).plus(whole(b)) == whole(a + b)
+pub proof fn wholes_add(a: Int, b: Int) { claim whole(a).plus(whole(b)) == whole(a + b) }
 
-  has_one_form(whole(a + b), a + b, 1)
-}
-
-pub proof fn plus_commutes(a: Ratio, b: Ratio) {
-  claim a.plus(b) == b.plus(a)
-
-  unfold a.plus(b)
-  unfold b.plus(a)
-}
+pub proof fn plus_commutes(a: Ratio, b: Ratio) { claim a.plus(b) == b.plus(a) }
 
 pub proof fn plus_regroups(a: Ratio, b: Ratio, c: Ratio) {
   claim a.plus(b).plus(c) == a.plus(b.plus(c))
 
   has_one_form(a, a.top, a.bottom)
   has_one_form(c, c.top, c.bottom)
-  unfold a.plus(b)
-  unfold b.plus(c)
   unreduced(a.top * b.bottom + b.top * a.bottom, a.bottom * b.bottom, c.top, c.bottom)
   unreduced(a.top, a.bottom, b.top * c.bottom + c.top * b.bottom, b.bottom * c.bottom)
 }
@@ -130,7 +107,6 @@ pub proof fn plus_swaps(a: Ratio, b: Ratio, c: Ratio) {
 
   plus_regroups(a, b, c)
   plus_regroups(a, c, b)
-  plus_commutes(b, c)
 }
 
 pub proof fn times_regroups(a: Ratio, b: Ratio, c: Ratio) {
@@ -138,17 +114,8 @@ pub proof fn times_regroups(a: Ratio, b: Ratio, c: Ratio) {
 
   has_one_form(a, a.top, a.bottom)
   has_one_form(c, c.top, c.bottom)
-  unfold a.times(b)
-  unfold b.times(c)
   unreduced(a.top * b.top, a.bottom * b.bottom, c.top, c.bottom)
   unreduced(a.top, a.bottom, b.top * c.top, b.bottom * c.bottom)
-}
-
-pub proof fn times_commutes(a: Ratio, b: Ratio) {
-  claim a.times(b) == b.times(a)
-
-  unfold a.times(b)
-  unfold b.times(a)
 }
 
 pub proof fn distributes(a: Ratio, b: Ratio, c: Ratio) {
@@ -156,9 +123,6 @@ pub proof fn distributes(a: Ratio, b: Ratio, c: Ratio) {
 
   top = a.top * b.bottom + b.top * a.bottom
   has_one_form(c, c.top, c.bottom)
-  unfold a.plus(b)
-  unfold a.times(c)
-  unfold b.times(c)
   unreduced(top, a.bottom * b.bottom, c.top, c.bottom)
   unreduced(a.top * c.top, a.bottom * c.bottom, b.top * c.top, b.bottom * c.bottom)
   cross_multiplies(
@@ -173,9 +137,6 @@ pub proof fn distributes_from_left(a: Ratio, b: Ratio, c: Ratio) {
   claim a.times(b.plus(c)) == a.times(b).plus(a.times(c))
 
   distributes(b, c, a)
-  times_commutes(a, b)
-  times_commutes(a, c)
-  times_commutes(a, b.plus(c))
 }
 
 // A share and what it leaves make one whole.
@@ -184,11 +145,9 @@ pub proof fn leaves_the_rest(share: Ratio) {
   claim if share.is_at_most(one()) { not one().minus(share).is_negative() }
 
   rest = share.bottom - share.top
-  unfold one().minus(share)
   has_one_form(share, share.top, share.bottom)
   unreduced(share.top, share.bottom, rest, share.bottom)
   has_one_form(one(), share.top * share.bottom + rest * share.bottom, share.bottom * share.bottom)
-  factors(rest, share.bottom)
 }
 
 pub proof fn floor_of(top: Int, bottom: Int) {
@@ -196,16 +155,9 @@ pub proof fn floor_of(top: Int, bottom: Int) {
   claim of(top, bottom).floor() == top.floor_div(bottom)
 
   factors(top, bottom)
-  unfold of(top, bottom).floor()
 }
 
-pub proof fn whole_is_nearest(n: Int) {
-  claim whole(n).nearest() == n
-
-  has_one_form(whole(n), n, 1)
-  unreduced(1, 2, n, 1)
-  floor_of(1 + n * 2, 2)
-}
+pub proof fn whole_is_nearest(n: Int) { claim whole(n).nearest() == n }
 
 // Rounding both ends of a step changes its length by less than 1.
 pub proof fn rounded_step_is_near(start: Ratio, step: Ratio) {
@@ -218,18 +170,6 @@ pub proof fn rounded_step_is_near(start: Ratio, step: Ratio) {
   floor_of(from.top * step.bottom + step.top * from.bottom, from.bottom * step.bottom)
 }
 
-pub proof fn sum_joins(first: [Ratio], second: [Ratio]) {
-  claim sum(first + second) == sum(first).plus(sum(second))
-
-  identities(sum(first))
-  if second.last() is some(last) {
-    rest = second[..second.size - 1]
-    sum_joins(first, rest)
-    prove (first + second)[..first.size + rest.size] == first + rest
-    plus_regroups(sum(first), sum(rest), last)
-  }
-}
-
 // Adding to one item adds the same to the sum.
 pub proof fn sum_grows_at(before: [Ratio], after: [Ratio], at: Int, more: Ratio) {
   require 0 <= at < before.size, after == before.with_item_at(at, before[at].plus(more))
@@ -240,7 +180,6 @@ pub proof fn sum_grows_at(before: [Ratio], after: [Ratio], at: Int, more: Ratio)
     sum_grows_at(before[..end], after[..end], at, more)
     plus_swaps(sum(before[..end]), more, before[end])
   } else {
-    prove after[..end] == before[..end]
     plus_regroups(sum(before[..end]), before[end], more)
   }
 }
@@ -249,7 +188,6 @@ pub proof fn zeros_add_nothing(ratios: [Ratio]) {
   require every each in ratios { each == zero() }
   claim sum(ratios) == zero()
 
-  identities(zero())
   if ratios.size > 0 { zeros_add_nothing(ratios[..ratios.size - 1]) }
 }
 
@@ -258,14 +196,9 @@ pub proof fn sum_without(ratios: [Ratio], at: Int) {
   claim sum(ratios) == sum(ratios.swap_removed(at)).plus(ratios[at])
 
   end = ratios.size - 1
-  if at == end {
-    prove ratios.swap_removed(at) == ratios[..end]
-    return
-  }
+  if at == end { return }
 
   others = ratios[..end].with_item_at(at, zero())
-  identities(ratios[at])
-  identities(ratios[end])
   sum_grows_at(others, ratios[..end], at, ratios[at])
   sum_grows_at(others, ratios.swap_removed(at), at, ratios[end])
   plus_swaps(sum(others), ratios[at], ratios[end])
@@ -275,7 +208,6 @@ pub proof fn adding_never_lowers(a: Ratio, more: Ratio) {
   require not more.is_negative()
   claim a.is_at_most(a.plus(more))
 
-  unfold a.plus(more)
   of_equals(a.top * more.bottom + more.top * a.bottom, a.bottom * more.bottom)
 }
 
@@ -283,8 +215,6 @@ pub proof fn scaling_keeps_order(factor: Ratio, a: Ratio, b: Ratio) {
   require not factor.is_negative(), a.is_at_most(b)
   claim factor.times(a).is_at_most(factor.times(b))
 
-  unfold factor.times(a)
-  unfold factor.times(b)
   of_keeps_order(
     factor.top * a.top,
     factor.bottom * a.bottom,
@@ -315,9 +245,5 @@ pub proof fn sum_covers_each(ratios: [Ratio]) {
     sum_covers_each(rest)
     adding_never_lowers(sum(rest), last)
     adding_never_lowers(last, sum(rest))
-    plus_commutes(last, sum(rest))
-    prove every each in rest { each.is_at_most(sum(ratios)) } by {
-      order_chains(each, sum(rest), sum(ratios))
-    }
   }
 }

@@ -6,14 +6,11 @@ proof fn ends_within_more(terms: Terms, point: Point, steps: Int, more: Int) {
   decreases steps
   claim ends_within(terms, point, more)
 
-  unfold ends_within(terms, point, steps)
   prove every link in point.links(terms) else [] {
     ends_within(terms, point.along(link), more - 1)
   } by {
     ends_within_more(terms, point.along(link), steps - 1, more - 1)
   }
-
-  unfold ends_within(terms, point, more)
 }
 
 pub proof fn ends_along(terms: Terms, point: Point, link: Link) {
@@ -74,7 +71,6 @@ pub proof fn all_is_handed_on(terms: Terms, point: Point) {
   claim share(terms, point, :everyone) == ratio.one()
 
   all_is_handed_on_within(terms, point, longest_route)
-  unfold share(terms, point, :everyone)
 }
 
 proof fn all_is_handed_on_within(terms: Terms, point: Point, steps: Int) {
@@ -82,7 +78,6 @@ proof fn all_is_handed_on_within(terms: Terms, point: Point, steps: Int) {
   decreases steps
   claim share_within(terms, point, :everyone, steps) == ratio.one()
 
-  unfold ends_within(terms, point, steps)
   chain.links_are_whole(terms, point.payee, point.song, point.occasion)
   prove every link in point.links(terms) else [] {
     link.share.times(share_within(terms, point.along(link), :everyone, steps - 1)) == link.share
@@ -90,8 +85,6 @@ proof fn all_is_handed_on_within(terms: Terms, point: Point, steps: Int) {
     all_is_handed_on_within(terms, point.along(link), steps - 1)
     ratio.identities(link.share)
   }
-
-  unfold share_within(terms, point, :everyone, steps)
 }
 
 pub proof fn same_share(
@@ -106,8 +99,6 @@ pub proof fn same_share(
   claim ends(terms, start(song, first)) == ends(terms, start(song, second))
 
   same_share_within(terms, start(song, first), second, whom, longest_route)
-  unfold share(terms, start(song, first), whom)
-  unfold share(terms, start(song, second), whom)
 }
 
 proof fn same_share_within(
@@ -154,20 +145,12 @@ proof fn none_is_negative(terms: Terms, point: Point, whom: Recipients, steps: I
       not link.share.times(share_within(terms, point.along(link), whom, steps - 1)).is_negative()
     } by {
       none_is_negative(terms, point.along(link), whom, steps - 1)
-      ratio.scaling_keeps_order(
-        link.share,
-        ratio.zero(),
-        share_within(terms, point.along(link), whom, steps - 1),
-      )
-      ratio.identities(link.share)
     }
 
     ratio.sum_covers_each(
       links.map(link => link.share.times(share_within(terms, point.along(link), whom, steps - 1)))
     )
   }
-
-  unfold share_within(terms, point, whom, steps)
 }
 
 // If the recipients get at least `onward` of what goes along a link, no other link takes that away.

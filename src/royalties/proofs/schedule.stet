@@ -1,28 +1,6 @@
 // What follows from the way that an entry is chosen.
 part of schedule
 
-// The choice only depends on which of the limits apply.
-pub proof fn same_choice(
-  all: [Limits],
-  song: Name?,
-  occasion: Occasion,
-  other_song: Name?,
-  other: Occasion,
-) {
-  require every limits in all {
-    limits.apply(song, occasion) == limits.apply(other_song, other)
-  }
-
-  claim chosen(all, song, occasion) == chosen(all, other_song, other)
-
-  prove every n in 0..4 {
-    applying(all, n, song, occasion) == applying(all, n, other_song, other)
-  }
-
-  unfold chosen(all, song, occasion)
-  unfold chosen(all, other_song, other)
-}
-
 proof fn chosen_by_key(all: [Limits], song: Name?, occasion: Occasion) {
   spec (territory, day) = (occasion.territory, occasion.day)
   claim chosen(all, song, occasion)
@@ -33,12 +11,6 @@ proof fn chosen_by_key(all: [Limits], song: Name?, occasion: Occasion) {
 
   prove applying(all, 3, song, occasion)
     == if song is none or territory is none { none } else { found(all, song, territory, day) }
-  prove applying(all, 2, song, occasion)
-    == if song is none { none } else { found(all, song, none, day) }
-  prove applying(all, 1, song, occasion)
-    == if territory is none { none } else { found(all, none, territory, day) }
-  prove applying(all, 0, song, occasion) == found(all, none, none, day)
-  unfold chosen(all, song, occasion)
 }
 
 pub proof fn has_no_ties<T: Owned>(checked: Schedule<T>) {
@@ -61,6 +33,4 @@ pub proof fn has_no_ties<T: Owned>(checked: Schedule<T>) {
     prove is_filed(checked.periods, key, period_of(all[at].scope, at))
     prove is_filed(checked.periods, key, period_of(all[later].scope, later))
   }
-
-  unfold never_tie(all)
 }

@@ -5,9 +5,6 @@ proof fn total_grows(before: Tally, after: Tally, account: Account, more: Ratio)
   require is_added(before, after, account, more)
   claim total(after) == total(before).plus(more)
 
-  unfold is_added(before, after, account, more)
-  unfold total(before)
-  unfold total(after)
   was = before.entry_list().map(entry => entry.value.value())
   now = after.entry_list().map(entry => entry.value.value())
   if before.position(account) is some(at) {
@@ -26,7 +23,6 @@ proof fn total_by_account(amounts: Tally, accounts: [Account]) {
   first_entries_by_account(amounts, accounts, amounts.size)
   prove spread(amounts, accounts, amounts.size)
     == accounts.map(account => value_for(amounts, account))
-  unfold total(amounts)
 }
 
 // What the first `count` entries have for each account.
