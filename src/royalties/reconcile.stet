@@ -59,12 +59,15 @@ pub spec fn frees_spare_funds(round: Round, balances: [Line]) -> Bool {
 pub fn reconcile(case: Case) -> Report fails Refusal {
   spec corrected = case.before.with_changes(case.changes)
 
+  // The songs follow from the statements and the terms, and the balances from the songs.
   claim if succeeds {
     correction.correct_all(result.songs, case.statements, case.before, corrected)
   }
 
   claim if succeeds { correction.are_totals_of(result.balances, result.songs) }
   claim if succeeds { net(result.balances) == 0 }
+
+  // Flawed ownership never gets a report.
   claim if succeeds {
     case.before.has_whole_splits() and case.changes.has_whole_splits()
   }
@@ -85,6 +88,7 @@ pub fn reconcile(case: Case) -> Report fails Refusal {
     disputes.are_held(case.before) and disputes.are_held(corrected)
   }
 
+  // The plan lists each account once, and its only money is the funds' and the forecast's.
   claim if succeeds { result.plan.unsettled.all_distinct(each => each.account) }
   claim if succeeds {
     result.plan.rounds.first() is some(first)

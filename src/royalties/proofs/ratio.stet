@@ -84,8 +84,6 @@ pub proof fn identities(a: Ratio) {
 
 pub proof fn wholes_add(a: Int, b: Int) { claim whole(a).plus(whole(b)) == whole(a + b) }
 
-pub proof fn plus_commutes(a: Ratio, b: Ratio) { claim a.plus(b) == b.plus(a) }
-
 pub proof fn plus_regroups(a: Ratio, b: Ratio, c: Ratio) {
   claim a.plus(b).plus(c) == a.plus(b.plus(c))
 
