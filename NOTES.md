@@ -44,11 +44,13 @@ SPEC.md is a short brief. These are the choices that its owner is most likely to
 - A statement's listed payments have to add up to its amount.
 - Names are compared exactly, and can't be empty, have a space at either end or span lines. Disputes
   with the same name share one fund. A song or a deal in `new` is refused if nothing else in the case
-  uses its name, since it's probably misspelled.
+  uses its name, since it's probably misspelled. A deal's `songs` may name songs outside the case.
 - No publisher's cut is taken from a held share until it's released.
 - What a fund holds beyond its due is released before the first payday. If it owes more than it
   holds, the rest comes from its future income, with no recoupment rate.
 - A person's balances are netted across songs, and are recouped from all of their forecast royalties.
   What the forecast doesn't cover is reported as unsettled.
+- A repayment's odd cents go to those who lost the most by rounding down, and in a tie, to the
+  account that's listed first.
 - Nothing is remembered between cases. To correct a song again after some of a plan has been paid,
   list on the statements what each account has really had.

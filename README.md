@@ -52,22 +52,56 @@ fails with a `Refusal`. [examples/demo.stet](examples/demo.stet) is a whole prog
 JSON's `old` and `new` are a Case's `before` and `changes`.
 
 ## What's proved
-These hold for every report that `reconcile` returns.
-- The balances sum to zero cents, for each song and over all songs. That rests on a check which is
-  made on every call: a song's rounded shares have to add up to its income, or the call panics.
-- Every split in `old` and `new` totals exactly one whole.
-- In each round of the plan, what's taken equals what's handed on.
-- No account repays more than it was overpaid or receives more than it's owed. What the plan moves,
-  plus what it leaves unsettled, is that account's balance.
-- In each round, a person in debt gives up the recoupment rate of what the round says they earn,
-  rounded down, or the rest of the debt if that's less. No fund gives more than the round says it has.
+These hold for every report that `reconcile` returns. An account's *exact share* of some income is
+the product of the shares along each route of samples and deals that leads to it, added up over the
+routes, by the terms in force in that territory on that day. [chain.stet](src/royalties/chain.stet)
+and [reach.stet](src/royalties/reach.stet) define that, apart from the code that works it out.
+
+**Ownership,** both the old and the corrected:
+- Every split totals exactly one whole, and no deal's cuts total more.
+- Nothing loops, for any song in any territory on any day, even where no income would reach it.
+- Two splits or two deals that are equally specific never apply to the same share at once.
+- The chain hands on all of the income that enters it.
+- A disputed share, in a split or a deal, goes to its fund, and from there to nobody. Each owner or
+  publisher beside it still gets their whole share, less the cuts in their own deal.
+
+**The songs and the balances:**
+- Each song on the statements appears once, and its income is the sum of its statements.
+- What an account is due for a song is within a cent of its exact share by the corrected ownership.
+  What it was paid is within a cent of its listed payments, plus its exact share of the other
+  statements by the old ownership. It's only left out if both are exactly zero.
+- If those two exact amounts are equal, its balance for that song is zero.
+- Each account has one total, which is the sum of its lines in the songs.
+- The balances sum to zero cents, for each song and over all songs.
+
+**The plan:**
+- The first round's only money is what each fund was paid beyond its due, and never more than it
+  was paid.
+- The other rounds are the forecast's dates, in order. A round's earnings total that day's forecast,
+  and each account's are within a cent of its exact share by the corrected ownership.
+- In each round, a person in debt gives up the recoupment rate of those earnings, rounded down, or
+  the rest of the debt if that's less. No fund gives more than it has in that round.
+- What's taken in a round equals what's handed on, and it's shared in proportion to what each account
+  is still owed, to within a cent.
+- No account repays more than it was overpaid or receives more than it's owed. Each round shows what's
+  left of its balance, and what's left at the end is reported as unsettled.
+
+## Where the proofs stop
+- They start from a `Case` and end at a `Report`, so they don't cover reading or printing.
+- They don't say that a sound case gets a report. A refusal, a panic or a call that never ends would
+  break none of them.
+- A few things are checked on every call, and would panic if they were wrong: that reducing a
+  fraction leaves no remainder, that amounts fit in 64 bits, that nobody's forecast earnings are
+  negative, and that the payees of accepted ownership can be visited in order, once each.
 
 ## What's only tested
-- Who is due what. Samples, cuts, scopes, held shares, rounding, the totals over all songs, and each
-  round's earnings are compared with a plain model on generated cases.
-- That loops are refused, and sound ownership isn't, against the same model.
-- The other refusals, listed payments, sharing a repayment in proportion, reading a case and
-  printing the report, by examples.
+- That sound cases are accepted, against a plain model on generated cases. Those have listed
+  payments, terms for several territories and songs, and corrections with forecasts. The model also
+  checks the amounts a second way, and who gets the odd cent of a repayment.
+- That the order of the statements and the terms doesn't move a cent, on the same cases.
+- The reasons given for refusals, the limits on names and amounts, misspelled changes, reading a case
+  and printing the report, by examples.
 - Size. test/large.py runs 146,000 statements, a chain of 1,000 samples and a ring of 200 publishers
-  in a few seconds. Lines with the same song and terms are added up first. If nearly all differ, as
-  in a million lines over 1,000 songs, 200 territories and 700 changes, it takes 80 s and 700 MB.
+  in a few seconds. Lines with the same song and terms are added up first. If nearly all differ, it's
+  slower: a million lines over 1,000 songs of two writers each, with 200 territories and 700 changes,
+  took 7 s and 520 MB when run by hand.
