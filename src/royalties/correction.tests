@@ -51,6 +51,13 @@ test "a bystander isn't billed for rounding" {
     == "Ann 0.34 > 0.50, Bo 0.33 > 0.33, Cy 0.33 > 0.17"
 }
 
+test "a writer whose share grew isn't billed for rounding" {
+  before = ownership_of(`{"A": [{"owners": {"Ann": "40%", "Bo": "10%", "Cy": "50%"}}]}`)
+  after = ownership_of(`{"A": [{"owners": {"Ann": "50%", "Bo": "11%", "Cy": "39%"}}]}`)
+  line = balances(correct([earned("A", 0.71)], before, after))[1]
+  expect line.account == :person("Bo") and line.balance() >= 0
+}
+
 test "income that was taken back is shared too" {
   statements = [earned("A", 10), earned("A", -14)]
   expect after_change(statements, `{"Ann": "100%"}`, `{"Ann": "75%", "Bo": "25%"}`)
