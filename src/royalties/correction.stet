@@ -84,9 +84,13 @@ pub fn Line.balance(self) -> Money { @due - @paid }
 // The sum of the lines' balances, in cents.
 pub spec fn net(lines: [Line]) -> Int { lines.sum(line => line.due.units - line.paid.units) }
 
-// Whether this has the exact amounts to within a cent, and no balance if they're equal.
+// Whether both amounts and the balance are less than a cent from exact. So rounding can't turn a
+// gain into a debt, or give a balance to someone whose income didn't change.
 pub spec fn Line.rounds(self, paid: Ratio, due: Ratio) -> Bool {
-  paid.is_near(@paid.units) and due.is_near(@due.units) and (paid != due or @paid == @due)
+  paid.is_near(@paid.units)
+    and due.is_near(@due.units)
+    and due.minus(paid).is_near(@due.units - @paid.units)
+    and (paid != due or @paid == @due)
 }
 
 // An account can only be left out if both of its exact amounts are zero.

@@ -306,7 +306,7 @@ fn is_within_a_cent(amount: Money, units: Int) -> Bool {
   (amount.units * cent - units).abs() < cent
 }
 
-test "what's paid and due is within a cent of the model, and a bystander owes nothing" (
+test "each amount and balance is within a cent of the model, and a bystander owes nothing" (
   first: Draft,
   second: Draft,
   sales: List<Sale>,
@@ -333,6 +333,7 @@ test "what's paid and due is within a cent of the model, and a bystander owes no
       exact_paid = paid.get(line.account) else 0
       exact_due = due.get(line.account) else 0
       expect is_within_a_cent(line.paid, exact_paid) and is_within_a_cent(line.due, exact_due)
+      expect is_within_a_cent(line.balance(), exact_due - exact_paid)
       expect exact_paid != exact_due or line.balance() == 0
     }
   }
