@@ -18,7 +18,7 @@ SPEC.md is a short brief. These are the choices that its owner is most likely to
 1. A correction only moves money. For each song, the corrections sum to zero cents across all
    recipients and held funds.
 2. For each song, I'm due what the corrected chain of samples, publishers and territories gives me,
-   to within a cent, however small the statements are. If my income didn't change, I owe nothing.
+   to within a cent, however small the statements are. If my income didn't fall, I owe nothing.
 3. A disputed share is held, and reaches nobody. The undisputed shares keep paying.
 4. Ownership that loops, or doesn't total one whole, is refused before any money is reassigned.
 5. I never repay more than I was overpaid, or more of my royalties than the recoupment rate. If I
@@ -32,8 +32,8 @@ SPEC.md is a short brief. These are the choices that its owner is most likely to
 - A statement can be negative, and is then shared like any other. A forecast can't be.
 - "A song" in rule 1 is the song on the statement. What a sample earns is shown under the song that
   was streamed.
-- Past income is rounded once for each song, and future income once for each date. What's paid and
-  what's due are each within a cent of exact, so a song's balance is within two.
+- Past income is rounded once for each song, and future income once for each date. What's paid,
+  what's due and the balance are each within a cent of exact for each song, and a total adds those up.
 - Terms that name a territory come before worldwide ones, and a deal that names the song comes before
   both. Only one deal applies at a time. Two that are equally specific and overlap are refused.
 - A deal for a song covers the person's share of that song, even when it arrives through a sample.

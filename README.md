@@ -70,7 +70,8 @@ and [reach.stet](src/royalties/reach.stet) define that, apart from the code that
 - What an account is due for a song is within a cent of its exact share by the corrected ownership.
   What it was paid is within a cent of its listed payments, plus its exact share of the other
   statements by the old ownership. It's only left out if both are exactly zero.
-- If those two exact amounts are equal, its balance for that song is zero.
+- Its balance for that song is less than a cent from the difference of those two exact amounts. So
+  it's zero if they're equal, and rounding never turns a gain into a debt, or a debt into a gain.
 - Each account has one total, which is the sum of its lines in the songs.
 - The balances sum to zero cents, for each song and over all songs.
 

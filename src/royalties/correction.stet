@@ -1,6 +1,7 @@
 // Sends past income through the corrected ownership, and compares that with what was paid.
 import json { Json }
 import time { Date }
+import ./columns { Columns }
 import ./flow { Income }
 import ./fraction { Fraction }
 import ./money { Money }
@@ -253,51 +254,42 @@ fn round_lines(income: Money, paid: Tally, due: Tally) -> List<Line> {
   }
 
   accounts = bystanders_first(paid, due)
-  paid_cents = tally.in_cents(paid, accounts, income)
-  due_cents = tally.in_cents(due, accounts, income)
-  prove every at, account in accounts {
-    if value_for(paid, account) == value_for(due, account) { paid_cents[at] == due_cents[at] }
-  } by {
-    same_subtotal(paid, due, accounts[..at])
-    same_subtotal(paid, due, accounts[..at + 1])
-  }
-
-  var lines = List<Line>()
+  var totals = Columns.new(), lines = List<Line>()
   for at, account in accounts {
-    lines.push(Line { account, paid: paid_cents[at], due: due_cents[at] })
+    invariant lines.map(line => line.account) == accounts[..at]
+    invariant totals.paid.exact.value() == tally.subtotal(paid, accounts[..at])
+    invariant totals.due.exact.value() == tally.subtotal(due, accounts[..at])
+    invariant totals.paid.cents == lines.sum(line => line.paid.units)
+    invariant totals.due.cents == lines.sum(line => line.due.units)
+    invariant every line in lines {
+      line.rounds(value_for(paid, line.account), value_for(due, line.account))
+    }
+
+    (paid_cents, due_cents) = totals.add_row(amount_for(paid, account), amount_for(due, account))
+    lines.push(Line { account, paid: paid_cents, due: due_cents })
+    proof {
+      tally.subtotal_grows(paid, accounts, at)
+      tally.subtotal_grows(due, accounts, at)
+    }
   }
 
-  prove every line in lines {
-    line.rounds(value_for(paid, line.account), value_for(due, line.account))
+  proof {
+    tally.total_by_account(paid, accounts)
+    tally.total_by_account(due, accounts)
   }
 
-  prove lines.map(line => line.account) == accounts
+  prove totals.paid.cents == income.units and totals.due.cents == income.units
   in_order(lines)
 }
 
-proof fn same_subtotal(paid: Tally, due: Tally, accounts: [Account]) {
-  require every account in accounts { value_for(paid, account) == value_for(due, account) }
-  claim tally.subtotal(paid, accounts) == tally.subtotal(due, accounts)
-}
-
-// Bystanders, whose exact income didn't change, are rounded first. They're then rounded the same
-// way in both columns, so that none of them is billed for a cent of rounding.
+// Bystanders, whose exact income didn't change, are rounded first, so that their cents don't depend
+// on how the others' shares changed.
 fn bystanders_first(paid: Tally, due: Tally) -> List<Account> {
   claim tally.lists_each_once(result, paid) and tally.lists_each_once(result, due)
-  claim every at, account in result {
-    if value_for(paid, account) == value_for(due, account) {
-      every earlier in result[..at] { value_for(paid, earlier) == value_for(due, earlier) }
-    }
-  }
 
   accounts = Set.of(paid.keys() + due.keys()).keys()
   var changed = Set<Account>()
-  for at, account in accounts {
-    invariant every each: Account {
-      changed.has(each)
-        == (accounts[..at].has(each) and value_for(paid, each) != value_for(due, each))
-    }
-
+  for account in accounts {
     if not amount_for(paid, account).is_worth(amount_for(due, account)) { changed.add(account) }
   }
 

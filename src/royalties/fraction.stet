@@ -133,9 +133,13 @@ pub fn Fraction.is_share(self) -> Bool {
 // Returns none if the answer doesn't fit in an Int.
 pub fn Fraction.round(self, rounding: Round) -> Int? {
   claim if rounding is :floor and result is some(n) { n == @value().floor() }
+  claim if rounding is :ceiling and result is some(n) { n == @value().ceiling() }
 
-  proof ratio.floor_of(@numerator.value(), @denominator.value())
   rounded = @numerator.div_rounded(@denominator, rounding) else panic("a denominator isn't 0")
+  spec (top, bottom) = (@numerator.value(), @denominator.value())
+  prove if rounding is :floor { rounded.value() == top.floor_div(bottom) }
+  prove if rounding is :ceiling { rounded.value() == top.ceil_div(bottom) }
+  proof ratio.rounding_of(top, bottom)
   rounded.to_int()
 }
 

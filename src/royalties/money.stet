@@ -16,9 +16,6 @@ pub spec fn rounded_total(parts: [Fraction], count: Int) -> Int {
 
 // Rounds the exact parts of `total`, which are in cents, so that they still add up to it. Each
 // moves by less than a cent.
-//
-// It rounds the running total and not each part, so a part's rounding depends only on the parts
-// before it. Corrections rely on that to leave bystanders alone.
 pub fn round_parts(total: Money, parts: [Fraction]) -> List<Money> {
   proved require fraction.total(parts) == ratio.whole(total.units)
   claim result.size == parts.size and result.sum() == total

@@ -41,6 +41,11 @@ pub spec fn Ratio.floor(self) -> Int {
   @top.floor_div(@bottom)
 }
 
+pub spec fn Ratio.ceiling(self) -> Int {
+  opaque
+  @top.ceil_div(@bottom)
+}
+
 // The nearest whole number, or the higher of two that tie.
 pub spec fn Ratio.nearest(self) -> Int { of(1, 2).plus(self).floor() }
 

@@ -79,21 +79,10 @@ pub fn in_cents(amounts: Tally, accounts: [Account], income: Money) -> List<Mone
   proved require lists_each_once(accounts, amounts) and total(amounts) == ratio.whole(income.units)
   claim result.size == accounts.size and result.sum() == income
   claim every at, account in accounts { value_for(amounts, account).is_near(result[at].units) }
-  claim every at, cents in result {
-    cents.units
-      == subtotal(amounts, accounts[..at + 1]).nearest()
-        - subtotal(amounts, accounts[..at]).nearest()
-  }
 
   parts = accounts.map(account => amount_for(amounts, account))
   proof total_by_account(amounts, accounts)
-  prove every count in 0..=parts.size {
-    fraction.total(parts[..count]) == subtotal(amounts, accounts[..count])
-  } by {
-    prove parts[..count].map(each => each.value())
-      == accounts[..count].map(account => value_for(amounts, account))
-  }
-
+  prove parts.map(each => each.value()) == accounts.map(account => value_for(amounts, account))
   money.round_parts(income, parts)
 }
 

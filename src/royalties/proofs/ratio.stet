@@ -148,11 +148,53 @@ pub proof fn leaves_the_rest(share: Ratio) {
   has_one_form(one(), share.top * share.bottom + rest * share.bottom, share.bottom * share.bottom)
 }
 
-pub proof fn floor_of(top: Int, bottom: Int) {
+pub proof fn rounding_of(top: Int, bottom: Int) {
   require bottom > 0
   claim of(top, bottom).floor() == top.floor_div(bottom)
+  claim of(top, bottom).ceiling() == top.ceil_div(bottom)
 
   factors(top, bottom)
+}
+
+pub proof fn near_is_rounded(a: Ratio) {
+  claim every n: Int { a.is_near(n) == (a.floor() <= n <= a.ceiling()) }
+}
+
+// Rounding one term down and the other up gives a rounding of their sum.
+pub proof fn rounded_sum(a: Ratio, b: Ratio) {
+  spec both = a.plus(b)
+  claim both.floor() <= a.floor() + b.ceiling() <= both.ceiling()
+  claim both.floor() <= a.ceiling() + b.floor() <= both.ceiling()
+  claim a.floor() <= a.ceiling() and b.floor() <= b.ceiling()
+  claim a.floor() + b.floor() <= both.floor() and both.ceiling() <= a.ceiling() + b.ceiling()
+
+  bottom = a.bottom * b.bottom
+  (x, y) = (a.top * b.bottom, b.top * a.bottom)
+  has_one_form(a, x, bottom)
+  has_one_form(b, y, bottom)
+  unfold a.plus(b)
+  rounding_of(x, bottom)
+  rounding_of(y, bottom)
+  rounding_of(x + y, bottom)
+  quotients_add(x, y, bottom)
+}
+
+proof fn quotients_add(x: Int, y: Int, n: Int) {
+  require n > 0
+
+  spec (low, high) = ((x + y).floor_div(n), (x + y).ceil_div(n))
+  claim low <= x.floor_div(n) + y.ceil_div(n) <= high
+  claim low <= x.ceil_div(n) + y.floor_div(n) <= high
+  claim x.floor_div(n) + y.floor_div(n) <= low and high <= x.ceil_div(n) + y.ceil_div(n)
+}
+
+pub proof fn minus_undoes(a: Ratio, b: Ratio) {
+  claim a.plus(b.minus(a)) == b
+
+  (top, bottom) = (b.top * a.bottom - a.top * b.bottom, b.bottom * a.bottom)
+  has_one_form(a, a.top, a.bottom)
+  unreduced(a.top, a.bottom, top, bottom)
+  has_one_form(b, a.top * bottom + top * a.bottom, a.bottom * bottom)
 }
 
 pub proof fn whole_is_nearest(n: Int) { claim whole(n).nearest() == n }
@@ -165,7 +207,7 @@ pub proof fn rounded_step_is_near(start: Ratio, step: Ratio) {
   plus_regroups(of(1, 2), start, step)
   unfold from.plus(step)
   unfold from.floor()
-  floor_of(from.top * step.bottom + step.top * from.bottom, from.bottom * step.bottom)
+  rounding_of(from.top * step.bottom + step.top * from.bottom, from.bottom * step.bottom)
 }
 
 // Adding to one item adds the same to the sum.

@@ -16,7 +16,7 @@ proof fn total_grows(before: Tally, after: Tally, account: Account, more: Ratio)
 }
 
 // Listing every account once, in any order, loses nothing.
-proof fn total_by_account(amounts: Tally, accounts: [Account]) {
+pub proof fn total_by_account(amounts: Tally, accounts: [Account]) {
   require lists_each_once(accounts, amounts)
   claim subtotal(amounts, accounts) == total(amounts)
 
@@ -57,4 +57,10 @@ proof fn first_entries_by_account(amounts: Tally, accounts: [Account], count: In
       )
     }
   }
+}
+
+pub proof fn subtotal_grows(amounts: Tally, accounts: [Account], at: Int) {
+  require 0 <= at < accounts.size
+  claim subtotal(amounts, accounts[..at + 1])
+    == subtotal(amounts, accounts[..at]).plus(value_for(amounts, accounts[at]))
 }
