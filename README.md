@@ -47,9 +47,11 @@ Only `statements` is required.
 To resolve a dispute, run a case with the disputed share in `old` and its winner in `new`.
 
 ## The library
-It's in src/royalties, and reads no files. Pass a `Case` to `reconcile`, which returns a `Report` or
-fails with a `Refusal`. [examples/demo.stet](examples/demo.stet) is a whole program that does so. The
-JSON's `old` and `new` are a Case's `before` and `changes`.
+Add it to a Stet project with `stet add DIR music/song_splits`, and write `import music/song_splits`.
+[song_splits.stet](song_splits.stet) lists what that gives you, and the code is in src/royalties. It
+reads no files. Pass a `Case` to `reconcile`, which returns a `Report` or fails with a `Refusal`.
+[examples/demo.stet](examples/demo.stet) is a whole program that does so. The JSON's `old` and `new`
+are a Case's `before` and `changes`.
 
 ## What's proved
 These hold for every report that `reconcile` returns. An account's *exact share* of some income is

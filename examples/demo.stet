@@ -1,9 +1,6 @@
 // Calls the library from Stet: Theo turns out to own a third of Mara's song.
 import time { Date }
-import /src/royalties/correction { Statement }
-import /src/royalties/fraction { Fraction }
-import /src/royalties/reconcile { Case, reconcile }
-import /src/royalties/terms { Split, Terms }
+import /song_splits { Case, Fraction, Split, Statement, Terms, reconcile }
 
 fn main() {
   alone = Split { owners: Map.of_pairs([("Mara", Fraction.whole(1))]) }

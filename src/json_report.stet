@@ -1,12 +1,7 @@
 // Writes a report as JSON, for another program to read.
 import json { Json }
 import time { Date }
-import ./royalties/correction { Line }
-import ./royalties/money { Money }
-import ./royalties/ownership { Account }
-import ./royalties/payout { Payout }
-import ./royalties/plan { Balance }
-import ./royalties/reconcile { Report }
+import /song_splits { Account, Balance, Line, Money, Payout, Report }
 
 data ReportView is Json {
   songs: List<SongView>,

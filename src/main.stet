@@ -1,10 +1,10 @@
-// The command that drives the library in src/royalties.
+// The command that drives the library.
 import cli
 import io
 import json
 import system
+import /song_splits { Case, reconcile }
 import ./json_report
-import ./royalties/reconcile { Case, reconcile }
 import ./text_report
 
 // Redistributes past royalties after a song's ownership is corrected, and plans the settlement.

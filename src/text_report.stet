@@ -1,10 +1,7 @@
 // Lays a report out as tables, for a person to read.
 import printf
 import unicode
-import ./royalties/correction { Line }
-import ./royalties/money { Money }
-import ./royalties/plan { Plan, Round }
-import ./royalties/reconcile { Report }
+import /song_splits { Line, Money, Plan, Report, Round }
 
 pub fn render(report: Report) -> Text {
   var sections = report.songs.map(song => {

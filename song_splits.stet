@@ -1,0 +1,65 @@
+// Redistributes past streaming royalties after a song's ownership is corrected. Give `reconcile` a
+// Case, and it returns a Report or fails with a Refusal.
+pub module
+
+import ./src/royalties/chain
+import ./src/royalties/correction
+import ./src/royalties/flow
+import ./src/royalties/fraction
+import ./src/royalties/money
+import ./src/royalties/ownership
+import ./src/royalties/payout
+import ./src/royalties/plan
+import ./src/royalties/ratio
+import ./src/royalties/reach
+import ./src/royalties/reconcile as cases
+import ./src/royalties/refusal
+import ./src/royalties/schedule
+import ./src/royalties/terms
+
+pub fn reconcile(case: Case) -> Report fails Refusal {
+  // So every claim in src/royalties/reconcile.stet holds of this too.
+  claim same as cases.reconcile
+
+  cases.reconcile(case)
+}
+
+// A case and its parts
+pub type Case = cases.Case
+pub type Terms = terms.Terms
+pub type Split = terms.Split
+pub type Deal = terms.Deal
+pub type Scope = terms.Scope
+pub type Statement = correction.Statement
+pub type Payments = correction.Payments
+pub type Income = flow.Income
+pub type Name = terms.Name
+pub type Territory = terms.Territory
+pub type Fraction = fraction.Fraction
+pub type Share = fraction.Share
+pub type Money = money.Money
+
+// A report and its parts
+pub type Report = cases.Report
+pub type SongCorrection = correction.SongCorrection
+pub type Line = correction.Line
+pub type Account = ownership.Account
+pub type Plan = plan.Plan
+pub type Round = plan.Round
+pub type Payout = payout.Payout
+pub type Earnings = payout.Earnings
+pub type Balance = plan.Balance
+
+// A refusal and its parts
+pub type Refusal = refusal.Refusal
+pub type Side = refusal.Side
+pub type Flaw = ownership.Flaw
+pub type Payee = ownership.Payee
+pub type Occasion = schedule.Occasion
+pub type Unowned = flow.Unowned
+
+// For the claims on the types above
+pub type Link = chain.Link
+pub type Point = reach.Point
+pub type Ratio = ratio.Ratio
+pub type Recipients = reach.Recipients
