@@ -138,3 +138,13 @@ test "a change can bring in a song that turns out to have been sampled" {
     `
   expect balances_for(case) == ["Ann -15.00", "Bo 15.00"]
 }
+
+test "a writer isn't billed for how the accent in her name was typed" {
+  case = `
+    {
+      "old": {"splits": {"A": [{"owners": {"Zo\u00eb": "100%"}}]}},
+      "new": {"splits": {"A": [{"owners": {"Zoe\u0308": "90%", "Bo": "10%"}}]}},
+      "statements": [{"song": "A", "territory": "US", "date": "2025-06-30", "amount": 100}]}
+    `
+  expect balances_for(case) fails _
+}
