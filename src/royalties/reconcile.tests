@@ -148,3 +148,33 @@ test "a writer isn't billed for how the accent in her name was typed" {
     `
   expect balances_for(case) fails _
 }
+
+test "a second spelling that can't be seen is refused, wherever a name can go" {
+  terms = `
+    {
+      "splits": {
+        "Song #": [{"owners": {"#": "90%"}, "disputed": {"Hook #": "10%"}}],
+        "Remix": [{"samples": {"Song #": "100%"}}]},
+      "deals": {"#": [
+        {"songs": ["Song #"], "cuts": {"Pub #": "10%"}, "disputed": {"Hook #": "10%"}}]}}
+    `
+  case = `
+    {"old": TERMS, "new": TERMS,
+      "statements": [{"song": "Song #", "territory": "US", "date": "2025-06-30", "amount": 3,
+        "paid": {"people": {"#": 2}, "held": {"Hook #": 1}}}],
+      "forecast": [{"song": "Song #", "territory": "US", "date": "2027-06-30", "amount": 1}]}
+    `.replace("TERMS", terms)
+
+  usual = "Zo\u{eb} B"
+  expect report_for(case.replace("#", usual)) succeeds
+
+  at = each(List.filled_by(case.size, n => n).filter(n => case[n] == '#'))
+  other = each("Zoe\u{308} B", "Zo\u{eb}\u{a0}B", "Zo\u{eb} B\u{200b}", "\u{200e}Zo\u{ad}\u{eb} B")
+  respelled = "{case[..at]}{other}{case[at + 1..]}".replace("#", usual)
+  expect balances_for(respelled) fails _
+}
+
+test "names that a reader can tell apart stay apart, and so do a song and a person" {
+  name = each("ann", "Änn", "A nn", "A\u{200b}")  // The case has Ann, and a song named A.
+  expect balances_for(late_credit.replace("Bo", name)).has("{name} 40.00")
+}
