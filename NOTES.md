@@ -45,6 +45,8 @@ SPEC.md is a short brief. These are the choices that its owner is most likely to
 - Names are compared exactly, and can't be empty, have a space at either end or span lines. Disputes
   with the same name share one fund. A song or a deal in `new` is refused if nothing else in the case
   uses its name, since it's probably misspelled. A deal's `songs` may name songs outside the case.
+- Two songs, two people or two disputes are refused if their names differ only in invisible
+  characters, in the kind or number of spaces between words, or in how an accent is encoded.
 - No publisher's cut is taken from a held share until it's released.
 - What a fund holds beyond its due is released before the first payday. If it owes more than it
   holds, the rest comes from its future income, with no recoupment rate.

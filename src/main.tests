@@ -56,6 +56,8 @@ test "a refused case says why, and prints no balances" with scenarios {
       == refused(`old ownership: "Lost Stop" has income but no split in US on 2026-06-30`)
     expect run_edited(`1500.00`, `1500.00, "paid": {"people": {"Mara": 15}}`)
       == refused("statement 3 is for 1500.00, but its payments total 15.00")
+    expect run_edited(`"Mara": "2/3"`, `"Mara\u200b": "2/3"`)
+      == refused(`"Mara" is spelled both "Mara" and "Mara<U+200B>"`)
   })
 }
 

@@ -1,4 +1,4 @@
-// The library's entry point: give `reconcile` a Case, and it returns a Report or a Refusal.
+// Takes a whole case from its terms and statements to a report.
 import json { Json }
 import ./chain
 import ./correction { Line, SongCorrection, Statement, net }
@@ -10,6 +10,7 @@ import ./ownership { Account, Ownership }
 import ./payout { Earnings, is_part_of }
 import ./plan { Balance, Payday, Plan, Round }
 import ./refusal { Refusal, Side }
+import ./spelling
 import ./terms { Terms }
 
 const half: Share = Fraction.of(1, 2)
@@ -116,6 +117,7 @@ pub fn reconcile(case: Case) -> Report fails Refusal {
 
   before = checked(:before, case.before)
   after = checked(:after, case.before.with_changes(case.changes))
+  spelling.refuse_lookalikes(case)
   refuse_misspelled_changes(case)
 
   songs = correction.correct(case.statements, before, after)

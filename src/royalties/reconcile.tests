@@ -146,7 +146,7 @@ test "a writer isn't billed for how the accent in her name was typed" {
       "new": {"splits": {"A": [{"owners": {"Zoe\u0308": "90%", "Bo": "10%"}}]}},
       "statements": [{"song": "A", "territory": "US", "date": "2025-06-30", "amount": 100}]}
     `
-  expect balances_for(case) fails _
+  expect balances_for(case) fails Refusal.two_spellings("Zo\u{eb}", "Zoe\u{308}")
 }
 
 test "a second spelling that can't be seen is refused, wherever a name can go" {
@@ -171,7 +171,7 @@ test "a second spelling that can't be seen is refused, wherever a name can go" {
   at = each(List.filled_by(case.size, n => n).filter(n => case[n] == '#'))
   other = each("Zoe\u{308} B", "Zo\u{eb}\u{a0}B", "Zo\u{eb} B\u{200b}", "\u{200e}Zo\u{ad}\u{eb} B")
   respelled = "{case[..at]}{other}{case[at + 1..]}".replace("#", usual)
-  expect balances_for(respelled) fails _
+  expect balances_for(respelled) fails Refusal.two_spellings(_, _)
 }
 
 test "names that a reader can tell apart stay apart, and so do a song and a person" {

@@ -13,6 +13,7 @@ pub type Refusal =
   | negative_forecast(number: Int)
   | unknown_song(Name)
   | unknown_earner(Name)
+  | two_spellings(Name, Name)
   | too_much_money
 
 fn Side.label(self) -> Str {
@@ -33,7 +34,23 @@ pub Refusal is Shown {
       :negative_forecast(number) => "forecast {number} is negative"
       :unknown_song(song) => "new ownership: nothing else in the case names the song \"{song}\""
       :unknown_earner(name) => "new ownership: \"{name}\" has deals, but no share to take them from"
+      :two_spellings(first, second) =>
+        "\"{first}\" is spelled both \"{spelled_out(first)}\" and \"{spelled_out(second)}\""
       :too_much_money => "the amounts come to more than {money.max_gross.text().with_commas()}"
     }
   }
+}
+
+// Gives the code of each character outside ASCII, so that spellings which look alike don't.
+fn spelled_out(name: Name) -> Text {
+  var text = ""
+  for char in name.chars {
+    if char is ' '..='~' {
+      text.push_char(char)
+    } else {
+      text.add("<U+{Int(char).hex(4).upper_ascii()}>")
+    }
+  }
+
+  text
 }
