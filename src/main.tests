@@ -61,6 +61,18 @@ test "a refused case says why, and prints no balances" with scenarios {
   })
 }
 
+test "a new song that only a deal names is refused for a reason that's true" with scenarios {
+  case = `
+    {"statements": [], "new": {
+      "splits": {"B": [{"owners": {"Bo": "100%"}}]},
+      "deals": {"Bo": [{"songs": ["B"], "cuts": {"Pub": "10%"}}]}}}
+    `
+  with_tool(() => {
+    expect run_command("-", input: case)
+      == refused(`new ownership: "B" has no old splits and no income, and no song samples it`)
+  })
+}
+
 test "input that can't be read exits with 2" with scenarios {
   with_tool(() => {
     expect run_command("x")
