@@ -43,8 +43,9 @@ SPEC.md is a short brief. These are the choices that its owner is most likely to
 - Income is refused if it reaches a song that has no split in force there and then.
 - A statement's listed payments have to add up to its amount.
 - Names are compared exactly, and can't be empty, have a space at either end or span lines. Disputes
-  with the same name share one fund. A song or a deal in `new` is refused if nothing else in the case
-  uses its name, since it's probably misspelled. A deal's `songs` may name songs outside the case.
+  with the same name share one fund.
+- A song that's in `new` but not `old` is refused unless it has income or is sampled, since it's
+  probably misspelled. So are the deals of such a person, unless a split or a deal gives them a share.
 - Two songs, two people or two disputes are refused if their names differ only in invisible
   characters, in the kind or number of spaces between words, or in how an accent is encoded.
 - No publisher's cut is taken from a held share until it's released.

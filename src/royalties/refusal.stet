@@ -32,7 +32,8 @@ pub Refusal is Shown {
       :unbalanced_statement(number, amount, listed) =>
         "statement {number} is for {amount}, but its payments total {listed}"
       :negative_forecast(number) => "forecast {number} is negative"
-      :unknown_song(song) => "new ownership: nothing else in the case names the song \"{song}\""
+      :unknown_song(song) =>
+        "new ownership: \"{song}\" has no old splits and no income, and no song samples it"
       :unknown_earner(name) => "new ownership: \"{name}\" has deals, but no share to take them from"
       :two_spellings(first, second) =>
         "\"{first}\" is spelled both \"{spelled_out(first)}\" and \"{spelled_out(second)}\""
