@@ -20,15 +20,16 @@ def line(song, territory, number, cents):
     return {"song": song, "territory": territory, "date": day(number), "amount": cents / 100}
 
 
-def run(case):
+def run(case, seconds=None):
     done = subprocess.run(
-        [os.environ["PROGRAM"], "--json", "-"], input=json.dumps(case), text=True, capture_output=True
+        [os.environ["PROGRAM"], "--json", "-"],
+        input=json.dumps(case), text=True, capture_output=True, timeout=seconds,
     )
     return done.returncode, done.stdout, done.stderr
 
 
-def report_for(case):
-    code, output, error = run(case)
+def report_for(case, seconds=None):
+    code, output, error = run(case, seconds)
     assert code == 0, error
     report = json.loads(output, parse_float=Decimal)
     for song in report["songs"]:
@@ -101,6 +102,23 @@ def a_ring_of_publishers():
     assert error.endswith(f'a loop for "Hit" in ZZ on {day(199)}\n'), error
 
 
+def two_publishers_of_one_catalog():
+    """Each is the other's sub-publisher in half of the world, for a long list of songs."""
+    songs = [f"S{at}" for at in range(20_000)]
+
+    def deal(territories, publisher):
+        return {"songs": songs, "scope": {"territories": territories}, "cuts": {publisher: "10%"}}
+
+    check_due(report_for({
+        "old": {
+            "splits": {"S777": [{"owners": {"P": "100%"}}]},
+            "deals": {"P": [deal(TERRITORIES[:100], "Q")], "Q": [deal(TERRITORIES[100:], "P")]},
+        },
+        "statements": [line("S777", TERRITORIES[at], 0, 1000) for at in (0, 100)],
+    }, seconds=20), {"P": 1900, "Q": 100})
+
+
 two_years_of_daily_statements()
 a_thousand_samples_deep()
 a_ring_of_publishers()
+two_publishers_of_one_catalog()
