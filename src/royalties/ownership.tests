@@ -1,4 +1,5 @@
 import json
+import sim
 import time { Date }
 
 fn ownership_of(terms: Str) -> Ownership { Ownership.of(json.decode_strict<Terms>(terms)) }
@@ -156,4 +157,24 @@ test "a deal for all songs can't loop, even if the known songs have deals of the
       "deals": {"Ann": [{"songs": ["A"]}, {"cuts": {"Ann": "1%"}}]}}
     `
   expect refusal(terms) == `"Ann" pays "Ann", which is a loop`
+}
+
+// The memory that it takes to check two deals for the same songs, in different territories.
+fn bytes_to_check(song_count: Size, territory_count: Size, second_publisher: Name) -> Int {
+  songs = List.filled_by(song_count, at => Name("S{at}"))
+  var written = Terms {}
+  for (earner, publisher) in [(Name("P"), Name("Q")), (Name("Q"), second_publisher)] {
+    territories = List.filled_by(territory_count, at => Territory("{earner}{Char(u8(65 + at))}"))
+    cuts = Map.of_pairs([(publisher, Share(Fraction.of(1, 10)))])
+    written.deals[earner] = [Deal { scope: terms.Scope { territories }, songs, cuts }]
+  }
+
+  sim.bytes_allocated(() => { _ = Ownership.of(written) })
+}
+
+test "the cost of a deal's songs is added to that of its territories, and not multiplied" {
+  songs = each(100, 400)
+  publisher: Name = each("R", "P")  // With P, the deals have to be searched for a loop.
+  apart = bytes_to_check(songs, 1, publisher) + bytes_to_check(1, 26, publisher)
+  expect bytes_to_check(songs, 26, publisher) <= 2 * apart
 }
