@@ -27,7 +27,10 @@ fn Ownership.refuse_loops_among(self, group: [Payee]) {
     }
   }
 
-  songs = any_and_each(@rules(group, _ => true).flat_map(rule => rule.songs))
+  lists = @rules(group, _ => true).map(rule => rule.songs)
+  alike = StandIns.of(lists)
+  named = lists.flat_map(list => list)
+  songs = any_and_each(named.map(song => alike.get(song)))
   for song in songs {
     for circle in @circles(group, rule => covers(rule.songs, song)) {
       @refuse_loops_for_song(circle, song)
@@ -36,11 +39,16 @@ fn Ownership.refuse_loops_among(self, group: [Payee]) {
     prove every occasion: Occasion { @is_clear(group, song, occasion) }
   }
 
-  // Any other song has the same rules as none.
+  // Any other song has the same rules as its stand-in, or as none.
   prove every song: Name? {
     every occasion: Occasion { @is_clear(group, song, occasion) }
   } by {
-    if not songs.has(song) { clear_alike(self, group, none, occasion, song, occasion) }
+    if song is some(name) and named.has(name) {
+      prove songs.has(alike.get(name))
+      clear_alike(self, group, alike.get(name), occasion, song, occasion)
+    } else {
+      clear_alike(self, group, none, occasion, song, occasion)
+    }
   }
 }
 

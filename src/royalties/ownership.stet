@@ -9,6 +9,7 @@ import ./cycles
 import ./fraction { Fraction, Share }
 import ./ratio
 import ./schedule { Entry, Occasion, Occasions, Schedule }
+import ./stand_ins { StandIns }
 import ./terms { Deal, Name, Split, Terms, Territory }
 
 // Where money ends up: with a person or a company, or held until a dispute is resolved.

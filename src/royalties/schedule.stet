@@ -2,6 +2,7 @@
 part proofs/schedule
 
 import time { Date, DayNumber }
+import ./stand_ins { StandIns }
 import ./terms { Name, Scope, Territory }
 
 pub const first_day: DayNumber = -719_528
@@ -144,26 +145,40 @@ spec fn is_one_after_another(list: [Period]) -> Bool {
   }
 }
 
-pub type Schedule<T: Owned> { pub readonly entries: List<Entry<T>>, periods: Index }
-  claim is_index_of(@periods, @entries.map(entry => entry.limits()))
+spec fn with_stand_ins(all: [Limits], songs: StandIns) -> [Limits] {
+  all.map(limits => Limits { ..limits, songs: limits.songs.map(song => songs.get(song)) })
+}
+
+// Each song is filed under its stand-in, or a catalog would have a key for every song in every
+// territory.
+pub type Schedule<T: Owned> {
+  pub readonly entries: List<Entry<T>>,
+  songs: StandIns,
+  periods: Index,
+}
+  claim @songs.suit(@entries.map(entry => entry.songs))
+  claim is_index_of(@periods, with_stand_ins(@entries.map(entry => entry.limits()), @songs))
   claim every _, list in @periods { is_one_after_another(list) }
 
 pub spec fn Schedule.limits(self) -> [Limits] { @entries.map(entry => entry.limits()) }
 
+spec fn Schedule.filed_limits(self) -> [Limits] { with_stand_ins(@limits(), @songs) }
+
 pub fn Schedule.of(take entries: List<Entry<T>>) -> Schedule<T> {
   claim if succeeds { identical(result.entries, old entries) }
 
-  spec all = entries.map(entry => entry.limits())
+  songs = StandIns.of(entries.map(entry => entry.songs))
+  spec all = with_stand_ins(entries.map(entry => entry.limits()), songs)
   var periods = Index()
   for at, entry in entries {
     invariant is_index_of(periods, all[..at])
 
     period = period_of(entry.scope, at)
-    file(edit periods, entry.songs, entry.scope.territories, period)
+    file(edit periods, entry.songs.map(song => songs.get(song)), entry.scope.territories, period)
   }
 
   sort_periods(edit periods)
-  Schedule { entries, periods }
+  Schedule { entries, songs, periods }
 }
 
 fn file(edit index: Index, songs: [Name], territories: [Territory], period: Period) {
@@ -239,11 +254,16 @@ pub fn Schedule.in_force(self, song: Name?, occasion: Occasion) -> read T? {
     none => result is none
   }
 
-  at = @find(song, occasion.territory, occasion.day)
-    else @find(song, none, occasion.day)
+  stand_in = song.map(name => @songs.get(name))
+  at = @find(stand_in, occasion.territory, occasion.day)
+    else @find(stand_in, none, occasion.day)
     else @find(none, occasion.territory, occasion.day)
     else @find(none, none, occasion.day)
-  proof chosen_by_key(@limits(), song, occasion)
+  proof {
+    stand_in_is_alike(@limits(), @songs, song, occasion)
+    chosen_by_key(@filed_limits(), stand_in, occasion)
+  }
+
   @entries[try at].value
 }
 
@@ -253,10 +273,10 @@ spec fn found(all: [Limits], song: Name?, territory: Territory?, day: DayNumber)
 }
 
 fn Schedule.find(self, song: Name?, territory: Territory?, day: DayNumber) -> Size? {
-  claim result == found(@limits(), song, territory, day)
+  claim result == found(@filed_limits(), song, territory, day)
 
   proof {
-    if found(@limits(), song, territory, day) is some(at) {
+    if found(@filed_limits(), song, territory, day) is some(at) {
       scope = @entries[at].scope
       prove is_filed(@periods, (song, territory), period_of(scope, at))
     }

@@ -13,8 +13,46 @@ proof fn chosen_by_key(all: [Limits], song: Name?, occasion: Occasion) {
     == if song is none or territory is none { none } else { found(all, song, territory, day) }
 }
 
+proof fn stand_in_is_listed(list: [Name], songs: StandIns, song: Name) {
+  require every each: Name { list.has(songs.get(each)) == list.has(each) }
+  claim list.map(each => songs.get(each)).has(songs.get(song)) == list.has(song)
+}
+
+proof fn stand_in_is_alike(all: [Limits], songs: StandIns, song: Name?, occasion: Occasion) {
+  spec (filed, stand_in) = (with_stand_ins(all, songs), song.map(name => songs.get(name)))
+
+  require songs.suit(all.map(limits => limits.songs))
+
+  claim every at, limits in all {
+    filed[at].apply(stand_in, occasion) == limits.apply(song, occasion)
+      and filed[at].specificity() == limits.specificity()
+  } by {
+    if song is some(name) { stand_in_is_listed(limits.songs, songs, name) }
+  }
+
+  claim chosen(filed, stand_in, occasion) == chosen(all, song, occasion)
+}
+
 pub proof fn has_no_ties<T: Owned>(checked: Schedule<T>) {
   spec all = checked.limits()
+  claim never_tie(all)
+
+  none_filed_tie(checked)
+  prove every song: Name? {
+    every occasion: Occasion {
+      every later in 0..all.size {
+        every at in 0..later { not tie(all[at], all[later], song, occasion) }
+      }
+    }
+  } by {
+    filed = checked.filed_limits()
+    stand_in_is_alike(all, checked.songs, song, occasion)
+    prove not tie(filed[at], filed[later], song.map(name => checked.songs.get(name)), occasion)
+  }
+}
+
+proof fn none_filed_tie<T: Owned>(checked: Schedule<T>) {
+  spec all = checked.filed_limits()
   claim never_tie(all)
 
   // Two that tied would be filed under one key, whose periods don't overlap.
