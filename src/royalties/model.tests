@@ -470,6 +470,11 @@ test "the order of the input doesn't move a cent" (first: Draft, second: Draft, 
   before = first.book(false)
   after = second.book(false)
   backward = Book { splits: after.splits.reversed(), deals: after.deals.reversed() }
-  expect reconcile(case_of(before, after, sales)).balances
-    == reconcile(case_of(before, backward, sales.reversed())).balances
+  forecast = forecast_of(sales.filter(sale => sale.cents >= 0))
+  report = reconcile(Case { ..case_of(before, after, sales), forecast })
+  other =
+    reconcile(Case { ..case_of(before, backward, sales.reversed()), forecast: forecast.reversed() })
+  expect report.songs.map(song => song.lines) == other.songs.map(song => song.lines)
+  expect report.balances == other.balances
+  expect report.plan == other.plan
 }
