@@ -7,6 +7,16 @@ SPEC.md is a short brief. These are the choices that its owner is most likely to
   another rate. Nobody is asked for cash, and no interest is charged.
 - **Who is repaid first?** Nobody. A case is settled as one pool, in proportion to what each person
   or held fund is still owed. So unrelated corrections belong in separate cases.
+- **Should held funds be filled before a released fund pays people?** They aren't. So if `new` renames
+  or divides a dispute, the old fund counts as resolved, and some of its money can go to people who
+  are owed for other reasons. The new fund then waits for future royalties, like them.
+- **Should a deal be refused if it names a song that isn't in the case?** It isn't, since a deal may
+  list a whole catalog. But a typo there, such as "Night bus", quietly bills the publisher for its
+  whole cut of that song. Refusing would make users trim each list to the case.
+- **Are "Mara" and "mara" one person?** No, they're two, and so for songs and disputes. Refusing such
+  pairs would catch some typos, and also two real songs whose titles differ only in capitals.
+- **Should territories be checked against a list?** Any two capitals are accepted, so terms for "UK"
+  or "EU" quietly miss statements for "GB" or "DE". A list would refuse a distributor's own codes.
 - **What about a statement whose period spans a change of ownership?** A statement has one date, and
   all of it follows the ownership on that date. Whoever supplies it has to divide it first.
 - **Is a sample's share inside the whole, or taken off the top?** Inside. A song that gives 20% to
@@ -22,7 +32,7 @@ SPEC.md is a short brief. These are the choices that its owner is most likely to
 3. A disputed share is held, and reaches nobody. The undisputed shares keep paying.
 4. Ownership that loops, or doesn't total one whole, is refused before any money is reassigned.
 5. I never repay more than I was overpaid, or more of my royalties than the recoupment rate. If I
-   wasn't overpaid, nothing is taken from me.
+   wasn't overpaid, nothing is taken from me. Both go by the sum of my songs' balances, in cents.
 6. Every cent that's taken back goes to someone who is owed it, and nobody gets more than that.
 
 ## Other rules
@@ -41,6 +51,7 @@ SPEC.md is a short brief. These are the choices that its owner is most likely to
 - Links only loop if they're in force together, for one song in one territory on one day. Such a loop
   is refused even if no income would reach it.
 - Income is refused if it reaches a song that has no split in force there and then.
+- A share of 0% is still a link, so it can make a loop or lead to a song with no split.
 - A statement's listed payments have to add up to its amount.
 - Names are compared exactly, and can't be empty, have a space at either end or span lines. Disputes
   with the same name share one fund.

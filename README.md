@@ -44,7 +44,9 @@ Only `statements` is required.
 - Either can have a **scope**, with any of `territories`, `from` and `through`. Both dates count.
 - A **share** is written as `"12.5%"` or `"1/3"`, and a territory as two capital letters.
 
-To resolve a dispute, run a case with the disputed share in `old` and its winner in `new`.
+To resolve a dispute, run a case with the disputed share in `old` and its winner in `new`. That
+takes the share to have been held all along, so if it wasn't, list the payments. While a dispute is
+open, keep its name the same in both.
 
 ## The library
 Add it to a Stet project with `stet add DIR music/song_splits`, and write `import music/song_splits`.
@@ -90,7 +92,8 @@ and [reach.stet](src/royalties/reach.stet) define that, apart from the code that
   left of its balance, and what's left at the end is reported as unsettled.
 
 ## Where the proofs stop
-- They start from a `Case` and end at a `Report`, so they don't cover reading or printing.
+- They start from a `Case` and end at a `Report`, so they don't cover reading or printing, or the
+  helpers `payable`, `active_payouts` and `open_balances`.
 - They don't say that a sound case gets a report. A refusal, a panic or a call that never ends would
   break none of them.
 - A few things are checked on every call, and would panic if they were wrong: that reducing a
@@ -102,9 +105,15 @@ and [reach.stet](src/royalties/reach.stet) define that, apart from the code that
   payments, terms for several territories and songs, and corrections with forecasts. The model also
   checks the amounts a second way, and who gets the odd cent of a repayment.
 - That the order of the statements and the terms doesn't move a cent, on the same cases.
-- The reasons given for refusals, the limits on names and amounts, misspelled changes, reading a case
-  and printing the report, by examples.
-- Size. test/large.py runs 146,000 statements, a chain of 1,000 samples and a ring of 200 publishers
-  in a few seconds. Lines with the same song and terms are added up first. If nearly all differ, it's
-  slower: a million lines over 1,000 songs of two writers each, with 200 territories and 700 changes,
-  took 7 s and 520 MB when run by hand.
+- The reasons given for refusals, the limits on names and amounts, misspelled changes, names that look
+  alike, reading a case, printing the report and adding the library to another project, by examples.
+- Size. test/large.py runs 146,000 statements, a chain of 1,000 samples, a ring of 200 publishers and
+  deals for 20,000 songs in a few seconds. Lines with the same song and terms are added up first.
+  These are slower, as measured by hand:
+  - Lines that nearly all differ. A million over 1,000 songs of two writers each, with 200
+    territories and 700 changes, took 7 s and 520 MB.
+  - A long forecast for many accounts, since each round lists them all. 1,460 dates for 8,000 took
+    1.1 GB.
+  - Publishers who take cuts from each other in a separate deal for each song. The search for loops
+    grows with the square of the deals, and took 5 s for 8,000.
+  - Very deep samples, whose exact fractions grow long. A chain of 4,000 took about 15 s.
