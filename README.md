@@ -116,4 +116,4 @@ and [reach.stet](src/royalties/reach.stet) define that, apart from the code that
     1.1 GB.
   - Publishers who take cuts from each other in a separate deal for each song. The search for loops
     grows with the square of the deals, and took 5 s for 8,000.
-  - Very deep samples, whose exact fractions grow long. A chain of 4,000 took about 15 s.
+  - Very deep samples, whose exact fractions grow long. A chain of 4,000 took 18 s.

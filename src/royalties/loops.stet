@@ -27,10 +27,7 @@ fn Ownership.refuse_loops_among(self, group: [Payee]) {
     }
   }
 
-  lists = @rules(group, _ => true).map(rule => rule.songs)
-  alike = StandIns.of(lists)
-  named = lists.flat_map(list => list)
-  songs = any_and_each(named.map(song => alike.get(song)))
+  songs = @songs_to_try(group)
   for song in songs {
     for circle in @circles(group, rule => covers(rule.songs, song)) {
       @refuse_loops_for_song(circle, song)
@@ -39,17 +36,30 @@ fn Ownership.refuse_loops_among(self, group: [Payee]) {
     prove every occasion: Occasion { @is_clear(group, song, occasion) }
   }
 
-  // Any other song has the same rules as its stand-in, or as none.
   prove every song: Name? {
     every occasion: Occasion { @is_clear(group, song, occasion) }
   } by {
-    if song is some(name) and named.has(name) {
-      prove songs.has(alike.get(name))
-      clear_alike(self, group, alike.get(name), occasion, song, occasion)
-    } else {
-      clear_alike(self, group, none, occasion, song, occasion)
+    if songs.find_where(tried => @treats_alike(group, tried, song)) is some(at) {
+      clear_for_alike_song(self, group, songs[at], song, occasion)
     }
   }
+}
+
+// Any other song has the same rules as its stand-in, or as none.
+fn Ownership.songs_to_try(self, group: [Payee]) -> List<Name?> {
+  claim every song: Name? {
+    any tried in result { @treats_alike(group, tried, song) }
+  }
+
+  rules = @rules(group, _ => true)
+  alike = StandIns.of(rules.map(rule => rule.songs))
+  named = rules.flat_map(rule => rule.songs)
+  songs = any_and_each(named.map(song => alike.get(song)))
+  prove every song: Name { @treats_alike(group, alike.get(song), song) }
+  prove every song: Name { named.has(song) or @treats_alike(group, none, song) }
+  prove every song in named { songs.has(alike.get(song)) }
+  prove @treats_alike(group, none, none)
+  songs
 }
 
 fn Ownership.refuse_loops_for_song(self, group: [Payee], song: Name?) {

@@ -97,6 +97,29 @@ proof fn clear_alike(
   }
 }
 
+spec fn Ownership.treats_alike(self, group: [Payee], song: Name?, other: Name?) -> Bool {
+  opaque
+  every payer in group {
+    every rule in rules_of(@schedules, payer) {
+      schedule.allows(rule.songs, song) == schedule.allows(rule.songs, other)
+    }
+  }
+}
+
+proof fn clear_for_alike_song(
+  owned: Ownership,
+  group: [Payee],
+  song: Name?,
+  other: Name?,
+  occasion: Occasion,
+) {
+  require owned.is_clear(group, song, occasion), owned.treats_alike(group, song, other)
+  claim owned.is_clear(group, other, occasion)
+
+  unfold owned.treats_alike(group, song, other)
+  clear_alike(owned, group, song, occasion, other, occasion)
+}
+
 proof fn loop_is_cycle(
   terms: Terms,
   group: [Payee],

@@ -205,9 +205,8 @@ pub proof fn rounded_step_is_near(start: Ratio, step: Ratio) {
 
   from = of(1, 2).plus(start)
   plus_regroups(of(1, 2), start, step)
-  unfold from.plus(step)
-  unfold from.floor()
-  rounding_of(from.top * step.bottom + step.top * from.bottom, from.bottom * step.bottom)
+  rounded_sum(from, step)
+  near_is_rounded(step)
 }
 
 // Adding to one item adds the same to the sum.
