@@ -22,7 +22,6 @@ pub fn Columns.new() -> Columns {
   claim result.due.exact.value() == ratio.zero() and result.due.cents == 0
 
   empty = Column { exact: Fraction.whole(0), cents: 0 }
-  proof ratio.identities(ratio.zero())
   Columns { paid: empty, due: empty, balance: empty }
 }
 

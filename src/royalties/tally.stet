@@ -82,7 +82,6 @@ pub fn in_cents(amounts: Tally, accounts: [Account], income: Money) -> List<Mone
 
   parts = accounts.map(account => amount_for(amounts, account))
   proof total_by_account(amounts, accounts)
-  prove parts.map(each => each.value()) == accounts.map(account => value_for(amounts, account))
   money.round_parts(income, parts)
 }
 

@@ -19,8 +19,6 @@ proof fn choices_are_near(column: Column, row: Ratio) {
   so_far = column.exact.value()
   ratio.rounded_sum(so_far, row)
   ratio.near_is_rounded(so_far)
-  ratio.near_is_rounded(row)
-  ratio.near_is_rounded(so_far.plus(row))
 }
 
 proof fn a_choice_is_left(all: Columns, paid: Ratio, due: Ratio) {
@@ -35,7 +33,6 @@ proof fn a_choice_is_left(all: Columns, paid: Ratio, due: Ratio) {
   prove was_due.plus(due) == was_paid.plus(paid).plus(was_balance.plus(balance)) by {
     ratio.plus_regroups(was_due, paid, balance)
     ratio.plus_swaps(was_paid, was_balance, paid)
-    ratio.plus_regroups(was_paid.plus(paid), was_balance, balance)
   }
 
   ratio.near_is_rounded(was_paid)

@@ -116,7 +116,6 @@ proof fn clear_for_alike_song(
   require owned.is_clear(group, song, occasion), owned.treats_alike(group, song, other)
   claim owned.is_clear(group, other, occasion)
 
-  unfold owned.treats_alike(group, song, other)
   clear_alike(owned, group, song, occasion, other, occasion)
 }
 

@@ -172,7 +172,6 @@ pub proof fn rounded_sum(a: Ratio, b: Ratio) {
   (x, y) = (a.top * b.bottom, b.top * a.bottom)
   has_one_form(a, x, bottom)
   has_one_form(b, y, bottom)
-  unfold a.plus(b)
   rounding_of(x, bottom)
   rounding_of(y, bottom)
   rounding_of(x + y, bottom)
@@ -205,6 +204,8 @@ pub proof fn rounded_step_is_near(start: Ratio, step: Ratio) {
 
   from = of(1, 2).plus(start)
   plus_regroups(of(1, 2), start, step)
+
+  // The two floors differ by the step's floor or its ceiling, and either is near it.
   rounded_sum(from, step)
   near_is_rounded(step)
 }

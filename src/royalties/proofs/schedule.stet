@@ -13,11 +13,6 @@ proof fn chosen_by_key(all: [Limits], song: Name?, occasion: Occasion) {
     == if song is none or territory is none { none } else { found(all, song, territory, day) }
 }
 
-proof fn stand_in_is_listed(list: [Name], songs: StandIns, song: Name) {
-  require every each: Name { list.has(songs.get(each)) == list.has(each) }
-  claim list.map(each => songs.get(each)).has(songs.get(song)) == list.has(song)
-}
-
 proof fn stand_in_is_alike(all: [Limits], songs: StandIns, song: Name?, occasion: Occasion) {
   spec (filed, stand_in) = (with_stand_ins(all, songs), song.map(name => songs.get(name)))
 
@@ -26,8 +21,6 @@ proof fn stand_in_is_alike(all: [Limits], songs: StandIns, song: Name?, occasion
   claim every at, limits in all {
     filed[at].apply(stand_in, occasion) == limits.apply(song, occasion)
       and filed[at].specificity() == limits.specificity()
-  } by {
-    if song is some(name) { stand_in_is_listed(limits.songs, songs, name) }
   }
 
   claim chosen(filed, stand_in, occasion) == chosen(all, song, occasion)
@@ -45,9 +38,7 @@ pub proof fn has_no_ties<T: Owned>(checked: Schedule<T>) {
       }
     }
   } by {
-    filed = checked.filed_limits()
     stand_in_is_alike(all, checked.songs, song, occasion)
-    prove not tie(filed[at], filed[later], song.map(name => checked.songs.get(name)), occasion)
   }
 }
 
