@@ -3,10 +3,6 @@
 ## Open questions about the spec
 SPEC.md is a short brief. These are the choices that its owner is most likely to want changed.
 
-- **How much of an overpaid person's future royalties may be taken?** Half, unless the case gives
-  another rate. Nobody is asked for cash, and no interest is charged.
-- **Who is repaid first?** Nobody. A case is settled as one pool, in proportion to what each person
-  or held fund is still owed. So unrelated corrections belong in separate cases.
 - **Should held funds be filled before a released fund pays people?** They aren't. So if `new` renames
   or divides a dispute, the old fund counts as resolved, and some of its money can go to people who
   are owed for other reasons. The new fund then waits for future royalties, like them.
@@ -17,12 +13,6 @@ SPEC.md is a short brief. These are the choices that its owner is most likely to
   pairs would catch some typos, and also two real songs whose titles differ only in capitals.
 - **Should territories be checked against a list?** Any two capitals are accepted, so terms for "UK"
   or "EU" quietly miss statements for "GB" or "DE". A list would refuse a distributor's own codes.
-- **What about a statement whose period spans a change of ownership?** A statement has one date, and
-  all of it follows the ownership on that date. Whoever supplies it has to divide it first.
-- **Is a sample's share inside the whole, or taken off the top?** Inside. A song that gives 20% to
-  the song that it samples has 80% left for its own writers.
-- **Should bad *old* ownership be refused too?** It is, since it can't say what was paid. Leave it
-  out, and list the actual payments on the statements.
 
 ## Rules that must always hold
 1. A correction only moves money. For each song, the corrections sum to zero cents across all
@@ -40,14 +30,21 @@ SPEC.md is a short brief. These are the choices that its owner is most likely to
 - Its statements and listed payments may come to 10^16 in all, ignoring signs, and so may its
   forecast. That keeps every total within 64 bits.
 - A statement can be negative, and is then shared like any other. A forecast can't be.
+- A statement has one date, and all of it follows the ownership on that date. If its period spans a
+  change of ownership, whoever supplies it has to divide it first.
+- A sample's share is inside the whole. A song that gives 20% to the song that it samples has 80% left
+  for its own writers.
 - "A song" in rule 1 is the song on the statement. What a sample earns is shown under the song that
   was streamed.
 - Past income is rounded once for each song, and future income once for each date. What's paid,
   what's due and the balance are each within a cent of exact for each song, and a total adds those up.
+  So a total may be out by a cent for each song.
 - Terms that name a territory come before worldwide ones, and a deal that names the song comes before
   both. Only one deal applies at a time. Two that are equally specific and overlap are refused.
 - A deal for a song covers the person's share of that song, even when it arrives through a sample.
 - A deal's cuts can't total more than one whole.
+- Flawed old ownership is refused too, since it can't say what was paid. Leave it out, and list the
+  actual payments on the statements.
 - Links only loop if they're in force together, for one song in one territory on one day. Such a loop
   is refused even if no income would reach it.
 - Income is refused if it reaches a song that has no split in force there and then.
@@ -62,6 +59,10 @@ SPEC.md is a short brief. These are the choices that its owner is most likely to
 - No publisher's cut is taken from a held share until it's released.
 - What a fund holds beyond its due is released before the first payday. If it owes more than it
   holds, the rest comes from its future income, with no recoupment rate.
+- The recoupment rate is half, unless the case gives another. Nobody is asked for cash, and no
+  interest is charged.
+- A case is settled as one pool, in proportion to what each person or held fund is still owed. So
+  unrelated corrections belong in separate cases.
 - A person's balances are netted across songs, and are recouped from all of their forecast royalties.
   What the forecast doesn't cover is reported as unsettled.
 - A repayment's odd cents go to those who lost the most by rounding down, and in a tie, to the
