@@ -57,6 +57,61 @@ test "resolving a dispute releases its fund at once, through the winner's publis
   expect payments_for(case) == ["Ann 0.00, Bo 7.50, Pub 2.50, (held) hook 0.00"]
 }
 
+// Tide earned 100.00, of which 10.00 is held for the dispute "hook". `split` corrects that.
+fn tide_corrected_to(split: Str, future: Str = "") -> Text {
+  `
+    {
+      "old": {"splits": {"Tide": [{"owners": {"Mara": "90%"}, "disputed": {"hook": "10%"}}]}},
+      "new": {"splits": {"Tide": [SPLIT]}},
+      "statements": [{"song": "Tide", "territory": "US", "date": "2025-06-30", "amount": 100}],
+      "forecast": [FUTURE]}
+    `
+    .replace("SPLIT", split)
+    .replace("FUTURE", future)
+}
+
+// What each round moves, and then what's left to settle.
+fn settlement_for(case: Str) -> List<Text> {
+  planned = report_for(case).plan
+  moves = planned.rounds.map(round => {
+    round.active_payouts().map(payout => "{payout.account} {payout.adjustment}").join(", ")
+  })
+
+  moves + [planned.open_balances().map(each => "{each.account} {each.balance}").join(", ")]
+}
+
+test "money stays held when its dispute is renamed" {
+  split = `{"owners": {"Mara": "50%", "Theo": "40%"}, "disputed": {"chorus": "10%"}}`
+  expect settlement_for(tide_corrected_to(split))
+    == ["(held) chorus 10.00, (held) hook -10.00", "Mara -40.00, Theo 40.00"]
+}
+
+test "people share what's left of a release once the funds are full" {
+  split = `{"owners": {"Mara": "60%", "Theo": "27%", "Ivy": "9%"}, "disputed": {"chorus": "4%"}}`
+  expect settlement_for(tide_corrected_to(split)) == [
+    "Ivy 1.50, Theo 4.50, (held) chorus 4.00, (held) hook -10.00",
+    "Ivy 7.50, Mara -30.00, Theo 22.50",
+  ]
+}
+
+test "funds share a release that can't fill them, and then share the forecast with people" {
+  split = `
+    {"owners": {"Mara": "50%", "Theo": "20%"},
+      "disputed": {"bridge": "10%", "chorus": "10%", "verse": "10%"}}
+    `
+  future = `{"song": "Tide", "territory": "US", "date": "2027-06-30", "amount": 80}`
+  expect settlement_for(tide_corrected_to(split, future)) == [
+    "(held) bridge 3.34, (held) chorus 3.33, (held) hook -10.00, (held) verse 3.33",
+    "Mara -20.00, Theo 10.00, (held) bridge 3.33, (held) chorus 3.34, (held) verse 3.33",
+    "Mara -20.00, Theo 10.00, (held) bridge 3.33, (held) chorus 3.33, (held) verse 3.34",
+  ]
+}
+
+test "people get all of a release if no fund is owed" {
+  split = `{"owners": {"Mara": "90%", "Theo": "10%"}}`
+  expect settlement_for(tide_corrected_to(split)) == ["Theo 10.00, (held) hook -10.00", ""]
+}
+
 test "a fund can't release money that it never held" {
   case = `
     {
