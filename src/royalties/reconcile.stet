@@ -57,6 +57,16 @@ pub spec fn frees_spare_funds(round: Round, balances: [Line]) -> Bool {
   }
 }
 
+// Whether no person gets a cent in a round that leaves a held fund short.
+pub spec fn keeps_disputed_money_held(round: Round) -> Bool {
+  is_fund_short = any payout in round.payouts { payout.account is :held(_) and payout.balance > 0 }
+  every payout in round.payouts {
+    if is_fund_short and payout.account is :person(_) {
+      payout.earned == 0 and payout.adjustment == 0
+    }
+  }
+}
+
 pub fn reconcile(case: Case) -> Report fails Refusal {
   spec corrected = case.before.with_changes(case.changes)
 
@@ -97,6 +107,7 @@ pub fn reconcile(case: Case) -> Report fails Refusal {
       and forecast.is_paid_by(result.plan.rounds[1..], case.forecast, corrected)
   }
 
+  claim if succeeds { keeps_disputed_money_held(result.plan.rounds[0]) }
   claim if succeeds {
     every round in result.plan.rounds {
       plan.is_fair(round, result.plan.unsettled, case.recoupment_rate)
