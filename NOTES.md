@@ -3,9 +3,6 @@
 ## Open questions about the spec
 SPEC.md is a short brief. These are the choices that its owner is most likely to want changed.
 
-- **Should held funds be filled before a released fund pays people?** They aren't. So if `new` renames
-  or divides a dispute, the old fund counts as resolved, and some of its money can go to people who
-  are owed for other reasons. The new fund then waits for future royalties, like them.
 - **Should a deal be refused if it names a song that isn't in the case?** It isn't, since a deal may
   list a whole catalog. But a typo there, such as "Night bus", quietly bills the publisher for its
   whole cut of that song. Refusing would make users trim each list to the case.
@@ -24,6 +21,7 @@ SPEC.md is a short brief. These are the choices that its owner is most likely to
 5. I never repay more than I was overpaid, or more of my royalties than the recoupment rate. If I
    wasn't overpaid, nothing is taken from me. Both go by the sum of my songs' balances, in cents.
 6. Every cent that's taken back goes to someone who is owed it, and nobody gets more than that.
+7. No person gets a cent of released money while a held fund is left short by the release.
 
 ## Other rules
 - A case has one currency, and its amounts are whole cents. A fraction of a cent is refused.
@@ -61,11 +59,12 @@ SPEC.md is a short brief. These are the choices that its owner is most likely to
   holds, the rest comes from its future income, with no recoupment rate.
 - The recoupment rate is half, unless the case gives another. Nobody is asked for cash, and no
   interest is charged.
-- A case is settled as one pool, in proportion to what each person or held fund is still owed. So
-  unrelated corrections belong in separate cases.
+- A case is settled as one pool, so unrelated corrections belong in separate cases. The release goes
+  first to the funds that are owed, and only the rest goes to people. Each group shares in proportion
+  to what's owed. On the forecast's dates, people and funds share alike, in the same proportion.
 - A person's balances are netted across songs, and are recouped from all of their forecast royalties.
   What the forecast doesn't cover is reported as unsettled.
 - A repayment's odd cents go to those who lost the most by rounding down, and in a tie, to the
-  account that's listed first.
+  account that's listed first. In the release, that's within each of the two groups.
 - Nothing is remembered between cases. To correct a song again after some of a plan has been paid,
   list on the statements what each account has really had.

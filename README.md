@@ -45,8 +45,12 @@ Only `statements` is required.
 - A **share** is written as `"12.5%"` or `"1/3"`, and a territory as two capital letters.
 
 To resolve a dispute, run a case with the disputed share in `old` and its winner in `new`. That
-takes the share to have been held all along, so if it wasn't, list the payments. While a dispute is
-open, keep its name the same in both.
+takes the share to have been held all along, so if it wasn't, list the payments.
+
+Money that a fund releases goes first to any funds that are owed, and only the rest goes to people.
+So it stays held if a dispute is renamed or divided. But a case can't say whether a dispute was
+renamed, or one ended and another began. So the winner of one dispute may have to wait while an
+unrelated fund is filled, unless they're run as separate cases.
 
 ## The library
 Add it to a Stet project with `stet add DIR music/song_splits`, and write `import music/song_splits`.
@@ -86,8 +90,10 @@ and [reach.stet](src/royalties/reach.stet) define that, apart from the code that
   and each account's are within a cent of its exact share by the corrected ownership.
 - In each round, a person in debt gives up the recoupment rate of those earnings, rounded down, or
   the rest of the debt if that's less. No fund gives more than it has in that round.
-- What's taken in a round equals what's handed on, and it's shared in proportion to what each account
-  is still owed, to within a cent.
+- What's taken in a round equals what's handed on. On the forecast's dates, it's shared in proportion
+  to what each account is still owed, to within a cent.
+- In the first round, the funds that are owed share it in that way, up to all that they're owed, and
+  people share the rest. No person gets a cent of it if any fund is left short.
 - No account repays more than it was overpaid or receives more than it's owed. Each round shows what's
   left of its balance, and what's left at the end is reported as unsettled.
 

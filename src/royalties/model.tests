@@ -225,6 +225,19 @@ fn in_proportion(pool: Int, owed: [Int]) -> List<Int> {
   shares
 }
 
+// The funds that are owed come first, and only the rest goes to people.
+fn funds_first(pool: Int, owed: [Int], accounts: [Account]) -> List<Int> {
+  var given = owed.map(_ => 0)
+  for is_fund in [true, false] {
+    group = List.filled_by(owed.size, at => at).filter(at => (accounts[at] is :held(_)) == is_fund)
+    claims = group.map(at => owed[at])
+    shares = in_proportion(min(pool - given.sum(), claims.sum()), claims)
+    for number, at in group { given[at] = shares[number] }
+  }
+
+  given
+}
+
 // The same world, in the library's types.
 fn date(day: Day) -> Date { Date { year: 2025, month: 1, day } }
 
@@ -415,7 +428,13 @@ test "a correction is settled from the forecast just as the model settles it" (
       taken.push(min(debt, payout.earned.units * (if is_fund { 7 } else { rate }) / 7))
     }
 
-    given = in_proportion(taken.sum(), balances.map(balance => max(balance, 0)))
+    owed = balances.map(balance => max(balance, 0))
+    given = if round.date is none {
+      funds_first(taken.sum(), owed, accounts)
+    } else {
+      in_proportion(taken.sum(), owed)
+    }
+
     for at, payout in round.payouts {
       balances[at] -= given[at] - taken[at]
       expect payout.adjustment.units == given[at] - taken[at]

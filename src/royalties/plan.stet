@@ -3,7 +3,9 @@ import time { Date }
 import ./fraction { Share }
 import ./money { Money }
 import ./ownership { Account }
-import ./payout { Earnings, Payout, Position, is_in_proportion, is_part_of, pay_out, respects_rate }
+import ./payout {
+  Earnings, Payout, Position, Sharing, is_part_of, is_shared, pay_out, respects_rate,
+}
 
 // What each account is expected to earn on one day.
 pub data Payday { date: Date, earned: Map<Account, Earnings> }
@@ -29,11 +31,11 @@ pub fn Plan.open_balances(self) -> List<Balance> { @unsettled.filter(each => eac
 pub data Balance { account: Account, balance: Money }
 
 // Whether a round only moves money from account to account, takes no more than the rate, and shares
-// that in proportion.
+// that in proportion, with the funds first in the release.
 pub spec fn is_fair(round: Round, accounts: [Balance], rate: Share) -> Bool {
   round.payouts.size == accounts.size
     and round.payouts.sum(payout => payout.adjustment.units) == 0
-    and is_in_proportion(round.payouts)
+    and is_shared(round.payouts, if round.date is none { :funds_first } else { :alike })
     and every at, payout in round.payouts {
       payout.account == accounts[at].account and respects_rate(payout, rate)
     }
@@ -129,7 +131,9 @@ fn Plan.add_round(edit self, date: Date?, earned: Map<Account, Earnings>, rate: 
     }
   })
 
-  payouts = pay_out(positions, rate)
+  // Released money may still be disputed under another name, and is hard to get back from a person.
+  sharing: Sharing = if date is none { :funds_first } else { :alike }
+  payouts = pay_out(positions, rate, sharing)
   @unsettled = payouts.map(payout => Balance { account: payout.account, balance: payout.balance })
   @rounds.push(Round { date, payouts })
 }
