@@ -61,6 +61,26 @@ test "a refused case says why, and prints no balances" with scenarios {
   })
 }
 
+// Tide earned 100.00, and was all its writer's. She's now named again, with 60%, and Theo has 40%.
+fn run_renamed(old_name: Str, new_name: Str) -> CommandResult {
+  case = `
+    {"old": {"splits": {"Tide": [{"owners": {"OLD": "100%"}}]}},
+      "new": {"splits": {"Tide": [{"owners": {"NEW": "60%", "Theo": "40%"}}]}},
+      "statements": [{"song": "Tide", "territory": "US", "date": "2025-06-30", "amount": 100}]}
+    `
+  run_command("-", input: case.replace("OLD", old_name).replace("NEW", new_name))
+}
+
+test "a writer isn't billed for how her name's capitals were typed" with scenarios {
+  with_tool(() => {
+    expect run_renamed("Mara", "mara") == refused(`"Mara" is spelled both "Mara" and "mara"`)
+    expect run_renamed("Élise", "élise")
+      == refused(`"Élise" is spelled both "<U+00C9>lise" and "<U+00E9>lise" ("élise")`)
+    expect run_renamed("DJ Okoro", "dj  okoro")
+      == refused(`"DJ Okoro" is spelled both "DJ Okoro" and "dj  okoro"`)
+  })
+}
+
 test "a new song that only a deal names is refused for a reason that's true" with scenarios {
   case = `
     {"statements": [], "new": {
