@@ -204,7 +204,7 @@ test "a writer isn't billed for how the accent in her name was typed" {
   expect balances_for(case) fails Refusal.two_spellings("Zo\u{eb}", "Zoe\u{308}")
 }
 
-test "a second spelling that can't be seen is refused, wherever a name can go" {
+test "a second spelling, unseen or in other capitals, is refused wherever a name can go" {
   terms = `
     {
       "splits": {
@@ -224,7 +224,14 @@ test "a second spelling that can't be seen is refused, wherever a name can go" {
   expect report_for(case.replace("#", usual)) succeeds
 
   at = each(List.filled_by(case.size, n => n).filter(n => case[n] == '#'))
-  other = each("Zoe\u{308} B", "Zo\u{eb}\u{a0}B", "Zo\u{eb} B\u{200b}", "\u{200e}Zo\u{ad}\u{eb} B")
+  other = each(
+    "Zoe\u{308} B",
+    "Zo\u{eb}\u{a0}B",
+    "Zo\u{eb} B\u{200b}",
+    "\u{200e}Zo\u{ad}\u{eb} B",
+    "zo\u{eb} b",
+    "ZOE\u{308}\u{a0} B\u{200b}",
+  )
   respelled = "{case[..at]}{other}{case[at + 1..]}".replace("#", usual)
   expect balances_for(respelled) fails Refusal.two_spellings(_, _)
 }

@@ -1,0 +1,51 @@
+// Checks a case that names just these people.
+fn check_people(names: [Name]) {
+  var terms = Terms {}
+  for name in names { terms.deals[name] = [] }
+  refuse_lookalikes(Case { before: terms, statements: [] })
+}
+
+test "each letter of each alphabet is refused beside its capital or its small form" {
+  for code in 0..0x20000 {  // No letter past these has a capital.
+    letter = Char.of(u32(code)) else continue
+    typed = "{letter}"
+    for other in [unicode.upper(typed), unicode.lower(typed), "{unicode.title_char(letter)}"] {
+      if other == typed { continue }
+      expect check_people(["x{typed}", "x{other}"]) fails Refusal.two_spellings(_, _)
+    }
+  }
+}
+
+// These include the letters whose capital is shared, is longer, or depends on the language.
+table Letter  | small: Str | capital: Str {
+  plain       | "m"        | "M"
+  accented    | "é"        | "É"
+  decomposed  | "é"        | "E\u{301}"
+  cyrillic    | "ж"        | "Ж"
+  sigma       | "σ"        | "Σ"
+  final_sigma | "ς"        | "Σ"
+  sharp_s     | "ß"        | "SS"
+  ligature    | "ﬁ"        | "FI"
+  english_i   | "i"        | "I"
+  dotted_i    | "i"        | "İ"
+  dotless_i   | "ı"        | "I"
+  dot_apart   | "i"        | "I\u{307}"
+  dot_kept    | "i\u{307}" | "İ"
+  accented_i  | "î"        | "Î"
+}
+
+fn Letter.typed(self, is_capital: Bool) -> Str {
+  if is_capital { @capital } else { @small }
+}
+
+test "a name is refused beside any other mix of its capitals" (
+  letters: List<(Letter, Bool, Bool)>,
+) {
+  first = Name("x" + letters.map(((letter, is_capital, _)) => letter.typed(is_capital)).join(""))
+  second = Name("x" + letters.map(((letter, _, is_capital)) => letter.typed(is_capital)).join(""))
+  if first == second {
+    expect check_people([first, second]) succeeds
+  } else {
+    expect check_people([first, second]) fails Refusal.two_spellings(_, _)
+  }
+}
