@@ -6,8 +6,8 @@ SPEC.md is a short brief. These are the choices that its owner is most likely to
 - **Should a deal be refused if it names a song that isn't in the case?** It isn't, since a deal may
   list a whole catalog. But a typo there, such as "Night bus", quietly bills the publisher for its
   whole cut of that song. Refusing would make users trim each list to the case.
-- **Are "Mara" and "mara" one person?** No, they're two, and so for songs and disputes. Refusing such
-  pairs would catch some typos, and also two real songs whose titles differ only in capitals.
+- **Are "Weiß" and "Weiss" two people?** They're refused as one name, since "WEISS" is the capitals of
+  both, and Unicode's rule for ignoring capitals makes them equal. So are "ﬁ" and "fi", and "ς" and "σ".
 - **Should territories be checked against a list?** Any two capitals are accepted, so terms for "UK"
   or "EU" quietly miss statements for "GB" or "DE". A list would refuse a distributor's own codes.
 
@@ -22,6 +22,7 @@ SPEC.md is a short brief. These are the choices that its owner is most likely to
    wasn't overpaid, nothing is taken from me. Both go by the sum of my songs' balances, in cents.
 6. Every cent that's taken back goes to someone who is owed it, and nobody gets more than that.
 7. No person gets a cent of released money while a held fund is left short by the release.
+8. Nobody is billed because a name's capitals were typed in two ways.
 
 ## Other rules
 - A case has one currency, and its amounts are whole cents. A fraction of a cent is refused.
@@ -52,8 +53,11 @@ SPEC.md is a short brief. These are the choices that its owner is most likely to
   with the same name share one fund.
 - A song that's in `new` but not `old` is refused unless it has income or is sampled, since it's
   probably misspelled. So are the deals of such a person, unless a split or a deal gives them a share.
-- Two songs, two people or two disputes are refused if their names differ only in invisible
-  characters, in the kind or number of spaces between words, or in how an accent is encoded.
+- Two songs, two people or two disputes are refused, naming both, if their names differ only in
+  capitals (in any alphabet), invisible characters, the kind or number of spaces between words, how
+  an accent is encoded, or any mix of those. Names that differ by an accent are different.
+- Turkish capitals count too, so "SILA" is refused beside "Sıla" or "Sila", and "İpek" beside "ipek".
+  But "Sıla" and "Sila" are different names, and so are "İpek" and "Ipek".
 - No publisher's cut is taken from a held share until it's released.
 - What a fund holds beyond its due is released before the first payday. If it owes more than it
   holds, the rest comes from its future income, with no recoupment rate.

@@ -43,6 +43,8 @@ Only `statements` is required.
   have `disputed` cuts too, and can be limited to some `songs`. The person keeps the rest.
 - Either can have a **scope**, with any of `territories`, `from` and `through`. Both dates count.
 - A **share** is written as `"12.5%"` or `"1/3"`, and a territory as two capital letters.
+- A **name** has to be spelled one way throughout. A case with both "Mara" and "mara" is refused, so
+  if two real songs' titles differ only in capitals, add something to tell them apart.
 
 To resolve a dispute, run a case with the disputed share in `old` and its winner in `new`. That
 takes the share to have been held all along, so if it wasn't, list the payments.
@@ -111,6 +113,8 @@ and [reach.stet](src/royalties/reach.stet) define that, apart from the code that
   payments, terms for several territories and songs, and corrections with forecasts. The model also
   checks the amounts a second way, and who gets the odd cent of a repayment.
 - That the order of the statements and the terms doesn't move a cent, on the same cases.
+- That names which differ only in capitals are refused, for each letter in Unicode, for generated
+  mixes of the awkward ones, and at each place where a name can go.
 - The reasons given for refusals, the limits on names and amounts, misspelled changes, names that look
   alike, reading a case, printing the report and adding the library to another project, by examples.
 - Size. test/large.py runs 146,000 statements, a chain of 1,000 samples, a ring of 200 publishers and

@@ -176,7 +176,10 @@ expect balances_for(`{"statements": []}`) == []
 test "a change under a misspelled name is refused" {
   expect report_for(
     late_credit.replace(`"new": {"splits": {"A"`, `"new": {"splits": {"a"`)
-  ) fails Refusal.unknown_song("a")
+  ) fails Refusal.two_spellings("A", "a")
+  expect report_for(
+    late_credit.replace(`"new": {"splits": {"A"`, `"new": {"splits": {"Aa"`)
+  ) fails Refusal.unknown_song("Aa")
   expect report_for(
     late_credit.replace(`"new": {`, `"new": {"deals": {"Anne": []}, `)
   ) fails Refusal.unknown_earner("Anne")
@@ -237,6 +240,18 @@ test "a second spelling, unseen or in other capitals, is refused wherever a name
 }
 
 test "names that a reader can tell apart stay apart, and so do a song and a person" {
-  name = each("ann", "Änn", "A nn", "A\u{200b}")  // The case has Ann, and a song named A.
+  name = each("Änn", "A nn", "a", "A\u{200b}")  // The case has Ann, and a song named A.
   expect balances_for(late_credit.replace("Bo", name)).has("{name} 40.00")
+}
+
+test "an accent makes another person, and a song can have its writer's name in other capitals" {
+  case = `
+    {"old": {"splits": {"Tide": [{"owners": {"Élise": "100%"}}]}},
+      "new": {"splits": {"Tide": [{"owners": {"Elise": "60%", "Theo": "40%"}}]}},
+      "statements": [{"song": "Tide", "territory": "US", "date": "2025-06-30", "amount": 100}]}
+    `
+  expect balances_for(case) == ["Elise 60.00", "Theo 40.00", "Élise -100.00"]
+  expect balances_for(
+    case.replace("Élise", "Mara").replace("Elise", "Mara").replace("Tide", "mara")
+  ) == ["Mara -40.00", "Theo 40.00"]
 }

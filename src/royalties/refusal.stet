@@ -2,6 +2,7 @@
 import ./flow { Unowned }
 import ./money { Money }
 import ./ownership { Flaw }
+import ./spelling
 import ./terms { Name }
 
 pub type Side = before | after
@@ -35,11 +36,18 @@ pub Refusal is Shown {
       :unknown_song(song) =>
         "new ownership: \"{song}\" has no old splits and no income, and no song samples it"
       :unknown_earner(name) => "new ownership: \"{name}\" has deals, but no share to take them from"
-      :two_spellings(first, second) =>
-        "\"{first}\" is spelled both \"{spelled_out(first)}\" and \"{spelled_out(second)}\""
+      :two_spellings(first, second) => both_spellings(first, second)
       :too_much_money => "the amounts come to more than {money.max_gross.text().with_commas()}"
     }
   }
+}
+
+fn both_spellings(first: Name, second: Name) -> Text {
+  text = "\"{first}\" is spelled both \"{spelled_out(first)}\" and \"{spelled_out(second)}\""
+
+  // A reader can't tell from the codes which letters are capitals.
+  looks_different = spelling.appearance(first) != spelling.appearance(second)
+  if looks_different and not second.is_ascii() { "{text} (\"{second}\")" } else { text }
 }
 
 // Gives the code of each character outside ASCII, so that spellings which look alike don't.

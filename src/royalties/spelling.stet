@@ -1,5 +1,5 @@
-// Names are compared exactly. So two spellings that look alike would make two people of one, and
-// bill one for the other's income, with nothing in the report to show why.
+// Names are compared exactly. So two spellings that look alike, or differ only in capitals, would
+// make two people of one, and bill one for the other's income.
 import unicode
 import ./reconcile { Case }
 import ./refusal { Refusal }
@@ -47,15 +47,41 @@ fn Names.add_terms(edit self, terms: Terms) {
 }
 
 fn refuse_lookalikes_among(names: Set<Name>) {
-  var firsts = Map<Text, Name>()
+  var groups = Map<Text, List<Name>>()
   for name in names {
-    first = firsts.get_or_insert(appearance(name), name)
-    if first != name { fail Refusal.two_spellings(first, name) }
+    edit group = groups.get_or_insert(rough_key(name), [])
+    if group.first_where(other => are_one_name(other, name)) is some(first) {
+      fail Refusal.two_spellings(first, name)
+    }
+
+    group.push(name)
   }
 }
 
+// Two spellings of one name share this key, but so do a few different names. No key could be exact,
+// since "SILA" is the capitals of both "Sila" and the Turkish "Sıla".
+fn rough_key(name: Name) -> Text { turkish_key(name).replace("ı", "i") }
+
+// Each letter may match in either way, since a name can mix languages, as "Yıldız Music" does.
+fn are_one_name(first: Name, second: Name) -> Bool {
+  (usual, other_usual) = (letters(usual_key(first)), letters(usual_key(second)))
+  (turkish, other_turkish) = (letters(turkish_key(first)), letters(turkish_key(second)))
+  usual.size == other_usual.size and every at in 0..usual.size {
+    usual[at] == other_usual[at] or turkish[at] == other_turkish[at]
+  }
+}
+
+fn letters(text: Str) -> List<Text> { unicode.graphemes(text).map(letter => Text(letter)) }
+
+fn usual_key(name: Name) -> Text { unicode.name_key(appearance(name)) }
+
+// Turkish and Azerbaijani pair I with ı and İ with i, which `name_key` doesn't.
+fn turkish_key(name: Name) -> Text {
+  unicode.name_key(appearance(name).replace("I", "ı")).replace("i\u{307}", "i")
+}
+
 // Leaves out invisible characters, the kind of each space, and how each accent was typed.
-fn appearance(name: Name) -> Text {
+pub fn appearance(name: Name) -> Text {
   visible = unicode.split_where(name, unicode.is_default_ignorable).join("")
   unicode.nfc(unicode.words(visible).join(" "))
 }

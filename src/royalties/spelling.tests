@@ -49,3 +49,14 @@ test "a name is refused beside any other mix of its capitals" (
     expect check_people([first, second]) fails Refusal.two_spellings(_, _)
   }
 }
+
+test "names that differ by a dot or an accent stay different" {
+  expect check_people(["Sila", "Sıla", "Ipek", "İpek", "Élise", "elise", "Йося", "иося"]) succeeds
+}
+
+test "a name is refused beside its capitals, even after a third that's a dot away" {
+  expect check_people(["Sıla", "Sila", "SİLA"]) fails Refusal.two_spellings("Sila", "SİLA")
+}
+
+expect check_people(["Yıldız Music", "YILDIZ MUSIC"]) fails Refusal.two_spellings(_, _)
+expect check_people(["Weiß", "Weiss"]) fails Refusal.two_spellings(_, _)
