@@ -129,3 +129,57 @@ test "--json has the balances, the plan and what's left" with scenarios {
     expect run_command("- --json", input: case) == CommandResult { stdout: expected + "\n" }
   })
 }
+
+// Runs the example with a new deal for Mara, which is limited to one song.
+fn run_with_deal_for(song: Str, arguments: Str) -> CommandResult {
+  deal = `"deals": {"Mara": [{"songs": ["SONG"], "cuts": {"Northlight": "25%"}}]},`
+  case = example.replace(`"new": {`, `"new": {` + deal.replace("SONG", song))
+  run_command(arguments, input: case)
+}
+
+const unmatched_title = "Names that match nothing (check their spelling)"
+
+test "a deal for a misspelled song is pointed out, and the amounts stand" with scenarios {
+  with_tool(() => {
+    printed = run_with_deal_for("Nite Bus", "-")
+    expect printed.exit_code == 0
+    expect printed.stdout.contains("  Northlight            1,025.00      0.00  -1,025.00\n")
+    expect printed.stdout.ends_with("\n\n{unmatched_title}\n  song: Nite Bus\n")
+
+    as_json = run_with_deal_for("Nite Bus", "- --json")
+    expect as_json.exit_code == 0
+    expect as_json.stdout.ends_with(`],"unmatched":{"songs":["Nite Bus"],"territories":[]}}` + "\n")
+  })
+}
+
+test "a deal's song is refused in other capitals, and adds nothing if it's right" with scenarios {
+  with_tool(() => {
+    expect run_with_deal_for("Night bus", "-")
+      == refused(`"Night Bus" is spelled both "Night Bus" and "Night bus"`)
+    expect run_with_deal_for("Night Bus", "-") == CommandResult { stdout: example_report }
+    expect run_with_deal_for("Night Bus", "- --json") == run_command("case.json --json")
+  })
+}
+
+test "songs and then territories that match nothing are listed once, in order" with scenarios {
+  case = `
+    {"old": {
+        "splits": {"Tide": [{"owners": {"Mara": "100%"}}]},
+        "deals": {"Mara": [{"scope": {"territories": ["UK", "GB"]}, "songs": ["Wake", "Ebb"],
+          "cuts": {"Northlight": "25%"}}]}},
+      "new": {"splits": {"Tide": [
+        {"owners": {"Mara": "100%"}},
+        {"scope": {"territories": ["UK", "IE"]}, "owners": {"Mara": "50%", "Theo": "50%"}}]}},
+      "statements": [{"song": "Tide", "territory": "GB", "date": "2025-06-30", "amount": 100}],
+      "forecast": []}
+    `
+  in_ireland = `[{"song": "Tide", "territory": "IE", "date": "2027-06-30", "amount": 10}]`
+  songs = "Nothing is left to settle.\n\n{unmatched_title}\n  song: Ebb\n  song: Wake\n"
+  with_tool(() => {
+    expect run_command("-", input: case).stdout
+      .ends_with("{songs}  territory: IE\n  territory: UK\n")
+
+    with_forecast = run_command("-", input: case.replace("[]", in_ireland))
+    expect with_forecast.stdout.ends_with("{songs}  territory: UK\n")
+  })
+}
