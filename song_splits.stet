@@ -16,6 +16,7 @@ import ./src/royalties/reconcile as cases
 import ./src/royalties/refusal
 import ./src/royalties/schedule
 import ./src/royalties/terms
+import ./src/royalties/unmatched
 
 pub fn reconcile(case: Case) -> Report fails Refusal {
   // So every claim in src/royalties/reconcile.stet holds of this too.
@@ -49,6 +50,7 @@ pub type Round = plan.Round
 pub type Payout = payout.Payout
 pub type Earnings = payout.Earnings
 pub type Balance = plan.Balance
+pub type Unmatched = unmatched.Unmatched
 
 // A refusal and its parts
 pub type Refusal = refusal.Refusal

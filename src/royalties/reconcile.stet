@@ -12,6 +12,7 @@ import ./plan { Balance, Payday, Plan, Round }
 import ./refusal { Refusal, Side }
 import ./spelling
 import ./terms { Terms }
+import ./unmatched { Unmatched }
 
 const half: Share = Fraction.of(1, 2)
 
@@ -32,6 +33,7 @@ pub data Report {
   songs: List<SongCorrection>,
   balances: List<Line>,  // each account's total over all of the songs
   plan: Plan,
+  unmatched: Unmatched,
 }
 
 // Whether the plan moves the account at this position toward 0 from its balance, and never past it.
@@ -126,6 +128,9 @@ pub fn reconcile(case: Case) -> Report fails Refusal {
     every at in result.balances.size..result.plan.unsettled.size { settles(result.plan, at, 0) }
   }
 
+  // No deal or scope misses without a word.
+  claim if succeeds { unmatched.are_listed(result.unmatched, case) }
+
   before = checked(:before, case.before)
   after = checked(:after, case.before.with_changes(case.changes))
   spelling.refuse_lookalikes(case)
@@ -139,7 +144,7 @@ pub fn reconcile(case: Case) -> Report fails Refusal {
   prove every round in planned.rounds { plan.has_accounts(round, accounts) }
   prove frees_spare_funds(planned.rounds[0], balances)
   proof forecast.rounds_pay_it(planned.rounds[1..], accounts, paydays, case.forecast, after.terms)
-  Report { songs, balances, plan: planned }
+  Report { songs, balances, plan: planned, unmatched: Unmatched {} }
 }
 
 fn checked(side: Side, terms: Terms) -> Ownership {
