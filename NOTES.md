@@ -1,15 +1,8 @@
 # Notes
 
 ## Open questions about the spec
-SPEC.md is a short brief. These are the choices that its owner is most likely to want changed.
-
-- **Should a deal be refused if it names a song that isn't in the case?** It isn't, since a deal may
-  list a whole catalog. But a typo there, such as "Night bus", quietly bills the publisher for its
-  whole cut of that song. Refusing would make users trim each list to the case.
 - **Are "Weiß" and "Weiss" two people?** They're refused as one name, since "WEISS" is the capitals of
   both, and Unicode's rule for ignoring capitals makes them equal. So are "ﬁ" and "fi", and "ς" and "σ".
-- **Should territories be checked against a list?** Any two capitals are accepted, so terms for "UK"
-  or "EU" quietly miss statements for "GB" or "DE". A list would refuse a distributor's own codes.
 
 ## Rules that must always hold
 1. A correction only moves money. For each song, the corrections sum to zero cents across all
@@ -23,6 +16,7 @@ SPEC.md is a short brief. These are the choices that its owner is most likely to
 6. Every cent that's taken back goes to someone who is owed it, and nobody gets more than that.
 7. No person gets a cent of released money while a held fund is left short by the release.
 8. Nobody is billed because a name's capitals were typed in two ways.
+9. Listing the names that match nothing never changes an amount or refuses a case.
 
 ## Other rules
 - A case has one currency, and its amounts are whole cents. A fraction of a cent is refused.
@@ -58,6 +52,8 @@ SPEC.md is a short brief. These are the choices that its owner is most likely to
   an accent is encoded, or any mix of those. Names that differ by an accent are different.
 - Turkish capitals count too, so "SILA" is refused beside "Sıla" or "Sila", and "İpek" beside "ipek".
   But "Sıla" and "Sila" are different names, and so are "İpek" and "Ipek".
+- Old terms are searched for names that match nothing even if `new` replaces them. A territory matches
+  if any statement or forecast line has it, whatever that line's song, date or amount.
 - No publisher's cut is taken from a held share until it's released.
 - What a fund holds beyond its due is released before the first payday. If it owes more than it
   holds, the rest comes from its future income, with no recoupment rate.

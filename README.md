@@ -23,6 +23,18 @@ another song samples. [The report](examples/night-bus.txt) has each song, these 
       Theo                      0.00  1,400.00  +1,400.00
       (held) German lyrics      0.00    100.00    +100.00
 
+Terms for a misspelled song or territory apply to nothing. They aren't refused, since deals list whole
+catalogs and distributors have their own codes, but the report ends by listing them:
+
+    Names that match nothing (check their spelling)
+      song: Nite Bus
+      territory: UK
+
+That's each song in a deal's `songs` that isn't under `splits`, sampled, on a statement or in the
+forecast, and each territory in a scope that's on no statement or line of the forecast. The JSON ends
+with `"unmatched":{"songs":["Nite Bus"],"territories":["UK"]}`. If there are none, the section and the
+field are left out. The library gives both lists in a Report's `unmatched`.
+
 It exits with 1 if the case is refused, 2 if it can't be read or has a malformed value, and 3 if the
 report can't be written.
 
@@ -99,9 +111,13 @@ and [reach.stet](src/royalties/reach.stet) define that, apart from the code that
 - No account repays more than it was overpaid or receives more than it's owed. Each round shows what's
   left of its balance, and what's left at the end is reported as unsettled.
 
+**The names that match nothing:**
+- The report lists just those songs and territories, from the old and the new terms, once each and
+  sorted. All that's said above of the amounts holds whether or not there are any.
+
 ## Where the proofs stop
 - They start from a `Case` and end at a `Report`, so they don't cover reading or printing, or the
-  helpers `payable`, `active_payouts` and `open_balances`.
+  helpers `payable`, `active_payouts`, `open_balances` and `Unmatched.is_empty`.
 - They don't say that a sound case gets a report. A refusal, a panic or a call that never ends would
   break none of them.
 - A few things are checked on every call, and would panic if they were wrong: that reducing a
@@ -112,7 +128,8 @@ and [reach.stet](src/royalties/reach.stet) define that, apart from the code that
 - That sound cases are accepted, against a plain model on generated cases. Those have listed
   payments, terms for several territories and songs, and corrections with forecasts. The model also
   checks the amounts a second way, and who gets the odd cent of a repayment.
-- That the order of the statements and the terms doesn't move a cent, on the same cases.
+- That the order of the statements and the terms doesn't move a cent, on the same cases. Nor does
+  adding names that match nothing to the terms' lists, and those cases are still accepted.
 - That names which differ only in capitals are refused, for each letter in Unicode, for generated
   mixes of the awkward ones, and at each place where a name can go.
 - The reasons given for refusals, the limits on names and amounts, misspelled changes, names that look

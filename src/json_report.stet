@@ -1,13 +1,14 @@
 // Writes a report as JSON, for another program to read.
 import json { Json }
 import time { Date }
-import /song_splits { Account, Balance, Line, Money, Payout, Report }
+import /song_splits { Account, Balance, Line, Money, Payout, Report, Unmatched }
 
 data ReportView is Json {
   songs: List<SongView>,
   balances: List<LineView>,
   plan: List<RoundView>,
   unsettled: List<Balance>,
+  unmatched: Unmatched?,
 }
 
 data SongView { song: Text, income: Money, lines: List<LineView> }
@@ -26,6 +27,7 @@ pub fn render(report: Report) -> Text {
     balances: line_views(report.balances),
     plan: rounds.filter(round => not round.payouts.is_empty()),
     unsettled: report.plan.open_balances(),
+    unmatched: if report.unmatched.is_empty() { none } else { report.unmatched },
   }
 
   "{json.encode(view)}\n"

@@ -183,3 +183,19 @@ test "songs and then territories that match nothing are listed once, in order" w
     expect with_forecast.stdout.ends_with("{songs}  territory: UK\n")
   })
 }
+
+test "a territory can be the only name that matches nothing" with scenarios {
+  case = example.replace(`["DE"]`, `["DE", "EU"]`)
+  with_tool(() => {
+    expect run_command("-", input: case)
+      == CommandResult { stdout: "{example_report}\n{unmatched_title}\n  territory: EU\n" }
+    expect run_command("- --json", input: case).stdout
+      .ends_with(`],"unmatched":{"songs":[],"territories":["EU"]}}` + "\n")
+  })
+}
+
+test "a song that matches nothing can't send control characters to the terminal" with scenarios {
+  with_tool(() => {
+    expect run_with_deal_for(`Nite\u009bBus`, "-").stdout.ends_with("  song: Nite\u{fffd}Bus\n")
+  })
+}

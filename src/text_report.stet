@@ -1,7 +1,7 @@
 // Lays a report out as tables, for a person to read.
 import printf
 import unicode
-import /song_splits { Line, Money, Plan, Report, Round }
+import /song_splits { Line, Money, Plan, Report, Round, Unmatched }
 
 pub fn render(report: Report) -> Text {
   var sections = report.songs.map(song => {
@@ -11,6 +11,7 @@ pub fn render(report: Report) -> Text {
   sections.push(lines_table("All songs (+ is owed money, - was overpaid)", report.balances))
   sections.append(report.plan.rounds.filter_map(round => round_table(round)))
   sections.push(unsettled_table(report.plan))
+  if not report.unmatched.is_empty() { sections.push(unmatched_list(report.unmatched)) }
   sections.join("\n")
 }
 
@@ -41,6 +42,13 @@ fn unsettled_table(plan: Plan) -> Text {
     plan.open_balances().map(each => ["{each.account}", signed(each.balance)])
   if rows.is_empty() { return "Nothing is left to settle.\n" }
   section("Left to settle from later royalties", ["", "balance"], rows)
+}
+
+fn unmatched_list(names: Unmatched) -> Text {
+  var text = "Names that match nothing (check their spelling)\n"
+  for song in names.songs { text.add("  song: {printf.replace_control_chars(song)}\n") }
+  for territory in names.territories { text.add("  territory: {territory}\n") }
+  text
 }
 
 fn section(title: Str, header: List<Text>, rows: List<List<Text>>) -> Text {

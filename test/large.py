@@ -109,13 +109,18 @@ def two_publishers_of_one_catalog():
     def deal(territories, publisher):
         return {"songs": songs, "scope": {"territories": territories}, "cuts": {publisher: "10%"}}
 
-    check_due(report_for({
+    report = report_for({
         "old": {
             "splits": {"S777": [{"owners": {"P": "100%"}}]},
             "deals": {"P": [deal(TERRITORIES[:100], "Q")], "Q": [deal(TERRITORIES[100:], "P")]},
         },
         "statements": [line("S777", TERRITORIES[at], 0, 1000) for at in (0, 100)],
-    }, seconds=20), {"P": 1900, "Q": 100})
+    }, seconds=20)
+    check_due(report, {"P": 1900, "Q": 100})
+    assert report["unmatched"] == {
+        "songs": sorted(set(songs) - {"S777"}),
+        "territories": TERRITORIES[1:100] + TERRITORIES[101:],
+    }
 
 
 two_years_of_daily_statements()

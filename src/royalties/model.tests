@@ -497,3 +497,39 @@ test "the order of the input doesn't move a cent" (first: Draft, second: Draft, 
   expect report.balances == other.balances
   expect report.plan == other.plan
 }
+
+// Adds a misspelling of each song and territory that the terms are limited to. Each has its own,
+// since two terms that shared one would overlap there.
+fn with_strays(take terms: Terms) -> Terms {
+  for _, edit splits in terms.splits {
+    for edit split in splits { add_strays(edit split.scope) }
+  }
+
+  for _, edit deals in terms.deals {
+    for edit deal in deals {
+      add_strays(edit deal.scope)
+      deal.songs.append(deal.songs.map(song => Name("{song}x")))
+    }
+  }
+
+  terms
+}
+
+fn add_strays(edit scope: Scope) {
+  scope.territories.append(scope.territories.map(code => Territory("{code[..1]}X")))
+}
+
+test "names that match nothing don't move a cent, or get a case refused" (
+  first: Draft,
+  second: Draft,
+  sales: List<Sale>,
+) {
+  forecast = forecast_of(sales.filter(sale => sale.cents >= 0))
+  case = Case { ..case_of(first.book(false), second.book(false), sales), forecast }
+  report = reconcile(case)
+  other =
+    reconcile(Case { ..case, before: with_strays(case.before), changes: with_strays(case.changes) })
+  expect report.songs.map(song => song.lines) == other.songs.map(song => song.lines)
+  expect report.balances == other.balances
+  expect report.plan == other.plan
+}

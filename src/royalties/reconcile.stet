@@ -144,7 +144,7 @@ pub fn reconcile(case: Case) -> Report fails Refusal {
   prove every round in planned.rounds { plan.has_accounts(round, accounts) }
   prove frees_spare_funds(planned.rounds[0], balances)
   proof forecast.rounds_pay_it(planned.rounds[1..], accounts, paydays, case.forecast, after.terms)
-  Report { songs, balances, plan: planned, unmatched: Unmatched {} }
+  Report { songs, balances, plan: planned, unmatched: unmatched.find(case) }
 }
 
 fn checked(side: Side, terms: Terms) -> Ownership {

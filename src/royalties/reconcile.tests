@@ -255,3 +255,19 @@ test "an accent makes another person, and a song can have its writer's name in o
     case.replace("Élise", "Mara").replace("Elise", "Mara").replace("Tide", "mara")
   ) == ["Mara -40.00", "Theo 40.00"]
 }
+
+test "a deal's song matches a split, a sample or income, but not another deal or a person" {
+  case = `
+    {"old": {
+        "splits": {"Old": [{"samples": {"Old sample": "100%"}}]},
+        "deals": {"Ann": [{"songs": ["New", "New sample", "ebb", "Wake"]}]}},
+      "new": {
+        "splits": {"Old": [{"samples": {"New": "100%"}}], "New": [{"samples": {"New sample": "100%"}}]},
+        "deals": {"Ann": [{"songs": ["Old", "Old sample", "Past", "Future", "Wake", "Ann"]}]}},
+      "statements": [{"song": "Past", "territory": "US", "date": "2025-06-30", "amount": 1,
+        "paid": {"people": {"Ann": 1}}}],
+      "forecast": [{"song": "Future", "territory": "US", "date": "2027-06-30", "amount": 0}]}
+    `
+  expect unmatched.find(json.decode_strict<Case>(case))
+    == Unmatched { songs: ["Ann", "Wake", "ebb"], territories: [] }
+}

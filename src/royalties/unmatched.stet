@@ -1,13 +1,15 @@
 // Terms for a misspelled song or territory apply to nothing. They aren't refused, since deals list
 // whole catalogs and distributors have their own codes, so the report points them out.
 import ./reconcile { Case }
-import ./terms { Name, Terms, Territory }
+import ./terms { Name, Split, Terms, Territory }
 
 // The names in the old and the new terms that match nothing. Each list is sorted, with no repeats.
 pub data Unmatched {
-  songs: List<Name> = [],             // Only deals name these.
-  territories: List<Territory> = [],  // These are in a scope, but on no statement or forecast line.
+  songs: List<Name>,             // Only deals name these.
+  territories: List<Territory>,  // These are in a scope, but on no statement or forecast line.
 }
+
+pub fn Unmatched.is_empty(self) -> Bool { @songs.is_empty() and @territories.is_empty() }
 
 spec fn has_deal_for(terms: Terms, song: Name) -> Bool {
   any _, deals in terms.deals {
@@ -15,7 +17,7 @@ spec fn has_deal_for(terms: Terms, song: Name) -> Bool {
   }
 }
 
-spec fn splits_name(terms: Terms, song: Name) -> Bool {
+spec fn is_in_splits(terms: Terms, song: Name) -> Bool {
   terms.splits.has(song) or any _, splits in terms.splits {
     any split in splits { split.samples.has(song) }
   }
@@ -30,11 +32,15 @@ spec fn has_scope_for(terms: Terms, territory: Territory) -> Bool {
     }
 }
 
+spec fn has_income(case: Case, song: Name) -> Bool {
+  case.statements.any(statement => statement.song == song)
+    or case.forecast.any(income => income.song == song)
+}
+
 spec fn is_unmatched_song(case: Case, song: Name) -> Bool {
   (has_deal_for(case.before, song) or has_deal_for(case.changes, song))
-    and not (splits_name(case.before, song) or splits_name(case.changes, song))
-    and not case.statements.any(statement => statement.song == song)
-    and not case.forecast.any(income => income.song == song)
+    and not (is_in_splits(case.before, song) or is_in_splits(case.changes, song))
+    and not has_income(case, song)
 }
 
 spec fn is_unmatched_territory(case: Case, territory: Territory) -> Bool {
@@ -53,4 +59,80 @@ pub spec fn are_listed(names: Unmatched, case: Case) -> Bool {
     and every territory: Territory {
       names.territories.has(territory) == is_unmatched_territory(case, territory)
     }
+}
+
+pub fn find(case: Case) -> Unmatched {
+  claim are_listed(result, case)
+
+  Unmatched {
+    songs: in_order(unmatched_songs(case)),
+    territories: in_order(unmatched_territories(case)),
+  }
+}
+
+fn unmatched_songs(case: Case) -> Set<Name> {
+  claim every song: Name { result.has(song) == is_unmatched_song(case, song) }
+
+  songs_in_deals(case.before)
+    .union(songs_in_deals(case.changes))
+    .difference(songs_in_splits(case.before))
+    .difference(songs_in_splits(case.changes))
+    .difference(songs_with_income(case))
+}
+
+fn unmatched_territories(case: Case) -> Set<Territory> {
+  claim every territory: Territory {
+    result.has(territory) == is_unmatched_territory(case, territory)
+  }
+
+  var territories = territories_in_scopes(case.before).union(territories_in_scopes(case.changes))
+  for statement in case.statements { territories.swap_remove(statement.territory) }
+  for income in case.forecast { territories.swap_remove(income.territory) }
+  territories
+}
+
+fn songs_with_income(case: Case) -> Set<Name> {
+  claim every song: Name { result.has(song) == has_income(case, song) }
+
+  var songs = Set<Name>()
+  for statement in case.statements { songs.add(statement.song) }
+  for income in case.forecast { songs.add(income.song) }
+  songs
+}
+
+fn songs_in_deals(terms: Terms) -> Set<Name> {
+  claim every song: Name { result.has(song) == has_deal_for(terms, song) }
+
+  Set.of(terms.deals.values().flat_map(deals => deals.flat_map(deal => deal.songs)))
+}
+
+fn songs_in_splits(terms: Terms) -> Set<Name> {
+  claim every song: Name { result.has(song) == is_in_splits(terms, song) }
+
+  samples = terms.splits.values().flat_map(splits => sampled_by(splits))
+  Set.of(terms.splits.keys() + samples)
+}
+
+fn sampled_by(splits: [Split]) -> List<Name> {
+  claim every song: Name {
+    result.has(song) == any split in splits { split.samples.has(song) }
+  }
+
+  splits.flat_map(split => split.samples.keys())
+}
+
+fn territories_in_scopes(terms: Terms) -> Set<Territory> {
+  claim every territory: Territory { result.has(territory) == has_scope_for(terms, territory) }
+
+  of_splits =
+    terms.splits.values().flat_map(splits => splits.flat_map(split => split.scope.territories))
+  of_deals = terms.deals.values().flat_map(deals => deals.flat_map(deal => deal.scope.territories))
+  Set.of(of_splits + of_deals)
+}
+
+fn in_order<T: Key + Copy + Ordered>(names: Set<T>) -> List<T> {
+  claim result.is_sorted() and result.all_distinct(name => name)
+  claim every name: T { result.has(name) == names.has(name) }
+
+  names.keys().sorted()
 }
