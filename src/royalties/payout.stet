@@ -200,7 +200,6 @@ fn share_out_funds_first(pool: Money, positions: [Position]) -> List<Money> {
   claim divides(result, funds_get, owed_to(:funds, positions))
   claim divides(result, pool.units - funds_get, owed_to(:people, positions))
 
-  proof funds_and_people_are_everyone(positions)
   funds_owed = owed_to(:funds, positions)
   for_funds = min(pool, Money.units(funds_owed.sum()))
   to_funds = share_out(for_funds, funds_owed)
@@ -208,12 +207,6 @@ fn share_out_funds_first(pool: Money, positions: [Position]) -> List<Money> {
   shares = List.filled_by(positions.size, at => to_funds[at] + to_people[at])
   proof sums_add(shares, to_funds, to_people)
   shares
-}
-
-proof fn funds_and_people_are_everyone(positions: [Position]) {
-  require positions.size <= 1 << 48
-  claim owed_to(:funds, positions).sum() + owed_to(:people, positions).sum()
-    == owed_to(:everyone, positions).sum()
 }
 
 proof fn sums_add(both: [Money], first: [Money], second: [Money]) {

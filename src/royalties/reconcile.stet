@@ -143,8 +143,22 @@ pub fn reconcile(case: Case) -> Report fails Refusal {
   planned = plan.settle(accounts, released(balances), paydays, case.recoupment_rate)
   prove every round in planned.rounds { plan.has_accounts(round, accounts) }
   prove frees_spare_funds(planned.rounds[0], balances)
+
+  // Without this step, the claim that disputed money stays held takes a long search.
+  proof release_keeps_it_held(planned.rounds[0], accounts, case.recoupment_rate)
   proof forecast.rounds_pay_it(planned.rounds[1..], accounts, paydays, case.forecast, after.terms)
   Report { songs, balances, plan: planned, unmatched: unmatched.find(case) }
+}
+
+// A fund is only left short if the funds took the whole release, which leaves people none to share.
+proof fn release_keeps_it_held(round: Round, accounts: [Balance], rate: Share) {
+  require round.date is none and plan.is_fair(round, accounts, rate)
+  require every payout in round.payouts {
+    is_part_of(payout.adjustment.units, payout.balance.units + payout.adjustment.units)
+      and (payout.account is :held(_) or payout.earned == 0)
+  }
+
+  claim keeps_disputed_money_held(round)
 }
 
 fn checked(side: Side, terms: Terms) -> Ownership {
