@@ -60,3 +60,8 @@ test "a name is refused beside its capitals, even after a third that's a dot awa
 
 expect check_people(["Yıldız Music", "YILDIZ MUSIC"]) fails Refusal.two_spellings(_, _)
 expect check_people(["Weiß", "Weiss"]) fails Refusal.two_spellings(_, _)
+
+test "a dotless i with a mark on it is refused beside its capital" {
+  mark = each("\u{301}", "\u{307}", "\u{323}")
+  expect check_people(["Marı{mark}a", "MARI{mark}A"]) fails Refusal.two_spellings(_, _)
+}
