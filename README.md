@@ -144,4 +144,4 @@ and [reach.stet](src/royalties/reach.stet) define that, apart from the code that
   - Publishers who take cuts from each other in a separate deal for each song. The search for loops
     grows with the square of the deals, and took 5 s for 8,000.
   - Very deep samples, whose exact fractions grow long. A chain of 4,000 took 18 s.
-  - Many names that differ only in the dots on their i's, which are compared in pairs. 1,000 took 0.6 s.
+  - Many names that differ only in the dots on their i's, which are compared in pairs. 1,000 took 0.7 s.

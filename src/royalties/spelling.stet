@@ -77,7 +77,9 @@ fn usual_key(name: Name) -> Text { unicode.name_key(appearance(name)) }
 
 // Turkish and Azerbaijani pair I with ı and İ with i, which `name_key` doesn't.
 fn turkish_key(name: Name) -> Text {
-  unicode.name_key(appearance(name).replace("I", "ı")).replace("i\u{307}", "i")
+  // Accents are taken off their letters, so that the I in Í is found too.
+  dotless = unicode.nfd(appearance(name)).replace("I", "ı")
+  unicode.nfd(unicode.name_key(dotless)).replace("i\u{307}", "i").replace("ı\u{307}", "i")
 }
 
 // Leaves out invisible characters, the kind of each space, and how each accent was typed.
