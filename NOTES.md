@@ -1,8 +1,10 @@
 # Notes
 
 ## Open questions about the spec
-- **Are "Weiß" and "Weiss" two people?** They're refused as one name, since "WEISS" is the capitals of
-  both, and Unicode's rule for ignoring capitals makes them equal. So are "ﬁ" and "fi", and "ς" and "σ".
+- **May a case list one file twice?** It's malformed, even under another path or with other `columns`,
+  since each of its rows would count twice. So a file can't yet supply two columns of amounts.
+- **May a statement file be outside the case's folder?** It may, by `..`, a link or a full path, since
+  the ticket sets no limit. So a case from someone else can have the command open any file you can.
 
 ## Rules that must always hold
 1. A correction only moves money. For each song, the corrections sum to zero cents across all
@@ -17,14 +19,28 @@
 7. No person gets a cent of released money while a held fund is left short by the release.
 8. Nobody is billed because a name's capitals were typed in two ways.
 9. Listing the names that match nothing never changes an amount or refuses a case.
+10. However the same daily income is cut into lines, periods or files, in any order, no amount in the
+    songs, balances or plan moves by a cent.
+11. Every row of every file counts exactly once, or there's no report.
+12. A case in whole cents and single dates gets the report that it did before statements had
+    fractions, periods and files.
 
 ## Other rules
-- A case has one currency, and its amounts are whole cents. A fraction of a cent is refused.
-- Its statements and listed payments may come to 10^16 in all, ignoring signs, and so may its
-  forecast. That keeps every total within 64 bits.
+- A case has one currency. A statement's amount may have 20 decimal places, not counting zeros at its
+  end, and is kept exactly, even after a file's rate. Listed payments and the forecast are whole cents.
+- A song's income is the sum of its statements, rounded once to the nearest cent, with a half going
+  away from zero. Its paid and due columns each total that income. A file's total is rounded alike.
+- A case's statements and listed payments may come to 10^16 in all, exactly, ignoring signs and after
+  any rates, and so may its forecast. That keeps every total within 64 bits.
 - A statement can be negative, and is then shared like any other. A forecast can't be.
-- A statement has one date, and all of it follows the ownership on that date. If its period spans a
-  change of ownership, whoever supplies it has to divide it first.
+- A statement has a date, or a period whose first and last days both count. Its amount is spread evenly
+  over the days, and each follows that day's old and new ownership. Listed payments cover the period.
+- Each row of a file is a statement that was paid as the old ownership says. Repeated rows all count.
+- A row needs as many cells as the header, so a line of just spaces or commas is malformed. So is a
+  quote inside a cell that isn't quoted, which may be the only sign that a cell was split.
+- Empty lines before a file's header are skipped when looking for a tab, but count in line numbers.
+  A row that spans lines goes by its first.
+- A rate may be written with or without quotes.
 - A sample's share is inside the whole. A song that gives 20% to the song that it samples has 80% left
   for its own writers.
 - "A song" in rule 1 is the song on the statement. What a sample earns is shown under the song that
@@ -40,9 +56,11 @@
   actual payments on the statements.
 - Links only loop if they're in force together, for one song in one territory on one day. Such a loop
   is refused even if no income would reach it.
-- Income is refused if it reaches a song that has no split in force there and then.
+- Income is refused if it reaches a song that has no split in force there and then, on any day of
+  its period.
 - A share of 0% is still a link, so it can make a loop or lead to a song with no split.
-- A statement's listed payments have to add up to its amount.
+- A statement's listed payments have to add up to its amount exactly, so it can't have a fraction of
+  a cent.
 - Names are compared exactly, and can't be empty, have a space at either end or span lines. Disputes
   with the same name share one fund.
 - A song that's in `new` but not `old` is refused unless it has income or is sampled, since it's
@@ -50,6 +68,8 @@
 - Two songs, two people or two disputes are refused, naming both, if their names differ only in
   capitals (in any alphabet), invisible characters, the kind or number of spaces between words, how
   an accent is encoded, or any mix of those. Names that differ by an accent are different.
+- "Weiß" is refused beside "Weiss", since "WEISS" is the capitals of both. So is "ﬁ" beside "fi", and
+  "ς" beside "σ".
 - Turkish capitals count too, so "SILA" is refused beside "Sıla" or "Sila", and "İpek" beside "ipek".
   But "Sıla" and "Sila" are different names, and so are "İpek" and "Ipek".
 - Old terms are searched for names that match nothing even if `new` replaces them. A territory matches
