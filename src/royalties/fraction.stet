@@ -29,7 +29,7 @@ pub fn Fraction.of(numerator: Int, denominator: Int) -> Fraction {
   in_lowest_terms(Integer.from_int(numerator), Integer.from_int(denominator))
 }
 
-fn in_lowest_terms(numerator: Integer, denominator: Integer) -> Fraction {
+pub fn in_lowest_terms(numerator: Integer, denominator: Integer) -> Fraction {
   proved require denominator.value() > 0
   claim result.value() == ratio.of(numerator.value(), denominator.value()) by {
     ratio.cross_multiplies(
