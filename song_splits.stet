@@ -2,9 +2,11 @@
 // Case, and it returns a Report or fails with a Refusal.
 pub module
 
+import ./src/royalties/amount
 import ./src/royalties/chain
 import ./src/royalties/correction
 import ./src/royalties/flow
+import ./src/royalties/forecast
 import ./src/royalties/fraction
 import ./src/royalties/money
 import ./src/royalties/ownership
@@ -33,11 +35,12 @@ pub type Deal = terms.Deal
 pub type Scope = terms.Scope
 pub type Statement = correction.Statement
 pub type Payments = correction.Payments
-pub type Income = flow.Income
+pub type Income = forecast.Income
 pub type Name = terms.Name
 pub type Territory = terms.Territory
 pub type Fraction = fraction.Fraction
 pub type Share = fraction.Share
+pub type Amount = amount.Amount
 pub type Money = money.Money
 
 // A report and its parts

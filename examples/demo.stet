@@ -1,6 +1,6 @@
 // Calls the library from Stet: Theo turns out to own a third of Mara's song.
 import time { Date }
-import /song_splits { Case, Fraction, Split, Statement, Terms, reconcile }
+import /song_splits { Amount, Case, Fraction, Split, Statement, Terms, reconcile }
 
 fn main() {
   alone = Split { owners: Map.of_pairs([("Mara", Fraction.whole(1))]) }
@@ -13,7 +13,9 @@ fn main() {
   report = reconcile(Case {
     before: Terms { splits: Map.of_pairs([("Night Bus", [alone])]) },
     changes: Terms { splits: Map.of_pairs([("Night Bus", [shared])]) },
-    statements: [Statement { song: "Night Bus", territory: "US", date, amount: 3000.00 }],
+    statements: [
+      Statement { song: "Night Bus", territory: "US", date, amount: Amount.of(3000.00) },
+    ],
   })
 
   for line in report.balances { Console.print("{line.account}: {line.balance()}") }

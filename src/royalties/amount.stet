@@ -11,13 +11,14 @@ const rate_places = 10
 // An amount is counted in units so small that it stays whole when it's multiplied by a rate.
 const places = written_places + rate_places
 const units_per_cent: i128 = 10_000_000_000_000_000_000_000_000_000
-const cent = Integer.from_i128(units_per_cent)
 
-pub type Amount { count: Integer }
+// A statement has many lines, so this is plain data and not one big Integer. `whole` is the cents,
+// rounded down, and `rest` is in units.
+pub type Amount { whole: i128, rest: i128 } where 0 <= rest < units_per_cent
 
-pub Amount is Equal
+pub Amount is Equal, Ordered
 
-pub spec fn Amount.units(self) -> Int { @count.value() }
+pub spec fn Amount.units(self) -> Int { units_in(@whole) + @rest }
 
 pub spec fn units_in(cents: Int) -> Int { cents * units_per_cent }
 
@@ -26,22 +27,52 @@ pub spec fn cents_in(units: Int) -> Ratio { ratio.of(units, units_per_cent) }
 
 pub spec fn Amount.value(self) -> Ratio { cents_in(@units()) }
 
+pub proof fn cents_add(first: Int, second: Int) {
+  claim cents_in(first).plus(cents_in(second)) == cents_in(first + second)
+
+  spec per_cent = Int(units_per_cent)
+  ratio.unreduced(first, per_cent, second, per_cent)
+  ratio.cross_multiplies((first + second) * per_cent, per_cent * per_cent, first + second, per_cent)
+}
+
+pub proof fn whole_cents(cents: Int) {
+  claim cents_in(units_in(cents)) == ratio.whole(cents)
+
+  ratio.has_one_form(ratio.whole(cents), units_in(cents), units_per_cent)
+}
+
 pub fn Amount.of(money: Money) -> Amount {
   claim result.units() == units_in(money.units)
 
-  Amount { count: cent.mul_int(money.units) }
+  Amount { whole: money.units, rest: 0 }
 }
 
 pub fn Amount.plus(self, other: Amount) -> Amount {
   claim result.units() == @units() + other.units()
 
-  Amount { count: @count.add(other.count) }
+  (whole, rest) = (@whole + other.whole, @rest + other.rest)
+  if rest < units_per_cent { return Amount { whole, rest } }
+  Amount { whole: whole + 1, rest: rest - units_per_cent }
+}
+
+pub fn Amount.abs(self) -> Amount {
+  claim result.units() == max(@units(), -@units())
+
+  if @whole >= 0 { return self }
+  if @rest == 0 { return Amount { whole: -@whole, rest: 0 } }
+  Amount { whole: -@whole - 1, rest: units_per_cent - @rest }
 }
 
 pub fn Amount.cents(self) -> Fraction {
   claim result.value() == @value()
 
-  fraction.in_lowest_terms(@count, cent)
+  if @rest == 0 and Int.of(@whole) is some(whole) {
+    proof whole_cents(whole)
+    return Fraction.whole(whole)
+  }
+
+  cent = Integer.from_i128(units_per_cent)
+  fraction.in_lowest_terms(Integer.from_i128(@whole).mul(cent).add(Integer.from_i128(@rest)), cent)
 }
 
 // Whether no other number of cents is nearer to so many units, and a tie went away from zero.
@@ -55,17 +86,18 @@ pub spec fn is_nearest(cents: Int, units: Int) -> Bool {
 pub fn Amount.rounded(self) -> Money? {
   claim if result is some(money) { is_nearest(money.units, @units()) }
 
-  cents = @count.div_rounded(cent, :half_up) else panic("a cent isn't 0")
-  Money.units(try cents.to_int())
+  goes_up = if @whole < 0 { 2 * @rest > units_per_cent } else { 2 * @rest >= units_per_cent }
+  Money.units(try Int.of(if goes_up { @whole + 1 } else { @whole }))
 }
 
 // At least two places, and as many more as it takes to be exact.
 pub Amount is Shown {
   fn text(self) -> Text {
-    digits = @count.magnitude.decimal().pad_start(places + 1, '0')
+    size = @abs()
+    digits = "{size.whole}".pad_start(3, '0') + "{size.rest}".pad_start(places - 2, '0')
     point = digits.size - places
     end = max(without_end_zeros(digits).size, point + 2)
-    "{if @count.negative { "-" } else { "" }}{digits[..point]}.{digits[point..end]}"
+    "{if @whole < 0 { "-" } else { "" }}{digits[..point]}.{digits[point..end]}"
   }
 }
 
@@ -74,9 +106,19 @@ pub Amount is FromText {
   misfit = "must be a number with at most 20 digits after the point, and in range"
 
   fn read(text: Str) -> Amount? {
-    amount = Amount { count: (try scaled(text, written_places)).mul_int(10.pow(rate_places)) }
-    if amount.rounded() is none { none } else { amount }
+    if json.Number.of(text) is not none and Money.read(text) is some(money) {
+      return Amount.of(money)
+    }
+
+    of_units((try scaled(text, written_places)).mul_int(10.pow(rate_places)))
   }
+}
+
+// Returns none if that's more than a Money holds, which leaves room to add up any list of amounts.
+fn of_units(units: Integer) -> Amount? {
+  division = units.div_rem_floor(Integer.from_i128(units_per_cent)) else panic("a cent isn't 0")
+  rest = division.remainder.to_i128() else panic("a remainder is less than a cent")
+  Amount { whole: try division.quotient.to_int(), rest }
 }
 
 // A number that's written as in JSON, times 10 to the power `most_places`. Returns none if that

@@ -31,6 +31,14 @@ test "an amount is worth its digits times its power of ten" (digits: i16, power:
       .times(Fraction.whole(10.pow(max(exponent, 0) + 2)))
 }
 
+test "amounts add, compare and lose their signs as their digits do" (first: i32, second: i32) {
+  (left, right) = (amount("{first}e-6"), amount("{second}e-6"))
+  expect left.plus(right) == amount("{Int(first) + second}e-6")
+  expect (left < right) == (first < second)
+  expect left.abs() == amount("{Int(first).abs()}e-6")
+  expect amount("{left}") == left
+}
+
 test "a half cent goes away from zero" {
   expect amount(each("0.005", "0.01499999999999999999")).rounded() == 0.01
   expect amount(each("-0.005", "-0.01499999999999999999")).rounded() == -0.01

@@ -17,12 +17,16 @@ pub type Columns { pub readonly paid: Column, pub readonly due: Column, balance:
 
 spec fn Column.is_close(self) -> Bool { @exact.value().is_near(@cents) }
 
-pub fn Columns.new() -> Columns {
-  claim result.paid.exact.value() == ratio.zero() and result.paid.cents == 0
-  claim result.due.exact.value() == ratio.zero() and result.due.cents == 0
+// The columns start with the part of a cent that rounding adds to the song's income. That makes
+// their totals whole in the end, and no row shows it.
+pub fn Columns.new(rounding: Fraction) -> Columns {
+  proved require rounding.value().is_near(0)
+  claim result.paid.exact.value() == rounding.value() and result.paid.cents == 0
+  claim result.due.exact.value() == rounding.value() and result.due.cents == 0
 
-  empty = Column { exact: Fraction.whole(0), cents: 0 }
-  Columns { paid: empty, due: empty, balance: empty }
+  start = Column { exact: rounding, cents: 0 }
+  proof ratio.identities(rounding.value())
+  Columns { paid: start, due: start, balance: Column { exact: Fraction.whole(0), cents: 0 } }
 }
 
 // Returns what was paid and what's due, in whole cents.

@@ -1,8 +1,9 @@
 // Sends past income through the corrected ownership, and compares that with what was paid.
 import json { Json }
 import time { Date }
+import ./amount { Amount, cents_in, units_in }
 import ./columns { Columns }
-import ./flow { Income }
+import ./flow { Revenue }
 import ./fraction { Fraction }
 import ./money { Money }
 import ./ownership { Account, Ownership }
@@ -16,7 +17,7 @@ pub data Statement is Json {
   song: Name,
   territory: Territory,
   date: Date,
-  amount: Money,
+  amount: Amount,
   paid: Payments? = none,  // If this is none, the amount was paid as the old ownership says.
 }
 
@@ -36,7 +37,9 @@ spec fn Statement.listed_for(self, account: Account) -> Int {
   }
 }
 
-spec fn Statement.adds_up(self) -> Bool { @paid is none or @listed_cents() == @amount.units }
+spec fn Statement.adds_up(self) -> Bool {
+  @paid is none or units_in(@listed_cents()) == @amount.units()
+}
 
 fn Statement.listed_payments(self) -> List<(Account, Money)> {
   claim result.sum(payment => payment.1.units) == @listed_cents()
@@ -49,17 +52,30 @@ fn Statement.listed_payments(self) -> List<(Account, Money)> {
 
 fn Statement.listed_amounts(self) -> List<Money> { @listed_payments().map(((_, amount)) => amount) }
 
-fn Statement.income(self) -> Income {
-  Income { song: @song, territory: @territory, date: @date, amount: @amount }
+fn Statement.revenue(self) -> Revenue {
+  Revenue { song: @song, territory: @territory, date: @date, amount: @amount }
 }
 
-spec fn incomes_on(statements: [Statement]) -> [Income] {
-  statements.map(each => Income {
+spec fn revenues_on(statements: [Statement]) -> [Revenue] {
+  statements.map(each => Revenue {
     song: each.song,
     territory: each.territory,
     date: each.date,
     amount: each.amount,
   })
+}
+
+pub fn total_of(statements: [Statement]) -> Amount {
+  claim result.units() == statements.sum(statement => statement.amount.units())
+
+  var total = Amount.of(0)
+  for at, statement in statements {
+    invariant total.units() == statements[..at].sum(each => each.amount.units())
+
+    total = total.plus(statement.amount)
+  }
+
+  total
 }
 
 spec fn without_payments(statements: [Statement]) -> [Statement] {
@@ -68,7 +84,7 @@ spec fn without_payments(statements: [Statement]) -> [Statement] {
 
 // The exact cents that the terms give to an account.
 pub spec fn exactly_due(statements: [Statement], terms: Terms, account: Account) -> Ratio {
-  flow.part_for(incomes_on(statements), terms, :only(account))
+  flow.part_for(revenues_on(statements), terms, :only(account))
 }
 
 // What's listed, plus what the old terms give the account from the statements that list nothing.
@@ -119,9 +135,9 @@ pub spec fn statements_of(song: Name, statements: [Statement]) -> [Statement] {
 // Whether this is the right correction for a song's own statements.
 pub spec fn SongCorrection.corrects(self, own: [Statement], before: Terms, after: Terms) -> Bool {
   opaque
-  @income.units == own.sum(statement => statement.amount.units)
-    and flow.all_routes_end(incomes_on(without_payments(own)), before)
-    and flow.all_routes_end(incomes_on(own), after)
+  amount.is_nearest(@income.units, own.sum(statement => statement.amount.units()))
+    and flow.all_routes_end(revenues_on(without_payments(own)), before)
+    and flow.all_routes_end(revenues_on(own), after)
     and @lines.all_distinct(line => line.account)
     and every account: Account {
       shows(@lines, account, exactly_paid(own, before, account), exactly_due(own, after, account))
@@ -176,22 +192,32 @@ fn check_amounts(statements: [Statement]) {
     every statement in statements { statement.adds_up() }
   }
 
-  amounts = statements.flat_map(statement => statement.listed_amounts() + [statement.amount])
-  if not money.is_within_limit(amounts) { fail Refusal.too_much_money }
+  if gross_of(statements) > Amount.of(money.max_gross) { fail Refusal.too_much_money }
 
   // Money that's missing from a list of payments was paid by or to nobody that we could correct.
   for at, statement in statements {
     listed = statement.listed_amounts().sum()
-    if statement.paid is not none and listed != statement.amount {
+    if statement.paid is not none and Amount.of(listed) != statement.amount {
       fail Refusal.unbalanced_statement(at + 1, statement.amount, listed)
     }
   }
 }
 
+// The statements and their listed payments in all, ignoring signs.
+fn gross_of(statements: [Statement]) -> Amount {
+  var gross = Amount.of(0)
+  for statement in statements {
+    gross = gross.plus(statement.amount.abs())
+    for payment in statement.listed_amounts() { gross = gross.plus(Amount.of(payment).abs()) }
+  }
+
+  gross
+}
+
 fn what_was_paid(statements: [Statement], before: Ownership) -> Tally {
   proved require every statement in statements { statement.adds_up() }
   claim if succeeds {
-    tally.total(result) == ratio.whole(statements.sum(each => each.amount.units))
+    tally.total(result) == cents_in(statements.sum(each => each.amount.units()))
   }
 
   claim if succeeds {
@@ -201,11 +227,11 @@ fn what_was_paid(statements: [Statement], before: Ownership) -> Tally {
   }
 
   claim if succeeds {
-    flow.all_routes_end(incomes_on(without_payments(statements)), before.terms)
+    flow.all_routes_end(revenues_on(without_payments(statements)), before.terms)
   }
 
-  unlisted = statements.filter_map(each => if each.paid is none { each.income() } else { none })
-  prove unlisted == incomes_on(without_payments(statements))
+  unlisted = statements.filter_map(each => if each.paid is none { each.revenue() } else { none })
+  prove unlisted == revenues_on(without_payments(statements))
   var paid = distribute(:before, before, unlisted)
   listed = statements.flat_map(statement => statement.listed_payments())
   prove listed.sum(payment => payment.1.units) == statements.sum(each => each.listed_cents())
@@ -213,18 +239,20 @@ fn what_was_paid(statements: [Statement], before: Ownership) -> Tally {
     cents_for(listed, account) == statements.sum(each => each.listed_for(account))
   }
 
-  prove unlisted.sum(each => each.amount.units)
-    == statements.sum(each => each.amount.units - each.listed_cents())
-  proof ratio.wholes_add(
-    unlisted.sum(each => each.amount.units),
-    listed.sum(payment => payment.1.units),
-  )
+  spec listed_cents = listed.sum(payment => payment.1.units)
+  prove unlisted.sum(each => each.amount.units())
+    == statements.sum(each => each.amount.units() - units_in(each.listed_cents()))
+  proof {
+    amount.whole_cents(listed_cents)
+    amount.cents_add(unlisted.sum(each => each.amount.units()), units_in(listed_cents))
+  }
+
   tally.credit_all(edit paid, listed)
   paid
 }
 
-pub fn distribute(side: Side, ownership: Ownership, incomes: [Income]) -> Tally {
-  flow.distribute(ownership, incomes) catch gap { fail Refusal.unowned(side, gap) }
+pub fn distribute(side: Side, ownership: Ownership, revenues: [Revenue]) -> Tally {
+  flow.distribute(ownership, revenues) catch gap { fail Refusal.unowned(side, gap) }
 }
 
 fn correct_song(
@@ -238,15 +266,16 @@ fn correct_song(
     result.song == song and result.corrects(statements, before.terms, after.terms)
   }
 
-  income = statements.sum(statement => statement.amount)
+  exact = total_of(statements)
+  income = exact.rounded() else panic("a case's money fits in an Int")
   paid = what_was_paid(statements, before)
-  due = distribute(:after, after, statements.map(statement => statement.income()))
-  SongCorrection { song, income, lines: round_lines(income, paid, due) }
+  due = distribute(:after, after, statements.map(statement => statement.revenue()))
+  SongCorrection { song, income, lines: round_lines(exact.cents(), income, paid, due) }
 }
 
-fn round_lines(income: Money, paid: Tally, due: Tally) -> List<Line> {
-  proved require tally.total(paid) == ratio.whole(income.units)
-    and tally.total(due) == ratio.whole(income.units)
+fn round_lines(exact: Fraction, income: Money, paid: Tally, due: Tally) -> List<Line> {
+  proved require tally.total(paid) == exact.value() and tally.total(due) == exact.value()
+  proved require exact.value().is_near(income.units)
   claim result.sum(line => line.paid) == income and result.sum(line => line.due) == income
   claim result.all_distinct(line => line.account)
   claim every account: Account {
@@ -254,11 +283,13 @@ fn round_lines(income: Money, paid: Tally, due: Tally) -> List<Line> {
   }
 
   accounts = bystanders_first(paid, due)
-  var totals = Columns.new(), lines = List<Line>()
+  rounding = money.exact_cents(income).minus(exact)
+  var totals = Columns.new(rounding), lines = List<Line>()
   for at, account in accounts {
     invariant lines.map(line => line.account) == accounts[..at]
-    invariant totals.paid.exact.value() == tally.subtotal(paid, accounts[..at])
-    invariant totals.due.exact.value() == tally.subtotal(due, accounts[..at])
+    invariant totals.paid.exact.value()
+      == rounding.value().plus(tally.subtotal(paid, accounts[..at]))
+    invariant totals.due.exact.value() == rounding.value().plus(tally.subtotal(due, accounts[..at]))
     invariant totals.paid.cents == lines.sum(line => line.paid.units)
     invariant totals.due.cents == lines.sum(line => line.due.units)
     invariant every line in lines {

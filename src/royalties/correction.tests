@@ -6,7 +6,12 @@ fn ownership_of(splits: Str) -> Ownership {
 }
 
 fn earned(song: Name, amount: Money) -> Statement {
-  Statement { song, territory: "US", date: Date { year: 2025, month: 6, day: 30 }, amount }
+  Statement {
+    song,
+    territory: "US",
+    date: Date { year: 2025, month: 6, day: 30 },
+    amount: Amount.of(amount),
+  }
 }
 
 fn summary(lines: [Line]) -> Text {
@@ -110,13 +115,51 @@ test "listed payments have to add up to their statement" {
     [earned("A", 1), paid_out(6, `{"people": {"Ann": 5.99}}`)],
     owners,
     owners,
-  ) fails :unbalanced_statement(2, 6.00, 5.99)
+  ) fails :unbalanced_statement(2, Amount.of(6.00), 5.99)
   expect after_change([paid_out(6, `{}`)], owners, owners) fails :unbalanced_statement(
     1,
-    6.00,
+    Amount.of(6.00),
     0.00,
   )
 
   huge = paid_out(0, `{"people": {"Ann": 90000000000000000, "Bo": -90000000000000000}}`)
   expect after_change([huge], owners, owners) fails :too_much_money
+}
+
+fn earned_exactly(text: Str) -> Statement {
+  Statement { ..earned("A", 0), amount: Amount.read(text) else panic("that's an amount") }
+}
+
+// What song A earned, once Theo turns out to own half of it.
+fn halved(amounts: [Str]) -> Text {
+  songs = correct(
+    amounts.map(text => earned_exactly(text)),
+    ownership_of(`{"A": [{"owners": {"Mara": "100%"}}]}`),
+    ownership_of(`{"A": [{"owners": {"Mara": "50%", "Theo": "50%"}}]}`),
+  )
+  "{songs[0].income}: {summary(songs[0].lines)}"
+}
+
+test "fractions of a cent are added up exactly, and rounded once" {
+  expect halved(List.filled(1000, "0.0038")) == "3.80: Mara 3.80 > 1.90, Theo 0.00 > 1.90"
+  expect halved(["0.005"]) == "0.01: Mara 0.01 > 0.01, Theo 0.00 > 0.00"
+  expect halved(["-0.005"]) == "-0.01: Mara -0.01 > -0.01, Theo 0.00 > 0.00"
+  expect halved(["0.00499999999999999999"]) == "0.00: Mara 0.00 > 0.00, Theo 0.00 > 0.00"
+  expect halved(["0.00499999999999999999", "0.00000000000000000001"]) == halved(["0.005"])
+}
+
+test "the limit counts every fraction of a cent" {
+  expect halved(["9999999999999999.99999999999999999999", "-1e-20"])
+    .starts_with("10000000000000000.00:")
+  expect halved(["10000000000000000", "-1e-20"]) fails :too_much_money
+}
+
+test "whole cents can't be the payments for a fraction of one" {
+  statement = Statement {
+    ..earned_exactly("6.001"),
+    paid: paid_out(6, `{"people": {"Ann": 6}}`).paid,
+  }
+
+  reason = after_change([statement], `{"Ann": "100%"}`, `{"Ann": "100%"}`) catch e { "{e}" }
+  expect reason == "statement 1 is for 6.001, but its payments total 6.00"
 }

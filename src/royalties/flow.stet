@@ -2,10 +2,10 @@
 part proofs/batches, proofs/flow
 
 import time { Date }
+import ./amount { Amount, cents_in }
 import ./chain { Link }
 import ./cycles
 import ./fraction { Fraction }
-import ./money { Money, exact_cents }
 import ./ownership { Account, Ownership, Payee, as_links }
 import ./ratio { Ratio }
 import ./reach { Point, Recipients }
@@ -13,23 +13,24 @@ import ./schedule { Occasion }
 import ./tally { Tally, add_to }
 import ./terms { Name, Terms, Territory }
 
-pub data Income { song: Name, territory: Territory, date: Date, amount: Money }
+// What a song earned or will earn, by a statement or a line of the forecast.
+pub data Revenue { song: Name, territory: Territory, date: Date, amount: Amount }
 
-pub spec fn Income.origin(self) -> Point { reach.start(@song, Occasion.of(@territory, @date)) }
+pub spec fn Revenue.origin(self) -> Point { reach.start(@song, Occasion.of(@territory, @date)) }
 
-// The exact cents of this income that the terms give to some recipients.
-pub spec fn Income.part_for(self, terms: Terms, whom: Recipients) -> Ratio {
-  ratio.whole(@amount.units).times(reach.share(terms, @origin(), whom))
+// The exact cents of this revenue that the terms give to some recipients.
+pub spec fn Revenue.part_for(self, terms: Terms, whom: Recipients) -> Ratio {
+  @amount.value().times(reach.share(terms, @origin(), whom))
 }
 
-pub spec fn part_for(incomes: [Income], terms: Terms, whom: Recipients) -> Ratio {
+pub spec fn part_for(revenues: [Revenue], terms: Terms, whom: Recipients) -> Ratio {
   opaque
-  ratio.sum(incomes.map(income => income.part_for(terms, whom)))
+  ratio.sum(revenues.map(revenue => revenue.part_for(terms, whom)))
 }
 
-pub spec fn all_routes_end(incomes: [Income], terms: Terms) -> Bool {
+pub spec fn all_routes_end(revenues: [Revenue], terms: Terms) -> Bool {
   opaque
-  every income in incomes { reach.ends(terms, income.origin()) }
+  every revenue in revenues { reach.ends(terms, revenue.origin()) }
 }
 
 // Income reached a song that has no split in force, so its ownership totals nothing.
@@ -49,78 +50,78 @@ fn Stop.next(self, payee: Payee) -> Stop {
 type Arrivals = Map<Stop, Fraction>
 
 // Divides income among its final recipients, in exact cents.
-pub fn distribute(ownership: Ownership, incomes: [Income]) -> Tally {
+pub fn distribute(ownership: Ownership, revenues: [Revenue]) -> Tally {
   spec terms = ownership.terms
   claim if succeeds {
-    tally.total(result) == ratio.whole(incomes.sum(income => income.amount.units))
+    tally.total(result) == cents_in(revenues.sum(each => each.amount.units()))
   }
 
   claim if succeeds {
     every account: Account {
-      tally.value_for(result, account) == part_for(incomes, terms, :only(account))
+      tally.value_for(result, account) == part_for(revenues, terms, :only(account))
     }
   }
 
-  claim if succeeds { all_routes_end(incomes, terms) }
+  claim if succeeds { all_routes_end(revenues, terms) }
 
-  batches = in_batches(ownership, incomes)
+  batches = in_batches(ownership, revenues)
   var kept = Tally()
   for at, batch in batches {
-    spec done = incomes_of(batches[..at])
+    spec done = revenues_of(batches[..at])
 
-    invariant tally.total(kept) == ratio.whole(done.sum(income => income.amount.units))
+    invariant tally.total(kept) == cents_in(done.sum(each => each.amount.units()))
     invariant every account: Account {
       tally.value_for(kept, account) == part_for(done, terms, :only(account))
     }
 
     spec before = kept
-    income = batch.income
-    follow(ownership, income.song, batch.occasion, exact_cents(income.amount), edit kept) catch e {
-      fail Unowned { song: e.song, territory: income.territory, date: income.date }
+    revenue = batch.revenue
+    follow(ownership, revenue.song, batch.occasion, revenue.amount.cents(), edit kept) catch e {
+      fail Unowned { song: e.song, territory: revenue.territory, date: revenue.date }
     }
 
     proof batch_is_followed(terms, done, batch, before, kept)
-    prove incomes_of(batches[..at + 1]) == done + [income]
+    prove revenues_of(batches[..at + 1]) == done + [revenue]
   }
 
-  proof batches_end(terms, batches, incomes)
+  proof batches_end(terms, batches, revenues)
   kept
 }
 
-// The sum of one song's incomes that have the same terms. It has the territory and date of the
+// The sum of one song's revenues that have the same terms. It has the territory and date of the
 // first.
-data Batch { occasion: Occasion, income: Income }
+data Batch { occasion: Occasion, revenue: Revenue }
 
 // Statements have many lines, so they're added up before they're followed.
-fn in_batches(ownership: Ownership, incomes: [Income]) -> List<Batch> {
+fn in_batches(ownership: Ownership, revenues: [Revenue]) -> List<Batch> {
   spec terms = ownership.terms
-  claim are_worth_the_same(terms, incomes_of(result), incomes)
-  claim every batch in result { batch.can_hold(terms, batch.income) }
-  claim every income in incomes {
-    any batch in result { batch.can_hold(terms, income) }
+  claim are_worth_the_same(terms, revenues_of(result), revenues)
+  claim every batch in result { batch.can_hold(terms, batch.revenue) }
+  claim every revenue in revenues {
+    any batch in result { batch.can_hold(terms, revenue) }
   }
 
   var batches = List<Batch>(), positions = Map<(Name, Occasion), Size>()
-  for done, income in incomes {
-    // Everyone's part of the batches is their part of the incomes so far.
-    invariant are_worth_the_same(terms, incomes_of(batches), incomes[..done])
-    invariant every batch in batches { batch.can_hold(terms, batch.income) }
+  for done, revenue in revenues {
+    // Everyone's part of the batches is their part of the revenues so far.
+    invariant are_worth_the_same(terms, revenues_of(batches), revenues[..done])
+    invariant every batch in batches { batch.can_hold(terms, batch.revenue) }
     invariant every key, at in positions {
-      at < batches.size and key == (batches[at].income.song, batches[at].occasion)
+      at < batches.size and key == (batches[at].revenue.song, batches[at].occasion)
     }
 
     spec before = batches
-    occasion = ownership.standing_for(income.territory, income.date)
-    at = copy positions.get_or_insert((income.song, occasion), batches.size)
+    occasion = ownership.standing_for(revenue.territory, revenue.date)
+    at = copy positions.get_or_insert((revenue.song, occasion), batches.size)
     if at < batches.size {
-      batches[at].income.amount += income.amount
-      proof batch_grows(terms, before, batches, at, incomes[..done], income)
+      batches[at].revenue.amount = batches[at].revenue.amount.plus(revenue.amount)
+      proof batch_grows(terms, before, batches, at, revenues[..done], revenue)
     } else {
-      batches.push(Batch { occasion, income })
-      proof batch_is_added(terms, before, batches[at], incomes[..done])
+      batches.push(Batch { occasion, revenue })
+      proof batch_is_added(terms, before, batches[at], revenues[..done])
     }
 
-    prove batches[at].can_hold(terms, income)
+    prove batches[at].can_hold(terms, revenue)
   }
 
   batches

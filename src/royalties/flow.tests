@@ -1,4 +1,5 @@
 import json
+import ./money { exact_cents }
 import ./terms { Split, Terms }
 
 fn day(text: Str) -> Date { Date.read(text) else panic("that's a date") }
@@ -6,7 +7,7 @@ fn day(text: Str) -> Date { Date.read(text) else panic("that's a date") }
 // Each account's part of a song's income, in order of name.
 fn parts(terms: Str, song: Name, territory: Territory = "US", date: Str = "2025-06-01") -> Text {
   ownership = Ownership.of(json.decode_strict<Terms>(terms))
-  income = Income { song, territory, date: day(date), amount: 0.01 }
+  income = Revenue { song, territory, date: day(date), amount: Amount.of(0.01) }
   lines = distribute(ownership, [income]).map((account, amount) => match account {
     :person(name) => "{name} {amount}"
     :held(name) => "held for {name} {amount}"
@@ -90,10 +91,10 @@ test "each of many incomes follows the terms of its own territory and day" {
       {"scope": {"territories": ["DE"]}, "owners": {"Cy": "100%"}}]}}
     `
   incomes = [
-    Income { song: "A", territory: "US", date: day("2025-01-31"), amount: 0.01 },
-    Income { song: "A", territory: "US", date: day("2025-02-01"), amount: 0.20 },
-    Income { song: "A", territory: "DE", date: day("2025-02-01"), amount: 3.00 },
-    Income { song: "A", territory: "FR", date: day("2019-07-04"), amount: 40.00 },
+    Revenue { song: "A", territory: "US", date: day("2025-01-31"), amount: Amount.of(0.01) },
+    Revenue { song: "A", territory: "US", date: day("2025-02-01"), amount: Amount.of(0.20) },
+    Revenue { song: "A", territory: "DE", date: day("2025-02-01"), amount: Amount.of(3.00) },
+    Revenue { song: "A", territory: "FR", date: day("2019-07-04"), amount: Amount.of(40.00) },
   ]
 
   kept = distribute(Ownership.of(json.decode_strict<Terms>(terms)), incomes)

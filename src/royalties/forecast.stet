@@ -2,15 +2,24 @@
 part proofs/forecast
 
 import time { Date }
+import ./amount { Amount }
 import ./correction
-import ./flow { Income }
-import ./money
+import ./flow { Revenue }
+import ./money { Money }
 import ./ownership { Account, Ownership }
 import ./payout { Earnings }
 import ./plan { Balance, Payday, Round }
 import ./refusal { Refusal }
 import ./tally
-import ./terms { Terms }
+import ./terms { Name, Terms, Territory }
+
+pub data Income { song: Name, territory: Territory, date: Date, amount: Money }
+
+fn Income.revenue(self) -> Revenue {
+  Revenue { song: @song, territory: @territory, date: @date, amount: Amount.of(@amount) }
+}
+
+spec fn as_revenues(incomes: [Income]) -> [Revenue] { incomes.map(income => income.revenue()) }
 
 pub spec fn incomes_on(date: Date, forecast: [Income]) -> [Income] {
   forecast.filter(income => income.date == date)
@@ -18,10 +27,11 @@ pub spec fn incomes_on(date: Date, forecast: [Income]) -> [Income] {
 
 // Whether the earnings total the incomes, and each is within a cent of what the terms give.
 pub spec fn come_from(earned: Map<Account, Earnings>, incomes: [Income], terms: Terms) -> Bool {
-  flow.all_routes_end(incomes, terms)
+  flow.all_routes_end(as_revenues(incomes), terms)
     and earned.values().sum(each => each.units) == incomes.sum(income => income.amount.units)
     and every account: Account {
-      flow.part_for(incomes, terms, :only(account)).is_near(earned.get(account)?.units else 0)
+      flow.part_for(as_revenues(incomes), terms, :only(account))
+        .is_near(earned.get(account)?.units else 0)
     }
 }
 
@@ -43,12 +53,12 @@ pub spec fn is_paid_by(rounds: [Round], forecast: [Income], terms: Terms) -> Boo
 }
 
 spec fn pays(round: Round, incomes: [Income], terms: Terms) -> Bool {
-  flow.all_routes_end(incomes, terms)
+  flow.all_routes_end(as_revenues(incomes), terms)
     and round.payouts.sum(payout => payout.earned.units)
       == incomes.sum(income => income.amount.units)
     and every account: Account {
       earned = round.payouts.first_where(payout => payout.account == account)?.earned.units else 0
-      flow.part_for(incomes, terms, :only(account)).is_near(earned)
+      flow.part_for(as_revenues(incomes), terms, :only(account)).is_near(earned)
     }
 }
 
@@ -83,7 +93,7 @@ fn payday(date: Date, incomes: [Income], ownership: Ownership) -> Payday {
     result.date == date and come_from(result.earned, incomes, ownership.terms)
   }
 
-  exact = correction.distribute(:after, ownership, incomes)
+  exact = correction.distribute(:after, ownership, incomes.map(income => income.revenue()))
   accounts = exact.keys().sorted_by(account => account.order())
   amounts = tally.in_cents(exact, accounts, incomes.sum(income => income.amount))
   var earned = Map<Account, Earnings>()

@@ -1,8 +1,9 @@
 // Compares the library with a slow, plain model, on small generated worlds. The model follows each
 // sixth of each statement separately, in whole numbers, and calls none of the library's code.
 import time { Date }
+import ./amount { Amount }
 import ./correction { Payments, Statement }
-import ./flow { Income }
+import ./forecast { Income }
 import ./fraction { Fraction, Share }
 import ./money { Money }
 import ./ownership { Account }
@@ -37,7 +38,10 @@ data Rule {
 
 data Book { splits: List<Rule>, deals: List<Rule> }
 data Draft { worldwide: [[Sixth; 6]; 3], splits: List<Rule>, deals: List<Rule> }
-data Sale { song: Id, place: Place, day: Day, cents: i16, receipt: Receipt? }
+type Eighths = Int where 0 <= it <= 7
+
+// The eighths of a cent are left out of a forecast, and of a sale with a receipt.
+data Sale { song: Id, place: Place, day: Day, cents: i16, eighths: Eighths, receipt: Receipt? }
 
 // Where a sale's money really went. Number 3 is someone whom no rule names.
 data Recipient { id: Int, is_fund: Bool } where 0 <= id <= 3
@@ -108,8 +112,18 @@ fn Draft.book(self, may_loop: Bool) -> Book {
 }
 
 // The model. Money passes through at most three songs and three deals, so with this many units to a
-// cent, every sixth is whole.
-const cent = 6 * 6 * 6 * 6 * 6 * 6
+// cent, every sixth of an eighth is whole.
+const cent = 8 * 6 * 6 * 6 * 6 * 6 * 6
+
+fn Sale.in_eighths(self) -> Int {
+  8 * Int(@cents) + (if @receipt is none { @eighths } else { 0 })
+}
+
+fn to_nearest_cent(eighths: Int) -> Int { eighths.sign() * ((eighths.abs() + 4) / 8) }
+
+fn as_future(sales: [Sale]) -> List<Sale> {
+  sales.filter(sale => sale.cents >= 0).map(sale => Sale { ..sale, eighths: 0 })
+}
 
 data Looped {}
 
@@ -166,7 +180,8 @@ fn Book.pay_person(
 fn Book.pay(self, sales: [Sale]) -> Map<Account, Int> {
   var got = Map<Account, Int>()
   for sale in sales {
-    @pay_song(sale.song, Play { place: sale.place, day: sale.day }, cent * sale.cents, 0, edit got)
+    units = cent / 8 * sale.in_eighths()
+    @pay_song(sale.song, Play { place: sale.place, day: sale.day }, units, 0, edit got)
   }
 
   got
@@ -309,7 +324,7 @@ fn case_of(before: Book, after: Book, sales: [Sale]) -> Case {
       song: "{sale.song}",
       territory: sale.place.code,
       date: date(sale.day),
-      amount: Money.units(sale.cents),
+      amount: Amount.read("{125 * sale.in_eighths()}e-5") else panic("that's an amount"),
       paid: sale.payments().map(got => listed(got)),
     }),
   }
@@ -338,7 +353,9 @@ test "each amount and balance is within a cent of the model, and a bystander owe
     own_sales = sales.filter(sale => "{sale.song}" == song.song)
     paid = before.really_paid(own_sales)
     due = after.pay(own_sales)
-    expect song.income.units == own_sales.sum(sale => Int(sale.cents))
+    expect song.income.units == to_nearest_cent(own_sales.sum(sale => sale.in_eighths()))
+    expect song.lines.sum(line => line.paid) == song.income
+    expect song.lines.sum(line => line.due) == song.income
     expect (paid.keys() + due.keys()).all(
       account => song.lines.any(line => line.account == account)
     )
@@ -369,7 +386,7 @@ test "each amount and balance is within a cent of the model, and a bystander owe
 
 test "future earnings are within a cent of the model" (draft: Draft, drawn: List<Sale>) {
   book = draft.book(false)
-  sales = drawn.filter(sale => sale.cents >= 0)
+  sales = as_future(drawn)
   forecast = forecast_of(sales)
   report = reconcile(Case { ..case_of(book, book, []), forecast })
   rounds = report.plan.rounds[1..]
@@ -394,7 +411,7 @@ test "a correction is settled from the forecast just as the model settles it" (
   rate: Sevenths,
 ) {
   after = second.book(false)
-  future = drawn.filter(sale => sale.cents >= 0)
+  future = as_future(drawn)
   report = reconcile(Case {
     ..case_of(first.book(false), after, past),
     forecast: forecast_of(future),
@@ -489,7 +506,7 @@ test "the order of the input doesn't move a cent" (first: Draft, second: Draft, 
   before = first.book(false)
   after = second.book(false)
   backward = Book { splits: after.splits.reversed(), deals: after.deals.reversed() }
-  forecast = forecast_of(sales.filter(sale => sale.cents >= 0))
+  forecast = forecast_of(as_future(sales))
   report = reconcile(Case { ..case_of(before, after, sales), forecast })
   other =
     reconcile(Case { ..case_of(before, backward, sales.reversed()), forecast: forecast.reversed() })
@@ -524,7 +541,7 @@ test "names that match nothing don't move a cent, or get a case refused" (
   second: Draft,
   sales: List<Sale>,
 ) {
-  forecast = forecast_of(sales.filter(sale => sale.cents >= 0))
+  forecast = forecast_of(as_future(sales))
   case = Case { ..case_of(first.book(false), second.book(false), sales), forecast }
   report = reconcile(case)
   other =

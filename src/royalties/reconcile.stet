@@ -3,8 +3,7 @@ import json { Json }
 import ./chain
 import ./correction { Line, SongCorrection, Statement, net }
 import ./disputes
-import ./flow { Income }
-import ./forecast
+import ./forecast { Income }
 import ./fraction { Fraction, Share }
 import ./ownership { Account, Ownership }
 import ./payout { Earnings, is_part_of }

@@ -167,7 +167,7 @@ test "the largest debt is settled from the largest forecast without overflow" {
     == "Ann 0.00, Bo 7500000000000000.00, (held) hook 2500000000000000.00"
 }
 
-test "a fraction of a cent is refused, and not rounded" {
+test "a fraction of a cent in the forecast is refused, and not rounded" {
   expect report_for(late_credit.replace(`"amount": 7`, `"amount": 0.004`)) fails json.Error { .. }
 }
 

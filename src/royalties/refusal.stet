@@ -1,4 +1,5 @@
 // The reasons for refusing a case. A refused case reassigns nothing.
+import ./amount { Amount }
 import ./flow { Unowned }
 import ./money { Money }
 import ./ownership { Flaw }
@@ -10,7 +11,7 @@ pub type Side = before | after
 pub type Refusal =
   | flawed(Side, Flaw)
   | unowned(Side, Unowned)
-  | unbalanced_statement(number: Int, amount: Money, listed: Money)
+  | unbalanced_statement(number: Int, amount: Amount, listed: Money)
   | negative_forecast(number: Int)
   | unknown_song(Name)
   | unknown_earner(Name)
