@@ -11,6 +11,7 @@ import ./src/royalties/fraction
 import ./src/royalties/money
 import ./src/royalties/ownership
 import ./src/royalties/payout
+import ./src/royalties/period
 import ./src/royalties/plan
 import ./src/royalties/ratio
 import ./src/royalties/reach
@@ -34,6 +35,7 @@ pub type Split = terms.Split
 pub type Deal = terms.Deal
 pub type Scope = terms.Scope
 pub type Statement = correction.Statement
+pub type Period = period.Period
 pub type Payments = correction.Payments
 pub type Income = forecast.Income
 pub type Name = terms.Name

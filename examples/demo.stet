@@ -1,6 +1,6 @@
 // Calls the library from Stet: Theo turns out to own a third of Mara's song.
 import time { Date }
-import /song_splits { Amount, Case, Fraction, Split, Statement, Terms, reconcile }
+import /song_splits { Amount, Case, Fraction, Period, Split, Statement, Terms, reconcile }
 
 fn main() {
   alone = Split { owners: Map.of_pairs([("Mara", Fraction.whole(1))]) }
@@ -8,13 +8,13 @@ fn main() {
     owners: Map.of_pairs([("Mara", Fraction.of(2, 3)), ("Theo", Fraction.of(1, 3))]),
   }
 
-  date = Date { year: 2025, month: 6, day: 30 }
+  period = Period.on(Date { year: 2025, month: 6, day: 30 })
 
   report = reconcile(Case {
     before: Terms { splits: Map.of_pairs([("Night Bus", [alone])]) },
     changes: Terms { splits: Map.of_pairs([("Night Bus", [shared])]) },
     statements: [
-      Statement { song: "Night Bus", territory: "US", date, amount: Amount.of(3000.00) },
+      Statement { song: "Night Bus", territory: "US", period, amount: Amount.of(3000.00) },
     ],
   })
 

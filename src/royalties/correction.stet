@@ -7,18 +7,55 @@ import ./flow { Revenue }
 import ./fraction { Fraction }
 import ./money { Money }
 import ./ownership { Account, Ownership }
+import ./period { Period }
 import ./ratio { Ratio }
 import ./refusal { Refusal, Side }
 import ./tally { Tally, amount_for, cents_for, value_for }
 import ./terms { Name, Terms, Territory }
 
 // One line of a past royalty statement. A negative amount is income that was taken back.
-pub data Statement is Json {
+pub data Statement {
   song: Name,
   territory: Territory,
-  date: Date,
+  period: Period,  // The amount is spread evenly over these days.
   amount: Amount,
   paid: Payments? = none,  // If this is none, the amount was paid as the old ownership says.
+}
+
+pub data WrittenStatement is Json {
+  song: Name,
+  territory: Territory,
+  date: Date? = none,
+  from: Date? = none,
+  through: Date? = none,
+  amount: Amount,
+  paid: Payments? = none,
+}
+
+pub Statement is StandIn {
+  rejection = "must have either a date, or both from and through, in that order"
+
+  fn stand_in(self) -> WrittenStatement {
+    WrittenStatement {
+      song: @song,
+      territory: @territory,
+      from: Date.from_day_number(@period.first),
+      through: Date.from_day_number(@period.last),
+      amount: @amount,
+      paid: @paid,
+    }
+  }
+
+  fn from_stand_in(take written: WrittenStatement) -> Statement? {
+    WrittenStatement { song, territory, date, from, through, amount, paid } = take written
+    period = match (date, from, through) {
+      (some(day), none, none) => Period.on(day)
+      (none, some(first), some(last)) => try Period.of(first, last)
+      else => return none
+    }
+
+    Statement { song, territory, period, amount, paid }
+  }
 }
 
 // Where a statement's money really went.
@@ -53,14 +90,14 @@ fn Statement.listed_payments(self) -> List<(Account, Money)> {
 fn Statement.listed_amounts(self) -> List<Money> { @listed_payments().map(((_, amount)) => amount) }
 
 fn Statement.revenue(self) -> Revenue {
-  Revenue { song: @song, territory: @territory, date: @date, amount: @amount }
+  Revenue { song: @song, territory: @territory, period: @period, amount: @amount }
 }
 
 spec fn revenues_on(statements: [Statement]) -> [Revenue] {
   statements.map(each => Revenue {
     song: each.song,
     territory: each.territory,
-    date: each.date,
+    period: each.period,
     amount: each.amount,
   })
 }

@@ -9,7 +9,7 @@ fn earned(song: Name, amount: Money) -> Statement {
   Statement {
     song,
     territory: "US",
-    date: Date { year: 2025, month: 6, day: 30 },
+    period: Period.on(Date { year: 2025, month: 6, day: 30 }),
     amount: Amount.of(amount),
   }
 }

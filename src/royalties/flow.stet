@@ -1,26 +1,30 @@
 // Follows a song's income along the ownership chain to the accounts where it ends up.
 part proofs/batches, proofs/flow
 
-import time { Date }
+import time { Date, DayNumber }
 import ./amount { Amount, cents_in }
 import ./chain { Link }
 import ./cycles
 import ./fraction { Fraction }
 import ./ownership { Account, Ownership, Payee, as_links }
+import ./period { Period }
 import ./ratio { Ratio }
 import ./reach { Point, Recipients }
 import ./schedule { Occasion }
+import ./span { Span }
 import ./tally { Tally, add_to }
 import ./terms { Name, Terms, Territory }
 
 // What a song earned or will earn, by a statement or a line of the forecast.
-pub data Revenue { song: Name, territory: Territory, date: Date, amount: Amount }
+pub data Revenue { song: Name, territory: Territory, period: Period, amount: Amount }
 
-pub spec fn Revenue.origin(self) -> Point { reach.start(@song, Occasion.of(@territory, @date)) }
+fn Revenue.span(self) -> Span {
+  Span { song: @song, territory: @territory, first: @period.first, last: @period.last }
+}
 
 // The exact cents of this revenue that the terms give to some recipients.
 pub spec fn Revenue.part_for(self, terms: Terms, whom: Recipients) -> Ratio {
-  @amount.value().times(reach.share(terms, @origin(), whom))
+  @amount.value().times(@span().share(terms, whom))
 }
 
 pub spec fn part_for(revenues: [Revenue], terms: Terms, whom: Recipients) -> Ratio {
@@ -30,7 +34,7 @@ pub spec fn part_for(revenues: [Revenue], terms: Terms, whom: Recipients) -> Rat
 
 pub spec fn all_routes_end(revenues: [Revenue], terms: Terms) -> Bool {
   opaque
-  every revenue in revenues { reach.ends(terms, revenue.origin()) }
+  every revenue in revenues { revenue.span().ends(terms) }
 }
 
 // Income reached a song that has no split in force, so its ownership totals nothing.
@@ -67,64 +71,86 @@ pub fn distribute(ownership: Ownership, revenues: [Revenue]) -> Tally {
   batches = in_batches(ownership, revenues)
   var kept = Tally()
   for at, batch in batches {
-    spec done = revenues_of(batches[..at])
+    invariant every done in batches[..at] { done.span().ends(terms) }
+    invariant every whom: Recipients { kept_by(kept, whom) == part_for(batches[..at], terms, whom) }
 
-    invariant tally.total(kept) == cents_in(done.sum(each => each.amount.units()))
-    invariant every account: Account {
-      tally.value_for(kept, account) == part_for(done, terms, :only(account))
-    }
-
-    spec before = kept
-    revenue = batch.revenue
-    follow(ownership, revenue.song, batch.occasion, revenue.amount.cents(), edit kept) catch e {
-      fail Unowned { song: e.song, territory: revenue.territory, date: revenue.date }
-    }
-
-    proof batch_is_followed(terms, done, batch, before, kept)
-    prove revenues_of(batches[..at + 1]) == done + [revenue]
+    spread(ownership, batch, edit kept)
   }
 
-  proof batches_end(terms, batches, revenues)
   kept
 }
 
-// The sum of one song's revenues that have the same terms. It has the territory and date of the
-// first.
-data Batch { occasion: Occasion, revenue: Revenue }
-
-// Statements have many lines, so they're added up before they're followed.
-fn in_batches(ownership: Ownership, revenues: [Revenue]) -> List<Batch> {
+// Statements have many lines, so those that the terms can't tell apart are added up before they're
+// followed. Each sum has the territory and period of its first line.
+fn in_batches(ownership: Ownership, revenues: [Revenue]) -> List<Revenue> {
   spec terms = ownership.terms
-  claim are_worth_the_same(terms, revenues_of(result), revenues)
-  claim every batch in result { batch.can_hold(terms, batch.revenue) }
+  claim are_worth_the_same(terms, result, revenues)
   claim every revenue in revenues {
-    any batch in result { batch.can_hold(terms, revenue) }
+    any batch in result { span.are_alike(terms, batch.span(), revenue.span()) }
   }
 
-  var batches = List<Batch>(), positions = Map<(Name, Occasion), Size>()
+  var batches = List<Revenue>(), positions = Map<Span, Size>()
   for done, revenue in revenues {
     // Everyone's part of the batches is their part of the revenues so far.
-    invariant are_worth_the_same(terms, revenues_of(batches), revenues[..done])
-    invariant every batch in batches { batch.can_hold(terms, batch.revenue) }
+    invariant are_worth_the_same(terms, batches, revenues[..done])
     invariant every key, at in positions {
-      at < batches.size and key == (batches[at].revenue.song, batches[at].occasion)
+      at < batches.size and span.are_alike(terms, key, batches[at].span())
     }
 
     spec before = batches
-    occasion = ownership.standing_for(revenue.territory, revenue.date)
-    at = copy positions.get_or_insert((revenue.song, occasion), batches.size)
+    at = copy positions.get_or_insert(standing_for(ownership, revenue.span()), batches.size)
     if at < batches.size {
-      batches[at].revenue.amount = batches[at].revenue.amount.plus(revenue.amount)
+      batches[at].amount = batches[at].amount.plus(revenue.amount)
       proof batch_grows(terms, before, batches, at, revenues[..done], revenue)
     } else {
-      batches.push(Batch { occasion, revenue })
-      proof batch_is_added(terms, before, batches[at], revenues[..done])
+      batches.push(revenue)
+      proof batch_is_added(terms, before, revenue, revenues[..done])
     }
 
-    prove batches[at].can_hold(terms, revenue)
+    prove span.are_alike(terms, batches[at].span(), revenue.span())
   }
 
   batches
+}
+
+// If the terms don't change during a span, one day can stand for all of it.
+fn standing_for(ownership: Ownership, days: Span) -> Span {
+  claim span.are_alike(ownership.terms, result, days)
+
+  start = Occasion { territory: days.territory, day: days.first }
+  Occasion { territory, day } = ownership.standing_for(start)
+  is_steady = days.first == days.last or days.last <= ownership.steady_through(start)
+  if is_steady {
+    Span { ..days, territory, first: day, last: day }
+  } else {
+    Span { ..days, territory }
+  }
+}
+
+// Spreads revenue evenly over its days. Those between two changes of terms are followed together.
+fn spread(ownership: Ownership, revenue: Revenue, edit kept: Tally) {
+  spec terms = ownership.terms
+  claim if succeeds { revenue.span().ends(terms) }
+  claim if succeeds {
+    every whom: Recipients {
+      kept_by(kept, whom) == kept_by(old kept, whom).plus(revenue.part_for(terms, whom))
+    }
+  }
+
+  days = revenue.span()
+  cents = revenue.amount.cents()
+  var next: Int = days.first
+  while next <= days.last {
+    occasion = Occasion { territory: days.territory, day: next }
+    end = min(ownership.steady_through(occasion), days.last) + 1
+    income = cents.times(Fraction.of(end - next, days.last + 1 - days.first))
+    follow(ownership, days.song, occasion, income, edit kept) catch e {
+      date = Date.from_day_number(occasion.day)
+      fail Unowned { song: e.song, territory: revenue.territory, date }
+    }
+
+    next = end
+  }
 }
 
 fn follow(

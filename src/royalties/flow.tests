@@ -1,5 +1,5 @@
 import json
-import ./money { exact_cents }
+import ./money { Money, exact_cents }
 import ./terms { Split, Terms }
 
 fn day(text: Str) -> Date { Date.read(text) else panic("that's a date") }
@@ -7,7 +7,7 @@ fn day(text: Str) -> Date { Date.read(text) else panic("that's a date") }
 // Each account's part of a song's income, in order of name.
 fn parts(terms: Str, song: Name, territory: Territory = "US", date: Str = "2025-06-01") -> Text {
   ownership = Ownership.of(json.decode_strict<Terms>(terms))
-  income = Revenue { song, territory, date: day(date), amount: Amount.of(0.01) }
+  income = Revenue { song, territory, period: Period.on(day(date)), amount: Amount.of(0.01) }
   lines = distribute(ownership, [income]).map((account, amount) => match account {
     :person(name) => "{name} {amount}"
     :held(name) => "held for {name} {amount}"
@@ -91,14 +91,73 @@ test "each of many incomes follows the terms of its own territory and day" {
       {"scope": {"territories": ["DE"]}, "owners": {"Cy": "100%"}}]}}
     `
   incomes = [
-    Revenue { song: "A", territory: "US", date: day("2025-01-31"), amount: Amount.of(0.01) },
-    Revenue { song: "A", territory: "US", date: day("2025-02-01"), amount: Amount.of(0.20) },
-    Revenue { song: "A", territory: "DE", date: day("2025-02-01"), amount: Amount.of(3.00) },
-    Revenue { song: "A", territory: "FR", date: day("2019-07-04"), amount: Amount.of(40.00) },
+    Revenue {
+      song: "A",
+      territory: "US",
+      period: Period.on(day("2025-01-31")),
+      amount: Amount.of(0.01),
+    },
+    Revenue {
+      song: "A",
+      territory: "US",
+      period: Period.on(day("2025-02-01")),
+      amount: Amount.of(0.20),
+    },
+    Revenue {
+      song: "A",
+      territory: "DE",
+      period: Period.on(day("2025-02-01")),
+      amount: Amount.of(3.00),
+    },
+    Revenue {
+      song: "A",
+      territory: "FR",
+      period: Period.on(day("2019-07-04")),
+      amount: Amount.of(40.00),
+    },
   ]
 
   kept = distribute(Ownership.of(json.decode_strict<Terms>(terms)), incomes)
   expect kept[:person("Ann")] == exact_cents(40.01)
   expect kept[:person("Bo")] == exact_cents(0.20)
   expect kept[:person("Cy")] == exact_cents(3.00)
+}
+
+const changing = `
+  {"splits": {"A": [
+      {"scope": {"through": "2025-01-31"}, "owners": {"Ann": "100%"}},
+      {"scope": {"from": "2025-02-01"}, "owners": {"Bo": "100%"}},
+      {"scope": {"territories": ["DE"], "from": "2025-02-02"}, "samples": {"B": "100%"}}]}}
+  `
+
+fn earned(territory: Territory, from: Str, through: Str, amount: Money) -> Revenue {
+  period = Period.of(day(from), day(through)) else panic("those are in order")
+  Revenue { song: "A", territory, period, amount: Amount.of(amount) }
+}
+
+test "periods that start alike each have their own days on either side of a change" {
+  kept = distribute(Ownership.of(json.decode_strict<Terms>(changing)), [
+    earned("US", "2025-01-30", "2025-01-31", 100),
+    earned("US", "2025-01-30", "2025-02-01", 0.01),
+    earned("DE", "2025-01-30", "2025-02-01", 0.01),
+    earned("US", "2025-01-30", "2025-02-02", 10),
+  ])
+  expect kept[:person("Ann")] == exact_cents(105).plus(Fraction.of(4, 3))
+  expect kept[:person("Bo")] == exact_cents(5).plus(Fraction.of(2, 3))
+}
+
+test "a period can be the whole calendar" {
+  all_time = earned("US", "0000-01-01", "9999-12-31", 36_524.25)
+  kept = distribute(Ownership.of(json.decode_strict<Terms>(changing)), [all_time])
+  expect kept[:person("Ann")] == Fraction.whole(739_648)
+  expect kept[:person("Bo")] == Fraction.whole(2_912_777)
+}
+
+test "a period is refused for its first day with no split, even if its income nets to nothing" {
+  revenues = [5, -5].map(amount => earned("DE", "2025-01-01", "2025-03-31", Money(amount)))
+  expect distribute(Ownership.of(json.decode_strict<Terms>(changing)), revenues) fails Unowned {
+    song: "B",
+    territory: "DE",
+    date: day("2025-02-02"),
+  }
 }

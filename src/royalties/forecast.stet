@@ -8,6 +8,7 @@ import ./flow { Revenue }
 import ./money { Money }
 import ./ownership { Account, Ownership }
 import ./payout { Earnings }
+import ./period { Period }
 import ./plan { Balance, Payday, Round }
 import ./refusal { Refusal }
 import ./tally
@@ -16,7 +17,12 @@ import ./terms { Name, Terms, Territory }
 pub data Income { song: Name, territory: Territory, date: Date, amount: Money }
 
 fn Income.revenue(self) -> Revenue {
-  Revenue { song: @song, territory: @territory, date: @date, amount: Amount.of(@amount) }
+  Revenue {
+    song: @song,
+    territory: @territory,
+    period: Period.on(@date),
+    amount: Amount.of(@amount),
+  }
 }
 
 spec fn as_revenues(incomes: [Income]) -> [Revenue] { incomes.map(income => income.revenue()) }

@@ -1,5 +1,6 @@
 // Compares the library with a slow, plain model, on small generated worlds. The model follows each
-// sixth of each statement separately, in whole numbers, and calls none of the library's code.
+// sixth of each day of each statement separately, in whole numbers, and calls none of the library's
+// code.
 import time { Date }
 import ./amount { Amount }
 import ./correction { Payments, Statement }
@@ -7,6 +8,7 @@ import ./forecast { Income }
 import ./fraction { Fraction, Share }
 import ./money { Money }
 import ./ownership { Account }
+import ./period { Period }
 import ./reconcile { Case, reconcile }
 import ./refusal { Refusal }
 import ./terms { Deal, Name, Scope, Split, Terms, Territory }
@@ -40,8 +42,16 @@ data Book { splits: List<Rule>, deals: List<Rule> }
 data Draft { worldwide: [[Sixth; 6]; 3], splits: List<Rule>, deals: List<Rule> }
 type Eighths = Int where 0 <= it <= 7
 
-// The eighths of a cent are left out of a forecast, and of a sale with a receipt.
-data Sale { song: Id, place: Place, day: Day, cents: i16, eighths: Eighths, receipt: Receipt? }
+// A forecast has just the cents and the first day. A sale with a receipt has no eighths of a cent.
+data Sale {
+  song: Id,
+  place: Place,
+  day: Day,
+  other_day: Day,  // The sale runs between the two.
+  cents: i16,
+  eighths: Eighths,
+  receipt: Receipt?,
+}
 
 // Where a sale's money really went. Number 3 is someone whom no rule names.
 data Recipient { id: Int, is_fund: Bool } where 0 <= id <= 3
@@ -112,17 +122,23 @@ fn Draft.book(self, may_loop: Bool) -> Book {
 }
 
 // The model. Money passes through at most three songs and three deals, so with this many units to a
-// cent, every sixth of an eighth is whole.
-const cent = 8 * 6 * 6 * 6 * 6 * 6 * 6
+// cent, every sixth of an eighth is whole, even when it's spread over up to four days.
+const cent = 8 * 12 * 6 * 6 * 6 * 6 * 6 * 6
 
 fn Sale.in_eighths(self) -> Int {
   8 * Int(@cents) + (if @receipt is none { @eighths } else { 0 })
 }
 
+fn Sale.first_day(self) -> Day { min(@day, @other_day) }
+
+fn Sale.last_day(self) -> Day { max(@day, @other_day) }
+
 fn to_nearest_cent(eighths: Int) -> Int { eighths.sign() * ((eighths.abs() + 4) / 8) }
 
 fn as_future(sales: [Sale]) -> List<Sale> {
-  sales.filter(sale => sale.cents >= 0).map(sale => Sale { ..sale, eighths: 0 })
+  sales
+    .filter(sale => sale.cents >= 0)
+    .map(sale => Sale { ..sale, other_day: sale.day, eighths: 0 })
 }
 
 data Looped {}
@@ -180,8 +196,10 @@ fn Book.pay_person(
 fn Book.pay(self, sales: [Sale]) -> Map<Account, Int> {
   var got = Map<Account, Int>()
   for sale in sales {
-    units = cent / 8 * sale.in_eighths()
-    @pay_song(sale.song, Play { place: sale.place, day: sale.day }, units, 0, edit got)
+    daily = cent / 8 * sale.in_eighths() / (sale.last_day() - sale.first_day() + 1)
+    for day in sale.first_day()..=sale.last_day() {
+      @pay_song(sale.song, Play { place: sale.place, day }, daily, 0, edit got)
+    }
   }
 
   got
@@ -323,7 +341,8 @@ fn case_of(before: Book, after: Book, sales: [Sale]) -> Case {
     statements: sales.map(sale => Statement {
       song: "{sale.song}",
       territory: sale.place.code,
-      date: date(sale.day),
+      period: Period.of(date(sale.first_day()), date(sale.last_day()))
+        else panic("they're in order"),
       amount: Amount.read("{125 * sale.in_eighths()}e-5") else panic("that's an amount"),
       paid: sale.payments().map(got => listed(got)),
     }),

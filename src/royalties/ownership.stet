@@ -10,7 +10,7 @@ import ./fraction { Fraction, Share }
 import ./ratio
 import ./schedule { Entry, Occasion, Occasions, Schedule }
 import ./stand_ins { StandIns }
-import ./terms { Deal, Name, Split, Terms, Territory }
+import ./terms { Deal, Name, Scope, Split, Terms, Territory }
 
 // Where money ends up: with a person or a company, or held until a dispute is resolved.
 pub type Account = person(Name) | held(Name)
@@ -229,20 +229,45 @@ pub fn Ownership.portions(self, payee: Payee, song: Name?, occasion: Occasion) -
   (try @schedules.get(payee)).in_force(song, occasion)
 }
 
-// The occasion that stands for this territory and date, and for all that have the same terms.
-pub fn Ownership.standing_for(self, territory: Territory, date: Date) -> Occasion {
-  claim chain.are_alike(@terms, result, Occasion.of(territory, date))
+// The occasion that stands for this one, and for all that have the same terms. Its territory does
+// so on any day.
+pub fn Ownership.standing_for(self, occasion: Occasion) -> Occasion {
+  claim chain.are_alike(@terms, result, occasion) by { @cant_tell_apart(result, occasion) }
+  claim every day: DayNumber {
+    chain.are_alike(@terms, Occasion { ..result, day }, Occasion { ..occasion, day })
+  } by {
+    @cant_tell_apart(Occasion { ..result, day }, Occasion { ..occasion, day })
+  }
 
-  occasion = @occasions.standing_for(territory, date)
+  @occasions.standing_for(occasion)
+}
+
+// A day through which the terms stay as they are on this occasion.
+pub fn Ownership.steady_through(self, occasion: Occasion) -> DayNumber {
+  claim result >= occasion.day
+  claim every day in occasion.day..=result {
+    chain.are_alike(@terms, occasion, Occasion { ..occasion, day })
+  } by {
+    @cant_tell_apart(occasion, Occasion { ..occasion, day })
+  }
+
+  @occasions.steady_through(occasion.day)
+}
+
+proof fn Ownership.cant_tell_apart(self, first: Occasion, second: Occasion) {
+  require every scope: Scope {
+    if @occasions.account_for(scope) {
+      schedule.includes(scope, first) == schedule.includes(scope, second)
+    }
+  }
+
+  claim chain.are_alike(@terms, first, second)
 
   prove every payee: Payee {
     every song: Name {
-      chain.links(@terms, payee, song, occasion)
-        == chain.links(@terms, payee, song, Occasion.of(territory, date))
+      chain.links(@terms, payee, song, first) == chain.links(@terms, payee, song, second)
     }
   } by {
-    chain.same_links(@terms, payee, song, occasion, song, Occasion.of(territory, date))
+    chain.same_links(@terms, payee, song, first, song, second)
   }
-
-  occasion
 }

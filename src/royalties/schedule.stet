@@ -11,10 +11,6 @@ const last_day: DayNumber = 2_932_896
 // Where and when income was earned. A territory of none stands for any that the terms don't name.
 pub data Occasion { territory: Territory?, day: DayNumber }
 
-pub spec fn Occasion.of(territory: Territory, date: Date) -> Occasion {
-  Occasion { territory, day: date.day_number() }
-}
-
 pub Occasion is Shown {
   fn text(self) -> Text {
     place = if @territory is some(territory) { " in {territory}" } else { "" }
@@ -351,17 +347,28 @@ pub spec fn Occasions.last_turn(self, day: DayNumber) -> DayNumber {
   @turning_days.last_where(turn => turn <= day) else first_day
 }
 
-// The occasion that stands for this territory and date, and for all that have the same terms.
-pub fn Occasions.standing_for(self, territory: Territory, date: Date) -> Occasion {
+// The occasion that stands for this one, and for all that have the same terms.
+pub fn Occasions.standing_for(self, occasion: Occasion) -> Occasion {
   claim every scope: Scope {
     if @account_for(scope) {
-      includes(scope, result) == includes(scope, Occasion.of(territory, date))
+      allows(scope.territories, result.territory) == allows(scope.territories, occasion.territory)
+        and spans(scope, result.day) == spans(scope, occasion.day)
     }
   }
 
-  days_so_far = @turning_days.partition_point(day => day <= date.day_number())
+  is_named = occasion.territory is some(territory) and @territories.has(territory)
+  days_so_far = @turning_days.partition_point(day => day <= occasion.day)
   Occasion {
-    territory: if @territories.has(territory) { territory } else { none },
+    territory: if is_named { occasion.territory } else { none },
     day: @turning_days[days_so_far - 1],
   }
+}
+
+// The last day before any scope next starts or stops applying.
+pub fn Occasions.steady_through(self, day: DayNumber) -> DayNumber {
+  claim result >= day
+  claim every turn in @turning_days { turn <= day or turn > result }
+
+  next = @turning_days.get(@turning_days.partition_point(turn => turn <= day)) else return last_day
+  next - 1
 }
