@@ -18,6 +18,7 @@ import ./src/royalties/reach
 import ./src/royalties/reconcile as cases
 import ./src/royalties/refusal
 import ./src/royalties/schedule
+import ./src/royalties/statement_file
 import ./src/royalties/terms
 import ./src/royalties/unmatched
 
@@ -44,6 +45,13 @@ pub type Fraction = fraction.Fraction
 pub type Share = fraction.Share
 pub type Amount = amount.Amount
 pub type Money = money.Money
+
+// A distributor's file. `statements` turns its text into a case's statements.
+pub type StatementFile = statement_file.StatementFile
+pub type Headers = statement_file.Headers
+pub type Rate = amount.Rate
+pub type FileError = statement_file.FileError
+pub type FileProblem = statement_file.FileProblem
 
 // A report and its parts
 pub type Report = cases.Report

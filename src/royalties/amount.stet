@@ -90,14 +90,11 @@ pub fn Amount.rounded(self) -> Money? {
   Money.units(try Int.of(if goes_up { @whole + 1 } else { @whole }))
 }
 
-// At least two places, and as many more as it takes to be exact.
 pub Amount is Shown {
   fn text(self) -> Text {
     size = @abs()
-    digits = "{size.whole}".pad_start(3, '0') + "{size.rest}".pad_start(places - 2, '0')
-    point = digits.size - places
-    end = max(without_end_zeros(digits).size, point + 2)
-    "{if @whole < 0 { "-" } else { "" }}{digits[..point]}.{digits[point..end]}"
+    digits = "{size.whole}{"{size.rest}".pad_start(places - 2, '0')}"
+    "{if @whole < 0 { "-" } else { "" }}{with_point(digits, places)}"
   }
 }
 
@@ -112,6 +109,33 @@ pub Amount is FromText {
 
     of_units((try scaled(text, written_places)).mul_int(10.pow(rate_places)))
   }
+}
+
+// What one unit of a file's currency is worth in the case's. `units` counts its last place.
+pub type Rate { units: Integer }
+
+pub const par = Rate { units: Integer.from_int(10.pow(rate_places)) }
+
+pub Rate is Shown {
+  fn text(self) -> Text { with_point(@units.decimal(), rate_places) }
+}
+
+pub Rate is FromText {
+  is_number = true
+  misfit = "must be a positive number with at most 10 digits after the point"
+
+  fn read(text: Str) -> Rate? {
+    units = try scaled(text, rate_places)
+    if units.sign() > 0 { Rate { units } } else { none }
+  }
+}
+
+pub type Misread = malformed | too_large
+
+// Reads an amount in the other currency, where it may be larger than any that a case can have.
+internal fn Rate.convert(self, written: Str) -> Amount fails Misread {
+  foreign = scaled(written, written_places) else fail :malformed
+  of_units(foreign.mul(@units)) else fail :too_large
 }
 
 // Returns none if that's more than a Money holds, which leaves room to add up any list of amounts.
@@ -135,6 +159,13 @@ fn scaled(text: Str, most_places: Int) -> Integer? {
   zeros = try shift.checked_add(most_places + whole.size - significant.size)
   if not (0 <= zeros <= big.max_decimal_digits) { return none }
   Integer.parse_decimal("{significant}{"0".repeat(zeros)}")
+}
+
+// Shows at least two places, and as many more as it takes to be exact.
+fn with_point(digits: Str, after_point: Int) -> Text {
+  padded = digits.pad_start(after_point + 1, '0')
+  point = padded.size - after_point
+  "{padded[..point]}.{padded[point..max(without_end_zeros(padded).size, point + 2)]}"
 }
 
 fn without_end_zeros(digits: Str) -> Str {

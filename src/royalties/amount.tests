@@ -49,3 +49,14 @@ test "a half cent goes away from zero" {
 test "JSON may have an amount with or without quotes" {
   expect json.decode<List<Amount>>(`[0.0038, "0.0038", 3.8E-3]`) == List.filled(3, amount("0.0038"))
 }
+
+expect Rate.read(each("0", "0.0", "-1", "1.00000000001", "108%", "27/25", "1,08", "")) is none
+
+expect ["1", "1.08", "0.0000000001"].map(text => Rate.read(text).map(rate => "{rate}"))
+  == ["1.00", "1.08", "0.0000000001"]
+
+test "a rate multiplies the digits and adds the powers" (digits: i32, times: u16) {
+  rate = Rate.read("{Int(times) + 1}e-3") else panic("that's a rate")
+  expect rate.convert("{digits}e-7") == amount("{digits * (Int(times) + 1)}e-10")
+  expect par.convert("{digits}e-7") == amount("{digits}e-7")
+}

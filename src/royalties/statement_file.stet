@@ -1,0 +1,143 @@
+// Turns the text of a distributor's file into statements, one for each row.
+import csv
+import json { Json }
+import unicode
+import ./amount { Amount, Rate }
+import ./correction { Statement }
+import ./period { Period }
+import ./refusal { Refusal }
+import ./terms { Name, Territory }
+
+// How to read a file.
+pub data StatementFile is Json {
+  file: Text,  // The library only uses this in messages.
+  columns: Headers,
+  rate: Rate = amount.par,
+  titles: Map<Text, Text> = Map(),  // the song that each of these titles stands for
+}
+
+pub data Headers is Json { song: Text, territory: Text, period: Text, amount: Text }
+
+pub data FileError { file: Text, line: Int, header: Text?, problem: FileProblem }
+
+pub type FileProblem =
+  | not_csv(csv.ErrorKind)
+  | missing_header
+  | repeated_header
+  | cell_count(found: Int, expected: Int)
+  | not_a_name
+  | not_a_territory
+  | not_a_period
+  | not_an_amount
+  | too_much_money  // One row is far beyond the limit for a whole case.
+
+pub FileError is Shown {
+  fn text(self) -> Text {
+    column = if @header is some(header) { ", column \"{header}\"" } else { "" }
+    "{@file}, line {@line}{column}: {@problem.reason()}"
+  }
+}
+
+fn FileProblem.reason(self) -> Text {
+  match self {
+    :not_csv(kind) => "{kind.message()}"
+    :missing_header => "isn't in the header"
+    :repeated_header => "is in the header more than once"
+    :cell_count(found, expected) =>
+      "has {found.with_noun("cell", "cells")}, but the header has {expected}"
+    :not_a_name => "must be a name on one line, with no space at either end"
+    :not_a_territory => "must be two capital letters, such as \"DE\""
+    :not_a_period => "must be a period such as 2025-06-30, 2025-06 or 2025-Q2"
+    :not_an_amount => "must be a number such as 1234.50, with at most 20 digits after the point"
+    :too_much_money => "{Refusal.too_much_money}"
+  }
+}
+
+// A column, and where it is in each row.
+data Column { header: Text, at: Size }
+
+data Layout { song: Column, territory: Column, period: Column, amount: Column, width: Size }
+
+// What's wrong with the row that's being read.
+data BadRow { header: Text?, problem: FileProblem }
+
+// Returns a statement for each row after the header, in order, or fails at the first bad one.
+pub fn StatementFile.statements(self, text: Str) -> List<Statement> fails FileError {
+  separator = separator_of(text)
+  strict = csv.repair(text, separator, csv.Leniency { trim_around_quotes: true })
+  var reader = csv.reader(strict, separator)
+  @read_rows(edit reader) catch e {
+    match e {
+      csv.ParseError(bad) => fail FileError {
+        file: @file,
+        line: bad.line,
+        header: none,
+        problem: :not_csv(bad.kind),
+      }
+      BadRow(bad) => fail FileError {
+        file: @file,
+        line: reader.line,
+        header: bad.header,
+        problem: bad.problem,
+      }
+    }
+  }
+}
+
+const line_ends = ascii_set("\r\n")
+
+fn separator_of(text: Str) -> csv.Separator {
+  (first_line, _) = text.trim_prefix("\u{feff}").trim_start_chars(line_ends).cut('\n')
+  if first_line.has('\t') { '\t' } else { ',' }
+}
+
+fn StatementFile.read_rows(self, edit reader: csv.Reader) -> List<Statement> {
+  // An empty file leaves the row empty, so its headers are missing.
+  _ = reader.next()
+  layout = @columns.layout_in(reader.row)
+  var statements = List<Statement>()
+  while reader.next() { statements.push(@statement_in(reader.row, layout)) }
+  statements
+}
+
+fn Headers.layout_in(self, row: [Text]) -> Layout {
+  Layout {
+    song: column_in(row, @song),
+    territory: column_in(row, @territory),
+    period: column_in(row, @period),
+    amount: column_in(row, @amount),
+    width: row.size,
+  }
+}
+
+fn column_in(row: [Text], header: Text) -> Column {
+  headers = row.map(cell => unicode.trim(cell))
+  at = headers.find(header) else fail BadRow { header, problem: :missing_header }
+  if headers[at + 1..].has(header) { fail BadRow { header, problem: :repeated_header } }
+  Column { header, at }
+}
+
+fn Column.cell(self, row: [Text]) -> Str { unicode.trim(row[@at]) }
+
+fn Column.has(self, problem: FileProblem) -> BadRow { BadRow { header: @header, problem } }
+
+fn StatementFile.statement_in(self, row: [Text], layout: Layout) -> Statement {
+  // A cell too many may be an amount such as 1,234.50, whose first half would pass for a number.
+  if row.size != layout.width {
+    fail BadRow { header: none, problem: :cell_count(row.size, layout.width) }
+  }
+
+  title = layout.song.cell(row)
+  song: Str = @titles.get(title) else title
+  if not terms.is_name(song) { fail layout.song.has(:not_a_name) }
+
+  territory = layout.territory.cell(row)
+  if not terms.is_territory(territory) { fail layout.territory.has(:not_a_territory) }
+
+  period = Period.read(layout.period.cell(row)) else fail layout.period.has(:not_a_period)
+  converted = @rate.convert(layout.amount.cell(row)) catch e {
+    fail layout.amount.has(if e is :too_large { :too_much_money } else { :not_an_amount })
+  }
+
+  Statement { song, territory, period, amount: converted }
+}
