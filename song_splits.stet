@@ -29,6 +29,9 @@ pub fn reconcile(case: Case) -> Report fails Refusal {
   cases.reconcile(case)
 }
 
+// The exact sum of the statements' amounts, as for checking a file against a remittance.
+pub fn total_of(statements: [Statement]) -> Amount { correction.total_of(statements) }
+
 // A case and its parts
 pub type Case = cases.Case
 pub type Terms = terms.Terms

@@ -2,8 +2,10 @@
 import json { Json }
 import time { Date }
 import /song_splits { Account, Balance, Line, Money, Payout, Report, Unmatched }
+import ./input { FileTotal }
 
 data ReportView is Json {
+  files: List<FileView>?,
   songs: List<SongView>,
   balances: List<LineView>,
   plan: List<RoundView>,
@@ -11,14 +13,18 @@ data ReportView is Json {
   unmatched: Unmatched?,
 }
 
+data FileView { file: Text, rows: Int, amount: Money }
 data SongView { song: Text, income: Money, lines: List<LineView> }
 data LineView { account: Account, paid: Money, due: Money, balance: Money }
 data RoundView { date: Date?, payouts: List<Payout> }
 
-pub fn render(report: Report) -> Text {
+pub fn render(files: [FileTotal], report: Report) -> Text {
   rounds =
     report.plan.rounds.map(round => RoundView { date: round.date, payouts: round.active_payouts() })
+  file_views =
+    files.map(each => FileView { file: each.file, rows: each.rows, amount: each.amount() })
   view = ReportView {
+    files: if files.is_empty() { none } else { file_views },
     songs: report.songs.map(song => SongView {
       song: song.song,
       income: song.income,

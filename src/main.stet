@@ -1,9 +1,9 @@
 // The command that drives the library.
 import cli
 import io
-import json
 import system
-import /song_splits { Case, reconcile }
+import /song_splits { FileError, reconcile }
+import ./input { Input }
 import ./json_report
 import ./text_report
 
@@ -19,15 +19,20 @@ fn report_error(exit_code: u8, message: Str) -> u8 {
   io.report(exit_code, "song-splits: {system.unquoted_line(message)}")
 }
 
-fn read_case(file: cli.FileOrDash) -> Case {
-  json.decode_strict<Case>(io.reader_or_stdin(file.path()).read_all())
-}
-
 fn main() -> u8 {
   options = cli.read<Options>("song-splits") catch e { return cli.report(e) }
-  case = read_case(options.case) catch e { return report_error(2, "{e}") }
+  Input { case, files } = input.read(options.case) catch e {
+    if e is FileError { problem: :too_much_money, .. } { return report_error(1, "refused: {e}") }
+    return report_error(2, "{e}")
+  }
+
   report = reconcile(case) catch refusal { return report_error(1, "refused: {refusal}") }
-  output = if options.as_json { json_report.render(report) } else { text_report.render(report) }
+  output = if options.as_json {
+    json_report.render(files, report)
+  } else {
+    text_report.render(files, report)
+  }
+
   io.write_stdout(output) catch e { return report_error(3, "the output is incomplete: {e}") }
   0
 }

@@ -2,17 +2,25 @@
 import printf
 import unicode
 import /song_splits { Line, Money, Plan, Report, Round, Unmatched }
+import ./input { FileTotal }
 
-pub fn render(report: Report) -> Text {
+pub fn render(files: [FileTotal], report: Report) -> Text {
   var sections = report.songs.map(song => {
     lines_table("{song.song}, which earned {plain(song.income)}", song.lines)
   })
 
+  if not files.is_empty() { sections.insert(0, files_table(files)) }
   sections.push(lines_table("All songs (+ is owed money, - was overpaid)", report.balances))
   sections.append(report.plan.rounds.filter_map(round => round_table(round)))
   sections.push(unsettled_table(report.plan))
   if not report.unmatched.is_empty() { sections.push(unmatched_list(report.unmatched)) }
   sections.join("\n")
+}
+
+fn files_table(files: [FileTotal]) -> Text {
+  rows: List<List<Text>> =
+    files.map(each => [each.file, each.rows.with_commas(), plain(each.amount())])
+  section("Statement files", ["", "rows", "amount"], rows)
 }
 
 fn lines_table(title: Str, lines: [Line]) -> Text {
