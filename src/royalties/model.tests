@@ -2,7 +2,7 @@
 // sixth of each day of each statement separately, in whole numbers, and calls none of the library's
 // code.
 import time { Date }
-import ./amount { Amount }
+import ./amount { Amount, Rate }
 import ./correction { Payments, Statement }
 import ./forecast { Income }
 import ./fraction { Fraction, Share }
@@ -11,6 +11,7 @@ import ./ownership { Account }
 import ./period { Period }
 import ./reconcile { Case, reconcile }
 import ./refusal { Refusal }
+import ./statement_file { Headers, StatementFile }
 import ./terms { Deal, Name, Scope, Split, Terms, Territory }
 
 // There are three songs, three people and three disputes, each named by a number.
@@ -532,6 +533,47 @@ test "the order of the input doesn't move a cent" (first: Draft, second: Draft, 
   expect report.songs.map(song => song.lines) == other.songs.map(song => song.lines)
   expect report.balances == other.balances
   expect report.plan == other.plan
+}
+
+// One statement for the sale's period, with a quarter of its eighths on each day.
+fn Sale.on_each_day(self) -> Sale {
+  eighths = (@in_eighths() / 4) * (@last_day() - @first_day() + 1)
+  Sale { ..self, cents: i16(eighths.floor_div(8)), eighths: eighths.floor_mod(8), receipt: none }
+}
+
+// The same income as a file at a rate of 0.5, in two rows a day that are each far from whole cents.
+fn as_daily_rows(sales: [Sale], sliver: i32) -> List<Statement> {
+  var text = "song,territory,period,amount\n"
+  for sale in sales {
+    daily = 250 * i128(sale.in_eighths() / 4) * 10.pow(15)
+    for day in sale.first_day()..=sale.last_day() {
+      for units in [daily - sliver, i128(sliver)] {
+        text += "{sale.song},{sale.place.code},{date(day)},{units}e-20\n"
+      }
+    }
+  }
+
+  columns = Headers { song: "song", territory: "territory", period: "period", amount: "amount" }
+  rate = Rate.read("0.5") else panic("that's a rate")
+  StatementFile { file: "daily.csv", columns, rate }.statements(text)
+}
+
+test "however the same daily income is cut into lines, periods or files, no cent moves" (
+  first: Draft,
+  second: Draft,
+  sales: List<Sale>,
+  sliver: i32,
+) {
+  (before, after) = (first.book(false), second.book(false))
+  whole = Case {
+    ..case_of(before, after, sales.map(sale => sale.on_each_day())),
+    forecast: forecast_of(as_future(sales)),
+  }
+
+  // The first sales are cut up, and the others keep their periods.
+  cut = each(sales.size / 2, sales.size)
+  statements = whole.statements[cut..] + as_daily_rows(sales[..cut], sliver).reversed()
+  expect reconcile(Case { ..whole, statements }) == reconcile(whole)
 }
 
 // Adds a misspelling of each song and territory that the terms are limited to. Each has its own,
