@@ -113,21 +113,17 @@ fn in_batches(ownership: Ownership, revenues: [Revenue]) -> List<Revenue> {
   batches
 }
 
-// If the terms don't change during a span, one day can stand for all of it.
+// The span that stands for this one, and for others that have the same terms.
 fn standing_for(ownership: Ownership, days: Span) -> Span {
   claim span.are_alike(ownership.terms, result, days)
 
-  start = Occasion { territory: days.territory, day: days.first }
-  Occasion { territory, day } = ownership.standing_for(start)
-  is_steady = days.first == days.last or days.last <= ownership.steady_through(start)
-  if is_steady {
-    Span { ..days, territory, first: day, last: day }
-  } else {
-    Span { ..days, territory }
-  }
+  Occasion { territory, day } =
+    ownership.standing_for(Occasion { territory: days.territory, day: days.first })
+  if days.first < days.last { return Span { ..days, territory } }
+  Span { ..days, territory, first: day, last: day }
 }
 
-// Spreads revenue evenly over its days. Those between two changes of terms are followed together.
+// Spreads revenue evenly over its days. Those on which it takes the same routes go together.
 fn spread(ownership: Ownership, revenue: Revenue, edit kept: Tally) {
   spec terms = ownership.terms
   claim if succeeds { revenue.span().ends(terms) }
@@ -138,13 +134,15 @@ fn spread(ownership: Ownership, revenue: Revenue, edit kept: Tally) {
   }
 
   days = revenue.span()
+  start = Stop { payee: :song(days.song), song: days.song }
   cents = revenue.amount.cents()
   var next: Int = days.first
   while next <= days.last {
     occasion = Occasion { territory: days.territory, day: next }
-    end = min(ownership.steady_through(occasion), days.last) + 1
-    income = cents.times(Fraction.of(end - next, days.last + 1 - days.first))
-    follow(ownership, days.song, occasion, income, edit kept) catch e {
+    order = payees_first(ownership, start, occasion)
+    end = steady_through(ownership, order, occasion, days.last) + 1
+    income = part_of(cents, end - next, days.last + 1 - days.first)
+    follow(ownership, start, order, occasion, income, edit kept) catch e {
       date = Date.from_day_number(occasion.day)
       fail Unowned { song: e.song, territory: revenue.territory, date }
     }
@@ -153,15 +151,44 @@ fn spread(ownership: Ownership, revenue: Revenue, edit kept: Tally) {
   }
 }
 
+// A day, no later than `limit`, through which each stop does as it does on this occasion.
+fn steady_through(
+  ownership: Ownership,
+  stops: [Stop],
+  occasion: Occasion,
+  limit: DayNumber,
+) -> DayNumber {
+  proved require occasion.day <= limit
+  claim occasion.day <= result <= limit
+  claim every day in occasion.day..=result { stay_the_same(ownership.terms, stops, occasion, day) }
+
+  var last = limit
+  for stop in stops {
+    if last == occasion.day { break }
+    last = min(last, ownership.steady_through(stop.payee, stop.song, occasion))
+  }
+
+  last
+}
+
+fn part_of(cents: Fraction, days: Int, all_days: Int) -> Fraction {
+  proved require all_days > 0
+  claim result.value() == cents.value().times(ratio.of(days, all_days))
+
+  if days == all_days { cents } else { cents.times(Fraction.of(days, all_days)) }
+}
+
 fn follow(
   ownership: Ownership,
-  song: Name,
+  start: Stop,
+  order: [Stop],
   occasion: Occasion,
   income: Fraction,
   edit kept: Tally,
 ) {
   spec terms = ownership.terms
-  spec origin = reach.start(song, occasion)
+  spec origin = start.on(occasion)
+  proved require order.has(start) and has_payees_first(terms, order, occasion)
   claim if succeeds { reach.ends(terms, origin) }
   claim if succeeds {
     every whom: Recipients {
@@ -170,8 +197,6 @@ fn follow(
     }
   }
 
-  start = Stop { payee: :song(song), song }
-  order = payees_first(ownership, start, occasion)
   proof all_end(terms, order, occasion)
 
   var arrived = Arrivals()

@@ -146,6 +146,25 @@ test "periods that start alike each have their own days on either side of a chan
   expect kept[:person("Bo")] == exact_cents(5).plus(Fraction.of(2, 3))
 }
 
+test "a period follows a change that's only reached after another" {
+  terms = `
+    {"splits": {
+        "A": [
+          {"scope": {"through": "2025-01-02"}, "owners": {"Ann": "100%"}},
+          {"scope": {"from": "2025-01-03"}, "samples": {"B": "100%"}}],
+        "B": [{"owners": {"Bo": "100%"}}]},
+      "deals": {"Bo": [
+        {"songs": ["B"], "scope": {"from": "2025-01-02", "through": "2025-01-05"},
+          "cuts": {"Cy": "100%"}},
+        {"scope": {"territories": ["US"], "from": "2025-01-10"}, "cuts": {"Di": "100%"}}]}}
+    `
+  ownership = Ownership.of(json.decode_strict<Terms>(terms))
+  kept = distribute(ownership, [earned("US", "2025-01-01", "2025-01-10", 10)])
+  for (name, cents) in [("Ann", 200), ("Cy", 300), ("Bo", 400), ("Di", 100)] {
+    expect kept[:person(Name(name))] == Fraction.whole(cents)
+  }
+}
+
 test "a period can be the whole calendar" {
   all_time = earned("US", "0000-01-01", "9999-12-31", 36_524.25)
   kept = distribute(Ownership.of(json.decode_strict<Terms>(changing)), [all_time])

@@ -242,16 +242,18 @@ pub fn Ownership.standing_for(self, occasion: Occasion) -> Occasion {
   @occasions.standing_for(occasion)
 }
 
-// A day through which the terms stay as they are on this occasion.
-pub fn Ownership.steady_through(self, occasion: Occasion) -> DayNumber {
+// A day through which a payee divides its share of a song as it does on this occasion.
+pub fn Ownership.steady_through(self, payee: Payee, song: Name, occasion: Occasion) -> DayNumber {
   claim result >= occasion.day
   claim every day in occasion.day..=result {
-    chain.are_alike(@terms, occasion, Occasion { ..occasion, day })
+    chain.links(@terms, payee, song, Occasion { ..occasion, day })
+      == chain.links(@terms, payee, song, occasion)
   } by {
-    @cant_tell_apart(occasion, Occasion { ..occasion, day })
+    chain.same_links(@terms, payee, song, Occasion { ..occasion, day }, song, occasion)
   }
 
-  @occasions.steady_through(occasion.day)
+  own = @schedules.get(payee) else return schedule.last_day
+  own.steady_through(song, occasion)
 }
 
 proof fn Ownership.cant_tell_apart(self, first: Occasion, second: Occasion) {

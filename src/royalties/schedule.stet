@@ -6,7 +6,7 @@ import ./stand_ins { StandIns }
 import ./terms { Name, Scope, Territory }
 
 pub const first_day: DayNumber = -719_528
-const last_day: DayNumber = 2_932_896
+pub const last_day: DayNumber = 2_932_896
 
 // Where and when income was earned. A territory of none stands for any that the terms don't name.
 pub data Occasion { territory: Territory?, day: DayNumber }
@@ -293,6 +293,36 @@ fn period_on(periods: [Period], day: DayNumber) -> Period? {
   if day <= period.last { period } else { none }
 }
 
+// A day through which no entry starts or stops applying to this song in this territory.
+pub fn Schedule.steady_through(self, song: Name, occasion: Occasion) -> DayNumber {
+  claim result >= occasion.day
+  claim every day in occasion.day..=result {
+    every limits in @limits() {
+      limits.apply(song, Occasion { ..occasion, day }) == limits.apply(song, occasion)
+    }
+  }
+
+  (stand_in, territory, day) = (@songs.get(song), occasion.territory, occasion.day)
+  min(
+    min(@steady_under(stand_in, territory, day), @steady_under(stand_in, none, day)),
+    min(@steady_under(none, territory, day), @steady_under(none, none, day)),
+  )
+}
+
+fn Schedule.steady_under(self, song: Name?, territory: Territory?, day: DayNumber) -> DayNumber {
+  claim result >= day
+  claim every limits in @filed_limits() {
+    if limits.lists((song, territory)) {
+      every later in day..=result { spans(limits.scope, later) == spans(limits.scope, day) }
+    }
+  }
+
+  periods = @periods.get((song, territory)) else return last_day
+  if period_on(periods, day) is some(current) { return current.last }
+  next = periods.get(periods.partition_point(period => period.first <= day)) else return last_day
+  next.first - 1
+}
+
 // The occasions that some scopes can tell apart: each territory that they name and one for all the
 // others, and each day on which a scope starts or stops applying.
 pub type Occasions { territories: Set<Territory>, pub readonly turning_days: List<DayNumber> }
@@ -362,13 +392,4 @@ pub fn Occasions.standing_for(self, occasion: Occasion) -> Occasion {
     territory: if is_named { occasion.territory } else { none },
     day: @turning_days[days_so_far - 1],
   }
-}
-
-// The last day before any scope next starts or stops applying.
-pub fn Occasions.steady_through(self, day: DayNumber) -> DayNumber {
-  claim result >= day
-  claim every turn in @turning_days { turn <= day or turn > result }
-
-  next = @turning_days.get(@turning_days.partition_point(turn => turn <= day)) else return last_day
-  next - 1
 }
