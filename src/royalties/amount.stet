@@ -30,9 +30,7 @@ pub spec fn Amount.value(self) -> Ratio { cents_in(@units()) }
 pub proof fn cents_add(first: Int, second: Int) {
   claim cents_in(first).plus(cents_in(second)) == cents_in(first + second)
 
-  spec per_cent = Int(units_per_cent)
-  ratio.unreduced(first, per_cent, second, per_cent)
-  ratio.cross_multiplies((first + second) * per_cent, per_cent * per_cent, first + second, per_cent)
+  ratio.parts_add(first, second, units_per_cent)
 }
 
 pub proof fn whole_cents(cents: Int) {
@@ -80,6 +78,14 @@ pub spec fn is_nearest(cents: Int, units: Int) -> Bool {
   added = units_in(cents) - units
   outward = if units < 0 { -added } else { added }
   -units_per_cent < 2 * outward <= units_per_cent
+}
+
+pub proof fn nearest_is_near(cents: Int, units: Int) {
+  require is_nearest(cents, units)
+  claim cents_in(units).is_near(cents)
+
+  ratio.rounding_of(units, units_per_cent)
+  ratio.near_is_rounded(cents_in(units))
 }
 
 // The nearest cent, with a half going away from zero. Returns none if a Money can't hold that.

@@ -215,11 +215,13 @@ pub fn correct(
   }
 
   names = by_song.keys().sorted()
+  prove names.all_distinct(name => name)
   songs = names.map(song => correct_song(song, by_song[song], before, after))
   prove every at, each in songs {
     each.song == names[at] and each.corrects(by_song[names[at]], before.terms, after.terms)
   }
 
+  prove songs.all_distinct(each => each.song)
   prove every statement in statements { names.has(statement.song) }
   songs
 }
@@ -280,6 +282,14 @@ fn what_was_paid(statements: [Statement], before: Ownership) -> Tally {
   prove unlisted.sum(each => each.amount.units())
     == statements.sum(each => each.amount.units() - units_in(each.listed_cents()))
   proof {
+    sum_scaled(
+      statements,
+      units_in(1),
+      each => each.listed_cents(),
+      each => units_in(each.listed_cents()),
+    )
+    prove unlisted.sum(each => each.amount.units()) + units_in(listed_cents)
+      == statements.sum(each => each.amount.units())
     amount.whole_cents(listed_cents)
     amount.cents_add(unlisted.sum(each => each.amount.units()), units_in(listed_cents))
   }
@@ -305,6 +315,7 @@ fn correct_song(
 
   exact = total_of(statements)
   income = exact.rounded() else panic("a case's money fits in an Int")
+  proof amount.nearest_is_near(income.units, exact.units())
   paid = what_was_paid(statements, before)
   due = distribute(:after, after, statements.map(statement => statement.revenue()))
   SongCorrection { song, income, lines: round_lines(exact.cents(), income, paid, due) }
@@ -338,12 +349,23 @@ fn round_lines(exact: Fraction, income: Money, paid: Tally, due: Tally) -> List<
     proof {
       tally.subtotal_grows(paid, accounts, at)
       tally.subtotal_grows(due, accounts, at)
+      ratio.plus_regroups(
+        rounding.value(),
+        tally.subtotal(paid, accounts[..at]),
+        value_for(paid, account),
+      )
+      ratio.plus_regroups(
+        rounding.value(),
+        tally.subtotal(due, accounts[..at]),
+        value_for(due, account),
+      )
     }
   }
 
   proof {
     tally.total_by_account(paid, accounts)
     tally.total_by_account(due, accounts)
+    ratio.minus_undoes(exact.value(), ratio.whole(income.units))
   }
 
   prove totals.paid.cents == income.units and totals.due.cents == income.units

@@ -1,5 +1,5 @@
 // Follows a song's income along the ownership chain to the accounts where it ends up.
-part proofs/batches, proofs/flow
+part proofs/batches, proofs/flow, proofs/spread
 
 import time { Date, DayNumber }
 import ./amount { Amount, cents_in }
@@ -70,11 +70,14 @@ pub fn distribute(ownership: Ownership, revenues: [Revenue]) -> Tally {
 
   batches = in_batches(ownership, revenues)
   var kept = Tally()
+  proof amount.whole_cents(0)
   for at, batch in batches {
     invariant every done in batches[..at] { done.span().ends(terms) }
-    invariant every whom: Recipients { kept_by(kept, whom) == part_for(batches[..at], terms, whom) }
+    invariant is_divided(terms, batches[..at], kept)
 
+    spec before = kept
     spread(ownership, batch, edit kept)
+    proof batch_is_spread(terms, batches[..at], batch, before, kept)
   }
 
   kept
@@ -115,7 +118,9 @@ fn in_batches(ownership: Ownership, revenues: [Revenue]) -> List<Revenue> {
 
 // The span that stands for this one, and for others that have the same terms.
 fn standing_for(ownership: Ownership, days: Span) -> Span {
-  claim span.are_alike(ownership.terms, result, days)
+  claim span.are_alike(ownership.terms, result, days) by {
+    span.alike_by_day(ownership.terms, result, days)
+  }
 
   Occasion { territory, day } =
     ownership.standing_for(Occasion { territory: days.territory, day: days.first })
@@ -137,7 +142,11 @@ fn spread(ownership: Ownership, revenue: Revenue, edit kept: Tally) {
   start = Stop { payee: :song(days.song), song: days.song }
   cents = revenue.amount.cents()
   var next: Int = days.first
+  proof nothing_is_spread(terms, revenue, kept)
   while next <= days.last {
+    invariant is_spread(terms, revenue, next, old kept, kept)
+
+    spec before = kept
     occasion = Occasion { territory: days.territory, day: next }
     order = payees_first(ownership, start, occasion)
     end = steady_through(ownership, order, occasion, days.last) + 1
@@ -147,6 +156,7 @@ fn spread(ownership: Ownership, revenue: Revenue, edit kept: Tally) {
       fail Unowned { song: e.song, territory: revenue.territory, date }
     }
 
+    proof more_is_spread(terms, revenue, order, next, end, old kept, before, kept)
     next = end
   }
 }

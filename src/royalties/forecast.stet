@@ -99,7 +99,15 @@ fn payday(date: Date, incomes: [Income], ownership: Ownership) -> Payday {
     result.date == date and come_from(result.earned, incomes, ownership.terms)
   }
 
-  exact = correction.distribute(:after, ownership, incomes.map(income => income.revenue()))
+  revenues = incomes.map(income => income.revenue())
+  exact = correction.distribute(:after, ownership, revenues)
+  proof {
+    cents = incomes.sum(income => income.amount.units)
+    prove revenues == as_revenues(incomes)
+    prove revenues.sum(each => each.amount.units()) == amount.units_in(cents)
+    amount.whole_cents(cents)
+  }
+
   accounts = exact.keys().sorted_by(account => account.order())
   amounts = tally.in_cents(exact, accounts, incomes.sum(income => income.amount))
   var earned = Map<Account, Earnings>()

@@ -317,7 +317,22 @@ fn Schedule.steady_under(self, song: Name?, territory: Territory?, day: DayNumbe
     }
   }
 
-  periods = @periods.get((song, territory)) else return last_day
+  prove every at, limits in @filed_limits() {
+    if limits.lists((song, territory)) {
+      is_filed(@periods, (song, territory), period_of(limits.scope, at))
+    }
+  }
+
+  steady_among(@periods.get((song, territory)) else [], day)
+}
+
+fn steady_among(periods: [Period], day: DayNumber) -> DayNumber {
+  proved require is_one_after_another(periods)
+  claim result >= day
+  claim every period in periods {
+    period.last < day or result < period.first or (period.first <= day and result <= period.last)
+  }
+
   if period_on(periods, day) is some(current) { return current.last }
   next = periods.get(periods.partition_point(period => period.first <= day)) else return last_day
   next.first - 1

@@ -1,6 +1,9 @@
 // What the written terms do with income that's spread evenly over some days. Claims hold `flow` to
 // this, so it goes a day at a time, which that code doesn't.
+part proofs/span
+
 import time { DayNumber }
+import ./chain
 import ./ratio { Ratio }
 import ./reach { Point, Recipients }
 import ./schedule { Occasion }
@@ -9,6 +12,8 @@ import ./terms { Name, Terms, Territory }
 // A territory of none stands for any that the terms don't name.
 pub data Span { song: Name, territory: Territory?, first: DayNumber, last: DayNumber }
   where first <= last
+
+pub spec fn Span.size(self) -> Int { @last + 1 - @first }
 
 pub spec fn Span.on(self, day: DayNumber) -> Occasion { Occasion { territory: @territory, day } }
 
@@ -27,7 +32,7 @@ pub spec fn Span.share_before(self, end: Int, terms: Terms, whom: Recipients) ->
   decreases end - @first
 
   if end == @first { return ratio.zero() }
-  one_day = ratio.of(1, @last + 1 - @first)
+  one_day = ratio.of(1, @size())
   @share_before(end - 1, terms, whom)
     .plus(one_day.times(reach.share(terms, @origin(end - 1), whom)))
 }

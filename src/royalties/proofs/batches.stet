@@ -59,3 +59,37 @@ proof fn batch_grows(
     )
   }
 }
+
+// Whether the money that's been kept is these revenues, each divided as the terms say.
+spec fn is_divided(terms: Terms, revenues: [Revenue], kept: Tally) -> Bool {
+  tally.total(kept) == cents_in(revenues.sum(revenue => revenue.amount.units()))
+    and every account: Account {
+      tally.value_for(kept, account) == part_for(revenues, terms, :only(account))
+    }
+}
+
+proof fn batch_is_spread(
+  terms: Terms,
+  done: [Revenue],
+  batch: Revenue,
+  before: Tally,
+  after: Tally,
+) {
+  require terms.has_whole_splits(), terms.has_cuts_within_whole(), batch.span().ends(terms)
+  require is_divided(terms, done, before)
+  require every whom: Recipients {
+    kept_by(after, whom) == kept_by(before, whom).plus(batch.part_for(terms, whom))
+  }
+
+  claim is_divided(terms, done + [batch], after)
+
+  span.all_is_handed_on(terms, batch.span())
+  ratio.identities(batch.amount.value())
+  amount.cents_add(done.sum(revenue => revenue.amount.units()), batch.amount.units())
+  prove kept_by(after, :everyone) == kept_by(before, :everyone).plus(batch.amount.value())
+
+  one_more_revenue(terms, done, batch)
+  prove every account: Account {
+    kept_by(after, :only(account)) == part_for(done + [batch], terms, :only(account))
+  }
+}

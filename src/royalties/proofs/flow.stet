@@ -16,12 +16,6 @@ spec fn has_payees_first(terms: Terms, order: [Stop], occasion: Occasion) -> Boo
   }
 }
 
-spec fn stay_the_same(terms: Terms, stops: [Stop], occasion: Occasion, day: DayNumber) -> Bool {
-  every stop in stops {
-    stop.on(Occasion { ..occasion, day }).links(terms) == stop.on(occasion).links(terms)
-  }
-}
-
 proof fn all_end(terms: Terms, order: [Stop], occasion: Occasion) {
   require has_payees_first(terms, order, occasion), order.size <= reach.longest_route
   claim every stop in order { reach.ends(terms, stop.on(occasion)) }

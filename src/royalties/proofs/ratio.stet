@@ -84,6 +84,14 @@ pub proof fn identities(a: Ratio) {
 
 pub proof fn wholes_add(a: Int, b: Int) { claim whole(a).plus(whole(b)) == whole(a + b) }
 
+pub proof fn parts_add(a: Int, b: Int, bottom: Int) {
+  require bottom > 0
+  claim of(a, bottom).plus(of(b, bottom)) == of(a + b, bottom)
+
+  unreduced(a, bottom, b, bottom)
+  cross_multiplies((a + b) * bottom, bottom * bottom, a + b, bottom)
+}
+
 pub proof fn plus_regroups(a: Ratio, b: Ratio, c: Ratio) {
   claim a.plus(b).plus(c) == a.plus(b.plus(c))
 
