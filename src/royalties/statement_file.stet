@@ -91,12 +91,25 @@ fn separator_of(text: Str) -> csv.Separator {
   if first_line.has('\t') { '\t' } else { ',' }
 }
 
+spec fn rows_left(reader: csv.Reader) -> Int {
+  csv.table_of(reader.remaining(), reader.separator_byte()).size
+}
+
 fn StatementFile.read_rows(self, edit reader: csv.Reader) -> List<Statement> {
+  proved require not reader.is_exact()
+  claim if succeeds { result.size == max(rows_left(old reader) - 1, 0) }
+
   // An empty file leaves the row empty, so its headers are missing.
   _ = reader.next()
   layout = @columns.layout_in(reader.row)
   var statements = List<Statement>()
-  while reader.next() { statements.push(@statement_in(reader.row, layout)) }
+  while reader.next() {
+    invariant not reader.is_exact()
+    invariant statements.size + rows_left(reader) == max(rows_left(old reader) - 1, 0)
+
+    statements.push(@statement_in(reader.row, layout))
+  }
+
   statements
 }
 
