@@ -1,12 +1,16 @@
 #!/usr/bin/env python3
 """Runs large cases through the built program, and checks them against Python's exact fractions."""
+import csv
 import json
 import os
+import random
 import subprocess
+import tempfile
 from collections import Counter
 from datetime import date, timedelta
 from decimal import Decimal
 from fractions import Fraction
+from pathlib import Path
 from string import ascii_uppercase
 
 TERRITORIES = [a + b for a in ascii_uppercase for b in ascii_uppercase][:200]
@@ -123,7 +127,55 @@ def two_publishers_of_one_catalog():
     }
 
 
+def a_catalog_from_a_distributors_file():
+    """Theo gets a third of each song from its own day on, and a deal names every territory."""
+    songs, rows, rate, rng = 500, 100_000, "1.0812345678", random.Random(1)
+    periods = {"2024-Q1": (0, 91), "2024-Q2": (91, 182), "2024-02": (31, 60), day(70): (70, 71)}
+    table, income, theo = [["Net", "Title", "Store", "Country", "Month"]], Counter(), Counter()
+    for _ in range(rows):
+        at, period = rng.randrange(songs), rng.choice(list(periods))
+        amount = f"{rng.randrange(-10**19, 10**20)}E-20"
+        table.append([amount, f"S{at}", 'Hum, "Inc."', rng.choice(TERRITORIES), period])
+        cents, (first, end) = 100 * Fraction(amount) * Fraction(rate), periods[period]
+        income[f"S{at}"] += cents
+        theo[f"S{at}"] += cents * max(end - max(first, at), 0) / (end - first) / 3
+
+    def splits(at):
+        shared = {"scope": {"from": day(at)}, "owners": {"Mara": "2/3", "Theo": "1/3"}}
+        return [{"scope": {"through": day(at - 1)}, "owners": {"Mara": "100%"}}, shared]
+
+    columns = {"song": "Title", "territory": "Country", "period": "Month", "amount": "Net"}
+    case = {
+        "old": {
+            "splits": {f"S{at}": [{"owners": {"Mara": "100%"}}] for at in range(songs)},
+            "deals": {"Mara": [{"scope": {"territories": TERRITORIES}, "cuts": {"Pub": "10%"}}]},
+        },
+        "new": {"splits": {f"S{at}": splits(at) for at in range(songs)}},
+        "statement_files": [{"file": "rows.csv", "rate": rate, "columns": columns}],
+    }
+    with tempfile.TemporaryDirectory() as folder:
+        Path(folder, "case.json").write_text(json.dumps(case))
+        with open(Path(folder, "rows.csv"), "w", newline="") as file:
+            csv.writer(file).writerows(table)
+        output = subprocess.check_output(
+            [os.environ["PROGRAM"], "--json", Path(folder, "case.json")], timeout=30
+        )
+
+    report = json.loads(output, parse_float=Decimal)
+    total = Decimal(round(sum(income.values()))) / 100
+    assert report["files"] == [{"file": "rows.csv", "rows": rows, "amount": total}]
+    assert len(report["songs"]) == songs
+    for song in report["songs"]:
+        cents, third = income[song["song"]], theo[song["song"]]
+        assert song["income"] * 100 == round(cents)
+        for column in ("paid", "due"):
+            assert sum(each[column] for each in song["lines"]) == song["income"]
+        expected = {"Pub": (cents - third) / 10, "Mara": (cents - third) * 9 / 10}
+        check_due({"songs": [song]}, {**expected, "Theo": third} if third else expected)
+
+
 two_years_of_daily_statements()
+a_catalog_from_a_distributors_file()
 a_thousand_samples_deep()
 a_ring_of_publishers()
 two_publishers_of_one_catalog()
