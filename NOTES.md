@@ -41,6 +41,8 @@
 - Empty lines before a file's header are skipped when looking for a tab, but count in line numbers.
   A row that spans lines goes by its first.
 - A rate may be written with or without quotes.
+- One row that's far beyond the limit on a case's money is refused by its file and line. A number of
+  over 5,000 digits is malformed, and so is an amount under `statements` that 64 bits of cents can't hold.
 - A sample's share is inside the whole. A song that gives 20% to the song that it samples has 80% left
   for its own writers.
 - "A song" in rule 1 is the song on the statement. What a sample earns is shown under the song that

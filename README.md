@@ -35,17 +35,18 @@ forecast, and each territory in a scope that's on no statement or line of the fo
 with `"unmatched":{"songs":["Nite Bus"],"territories":["UK"]}`. If there are none, the section and the
 field are left out. The library gives both lists in a Report's `unmatched`.
 
-It exits with 1 if the case is refused, 2 if it can't be read or has a malformed value, and 3 if the
-report can't be written.
+It exits with 1 if the case is refused, 2 if it or one of its files can't be read or has a malformed
+value, and 3 if the report can't be written.
 
 ## A case
-Only `statements` is required.
+It needs `statements`, `statement_files` or both. The rest can be left out.
 
 | Field | What it holds |
 |-|-|
 | `old` | The ownership that was paid by: `splits`, a list for each song, and `deals`, a list for each person |
 | `new` | The same, for what changes. A song or person here replaces its whole list in `old`, and the others keep theirs |
-| `statements` | Past income, each with a `song`, `territory`, `date` and `amount`. It's taken to have been paid as `old` says, unless it lists the payments, as in `"paid": {"people": {"Mara": 90.00}, "held": {"hook": 10.00}}` |
+| `statements` | Past income, each with a `song`, a `territory`, an `amount`, and either a `date` or both `from` and `through`. It's taken to have been paid as `old` says, unless it lists the payments, as in `"paid": {"people": {"Mara": 90.00}, "held": {"hook": 10.00}}` |
+| `statement_files` | Past income in distributors' files, as [below](#statement-files) |
 | `forecast` | Future income to settle from, each with a `song`, `territory`, `date` and `amount` |
 | `recoupment_rate` | The most to withhold from an overpaid person's royalties. The default is `"50%"` |
 
@@ -55,6 +56,11 @@ Only `statements` is required.
   have `disputed` cuts too, and can be limited to some `songs`. The person keeps the rest.
 - Either can have a **scope**, with any of `territories`, `from` and `through`. Both dates count.
 - A **share** is written as `"12.5%"` or `"1/3"`, and a territory as two capital letters.
+- A statement's **amount** may have 20 decimal places, and is kept exactly. A song's income is rounded
+  once, to the nearest cent. Listed payments and the forecast are in whole cents.
+- A statement's **period** counts both of its dates. The amount is spread evenly over the days, and each
+  follows that day's ownership. **Spreading evenly is an estimate,** since a statement doesn't say on
+  which days the song was played. If ownership changed in a period, finer statements are more accurate.
 - A **name** has to be spelled one way throughout. A case with both "Mara" and "mara" is refused, so
   if two real songs' titles differ only in capitals, add something to tell them apart.
 
@@ -66,6 +72,56 @@ So it stays held if a dispute is renamed or divided. But a case can't say whethe
 renamed, or one ended and another began. So the winner of one dispute may have to wait while an
 unrelated fund is filled, unless they're run as separate cases.
 
+## Statement files
+A distributor sent [examples/q2.csv](examples/q2.csv), in another currency:
+
+    Store,Title,Country,Month,Net
+    "Hum, Inc.",Tide,US,2025-Q2,910
+    Hum,TIDE (Live),DE,2025-06,99.9962
+    Hum,Tide,DE,2025-06-30,3.8E-3
+
+In [examples/tide.json](examples/tide.json), half of that song turns out to be Theo's from June on:
+
+    {
+      "old": {"splits": {"Tide": [{"owners": {"Mara": "100%"}}]}},
+      "new": {"splits": {"Tide": [
+        {"scope": {"through": "2025-05-31"}, "owners": {"Mara": "100%"}},
+        {"scope": {"from": "2025-06-01"}, "owners": {"Mara": "50%", "Theo": "50%"}}
+      ]}},
+      "statement_files": [{
+        "file": "q2.csv",
+        "columns": {"song": "Title", "territory": "Country", "period": "Month", "amount": "Net"},
+        "rate": "1.08",
+        "titles": {"TIDE (Live)": "Tide"}
+      }]
+    }
+
+The report from `tmp/main examples/tide.json` begins with the files, to check against remittances:
+
+    Statement files
+              rows    amount
+      q2.csv     3  1,090.80
+
+    Tide, which earned 1,090.80
+                paid     due  balance
+      Mara  1,090.80  874.80  -216.00
+      Theo      0.00  216.00  +216.00
+
+The JSON begins with `"files":[{"file":"q2.csv","rows":3,"amount":1090.80}]`. With no files, the
+section and the field are left out.
+
+| Field | What it holds |
+|-|-|
+| `file` | A path from the case's folder, or from the current one if the case is on standard input. It's CSV in UTF-8 with a header, and is tab-separated if its first line has a tab |
+| `columns` | The headers of the `song`, `territory`, `period` and `amount`, each of which must appear once. Other columns are ignored |
+| `rate` | Optional. A positive decimal of up to 10 places, which multiplies each amount exactly to give the case's currency |
+| `titles` | Optional. The song that each of these titles stands for, on an exact match |
+
+Each row is a statement that was paid as `old` says, and repeated rows all count. A period is written
+`2025-06-30`, `2025-06` or `2025-Q2`, and an amount as in JSON, so `1,234.50` is malformed. One bad row
+means no report, and the message names its file, its line and any column that's at fault. A file can
+only be listed once.
+
 ## The library
 Add it to a Stet project with `stet add DIR music/song_splits`, and write `import music/song_splits`.
 [song_splits.stet](song_splits.stet) lists what that gives you, and the code is in src/royalties. It
@@ -73,11 +129,16 @@ reads no files. Pass a `Case` to `reconcile`, which returns a `Report` or fails 
 [examples/demo.stet](examples/demo.stet) is a whole program that does so. The JSON's `old` and `new`
 are a Case's `before` and `changes`.
 
+A `Statement` has a `Period`, from `Period.on`, `Period.of` or `Period.read`, and an exact `Amount`,
+from `Amount.of` or `Amount.read`. A `StatementFile` holds the settings above. Its `statements` turns a
+file's text into statements or fails with a `FileError`, and `total_of` adds them up.
+
 ## What's proved
 These hold for every report that `reconcile` returns. An account's *exact share* of some income is
 the product of the shares along each route of samples and deals that leads to it, added up over the
-routes, by the terms in force in that territory on that day. [chain.stet](src/royalties/chain.stet)
-and [reach.stet](src/royalties/reach.stet) define that, apart from the code that works it out.
+routes, by the terms in force in that territory on that day. A period has an equal part of its amount
+on each day. [chain.stet](src/royalties/chain.stet), [reach.stet](src/royalties/reach.stet) and
+[span.stet](src/royalties/span.stet) define that, apart from the code that works it out.
 
 **Ownership,** both the old and the corrected:
 - Every split totals exactly one whole, and no deal's cuts total more.
@@ -88,7 +149,8 @@ and [reach.stet](src/royalties/reach.stet) define that, apart from the code that
   publisher beside it still gets their whole share, less the cuts in their own deal.
 
 **The songs and the balances:**
-- Each song on the statements appears once, and its income is the sum of its statements.
+- Each song on the statements appears once, and its income is the exact sum of its statements, rounded
+  to the nearest cent, with a half going away from zero. Its paid and due columns each total that.
 - What an account is due for a song is within a cent of its exact share by the corrected ownership.
   What it was paid is within a cent of its listed payments, plus its exact share of the other
   statements by the old ownership. It's only left out if both are exactly zero.
@@ -115,9 +177,14 @@ and [reach.stet](src/royalties/reach.stet) define that, apart from the code that
 - The report lists just those songs and territories, from the old and the new terms, once each and
   sorted. All that's said above of the amounts holds whether or not there are any.
 
+**Files:**
+- A file gives as many statements as the CSV reader finds rows after the header, or it fails. What
+  each statement holds, and the removal of spaces around quotes beforehand, are only tested.
+- `total_of` is the exact sum of the statements.
+
 ## Where the proofs stop
-- They start from a `Case` and end at a `Report`, so they don't cover reading or printing, or the
-  helpers `payable`, `active_payouts`, `open_balances` and `Unmatched.is_empty`.
+- But for those two, they start from a `Case` and end at a `Report`, so they don't cover reading or
+  printing, or the helpers `payable`, `active_payouts`, `open_balances` and `Unmatched.is_empty`.
 - They don't say that a sound case gets a report. A refusal, a panic or a call that never ends would
   break none of them.
 - A few things are checked on every call, and would panic if they were wrong: that reducing a
@@ -126,19 +193,28 @@ and [reach.stet](src/royalties/reach.stet) define that, apart from the code that
 
 ## What's only tested
 - That sound cases are accepted, against a plain model on generated cases. Those have listed
-  payments, terms for several territories and songs, and corrections with forecasts. The model also
-  checks the amounts a second way, and who gets the odd cent of a repayment.
+  payments, fractions of a cent, periods, terms for several territories and songs, and corrections
+  with forecasts. The model also checks the amounts a second way, and who gets the odd cent of a
+  repayment.
+- That cutting the same daily income into other lines, periods or files doesn't move a cent, on the
+  same cases.
 - That the order of the statements and the terms doesn't move a cent, on the same cases. Nor does
   adding names that match nothing to the terms' lists, and those cases are still accepted.
 - That names which differ only in capitals are refused, for each letter in Unicode, for generated
   mixes of the awkward ones, and at each place where a name can go.
+- Reading amounts, rates, periods and files, converting by a rate, renaming titles, and that the command
+  adds each file's rows to the case once, by examples and by generated awkward cells.
+- That income is refused if it meets no split on one of its days, by examples.
 - The reasons given for refusals, the limits on names and amounts, misspelled changes, names that look
   alike, reading a case, printing the report and adding the library to another project, by examples.
-- Size. test/large.py runs 146,000 statements, a chain of 1,000 samples, a ring of 200 publishers and
-  deals for 20,000 songs in a few seconds. Lines with the same song and terms are added up first.
-  These are slower, as measured by hand:
+- Size. test/large.py runs 146,000 statements, a file of 100,000 rows, a chain of 1,000 samples, a
+  ring of 200 publishers and deals for 20,000 songs in a few seconds. Lines with the same song, terms
+  and period are added up first. These are slower, as measured by hand:
   - Lines that nearly all differ. A million over 1,000 songs of two writers each, with 200
-    territories and 700 changes, took 7 s and 520 MB.
+    territories and 700 changes, took 7 s and 520 MB. As rows by month, they took 8 s.
+  - Very long files, since every row is kept. Ten million rows took 11 s and 6.5 GB.
+  - Periods that each cross many changes to their own terms. 5,000 that crossed 330 each took 17 s.
+  - Periods of many lengths, whose fractions grow long. 100,000 of up to ten years took 9 s.
   - A long forecast for many accounts, since each round lists them all. 1,460 dates for 8,000 took
     1.1 GB.
   - Publishers who take cuts from each other in a separate deal for each song. The search for loops

@@ -30,7 +30,11 @@ pub fn reconcile(case: Case) -> Report fails Refusal {
 }
 
 // The exact sum of the statements' amounts, as for checking a file against a remittance.
-pub fn total_of(statements: [Statement]) -> Amount { correction.total_of(statements) }
+pub fn total_of(statements: [Statement]) -> Amount {
+  claim result.units() == statements.sum(statement => statement.amount.units())
+
+  correction.total_of(statements)
+}
 
 // A case and its parts
 pub type Case = cases.Case

@@ -464,3 +464,19 @@ test "a case needs statements or files, and no files are no section" with scenar
     }
   })
 }
+
+const readme: Str = embed "../README.md"
+const tide: Str = embed "../examples/tide.json"
+const tide_rows: Str = embed "../examples/q2.csv"
+
+fn is_in_readme(lines: [Str]) -> Bool {
+  readme.contains(lines.map(line => if line == "" { "" } else { "    {line}" }).join("\n"))
+}
+
+test "the example with a file runs as README.md shows it" with scenarios {
+  expect is_in_readme(tide.lines()) and is_in_readme(tide_rows.lines())
+  files: List<(Str, [u8])> = [("examples/tide.json", tide), ("examples/q2.csv", tide_rows)]
+  scenarios.run(main, autostart: false, files: files, () => {
+    expect is_in_readme(run_command("examples/tide.json").stdout.lines()[..8])
+  })
+}
