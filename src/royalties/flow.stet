@@ -19,6 +19,9 @@ import ./terms { Name, Terms, Territory }
 pub data Revenue { song: Name, territory: Territory, period: Period, amount: Amount }
 
 fn Revenue.span(self) -> Span {
+  claim result.song == @song and result.territory == @territory
+  claim result.first == @period.first and result.last == @period.last
+
   Span { song: @song, territory: @territory, first: @period.first, last: @period.last }
 }
 

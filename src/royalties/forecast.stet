@@ -17,6 +17,10 @@ import ./terms { Name, Terms, Territory }
 pub data Income { song: Name, territory: Territory, date: Date, amount: Money }
 
 fn Income.revenue(self) -> Revenue {
+  claim result.song == @song and result.territory == @territory
+  claim result.period.first == @date.day_number() and result.period.last == @date.day_number()
+  claim result.amount.units() == amount.units_in(@amount.units)
+
   Revenue {
     song: @song,
     territory: @territory,
