@@ -33,11 +33,7 @@ pub proof fn cents_add(first: Int, second: Int) {
   ratio.parts_add(first, second, units_per_cent)
 }
 
-pub proof fn whole_cents(cents: Int) {
-  claim cents_in(units_in(cents)) == ratio.whole(cents)
-
-  ratio.has_one_form(ratio.whole(cents), units_in(cents), units_per_cent)
-}
+pub proof fn whole_cents(cents: Int) { claim cents_in(units_in(cents)) == ratio.whole(cents) }
 
 pub fn Amount.of(money: Money) -> Amount {
   claim result.units() == units_in(money.units)
@@ -83,9 +79,6 @@ pub spec fn is_nearest(cents: Int, units: Int) -> Bool {
 pub proof fn nearest_is_near(cents: Int, units: Int) {
   require is_nearest(cents, units)
   claim cents_in(units).is_near(cents)
-
-  ratio.rounding_of(units, units_per_cent)
-  ratio.near_is_rounded(cents_in(units))
 }
 
 // The nearest cent, with a half going away from zero. Returns none if a Money can't hold that.

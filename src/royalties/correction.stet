@@ -106,12 +106,7 @@ pub fn total_of(statements: [Statement]) -> Amount {
   claim result.units() == statements.sum(statement => statement.amount.units())
 
   var total = Amount.of(0)
-  for at, statement in statements {
-    invariant total.units() == statements[..at].sum(each => each.amount.units())
-
-    total = total.plus(statement.amount)
-  }
-
+  for statement in statements { total = total.plus(statement.amount) }
   total
 }
 

@@ -147,6 +147,7 @@ fn spread(ownership: Ownership, revenue: Revenue, edit kept: Tally) {
   var next: Int = days.first
   proof nothing_is_spread(terms, revenue, kept)
   while next <= days.last {
+    // Everyone has had their part of the days before `next`.
     invariant is_spread(terms, revenue, next, old kept, kept)
 
     spec before = kept

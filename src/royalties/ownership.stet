@@ -235,8 +235,6 @@ pub fn Ownership.standing_for(self, occasion: Occasion) -> Occasion {
   claim chain.are_alike(@terms, result, occasion) by { @cant_tell_apart(result, occasion) }
   claim every day: DayNumber {
     chain.are_alike(@terms, Occasion { ..result, day }, Occasion { ..occasion, day })
-  } by {
-    @cant_tell_apart(Occasion { ..result, day }, Occasion { ..occasion, day })
   }
 
   @occasions.standing_for(occasion)

@@ -104,7 +104,6 @@ fn StatementFile.read_rows(self, edit reader: csv.Reader) -> List<Statement> {
   layout = @columns.layout_in(reader.row)
   var statements = List<Statement>()
   while reader.next() {
-    invariant not reader.is_exact()
     invariant statements.size + rows_left(reader) == max(rows_left(old reader) - 1, 0)
 
     statements.push(@statement_in(reader.row, layout))

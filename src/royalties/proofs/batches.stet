@@ -86,7 +86,6 @@ proof fn batch_is_spread(
   span.all_is_handed_on(terms, batch.span())
   ratio.identities(batch.amount.value())
   amount.cents_add(done.sum(revenue => revenue.amount.units()), batch.amount.units())
-  prove kept_by(after, :everyone) == kept_by(before, :everyone).plus(batch.amount.value())
 
   one_more_revenue(terms, done, batch)
   prove every account: Account {

@@ -12,7 +12,6 @@ pub proof fn steady_days(terms: Terms, days: Span, from: DayNumber, end: Int, wh
   claim days.share_before(end, terms, whom)
     == days.share_before(from, terms, whom).plus(ratio.of(end - from, days.size()).times(daily))
 
-  unfold days.share_before(end, terms, whom)
   if end == from + 1 { return }
 
   (earlier, one_day) = (ratio.of(end - 1 - from, days.size()), ratio.of(1, days.size()))
@@ -37,7 +36,6 @@ pub proof fn all_is_handed_on(terms: Terms, days: Span) {
   }
 
   steady_days(terms, days, days.first, days.last + 1, :everyone)
-  unfold days.share_before(days.first, terms, :everyone)
   ratio.has_one_form(ratio.one(), days.size(), days.size())
   ratio.identities(ratio.one())
 }
@@ -80,8 +78,6 @@ proof fn same_share_for(terms: Terms, one: Span, other: Span, days: Int, whom: R
 
   claim one.share_before(end, terms, whom) == other.share_before(other_end, terms, whom)
 
-  unfold one.share_before(end, terms, whom)
-  unfold other.share_before(other_end, terms, whom)
   if days > 0 {
     same_share_for(terms, one, other, days - 1, whom)
     reach.same_share(terms, one.song, one.on(end - 1), other.on(other_end - 1), whom)

@@ -26,7 +26,6 @@ proof fn same_routes(
 
   prove has_payees_first(terms, order, later)
   all_end(terms, order, occasion)
-  all_end(terms, order, later)
   if order.find(start) is some(at) { same_by_position(terms, order, occasion, day, at, whom) }
 }
 
@@ -87,7 +86,6 @@ proof fn nothing_is_spread(terms: Terms, revenue: Revenue, kept: Tally) {
     kept_by(kept, whom) == kept_by(kept, whom)
       .plus(revenue.amount.value().times(days.share_before(days.first, terms, whom)))
   } by {
-    unfold days.share_before(days.first, terms, whom)
     ratio.identities(kept_by(kept, whom))
   }
 }
