@@ -157,8 +157,11 @@ fn scaled(text: Str, most_places: Int) -> Integer? {
   shift = try (exponent else "0").to_int()
   zeros = try shift.checked_add(most_places + whole.size - significant.size)
   if not (0 <= zeros <= big.max_decimal_digits) { return none }
-  Integer.parse_decimal("{significant}{"0".repeat(zeros)}")
+  sign = if text.starts_with("-") { "-" } else { "" }
+  Integer.parse_decimal("{sign}{significant.trim_start_chars(before_digits)}{"0".repeat(zeros)}")
 }
+
+const before_digits = ascii_set("-0")
 
 // Shows at least two places, and as many more as it takes to be exact.
 fn with_point(digits: Str, after_point: Int) -> Text {

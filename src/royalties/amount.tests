@@ -60,3 +60,8 @@ test "a rate multiplies the digits and adds the powers" (digits: i32, times: u16
   expect rate.convert("{digits}e-7") == amount("{digits * (Int(times) + 1)}e-10")
   expect par.convert("{digits}e-7") == amount("{digits}e-7")
 }
+
+test "zeros at either end of a number don't count as its digits" {
+  zeros = "0".repeat(6000)
+  expect Amount.read(each("-0.{zeros}1e6001", "-1{zeros}e-6000")) == Amount.of(-1.00)
+}
