@@ -1,10 +1,10 @@
 # Notes
 
 ## Open questions about the spec
-- **May a case list one file twice?** It's malformed, even under another path or with other `columns`,
-  since each of its rows would count twice. So a file can't yet supply two columns of amounts.
-- **May a statement file be outside the case's folder?** It may, by `..`, a link or a full path, since
-  the ticket sets no limit. So a case from someone else can have the command open any file you can.
+- **Should a row for "TIDE" be skipped when "Tide" is under `splits`?** By the ticket's words it would
+  be, but leaving out part of Tide's income could bill someone, against rule 8. So it's still refused as
+  a second spelling, until `titles` renames it. Other spellings of a skipped song can't move money, and
+  aren't refused: "Moss" and "MOSS" are listed as two skipped songs.
 
 ## Rules that must always hold
 1. A correction only moves money. For each song, the corrections sum to zero cents across all
@@ -21,7 +21,8 @@
 9. Listing the names that match nothing never changes an amount or refuses a case.
 10. However the same daily income is cut into lines, periods or files, in any order, no amount in the
     songs, balances or plan moves by a cent.
-11. Every row of every file counts exactly once, or there's no report.
+11. Every row of every file counts exactly once, either in a song's income or among the skipped songs,
+    or there's no report.
 12. A case in whole cents and single dates gets the report that it did before statements had
     fractions, periods and files.
 
@@ -36,6 +37,12 @@
 - A statement has a date, or a period whose first and last days both count. Its amount is spread evenly
   over the days, and each follows that day's old and new ownership. Listed payments cover the period.
 - Each row of a file is a statement that was paid as the old ownership says. Repeated rows all count.
+- Listing a file twice is malformed, even under another path or with other `columns`.
+- A file may be in any folder, by `..`, a link or a full path.
+- With `skip_other_songs`, a file's row is skipped if its song isn't under `splits` in `old` or `new`.
+  A song that's there with an empty list isn't skipped, and one that's only sampled or in a deal is.
+- A skipped song is listed even if its rows total zero. Each row counts toward the limit on a case's
+  money, ignoring its sign.
 - A row needs as many cells as the header, so a line of just spaces or commas is malformed. So is a
   quote inside a cell that isn't quoted, which may be the only sign that a cell was split.
 - Empty lines before a file's header are skipped when looking for a tab, but count in line numbers.
@@ -69,13 +76,15 @@
   probably misspelled. So are the deals of such a person, unless a split or a deal gives them a share.
 - Two songs, two people or two disputes are refused, naming both, if their names differ only in
   capitals (in any alphabet), invisible characters, the kind or number of spaces between words, how
-  an accent is encoded, or any mix of those. Names that differ by an accent are different.
+  an accent is encoded, or any mix of those. Names that differ by an accent are different. A skipped
+  song is only compared with the songs under `splits`.
 - "Weiß" is refused beside "Weiss", since "WEISS" is the capitals of both. So is "ﬁ" beside "fi", and
   "ς" beside "σ".
 - Turkish capitals count too, so "SILA" is refused beside "Sıla" or "Sila", and "İpek" beside "ipek".
   But "Sıla" and "Sila" are different names, and so are "İpek" and "Ipek".
 - Old terms are searched for names that match nothing even if `new` replaces them. A territory matches
-  if any statement or forecast line has it, whatever that line's song, date or amount.
+  if any statement or forecast line has it, whatever that line's song, date or amount, but a skipped
+  row matches nothing.
 - No publisher's cut is taken from a held share until it's released.
 - What a fund holds beyond its due is released before the first payday. If it owes more than it
   holds, the rest comes from its future income, with no recoupment rate.
