@@ -18,6 +18,7 @@ import ./src/royalties/reach
 import ./src/royalties/reconcile as cases
 import ./src/royalties/refusal
 import ./src/royalties/schedule
+import ./src/royalties/skipped
 import ./src/royalties/statement_file
 import ./src/royalties/terms
 import ./src/royalties/unmatched
@@ -62,6 +63,7 @@ pub type FileProblem = statement_file.FileProblem
 
 // A report and its parts
 pub type Report = cases.Report
+pub type SkippedSong = skipped.SkippedSong
 pub type SongCorrection = correction.SongCorrection
 pub type Line = correction.Line
 pub type Account = ownership.Account

@@ -19,7 +19,12 @@ pub data Statement {
   territory: Territory,
   period: Period,  // The amount is spread evenly over these days.
   amount: Amount,
-  paid: Payments? = none,  // If this is none, the amount was paid as the old ownership says.
+  paid: Payments? = none,      // If this is none, the amount was paid as the old ownership says.
+  is_skippable: Bool = false,  // If so, it's skipped, and not refused, if its song has no splits.
+}
+
+internal fn Statement.is_skipped(self, with_splits: Set<Name>) -> Bool {
+  @is_skippable and not with_splits.has(@song)
 }
 
 pub data WrittenStatement is Json {
@@ -194,16 +199,17 @@ pub spec fn correct_all(
     }
 }
 
-// Returns a correction for each song that has statements, in order of name.
+// Returns a correction for each song that has statements which aren't skipped, in order of name.
 pub fn correct(
   statements: [Statement],
   before: Ownership,
   after: Ownership,
+  with_splits: Set<Name>,  // A skippable statement only counts if it's for one of these songs.
 ) -> List<SongCorrection> {
   claim if succeeds { correct_all(result, statements, before.terms, after.terms) }
 
   check_amounts(statements)
-  by_song = statements.group_by(statement => statement.song)
+  by_song = counted_by_song(statements, with_splits)
   prove every song, own in by_song { identical(own, statements_of(song, statements)) }
   prove every _, own in by_song {
     every statement in own { statement.adds_up() }
@@ -219,6 +225,18 @@ pub fn correct(
   prove songs.all_distinct(each => each.song)
   prove every statement in statements { names.has(statement.song) }
   songs
+}
+
+// A `filter` and a `group_by` would copy each of what may be millions of statements twice.
+fn counted_by_song(statements: [Statement], with_splits: Set<Name>) -> Map<Name, List<Statement>> {
+  var by_song = Map<Name, List<Statement>>()
+  for statement in statements {
+    if not statement.is_skipped(with_splits) {
+      by_song.get_or_insert(statement.song, []).push(statement)
+    }
+  }
+
+  by_song
 }
 
 fn check_amounts(statements: [Statement]) {

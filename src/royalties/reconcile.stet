@@ -9,8 +9,9 @@ import ./ownership { Account, Ownership }
 import ./payout { Earnings, is_part_of }
 import ./plan { Balance, Payday, Plan, Round }
 import ./refusal { Refusal, Side }
+import ./skipped { SkippedSong }
 import ./spelling
-import ./terms { Terms }
+import ./terms { Name, Terms }
 import ./unmatched { Unmatched }
 
 const half: Share = Fraction.of(1, 2)
@@ -28,7 +29,12 @@ pub Case is Json {
   changes as "new"
 }
 
+internal fn Case.songs_with_splits(self) -> Set<Name> {
+  Set.of(@before.splits.keys() + @changes.splits.keys())
+}
+
 pub data Report {
+  skipped: List<SkippedSong>,
   songs: List<SongCorrection>,
   balances: List<Line>,  // each account's total over all of the songs
   plan: Plan,
@@ -135,7 +141,7 @@ pub fn reconcile(case: Case) -> Report fails Refusal {
   spelling.refuse_lookalikes(case)
   refuse_misspelled_changes(case)
 
-  songs = correction.correct(case.statements, before, after)
+  songs = correction.correct(case.statements, before, after, case.songs_with_splits())
   balances = correction.balances(songs)
   paydays = forecast.paydays(case.forecast, after)
   accounts = opening(balances, paydays)
@@ -146,7 +152,13 @@ pub fn reconcile(case: Case) -> Report fails Refusal {
   // Without this step, the claim that disputed money stays held takes a long search.
   proof release_keeps_it_held(planned.rounds[0], accounts, case.recoupment_rate)
   proof forecast.rounds_pay_it(planned.rounds[1..], accounts, paydays, case.forecast, after.terms)
-  Report { songs, balances, plan: planned, unmatched: unmatched.find(case) }
+  Report {
+    skipped: skipped.find(case),
+    songs,
+    balances,
+    plan: planned,
+    unmatched: unmatched.find(case),
+  }
 }
 
 // A fund is only left short if the funds took the whole release, which leaves people none to share.

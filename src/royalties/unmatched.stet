@@ -4,6 +4,7 @@ import ./reconcile { Case }
 import ./terms { Name, Split, Terms, Territory }
 
 // The names in the old and the new terms that match nothing. Each list is sorted, with no repeats.
+// A statement that's skipped is no match.
 pub data Unmatched {
   songs: List<Name>,             // Only deals name these.
   territories: List<Territory>,  // These are in a scope, but on no statement or forecast line.
@@ -85,8 +86,12 @@ fn unmatched_territories(case: Case) -> Set<Territory> {
     result.has(territory) == is_unmatched_territory(case, territory)
   }
 
+  with_splits = case.songs_with_splits()
   var territories = territories_in_scopes(case.before).union(territories_in_scopes(case.changes))
-  for statement in case.statements { territories.swap_remove(statement.territory) }
+  for statement in case.statements {
+    if not statement.is_skipped(with_splits) { territories.swap_remove(statement.territory) }
+  }
+
   for income in case.forecast { territories.swap_remove(income.territory) }
   territories
 }
@@ -94,8 +99,12 @@ fn unmatched_territories(case: Case) -> Set<Territory> {
 fn songs_with_income(case: Case) -> Set<Name> {
   claim every song: Name { result.has(song) == has_income(case, song) }
 
+  with_splits = case.songs_with_splits()
   var songs = Set<Name>()
-  for statement in case.statements { songs.add(statement.song) }
+  for statement in case.statements {
+    if not statement.is_skipped(with_splits) { songs.add(statement.song) }
+  }
+
   for income in case.forecast { songs.add(income.song) }
   songs
 }

@@ -1,0 +1,87 @@
+import json
+import ./correction { Payments, Statement }
+import ./period { Period }
+import ./reconcile { Report, reconcile }
+import ./refusal { Refusal }
+import ./terms { Terms, Territory }
+import ./unmatched { Unmatched }
+
+fn row(song: Name, written: Str, territory: Territory = "US") -> Statement {
+  Statement {
+    song,
+    territory,
+    period: Period.read("2025-06") else panic("that's a period"),
+    amount: Amount.read(written) else panic("that's an amount"),
+    is_skippable: true,
+  }
+}
+
+fn line(song: Name, written: Str) -> Statement {
+  Statement { ..row(song, written), is_skippable: false }
+}
+
+const alone = `{"splits": {"Tide": [{"owners": {"Mara": "100%"}}]}}`
+
+fn report_for(statements: List<Statement>, before: Str = alone, changes: Str = `{}`) -> Report {
+  reconcile(Case {
+    before: json.decode_strict<Terms>(before),
+    changes: json.decode_strict<Terms>(changes),
+    statements,
+  })
+}
+
+fn skipped_in(statements: List<Statement>, before: Str = alone) -> List<Text> {
+  report_for(statements, before).skipped.map(each => "{each.song} {each.rows} {each.amount}")
+}
+
+test "songs with no splits are listed once each, in order, and earn nothing" {
+  rows = [row("ash", "1"), row("Moss", "40"), row("Tide", "7"), row("Moss", "-40"), row("Elm", "2")]
+  expect skipped_in(rows) == ["Elm 1 2.00", "Moss 2 0.00", "ash 1 1.00"]
+  expect report_for(rows).songs.map(song => "{song.song} {song.income}") == ["Tide 7.00"]
+}
+
+test "a skipped song's total is rounded once, with a half going away from zero" {
+  (first, second, total) =
+    each(("0.0025", "0.0025", "0.01"), ("-0.0025", "-0.0025", "-0.01"), ("0.005", "-1e-20", "0.00"))
+  expect skipped_in([row("Moss", first), row("Moss", second)]) == ["Moss 2 {total}"]
+}
+
+test "a song is only skipped if it's under neither side's splits" {
+  expect report_for([row("Tide", "1")], `{}`, alone) fails Refusal.unowned(:before, _)
+  expect report_for([row("Tide", "1")], alone, `{"splits": {"Tide": []}}`) fails Refusal.unowned(
+    :after, _,
+  )
+
+  sampled = `{"splits": {"Tide": [{"samples": {"Moss": "100%"}}]}}`
+  expect skipped_in([row("Moss", "1")], sampled) == ["Moss 1 1.00"]
+  expect skipped_in([row("Moss", "1"), row("Tide", "1")], sampled) fails Refusal.unowned(:before, _)
+}
+
+test "a statement that isn't skippable is refused beside one that's skipped" {
+  expect report_for([row("Moss", "1"), line("Moss", each("1", "0"))]) fails Refusal.unowned(
+    :before, _,
+  )
+}
+
+test "skipped rows share the limit on a case's money, ignoring signs" {
+  expect skipped_in([row("Moss", "-1e16")]) == ["Moss 1 -10000000000000000.00"]
+  expect report_for([
+    row("Moss", "-1e16"),
+    row(each("Moss", "Elm", "Tide"), "1e-20"),
+  ]) fails Refusal.too_much_money
+  expect report_for([row("Moss", "9e16"), row("Moss", "9e16")]) fails Refusal.too_much_money
+}
+
+test "a statement keeps its number in a refusal, after a row that's skipped" {
+  unpaid = Statement { ..line("Tide", "1"), paid: Payments {} }
+  expect report_for([row("Moss", "1"), unpaid]) fails Refusal.unbalanced_statement(2, _, _)
+}
+
+test "a skipped row is no match for a deal's song or a scope's territory" {
+  terms = `
+    {"splits": {"Tide": [{"owners": {"Mara": "100%"}}]},
+      "deals": {"Mara": [{"songs": ["Moss"], "scope": {"territories": ["DE", "FR"]}}]}}
+    `
+  expect report_for([row("Moss", "1", "FR"), row("Tide", "1", "DE")], terms).unmatched
+    == Unmatched { songs: ["Moss"], territories: ["FR"] }
+}
