@@ -85,3 +85,21 @@ test "a skipped row is no match for a deal's song or a scope's territory" {
   expect report_for([row("Moss", "1", "FR"), row("Tide", "1", "DE")], terms).unmatched
     == Unmatched { songs: ["Moss"], territories: ["FR"] }
 }
+
+test "a writer isn't billed because a row that took her income back has other capitals" {
+  halved = `{"splits": {"Tide": [{"owners": {"Mara": "50%", "Theo": "50%"}}]}}`
+  title = each("TIDE", "Tide\u{200b}")
+  expect report_for(
+    [row("Tide", "100"), row(title, "-100")],
+    each(alone, `{}`),
+    halved,
+  ) fails Refusal.two_spellings("Tide", _)
+}
+
+test "a skipped song may look like another that has no splits" {
+  expect skipped_in([row("Moss", "1"), row("MOSS", "2"), row("Tıde", "3")])
+    == ["MOSS 1 2.00", "Moss 1 1.00", "Tıde 1 3.00"]
+
+  with_deal = `{"deals": {"Mara": [{"songs": ["Moss"]}]}}`
+  expect report_for([row("MOSS", "1")], with_deal).unmatched.songs == ["Moss"]
+}

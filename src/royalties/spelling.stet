@@ -9,11 +9,17 @@ import ./terms { Name, Terms }
 type Names { songs: Set<Name> = Set(), people: Set<Name> = Set(), disputes: Set<Name> = Set() }
 
 pub fn refuse_lookalikes(case: Case) {
-  var names = Names {}
+  with_splits = case.songs_with_splits()
+  var names = Names {}, skipped = Set<Name>()
   names.add_terms(case.before)
   names.add_terms(case.changes)
   for income in case.forecast { names.songs.add(income.song) }
   for statement in case.statements {
+    if statement.is_skipped(with_splits) {
+      skipped.add(statement.song)
+      continue
+    }
+
     names.songs.add(statement.song)
     if statement.paid is some(paid) {
       names.people.extend(paid.people.keys())
@@ -24,6 +30,10 @@ pub fn refuse_lookalikes(case: Case) {
   refuse_lookalikes_among(names.songs)
   refuse_lookalikes_among(names.people)
   refuse_lookalikes_among(names.disputes)
+
+  // Skipping "TIDE" would leave out some of Tide's income. No other spelling of a skipped song can
+  // move money, and a catalog may well have both an "Intro" and an "INTRO".
+  refuse_lookalikes_between(with_splits, skipped)
 }
 
 fn Names.add_terms(edit self, terms: Terms) {
@@ -55,6 +65,17 @@ fn refuse_lookalikes_among(names: Set<Name>) {
     }
 
     group.push(name)
+  }
+}
+
+fn refuse_lookalikes_between(names: Set<Name>, others: Set<Name>) {
+  if others.is_empty() { return }
+  groups = names.keys().group_by(name => rough_key(name))
+  for other in others {
+    group = groups.get(rough_key(other)) else continue
+    if group.first_where(name => are_one_name(name, other)) is some(first) {
+      fail Refusal.two_spellings(first, other)
+    }
   }
 }
 
