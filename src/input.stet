@@ -20,7 +20,7 @@ WrittenCase is Json {
   changes as "new"
 }
 
-// What a file added to the case.
+// All of a file's rows, including any that are skipped.
 pub data FileTotal { file: Text, rows: Int, exact: Amount }
 
 // Only call this once the case has been accepted.

@@ -1,11 +1,12 @@
 // Writes a report as JSON, for another program to read.
 import json { Json }
 import time { Date }
-import /song_splits { Account, Balance, Line, Money, Payout, Report, Unmatched }
+import /song_splits { Account, Balance, Line, Money, Payout, Report, SkippedSong, Unmatched }
 import ./input { FileTotal }
 
 data ReportView is Json {
   files: List<FileView>?,
+  skipped: List<SkippedSong>?,
   songs: List<SongView>,
   balances: List<LineView>,
   plan: List<RoundView>,
@@ -25,6 +26,7 @@ pub fn render(files: [FileTotal], report: Report) -> Text {
     files.map(each => FileView { file: each.file, rows: each.rows, amount: each.amount() })
   view = ReportView {
     files: if files.is_empty() { none } else { file_views },
+    skipped: if report.skipped.is_empty() { none } else { report.skipped },
     songs: report.songs.map(song => SongView {
       song: song.song,
       income: song.income,

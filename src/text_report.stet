@@ -1,7 +1,7 @@
 // Lays a report out as tables, for a person to read.
 import printf
 import unicode
-import /song_splits { Line, Money, Plan, Report, Round, Unmatched }
+import /song_splits { Line, Money, Plan, Report, Round, SkippedSong, Unmatched }
 import ./input { FileTotal }
 
 pub fn render(files: [FileTotal], report: Report) -> Text {
@@ -9,6 +9,7 @@ pub fn render(files: [FileTotal], report: Report) -> Text {
     lines_table("{song.song}, which earned {plain(song.income)}", song.lines)
   })
 
+  if not report.skipped.is_empty() { sections.insert(0, skipped_table(report.skipped)) }
   if not files.is_empty() { sections.insert(0, files_table(files)) }
   sections.push(lines_table("All songs (+ is owed money, - was overpaid)", report.balances))
   sections.append(report.plan.rounds.filter_map(round => round_table(round)))
@@ -21,6 +22,12 @@ fn files_table(files: [FileTotal]) -> Text {
   rows: List<List<Text>> =
     files.map(each => [each.file, each.rows.with_commas(), plain(each.amount())])
   section("Statement files", ["", "rows", "amount"], rows)
+}
+
+fn skipped_table(songs: [SkippedSong]) -> Text {
+  rows: List<List<Text>> =
+    songs.map(each => [each.song, each.rows.with_commas(), plain(each.amount)])
+  section("Skipped songs (no splits in this case)", ["", "rows", "amount"], rows)
 }
 
 fn lines_table(title: Str, lines: [Line]) -> Text {

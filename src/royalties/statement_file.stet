@@ -14,6 +14,7 @@ pub data StatementFile is Json {
   columns: Headers,
   rate: Rate = amount.par,
   titles: Map<Text, Text> = Map(),  // the song that each of these titles stands for
+  skip_other_songs: Bool = false,   // whether its statements are skippable
 }
 
 pub data Headers is Json { song: Text, territory: Text, period: Text, amount: Text }
@@ -151,5 +152,5 @@ fn StatementFile.statement_in(self, row: [Text], layout: Layout) -> Statement {
     fail layout.amount.has(if e is :too_large { :too_much_money } else { :not_an_amount })
   }
 
-  Statement { song, territory, period, amount: converted }
+  Statement { song, territory, period, amount: converted, is_skippable: @skip_other_songs }
 }
