@@ -41,6 +41,19 @@ def report_for(case, seconds=None):
     return report
 
 
+def report_for_rows(case, table):
+    """Runs a case beside a rows.csv that holds the table."""
+    with tempfile.TemporaryDirectory() as folder:
+        Path(folder, "case.json").write_text(json.dumps(case))
+        with open(Path(folder, "rows.csv"), "w", newline="") as file:
+            csv.writer(file).writerows(table)
+        output = subprocess.check_output(
+            [os.environ["PROGRAM"], "--json", Path(folder, "case.json")], timeout=30
+        )
+
+    return json.loads(output, parse_float=Decimal)
+
+
 def check_due(report, expected):
     (song,) = report["songs"]
     due = {each["account"]["person"]: int(each["due"] * 100) for each in song["lines"]}
@@ -153,15 +166,7 @@ def a_catalog_from_a_distributors_file():
         "new": {"splits": {f"S{at}": splits(at) for at in range(songs)}},
         "statement_files": [{"file": "rows.csv", "rate": rate, "columns": columns}],
     }
-    with tempfile.TemporaryDirectory() as folder:
-        Path(folder, "case.json").write_text(json.dumps(case))
-        with open(Path(folder, "rows.csv"), "w", newline="") as file:
-            csv.writer(file).writerows(table)
-        output = subprocess.check_output(
-            [os.environ["PROGRAM"], "--json", Path(folder, "case.json")], timeout=30
-        )
-
-    report = json.loads(output, parse_float=Decimal)
+    report = report_for_rows(case, table)
     total = Decimal(round(sum(income.values()))) / 100
     assert report["files"] == [{"file": "rows.csv", "rows": rows, "amount": total}]
     assert len(report["songs"]) == songs
@@ -174,8 +179,36 @@ def a_catalog_from_a_distributors_file():
         check_due({"songs": [song]}, {**expected, "Theo": third} if third else expected)
 
 
+def one_song_out_of_a_catalog():
+    """Only S7 has splits, and some 20,000 other songs are skipped."""
+    rng = random.Random(2)
+    table, rows, cents = [["Title", "Country", "Month", "Net"]], Counter(), Counter()
+    for at in range(100_000):
+        song = f"S{rng.randrange(20_000)}" if at % 10 else "S7"
+        amount = f"{rng.randrange(-10**19, 10**20)}E-20"
+        table.append([song, rng.choice(TERRITORIES), "2024-Q1", amount])
+        rows[song] += 1
+        cents[song] += 108 * Fraction(amount)
+
+    columns = {"song": "Title", "territory": "Country", "period": "Month", "amount": "Net"}
+    file = {"file": "rows.csv", "rate": "1.08", "columns": columns, "skip_other_songs": True}
+    report = report_for_rows({
+        "old": {"splits": {"S7": [{"owners": {"Mara": "100%"}}]}},
+        "new": {"splits": {"S7": [{"owners": {"Mara": "2/3", "Theo": "1/3"}}]}},
+        "statement_files": [file],
+    }, table)
+    total = Decimal(round(sum(cents.values()))) / 100
+    assert report["files"] == [{"file": "rows.csv", "rows": 100_000, "amount": total}]
+    assert report["skipped"] == [
+        {"song": song, "rows": rows[song], "amount": Decimal(round(cents[song])) / 100}
+        for song in sorted(rows.keys() - {"S7"})
+    ]
+    check_due(report, {"Mara": cents["S7"] * 2 / 3, "Theo": cents["S7"] / 3})
+
+
 two_years_of_daily_statements()
 a_catalog_from_a_distributors_file()
+one_song_out_of_a_catalog()
 a_thousand_samples_deep()
 a_ring_of_publishers()
 two_publishers_of_one_catalog()

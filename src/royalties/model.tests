@@ -9,8 +9,9 @@ import ./fraction { Fraction, Share }
 import ./money { Money }
 import ./ownership { Account }
 import ./period { Period }
-import ./reconcile { Case, reconcile }
+import ./reconcile { Case, Report, reconcile }
 import ./refusal { Refusal }
+import ./skipped { SkippedSong }
 import ./statement_file { Headers, StatementFile }
 import ./terms { Deal, Name, Scope, Split, Terms, Territory }
 
@@ -574,6 +575,37 @@ test "however the same daily income is cut into lines, periods or files, no cent
   cut = each(sales.size / 2, sales.size)
   statements = whole.statements[cut..] + as_daily_rows(sales[..cut], sliver).reversed()
   expect reconcile(Case { ..whole, statements }) == reconcile(whole)
+}
+
+// Where a sale was written. Another song's is in a file that skips, under a title with no splits.
+type Source = own_line | skipping_file | other_song
+
+fn Sale.other_title(self) -> Name { "Other {@song}" }
+
+test "each row counts once, in a song or among the skipped, and those move no cent" (
+  first: Draft,
+  second: Draft,
+  rows: List<(Sale, Source)>,
+) {
+  (before, after) = (first.book(false), second.book(false))
+  kept = rows.filter(row => row.1 != :other_song).map(row => row.0)
+  others = rows.filter(row => row.1 == :other_song).map(row => row.0)
+  forecast = forecast_of(as_future(kept))
+
+  var case = Case { ..case_of(before, after, rows.map(row => row.0)), forecast }
+  for at, (sale, source) in rows {
+    case.statements[at].is_skippable = source != :own_line
+    if source == :other_song { case.statements[at].song = sale.other_title() }
+  }
+
+  expected = Set.of(others.map(sale => sale.other_title())).keys().sorted().map(song => {
+    own = others.filter(sale => sale.other_title() == song)
+    cents = to_nearest_cent(own.sum(sale => sale.in_eighths()))
+    SkippedSong { song, rows: own.size, amount: Money.units(cents) }
+  })
+
+  without_others = reconcile(Case { ..case_of(before, after, kept), forecast })
+  expect reconcile(case) == Report { ..without_others, skipped: expected }
 }
 
 // Adds a misspelling of each song and territory that the terms are limited to. Each has its own,
