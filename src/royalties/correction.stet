@@ -199,6 +199,10 @@ pub spec fn correct_all(
     }
 }
 
+pub spec fn counted(statements: [Statement], with_splits: Set<Name>) -> [Statement] {
+  statements.filter(statement => not statement.is_skipped(with_splits))
+}
+
 // Returns a correction for each song that has statements which aren't skipped, in order of name.
 pub fn correct(
   statements: [Statement],
@@ -206,11 +210,12 @@ pub fn correct(
   after: Ownership,
   with_splits: Set<Name>,  // A skippable statement only counts if it's for one of these songs.
 ) -> List<SongCorrection> {
-  claim if succeeds { correct_all(result, statements, before.terms, after.terms) }
+  claim if succeeds {
+    correct_all(result, counted(statements, with_splits), before.terms, after.terms)
+  }
 
   check_amounts(statements)
   by_song = counted_by_song(statements, with_splits)
-  prove every song, own in by_song { identical(own, statements_of(song, statements)) }
   prove every _, own in by_song {
     every statement in own { statement.adds_up() }
   }
@@ -223,14 +228,24 @@ pub fn correct(
   }
 
   prove songs.all_distinct(each => each.song)
-  prove every statement in statements { names.has(statement.song) }
+  prove every statement in counted(statements, with_splits) { names.has(statement.song) }
   songs
+}
+
+spec fn are_by_song(groups: Map<Name, List<Statement>>, statements: [Statement]) -> Bool {
+  (every statement in statements { groups.has(statement.song) }) and every song, own in groups {
+    not own.is_empty() and identical(own, statements_of(song, statements))
+  }
 }
 
 // A `filter` and a `group_by` would copy each of what may be millions of statements twice.
 fn counted_by_song(statements: [Statement], with_splits: Set<Name>) -> Map<Name, List<Statement>> {
+  claim are_by_song(result, counted(statements, with_splits))
+
   var by_song = Map<Name, List<Statement>>()
-  for statement in statements {
+  for at, statement in statements {
+    invariant are_by_song(by_song, counted(statements[..at], with_splits))
+
     if not statement.is_skipped(with_splits) {
       by_song.get_or_insert(statement.song, []).push(statement)
     }

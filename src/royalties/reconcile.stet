@@ -29,7 +29,20 @@ pub Case is Json {
   changes as "new"
 }
 
+pub spec fn Case.skips(self, statement: Statement) -> Bool {
+  statement.is_skippable
+    and not (@before.splits.has(statement.song) or @changes.splits.has(statement.song))
+}
+
+pub spec fn Case.counted(self) -> [Statement] {
+  @statements.filter(statement => not @skips(statement))
+}
+
 internal fn Case.songs_with_splits(self) -> Set<Name> {
+  claim every song: Name {
+    result.has(song) == (@before.splits.has(song) or @changes.splits.has(song))
+  }
+
   Set.of(@before.splits.keys() + @changes.splits.keys())
 }
 
@@ -79,11 +92,25 @@ pub fn reconcile(case: Case) -> Report fails Refusal {
 
   // The songs follow from the statements and the terms, and the balances from the songs.
   claim if succeeds {
-    correction.correct_all(result.songs, case.statements, case.before, corrected)
+    correction.correct_all(result.songs, case.counted(), case.before, corrected)
   }
 
   claim if succeeds { correction.are_totals_of(result.balances, result.songs) }
   claim if succeeds { net(result.balances) == 0 }
+
+  // The statements that those leave out are listed, and no song with splits loses any income.
+  claim if succeeds { skipped.are_listed(result.skipped, case) }
+  claim if succeeds {
+    every each in result.skipped { not corrected.splits.has(each.song) }
+  }
+
+  // No statement is lost, and none is skipped unless the case asks.
+  claim if succeeds {
+    every statement in case.statements {
+      (any each in result.songs { each.song == statement.song })
+        or (statement.is_skippable and any each in result.skipped { each.song == statement.song })
+    }
+  }
 
   // Flawed ownership never gets a report.
   claim if succeeds {
@@ -141,7 +168,9 @@ pub fn reconcile(case: Case) -> Report fails Refusal {
   spelling.refuse_lookalikes(case)
   refuse_misspelled_changes(case)
 
-  songs = correction.correct(case.statements, before, after, case.songs_with_splits())
+  with_splits = case.songs_with_splits()
+  songs = correction.correct(case.statements, before, after, with_splits)
+  prove identical(correction.counted(case.statements, with_splits), case.counted())
   balances = correction.balances(songs)
   paydays = forecast.paydays(case.forecast, after)
   accounts = opening(balances, paydays)

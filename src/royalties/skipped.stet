@@ -2,28 +2,83 @@
 // others can be skipped, and the report lists them, so that all of the file's money is accounted
 // for.
 import ./amount { Amount }
+import ./correction { Statement }
 import ./money { Money }
 import ./reconcile { Case }
 import ./terms { Name }
 
 pub data SkippedSong { song: Name, rows: Int, amount: Money }
 
-data Total { rows: Int = 0, exact: Amount = Amount.of(0) }
+spec fn rows_of(song: Name, statements: [Statement], case: Case) -> Int {
+  statements.count(each => each.song == song and case.skips(each))
+}
+
+spec fn units_of(song: Name, statements: [Statement], case: Case) -> Int {
+  statements.sum(each => if each.song == song and case.skips(each) {
+    each.amount.units()
+  } else {
+    0
+  })
+}
+
+// Whether these are just the songs on the skipped statements, once each and in order, with how many
+// of those each has and what they total.
+pub spec fn are_listed(songs: [SkippedSong], case: Case) -> Bool {
+  songs.map(each => each.song).is_sorted()
+    and songs.all_distinct(each => each.song)
+    and (every statement in case.statements {
+      if case.skips(statement) {
+        any each in songs { each.song == statement.song }
+      }
+    })
+    and every each in songs {
+      each.rows > 0
+        and each.rows == rows_of(each.song, case.statements, case)
+        and amount.is_nearest(each.amount.units, units_of(each.song, case.statements, case))
+    }
+}
 
 // Returns the skipped songs in order of name. Only call this once the case's amounts are accepted.
 pub fn find(case: Case) -> List<SkippedSong> {
+  claim are_listed(result, case)
+
   totals = totals_by_song(case)
-  totals.keys().sorted().map(song => SkippedSong {
+  names = totals.keys().sorted()
+  prove every statement in case.statements {
+    if case.skips(statement) { totals.has(statement.song) and names.has(statement.song) }
+  }
+
+  songs = names.map(song => SkippedSong {
     song,
     rows: totals[song].rows,
     amount: totals[song].exact.rounded() else panic("a case's money fits in an Int"),
   })
+
+  prove songs.map(each => each.song) == names
+  songs
+}
+
+data Total { rows: Int = 0, exact: Amount = Amount.of(0) }
+
+spec fn are_totals_of(totals: Map<Name, Total>, statements: [Statement], case: Case) -> Bool {
+  every song: Name {
+    (rows, units) = (rows_of(song, statements, case), units_of(song, statements, case))
+    if totals.get(song) is some(total) {
+      rows > 0 and total.rows == rows and total.exact.units() == units
+    } else {
+      rows == 0 and units == 0
+    }
+  }
 }
 
 fn totals_by_song(case: Case) -> Map<Name, Total> {
+  claim are_totals_of(result, case.statements, case)
+
   with_splits = case.songs_with_splits()
   var totals = Map<Name, Total>()
-  for statement in case.statements {
+  for at, statement in case.statements {
+    invariant are_totals_of(totals, case.statements[..at], case)
+
     if statement.is_skipped(with_splits) {
       edit total = totals.get_or_insert(statement.song, Total {})
       total = Total { rows: total.rows + 1, exact: total.exact.plus(statement.amount) }

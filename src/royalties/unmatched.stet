@@ -34,7 +34,7 @@ spec fn has_scope_for(terms: Terms, territory: Territory) -> Bool {
 }
 
 spec fn has_income(case: Case, song: Name) -> Bool {
-  case.statements.any(statement => statement.song == song)
+  case.statements.any(statement => statement.song == song and not case.skips(statement))
     or case.forecast.any(income => income.song == song)
 }
 
@@ -46,7 +46,7 @@ spec fn is_unmatched_song(case: Case, song: Name) -> Bool {
 
 spec fn is_unmatched_territory(case: Case, territory: Territory) -> Bool {
   (has_scope_for(case.before, territory) or has_scope_for(case.changes, territory))
-    and not case.statements.any(statement => statement.territory == territory)
+    and not case.statements.any(each => each.territory == territory and not case.skips(each))
     and not case.forecast.any(income => income.territory == territory)
 }
 
