@@ -219,6 +219,8 @@ fn follow(
 
   for at, stop in reverse order {
     invariant every waiting, _ in arrived { order[..at].has(waiting) }
+
+    // Passing money on doesn't change what anyone will have in the end.
     invariant every whom: Recipients {
       in_the_end(terms, occasion, kept, arrived, whom)
         == kept_by(old kept, whom).plus(income.value().times(reach.share(terms, origin, whom)))

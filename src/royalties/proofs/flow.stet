@@ -73,8 +73,6 @@ proof fn nothing_on_its_way(terms: Terms, occasion: Occasion, kept: Tally, arriv
   require arrived.is_empty()
   claim every whom: Recipients {
     in_the_end(terms, occasion, kept, arrived, whom) == kept_by(kept, whom)
-  } by {
-    unfold in_the_end(terms, occasion, kept, arrived, whom)
   }
 }
 
@@ -97,6 +95,8 @@ proof fn arrival(
 
   was = on_its_way(terms, occasion, before, whom)
   now = on_its_way(terms, occasion, after, whom)
+
+  // Without this step, the proof takes a long search.
   unfold tally.is_added(before, after, stop, amount)
   if before.position(stop) is some(at) {
     ratio.distributes(before[stop].value(), amount, share)

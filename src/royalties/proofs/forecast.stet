@@ -36,6 +36,7 @@ proof fn round_pays(round: Round, day: Payday, incomes: [Income], terms: Terms) 
 
   entries = day.earned.entry_list()
 
+  // Each entry belongs to just one of the accounts.
   prove every entry in entries {
     accounts.sum(account => cell(account, entry)) == entry.value.units
   } by {

@@ -213,8 +213,10 @@ pub proof fn rounded_step_is_near(start: Ratio, step: Ratio) {
   from = of(1, 2).plus(start)
   plus_regroups(of(1, 2), start, step)
 
-  // The two floors differ by the step's floor or its ceiling, and either is near it.
+  // The two floors differ by the step's floor or its ceiling.
   rounded_sum(from, step)
+
+  // Either of those is near the step.
   near_is_rounded(step)
 }
 
