@@ -38,6 +38,9 @@ field are left out. The library gives both lists in a Report's `unmatched`.
 It exits with 1 if the case is refused, 2 if it or one of its files can't be read or has a malformed
 value, and 3 if the report can't be written.
 
+**A case can make the command open any file that you can,** since its statement files may be in any
+folder. Look at the `statement_files` of a case from someone else before you run it.
+
 ## A case
 It needs `statements`, `statement_files` or both. The rest can be left out.
 
@@ -116,11 +119,47 @@ section and the field are left out.
 | `columns` | The headers of the `song`, `territory`, `period` and `amount`, each of which must appear once. Other columns are ignored |
 | `rate` | Optional. A positive decimal of up to 10 places, which multiplies each amount exactly to give the case's currency |
 | `titles` | Optional. The song that each of these titles stands for, on an exact match |
+| `skip_other_songs` | Optional, and `false` by default. If it's `true`, rows for songs with no splits are [skipped](#skipping-other-songs) |
 
 Each row is a statement that was paid as `old` says, and repeated rows all count. A period is written
 `2025-06-30`, `2025-06` or `2025-Q2`, and an amount as in JSON, so `1,234.50` is malformed. One bad row
 means no report, and the message names its file, its line and any column that's at fault. A file can
 only be listed once.
+
+### Skipping other songs
+A file may have your whole catalog, and one song with no split gets the case refused. To correct just
+some songs, put `"skip_other_songs": true` in the file's entry. A row is then skipped if its song, after
+`titles`, isn't under `splits` in either `old` or `new`. With that setting, and these rows added to q2.csv:
+
+    Hum,Moss,FR,2025-05,40
+    Hum,Ember,US,2025-Q2,1820
+    Hum,Moss,US,2025-06,-15
+
+the file's total still has every row, and Tide's part of the report is as before:
+
+    Statement files
+              rows    amount
+      q2.csv     6  3,083.40
+
+    Skipped songs (no splits in this case)
+             rows    amount
+      Ember     1  1,965.60
+      Moss      2     27.00
+
+    Tide, which earned 1,090.80
+
+Each skipped song appears once, with its rows and its total over all the files, after their rates. That's
+rounded once, as a song's income is, so the amounts shown may not add up to the files' to the cent. In
+the JSON, `"skipped":[{"song":"Ember","rows":1,"amount":1965.60},…]` comes after `files`. If nothing is
+skipped, the section and the field are left out.
+
+- A skipped row adds nothing to the songs, balances or plan, and isn't a match for a deal's song or a
+  scope's territory. It still has to be well formed, and counts toward the limit on a case's money.
+- Lines under `statements` and `forecast` are never skipped.
+- A row for "TIDE" is still refused as a second spelling of "Tide", unless `titles` renames it. But
+  "Moss" and "MOSS", which have no splits, are listed as two skipped songs.
+- **Read the list for income that belongs in the correction.** "TIDE (Live)" is skipped unless `titles`
+  renames it, and a song that samples Tide is skipped unless you give its split.
 
 ## The library
 Add it to a Stet project with `stet add DIR music/song_splits`, and write `import music/song_splits`.
@@ -132,6 +171,10 @@ are a Case's `before` and `changes`.
 A `Statement` has a `Period`, from `Period.on`, `Period.of` or `Period.read`, and an exact `Amount`,
 from `Amount.of` or `Amount.read`. A `StatementFile` holds the settings above. Its `statements` turns a
 file's text into statements or fails with a `FileError`, and `total_of` adds them up.
+
+With `skip_other_songs`, it still returns every row, and sets `is_skippable` on each. Put them all in the
+Case. `reconcile` skips those whose songs have no splits, and gives a `SkippedSong` for each such song in
+the Report's `skipped`. A statement's JSON has no `is_skippable`, so a Case that's saved as JSON loses it.
 
 ## What's proved
 These hold for every report that `reconcile` returns. An account's *exact share* of some income is
@@ -148,7 +191,13 @@ on each day. [chain.stet](src/royalties/chain.stet), [reach.stet](src/royalties/
 - A disputed share, in a split or a deal, goes to its fund, and from there to nobody. Each owner or
   publisher beside it still gets their whole share, less the cuts in their own deal.
 
-**The songs and the balances:**
+**The skipped songs:**
+- Each statement counts exactly once, either in a song's income or among the skipped songs. It's skipped
+  just when it's skippable and its song is under neither the old nor the new splits.
+- The skipped songs are listed once each and sorted. Each has the number of its skipped statements and
+  their exact sum, rounded as a song's income is.
+
+**The songs and the balances,** from the statements that aren't skipped:
 - Each song on the statements appears once, and its income is the exact sum of its statements, rounded
   to the nearest cent, with a half going away from zero. Its paid and due columns each total that.
 - What an account is due for a song is within a cent of its exact share by the corrected ownership.
@@ -175,7 +224,8 @@ on each day. [chain.stet](src/royalties/chain.stet), [reach.stet](src/royalties/
 
 **The names that match nothing:**
 - The report lists just those songs and territories, from the old and the new terms, once each and
-  sorted. All that's said above of the amounts holds whether or not there are any.
+  sorted. A skipped statement is no match. All that's said above of the amounts holds whether or not
+  there are any.
 
 **Files:**
 - A file gives as many statements as the CSV reader finds rows after the header, or it fails. What
@@ -200,6 +250,9 @@ on each day. [chain.stet](src/royalties/chain.stet), [reach.stet](src/royalties/
   same cases.
 - That the order of the statements and the terms doesn't move a cent, on the same cases. Nor does
   adding names that match nothing to the terms' lists, and those cases are still accepted.
+- That adding skipped rows changes nothing in a report but its skipped songs, on the same cases.
+- That only the rows of a file with `skip_other_songs` are skippable, that skipped rows count toward the
+  limit on money, and that a second spelling of a song with splits isn't skipped, by examples.
 - That names which differ only in capitals are refused, for each letter in Unicode, for generated
   mixes of the awkward ones, and at each place where a name can go.
 - Reading amounts, rates, periods and files, converting by a rate, renaming titles, and that the command
@@ -207,12 +260,13 @@ on each day. [chain.stet](src/royalties/chain.stet), [reach.stet](src/royalties/
 - That income is refused if it meets no split on one of its days, by examples.
 - The reasons given for refusals, the limits on names and amounts, misspelled changes, names that look
   alike, reading a case, printing the report and adding the library to another project, by examples.
-- Size. test/large.py runs 146,000 statements, a file of 100,000 rows, a chain of 1,000 samples, a
+- Size. test/large.py runs 146,000 statements, two files of 100,000 rows, a chain of 1,000 samples, a
   ring of 200 publishers and deals for 20,000 songs in a few seconds. Lines with the same song, terms
   and period are added up first. These are slower, as measured by hand:
   - Lines that nearly all differ. A million over 1,000 songs of two writers each, with 200
     territories and 700 changes, took 7 s and 520 MB. As rows by month, they took 8 s.
-  - Very long files, since every row is kept. Ten million rows took 11 s and 6.5 GB.
+  - Very long files, since every row is kept. Ten million rows took 12 s and 6.7 GB, or 6 s and
+    4.5 GB if nearly all were skipped.
   - Periods that each cross many changes to their own terms. 5,000 that crossed 330 each took 17 s.
   - Periods of many lengths, whose fractions grow long. 100,000 of up to ten years took 9 s.
   - A long forecast for many accounts, since each round lists them all. 1,460 dates for 8,000 took

@@ -633,3 +633,8 @@ test "the example with a file runs as README.md shows it" with scenarios {
     expect is_in_readme(run_command("examples/tide.json").stdout.lines()[..8])
   })
 }
+
+test "the example of skipping runs as README.md shows it" with scenarios {
+  expect is_in_readme(other_songs.lines())
+  expect is_in_readme(run_files(skipping(tide), tide_rows + other_songs).stdout.lines()[..10])
+}
