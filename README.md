@@ -188,12 +188,14 @@ on each day. [chain.stet](src/royalties/chain.stet), [reach.stet](src/royalties/
 - Nothing loops, for any song in any territory on any day, even where no income would reach it.
 - Two splits or two deals that are equally specific never apply to the same share at once.
 - The chain hands on all of the income that enters it.
-- A disputed share, in a split or a deal, goes to its fund, and from there to nobody. Each owner or
-  publisher beside it still gets their whole share, less the cuts in their own deal.
+- A disputed share, in a split or a deal, goes to its fund. Only the plan takes money out of a fund, and
+  only if it was overpaid. Each owner or publisher beside it still gets their whole share, less the cuts
+  in their own deal.
 
 **The skipped songs:**
 - Each statement counts exactly once, either in a song's income or among the skipped songs. It's skipped
-  just when it's skippable and its song is under neither the old nor the new splits.
+  if it's marked `is_skippable` and its song is under neither the old nor the new splits, and never
+  otherwise.
 - The skipped songs are listed once each and sorted. Each has the number of its skipped statements and
   their exact sum, rounded as a song's income is.
 
@@ -205,7 +207,8 @@ on each day. [chain.stet](src/royalties/chain.stet), [reach.stet](src/royalties/
   statements by the old ownership. It's only left out if both are exactly zero.
 - Its balance for that song is less than a cent from the difference of those two exact amounts. So
   it's zero if they're equal, and rounding never turns a gain into a debt, or a debt into a gain.
-- Each account has one total, which is the sum of its lines in the songs.
+- Each account has one total, which is the sum of its lines in the songs. So a total may be out by a
+  cent for each song, and a tiny gain over several songs can show as a debt.
 - The balances sum to zero cents, for each song and over all songs.
 
 **The plan:**
@@ -224,22 +227,25 @@ on each day. [chain.stet](src/royalties/chain.stet), [reach.stet](src/royalties/
 
 **The names that match nothing:**
 - The report lists just those songs and territories, from the old and the new terms, once each and
-  sorted. A skipped statement is no match. All that's said above of the amounts holds whether or not
-  there are any.
+  sorted. A skipped statement doesn't count as a match. The rules above hold whether or not any names
+  are listed.
 
-**Files:**
-- A file gives as many statements as the CSV reader finds rows after the header, or it fails. What
-  each statement holds, and the removal of spaces around quotes beforehand, are only tested.
+**Files,** which are read before `reconcile` is called:
+- Each row that the CSV reader finds after the header becomes one statement, or the file is rejected.
 - `total_of` is the exact sum of the statements.
 
 ## Where the proofs stop
-- But for those two, they start from a `Case` and end at a `Report`, so they don't cover reading or
-  printing, or the helpers `payable`, `active_payouts`, `open_balances` and `Unmatched.is_empty`.
+- Apart from the two rules for files, they start from a `Case` and end at a `Report`. They don't cover
+  reading or saving a case, printing a report, or the helpers `payable`, `active_payouts`,
+  `open_balances` and `Unmatched.is_empty`.
+- So the rule that every row of a file counts exactly once is only partly proved. Preparing the text for
+  the CSV reader, reading each row's values, marking it as skippable and getting it into the case are
+  only tested.
 - They don't say that a sound case gets a report. A refusal, a panic or a call that never ends would
   break none of them.
 - A few things are checked on every call, and would panic if they were wrong: that reducing a
   fraction leaves no remainder, that amounts fit in 64 bits, that nobody's forecast earnings are
-  negative, and that the payees of accepted ownership can be visited in order, once each.
+  negative, and that each step of the chain is worked out once, after all the steps that pay it.
 
 ## What's only tested
 - That sound cases are accepted, against a plain model on generated cases. Those have listed
