@@ -618,6 +618,44 @@ test "a skipped song can't send control characters to the terminal" with scenari
   expect rows_under("Skipped songs", printed) == ["Mo\u{fffd}ss 1 1.08"]
 }
 
+// Tide was all Mara's, and half of it was always Theo's.
+const halved = `
+  "old": {"splits": {"Tide": [{"owners": {"Mara": "100%"}}]}},
+  "new": {"splits": {"Tide": [{"owners": {"Mara": "50%", "Theo": "50%"}}]}}
+  `
+
+// Runs that correction on a q2.csv, whose entry has these settings too.
+fn run_halved(rows: Str, settings: Str = "") -> CommandResult {
+  run_files(
+    "\{{halved}, \"statement_files\": [\{\"file\": \"q2.csv\", {settings}{columns}}]}",
+    rows,
+  )
+}
+
+// A file with a row of 100 for Tide on each of these albums.
+fn with_albums(cells: [Str]) -> Text {
+  rows = cells.map(cell => "Tide,{cell},US,2025-06,100\n")
+  "Title,Album,Country,Month,Net\n{rows.join("")}"
+}
+
+fn unclosed_on(line: Int) -> CommandResult {
+  malformed("q2.csv, line {line}: a quote isn't closed on its line")
+}
+
+test "two stray quotes don't hide the rows between them" with scenarios {
+  rows = with_albums([`"Low Water`, "LP", `Tide 12"`][..each(3, 1)])
+  expect run_halved(rows.replace(",", each(",", "\t")).replace("\n", each("\n", "\r\n")))
+    == unclosed_on(2)
+}
+
+test "a cell can have quotes and commas, but no line break" with scenarios {
+  printed = run_halved(with_albums([`"""Low Water"`, `"LP, live"`, `"Tide 12"""`]))
+  expect rows_under("Statement files", printed) == ["q2.csv 3 300.00"]
+  expect rows_under("All songs", printed)
+    == ["Mara 300.00 150.00 -150.00", "Theo 0.00 150.00 +150.00"]
+  expect run_halved(with_albums(["LP", "\"Low\nWater\"", "LP"])) == unclosed_on(3)
+}
+
 const readme: Str = embed "../README.md"
 const tide: Str = embed "../examples/tide.json"
 const tide_rows: Str = embed "../examples/q2.csv"
