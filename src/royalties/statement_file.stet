@@ -64,6 +64,11 @@ data BadRow { header: Text?, problem: FileProblem }
 
 // Returns a statement for each row after the header, in order, or fails at the first bad one.
 pub fn StatementFile.statements(self, text: Str) -> List<Statement> fails FileError {
+  // No line hides in another's row.
+  claim if succeeds {
+    result.size == text.lines().count(line => not line.is_empty()) - 1
+  }
+
   separator = separator_of(text)
   strict = csv.repair(text, separator, csv.Leniency { trim_around_quotes: true })
   var reader = csv.reader(strict, separator)

@@ -129,3 +129,14 @@ test "no text in another column adds a row or hides one" (notes: List<List<Awkwa
 
   expect read(writer.take_text()) == List.filled_by(notes.size, at => "Tide|US|30|{at}.00")
 }
+
+test "each line counts once or the file is rejected, however its cells are quoted" (
+  cells: [Awkward?; 4],
+) {
+  notes = cells.map(cell => cell?.text else "")
+  open = each("", "\"")
+  rows = notes.map(note => "Tide,US,2025-06,1,{open}{note}\n")
+  text = "Title,Country,Month,Net,Note\n{rows.join("")}".replace(",", each(",", "\t"))
+  statements = settings().statements(text) catch _ { return }
+  expect statements.size == text.count("Tide")
+}
