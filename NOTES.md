@@ -21,8 +21,8 @@
 9. Listing the names that match nothing never changes an amount or refuses a case.
 10. However the same daily income is cut into lines, periods or files, in any order, no amount in the
     songs, balances or plan moves by a cent.
-11. Every row of every file counts exactly once, either in a song's income or among the skipped songs,
-    or there's no report.
+11. Every line of a file after its header, unless it's empty, counts exactly once, either in a song's
+    income or among the skipped songs, or there's no report.
 12. A case in whole cents and single dates gets the report that it did before statements had
     fractions, periods and files.
 
@@ -46,7 +46,7 @@
 - A row needs as many cells as the header, so a line of just spaces or commas is malformed. So is a
   quote inside a cell that isn't quoted, which may be the only sign that a cell was split.
 - Empty lines before a file's header are skipped when looking for a tab, but count in line numbers.
-  A row that spans lines goes by its first.
+- A line ends at LF or CRLF. A CR by itself is malformed, except in a quoted cell, where it's just text.
 - A rate may be written with or without quotes.
 - One row that's far beyond the limit on a case's money is refused by its file and line. A number of
   over 5,000 digits is malformed, and so is an amount under `statements` that 64 bits of cents can't hold.

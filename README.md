@@ -126,6 +126,10 @@ Each row is a statement that was paid as `old` says, and repeated rows all count
 means no report, and the message names its file, its line and any column that's at fault. A file can
 only be listed once.
 
+**Every row, and the header, has to be on one line.** A quoted cell that doesn't close on its own line is
+malformed, even in a column that's ignored, since two stray quotes would hide the rows between them. So
+take any line breaks out of a file's cells.
+
 ### Skipping other songs
 A file may have your whole catalog, and one song with no split gets the case refused. To correct just
 some songs, put `"skip_other_songs": true` in the file's entry. A row is then skipped if its song, after
@@ -231,16 +235,15 @@ on each day. [chain.stet](src/royalties/chain.stet), [reach.stet](src/royalties/
   are listed.
 
 **Files,** which are read before `reconcile` is called:
-- Each row that the CSV reader finds after the header becomes one statement, or the file is rejected.
+- A file gives as many statements as it has lines after its header that aren't empty, or it's rejected.
 - `total_of` is the exact sum of the statements.
 
 ## Where the proofs stop
 - Apart from the two rules for files, they start from a `Case` and end at a `Report`. They don't cover
   reading or saving a case, printing a report, or the helpers `payable`, `active_payouts`,
   `open_balances` and `Unmatched.is_empty`.
-- So the rule that every row of a file counts exactly once is only partly proved. Preparing the text for
-  the CSV reader, reading each row's values, marking it as skippable and getting it into the case are
-  only tested.
+- So the rule that every line of a file counts exactly once is only partly proved. Reading each line's
+  values, marking it as skippable and getting it into the case are only tested.
 - They don't say that a sound case gets a report. A refusal, a panic or a call that never ends would
   break none of them.
 - A few things are checked on every call, and would panic if they were wrong: that reducing a

@@ -41,6 +41,7 @@ pub FileError is Shown {
 
 fn FileProblem.reason(self) -> Text {
   match self {
+    :not_csv(:unclosed_quote) => "a quote isn't closed on its line"
     :not_csv(kind) => "{kind.message()}"
     :missing_header => "isn't in the header"
     :repeated_header => "is in the header more than once"
@@ -62,32 +63,51 @@ data Layout { song: Column, territory: Column, period: Column, amount: Column, w
 // What's wrong with the row that's being read.
 data BadRow { header: Text?, problem: FileProblem }
 
-// Returns a statement for each row after the header, in order, or fails at the first bad one.
+// Returns a statement for each line after the header that isn't empty, in order, or fails at the
+// first bad one.
 pub fn StatementFile.statements(self, text: Str) -> List<Statement> fails FileError {
   // No line hides in another's row.
   claim if succeeds {
     result.size == text.lines().count(line => not line.is_empty()) - 1
   }
 
-  separator = separator_of(text)
-  strict = csv.repair(text, separator, csv.Leniency { trim_around_quotes: true })
-  var reader = csv.reader(strict, separator)
-  @read_rows(edit reader) catch e {
-    match e {
-      csv.ParseError(bad) => fail FileError {
-        file: @file,
-        line: bad.line,
-        header: none,
-        problem: :not_csv(bad.kind),
+  lines = text.lines()
+  var reader = reader_for(text), layout: Layout? = none, statements = List<Statement>()
+  for at, line in lines {
+    invariant statements.size + Int(layout is not none)
+      == lines[..at].count(each => not each.is_empty())
+
+    if line.is_empty() { continue }
+    {
+      read_row(edit reader, line)
+      if layout is some(known) {
+        statements.push(@statement_in(reader.row, known))
+      } else {
+        layout = @columns.layout_in(reader.row)
       }
-      BadRow(bad) => fail FileError {
-        file: @file,
-        line: reader.line,
-        header: bad.header,
-        problem: bad.problem,
-      }
+    } catch bad {
+      fail FileError { file: @file, line: at + 1, header: bad.header, problem: bad.problem }
     }
   }
+
+  if layout is none {
+    fail FileError { file: @file, line: 1, header: @columns.song, problem: :missing_header }
+  }
+
+  statements
+}
+
+fn reader_for(text: Str) -> csv.LineReader {
+  var reader = csv.line_reader_with(csv.Options {
+    separator: separator_of(text),
+    leniency: csv.Leniency { trim_around_quotes: true },
+    max_row_bytes: Size.max_items(),
+  })
+
+  // `lines` drops the file's byte order mark, and the reader would drop another from its first
+  // line.
+  _ = reader.add_line("")
+  reader
 }
 
 const line_ends = ascii_set("\r\n")
@@ -97,25 +117,14 @@ fn separator_of(text: Str) -> csv.Separator {
   if first_line.has('\t') { '\t' } else { ',' }
 }
 
-spec fn rows_left(reader: csv.Reader) -> Int {
-  csv.table_of(reader.remaining(), reader.separator_byte()).size
-}
-
-fn StatementFile.read_rows(self, edit reader: csv.Reader) -> List<Statement> {
-  proved require not reader.is_exact()
-  claim if succeeds { result.size == max(rows_left(old reader) - 1, 0) }
-
-  // An empty file leaves the row empty, so its headers are missing.
-  _ = reader.next()
-  layout = @columns.layout_in(reader.row)
-  var statements = List<Statement>()
-  while reader.next() {
-    invariant statements.size + rows_left(reader) == max(rows_left(old reader) - 1, 0)
-
-    statements.push(@statement_in(reader.row, layout))
+// A row has to end with its line. Otherwise two stray quotes would make one cell of all the rows
+// between them.
+fn read_row(edit reader: csv.LineReader, line: Str) {
+  match reader.add_line(line) {
+    :row => {}
+    :need_input => fail BadRow { header: none, problem: :not_csv(:unclosed_quote) }
+    :invalid(kind) => fail BadRow { header: none, problem: :not_csv(kind) }
   }
-
-  statements
 }
 
 fn Headers.layout_in(self, row: [Text]) -> Layout {

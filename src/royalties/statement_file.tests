@@ -38,8 +38,7 @@ test "quotes, spaces, empty lines, a byte order mark and CRLF are fine, with com
   text = """
     "Title"|Store|Country|Month|Net
 
-     "Tide, ""Live""\" |"Two
-    lines"| US\u{a0}|" 2025-06 "|1
+     "Tide, ""Live""\" |"Two words"| US\u{a0}|" 2025-06 "|1
     Wake|| "DE"|2025-06| "2"
 
 
@@ -81,13 +80,15 @@ test "a header has to be there just once" {
     == `q2.csv, line 1, column "Net": is in the header more than once`
 }
 
-test "a bad row is named by its line, which counts empty lines and breaks in cells" {
+test "a bad row is named by its line, which counts empty lines" {
   (row, message) = each(
     (",US,2025-06,1,", `, column "Title": must be a name on one line, with no space at either end`),
     (
-      "\"A\nB\",US,2025-06,1,",
+      "\"A\rB\",US,2025-06,1,",
       `, column "Title": must be a name on one line, with no space at either end`,
     ),
+    ("\"A\nB\",US,2025-06,1,", ": a quote isn't closed on its line"),
+    ("A,US,2025-06,1, \"two\nlines\" and more", ": a quote isn't closed on its line"),
     ("A,us,2025-06,1,", `, column "Country": must be two capital letters, such as "DE"`),
     ("A,US,June,1,", `, column "Month": must be a period such as 2025-06-30, 2025-06 or 2025-Q2`),
     (
@@ -97,10 +98,19 @@ test "a bad row is named by its line, which counts empty lines and breaks in cel
     ("A,US,2025-06,1,234.50,", ": has 6 cells, but the header has 5"),
     ("A,US,2025-06,1", ": has 4 cells, but the header has 5"),
     (" ", ": has 1 cell, but the header has 5"),
-    ("A,US,2025-06,1,\"open", ": a quote isn't closed"),
+    ("A,US,2025-06,1,\"open", ": a quote isn't closed on its line"),
   )
-  before = "Title,Country,Month,Net,Note\n\nA,US,2025-06,1,\"two\nlines\"\n"
+  before = "Title,Country,Month,Net,Note\n\nA,US,2025-06,1,\"a note\"\n\r\n"
   expect error_in("{before}{row}\nA,US,2025-06,1,\n") == "q2.csv, line 5{message}"
+}
+
+test "the header is on one line too" {
+  expect error_in("\nTitle,Country,Month,Net,\"Long\nnote\"\nTide,US,2025-06,1,\n")
+    == "q2.csv, line 2: a quote isn't closed on its line"
+}
+
+test "a line can be of any length" {
+  expect read("Title,Country,Month,Net,Note\nTide,US,2025-06,1,{"x".repeat(2_000_000)}").size == 1
 }
 
 test "a stray quote or CR is refused, since it may hide a row" {
@@ -127,7 +137,12 @@ test "no text in another column adds a row or hides one" (notes: List<List<Awkwa
     writer.write_row([note, "Tide", "US", "2025-06", "{at}", note])
   }
 
-  expect read(writer.take_text()) == List.filled_by(notes.size, at => "Tide|US|30|{at}.00")
+  text = writer.take_text()
+  if notes.find_where(parts => parts.any(part => part.text.has('\n'))) is some(at) {
+    expect error_in(text) == "q2.csv, line {at + 2}: a quote isn't closed on its line"
+  } else {
+    expect read(text) == List.filled_by(notes.size, at => "Tide|US|30|{at}.00")
+  }
 }
 
 test "each line counts once or the file is rejected, however its cells are quoted" (
