@@ -656,6 +656,34 @@ test "a cell can have quotes and commas, but no line break" with scenarios {
   expect run_halved(with_albums(["LP", "\"Low\nWater\"", "LP"])) == unclosed_on(3)
 }
 
+// Runs a file that skips, in which 100 for a live version is taken back in other capitals.
+fn run_reversal(titles: Str) -> CommandResult {
+  rows = "Title,Country,Month,Net\nTIDE (Live),US,2025-06,100\nTide (Live),US,2025-06,-100\n"
+  run_halved(rows, "\"skip_other_songs\": true, \"titles\": \{{titles}}, ")
+}
+
+test "a writer isn't billed because a renamed title came back in other capitals" with scenarios {
+  expect run_reversal(`"TIDE (Live)": "Tide"`)
+    == refused(`"TIDE (Live)" is spelled both "TIDE (Live)" and "Tide (Live)"`)
+}
+
+test "a title's second spelling is fine if `titles` says what it stands for" with scenarios {
+  as_tide = run_reversal(`"TIDE (Live)": "Tide", "Tide (Live)": "Tide"`)
+  expect rows_under("Tide, which earned 0.00", as_tide)
+    == ["Mara 0.00 0.00 0.00", "Theo 0.00 0.00 0.00"]
+  expect rows_under("Skipped songs", as_tide) == []
+
+  as_moss = run_reversal(`"TIDE (Live)": "Tide", "Tide (Live)": "Moss"`)
+  expect rows_under("Skipped songs", as_moss) == ["Moss 1 -100.00"]
+  expect rows_under("All songs", as_moss) == ["Mara 100.00 50.00 -50.00", "Theo 0.00 50.00 +50.00"]
+}
+
+test "a title's second spelling is skipped if the first one is" with scenarios {
+  printed = run_reversal(`"TIDE (Live)": "Moss"`)
+  expect rows_under("Skipped songs", printed) == ["Moss 1 100.00", "Tide (Live) 1 -100.00"]
+  expect printed.exit_code == 0 and not printed.stdout.contains("which earned")
+}
+
 const readme: Str = embed "../README.md"
 const tide: Str = embed "../examples/tide.json"
 const tide_rows: Str = embed "../examples/q2.csv"
