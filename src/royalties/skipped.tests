@@ -3,6 +3,7 @@ import ./correction { Payments, Statement }
 import ./period { Period }
 import ./reconcile { Report, reconcile }
 import ./refusal { Refusal }
+import ./statement_file { Headers, StatementFile }
 import ./terms { Terms, Territory }
 import ./unmatched { Unmatched }
 
@@ -102,4 +103,53 @@ test "a skipped song may look like another that has no splits" {
 
   with_deal = `{"deals": {"Mara": [{"songs": ["Moss"]}]}}`
   expect report_for([row("MOSS", "1")], with_deal).unmatched.songs == ["Moss"]
+}
+
+// The rows of a file that skips, with 1.00 for each title.
+fn file_of(rows: [Str], titles: Map<Text, Text>) -> List<Statement> {
+  columns = Headers { song: "song", territory: "territory", period: "period", amount: "amount" }
+  lines = rows.map(title => "{title},US,2025-06,1\n")
+  StatementFile { file: "q2.csv", columns, titles, skip_other_songs: true }.statements(
+    "song,territory,period,amount\n{lines.join("")}"
+  )
+}
+
+// Titles that mean the same are spellings of one name.
+table Title | text: Str               | meaning: Int {
+  tide      | "Tide"                  | 0
+  loud_tide | "TIDE"                  | 0
+  live      | "Tide Live"             | 1
+  loud_live | "TIDE LIVE"             | 1
+  wide_live | "Tide \u{a0}Li\u{ad}ve" | 1
+  accented  | "Tíde Live"             | 2
+}
+
+// Only Tide has splits.
+type Target = tide | moss
+
+test "a row is refused just when it would be skipped beside a spelling that would count" (
+  files: [(List<Title>, List<(Title, Target)>); 2],
+) {
+  var statements = List<Statement>(), is_at_risk = false
+  for (rows, renamings) in files {
+    titles = Map.of_pairs(renamings)
+    counting = [Title.tide] + titles.keys().filter(title => titles[title] == :tide)
+    for title in rows {
+      if titles.has(title) or title == :tide { continue }
+      if counting.any(other => other.meaning == title.meaning) { is_at_risk = true }
+    }
+
+    written = Map.of_pairs(
+      titles.map(
+        (title, song) => (Text(title.text), Text(if song == :tide { "Tide" } else { "Moss" }))
+      )
+    )
+    statements.append(file_of(rows.map(title => title.text), written))
+  }
+
+  if is_at_risk {
+    expect report_for(statements) fails Refusal.two_spellings(_, _)
+  } else {
+    expect report_for(statements) succeeds
+  }
 }
