@@ -1,10 +1,7 @@
 # Notes
 
 ## Open questions about the spec
-- **Should a row for "TIDE" be skipped when "Tide" is under `splits`?** By the ticket's words it would
-  be, but leaving out part of Tide's income could bill someone, against rule 8. So it's still refused as
-  a second spelling, until `titles` renames it. Other spellings of a skipped song can't move money, and
-  aren't refused: "Moss" and "MOSS" are listed as two skipped songs.
+None.
 
 ## Rules that must always hold
 1. A correction only moves money. For each song, the corrections sum to zero cents across all
@@ -77,7 +74,9 @@
 - Two songs, two people or two disputes are refused, naming both, if their names differ only in
   capitals (in any alphabet), invisible characters, the kind or number of spaces between words, how
   an accent is encoded, or any mix of those. Names that differ by an accent are different. A skipped
-  song is only compared with the songs under `splits`.
+  song is only compared with the songs under `splits`, and with its own file's `titles`.
+- A title's second spelling is refused even if no row has the first. A key in `titles` with a space at
+  its end matches no row, but is a second spelling of the title without it.
 - "Weiß" is refused beside "Weiss", since "WEISS" is the capitals of both. So is "ﬁ" beside "fi", and
   "ς" beside "σ".
 - Turkish capitals count too, so "SILA" is refused beside "Sıla" or "Sila", and "İpek" beside "ipek".

@@ -162,6 +162,8 @@ skipped, the section and the field are left out.
 - Lines under `statements` and `forecast` are never skipped.
 - A row for "TIDE" is still refused as a second spelling of "Tide", unless `titles` renames it. But
   "Moss" and "MOSS", which have no splits, are listed as two skipped songs.
+- If a file's `titles` renames "TIDE (Live)" to a song under `splits`, a row of that file for
+  "Tide (Live)" is refused too, where it would be skipped. Give that spelling its own entry in `titles`.
 - **Read the list for income that belongs in the correction.** "TIDE (Live)" is skipped unless `titles`
   renames it, and a song that samples Tide is skipped unless you give its split.
 
@@ -178,7 +180,8 @@ file's text into statements or fails with a `FileError`, and `total_of` adds the
 
 With `skip_other_songs`, it still returns every row, and sets `is_skippable` on each. Put them all in the
 Case. `reconcile` skips those whose songs have no splits, and gives a `SkippedSong` for each such song in
-the Report's `skipped`. A statement's JSON has no `is_skippable`, so a Case that's saved as JSON loses it.
+the Report's `skipped`. A row's `similar_titles` lets it refuse a second spelling of a renamed title. A
+statement's JSON has neither field, so a Case that's saved as JSON loses them.
 
 ## What's proved
 These hold for every report that `reconcile` returns. An account's *exact share* of some income is
@@ -260,8 +263,10 @@ on each day. [chain.stet](src/royalties/chain.stet), [reach.stet](src/royalties/
 - That the order of the statements and the terms doesn't move a cent, on the same cases. Nor does
   adding names that match nothing to the terms' lists, and those cases are still accepted.
 - That adding skipped rows changes nothing in a report but its skipped songs, on the same cases.
-- That only the rows of a file with `skip_other_songs` are skippable, that skipped rows count toward the
-  limit on money, and that a second spelling of a song with splits isn't skipped, by examples.
+- That only the rows of a file with `skip_other_songs` are skippable, and that skipped rows count toward
+  the limit on money, by examples.
+- That a second spelling of a song with splits, or of a title that's renamed to one, isn't skipped, on
+  generated files.
 - That names which differ only in capitals are refused, for each letter in Unicode, for generated
   mixes of the awkward ones, and at each place where a name can go.
 - Reading amounts, rates, periods and files, converting by a rate, renaming titles, and that the command

@@ -57,6 +57,7 @@ pub type Money = money.Money
 // A distributor's file. `statements` turns its text into a case's statements.
 pub type StatementFile = statement_file.StatementFile
 pub type Headers = statement_file.Headers
+pub type SimilarTitles = correction.SimilarTitles
 pub type Rate = amount.Rate
 pub type FileError = statement_file.FileError
 pub type FileProblem = statement_file.FileProblem

@@ -21,7 +21,12 @@ pub data Statement {
   amount: Amount,
   paid: Payments? = none,      // If this is none, the amount was paid as the old ownership says.
   is_skippable: Bool = false,  // If so, it's skipped, and not refused, if its song has no splits.
+  similar_titles: SimilarTitles? = none,
 }
+
+// The entries of a file's `titles` that are other spellings of a row's title, which has no entry of
+// its own. The row can't be skipped if one of them stands for a song with splits.
+pub type SimilarTitles = Frozen<Map<Text, Text>>
 
 internal fn Statement.is_skipped(self, with_splits: Set<Name>) -> Bool {
   @is_skippable and not with_splits.has(@song)

@@ -15,7 +15,7 @@ pub type Refusal =
   | negative_forecast(number: Int)
   | unknown_song(Name)
   | unknown_earner(Name)
-  | two_spellings(Name, Name)
+  | two_spellings(Text, Name)  // The first may be in a file's `titles`, where any text can go.
   | too_much_money
 
 fn Side.label(self) -> Str {
@@ -43,7 +43,7 @@ pub Refusal is Shown {
   }
 }
 
-fn both_spellings(first: Name, second: Name) -> Text {
+fn both_spellings(first: Str, second: Name) -> Text {
   text = "\"{first}\" is spelled both \"{spelled_out(first)}\" and \"{spelled_out(second)}\""
 
   // A reader can't tell from the codes which letters are capitals.
@@ -52,7 +52,7 @@ fn both_spellings(first: Name, second: Name) -> Text {
 }
 
 // Gives the code of each character outside ASCII, so that spellings which look alike don't.
-fn spelled_out(name: Name) -> Text {
+fn spelled_out(name: Str) -> Text {
   var text = ""
   for char in name.chars {
     if char is ' '..='~' {

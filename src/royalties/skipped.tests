@@ -153,3 +153,14 @@ test "a row is refused just when it would be skipped beside a spelling that woul
     expect report_for(statements) succeeds
   }
 }
+
+test "a row beside a similar title is only refused if it would be skipped" {
+  rows = file_of(["Tide"], Map.of_pairs([("TIDE", "Tide")]))
+  expect report_for(rows).songs.map(song => "{song.song} {song.income}") == ["Tide 1.00"]
+}
+
+test "the title that a row is spelled like needn't be a name, and its song may be in `new` alone" {
+  title = each("Ebb ", "Ebb\n", "EBB")
+  rows = file_of(["Ebb"], Map.of_pairs([("ebb", "Moss "), (Text(title), "Tide")]))
+  expect report_for(rows, each(alone, `{}`), alone) fails Refusal.two_spellings(title, "Ebb")
+}

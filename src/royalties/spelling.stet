@@ -1,6 +1,7 @@
 // Names are compared exactly. So two spellings that look alike, or differ only in capitals, would
 // make two people of one, and bill one for the other's income.
 import unicode
+import ./correction { Statement }
 import ./reconcile { Case }
 import ./refusal { Refusal }
 import ./terms { Name, Terms }
@@ -34,6 +35,7 @@ pub fn refuse_lookalikes(case: Case) {
   // Skipping "TIDE" would leave out some of Tide's income. No other spelling of a skipped song can
   // move money, and a catalog may well have both an "Intro" and an "INTRO".
   refuse_lookalikes_between(with_splits, skipped)
+  refuse_similar_titles(case.statements, with_splits)
 }
 
 fn Names.add_terms(edit self, terms: Terms) {
@@ -70,21 +72,41 @@ fn refuse_lookalikes_among(names: Set<Name>) {
 
 fn refuse_lookalikes_between(names: Set<Name>, others: Set<Name>) {
   if others.is_empty() { return }
-  groups = names.keys().group_by(name => rough_key(name))
+  spellings = Spellings.of(names.keys().map(name => Text(name)))
   for other in others {
-    group = groups.get(rough_key(other)) else continue
-    if group.first_where(name => are_one_name(name, other)) is some(first) {
-      fail Refusal.two_spellings(first, other)
+    if spellings.like(other).first() is some(first) { fail Refusal.two_spellings(first, other) }
+  }
+}
+
+// Skipping "Tide (Live)" would leave out some of Tide's income too, if its file counts "TIDE
+// (Live)" as Tide.
+fn refuse_similar_titles(statements: [Statement], with_splits: Set<Name>) {
+  for statement in statements {
+    similar = statement.similar_titles else continue
+    if not statement.is_skipped(with_splits) { continue }
+    for title, song in similar.value {
+      if with_splits.has(song) { fail Refusal.two_spellings(title, statement.song) }
     }
   }
 }
 
+// Some names, filed so that it's quick to find those that another is a spelling of.
+pub type Spellings { groups: Map<Text, List<Text>> }
+
+pub fn Spellings.of(names: [Text]) -> Spellings {
+  Spellings { groups: names.group_by(name => rough_key(name)) }
+}
+
+pub fn Spellings.like(self, name: Str) -> List<Text> {
+  (@groups.get(rough_key(name)) else []).filter(other => are_one_name(other, name))
+}
+
 // Two spellings of one name share this key, but so do a few different names. No key could be exact,
 // since "SILA" is the capitals of both "Sila" and the Turkish "Sıla".
-fn rough_key(name: Name) -> Text { turkish_key(name).replace("ı", "i") }
+fn rough_key(name: Str) -> Text { turkish_key(name).replace("ı", "i") }
 
 // Each letter may match in either way, since a name can mix languages, as "Yıldız Music" does.
-fn are_one_name(first: Name, second: Name) -> Bool {
+fn are_one_name(first: Str, second: Str) -> Bool {
   (usual, other_usual) = (letters(usual_key(first)), letters(usual_key(second)))
   (turkish, other_turkish) = (letters(turkish_key(first)), letters(turkish_key(second)))
   usual.size == other_usual.size and every at in 0..usual.size {
@@ -94,17 +116,17 @@ fn are_one_name(first: Name, second: Name) -> Bool {
 
 fn letters(text: Str) -> List<Text> { unicode.graphemes(text).map(letter => Text(letter)) }
 
-fn usual_key(name: Name) -> Text { unicode.name_key(appearance(name)) }
+fn usual_key(name: Str) -> Text { unicode.name_key(appearance(name)) }
 
 // Turkish and Azerbaijani pair I with ı and İ with i, which `name_key` doesn't.
-fn turkish_key(name: Name) -> Text {
+fn turkish_key(name: Str) -> Text {
   // Accents are taken off their letters, so that the I in Í is found too.
   dotless = unicode.nfd(appearance(name)).replace("I", "ı")
   unicode.nfd(unicode.name_key(dotless)).replace("i\u{307}", "i").replace("ı\u{307}", "i")
 }
 
 // Leaves out invisible characters, the kind of each space, and how each accent was typed.
-pub fn appearance(name: Name) -> Text {
+pub fn appearance(name: Str) -> Text {
   visible = unicode.split_where(name, unicode.is_default_ignorable).join("")
   unicode.nfc(unicode.words(visible).join(" "))
 }

@@ -3,9 +3,10 @@ import csv
 import json { Json }
 import unicode
 import ./amount { Amount, Rate }
-import ./correction { Statement }
+import ./correction { SimilarTitles, Statement }
 import ./period { Period }
 import ./refusal { Refusal }
+import ./spelling { Spellings }
 import ./terms { Name, Territory }
 
 // How to read a file.
@@ -73,6 +74,7 @@ pub fn StatementFile.statements(self, text: Str) -> List<Statement> fails FileEr
 
   lines = text.lines()
   var reader = reader_for(text), layout: Layout? = none, statements = List<Statement>()
+  var search = @title_search()
   for at, line in lines {
     invariant statements.size + Int(layout is not none)
       == lines[..at].count(each => not each.is_empty())
@@ -81,7 +83,7 @@ pub fn StatementFile.statements(self, text: Str) -> List<Statement> fails FileEr
     {
       read_row(edit reader, line)
       if layout is some(known) {
-        statements.push(@statement_in(reader.row, known))
+        statements.push(@statement_in(reader.row, known, edit search))
       } else {
         layout = @columns.layout_in(reader.row)
       }
@@ -148,7 +150,12 @@ fn Column.cell(self, row: [Text]) -> Str { unicode.trim(row[@at]) }
 
 fn Column.has(self, problem: FileProblem) -> BadRow { BadRow { header: @header, problem } }
 
-fn StatementFile.statement_in(self, row: [Text], layout: Layout) -> Statement {
+fn StatementFile.statement_in(
+  self,
+  row: [Text],
+  layout: Layout,
+  edit search: TitleSearch?,
+) -> Statement {
   // A cell too many may be an amount such as 1,234.50, whose first half would pass for a number.
   if row.size != layout.width {
     fail BadRow { header: none, problem: :cell_count(row.size, layout.width) }
@@ -166,5 +173,30 @@ fn StatementFile.statement_in(self, row: [Text], layout: Layout) -> Statement {
     fail layout.amount.has(if e is :too_large { :too_much_money } else { :not_an_amount })
   }
 
-  Statement { song, territory, period, amount: converted, is_skippable: @skip_other_songs }
+  similar_titles = if edit search is some(each) { each.similar_to(title, @titles) } else { none }
+  Statement {
+    song,
+    territory,
+    period,
+    amount: converted,
+    is_skippable: @skip_other_songs,
+    similar_titles,
+  }
+}
+
+// Spellings are slow to compare and a title is on many rows, so each answer is kept.
+type TitleSearch { renamed: Spellings, found: Map<Text, SimilarTitles?> = Map() }
+
+// Returns none if no row could be skipped beside a title that's renamed.
+fn StatementFile.title_search(self) -> TitleSearch? {
+  if not @skip_other_songs or @titles.is_empty() { return none }
+  TitleSearch { renamed: Spellings.of(@titles.keys()) }
+}
+
+fn TitleSearch.similar_to(edit self, title: Str, titles: Map<Text, Text>) -> SimilarTitles? {
+  if titles.has(title) { return none }
+  @found.get_or_insert_by(title, () => {
+    similar = Map.of(@renamed.like(title), other => (other, titles[other]))
+    if similar.is_empty() { none } else { Frozen.of(similar) }
+  })
 }
