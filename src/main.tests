@@ -86,6 +86,35 @@ test "a writer isn't billed for how her name's capitals were typed" with scenari
   })
 }
 
+test "a writer isn't billed because Greek drops its accents in capitals" with scenarios {
+  (first, second) = each(("Νίκος", "ΝΙΚΟΣ"), ("Νίκος", "Νικος"), ("Μάιος", "ΜΑΪΟΣ"))
+  case = each(
+    halved.replace(`"Mara": "100%"`, `"OLD": "100%"`).replace("Mara", "NEW"),
+    `"old": {"splits": {"Tide": [{"owners": {"Mara": "100%"}}], "OLD": [], "NEW": []}}`,
+    `"old": {"splits": {"Tide": [{"disputed": {"OLD": "50%", "NEW": "50%"}}]}}`,
+  )
+  with_tool(() => {
+    printed = run_statements([june_100], case.replace("OLD", first).replace("NEW", second))
+    expect printed.exit_code == 1 and printed.stdout == ""
+    expect printed.stderr.contains("\"{first}\" is spelled both")
+    expect printed.stderr.contains("\"{second}\"")
+  })
+}
+
+const june_100 = `"date": "2025-06-30", "amount": 100`
+
+test "other Greek letters, and accents on other letters, still make two people" with scenarios {
+  (first, second) = each(("Νίκος", "Νίκη"), ("Élise", "Elise"), ("Élise", "ELISE"))
+  with_tool(() => {
+    terms = halved.replace(`"Mara": "100%"`, "\"{first}\": \"100%\"").replace("Mara", second)
+    expect Set.of(rows_under("All songs", run_statements([june_100], terms))) == Set.of([
+      "{first} 100.00 0.00 -100.00",
+      "{second} 0.00 50.00 +50.00",
+      "Theo 0.00 50.00 +50.00",
+    ])
+  })
+}
+
 test "a new song that only a deal names is refused for a reason that's true" with scenarios {
   case = `
     {"statements": [], "new": {
