@@ -16,22 +16,45 @@ test "each letter of each alphabet is refused beside its capital or its small fo
   }
 }
 
-// These include the letters whose capital is shared, is longer, or depends on the language.
-table Letter  | small: Str | capital: Str {
-  plain       | "m"        | "M"
-  accented    | "é"        | "É"
-  decomposed  | "é"        | "E\u{301}"
-  cyrillic    | "ж"        | "Ж"
-  sigma       | "σ"        | "Σ"
-  final_sigma | "ς"        | "Σ"
-  sharp_s     | "ß"        | "SS"
-  ligature    | "ﬁ"        | "FI"
-  english_i   | "i"        | "I"
-  dotted_i    | "i"        | "İ"
-  dotless_i   | "ı"        | "I"
-  dot_apart   | "i"        | "I\u{307}"
-  dot_kept    | "i\u{307}" | "İ"
-  accented_i  | "î"        | "Î"
+test "a letter is refused beside its capital with no accents just if it's Greek" {
+  for code in 0..0x20000 {
+    letter = Char.of(u32(code)) else continue
+    if not unicode.is_letter(letter) { continue }
+    capital = unicode.upper(unicode.nfd("{letter}"))
+    bare = unicode.split_where(capital, char => char is '\u{300}'..='\u{36f}').join("")
+    if bare == capital or letter == 'İ' { continue }
+    if unicode.script(letter) is :greek {
+      expect check_people(["x{letter}", "X{bare}"]) fails Refusal.two_spellings(_, _)
+    } else {
+      expect check_people(["α{letter}", "Α{bare}"]) succeeds
+    }
+  }
+}
+
+// These include the letters whose capital is shared, is longer, has other accents, or depends on
+// the language.
+table Letter  | small: Str         | capital: Str {
+  plain       | "m"                | "M"
+  accented    | "é"                | "É"
+  decomposed  | "é"                | "E\u{301}"
+  cyrillic    | "ж"                | "Ж"
+  sigma       | "σ"                | "Σ"
+  final_sigma | "ς"                | "Σ"
+  sharp_s     | "ß"                | "SS"
+  ligature    | "ﬁ"                | "FI"
+  english_i   | "i"                | "I"
+  dotted_i    | "i"                | "İ"
+  dotless_i   | "ı"                | "I"
+  dot_apart   | "i"                | "I\u{307}"
+  dot_kept    | "i\u{307}"         | "İ"
+  accented_i  | "î"                | "Î"
+  tonos       | "ά"                | "Α"
+  diaeresis   | "ι"                | "Ϊ"
+  both_marks  | "ΰ"                | "Ϋ"
+  breathing   | "ἦ"                | "Η"
+  iota_below  | "ῴ"                | "ΩΙ"
+  tonos_apart | "ο\u{200b}\u{301}" | "Ο"
+  micro       | "\u{b5}\u{301}"    | "Μ"
 }
 
 fn Letter.typed(self, is_capital: Bool) -> Str {
@@ -59,6 +82,7 @@ test "a name is refused beside its capitals, even after a third that's a dot awa
 }
 
 expect check_people(["Yıldız Music", "YILDIZ MUSIC"]) fails Refusal.two_spellings(_, _)
+expect check_people(["ᾳ", "α"]) succeeds  // An iota below is a letter, and not an accent.
 expect check_people(["Weiß", "Weiss"]) fails Refusal.two_spellings(_, _)
 
 test "a dotless i with a mark on it is refused beside its capital" {
