@@ -1,7 +1,9 @@
 # Notes
 
 ## Open questions about the spec
-None.
+- **Do Greek breathings count as accents?** The ticket names accents and diaereses. But capitals drop
+  every mark, as in Ἑλένη and ΕΛΕΝΗ, so by rule 8 no mark on a Greek letter tells names apart. The
+  exception is the iota in ᾳ, which is a letter: ᾳ is refused beside ΑΙ, and not beside α.
 
 ## Rules that must always hold
 1. A correction only moves money. For each song, the corrections sum to zero cents across all
@@ -73,8 +75,9 @@ None.
   probably misspelled. So are the deals of such a person, unless a split or a deal gives them a share.
 - Two songs, two people or two disputes are refused, naming both, if their names differ only in
   capitals (in any alphabet), invisible characters, the kind or number of spaces between words, how
-  an accent is encoded, or any mix of those. Names that differ by an accent are different. A skipped
-  song is only compared with the songs under `splits`, and with its own file's `titles`.
+  an accent is encoded, accents and diaereses on Greek letters, or any mix of those. Accents on other
+  letters make different names. A skipped song is only compared with the songs under `splits`, and with
+  its own file's `titles`.
 - A title's second spelling is refused even if no row has the first. A key in `titles` with a space at
   its end matches no row, but is a second spelling of the title without it.
 - "Weiß" is refused beside "Weiss", since "WEISS" is the capitals of both. So is "ﬁ" beside "fi", and

@@ -66,6 +66,9 @@ It needs `statements`, `statement_files` or both. The rest can be left out.
   which days the song was played. If ownership changed in a period, finer statements are more accurate.
 - A **name** has to be spelled one way throughout. A case with both "Mara" and "mara" is refused, so
   if two real songs' titles differ only in capitals, add something to tell them apart.
+- **Accents** and diaereses on Greek letters don't tell names apart, since Greek drops them in capitals.
+  So "Νίκος" is refused beside "ΝΙΚΟΣ", and two Greek titles that differ only by an accent need telling
+  apart too. Accents on other letters make different names, so "ELISE" isn't caught beside "Élise".
 
 To resolve a dispute, run a case with the disputed share in `old` and its winner in `new`. That
 takes the share to have been held all along, so if it wasn't, list the payments.
@@ -267,8 +270,8 @@ on each day. [chain.stet](src/royalties/chain.stet), [reach.stet](src/royalties/
   the limit on money, by examples.
 - That a second spelling of a song with splits, or of a title that's renamed to one, isn't skipped, on
   generated files.
-- That names which differ only in capitals are refused, for each letter in Unicode, for generated
-  mixes of the awkward ones, and at each place where a name can go.
+- That names which differ only in capitals or Greek accents are refused, for each letter in Unicode and
+  for generated mixes of the awkward ones. Capitals are tried at each place where a name can go.
 - Reading amounts, rates, periods and files, converting by a rate, renaming titles, and that the command
   adds each file's rows to the case once, by examples and by generated awkward cells.
 - That income is refused if it meets no split on one of its days, by examples.

@@ -116,13 +116,30 @@ fn are_one_name(first: Str, second: Str) -> Bool {
 
 fn letters(text: Str) -> List<Text> { unicode.graphemes(text).map(letter => Text(letter)) }
 
-fn usual_key(name: Str) -> Text { unicode.name_key(appearance(name)) }
+fn usual_key(name: Str) -> Text { folded(appearance(name)) }
 
 // Turkish and Azerbaijani pair I with ı and İ with i, which `name_key` doesn't.
 fn turkish_key(name: Str) -> Text {
   // Accents are taken off their letters, so that the I in Í is found too.
   dotless = unicode.nfd(appearance(name)).replace("I", "ı")
-  unicode.nfd(unicode.name_key(dotless)).replace("i\u{307}", "i").replace("ı\u{307}", "i")
+  folded(dotless).replace("i\u{307}", "i").replace("ı\u{307}", "i")
+}
+
+// Small letters, each followed by its accents. Greek letters lose theirs, as they do in capitals.
+// That comes last, since the mark in ᾳ is a letter, whose capital is Ι.
+fn folded(name: Str) -> Text {
+  var kept = "", is_on_greek = false
+  for char in unicode.nfd(unicode.name_key(name)).chars {
+    if unicode.category(char) is :nonspacing_mark {
+      if is_on_greek { continue }
+    } else {
+      is_on_greek = unicode.script(char) is :greek and unicode.is_letter(char)
+    }
+
+    kept.push_char(char)
+  }
+
+  kept
 }
 
 // Leaves out invisible characters, the kind of each space, and how each accent was typed.
