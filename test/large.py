@@ -41,14 +41,14 @@ def report_for(case, seconds=None):
     return report
 
 
-def report_for_rows(case, table):
+def report_for_rows(case, table, seconds=30):
     """Runs a case beside a rows.csv that holds the table."""
     with tempfile.TemporaryDirectory() as folder:
         Path(folder, "case.json").write_text(json.dumps(case))
         with open(Path(folder, "rows.csv"), "w", newline="") as file:
             csv.writer(file).writerows(table)
         output = subprocess.check_output(
-            [os.environ["PROGRAM"], "--json", Path(folder, "case.json")], timeout=30
+            [os.environ["PROGRAM"], "--json", Path(folder, "case.json")], timeout=seconds
         )
 
     return json.loads(output, parse_float=Decimal)
@@ -59,6 +59,10 @@ def check_due(report, expected):
     due = {each["account"]["person"]: int(each["due"] * 100) for each in song["lines"]}
     for name in due.keys() | expected.keys():
         assert abs(due[name] - expected[name]) < 1, name
+
+
+def balances_in(report):
+    return {each["account"]["person"]: each["balance"] * 100 for each in report["balances"]}
 
 
 def two_years_of_daily_statements():
@@ -206,9 +210,36 @@ def one_song_out_of_a_catalog():
     check_due(report, {"Mara": cents["S7"] * 2 / 3, "Theo": cents["S7"] / 3})
 
 
+def sub_publishers_who_list_their_territories():
+    """Each of 50 songs gains a sixth writer, and has a row for each territory in each of 60 months."""
+    old, new, deals, expected = {}, {}, {}, {}
+    for song in range(50):
+        writers = [f"W{song}.{at}" for at in range(6)]
+        old[f"S{song}"] = [{"owners": {writer: "1/5" for writer in writers[:5]}}]
+        new[f"S{song}"] = [{"owners": {writer: "1/6" for writer in writers}}]
+        for writer in writers:
+            publisher, sub = f"Pub {writer}", f"Sub {writer}"
+            deals[writer] = [{"cuts": {publisher: "25%"}}]
+            deals[publisher] = [{"scope": {"territories": TERRITORIES}, "cuts": {sub: "15%"}}]
+            cents = (1500, 425, 75) if writer == writers[5] else (-300, -85, -15)
+            expected.update(zip((writer, publisher, sub), cents))
+
+    months = [f"{year}-{month:02}" for year in range(2022, 2027) for month in range(1, 13)]
+    rows = [[song, place, month, "0.01"] for song in old for place in TERRITORIES for month in months]
+    columns = {"song": "Title", "territory": "Country", "period": "Month", "amount": "Net"}
+    report = report_for_rows({
+        "old": {"splits": old, "deals": deals},
+        "new": {"splits": new},
+        "statement_files": [{"file": "rows.csv", "columns": columns}],
+    }, [list(columns.values()), *rows], seconds=10)
+    assert [song["income"] for song in report["songs"]] == [120] * 50
+    assert balances_in(report) == expected
+
+
 two_years_of_daily_statements()
 a_catalog_from_a_distributors_file()
 one_song_out_of_a_catalog()
 a_thousand_samples_deep()
 a_ring_of_publishers()
 two_publishers_of_one_catalog()
+sub_publishers_who_list_their_territories()
