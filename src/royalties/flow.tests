@@ -1,6 +1,7 @@
 import json
+import sim
 import ./money { Money, exact_cents }
-import ./terms { Split, Terms }
+import ./terms { Deal, Scope, Split, Terms }
 
 fn day(text: Str) -> Date { Date.read(text) else panic("that's a date") }
 
@@ -179,4 +180,41 @@ test "a period is refused for its first day with no split, even if its income ne
     territory: "DE",
     date: day("2025-02-02"),
   }
+}
+
+type Few = Int where 1 <= it <= 3
+
+// The memory that it takes to follow a line for each of these territories in each of these months.
+fn bytes_to_follow(terms: Terms, territories: [Territory], months: [Period]) -> Int {
+  ownership = Ownership.of(terms)
+  revenues = territories.flat_map(territory => {
+    months.map(period => Revenue { song: "A", territory, period, amount: Amount.of(1) })
+  })
+
+  sim.bytes_allocated(() => { _ = distribute(ownership, revenues) })
+}
+
+test "lines with the same terms are followed once, whatever their territories and months" (
+  regions: Few,
+  eras: Few,
+) {
+  territories = List.filled_by(12, at => Territory("A{Char(u8(65 + at))}"))
+  months = List.filled_by(12, at => {
+    Period.read("2025-{(at + 1).zero_pad(2)}") else panic("that's a month")
+  })
+
+  // Ann has a deal for each region in each era.
+  (places, times) = (territories.chunks(12 / regions).list(), months.chunks(12 / eras).list())
+  var terms = json.decode_strict<Terms>(`{"splits": {"A": [{"owners": {"Ann": "100%"}}]}}`)
+  terms.deals["Ann"] = places.flat_map(region => times.map(era => Deal {
+    scope: Scope {
+      territories: region,
+      from: Date.from_day_number(era[0].first),
+      through: Date.from_day_number(era[era.size - 1].last),
+    },
+    cuts: Map.of_pairs([("Pub", Fraction.of(1, 4))]),
+  }))
+
+  one_each = bytes_to_follow(terms, places.map(region => region[0]), times.map(era => era[0]))
+  expect bytes_to_follow(terms, territories, months) <= 2 * one_each
 }
