@@ -119,16 +119,21 @@ fn in_batches(ownership: Ownership, revenues: [Revenue]) -> List<Revenue> {
   batches
 }
 
-// The span that stands for this one, and for others that have the same terms.
+// The span that stands for this one, and for others that have the same terms. If those don't change
+// during it, one day stands for them all.
 fn standing_for(ownership: Ownership, days: Span) -> Span {
-  claim span.are_alike(ownership.terms, result, days) by {
-    span.alike_by_day(ownership.terms, result, days)
+  claim span.are_alike(ownership.terms, result, days)
+
+  occasion = Occasion { territory: days.territory, day: days.first }
+  Occasion { territory, day } = ownership.standing_for(occasion)
+  if not ownership.is_steady(occasion, days.last) {
+    proof span.alike_by_day(ownership.terms, Span { ..days, territory }, days)
+    return Span { ..days, territory }
   }
 
-  Occasion { territory, day } =
-    ownership.standing_for(Occasion { territory: days.territory, day: days.first })
-  if days.first < days.last { return Span { ..days, territory } }
-  Span { ..days, territory, first: day, last: day }
+  one_day = Span { ..days, territory, first: day, last: day }
+  proof span.alike_throughout(ownership.terms, one_day, days)
+  one_day
 }
 
 // Spreads revenue evenly over its days. Those on which it takes the same routes go together.

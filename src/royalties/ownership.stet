@@ -240,6 +240,19 @@ pub fn Ownership.standing_for(self, occasion: Occasion) -> Occasion {
   @occasions.standing_for(occasion)
 }
 
+// Whether all of the terms stay as they are on this occasion, through the last day.
+pub fn Ownership.is_steady(self, occasion: Occasion, last: DayNumber) -> Bool {
+  claim every day in occasion.day..=last {
+    if result {
+      chain.are_alike(@terms, Occasion { ..occasion, day }, occasion)
+    }
+  } by {
+    if result { @cant_tell_apart(Occasion { ..occasion, day }, occasion) }
+  }
+
+  @occasions.are_steady(occasion.day, last)
+}
+
 // A day through which a payee divides its share of a song as it does on this occasion.
 pub fn Ownership.steady_through(self, payee: Payee, song: Name, occasion: Occasion) -> DayNumber {
   claim result >= occasion.day

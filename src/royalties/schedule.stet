@@ -141,7 +141,7 @@ spec fn is_one_after_another(list: [Period]) -> Bool {
   }
 }
 
-spec fn with_stand_ins(all: [Limits], songs: StandIns) -> [Limits] {
+spec fn with_stand_ins(all: [Limits], songs: StandIns<Name>) -> [Limits] {
   all.map(limits => Limits { ..limits, songs: limits.songs.map(song => songs.get(song)) })
 }
 
@@ -149,10 +149,10 @@ spec fn with_stand_ins(all: [Limits], songs: StandIns) -> [Limits] {
 // territory.
 pub type Schedule<T: Owned> {
   pub readonly entries: List<Entry<T>>,
-  songs: StandIns,
+  songs: StandIns<Name>,
   periods: Index,
 }
-  claim @songs.suit(@entries.map(entry => entry.songs))
+  claim every entry in @entries { @songs.suit(entry.songs) }
   claim is_index_of(@periods, with_stand_ins(@entries.map(entry => entry.limits()), @songs))
   claim every _, list in @periods { is_one_after_another(list) }
 
@@ -338,9 +338,9 @@ fn steady_among(periods: [Period], day: DayNumber) -> DayNumber {
   next.first - 1
 }
 
-// The occasions that some scopes can tell apart: each territory that they name and one for all the
-// others, and each day on which a scope starts or stops applying.
-pub type Occasions { territories: Set<Territory>, pub readonly turning_days: List<DayNumber> }
+// The occasions that some scopes can tell apart: one territory for each group that they list
+// together, and each day on which a scope starts or stops applying.
+pub type Occasions { territories: StandIns<Territory>, pub readonly turning_days: List<DayNumber> }
   claim @turning_days.has(first_day)
   claim every later in 0..@turning_days.size {
     every at in 0..later { @turning_days[at] <= @turning_days[later] }
@@ -352,14 +352,13 @@ spec fn turns_on(scope: Scope, days: [DayNumber]) -> Bool {
 }
 
 pub spec fn Occasions.account_for(self, scope: Scope) -> Bool {
-  turns_on(scope, @turning_days)
-    and every territory in scope.territories { @territories.has(territory) }
+  turns_on(scope, @turning_days) and @territories.suit(scope.territories)
 }
 
 pub fn Occasions.of(scopes: [Scope]) -> Occasions {
   claim every scope in scopes { result.account_for(scope) }
 
-  var territories = Set<Territory>(), days = Set<DayNumber>()
+  var days = Set<DayNumber>()
   days.add(first_day)
   for at, scope in scopes {
     invariant days.has(first_day)
@@ -368,16 +367,12 @@ pub fn Occasions.of(scopes: [Scope]) -> Occasions {
         and (last_day_of(done) == last_day or days.has(last_day_of(done) + 1))
     }
 
-    invariant every done in scopes[..at] {
-      every territory in done.territories { territories.has(territory) }
-    }
-
-    territories.extend(scope.territories)
     days.add(first_day_of(scope))
     last = last_day_of(scope)
     if last < last_day { days.add(last + 1) }
   }
 
+  territories = StandIns.of(scopes.map(scope => scope.territories))
   turning_days = days.keys().sorted()
   Occasions { territories, turning_days }
 }
@@ -401,10 +396,25 @@ pub fn Occasions.standing_for(self, occasion: Occasion) -> Occasion {
     }
   }
 
-  is_named = occasion.territory is some(territory) and @territories.has(territory)
   days_so_far = @turning_days.partition_point(day => day <= occasion.day)
   Occasion {
-    territory: if is_named { occasion.territory } else { none },
+    territory: if occasion.territory is some(territory) {
+      @territories.find(territory)
+    } else {
+      none
+    },
     day: @turning_days[days_so_far - 1],
   }
+}
+
+// Whether no scope starts or stops applying between these days.
+pub fn Occasions.are_steady(self, first: DayNumber, last: DayNumber) -> Bool {
+  claim every scope: Scope {
+    if result and @account_for(scope) {
+      every day in first..=last { spans(scope, day) == spans(scope, first) }
+    }
+  }
+
+  next = @turning_days.get(@turning_days.partition_point(day => day <= first)) else return true
+  last < next
 }

@@ -13,10 +13,10 @@ proof fn chosen_by_key(all: [Limits], song: Name?, occasion: Occasion) {
     == if song is none or territory is none { none } else { found(all, song, territory, day) }
 }
 
-proof fn stand_in_is_alike(all: [Limits], songs: StandIns, song: Name?, occasion: Occasion) {
+proof fn stand_in_is_alike(all: [Limits], songs: StandIns<Name>, song: Name?, occasion: Occasion) {
   spec (filed, stand_in) = (with_stand_ins(all, songs), song.map(name => songs.get(name)))
 
-  require songs.suit(all.map(limits => limits.songs))
+  require every limits in all { songs.suit(limits.songs) }
 
   claim every at, limits in all {
     filed[at].apply(stand_in, occasion) == limits.apply(song, occasion)

@@ -25,6 +25,46 @@ pub proof fn steady_days(terms: Terms, days: Span, from: DayNumber, end: Int, wh
   )
 }
 
+// If every day gives them the same share, so does the whole span.
+proof fn steady_span(terms: Terms, days: Span, whom: Recipients, daily: Ratio) {
+  require every day in days.first..days.last + 1 {
+    reach.share(terms, days.origin(day), whom) == daily
+  }
+
+  claim days.share(terms, whom) == daily
+
+  steady_days(terms, days, days.first, days.last + 1, whom)
+  ratio.has_one_form(ratio.one(), days.size(), days.size())
+  ratio.identities(daily)
+}
+
+pub proof fn alike_throughout(terms: Terms, one_day: Span, days: Span) {
+  spec occasion = one_day.on(one_day.first)
+
+  require one_day.song == days.song, one_day.first == one_day.last
+  require every day in days.first..=days.last { chain.are_alike(terms, occasion, days.on(day)) }
+
+  claim are_alike(terms, one_day, days)
+
+  prove every whom: Recipients { one_day.share(terms, whom) == days.share(terms, whom) } by {
+    daily = reach.share(terms, one_day.origin(one_day.first), whom)
+    prove every day in days.first..days.last + 1 {
+      reach.share(terms, days.origin(day), whom) == daily
+    } by {
+      reach.same_share(terms, days.song, occasion, days.on(day), whom)
+    }
+
+    steady_span(terms, one_day, whom, daily)
+    steady_span(terms, days, whom, daily)
+  }
+
+  prove every day in days.first..=days.last {
+    reach.ends(terms, days.origin(day)) == reach.ends(terms, one_day.origin(one_day.first))
+  } by {
+    reach.same_share(terms, days.song, occasion, days.on(day), :everyone)
+  }
+}
+
 pub proof fn all_is_handed_on(terms: Terms, days: Span) {
   require terms.has_whole_splits(), terms.has_cuts_within_whole(), days.ends(terms)
   claim days.share(terms, :everyone) == ratio.one()
@@ -35,9 +75,7 @@ pub proof fn all_is_handed_on(terms: Terms, days: Span) {
     reach.all_is_handed_on(terms, days.origin(day))
   }
 
-  steady_days(terms, days, days.first, days.last + 1, :everyone)
-  ratio.has_one_form(ratio.one(), days.size(), days.size())
-  ratio.identities(ratio.one())
+  steady_span(terms, days, :everyone, ratio.one())
 }
 
 spec fn match_by_day(terms: Terms, one: Span, other: Span) -> Bool {
