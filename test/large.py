@@ -236,6 +236,48 @@ def sub_publishers_who_list_their_territories():
     assert balances_in(report) == expected
 
 
+def forty_publishers_who_list_their_catalogs():
+    """Each collects for the others in its five home territories, and a song is in three catalogs."""
+    rng, catalogs = random.Random(3), [[] for _ in range(40)]
+    for song in range(9999):
+        for publisher in rng.sample(range(40), 3):
+            catalogs[publisher].append(f"S{song}")
+    for catalog in catalogs[:3]:
+        catalog.append("Tide")
+
+    deals = {
+        f"P{giver}": [
+            {
+                "songs": catalog,
+                "scope": {"territories": TERRITORIES[5 * other:5 * other + 5]},
+                "cuts": {f"P{other}": "15%"},
+            }
+            for other in range(40) if other != giver
+        ]
+        for giver, catalog in enumerate(catalogs)
+    }
+    case = {
+        "old": {
+            "splits": {"Tide": [{"owners": {"Mara": "100%"}}]},
+            "deals": {**deals, "Mara": [{"cuts": {"P0": "25%"}}]},
+        },
+        "new": {"splits": {"Tide": [{"owners": {"Mara": "50%", "Theo": "50%"}}]}},
+        "statements": [line("Tide", TERRITORIES[5], 0, 80_000)],
+    }
+    expected = {"Mara": -30_000, "P0": -8500, "P1": -1500, "Theo": 40_000}
+    assert balances_in(report_for(case, seconds=10)) == expected
+
+    # P0 and P1 now collect for each other in one territory.
+    deals["P1"][0]["scope"]["territories"].append(TERRITORIES[5])
+    code, output, error = run(case, seconds=10)
+    assert (code, output) == (1, "")
+    assert "which is a loop" in error and error.endswith(f" in {TERRITORIES[5]}\n"), error
+
+    # That's no loop if they do so for different songs, but each song has to be searched.
+    deals["P1"][0]["songs"] = sorted(set(catalogs[1]) - set(catalogs[0]))
+    assert balances_in(report_for(case, seconds=20)) == expected
+
+
 two_years_of_daily_statements()
 a_catalog_from_a_distributors_file()
 one_song_out_of_a_catalog()
@@ -243,3 +285,4 @@ a_thousand_samples_deep()
 a_ring_of_publishers()
 two_publishers_of_one_catalog()
 sub_publishers_who_list_their_territories()
+forty_publishers_who_list_their_catalogs()
