@@ -178,3 +178,35 @@ test "the cost of a deal's songs is added to that of its territories, and not mu
   apart = bytes_to_check(songs, 1, publisher) + bytes_to_check(1, 26, publisher)
   expect bytes_to_check(songs, 26, publisher) <= 2 * apart
 }
+
+// What keeps publishers who collect for each other from looping.
+type Divider = territory | date
+
+// The memory that it takes to check six such publishers. Each song is in the catalogs of its own
+// few, and each catalog is padded with songs that are in no other.
+fn bytes_to_check_catalogs(divider: Divider, shared_songs: Size, padding: Size) -> Int {
+  var written = Terms {}
+  for giver in 0..6 {
+    in_common = List.filled_by(shared_songs, at => at).filter(at => (at >> giver) % 2 == 1)
+    songs =
+      in_common.map(at => Name("S{at}")) + List.filled_by(padding, at => Name("P{giver}.{at}"))
+    others = List.filled_by(6, at => at).filter(at => at != giver)
+    written.deals["P{giver}"] = others.map(other => {
+      day = Date { year: 2025, month: 1, day: other + 1 }
+      scope = match divider {
+        :territory => terms.Scope { territories: ["A{Char(u8(65 + other))}"] }
+        :date => terms.Scope { from: day, through: day }
+      }
+
+      Deal { scope, songs, cuts: Map.of_pairs([("P{other}", Share(Fraction.of(1, 10)))]) }
+    })
+  }
+
+  sim.bytes_allocated(() => { _ = Ownership.of(written) })
+}
+
+test "the cost of long catalogs is added to that of the songs they share, and not multiplied" {
+  (divider, padding) = (each(Divider.all), each(100, 400))
+  apart = bytes_to_check_catalogs(divider, 64, 1) + bytes_to_check_catalogs(divider, 0, padding)
+  expect bytes_to_check_catalogs(divider, 64, padding) <= 2 * apart
+}
