@@ -3,7 +3,20 @@
 //
 // Trying every song, territory and day would be too slow. So the search keeps only the groups that
 // could still loop: first with scopes ignored, then for each song, and then for each territory.
+// There are far fewer territories than songs, so it first rules out those where no song could loop.
 part of ownership
+
+// The songs that a step of the search is for. A song of none is any that the deals don't name.
+type Songs = all | only(Name?)
+
+spec fn Songs.include(self, song: Name?) -> Bool { self is :all or self == :only(song) }
+
+spec fn Songs.meet(self, rule: Rule) -> Bool {
+  match self {
+    :all => true
+    :only(song) => schedule.allows(rule.songs, song)
+  }
+}
 
 // Whether there's no loop among these payees, for this song on this occasion.
 spec fn Ownership.is_clear(self, group: [Payee], song: Name?, occasion: Occasion) -> Bool {
@@ -16,7 +29,7 @@ spec fn Ownership.is_clear(self, group: [Payee], song: Name?, occasion: Occasion
 fn Ownership.refuse_loops(self) {
   claim if succeeds { chain.never_loops(@terms) }
 
-  for group in @circles(@schedules.keys(), _ => true) { @refuse_loops_among(group) }
+  for group in @circles(@schedules.keys(), :all, _ => true) { @refuse_loops_among(group) }
   proof only_payers_loop(self)
 }
 
@@ -27,10 +40,13 @@ fn Ownership.refuse_loops_among(self, group: [Payee]) {
     }
   }
 
+  suspects = @suspect_territories(group)
+  if suspects.is_empty() { return }
+
   songs = @songs_to_try(group)
   for song in songs {
-    for circle in @circles(group, rule => covers(rule.songs, song)) {
-      @refuse_loops_for_song(circle, song)
+    for circle in @circles(group, :only(song), _ => true) {
+      @refuse_loops_for_song(circle, song, suspects)
     }
 
     prove every occasion: Occasion { @is_clear(group, song, occasion) }
@@ -45,13 +61,57 @@ fn Ownership.refuse_loops_among(self, group: [Payee]) {
   }
 }
 
+// Where the group could loop, if each of its rules were for every song.
+fn Ownership.suspect_territories(self, group: [Payee]) -> Set<Territory?> {
+  claim every song: Name? {
+    every occasion: Occasion {
+      is_suspect(occasion.territory, result) or @is_clear(group, song, occasion)
+    }
+  }
+
+  named = @rules(group, :all, _ => true).flat_map(rule => rule.scope.territories)
+  territories = any_and_each(named)
+  var suspects = Set<Territory?>()
+  for at, territory in territories {
+    invariant every tried in territories[..at] { suspects.has(tried) or @is_clear_in(group, tried) }
+
+    if not @circles(group, :all, rule => covers(rule, territory)).is_empty() {
+      suspects.add(territory)
+    }
+  }
+
+  // Any other territory has the same rules as none.
+  prove every song: Name? {
+    every occasion: Occasion {
+      is_suspect(occasion.territory, suspects) or @is_clear(group, song, occasion)
+    }
+  } by {
+    if not suspects.has(none) and not territories.has(occasion.territory) {
+      clear_alike(self, group, song, Occasion { ..occasion, territory: none }, song, occasion)
+    }
+  }
+
+  suspects
+}
+
+spec fn Ownership.is_clear_in(self, group: [Payee], territory: Territory?) -> Bool {
+  every song: Name? {
+    every day: DayNumber { @is_clear(group, song, Occasion { territory, day }) }
+  }
+}
+
+// If worldwide rules are enough for a loop, it could be anywhere.
+fn is_suspect(territory: Territory?, suspects: Set<Territory?>) -> Bool {
+  suspects.has(territory) or suspects.has(none)
+}
+
 // Any other song has the same rules as its stand-in, or as none.
 fn Ownership.songs_to_try(self, group: [Payee]) -> List<Name?> {
   claim every song: Name? {
     any tried in result { @treats_alike(group, tried, song) }
   }
 
-  rules = @rules(group, _ => true)
+  rules = @rules(group, :all, _ => true)
   alike = StandIns.of(rules.map(rule => rule.songs))
   named = rules.flat_map(rule => rule.songs)
   songs = any_and_each(named.map(song => alike.get(song)))
@@ -62,24 +122,29 @@ fn Ownership.songs_to_try(self, group: [Payee]) -> List<Name?> {
   songs
 }
 
-fn Ownership.refuse_loops_for_song(self, group: [Payee], song: Name?) {
+fn Ownership.refuse_loops_for_song(self, group: [Payee], song: Name?, suspects: Set<Territory?>) {
   claim if succeeds {
-    every occasion: Occasion { @is_clear(group, song, occasion) }
+    every occasion: Occasion {
+      if is_suspect(occasion.territory, suspects) { @is_clear(group, song, occasion) }
+    }
   }
 
-  rules = @rules(group, rule => covers(rule.songs, song))
-  territories = any_and_each(rules.flat_map(rule => rule.scope.territories))
+  named = @rules(group, :only(song), _ => true).flat_map(rule => rule.scope.territories)
+  territories = any_and_each(named.filter(territory => is_suspect(territory, suspects)))
   for territory in territories {
-    for circle in @circles(group, rule => may_apply(rule, song, territory)) {
+    for circle in @circles(group, :only(song), rule => covers(rule, territory)) {
       @refuse_loops_in(circle, song, territory)
     }
 
     prove every day: DayNumber { @is_clear(group, song, Occasion { territory, day }) }
   }
 
-  // Any other territory has the same rules as none.
-  prove every occasion: Occasion { @is_clear(group, song, occasion) } by {
+  // Any other suspect has the same rules as none.
+  prove every occasion: Occasion {
+    if is_suspect(occasion.territory, suspects) { @is_clear(group, song, occasion) }
+  } by {
     if not territories.has(occasion.territory) {
+      prove not (occasion.territory is some(other) and named.has(other))
       clear_alike(self, group, song, Occasion { ..occasion, territory: none }, song, occasion)
     }
   }
@@ -90,7 +155,7 @@ fn Ownership.refuse_loops_in(self, group: [Payee], song: Name?, territory: Terri
     every day: DayNumber { @is_clear(group, song, Occasion { territory, day }) }
   }
 
-  rules = @rules(group, rule => may_apply(rule, song, territory))
+  rules = @rules(group, :only(song), rule => covers(rule, territory))
   occasions = Occasions.of(rules.map(rule => rule.scope))
   for day in occasions.turning_days { @refuse_loop_on(group, song, Occasion { territory, day }) }
 
@@ -131,11 +196,16 @@ fn Ownership.links_from(
 }
 
 // The groups whose members would all reach themselves, if the chosen rules were in force at once.
-fn Ownership.circles(self, payees: [Payee], is_chosen: fn(Rule) -> Bool) -> List<List<Payee>> {
+fn Ownership.circles(
+  self,
+  payees: [Payee],
+  songs: Songs,
+  is_chosen: fn(Rule) -> Bool,
+) -> List<List<Payee>> {
   // Wherever only chosen rules apply, a loop has to be inside one of the groups.
   claim every song: Name? {
     every occasion: Occasion {
-      only_chosen_apply = every payee in payees {
+      only_chosen_apply = songs.include(song) and every payee in payees {
         every rule in rules_of(@schedules, payee) {
           is_chosen(rule) or not rule.limits().apply(song, occasion)
         }
@@ -151,14 +221,15 @@ fn Ownership.circles(self, payees: [Payee], is_chosen: fn(Rule) -> Bool) -> List
   for at, payee in payees {
     invariant every payer in payees[..at] {
       every rule in rules_of(@schedules, payer) {
-        if is_chosen(rule) { has_rule(links, payer, rule) }
+        if songs.meet(rule) and is_chosen(rule) { has_rule(links, payer, rule) }
       }
     }
 
     spec before = links
-    for done, rule in @schedules[payee].entries {
+    rules = @rules_for(payee, songs)
+    for done, rule in rules {
       invariant every link in before { links.has(link) }
-      invariant every each in rules_of(@schedules, payee)[..done] {
+      invariant every each in rules[..done] {
         if is_chosen(each) { has_rule(links, payee, each) }
       }
 
@@ -187,25 +258,47 @@ fn add_rule(edit links: Set<(Payee, Payee)>, payer: Payee, rule: Rule) {
   for portion in rule.value { links.add((payer, portion.payee)) }
 }
 
-fn Ownership.rules(self, payees: [Payee], is_chosen: fn(Rule) -> Bool) -> List<Rule> {
+// The rules are borrowed, since each may list a whole catalog.
+fn Ownership.rules(
+  self,
+  payees: [Payee],
+  songs: Songs,
+  is_chosen: fn(Rule) -> Bool,
+) -> List<read Rule> {
   claim every payee in payees {
     every rule in rules_of(@schedules, payee) {
-      if is_chosen(rule) {
+      if songs.meet(rule) and is_chosen(rule) {
         any kept in result { identical(kept, rule) }
       }
     }
   }
 
-  payees.flat_map(payee => @schedules[payee].entries.filter(is_chosen))
+  payees.flat_map(payee => @rules_for(payee, songs).filter(rule => is_chosen(rule)))
 }
 
-fn may_apply(rule: Rule, song: Name?, territory: Territory?) -> Bool {
-  covers(rule.songs, song) and covers(rule.scope.territories, territory)
+fn Ownership.rules_for(self, payee: Payee, songs: Songs) -> List<read Rule> {
+  claim every rule in rules_of(@schedules, payee) {
+    if songs.meet(rule) {
+      any kept in result { identical(kept, rule) }
+    }
+  }
+
+  own = @schedules[payee]
+  positions: List<Size> = match songs {
+    :all => List.filled_by(own.entries.size, at => at)
+    :only(song) => own.positions_for(song)
+  }
+
+  var rules = List<read Rule>()
+  for at in positions { rules.push(own.entries[at]) }
+  rules
 }
 
-// An empty list covers every name. Only that covers none, which stands for any unlisted name.
-fn covers<N: Equal>(listed: [N], name: N?) -> Bool {
-  listed.is_empty() or (name is some(wanted) and listed.has(wanted))
+// A worldwide rule covers every territory. Only that covers none, which stands for any unlisted
+// one.
+fn covers(rule: Rule, territory: Territory?) -> Bool {
+  listed = rule.scope.territories
+  listed.is_empty() or (territory is some(wanted) and listed.has(wanted))
 }
 
 fn any_and_each<N: Key + Copy + Owned>(names: [N]) -> List<N?> {

@@ -153,6 +153,9 @@ pub type Schedule<T: Owned> {
   periods: Index,
 }
   claim every entry in @entries { @songs.suit(entry.songs) }
+  claim every at, entry in @entries {
+    every song in entry.songs { @songs.lists_with(song).has(at) }
+  }
   claim is_index_of(@periods, with_stand_ins(@entries.map(entry => entry.limits()), @songs))
   claim every _, list in @periods { is_one_after_another(list) }
 
@@ -241,6 +244,25 @@ fn sort_and_find_overlap(edit list: List<Period>) -> DayNumber? {
   }
 
   none
+}
+
+// The positions of the entries that cover a song, in order. Finding them reads no list of songs.
+pub fn Schedule.positions_for(self, song: Name?) -> List<Size> {
+  claim every at, entry in @entries {
+    if allows(entry.songs, song) { result.has(at) }
+  }
+
+  var positions = List<Size>()
+  for at, entry in @entries {
+    invariant every done in 0..at {
+      if @entries[done].songs.is_empty() { positions.has(done) }
+    }
+
+    if entry.songs.is_empty() { positions.push(at) }
+  }
+
+  if song is some(name) { positions.extend(@songs.lists_with(name)) }
+  positions.sorted()
 }
 
 // An entry that names the song comes first, and then one that names the territory.

@@ -1,13 +1,16 @@
 // A deal may list a whole catalog, or most of the world. Songs or territories that are on just the
 // same lists have the same terms, so one of them can stand in for the rest.
 
-pub type StandIns<N: Key + Copy + Owned> { by_name: Map<N, N> }
+pub type StandIns<N: Key + Copy + Owned> { by_name: Map<N, N>, listings: Listings<N> }
 
 // Returns none for a name that's on no list.
 pub fn StandIns.find(self, name: N) -> N? { @by_name.get(name) }
 
 // A name that's on no list stands for itself.
 pub fn StandIns.get(self, name: N) -> N { @find(name) else name }
+
+// The positions of the lists that a name is on.
+pub fn StandIns.lists_with(self, name: N) -> [Size] { @listings.get(name) else [] }
 
 // Whether the list can't tell a name from its stand-in.
 pub spec fn StandIns.suit(self, list: [N]) -> Bool {
@@ -18,6 +21,9 @@ pub spec fn StandIns.suit(self, list: [N]) -> Bool {
 
 pub fn StandIns.of(lists: [List<N>]) -> StandIns<N> {
   claim every list in lists { result.suit(list) }
+  claim every at, list in lists {
+    every name in list { result.lists_with(name).has(at) }
+  }
 
   listings = listings_of(lists)
   var by_name = Map<N, N>(), firsts = Map<List<Size>, N>()
@@ -29,7 +35,7 @@ pub fn StandIns.of(lists: [List<N>]) -> StandIns<N> {
     by_name[name] = firsts.get_or_insert(positions, name)
   }
 
-  StandIns { by_name }
+  StandIns { by_name, listings }
 }
 
 // The positions of the lists that each name is on.
