@@ -1,6 +1,8 @@
 // These tests run the real main on a simulated machine.
+import json
 import time { Date }
 import server/scenarios { CommandResult, run_command }
+import /song_splits { Case, StatementFile }
 
 const example: Str = embed "../examples/night-bus.json"
 const example_report: Str = embed "../examples/night-bus.txt"
@@ -711,6 +713,21 @@ test "a title's second spelling is skipped if the first one is" with scenarios {
   printed = run_reversal(`"TIDE (Live)": "Moss"`)
   expect rows_under("Skipped songs", printed) == ["Moss 1 100.00", "Tide (Live) 1 -100.00"]
   expect printed.exit_code == 0 and not printed.stdout.contains("which earned")
+}
+
+test "a case with a converted row is saved, loads again and gets its report" with scenarios {
+  file = json.decode<StatementFile>("\{\"file\": \"q2.csv\", \"rate\": 1.0834567891, {columns}}")
+  case = Case {
+    ..json.decode<Case>("\{{halved}, \"statements\": []}"),
+    statements: file.statements("Title,Country,Month,Net\nTide,US,2025-06,12.003812345678\n"),
+  }
+
+  saved = json.encode(case)
+  loaded = json.decode<Case>(saved)
+  expect loaded == case and "{loaded.statements[0].amount}" == "13.0056119810072251425098"
+  with_tool(() => {
+    expect run_command("-", input: saved).stdout.starts_with("Tide, which earned 13.01\n")
+  })
 }
 
 const readme: Str = embed "../README.md"
