@@ -50,6 +50,11 @@ test "JSON may have an amount with or without quotes" {
   expect json.decode<List<Amount>>(`[0.0038, "0.0038", 3.8E-3]`) == List.filled(3, amount("0.0038"))
 }
 
+test "any amount that a case can hold comes back from JSON" (whole: Int, units: i128) {
+  saved = Amount { whole, rest: units.floor_mod(units_per_cent) }
+  expect json.decode<Amount>(json.encode(saved)) == saved
+}
+
 expect Rate.read(each("0", "0.0", "-1", "1.00000000001", "108%", "27/25", "1,08", "")) is none
 
 expect ["1", "1.08", "0.0000000001"].map(text => Rate.read(text).map(rate => "{rate}"))

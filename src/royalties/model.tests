@@ -1,6 +1,7 @@
 // Compares the library with a slow, plain model, on small generated worlds. The model follows each
 // sixth of each day of each statement separately, in whole numbers, and calls none of the library's
 // code.
+import json
 import time { Date }
 import ./amount { Amount, Rate }
 import ./correction { Payments, Statement }
@@ -544,7 +545,7 @@ fn Sale.on_each_day(self) -> Sale {
 
 // The same income as a file at a rate of 0.5, in two rows a day that are each far from whole cents.
 fn as_daily_rows(sales: [Sale], sliver: i32) -> List<Statement> {
-  var text = "song,territory,period,amount\n"
+  var text = ""
   for sale in sales {
     daily = 250 * i128(sale.in_eighths() / 4) * 10.pow(15)
     for day in sale.first_day()..=sale.last_day() {
@@ -554,9 +555,15 @@ fn as_daily_rows(sales: [Sale], sliver: i32) -> List<Statement> {
     }
   }
 
+  read_at("0.5", text)
+}
+
+fn read_at(written_rate: Str, rows: Str) -> List<Statement> {
   columns = Headers { song: "song", territory: "territory", period: "period", amount: "amount" }
-  rate = Rate.read("0.5") else panic("that's a rate")
-  StatementFile { file: "daily.csv", columns, rate }.statements(text)
+  rate = Rate.read(written_rate) else panic("that's a rate")
+  StatementFile { file: "rows.csv", columns, rate }.statements(
+    "song,territory,period,amount\n{rows}"
+  )
 }
 
 test "however the same daily income is cut into lines, periods or files, no cent moves" (
@@ -575,6 +582,27 @@ test "however the same daily income is cut into lines, periods or files, no cent
   cut = each(sales.size / 2, sales.size)
   statements = whole.statements[cut..] + as_daily_rows(sales[..cut], sliver).reversed()
   expect reconcile(Case { ..whole, statements }) == reconcile(whole)
+}
+
+test "a case that's accepted loads again just as it was saved" (
+  first: Draft,
+  second: Draft,
+  sales: List<Sale>,
+  rows: List<Int>,
+  rate_units: u32,
+  recouped: Sevenths,
+) {
+  var case = Case {
+    ..case_of(first.book(false), second.book(false), sales),
+    forecast: forecast_of(as_future(sales)),
+    recoupment_rate: Fraction.of(recouped, 7),
+  }
+
+  // These use every place that an amount and a rate may have.
+  lines = rows.map(units => "0,US,{date(1)},{units}e-20\n")
+  case.statements.append(read_at("{Int(rate_units) + 1}e-10", lines.join("")))
+  expect reconcile(case) succeeds
+  expect json.decode_strict<Case>(json.encode(case)) == case
 }
 
 // Where a sale was written. Another song's is in a file that skips, under a title with no splits.
