@@ -4,6 +4,9 @@
 - **Do Greek breathings count as accents?** The ticket names accents and diaereses. But capitals drop
   every mark, as in Ἑλένη and ΕΛΕΝΗ, so by rule 8 no mark on a Greek letter tells names apart. The
   exception is the iota in ᾳ, which is a letter: ᾳ is refused beside ΑΙ, and not beside α.
+- **Should a share of over 5,000 digits be refused?** A caller of the library can make one by multiplying
+  fractions. It's accepted and saved, but against rule 13 it won't load, since so long a number is
+  malformed. No share that was read from text can be that long, so both limits are left as they were.
 
 ## Rules that must always hold
 1. A correction only moves money. For each song, the corrections sum to zero cents across all
@@ -24,10 +27,12 @@
     income or among the skipped songs, or there's no report.
 12. A case in whole cents and single dates gets the report that it did before statements had
     fractions, periods and files.
+13. A case that the library accepts and saves loads again with exactly the same amounts.
 
 ## Other rules
-- A case has one currency. A statement's amount may have 20 decimal places, not counting zeros at its
-  end, and is kept exactly, even after a file's rate. Listed payments and the forecast are whole cents.
+- A case has one currency. An amount may have 30 decimal places under `statements` and 20 in a file, not
+  counting zeros at its end. It's kept exactly, even after a file's rate. Listed payments and the
+  forecast are whole cents.
 - A song's income is the sum of its statements, rounded once to the nearest cent, with a half going
   away from zero. Its paid and due columns each total that income. A file's total is rounded alike.
 - A case's statements and listed payments may come to 10^16 in all, exactly, ignoring signs and after

@@ -59,7 +59,7 @@ It needs `statements`, `statement_files` or both. The rest can be left out.
   have `disputed` cuts too, and can be limited to some `songs`. The person keeps the rest.
 - Either can have a **scope**, with any of `territories`, `from` and `through`. Both dates count.
 - A **share** is written as `"12.5%"` or `"1/3"`, and a territory as two capital letters.
-- A statement's **amount** may have 20 decimal places, and is kept exactly. A song's income is rounded
+- A statement's **amount** may have 30 decimal places, and is kept exactly. A song's income is rounded
   once, to the nearest cent. Listed payments and the forecast are in whole cents.
 - A statement's **period** counts both of its dates. The amount is spread evenly over the days, and each
   follows that day's ownership. **Spreading evenly is an estimate,** since a statement doesn't say on
@@ -125,9 +125,9 @@ section and the field are left out.
 | `skip_other_songs` | Optional, and `false` by default. If it's `true`, rows for songs with no splits are [skipped](#skipping-other-songs) |
 
 Each row is a statement that was paid as `old` says, and repeated rows all count. A period is written
-`2025-06-30`, `2025-06` or `2025-Q2`, and an amount as in JSON, so `1,234.50` is malformed. One bad row
-means no report, and the message names its file, its line and any column that's at fault. A file can
-only be listed once.
+`2025-06-30`, `2025-06` or `2025-Q2`, and an amount as in JSON, with up to 20 decimal places, so
+`1,234.50` is malformed. One bad row means no report, and the message names its file, its line and any
+column that's at fault. A file can only be listed once.
 
 **Every row, and the header, has to be on one line.** A quoted cell that doesn't close on its own line is
 malformed, even in a column that's ignored, since two stray quotes would hide the rows between them. So
@@ -184,7 +184,8 @@ file's text into statements or fails with a `FileError`, and `total_of` adds the
 With `skip_other_songs`, it still returns every row, and sets `is_skippable` on each. Put them all in the
 Case. `reconcile` skips those whose songs have no splits, and gives a `SkippedSong` for each such song in
 the Report's `skipped`. A row's `similar_titles` lets it refuse a second spelling of a renamed title. A
-statement's JSON has neither field, so a Case that's saved as JSON loses them.
+statement's JSON has neither field, so a Case that's saved as JSON loses them. It loads again with exactly
+the same amounts.
 
 ## What's proved
 These hold for every report that `reconcile` returns. An account's *exact share* of some income is
@@ -274,6 +275,7 @@ on each day. [chain.stet](src/royalties/chain.stet), [reach.stet](src/royalties/
   for generated mixes of the awkward ones. Capitals are tried at each place where a name can go.
 - Reading amounts, rates, periods and files, converting by a rate, renaming titles, and that the command
   adds each file's rows to the case once, by examples and by generated awkward cells.
+- That a case which is saved as JSON loads again unchanged, on generated cases with rows at any rate.
 - That income is refused if it meets no split on one of its days, by examples.
 - The reasons given for refusals, the limits on names and amounts, misspelled changes, names that look
   alike, reading a case, printing the report and adding the library to another project, by examples.

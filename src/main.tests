@@ -302,10 +302,14 @@ test "a statement needs a date or a whole period, and not both" with scenarios {
   })
 }
 
-test "a statement can't have 21 places" with scenarios {
+test "a statement keeps 30 places exactly, but can't have 31" with scenarios {
+  almost_half = quarter + `, "amount": 0.004999999999999999999999999999`
   with_tool(() => {
-    expect run_statements([quarter + `, "amount": 0.000000000000000000001`]) == malformed(
-      `"statements[0].amount": must be a number with at most 20 digits after the point, and in range`
+    expect run_statements([almost_half]).stdout.starts_with("Tide, which earned 0.00\n")
+    expect run_statements([almost_half, quarter + `, "amount": 1E-30`]).stdout
+      .starts_with("Tide, which earned 0.01\n")
+    expect run_statements([quarter + `, "amount": 1E-31`]) == malformed(
+      `"statements[0].amount": must be a number with at most 30 digits after the point, and in range`
     )
   })
 }
@@ -430,6 +434,7 @@ test "files are listed in the case's order, and add to its own statements" with 
 test "a file that's malformed is named, with the line and the column" with scenarios {
   (original, replacement, place) = each(
     ("3.8E-3", `"1,234.50"`, `line 4, column "Net"`),
+    ("3.8E-3", "1E-21", `line 4, column "Net"`),
     ("2025-Q2", "2025-Q5", `line 2, column "Month"`),
     ("DE,2025-06,", "DEU,2025-06,", `line 3, column "Country"`),
     (",3.8E-3", "", "line 4"),

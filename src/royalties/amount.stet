@@ -5,11 +5,11 @@ import ./fraction { Fraction }
 import ./money { Money }
 import ./ratio { Ratio }
 
-const written_places = 20
+const file_places = 20
 const rate_places = 10
 
-// An amount is counted in units so small that it stays whole when it's multiplied by a rate.
-const places = written_places + rate_places
+// An amount is counted in units so small that a file's stays whole when it's multiplied by a rate.
+const places = file_places + rate_places
 const units_per_cent: i128 = 10_000_000_000_000_000_000_000_000_000
 
 // A statement has many lines, so this is plain data and not one big Integer. `whole` is the cents,
@@ -99,14 +99,14 @@ pub Amount is Shown {
 
 pub Amount is FromText {
   is_number = true
-  misfit = "must be a number with at most 20 digits after the point, and in range"
+  misfit = "must be a number with at most 30 digits after the point, and in range"
 
   fn read(text: Str) -> Amount? {
     if json.Number.of(text) is not none and Money.read(text) is some(money) {
       return Amount.of(money)
     }
 
-    of_units((try scaled(text, written_places)).mul_int(10.pow(rate_places)))
+    of_units(try scaled(text, places))
   }
 }
 
@@ -133,7 +133,7 @@ pub type Misread = malformed | too_large
 
 // Reads an amount in the other currency, where it may be larger than any that a case can have.
 internal fn Rate.convert(self, written: Str) -> Amount fails Misread {
-  foreign = scaled(written, written_places) else fail :malformed
+  foreign = scaled(written, file_places) else fail :malformed
   of_units(foreign.mul(@units)) else fail :too_large
 }
 

@@ -1,10 +1,11 @@
 fn amount(text: Str) -> Amount { Amount.read(text) else panic("that's an amount") }
 
-test "an amount is written as in JSON, with up to 20 places" {
+test "an amount is written as in JSON, with up to 30 places" {
   expect "{amount(each("0.000038", "3.8E-5", "38e-6", "0.00000038e+2", "0.0000380"))}" == "0.000038"
   expect "{amount(each("-1200", "-1.2e3", "-1200.000000000000000000000000"))}" == "-1200.00"
   expect "{amount(each("0", "-0", "0.00", "0e99999999999999999999"))}" == "0.00"
   expect "{amount("1e-20")}" == "0.00000000000000000001"
+  expect "{amount("1e-30")}" == "0.000000000000000000000000000001"
   expect "{amount("9999999999999999.99999999999999999999")}"
     == "9999999999999999.99999999999999999999"
 }
@@ -12,7 +13,10 @@ test "an amount is written as in JSON, with up to 20 places" {
 expect Amount.read(each("", "-", "1,234.50", "+1", ".5", "5.", "05", "1e", " 1", "$1", "NaN"))
   is none
 
-expect Amount.read(each("0.000000000000000000001", "1e-21", "1.5e-20", "1e-999999999999")) is none
+expect Amount.read(each("0.0000000000000000000000000000001", "1e-31", "1.5e-30", "1e-999999999999"))
+  is none
+
+expect par.convert(each("0.000000000000000000001", "1e-21", "1.5e-20")) fails :malformed
 
 expect Amount.read(each("1e17", "1e999999999", "1e9223372036854775807", "1e99999999999999999999"))
   is none
