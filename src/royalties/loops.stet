@@ -156,7 +156,8 @@ fn Ownership.refuse_loops_in(self, group: [Payee], song: Name?, territory: Terri
   }
 
   rules = @rules(group, :only(song), rule => covers(rule, territory))
-  occasions = Occasions.of(rules.map(rule => rule.scope))
+  dates = rules.map(rule => Scope { from: rule.scope.from, through: rule.scope.through })
+  occasions = Occasions.of(dates)
   for day in occasions.turning_days { @refuse_loop_on(group, song, Occasion { territory, day }) }
 
   // Any other day has the same rules as the turning day before it.
