@@ -279,18 +279,22 @@ on each day. [chain.stet](src/royalties/chain.stet), [reach.stet](src/royalties/
 - That income is refused if it meets no split on one of its days, by examples.
 - The reasons given for refusals, the limits on names and amounts, misspelled changes, names that look
   alike, reading a case, printing the report and adding the library to another project, by examples.
-- Size. test/large.py runs 146,000 statements, two files of 100,000 rows, a chain of 1,000 samples, a
-  ring of 200 publishers and deals for 20,000 songs in a few seconds. Lines with the same song, terms
-  and period are added up first. These are slower, as measured by hand:
+- Size. test/large.py runs 146,000 statements, files of up to 600,000 rows, a chain of 1,000 samples, a
+  ring of 200 publishers, deals for 20,000 songs and 40 publishers who list their catalogs, in a few
+  seconds each. A song's lines are added up first if their territories are on the same lists, and their
+  periods are the same or fall between the same two changes of terms. These are slower, as measured by
+  hand:
   - Lines that nearly all differ. A million over 1,000 songs of two writers each, with 200
     territories and 700 changes, took 7 s and 520 MB. As rows by month, they took 8 s.
+  - Deals that each list different territories, in a case whose terms also change nearly every month.
+    The lists and dates of any song keep lines apart. 600,000 rows for songs of six writers took 16 s.
   - Very long files, since every row is kept. Ten million rows took 12 s and 6.7 GB, or 6 s and
     4.5 GB if nearly all were skipped.
   - Periods that each cross many changes to their own terms. 5,000 that crossed 330 each took 17 s.
   - Periods of many lengths, whose fractions grow long. 100,000 of up to ten years took 9 s.
   - A long forecast for many accounts, since each round lists them all. 1,460 dates for 8,000 took
     1.1 GB.
-  - Publishers who take cuts from each other in a separate deal for each song. The search for loops
-    grows with the square of the deals, and took 5 s for 8,000.
+  - Publishers who take cuts from each other in the same territory, and list their catalogs. Each song
+    is then searched for a loop, which took 3 s for 10,000 songs among 40 publishers.
   - Very deep samples, whose exact fractions grow long. A chain of 4,000 took 18 s.
   - Many names that differ only in the dots on their i's, which are compared in pairs. 1,000 took 0.7 s.
