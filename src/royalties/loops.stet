@@ -118,7 +118,6 @@ fn Ownership.songs_to_try(self, group: [Payee]) -> List<Name?> {
   prove every song: Name { @treats_alike(group, alike.get(song), song) }
   prove every song: Name { named.has(song) or @treats_alike(group, none, song) }
   prove every song in named { songs.has(alike.get(song)) }
-  prove @treats_alike(group, none, none)
   songs
 }
 

@@ -41,6 +41,7 @@ proof fn round_pays(round: Round, day: Payday, incomes: [Income], terms: Terms) 
     accounts.sum(account => cell(account, entry)) == entry.value.units
   } by {
     if accounts.find(entry.key) is some(at) {
+      // Every other account's cell is zero.
       sum_differs_at(accounts, at, account => cell(account, entry), _ => 0)
     }
   }
