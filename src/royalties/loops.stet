@@ -3,7 +3,7 @@
 //
 // Trying every song, territory and day would be too slow. So the search keeps only the groups that
 // could still loop: first with scopes ignored, then for each song, and then for each territory.
-// There are far fewer territories than songs, so it first rules out those where no song could loop.
+// Territories are far fewer than songs, so those with no circle for any song are ruled out early.
 part of ownership
 
 // The songs that a step of the search is for. A song of none is any that the deals don't name.

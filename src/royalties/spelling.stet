@@ -78,8 +78,8 @@ fn refuse_lookalikes_between(names: Set<Name>, others: Set<Name>) {
   }
 }
 
-// Skipping "Tide (Live)" would leave out some of Tide's income too, if its file counts "TIDE
-// (Live)" as Tide.
+// If a file counts "TIDE (Live)" as Tide, skipping its "Tide (Live)" would leave out some of Tide's
+// income too.
 fn refuse_similar_titles(statements: [Statement], with_splits: Set<Name>) {
   for statement in statements {
     similar = statement.similar_titles else continue

@@ -106,8 +106,7 @@ fn reader_for(text: Str) -> csv.LineReader {
     max_row_bytes: Size.max_items(),
   })
 
-  // `lines` drops the file's byte order mark, and the reader would drop another from its first
-  // line.
+  // `lines` drops the file's byte order mark, and the reader mustn't drop another.
   _ = reader.add_line("")
   reader
 }
