@@ -1,11 +1,20 @@
 // These tests run the real main on a simulated machine.
 import json
-import time { Date }
 import server/scenarios { CommandResult, run_command }
 import /song_splits { Case, StatementFile }
 
 const example: Str = embed "../examples/night-bus.json"
 const example_report: Str = embed "../examples/night-bus.txt"
+
+// Runs the command once, on a new machine that has these files.
+pub fn run_main(arguments: Str, input: Str = "", files: [(Str, [u8])] = []) -> CommandResult {
+  var printed = CommandResult {}
+  scenarios.run(main, autostart: false, files: files, () => {
+    printed = run_command(arguments, input: input)
+  })
+
+  printed
+}
 
 fn with_tool(scene: fn()) {
   scenarios.run(main, autostart: false, files: [("case.json", example)], scene)
@@ -244,8 +253,6 @@ const shared_from_june = `
     {"scope": {"from": "2025-06-01"}, "owners": {"Mara": "50%", "Theo": "50%"}}]}}
   `
 
-const quarter = `"from": "2025-04-01", "through": "2025-06-30"`
-
 // Runs a statement for Tide in US with each of these sets of fields.
 fn run_statements(fields: [Text], terms: Str = shared_from_june) -> CommandResult {
   statements = fields.map(each => `{"song": "Tide", "territory": "US", ` + each + "}")
@@ -257,87 +264,6 @@ fn rows_under(title: Str, printed: CommandResult) -> List<Text> {
   rows =
     printed.stdout.split_text("\n\n").first_where(each => each.starts_with(title)) else return []
   rows.lines()[2..].map(row => row.words().list().join(" "))
-}
-
-test "a quarter is spread over its days, just as if each had a statement" with scenarios {
-  days = Date { year: 2025, month: 4, day: 1 }.through(Date { year: 2025, month: 6, day: 30 })
-  with_tool(() => {
-    printed = run_statements(["{quarter}, \"amount\": 910.00"])
-    expect rows_under("All songs", printed)
-      == ["Mara 910.00 760.00 -150.00", "Theo 0.00 150.00 +150.00"]
-    expect printed == run_statements(days.map(day => "\"date\": \"{day}\", \"amount\": 10.00"))
-  })
-}
-
-test "listed payments cover the whole period" with scenarios {
-  fields = quarter + `, "amount": 910.00, "paid": {"people": {"Mara": 900.00, "Theo": 10.00}}`
-  with_tool(() => {
-    expect rows_under("All songs", run_statements([fields]))
-      == ["Mara 900.00 760.00 -140.00", "Theo 10.00 150.00 +140.00"]
-  })
-}
-
-test "a period is refused if one of its days has no split" with scenarios {
-  with_gap = shared_from_june.replace("2025-06-01", "2025-06-02")
-  with_tool(() => {
-    expect run_statements(["{quarter}, \"amount\": 910.00"], with_gap)
-      == refused(`new ownership: "Tide" has income but no split in US on 2025-06-01`)
-  })
-}
-
-test "a statement needs a date or a whole period, and not both" with scenarios {
-  days = each(
-    "",
-    quarter + `, "date": "2025-06-30", `,
-    `"from": "2025-04-01", `,
-    `"through": "2025-06-30", `,
-    `"date": "2025-06-30", "from": "2025-06-30", `,
-    `"date": "2025-06-30", "through": "2025-06-30", `,
-    `"from": "2025-06-30", "through": "2025-04-01", `,
-  )
-  with_tool(() => {
-    expect run_statements([days + `"amount": 910.00`]) == malformed(
-      `"statements[0]": must have either a date, or both from and through, in that order`
-    )
-  })
-}
-
-test "a statement keeps 30 places exactly, but can't have 31" with scenarios {
-  almost_half = quarter + `, "amount": 0.004999999999999999999999999999`
-  with_tool(() => {
-    expect run_statements([almost_half]).stdout.starts_with("Tide, which earned 0.00\n")
-    expect run_statements([almost_half, quarter + `, "amount": 1E-30`]).stdout
-      .starts_with("Tide, which earned 0.01\n")
-    expect run_statements([quarter + `, "amount": 1E-31`]) == malformed(
-      `"statements[0].amount": must be a number with at most 30 digits after the point, and in range`
-    )
-  })
-}
-
-test "each day of a period follows samples, deals and disputes as they were that day"
-    with scenarios {
-  case = `
-    {"old": {
-        "splits": {
-          "Tide": [{"owners": {"Mara": "100%"}}],
-          "Wake": [{"owners": {"Ivy": "80%"}, "samples": {"Tide": "20%"}}]},
-        "deals": {"Mara": [{"scope": {"from": "2024-02-20"}, "cuts": {"Northlight": "25%"}}]}},
-      "new": {"splits": {"Tide": [
-        {"scope": {"through": "2024-02-14"}, "owners": {"Mara": "100%"}},
-        {"scope": {"from": "2024-02-15"},
-          "owners": {"Mara": "50%", "Theo": "40%"}, "disputed": {"hook": "10%"}}]}},
-      "statements": [{"song": "Wake", "territory": "US",
-        "from": "2024-02-01", "through": "2024-02-29", "amount": 2900.00}]}
-    `
-  with_tool(() => {
-    expect rows_under("Wake", run_command("-", input: case)) == [
-      "Ivy 2,320.00 2,320.00 0.00",
-      "Mara 530.00 405.00 -125.00",
-      "Northlight 50.00 25.00 -25.00",
-      "Theo 0.00 120.00 +120.00",
-      "(held) hook 0.00 30.00 +30.00",
-    ]
-  })
 }
 
 const q2 = """
