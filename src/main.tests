@@ -1,7 +1,5 @@
 // These tests run the real main on a simulated machine.
-import json
 import server/scenarios { CommandResult, run_command }
-import /song_splits { Case, StatementFile }
 
 const example: Str = embed "../examples/night-bus.json"
 const example_report: Str = embed "../examples/night-bus.txt"
@@ -309,128 +307,12 @@ fn run_files(
   printed
 }
 
-test "a file's rows are statements, and the report begins with its total" with scenarios {
-  printed = run_files()
-  expect printed.stdout.starts_with("""
-    Statement files
-              rows    amount
-      q2.csv     3  1,090.80
-
-    Tide, which earned 1,090.80
-
-    """)
-  expect rows_under("All songs", printed)
-    == ["Mara 1,090.80 874.80 -216.00", "Theo 0.00 216.00 +216.00"]
-  expect run_files(flags: "--json").stdout
-    .starts_with(`{"files":[{"file":"q2.csv","rows":3,"amount":1090.80}],"songs":`)
-}
-
-test "tabs, a byte order mark, CRLF and an empty last line change nothing" with scenarios {
-  with_tabs = q2.replace(",", "\t").replace("Hum\t Inc", "Hum, Inc")
-  flags = each("", "--json")
-  expect run_files(rows: "\u{feff}{with_tabs}\n".replace("\n", "\r\n"), flags: flags)
-    == run_files(flags: flags)
-}
-
-test "a file is found in the current folder if the case is there, or is piped" with scenarios {
-  flags = each("", "--json")
-  case = case_with_files()
-  elsewhere = run_files(flags: flags)
-  scenarios.run(main, autostart: false, files: [("case.json", case), ("q2.csv", q2)], () => {
-    expect run_command("case.json {flags}") == elsewhere
-    expect run_command("- {flags}", input: case) == elsewhere
-  })
-}
-
-test "files are listed in the case's order, and add to its own statements" with scenarios {
-  more = `
-    "statements": [{"song": "Tide", "territory": "US", "date": "2025-06-30", "amount": -90.80}],
-    "forecast": [{"song": "Tide", "territory": "US", "date": "2027-06-30", "amount": 100.00}],
-    "old"
-    `
-  printed = run_files(case_with_files(["q3.csv"]).replace(`"old"`, more))
-  expect rows_under("Statement files", printed) == ["q2.csv 3 1,090.80", "q3.csv 0 0.00"]
-  expect rows_under("Tide, which earned 1,000.00", printed)
-    == ["Mara 1,000.00 829.40 -170.60", "Theo 0.00 170.60 +170.60"]
-  expect rows_under("Plan for 2027-06-30", printed)
-    == ["Mara 50.00 -25.00 25.00 -145.60", "Theo 50.00 +25.00 75.00 +145.60"]
-  expect rows_under("Left to settle", printed) == ["Mara -145.60", "Theo +145.60"]
-}
-
-test "a file that's malformed is named, with the line and the column" with scenarios {
-  (original, replacement, place) = each(
-    ("3.8E-3", `"1,234.50"`, `line 4, column "Net"`),
-    ("3.8E-3", "1E-21", `line 4, column "Net"`),
-    ("2025-Q2", "2025-Q5", `line 2, column "Month"`),
-    ("DE,2025-06,", "DEU,2025-06,", `line 3, column "Country"`),
-    (",3.8E-3", "", "line 4"),
-    ("Net", "Gross", `line 1, column "Net"`),
-    ("Store", "Net", `line 1, column "Net"`),
-  )
-  printed = run_files(rows: q2.replace(original, replacement))
-  expect printed.exit_code == 2 and printed.stdout == ""
-  expect printed.stderr.starts_with("song-splits: q2.csv, {place}: ")
-}
-
-test "a file that can't be read is named, and the others give no report" with scenarios {
-  expect run_files(case_with_files(["q4.csv"])) == malformed("q4.csv: no such file or folder")
-  expect run_files(case_with_files(["."])) == malformed(".: it's a folder")
-  expect run_files(rows: concat([q2, "Caf", [0xe9], ",Tide,US,2025-06,1\n"]))
-    == malformed("q2.csv, line 5: isn't UTF-8 text")
-}
-
-test "a file can't be listed twice, but its namesake in another folder is fine" with scenarios {
-  again = each("q2.csv", "./q2.csv", "../books/q2.csv")
-  expect run_files(case_with_files([again]))
-    == malformed("{again}: is already listed as q2.csv, so its rows would count twice")
-  expect rows_under("Statement files", run_files(case_with_files(["../q2.csv"])))
-    == ["q2.csv 3 1,090.80", "../q2.csv 1 5.00"]
-}
-
-test "a rate has to be positive" with scenarios {
-  expect run_files(case_with_files().replace("1.08", each("0", "-1"))) == malformed(
-    `"statement_files[0].rate": must be a positive number with at most 10 digits after the point`
-  )
-}
-
-test "the limit on a case's money applies after the rate" with scenarios {
-  rows = "Title,Country,Month,Net\nTide,US,2025-06,1e16\n"
-  expect run_files(case_with_files().replace("1.08", "1"), rows).exit_code == 0
-
-  reason = "the amounts come to more than 10,000,000,000,000,000.00"
-  expect run_files(case_with_files().replace("1.08", "1.0000000001"), rows) == refused(reason)
-  expect run_files(case_with_files().replace("1.08", "100"), rows)
-    == refused(`q2.csv, line 2, column "Net": ` + reason)
-}
-
-test "a row's title is under the rules for any song's, once it's renamed" with scenarios {
-  plain = case_with_files().replace(q2_titles, "")
-  expect run_files(plain)
-    == refused(`old ownership: "TIDE (Live)" has income but no split in DE on 2025-06-01`)
-
-  capitals = q2.replace("TIDE (Live)", "TIDE")
-  expect run_files(plain, capitals) == refused(`"Tide" is spelled both "Tide" and "TIDE"`)
-  expect run_files(case_with_files().replace("TIDE (Live)", "TIDE"), capitals) == run_files()
-}
-
 test "a territory matches if a row has it" with scenarios {
   split = `{"scope": {"territories": ["DE", "FR"]}, "owners": {"Mara": "100%"}}`
   printed = run_files(case_with_files().replace(`"50%"}}]`, `"50%"}}, ` + split + "]"))
   expect rows_under("All songs", printed)
     == ["Mara 1,090.80 928.80 -162.00", "Theo 0.00 162.00 +162.00"]
   expect printed.stdout.ends_with("\n\n{unmatched_title}\n  territory: FR\n")
-}
-
-test "a case needs statements or files, and no files are no section" with scenarios {
-  with_tool(() => {
-    expect run_command("-", input: "\{}")
-      == malformed(`"statements": is needed, unless there are "statement_files"`)
-    expect run_command("-", input: `{"statements": null, "statement_files": []}`).exit_code == 2
-    for arguments in ["-", "- --json"] {
-      expect run_command(arguments, input: `{"statement_files": []}`)
-        == run_command(arguments, input: `{"statements": []}`)
-    }
-  })
 }
 
 const other_songs = """
@@ -594,30 +476,6 @@ fn run_halved(rows: Str, settings: Str = "") -> CommandResult {
   )
 }
 
-// A file with a row of 100 for Tide on each of these albums.
-fn with_albums(cells: [Str]) -> Text {
-  rows = cells.map(cell => "Tide,{cell},US,2025-06,100\n")
-  "Title,Album,Country,Month,Net\n{rows.join("")}"
-}
-
-fn unclosed_on(line: Int) -> CommandResult {
-  malformed("q2.csv, line {line}: a quote isn't closed on its line")
-}
-
-test "two stray quotes don't hide the rows between them" with scenarios {
-  rows = with_albums([`"Low Water`, "LP", `Tide 12"`][..each(3, 1)])
-  expect run_halved(rows.replace(",", each(",", "\t")).replace("\n", each("\n", "\r\n")))
-    == unclosed_on(2)
-}
-
-test "a cell can have quotes and commas, but no line break" with scenarios {
-  printed = run_halved(with_albums([`"""Low Water"`, `"LP, live"`, `"Tide 12"""`]))
-  expect rows_under("Statement files", printed) == ["q2.csv 3 300.00"]
-  expect rows_under("All songs", printed)
-    == ["Mara 300.00 150.00 -150.00", "Theo 0.00 150.00 +150.00"]
-  expect run_halved(with_albums(["LP", "\"Low\nWater\"", "LP"])) == unclosed_on(3)
-}
-
 // Runs a file that skips, in which 100 for a live version is taken back in other capitals.
 fn run_reversal(titles: Str) -> CommandResult {
   rows = "Title,Country,Month,Net\nTIDE (Live),US,2025-06,100\nTide (Live),US,2025-06,-100\n"
@@ -644,21 +502,6 @@ test "a title's second spelling is skipped if the first one is" with scenarios {
   printed = run_reversal(`"TIDE (Live)": "Moss"`)
   expect rows_under("Skipped songs", printed) == ["Moss 1 100.00", "Tide (Live) 1 -100.00"]
   expect printed.exit_code == 0 and not printed.stdout.contains("which earned")
-}
-
-test "a case with a converted row is saved, loads again and gets its report" with scenarios {
-  file = json.decode<StatementFile>("\{\"file\": \"q2.csv\", \"rate\": 1.0834567891, {columns}}")
-  case = Case {
-    ..json.decode<Case>("\{{halved}, \"statements\": []}"),
-    statements: file.statements("Title,Country,Month,Net\nTide,US,2025-06,12.003812345678\n"),
-  }
-
-  saved = json.encode(case)
-  loaded = json.decode<Case>(saved)
-  expect loaded == case and "{loaded.statements[0].amount}" == "13.0056119810072251425098"
-  with_tool(() => {
-    expect run_command("-", input: saved).stdout.starts_with("Tide, which earned 13.01\n")
-  })
 }
 
 const readme: Str = embed "../README.md"

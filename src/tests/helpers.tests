@@ -10,7 +10,17 @@ pub data Draft {
   new_splits: List<Text> = [halved],
   new_deals: List<Text> = [],
   statements: List<Text> = [],
+  files: List<Listing> = [],
   forecast: List<Text> = [],
+}
+
+// An entry of `statement_files`, and what's in its file.
+pub data Listing {
+  name: Text = "q2.csv",
+  contents: Text?,  // If this is none, no file is written.
+  rate: Text? = none,
+  titles: List<Text> = [],
+  skip_other_songs: Text? = none,
 }
 
 pub const all_maras: Text = `"Tide": [{"owners": {"Mara": "100%"}}]`
@@ -21,6 +31,29 @@ pub const halved_from_june: Text = `
     {"scope": {"through": "2025-05-31"}, "owners": {"Mara": "100%"}},
     {"scope": {"from": "2025-06-01"}, "owners": {"Mara": "50%", "Theo": "50%"}}]
   `
+
+// The same, except that it stays all Mara's in DE and FR.
+pub const halved_outside_de_and_fr: Text = `
+  "Tide": [
+    {"scope": {"through": "2025-05-31"}, "owners": {"Mara": "100%"}},
+    {"scope": {"from": "2025-06-01"}, "owners": {"Mara": "50%", "Theo": "50%"}},
+    {"scope": {"territories": ["DE", "FR"]}, "owners": {"Mara": "100%"}}]
+  `
+
+pub const header = "Title,Country,Month,Net\n"
+
+pub const q2_rows = """
+  Store,Title,Country,Month,Net
+  "Hum, Inc.",Tide,US,2025-Q2,910
+  Hum,TIDE (Live),DE,2025-06,99.9962
+  Hum, Tide ,DE,2025-06-30,3.8E-3
+
+  """
+
+pub const q2 = Listing { contents: q2_rows, rate: `"1.08"`, titles: [`"TIDE (Live)": "Tide"`] }
+
+// A case with these files, in which half of Tide is Theo's from June on.
+pub fn with_files(files: List<Listing>) -> Draft { Draft { new_splits: [halved_from_june], files } }
 
 // A statement or a line of the forecast.
 pub fn earned(
@@ -44,8 +77,20 @@ pub fn Draft.json(self) -> Text {
     object_field("old", object_field("splits", @old_splits) + object_field("deals", @old_deals))
       + object_field("new", object_field("splits", @new_splits) + object_field("deals", @new_deals))
       + list_field("statements", @statements)
+      + list_field("statement_files", @files.map(file => file.json()))
       + list_field("forecast", @forecast)
   )
+}
+
+pub fn Listing.json(self) -> Text {
+  var fields: List<Text> = [
+    "\"file\": \"{@name}\"",
+    `"columns": {"song": "Title", "territory": "Country", "period": "Month", "amount": "Net"}`,
+  ]
+
+  if @rate is some(rate) { fields.push("\"rate\": {rate}") }
+  if @skip_other_songs is some(value) { fields.push("\"skip_other_songs\": {value}") }
+  object(fields + object_field("titles", @titles))
 }
 
 fn object(fields: [Text]) -> Text { "\{{fields.join(", ")}}" }
@@ -58,8 +103,20 @@ fn list_field(name: Str, items: [Text]) -> List<Text> {
   if items.is_empty() { [] } else { ["\"{name}\": [{items.join(", ")}]"] }
 }
 
+// Runs a case from the folder books, beside its files. The current folder has another q2.csv, which
+// mustn't be mistaken for the case's.
 pub fn run(case: Draft, flags: Str = "") -> CommandResult {
-  run_main("books/case.json {flags}", files: [("books/case.json", case.json())])
+  var disk: List<(Text, Text)> = [
+    ("books/case.json", case.json()),
+    ("q2.csv", "{header}Tide,US,2025-06,5\n"),
+  ]
+  for file in case.files {
+    if file.contents is some(contents) { disk.push(("books/{file.name}", contents)) }
+  }
+
+  var files = List<(Str, [u8])>()
+  for (path, contents) in disk { files.push((path, contents.bytes)) }
+  run_main("books/case.json {flags}", files: files)
 }
 
 pub fn refused(message: Str) -> CommandResult {
