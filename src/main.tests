@@ -315,212 +315,8 @@ test "a territory matches if a row has it" with scenarios {
   expect printed.stdout.ends_with("\n\n{unmatched_title}\n  territory: FR\n")
 }
 
-const other_songs = """
-  Hum,Moss,FR,2025-05,40
-  Hum,Ember,US,2025-Q2,1820
-  Hum,Moss,US,2025-06,-15
-
-  """
-
-// Gives one of a case's files a value for skip_other_songs.
-fn skipping(case: Str = case_with_files(), file: Str = "q2.csv", value: Str = "true") -> Text {
-  case.replace("\"{file}\",", "\"{file}\", \"skip_other_songs\": {value},")
-}
-
-// Runs a case whose q2.csv has Moss and Ember as well as Tide.
-fn run_catalog(case: Str = skipping(), flags: Str = "") -> CommandResult {
-  run_files(case, q2 + other_songs, flags, "Hum,Moss,US,2025-07,0.0025\n".repeat(2))
-}
-
-fn no_old_split(song: Str, where_and_when: Str) -> CommandResult {
-  refused("old ownership: \"{song}\" has income but no split in {where_and_when}")
-}
-
-// What was printed, from `start` on.
-fn printed_from(start: Str, printed: CommandResult) -> Str {
-  printed.stdout[printed.stdout.find_bytes(start) else panic("that's in the report")..]
-}
-
-test "skipped songs come right after the files, and the rest is as without them" with scenarios {
-  tables = """
-    Statement files
-              rows    amount
-      q2.csv     6  3,083.40
-
-    Skipped songs (no splits in this case)
-             rows    amount
-      Ember     1  1,965.60
-      Moss      2     27.00
-    """
-  expect run_catalog()
-    == CommandResult { stdout: "{tables}\n\n{printed_from("Tide", run_files())}" }
-
-  fields = `{"files":[{"file":"q2.csv","rows":6,"amount":3083.40}],"skipped":[`
-    + `{"song":"Ember","rows":1,"amount":1965.60},{"song":"Moss","rows":2,"amount":27.00}],`
-  expect run_catalog(flags: "--json")
-    == CommandResult { stdout: fields + printed_from(`"songs"`, run_files(flags: "--json")) }
-}
-
-test "nothing is skipped unless the setting is true" with scenarios {
-  for case in [case_with_files(), skipping(value: "false")] {
-    expect run_catalog(case) == no_old_split("Ember", "US on 2025-04-01")
-  }
-
-  for value in [`"yes"`, `"true"`, "1"] {
-    expect run_catalog(skipping(value: value))
-      == malformed(`"statement_files[0].skip_other_songs": must be true or false`)
-  }
-
-  expect run_catalog(skipping(value: "null"))
-    == malformed(`"statement_files[0].skip_other_songs": is null`)
-}
-
-test "the setting changes nothing if there's nothing to skip" with scenarios {
-  flags = each("", "--json")
-  expect run_files(skipping(), flags: flags) == run_files(flags: flags)
-}
-
-test "a row is skipped by its song after `titles`" with scenarios {
-  as_tide = run_catalog(skipping().replace(`"titles": {`, `"titles": {"Moss": "Tide", `))
-  expect rows_under("Skipped songs", as_tide) == ["Ember 1 1,965.60"]
-  expect rows_under("Tide, which earned 1,117.80", as_tide)
-    == ["Mara 1,117.80 909.90 -207.90", "Theo 0.00 207.90 +207.90"]
-
-  as_ember = run_catalog(skipping().replace(`"titles": {`, `"titles": {"Moss": "Ember", `))
-  expect rows_under("Skipped songs", as_ember) == ["Ember 3 1,992.60"]
-  expect rows_under("All songs", as_ember)
-    == ["Mara 1,090.80 874.80 -216.00", "Theo 0.00 216.00 +216.00"]
-}
-
-test "each file has its own setting, and a song is listed once for all of them" with scenarios {
-  only_first = skipping(case_with_files(["q3.csv"]))
-  expect run_catalog(only_first) == no_old_split("Moss", "US on 2025-07-01")
-
-  both = run_catalog(skipping(only_first, "q3.csv"))
-  expect rows_under("Statement files", both) == ["q2.csv 6 3,083.40", "q3.csv 2 0.01"]
-  expect rows_under("Skipped songs", both) == ["Ember 1 1,965.60", "Moss 4 27.01"]
-}
-
-test "there's a report even if every row is skipped" with scenarios {
-  case = skipping().replace("q2.csv", "q3.csv").replace(`"rate": "1.08",`, "")
-  expect run_catalog(case, "--json").stdout
-    == `{"files":[{"file":"q3.csv","rows":2,"amount":0.01}],`
-      + `"skipped":[{"song":"Moss","rows":2,"amount":0.01}],`
-      + `"songs":[],"balances":[],"plan":[],"unsettled":[]}`
-      + "\n"
-  expect rows_under("Skipped songs", run_catalog(case)) == ["Moss 2 0.01"]
-}
-
-// Gives Ember a split that samples Tide, in "old" or in "new".
-fn run_with_ember(side: Str, scope: Str = `{}`) -> CommandResult {
-  splits = "\"{side}\": \{\"splits\": \{"
-  ember = `"Ember": [{"scope": SCOPE, "owners": {"Ivy": "80%"}, "samples": {"Tide": "20%"}}], `
-  run_catalog(skipping().replace(splits, splits + ember.replace("SCOPE", scope)))
-}
-
-test "a song under `splits` is never skipped, even where they leave a gap" with scenarios {
-  printed = run_with_ember("old")
-  expect rows_under("Skipped songs", printed) == ["Moss 2 27.00"]
-  expect printed.stdout.contains("\nEmber, which earned 1,965.60\n")
-  expect rows_under("All songs", printed)
-    == ["Ivy 1,572.48 1,572.48 0.00", "Mara 1,483.92 1,203.12 -280.80", "Theo 0.00 280.80 +280.80"]
-
-  gap = no_old_split("Ember", "US on 2025-04-01")
-  expect run_with_ember("old", `{"from": "2025-05-01"}`) == gap
-  expect run_with_ember("new") == gap
-}
-
-test "a skipped row has to be well formed, and within the limit on money" with scenarios {
-  expect run_files(skipping(), q2 + other_songs.replace("FR", "FRA"))
-    == malformed(`q2.csv, line 5, column "Country": must be two capital letters, such as "DE"`)
-  expect run_files(skipping(), q2 + other_songs.replace("1820", "9300000000000000"))
-    == refused("the amounts come to more than 10,000,000,000,000,000.00")
-}
-
-test "a case's own lines are never skipped, and can't ask to be" with scenarios {
-  (field, side) = each(("statements", "old"), ("forecast", "new"))
-  line = `[{"song": "Moss", "territory": "US", "date": "2025-06-30", "amount": 10.00}]`
-  case = skipping().replace(`"old"`, "\"{field}\": {line}, \"old\"")
-  expect run_catalog(case)
-    == refused("{side} ownership: \"Moss\" has income but no split in US on 2025-06-30")
-  expect run_catalog(case.replace("10.00", `10.00, "is_skippable": true`)).exit_code == 2
-}
-
-test "names that only skipped rows have match nothing" with scenarios {
-  split = `{"scope": {"territories": ["DE", "FR"]}, "owners": {"Mara": "100%"}}`
-  deal = `"deals": {"Mara": [{"songs": ["Moss"], "cuts": {"Northlight": "25%"}}]}, `
-  case = skipping().replace(`"50%"}}]`, `"50%"}}, ` + split + "]")
-  printed = run_catalog(case.replace(`"old": {`, `"old": {` + deal))
-  expect rows_under("Skipped songs", printed) == ["Ember 1 1,965.60", "Moss 2 27.00"]
-  expect rows_under("All songs", printed)
-    == ["Mara 1,090.80 928.80 -162.00", "Theo 0.00 162.00 +162.00"]
-  expect printed.stdout.ends_with("\n\n{unmatched_title}\n  song: Moss\n  territory: FR\n")
-}
-
-test "a skipped song can't send control characters to the terminal" with scenarios {
-  printed = run_files(skipping(), "{q2}Hum,Mo\u{9b}ss,US,2025-06,1\n")
-  expect rows_under("Skipped songs", printed) == ["Mo\u{fffd}ss 1 1.08"]
-}
-
 // Tide was all Mara's, and half of it was always Theo's.
 const halved = `
   "old": {"splits": {"Tide": [{"owners": {"Mara": "100%"}}]}},
   "new": {"splits": {"Tide": [{"owners": {"Mara": "50%", "Theo": "50%"}}]}}
   `
-
-// Runs that correction on a q2.csv, whose entry has these settings too.
-fn run_halved(rows: Str, settings: Str = "") -> CommandResult {
-  run_files(
-    "\{{halved}, \"statement_files\": [\{\"file\": \"q2.csv\", {settings}{columns}}]}",
-    rows,
-  )
-}
-
-// Runs a file that skips, in which 100 for a live version is taken back in other capitals.
-fn run_reversal(titles: Str) -> CommandResult {
-  rows = "Title,Country,Month,Net\nTIDE (Live),US,2025-06,100\nTide (Live),US,2025-06,-100\n"
-  run_halved(rows, "\"skip_other_songs\": true, \"titles\": \{{titles}}, ")
-}
-
-test "a writer isn't billed because a renamed title came back in other capitals" with scenarios {
-  expect run_reversal(`"TIDE (Live)": "Tide"`)
-    == refused(`"TIDE (Live)" is spelled both "TIDE (Live)" and "Tide (Live)"`)
-}
-
-test "a title's second spelling is fine if `titles` says what it stands for" with scenarios {
-  as_tide = run_reversal(`"TIDE (Live)": "Tide", "Tide (Live)": "Tide"`)
-  expect rows_under("Tide, which earned 0.00", as_tide)
-    == ["Mara 0.00 0.00 0.00", "Theo 0.00 0.00 0.00"]
-  expect rows_under("Skipped songs", as_tide) == []
-
-  as_moss = run_reversal(`"TIDE (Live)": "Tide", "Tide (Live)": "Moss"`)
-  expect rows_under("Skipped songs", as_moss) == ["Moss 1 -100.00"]
-  expect rows_under("All songs", as_moss) == ["Mara 100.00 50.00 -50.00", "Theo 0.00 50.00 +50.00"]
-}
-
-test "a title's second spelling is skipped if the first one is" with scenarios {
-  printed = run_reversal(`"TIDE (Live)": "Moss"`)
-  expect rows_under("Skipped songs", printed) == ["Moss 1 100.00", "Tide (Live) 1 -100.00"]
-  expect printed.exit_code == 0 and not printed.stdout.contains("which earned")
-}
-
-const readme: Str = embed "../README.md"
-const tide: Str = embed "../examples/tide.json"
-const tide_rows: Str = embed "../examples/q2.csv"
-
-fn is_in_readme(lines: [Str]) -> Bool {
-  readme.contains(lines.map(line => if line == "" { "" } else { "    {line}" }).join("\n"))
-}
-
-test "the example with a file runs as README.md shows it" with scenarios {
-  expect is_in_readme(tide.lines()) and is_in_readme(tide_rows.lines())
-  files: List<(Str, [u8])> = [("examples/tide.json", tide), ("examples/q2.csv", tide_rows)]
-  scenarios.run(main, autostart: false, files: files, () => {
-    expect is_in_readme(run_command("examples/tide.json").stdout.lines()[..8])
-  })
-}
-
-test "the example of skipping runs as README.md shows it" with scenarios {
-  expect is_in_readme(other_songs.lines())
-  expect is_in_readme(run_files(skipping(tide), tide_rows + other_songs).stdout.lines()[..10])
-}

@@ -50,6 +50,13 @@ pub const q2_rows = """
 
   """
 
+pub const other_songs = """
+  Hum,Moss,FR,2025-05,40
+  Hum,Ember,US,2025-Q2,1820
+  Hum,Moss,US,2025-06,-15
+
+  """
+
 pub const q2 = Listing { contents: q2_rows, rate: `"1.08"`, titles: [`"TIDE (Live)": "Tide"`] }
 
 // A case with these files, in which half of Tide is Theo's from June on.
@@ -126,6 +133,8 @@ pub fn refused(message: Str) -> CommandResult {
 pub fn malformed(message: Str) -> CommandResult {
   CommandResult { exit_code: 2, stderr: "song-splits: {message}\n" }
 }
+
+pub const unmatched_title = "Names that match nothing (check their spelling)"
 
 // The rows of one of the report's tables, with one space between their cells.
 pub fn rows_under(title: Str, printed: CommandResult) -> List<Text> {
