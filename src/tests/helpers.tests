@@ -2,6 +2,9 @@
 import server/scenarios { CommandResult }
 import /src/main { run_main }
 
+pub const example: Str = embed "../../examples/night-bus.json"
+pub const example_report: Str = embed "../../examples/night-bus.txt"
+
 // A case in parts, each of which is JSON as a user would write it. By default, Tide was all Mara's
 // and half of it turns out to be Theo's.
 pub data Draft {
