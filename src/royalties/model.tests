@@ -5,6 +5,7 @@ import json
 import time { Date }
 import ./amount { Amount, Rate }
 import ./correction { Payments, Statement }
+import ./fixtures { read_rows }
 import ./forecast { Income }
 import ./fraction { Fraction, Share }
 import ./money { Money }
@@ -545,25 +546,17 @@ fn Sale.on_each_day(self) -> Sale {
 
 // The same income as a file at a rate of 0.5, in two rows a day that are each far from whole cents.
 fn as_daily_rows(sales: [Sale], sliver: i32) -> List<Statement> {
-  var text = ""
+  var rows = List<Text>()
   for sale in sales {
     daily = 250 * i128(sale.in_eighths() / 4) * 10.pow(15)
     for day in sale.first_day()..=sale.last_day() {
       for units in [daily - sliver, i128(sliver)] {
-        text += "{sale.song},{sale.place.code},{date(day)},{units}e-20\n"
+        rows.push("{sale.song},{sale.place.code},{date(day)},{units}e-20")
       }
     }
   }
 
-  read_at("0.5", text)
-}
-
-fn read_at(written_rate: Str, rows: Str) -> List<Statement> {
-  columns = Headers { song: "song", territory: "territory", period: "period", amount: "amount" }
-  rate = Rate.read(written_rate) else panic("that's a rate")
-  StatementFile { file: "rows.csv", columns, rate }.statements(
-    "song,territory,period,amount\n{rows}"
-  )
+  read_rows(rows, rate: "0.5")
 }
 
 test "however the same daily income is cut into lines, periods or files, no cent moves" (
@@ -599,8 +592,8 @@ test "a case that's accepted loads again just as it was saved" (
   }
 
   // These use every place that an amount and a rate may have.
-  lines = rows.map(units => "0,US,{date(1)},{units}e-20\n")
-  case.statements.append(read_at("{Int(rate_units) + 1}e-10", lines.join("")))
+  lines = rows.map(units => "0,US,{date(1)},{units}e-20")
+  case.statements.append(read_rows(lines, rate: "{Int(rate_units) + 1}e-10"))
   expect reconcile(case) succeeds
   expect json.decode_strict<Case>(json.encode(case)) == case
 }

@@ -1,6 +1,7 @@
 import json
 import sim
 import time { Date }
+import ./fixtures { edited }
 
 fn ownership_of(terms: Str) -> Ownership { Ownership.of(json.decode_strict<Terms>(terms)) }
 
@@ -109,7 +110,7 @@ test "links that are never in force together aren't a loop" {
       "B": [{"samples": {"A": "100%"}, "scope": {"from": "2025-01-01"}}]}}
     `
   expect refusal(terms) is none
-  expect refusal(terms.replace("2024-12-31", "2025-01-01"))
+  expect refusal(edited(terms, "2024-12-31", "2025-01-01"))
     == `"A" pays "B" pays "A", which is a loop on 2025-01-01`
 }
 
@@ -122,13 +123,13 @@ test "a loop is found when the territory's split that hid it runs out" {
         {"owners": {"Bo": "100%"}, "scope": {"territories": ["DE"], "through": "2025-06-30"}}]}}
     `
   expect refusal(terms) == `"A" pays "B" pays "A", which is a loop in DE on 2025-07-01`
-  expect refusal(terms.replace("2025-06-30", "9999-12-31")) is none
+  expect refusal(edited(terms, "2025-06-30", "9999-12-31")) is none
 }
 
 test "a deal's cuts can take everything, but no more" {
   terms = `{"deals": {"Ann": [{"cuts": {"Pub": "60%"}, "disputed": {"fee": "40%"}}]}}`
   expect refusal(terms) is none
-  expect refusal(terms.replace("40%", "40.01%"))
+  expect refusal(edited(terms, "40%", "40.01%"))
     == `the cuts in deal 1 of "Ann" total 100.01%, which is over 100%`
 }
 
@@ -147,7 +148,7 @@ test "publishers can't loop, but two people can publish each other on different 
       "Bo": [{"songs": ["B"], "cuts": {"Ann": "10%"}}]}}
     `
   expect refusal(terms) is none
-  expect refusal(terms.replace(`["B"]`, "[]"))
+  expect refusal(edited(terms, `["B"]`, "[]"))
     == `"Ann" pays "Bo" pays "Ann", which is a loop for "A"`
 }
 

@@ -1,4 +1,5 @@
 import json
+import ./fixtures { edited }
 
 fn report_for(case: Str) -> Report { reconcile(json.decode_strict<Case>(case)) }
 
@@ -28,7 +29,7 @@ const late_credit = `
 
 test "what the correction doesn't name is kept, and an empty list of deals ends them" {
   expect balances_for(late_credit) == ["Ann -40.00", "Bo 40.00", "Pub -10.00", "(held) hook 10.00"]
-  expect balances_for(late_credit.replace(`"new": {`, `"new": {"deals": {"Ann": []}, `))
+  expect balances_for(edited(late_credit, `"new": {`, `"new": {"deals": {"Ann": []}, `))
     == ["Ann -30.00", "Bo 40.00", "Pub -20.00", "(held) hook 10.00"]
 }
 
@@ -41,7 +42,7 @@ test "future royalties settle the past in order of date, while the disputed shar
 }
 
 test "the case can choose the rate" {
-  case = late_credit.replace(`"forecast"`, `"recoupment_rate": "100%", "forecast"`)
+  case = edited(late_credit, `"forecast"`, `"recoupment_rate": "100%", "forecast"`)
   expect payments_for(case)[1] == "Ann 0.00, Bo 80.00, Pub 0.00, (held) hook 20.00, Cy 7.00"
 }
 
@@ -125,18 +126,18 @@ test "a fund can't release money that it never held" {
 }
 
 test "flawed ownership is refused on either side, even if no income reaches it" {
-  expect report_for(late_credit.replace(`"Bo": "40%"`, `"Bo": "41%"`)) fails Refusal.flawed(
+  expect report_for(edited(late_credit, `"Bo": "40%"`, `"Bo": "41%"`)) fails Refusal.flawed(
     :after,
     :not_whole("A", 1, _),
   )
-  expect report_for(late_credit.replace(`"Cy": "100%"`, `"Cy": "99%"`)) fails Refusal.flawed(
+  expect report_for(edited(late_credit, `"Cy": "100%"`, `"Cy": "99%"`)) fails Refusal.flawed(
     :before,
     :not_whole("B", 1, _),
   )
 
   closes_loop =
     `"new": {"deals": {"Pub": [{"scope": {"from": "2090-01-01"}, "cuts": {"Ann": "1%"}}]}, `
-  expect report_for(late_credit.replace(`"new": {`, closes_loop)) fails Refusal.flawed(
+  expect report_for(edited(late_credit, `"new": {`, closes_loop)) fails Refusal.flawed(
     :after,
     :loops(_, _, _),
   )
@@ -144,12 +145,12 @@ test "flawed ownership is refused on either side, even if no income reaches it" 
 
 test "a forecast can't be negative, too large or for a song that nobody owns" {
   expect report_for(
-    late_credit.replace(`"amount": 7`, `"amount": -7`)
+    edited(late_credit, `"amount": 7`, `"amount": -7`)
   ) fails Refusal.negative_forecast(3)
   expect report_for(
-    late_credit.replace(`"amount": 7`, `"amount": 10000000000000000`)
+    edited(late_credit, `"amount": 7`, `"amount": 10000000000000000`)
   ) fails Refusal.too_much_money
-  expect report_for(late_credit.replace(`"song": "B"`, `"song": "C"`)) fails Refusal.unowned(
+  expect report_for(edited(late_credit, `"song": "B"`, `"song": "C"`)) fails Refusal.unowned(
     :after, _,
   )
 }
@@ -168,20 +169,20 @@ test "the largest debt is settled from the largest forecast without overflow" {
 }
 
 test "a fraction of a cent in the forecast is refused, and not rounded" {
-  expect report_for(late_credit.replace(`"amount": 7`, `"amount": 0.004`)) fails json.Error { .. }
+  expect report_for(edited(late_credit, `"amount": 7`, `"amount": 0.004`)) fails json.Error { .. }
 }
 
 expect balances_for(`{"statements": []}`) == []
 
 test "a change under a misspelled name is refused" {
   expect report_for(
-    late_credit.replace(`"new": {"splits": {"A"`, `"new": {"splits": {"a"`)
+    edited(late_credit, `"new": {"splits": {"A"`, `"new": {"splits": {"a"`)
   ) fails Refusal.two_spellings("A", "a")
   expect report_for(
-    late_credit.replace(`"new": {"splits": {"A"`, `"new": {"splits": {"Aa"`)
+    edited(late_credit, `"new": {"splits": {"A"`, `"new": {"splits": {"Aa"`)
   ) fails Refusal.unknown_song("Aa")
   expect report_for(
-    late_credit.replace(`"new": {`, `"new": {"deals": {"Anne": []}, `)
+    edited(late_credit, `"new": {`, `"new": {"deals": {"Anne": []}, `)
   ) fails Refusal.unknown_earner("Anne")
 }
 
@@ -241,7 +242,7 @@ test "a second spelling, unseen or in other capitals, is refused wherever a name
 
 test "names that a reader can tell apart stay apart, and so do a song and a person" {
   name = each("Änn", "A nn", "a", "A\u{200b}")  // The case has Ann, and a song named A.
-  expect balances_for(late_credit.replace("Bo", name)).has("{name} 40.00")
+  expect balances_for(edited(late_credit, "Bo", name)).has("{name} 40.00")
 }
 
 test "an accent makes another person, and a song can have its writer's name in other capitals" {

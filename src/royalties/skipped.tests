@@ -1,9 +1,9 @@
 import json
 import ./correction { Payments, Statement }
+import ./fixtures { read_rows }
 import ./period { Period }
 import ./reconcile { Report, reconcile }
 import ./refusal { Refusal }
-import ./statement_file { Headers, StatementFile }
 import ./terms { Terms, Territory }
 import ./unmatched { Unmatched }
 
@@ -106,12 +106,8 @@ test "a skipped song may look like another that has no splits" {
 }
 
 // The rows of a file that skips, with 1.00 for each title.
-fn file_of(rows: [Str], titles: Map<Text, Text>) -> List<Statement> {
-  columns = Headers { song: "song", territory: "territory", period: "period", amount: "amount" }
-  lines = rows.map(title => "{title},US,2025-06,1\n")
-  StatementFile { file: "q2.csv", columns, titles, skip_other_songs: true }.statements(
-    "song,territory,period,amount\n{lines.join("")}"
-  )
+fn skippable_rows(rows: [Str], titles: Map<Text, Text>) -> List<Statement> {
+  read_rows(rows.map(title => "{title},US,2025-06,1"), titles: titles, skip_other_songs: true)
 }
 
 // Titles that mean the same are spellings of one name.
@@ -144,7 +140,7 @@ test "a row is refused just when it would be skipped beside a spelling that woul
         (title, song) => (Text(title.text), Text(if song == :tide { "Tide" } else { "Moss" }))
       )
     )
-    statements.append(file_of(rows.map(title => title.text), written))
+    statements.append(skippable_rows(rows.map(title => title.text), written))
   }
 
   if is_at_risk {
@@ -155,12 +151,12 @@ test "a row is refused just when it would be skipped beside a spelling that woul
 }
 
 test "a row beside a similar title is only refused if it would be skipped" {
-  rows = file_of(["Tide"], Map.of_pairs([("TIDE", "Tide")]))
+  rows = skippable_rows(["Tide"], Map.of_pairs([("TIDE", "Tide")]))
   expect report_for(rows).songs.map(song => "{song.song} {song.income}") == ["Tide 1.00"]
 }
 
 test "the title that a row is spelled like needn't be a name, and its song may be in `new` alone" {
   title = each("Ebb ", "Ebb\n", "EBB")
-  rows = file_of(["Ebb"], Map.of_pairs([("ebb", "Moss "), (Text(title), "Tide")]))
+  rows = skippable_rows(["Ebb"], Map.of_pairs([("ebb", "Moss "), (Text(title), "Tide")]))
   expect report_for(rows, each(alone, `{}`), alone) fails Refusal.two_spellings(title, "Ebb")
 }
