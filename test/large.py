@@ -14,6 +14,8 @@ from pathlib import Path
 from string import ascii_uppercase
 
 TERRITORIES = [a + b for a in ascii_uppercase for b in ascii_uppercase][:200]
+COLUMNS = {"song": "Title", "territory": "Country", "period": "Month", "amount": "Net"}
+FILE = {"file": "rows.csv", "columns": COLUMNS}
 
 
 def day(number):
@@ -24,34 +26,30 @@ def line(song, territory, number, cents):
     return {"song": song, "territory": territory, "date": day(number), "amount": cents / 100}
 
 
-def run(case, seconds=None):
-    done = subprocess.run(
-        [os.environ["PROGRAM"], "--json", "-"],
-        input=json.dumps(case), text=True, capture_output=True, timeout=seconds,
-    )
+def run(case, seconds=None, table=None):
+    """Pipes a case in, or if there's a table, saves the case beside a rows.csv that holds it."""
+    with tempfile.TemporaryDirectory() as folder:
+        source, piped = "-", json.dumps(case)
+        if table is not None:
+            source, piped = Path(folder, "case.json"), ""
+            source.write_text(json.dumps(case))
+            with open(Path(folder, FILE["file"]), "w", newline="") as file:
+                csv.writer(file).writerows(table)
+        done = subprocess.run(
+            [os.environ["PROGRAM"], "--json", source],
+            input=piped, text=True, capture_output=True, timeout=seconds,
+        )
+
     return done.returncode, done.stdout, done.stderr
 
 
-def report_for(case, seconds=None):
-    code, output, error = run(case, seconds)
+def report_for(case, seconds=None, table=None):
+    code, output, error = run(case, seconds, table)
     assert code == 0, error
     report = json.loads(output, parse_float=Decimal)
     for song in report["songs"]:
         assert sum(each["balance"] for each in song["lines"]) == 0
     return report
-
-
-def report_for_rows(case, table, seconds=30):
-    """Runs a case beside a rows.csv that holds the table."""
-    with tempfile.TemporaryDirectory() as folder:
-        Path(folder, "case.json").write_text(json.dumps(case))
-        with open(Path(folder, "rows.csv"), "w", newline="") as file:
-            csv.writer(file).writerows(table)
-        output = subprocess.check_output(
-            [os.environ["PROGRAM"], "--json", Path(folder, "case.json")], timeout=seconds
-        )
-
-    return json.loads(output, parse_float=Decimal)
 
 
 def check_due(report, expected):
@@ -161,16 +159,15 @@ def a_catalog_from_a_distributors_file():
         shared = {"scope": {"from": day(at)}, "owners": {"Mara": "2/3", "Theo": "1/3"}}
         return [{"scope": {"through": day(at - 1)}, "owners": {"Mara": "100%"}}, shared]
 
-    columns = {"song": "Title", "territory": "Country", "period": "Month", "amount": "Net"}
     case = {
         "old": {
             "splits": {f"S{at}": [{"owners": {"Mara": "100%"}}] for at in range(songs)},
             "deals": {"Mara": [{"scope": {"territories": TERRITORIES}, "cuts": {"Pub": "10%"}}]},
         },
         "new": {"splits": {f"S{at}": splits(at) for at in range(songs)}},
-        "statement_files": [{"file": "rows.csv", "rate": rate, "columns": columns}],
+        "statement_files": [{**FILE, "rate": rate}],
     }
-    report = report_for_rows(case, table)
+    report = report_for(case, seconds=30, table=table)
     total = Decimal(round(sum(income.values()))) / 100
     assert report["files"] == [{"file": "rows.csv", "rows": rows, "amount": total}]
     assert len(report["songs"]) == songs
@@ -194,13 +191,11 @@ def one_song_out_of_a_catalog():
         rows[song] += 1
         cents[song] += 108 * Fraction(amount)
 
-    columns = {"song": "Title", "territory": "Country", "period": "Month", "amount": "Net"}
-    file = {"file": "rows.csv", "rate": "1.08", "columns": columns, "skip_other_songs": True}
-    report = report_for_rows({
+    report = report_for({
         "old": {"splits": {"S7": [{"owners": {"Mara": "100%"}}]}},
         "new": {"splits": {"S7": [{"owners": {"Mara": "2/3", "Theo": "1/3"}}]}},
-        "statement_files": [file],
-    }, table)
+        "statement_files": [{**FILE, "rate": "1.08", "skip_other_songs": True}],
+    }, seconds=30, table=table)
     total = Decimal(round(sum(cents.values()))) / 100
     assert report["files"] == [{"file": "rows.csv", "rows": 100_000, "amount": total}]
     assert report["skipped"] == [
@@ -226,12 +221,11 @@ def sub_publishers_who_list_their_territories():
 
     months = [f"{year}-{month:02}" for year in range(2022, 2027) for month in range(1, 13)]
     rows = [[song, place, month, "0.01"] for song in old for place in TERRITORIES for month in months]
-    columns = {"song": "Title", "territory": "Country", "period": "Month", "amount": "Net"}
-    report = report_for_rows({
+    report = report_for({
         "old": {"splits": old, "deals": deals},
         "new": {"splits": new},
-        "statement_files": [{"file": "rows.csv", "columns": columns}],
-    }, [list(columns.values()), *rows], seconds=10)
+        "statement_files": [FILE],
+    }, seconds=10, table=[list(COLUMNS.values()), *rows])
     assert [song["income"] for song in report["songs"]] == [120] * 50
     assert balances_in(report) == expected
 
