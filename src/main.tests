@@ -1,7 +1,9 @@
 // The command's arguments, output and exit codes. The tests of what a case can hold are in tests/.
 import server/scenarios { CommandResult, run_command }
 import ./royalties/fixtures { edited }
-import ./tests/helpers { example, example_report, refused }
+import ./tests/helpers {
+  Draft, Listing, balances_in, earned, example, example_report, header, refused, run,
+}
 
 // Runs the real main once, on a new simulated machine that has these files.
 pub fn run_main(arguments: Str, input: Str = "", files: [(Str, [u8])] = []) -> CommandResult {
@@ -16,6 +18,30 @@ pub fn run_main(arguments: Str, input: Str = "", files: [(Str, [u8])] = []) -> C
 // Runs the example with one edit.
 fn run_edited(original: Str, replacement: Str) -> CommandResult {
   run_main("-", edited(example, original, replacement))
+}
+
+// A case with seven faults, of which so many of the first are mended.
+fn with_faults(mended: Int) -> Draft {
+  share = if mended < 1 { "40%" } else { "50%" }
+  mara = if mended < 2 { "mara" } else { "Mara" }
+  owners = "\"{mara}\": \"50%\", \"Theo\": \"{share}\""
+  var case = Draft { new_splits: [`"Tide": [{"owners": {` + owners + "}}]"] }
+  if mended < 3 {
+    case.new_splits.push(`"Tyde": [{"owners": {"Theo": "100%"}}]`)
+  }
+
+  if mended < 4 {
+    case.files.push(Listing {
+      contents: "{header}Moss,US,2025-06,1E16\n",
+      skip_other_songs: "true",
+    })
+  }
+
+  paid = if mended < 5 { "90.00" } else { "100.00" }
+  case.statements.push(earned("100.00", more: [`"paid": {"people": {"Mara": ` + paid + "}}"]))
+  if mended < 6 { case.statements.push(earned("1.00", song: "Ember")) }
+  if mended < 7 { case.forecast.push(earned("-1.00", "2027-06-30")) }
+  case
 }
 
 test "the example, from a file and from standard input" with scenarios {
@@ -55,6 +81,21 @@ test "a refused case says why, and prints no balances" with scenarios {
     == refused("statement 3 is for 1500.00, but its payments total 15.00")
   expect run_edited(`"Mara": "2/3"`, `"Mara\u200b": "2/3"`)
     == refused(`"Mara" is spelled both "Mara" and "Mara<U+200B>"`)
+}
+
+test "a case with several faults is refused for the first, in a fixed order" with scenarios {
+  reasons = [
+    `new ownership: split 1 of "Tide" totals 90%, not 100%`,
+    `"Mara" is spelled both "Mara" and "mara"`,
+    `new ownership: "Tyde" has no old splits and no income, and no song samples it`,
+    "the amounts come to more than 10,000,000,000,000,000.00",
+    "statement 1 is for 100.00, but its payments total 90.00",
+    `old ownership: "Ember" has income but no split in US on 2025-06-30`,
+    "forecast 1 is negative",
+  ]
+
+  for mended, reason in reasons { expect run(with_faults(mended)) == refused(reason) }
+  expect balances_in(run(with_faults(reasons.size))) == ["Mara -50.00", "Theo +50.00"]
 }
 
 test "input that can't be read exits with 2" with scenarios {

@@ -1,6 +1,7 @@
 // Writes the cases that the command's tests run, and reads what it prints.
 import server/scenarios { CommandResult }
 import /src/main { run_main }
+import /src/royalties/fixtures { edited }
 
 pub const example: Str = embed "../../examples/night-bus.json"
 pub const example_report: Str = embed "../../examples/night-bus.txt"
@@ -64,6 +65,15 @@ pub const q2 = Listing { contents: q2_rows, rate: `"1.08"`, titles: [`"TIDE (Liv
 
 // A case with these files, in which half of Tide is Theo's from June on.
 pub fn with_files(files: List<Listing>) -> Draft { Draft { new_splits: [halved_from_june], files } }
+
+// The usual correction, except that Mara has one name in `old` and another in `new`.
+pub fn renamed(old_name: Str, new_name: Str) -> Draft {
+  Draft {
+    old_splits: [edited(all_maras, "Mara", old_name)],
+    new_splits: [edited(halved, "Mara", new_name)],
+    statements: [earned("100")],
+  }
+}
 
 // A statement or a line of the forecast.
 pub fn earned(
@@ -144,4 +154,12 @@ pub fn rows_under(title: Str, printed: CommandResult) -> List<Text> {
   rows =
     printed.stdout.split_text("\n\n").first_where(each => each.starts_with(title)) else return []
   rows.lines()[2..].map(row => row.words().list().join(" "))
+}
+
+// Each account and its balance over all of the songs.
+pub fn balances_in(printed: CommandResult) -> List<Text> {
+  rows_under("All songs", printed).map(row => {
+    cells = row.words().list()
+    "{cells[..cells.size - 3].join(" ")} {cells[cells.size - 1]}"
+  })
 }

@@ -3,17 +3,8 @@ import server/scenarios { CommandResult }
 import /src/main { run_main }
 import /src/royalties/fixtures { edited }
 import ./helpers {
-  Draft, all_maras, earned, example, example_report, halved_outside_de_and_fr, q2, refused,
+  Draft, all_maras, earned, example, example_report, halved_outside_de_and_fr, q2, refused, renamed,
   rows_under, run, unmatched_title, halved,
-}
-
-// The usual correction, except that Mara has one name in `old` and another in `new`.
-fn renamed(old_name: Str, new_name: Str) -> Draft {
-  Draft {
-    old_splits: [edited(all_maras, "Mara", old_name)],
-    new_splits: [edited(halved, "Mara", new_name)],
-    statements: [earned("100")],
-  }
 }
 
 // The example with a new deal for Mara, which is limited to one song.
