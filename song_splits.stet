@@ -19,6 +19,7 @@ import ./src/royalties/reconcile as cases
 import ./src/royalties/refusal
 import ./src/royalties/schedule
 import ./src/royalties/skipped
+import ./src/royalties/statement
 import ./src/royalties/statement_file
 import ./src/royalties/terms
 import ./src/royalties/unmatched
@@ -34,7 +35,7 @@ pub fn reconcile(case: Case) -> Report fails Refusal {
 pub fn total_of(statements: [Statement]) -> Amount {
   claim result.units() == statements.sum(statement => statement.amount.units())
 
-  correction.total_of(statements)
+  statement.total_of(statements)
 }
 
 // A case and its parts
@@ -43,9 +44,9 @@ pub type Terms = terms.Terms
 pub type Split = terms.Split
 pub type Deal = terms.Deal
 pub type Scope = terms.Scope
-pub type Statement = correction.Statement
+pub type Statement = statement.Statement
 pub type Period = period.Period
-pub type Payments = correction.Payments
+pub type Payments = statement.Payments
 pub type Income = forecast.Income
 pub type Name = terms.Name
 pub type Territory = terms.Territory
@@ -57,7 +58,7 @@ pub type Money = money.Money
 // A distributor's file. `statements` turns its text into a case's statements.
 pub type StatementFile = statement_file.StatementFile
 pub type Headers = statement_file.Headers
-pub type SimilarTitles = correction.SimilarTitles
+pub type SimilarTitles = statement.SimilarTitles
 pub type Rate = amount.Rate
 pub type FileError = statement_file.FileError
 pub type FileProblem = statement_file.FileProblem

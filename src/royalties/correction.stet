@@ -10,97 +10,13 @@ import ./ownership { Account, Ownership }
 import ./period { Period }
 import ./ratio { Ratio }
 import ./refusal { Refusal, Side }
+import ./statement { Statement, total_of }
 import ./tally { Tally, amount_for, cents_for, value_for }
 import ./terms { Name, Terms, Territory }
 
-// One line of a past royalty statement. A negative amount is income that was taken back.
-pub data Statement {
-  song: Name,
-  territory: Territory,
-  period: Period,  // The amount is spread evenly over these days.
-  amount: Amount,
-  paid: Payments? = none,      // If this is none, the amount was paid as the old ownership says.
-  is_skippable: Bool = false,  // If so, it's skipped, and not refused, if its song has no splits.
-  similar_titles: SimilarTitles? = none,
-}
-
-// The entries of a file's `titles` that are other spellings of a row's title, which has no entry of
-// its own. The row can't be skipped if one of them stands for a song with splits.
-pub type SimilarTitles = Frozen<Map<Text, Text>>
-
-internal fn Statement.is_skipped(self, with_splits: Set<Name>) -> Bool {
-  @is_skippable and not with_splits.has(@song)
-}
-
-pub data WrittenStatement is Json {
-  song: Name,
-  territory: Territory,
-  date: Date? = none,
-  from: Date? = none,
-  through: Date? = none,
-  amount: Amount,
-  paid: Payments? = none,
-}
-
-pub Statement is StandIn {
-  rejection = "must have either a date, or both from and through, in that order"
-
-  fn stand_in(self) -> WrittenStatement {
-    WrittenStatement {
-      song: @song,
-      territory: @territory,
-      from: Date.from_day_number(@period.first),
-      through: Date.from_day_number(@period.last),
-      amount: @amount,
-      paid: @paid,
-    }
-  }
-
-  fn from_stand_in(take written: WrittenStatement) -> Statement? {
-    WrittenStatement { song, territory, date, from, through, amount, paid } = take written
-    period = match (date, from, through) {
-      (some(day), none, none) => Period.on(day)
-      (none, some(first), some(last)) => try Period.of(first, last)
-      else => return none
-    }
-
-    Statement { song, territory, period, amount, paid }
-  }
-}
-
-// Where a statement's money really went.
-pub data Payments is Json { people: Map<Name, Money> = Map(), held: Map<Name, Money> = Map() }
-
-spec fn Statement.listed_cents(self) -> Int {
-  paid = @paid else return 0
-  paid.people.values().sum(amount => amount.units) + paid.held.values().sum(amount => amount.units)
-}
-
-spec fn Statement.listed_for(self, account: Account) -> Int {
-  paid = @paid else return 0
-  match account {
-    :person(name) => paid.people.get(name)?.units else 0
-    :held(dispute) => paid.held.get(dispute)?.units else 0
-  }
-}
-
-spec fn Statement.adds_up(self) -> Bool {
-  @paid is none or units_in(@listed_cents()) == @amount.units()
-}
-
-fn Statement.listed_payments(self) -> List<(Account, Money)> {
-  claim result.sum(payment => payment.1.units) == @listed_cents()
-  claim every account: Account { cents_for(result, account) == @listed_for(account) }
-
-  paid = @paid else return []
-  paid.people.map((name, amount) => (Account.person(name), amount))
-    + paid.held.map((dispute, amount) => (Account.held(dispute), amount))
-}
-
-fn Statement.listed_amounts(self) -> List<Money> { @listed_payments().map(((_, amount)) => amount) }
-
-fn Statement.revenue(self) -> Revenue {
-  Revenue { song: @song, territory: @territory, period: @period, amount: @amount }
+fn revenue_on(statement: Statement) -> Revenue {
+  Statement { song, territory, period, amount, .. } = statement
+  Revenue { song, territory, period, amount }
 }
 
 spec fn revenues_on(statements: [Statement]) -> [Revenue] {
@@ -110,14 +26,6 @@ spec fn revenues_on(statements: [Statement]) -> [Revenue] {
     period: each.period,
     amount: each.amount,
   })
-}
-
-pub fn total_of(statements: [Statement]) -> Amount {
-  claim result.units() == statements.sum(statement => statement.amount.units())
-
-  var total = Amount.of(0)
-  for statement in statements { total = total.plus(statement.amount) }
-  total
 }
 
 spec fn without_payments(statements: [Statement]) -> [Statement] {
@@ -302,7 +210,7 @@ fn what_was_paid(statements: [Statement], before: Ownership) -> Tally {
     flow.all_routes_end(revenues_on(without_payments(statements)), before.terms)
   }
 
-  unlisted = statements.filter_map(each => if each.paid is none { each.revenue() } else { none })
+  unlisted = statements.filter_map(each => if each.paid is none { revenue_on(each) } else { none })
   prove unlisted == revenues_on(without_payments(statements))
   var paid = distribute(:before, before, unlisted)
   listed = statements.flat_map(statement => statement.listed_payments())
@@ -350,7 +258,7 @@ fn correct_song(
   income = exact.rounded() else panic("a case's money fits in an Int")
   proof amount.nearest_is_near(income.units, exact.units())
   paid = what_was_paid(statements, before)
-  due = distribute(:after, after, statements.map(statement => statement.revenue()))
+  due = distribute(:after, after, statements.map(statement => revenue_on(statement)))
   SongCorrection { song, income, lines: round_lines(exact.cents(), income, paid, due) }
 }
 

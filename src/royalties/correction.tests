@@ -1,4 +1,7 @@
 import json
+import time { Date }
+import ./period { Period }
+import ./statement { Payments }
 import ./terms { Terms }
 
 fn ownership_of(splits: Str) -> Ownership {

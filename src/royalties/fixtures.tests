@@ -1,6 +1,6 @@
 // Helpers that several modules' tests share.
 import ./amount { Rate }
-import ./correction { Statement }
+import ./statement { Statement }
 import ./statement_file { Headers, StatementFile }
 
 // A plain `replace` says nothing if it misses, and the test would then pass for the wrong reason.

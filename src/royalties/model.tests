@@ -4,7 +4,6 @@
 import json
 import time { Date }
 import ./amount { Amount, Rate }
-import ./correction { Payments, Statement }
 import ./fixtures { read_rows }
 import ./forecast { Income }
 import ./fraction { Fraction, Share }
@@ -14,6 +13,7 @@ import ./period { Period }
 import ./reconcile { Case, Report, reconcile }
 import ./refusal { Refusal }
 import ./skipped { SkippedSong }
+import ./statement { Payments, Statement }
 import ./statement_file { Headers, StatementFile }
 import ./terms { Deal, Name, Scope, Split, Terms, Territory }
 

@@ -1,7 +1,7 @@
 // Takes a whole case from its terms and statements to a report.
 import json { Json }
 import ./chain
-import ./correction { Line, SongCorrection, Statement, net }
+import ./correction { Line, SongCorrection, net }
 import ./disputes
 import ./forecast { Income }
 import ./fraction { Fraction, Share }
@@ -11,6 +11,7 @@ import ./plan { Balance, Payday, Plan, Round }
 import ./refusal { Refusal, Side }
 import ./skipped { SkippedSong }
 import ./spelling
+import ./statement { Statement }
 import ./terms { Name, Terms }
 import ./unmatched { Unmatched }
 

@@ -2,9 +2,9 @@
 // others can be skipped, and the report lists them, so that all of the file's money is accounted
 // for.
 import ./amount { Amount }
-import ./correction { Statement }
 import ./money { Money }
 import ./reconcile { Case }
+import ./statement { Statement }
 import ./terms { Name }
 
 pub data SkippedSong { song: Name, rows: Int, amount: Money }

@@ -1,9 +1,9 @@
 import json
-import ./correction { Payments, Statement }
 import ./fixtures { read_rows }
 import ./period { Period }
 import ./reconcile { Report, reconcile }
 import ./refusal { Refusal }
+import ./statement { Payments, Statement }
 import ./terms { Terms, Territory }
 import ./unmatched { Unmatched }
 

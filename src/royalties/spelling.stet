@@ -1,9 +1,9 @@
 // Names are compared exactly. So two spellings that look alike, or differ only in capitals, would
 // make two people of one, and bill one for the other's income.
 import unicode
-import ./correction { Statement }
 import ./reconcile { Case }
 import ./refusal { Refusal }
+import ./statement { Statement }
 import ./terms { Name, Terms }
 
 // Each kind has its own names, since a song may be named after its writer.

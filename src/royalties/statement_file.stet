@@ -3,10 +3,10 @@ import csv
 import json { Json }
 import unicode
 import ./amount { Amount, Rate }
-import ./correction { SimilarTitles, Statement }
 import ./period { Period }
 import ./refusal { Refusal }
 import ./spelling { Spellings }
+import ./statement { SimilarTitles, Statement }
 import ./terms { Name, Territory }
 
 // How to read a file.
