@@ -8,6 +8,7 @@ import ./src/royalties/correction
 import ./src/royalties/flow
 import ./src/royalties/forecast
 import ./src/royalties/fraction
+import ./src/royalties/line
 import ./src/royalties/money
 import ./src/royalties/ownership
 import ./src/royalties/payout
@@ -67,7 +68,7 @@ pub type FileProblem = statement_file.FileProblem
 pub type Report = cases.Report
 pub type SkippedSong = skipped.SkippedSong
 pub type SongCorrection = correction.SongCorrection
-pub type Line = correction.Line
+pub type Line = line.Line
 pub type Account = ownership.Account
 pub type Plan = plan.Plan
 pub type Round = plan.Round

@@ -5,6 +5,7 @@ import ./amount { Amount, cents_in, units_in }
 import ./columns { Columns }
 import ./flow { Revenue }
 import ./fraction { Fraction }
+import ./line { Line, net, round_lines, shows }
 import ./money { Money }
 import ./ownership { Account, Ownership }
 import ./period { Period }
@@ -41,31 +42,6 @@ pub spec fn exactly_due(statements: [Statement], terms: Terms, account: Account)
 pub spec fn exactly_paid(statements: [Statement], before: Terms, account: Account) -> Ratio {
   exactly_due(without_payments(statements), before, account)
     .plus(ratio.whole(statements.sum(statement => statement.listed_for(account))))
-}
-
-pub data Line { account: Account, paid: Money, due: Money }
-
-// This is positive if the account was underpaid, and negative if it was overpaid.
-pub fn Line.balance(self) -> Money { @due - @paid }
-
-// The sum of the lines' balances, in cents.
-pub spec fn net(lines: [Line]) -> Int { lines.sum(line => line.due.units - line.paid.units) }
-
-// Whether both amounts and the balance are less than a cent from exact. So rounding can't turn a
-// gain into a debt, or give a balance to someone whose income didn't change.
-pub spec fn Line.rounds(self, paid: Ratio, due: Ratio) -> Bool {
-  paid.is_near(@paid.units)
-    and due.is_near(@due.units)
-    and due.minus(paid).is_near(@due.units - @paid.units)
-    and (paid != due or @paid == @due)
-}
-
-// An account can only be left out if both of its exact amounts are zero.
-pub spec fn shows(lines: [Line], account: Account, paid: Ratio, due: Ratio) -> Bool {
-  line = lines.first_where(each => each.account == account)
-    else return paid == ratio.zero() and due == ratio.zero()
-
-  line.rounds(paid, due)
 }
 
 // What became of the income on one song's statements, and what should have.
@@ -260,152 +236,4 @@ fn correct_song(
   paid = what_was_paid(statements, before)
   due = distribute(:after, after, statements.map(statement => revenue_on(statement)))
   SongCorrection { song, income, lines: round_lines(exact.cents(), income, paid, due) }
-}
-
-fn round_lines(exact: Fraction, income: Money, paid: Tally, due: Tally) -> List<Line> {
-  proved require tally.total(paid) == exact.value() and tally.total(due) == exact.value()
-  proved require exact.value().is_near(income.units)
-  claim result.sum(line => line.paid) == income and result.sum(line => line.due) == income
-  claim result.all_distinct(line => line.account)
-  claim every account: Account {
-    shows(result, account, value_for(paid, account), value_for(due, account))
-  }
-
-  accounts = bystanders_first(paid, due)
-  rounding = money.exact_cents(income).minus(exact)
-  var totals = Columns.new(rounding), lines = List<Line>()
-  for at, account in accounts {
-    invariant lines.map(line => line.account) == accounts[..at]
-    invariant totals.paid.exact.value()
-      == rounding.value().plus(tally.subtotal(paid, accounts[..at]))
-    invariant totals.due.exact.value() == rounding.value().plus(tally.subtotal(due, accounts[..at]))
-    invariant totals.paid.cents == lines.sum(line => line.paid.units)
-    invariant totals.due.cents == lines.sum(line => line.due.units)
-    invariant every line in lines {
-      line.rounds(value_for(paid, line.account), value_for(due, line.account))
-    }
-
-    (paid_cents, due_cents) = totals.add_row(amount_for(paid, account), amount_for(due, account))
-    lines.push(Line { account, paid: paid_cents, due: due_cents })
-    proof {
-      tally.subtotal_grows(paid, accounts, at)
-      tally.subtotal_grows(due, accounts, at)
-      ratio.plus_regroups(
-        rounding.value(),
-        tally.subtotal(paid, accounts[..at]),
-        value_for(paid, account),
-      )
-      ratio.plus_regroups(
-        rounding.value(),
-        tally.subtotal(due, accounts[..at]),
-        value_for(due, account),
-      )
-    }
-  }
-
-  proof {
-    tally.total_by_account(paid, accounts)
-    tally.total_by_account(due, accounts)
-    ratio.minus_undoes(exact.value(), ratio.whole(income.units))
-  }
-
-  prove totals.paid.cents == income.units and totals.due.cents == income.units
-  in_order(lines)
-}
-
-// Bystanders, whose exact income didn't change, are rounded first, so that their cents don't depend
-// on how the others' shares changed.
-fn bystanders_first(paid: Tally, due: Tally) -> List<Account> {
-  claim tally.lists_each_once(result, paid) and tally.lists_each_once(result, due)
-
-  accounts = Set.of(paid.keys() + due.keys()).keys()
-  var changed = Set<Account>()
-  for account in accounts {
-    if not amount_for(paid, account).is_worth(amount_for(due, account)) { changed.add(account) }
-  }
-
-  accounts.sorted_by(account => (changed.has(account), account.order()))
-}
-
-fn in_order(lines: [Line]) -> List<Line> {
-  claim is_permutation(result, lines)
-  claim if lines.all_distinct(line => line.account) { result.all_distinct(line => line.account) }
-
-  lines.sorted_by(line => line.account.order())
-}
-
-spec fn paid_to(account: Account, lines: [Line]) -> Int {
-  lines.sum(line => if line.account == account { line.paid.units } else { 0 })
-}
-
-spec fn due_to(account: Account, lines: [Line]) -> Int {
-  lines.sum(line => if line.account == account { line.due.units } else { 0 })
-}
-
-// Whether each account in the songs has one total, which is the sum of its lines.
-pub spec fn are_totals_of(totals: [Line], songs: [SongCorrection]) -> Bool {
-  totals.all_distinct(total => total.account)
-    and (every song in songs {
-      every line in song.lines {
-        any total in totals { total.account == line.account }
-      }
-    })
-    and every total in totals {
-      total.paid.units == songs.sum(song => paid_to(total.account, song.lines))
-        and total.due.units == songs.sum(song => due_to(total.account, song.lines))
-    }
-}
-
-type Totals = Map<Account, Line>
-
-spec fn is_by_account(totals: Totals) -> Bool {
-  every account, total in totals { total.account == account }
-}
-
-// Adds up each account's lines over all of the songs.
-pub fn balances(songs: [SongCorrection]) -> List<Line> {
-  claim net(result) == 0
-  claim are_totals_of(result, songs)
-
-  var totals = Totals()
-  for at, song in songs {
-    invariant net(totals.values()) == 0 and is_by_account(totals)
-    invariant every done in songs[..at] {
-      every line in done.lines { totals.has(line.account) }
-    }
-
-    invariant every account: Account {
-      (totals.get(account)?.paid.units else 0)
-          == songs[..at].sum(done => paid_to(account, done.lines))
-        and (totals.get(account)?.due.units else 0)
-          == songs[..at].sum(done => due_to(account, done.lines))
-    }
-
-    add_lines(edit totals, song.lines)
-  }
-
-  in_order(totals.values())
-}
-
-spec fn has_added(after: Totals, before: Totals, lines: [Line]) -> Bool {
-  is_by_account(after)
-    and net(after.values()) == net(before.values()) + net(lines)
-    and every account: Account {
-      (now, was) = (after.get(account), before.get(account))
-      (now is not none) == (was is not none or any line in lines { line.account == account })
-        and (now?.paid.units else 0) == (was?.paid.units else 0) + paid_to(account, lines)
-        and (now?.due.units else 0) == (was?.due.units else 0) + due_to(account, lines)
-    }
-}
-
-fn add_lines(edit totals: Totals, lines: [Line]) {
-  proved require is_by_account(totals)
-  claim has_added(totals, old totals, lines)
-
-  for at, line in lines {
-    invariant has_added(totals, old totals, lines[..at])
-
-    total = totals.get(line.account) else Line { ..line, paid: 0, due: 0 }
-    totals[line.account] = Line { ..line, paid: total.paid + line.paid, due: total.due + line.due }
-  }
 }

@@ -2,7 +2,7 @@ import json
 import time { Date }
 import ./period { Period }
 import ./statement { Payments }
-import ./terms { Terms }
+import ./totals { balances }
 
 fn ownership_of(splits: Str) -> Ownership {
   Ownership.of(json.decode_strict<Terms>("\{\"splits\": {splits}}"))

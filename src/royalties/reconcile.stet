@@ -1,10 +1,11 @@
 // Takes a whole case from its terms and statements to a report.
 import json { Json }
 import ./chain
-import ./correction { Line, SongCorrection, net }
+import ./correction { SongCorrection }
 import ./disputes
 import ./forecast { Income }
 import ./fraction { Fraction, Share }
+import ./line { Line, net }
 import ./ownership { Account, Ownership }
 import ./payout { Earnings, is_part_of }
 import ./plan { Balance, Payday, Plan, Round }
@@ -13,6 +14,7 @@ import ./skipped { SkippedSong }
 import ./spelling
 import ./statement { Statement }
 import ./terms { Name, Terms }
+import ./totals
 import ./unmatched { Unmatched }
 
 const half: Share = Fraction.of(1, 2)
@@ -96,7 +98,7 @@ pub fn reconcile(case: Case) -> Report fails Refusal {
     correction.correct_all(result.songs, case.counted(), case.before, corrected)
   }
 
-  claim if succeeds { correction.are_totals_of(result.balances, result.songs) }
+  claim if succeeds { totals.are_totals_of(result.balances, result.songs) }
   claim if succeeds { net(result.balances) == 0 }
 
   // The statements that those leave out are listed, and no song with splits loses any income.
@@ -172,7 +174,7 @@ pub fn reconcile(case: Case) -> Report fails Refusal {
   with_splits = case.songs_with_splits()
   songs = correction.correct(case.statements, before, after, with_splits)
   prove identical(correction.counted(case.statements, with_splits), case.counted())
-  balances = correction.balances(songs)
+  balances = totals.balances(songs)
   paydays = forecast.paydays(case.forecast, after)
   accounts = opening(balances, paydays)
   planned = plan.settle(accounts, released(balances), paydays, case.recoupment_rate)
