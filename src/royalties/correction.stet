@@ -188,7 +188,7 @@ fn what_was_paid(statements: [Statement], before: Ownership) -> Tally {
 
   unlisted = statements.filter_map(each => if each.paid is none { revenue_on(each) } else { none })
   prove unlisted == revenues_on(without_payments(statements))
-  var paid = distribute(:before, before, unlisted)
+  var paid = flow.distribute(before, unlisted) catch gap { fail Refusal.unowned(:before, gap) }
   listed = statements.flat_map(statement => statement.listed_payments())
   prove listed.sum(payment => payment.1.units) == statements.sum(each => each.listed_cents())
   prove every account: Account {
@@ -215,10 +215,6 @@ fn what_was_paid(statements: [Statement], before: Ownership) -> Tally {
   paid
 }
 
-pub fn distribute(side: Side, ownership: Ownership, revenues: [Revenue]) -> Tally {
-  flow.distribute(ownership, revenues) catch gap { fail Refusal.unowned(side, gap) }
-}
-
 fn correct_song(
   song: Name,
   statements: [Statement],
@@ -234,6 +230,7 @@ fn correct_song(
   income = exact.rounded() else panic("a case's money fits in an Int")
   proof amount.nearest_is_near(income.units, exact.units())
   paid = what_was_paid(statements, before)
-  due = distribute(:after, after, statements.map(statement => revenue_on(statement)))
+  revenues = statements.map(statement => revenue_on(statement))
+  due = flow.distribute(after, revenues) catch gap { fail Refusal.unowned(:after, gap) }
   SongCorrection { song, income, lines: round_lines(exact.cents(), income, paid, due) }
 }

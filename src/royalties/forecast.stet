@@ -3,7 +3,6 @@ part proofs/forecast
 
 import time { Date }
 import ./amount { Amount }
-import ./correction
 import ./flow { Revenue }
 import ./money { Money }
 import ./ownership { Account, Ownership }
@@ -104,7 +103,7 @@ fn payday(date: Date, incomes: [Income], ownership: Ownership) -> Payday {
   }
 
   revenues = incomes.map(income => income.revenue())
-  exact = correction.distribute(:after, ownership, revenues)
+  exact = flow.distribute(ownership, revenues) catch gap { fail Refusal.unowned(:after, gap) }
   proof {
     cents = incomes.sum(income => income.amount.units)
     prove revenues == as_revenues(incomes)
