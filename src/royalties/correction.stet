@@ -1,19 +1,14 @@
 // Sends past income through the corrected ownership, and compares that with what was paid.
-import json { Json }
-import time { Date }
 import ./amount { Amount, cents_in, units_in }
-import ./columns { Columns }
 import ./flow { Revenue }
-import ./fraction { Fraction }
 import ./line { Line, net, round_lines, shows }
 import ./money { Money }
 import ./ownership { Account, Ownership }
-import ./period { Period }
 import ./ratio { Ratio }
-import ./refusal { Refusal, Side }
+import ./refusal { Refusal }
 import ./statement { Statement, total_of }
-import ./tally { Tally, amount_for, cents_for, value_for }
-import ./terms { Name, Terms, Territory }
+import ./tally { Tally, cents_for }
+import ./terms { Name, Terms }
 
 fn revenue_on(statement: Statement) -> Revenue {
   Statement { song, territory, period, amount, .. } = statement

@@ -3,7 +3,7 @@
 // code.
 import json
 import time { Date }
-import ./amount { Amount, Rate }
+import ./amount { Amount }
 import ./fixtures { read_rows }
 import ./forecast { Income }
 import ./fraction { Fraction, Share }
@@ -14,7 +14,6 @@ import ./reconcile { Case, Report, reconcile }
 import ./refusal { Refusal }
 import ./skipped { SkippedSong }
 import ./statement { Payments, Statement }
-import ./statement_file { Headers, StatementFile }
 import ./terms { Deal, Name, Scope, Split, Terms, Territory }
 
 // There are three songs, three people and three disputes, each named by a number.

@@ -3,7 +3,7 @@
 part loops, proofs/loops
 
 import json { Json }
-import time { Date, DayNumber }
+import time { DayNumber }
 import ./chain { Clause, Link }
 import ./cycles
 import ./fraction { Fraction, Share }

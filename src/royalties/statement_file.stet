@@ -2,12 +2,12 @@
 import csv
 import json { Json }
 import unicode
-import ./amount { Amount, Rate }
+import ./amount { Rate }
 import ./period { Period }
 import ./refusal { Refusal }
 import ./spelling { Spellings }
 import ./statement { SimilarTitles, Statement }
-import ./terms { Name, Territory }
+import ./terms
 
 // How to read a file.
 pub data StatementFile is Json {

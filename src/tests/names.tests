@@ -4,7 +4,7 @@ import /src/main { run_main }
 import /src/royalties/fixtures { edited }
 import ./helpers {
   Draft, all_maras, earned, example, example_report, halved_outside_de_and_fr, q2, refused, renamed,
-  rows_under, run, unmatched_title, halved,
+  rows_under, run, unmatched_title,
 }
 
 // The example with a new deal for Mara, which is limited to one song.

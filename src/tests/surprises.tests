@@ -1,8 +1,7 @@
 // What README.md warns of, under "What can surprise you". Each of these is meant to be so.
 import server/scenarios
-import /src/royalties/fixtures { edited }
 import ./helpers {
-  Draft, Listing, all_maras, balances_in, earned, header, renamed, rows_under, run, unmatched_title,
+  Draft, Listing, balances_in, earned, header, renamed, rows_under, run, unmatched_title,
 }
 
 test "a deal that disputes a cut of one song has to repeat the undisputed cut" with scenarios {
