@@ -3,6 +3,7 @@ import ./amount { Amount, cents_in, units_in }
 import ./flow { Revenue }
 import ./line { Line, net, round_lines, shows }
 import ./money { Money }
+import ./money_limit
 import ./ownership { Account, Ownership }
 import ./ratio { Ratio }
 import ./refusal { Refusal }
@@ -94,11 +95,12 @@ pub fn correct(
   after: Ownership,
   with_splits: Set<Name>,  // A skippable statement only counts if it's for one of these songs.
 ) -> List<SongCorrection> {
+  proved require money_limit.allows(statements)
+  proved require every statement in statements { statement.adds_up() }
   claim if succeeds {
     correct_all(result, counted(statements, with_splits), before.terms, after.terms)
   }
 
-  check_amounts(statements)
   by_song = counted_by_song(statements, with_splits)
   prove every _, own in by_song {
     every statement in own { statement.adds_up() }
@@ -136,33 +138,6 @@ fn counted_by_song(statements: [Statement], with_splits: Set<Name>) -> Map<Name,
   }
 
   by_song
-}
-
-fn check_amounts(statements: [Statement]) {
-  claim if succeeds {
-    every statement in statements { statement.adds_up() }
-  }
-
-  if gross_of(statements) > Amount.of(money.max_gross) { fail Refusal.too_much_money }
-
-  // Money that's missing from a list of payments was paid by or to nobody that we could correct.
-  for at, statement in statements {
-    listed = statement.listed_amounts().sum()
-    if statement.paid is not none and Amount.of(listed) != statement.amount {
-      fail Refusal.unbalanced_statement(at + 1, statement.amount, listed)
-    }
-  }
-}
-
-// The statements and their listed payments in all, ignoring signs.
-fn gross_of(statements: [Statement]) -> Amount {
-  var gross = Amount.of(0)
-  for statement in statements {
-    gross = gross.plus(statement.amount.abs())
-    for payment in statement.listed_amounts() { gross = gross.plus(Amount.of(payment).abs()) }
-  }
-
-  gross
 }
 
 fn what_was_paid(statements: [Statement], before: Ownership) -> Tally {

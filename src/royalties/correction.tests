@@ -1,35 +1,9 @@
 import json
-import time { Date }
-import ./period { Period }
-import ./statement { Payments }
+import ./fixtures { after_change, after_halving, earned, paid_out, summary }
 import ./totals { balances }
 
 fn ownership_of(splits: Str) -> Ownership {
   Ownership.of(json.decode_strict<Terms>("\{\"splits\": {splits}}"))
-}
-
-fn earned(song: Name, amount: Money) -> Statement {
-  Statement {
-    song,
-    territory: "US",
-    period: Period.on(Date { year: 2025, month: 6, day: 30 }),
-    amount: Amount.of(amount),
-  }
-}
-
-fn summary(lines: [Line]) -> Text {
-  lines.map(line => "{line.account} {line.paid} > {line.due}").join(", ")
-}
-
-// The balances after the owners of song A change.
-fn after_change(statements: [Statement], before: Str, after: Str) -> Text {
-  songs = correct(
-    statements,
-    ownership_of(`{"A": [{"owners": ` + before + "}]}"),
-    ownership_of(`{"A": [{"owners": ` + after + "}]}"),
-    Set(),
-  )
-  summary(balances(songs))
 }
 
 test "a collaborator gets her part of the song, and of the song that samples it" {
@@ -73,31 +47,10 @@ test "income that was taken back is shared too" {
     == "Ann -4.00 > -3.00, Bo 0.00 > -1.00"
 }
 
-test "the largest amount is exact, and a cent more is refused" {
-  before = `{"Ann": "100%"}`
-  after = `{"Ann": "1/3", "Bo": "2/3"}`
-  expect after_change([earned("A", money.max_gross)], before, after)
-    == "Ann 10000000000000000.00 > 3333333333333333.33, Bo 0.00 > 6666666666666666.67"
-  expect after_change(
-    [earned("A", money.max_gross), earned("A", -0.01)],
-    before,
-    after,
-  ) fails :too_much_money
-  expect after_change(
-    [earned("A", Money.units(Int.min_value()))],
-    before,
-    after,
-  ) fails :too_much_money
-}
-
 test "income is refused if either ownership doesn't cover it" {
   owned = ownership_of(`{"A": [{"owners": {"Ann": "100%"}}]}`)
   expect correct([earned("A", 1)], ownership_of(`{}`), owned, Set()) fails :unowned(:before, _)
   expect correct([earned("A", 1)], owned, ownership_of(`{}`), Set()) fails :unowned(:after, _)
-}
-
-fn paid_out(amount: Money, payments: Str) -> Statement {
-  Statement { ..earned("A", amount), paid: json.decode_strict<Payments>(payments) }
 }
 
 test "listed payments count in place of the old ownership, statement by statement" {
@@ -113,58 +66,11 @@ test "no old ownership is needed when every payment is listed" {
   expect summary(songs[0].lines) == "Ann 6.00 > 0.00, Bo 0.00 > 6.00"
 }
 
-test "listed payments have to add up to their statement" {
-  owners = `{"Ann": "100%"}`
-  expect after_change(
-    [earned("A", 1), paid_out(6, `{"people": {"Ann": 5.99}}`)],
-    owners,
-    owners,
-  ) fails :unbalanced_statement(2, Amount.of(6.00), 5.99)
-  expect after_change([paid_out(6, `{}`)], owners, owners) fails :unbalanced_statement(
-    1,
-    Amount.of(6.00),
-    0.00,
-  )
-
-  huge = paid_out(0, `{"people": {"Ann": 90000000000000000, "Bo": -90000000000000000}}`)
-  expect after_change([huge], owners, owners) fails :too_much_money
-}
-
-fn earned_exactly(text: Str) -> Statement {
-  Statement { ..earned("A", 0), amount: Amount.read(text) else panic("that's an amount") }
-}
-
-// What song A earned, once Theo turns out to own half of it.
-fn halved(amounts: [Str]) -> Text {
-  songs = correct(
-    amounts.map(text => earned_exactly(text)),
-    ownership_of(`{"A": [{"owners": {"Mara": "100%"}}]}`),
-    ownership_of(`{"A": [{"owners": {"Mara": "50%", "Theo": "50%"}}]}`),
-    Set(),
-  )
-  "{songs[0].income}: {summary(songs[0].lines)}"
-}
-
 test "fractions of a cent are added up exactly, and rounded once" {
-  expect halved(List.filled(1000, "0.0038")) == "3.80: Mara 3.80 > 1.90, Theo 0.00 > 1.90"
-  expect halved(["0.005"]) == "0.01: Mara 0.01 > 0.01, Theo 0.00 > 0.00"
-  expect halved(["-0.005"]) == "-0.01: Mara -0.01 > -0.01, Theo 0.00 > 0.00"
-  expect halved(["0.00499999999999999999"]) == "0.00: Mara 0.00 > 0.00, Theo 0.00 > 0.00"
-  expect halved(["0.00499999999999999999", "0.00000000000000000001"]) == halved(["0.005"])
-}
-
-test "the limit counts every fraction of a cent" {
-  expect halved(["9999999999999999.99999999999999999999", "-1e-20"])
-    .starts_with("10000000000000000.00:")
-  expect halved(["10000000000000000", "-1e-20"]) fails :too_much_money
-}
-
-test "whole cents can't be the payments for a fraction of one" {
-  statement = Statement {
-    ..earned_exactly("6.001"),
-    paid: paid_out(6, `{"people": {"Ann": 6}}`).paid,
-  }
-
-  reason = after_change([statement], `{"Ann": "100%"}`, `{"Ann": "100%"}`) catch e { "{e}" }
-  expect reason == "statement 1 is for 6.001, but its payments total 6.00"
+  expect after_halving(List.filled(1000, "0.0038")) == "3.80: Mara 3.80 > 1.90, Theo 0.00 > 1.90"
+  expect after_halving(["0.005"]) == "0.01: Mara 0.01 > 0.01, Theo 0.00 > 0.00"
+  expect after_halving(["-0.005"]) == "-0.01: Mara -0.01 > -0.01, Theo 0.00 > 0.00"
+  expect after_halving(["0.00499999999999999999"]) == "0.00: Mara 0.00 > 0.00, Theo 0.00 > 0.00"
+  expect after_halving(["0.00499999999999999999", "0.00000000000000000001"])
+    == after_halving(["0.005"])
 }

@@ -5,6 +5,7 @@ import time { Date }
 import ./amount { Amount }
 import ./flow { Revenue }
 import ./money { Money }
+import ./money_limit
 import ./ownership { Account, Ownership }
 import ./payout { Earnings }
 import ./period { Period }
@@ -84,9 +85,7 @@ pub fn paydays(forecast: [Income], ownership: Ownership) -> List<Payday> {
     fail Refusal.negative_forecast(at + 1)
   }
 
-  if not money.is_within_limit(forecast.map(income => income.amount)) {
-    fail Refusal.too_much_money
-  }
+  money_limit.check_forecast(forecast.map(income => income.amount))
 
   by_date = forecast.group_by(income => income.date)
   prove every date, own in by_date { own == incomes_on(date, forecast) }

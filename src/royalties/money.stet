@@ -50,13 +50,3 @@ pub fn round_parts(total: Money, parts: [Fraction]) -> List<Money> {
   proof ratio.whole_is_nearest(total.units)
   rounded
 }
-
-// The most that a case's statements, or its forecast, may come to, ignoring signs. Sums and
-// differences of its amounts then fit in a Money, whose range is nine times this.
-pub const max_gross: Money = 10_000_000_000_000_000
-
-pub fn is_within_limit(amounts: [Money]) -> Bool {
-  var gross: i128 = 0
-  for amount in amounts { gross += max(i128(amount.units), -i128(amount.units)) }
-  gross <= max_gross.units
-}

@@ -6,6 +6,7 @@ import ./disputes
 import ./forecast { Income }
 import ./fraction { Fraction, Share }
 import ./line { Line, net }
+import ./money_limit
 import ./ownership { Account, Ownership }
 import ./payout { Earnings, is_part_of }
 import ./plan { Balance, Payday, Plan, Round }
@@ -170,6 +171,8 @@ pub fn reconcile(case: Case) -> Report fails Refusal {
   after = checked(:after, case.before.with_changes(case.changes))
   spelling.refuse_lookalikes(case)
   refuse_misspelled_changes(case)
+  money_limit.check_statements(case.statements)
+  statement.refuse_unbalanced(case.statements)
 
   with_splits = case.songs_with_splits()
   songs = correction.correct(case.statements, before, after, with_splits)

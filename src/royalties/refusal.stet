@@ -2,6 +2,7 @@
 import ./amount { Amount }
 import ./flow { Unowned }
 import ./money { Money }
+import ./money_limit
 import ./ownership { Flaw }
 import ./spelling
 import ./terms { Name }
@@ -38,7 +39,8 @@ pub Refusal is Shown {
         "new ownership: \"{song}\" has no old splits and no income, and no song samples it"
       :unknown_earner(name) => "new ownership: \"{name}\" has deals, but no share to take them from"
       :two_spellings(first, second) => both_spellings(first, second)
-      :too_much_money => "the amounts come to more than {money.max_gross.text().with_commas()}"
+      :too_much_money =>
+        "the amounts come to more than {money_limit.max_gross.text().with_commas()}"
     }
   }
 }

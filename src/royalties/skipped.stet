@@ -3,6 +3,7 @@
 // for.
 import ./amount { Amount }
 import ./money { Money }
+import ./money_limit
 import ./reconcile { Case }
 import ./statement { Statement }
 import ./terms { Name }
@@ -38,8 +39,9 @@ pub spec fn are_listed(songs: [SkippedSong], case: Case) -> Bool {
     }
 }
 
-// Returns the skipped songs in order of name. Only call this once the case's amounts are accepted.
+// Returns the skipped songs in order of name.
 pub fn find(case: Case) -> List<SkippedSong> {
+  proved require money_limit.allows(case.statements)
   claim are_listed(result, case)
 
   totals = totals_by_song(case)

@@ -5,6 +5,7 @@ import ./amount { Amount, units_in }
 import ./money { Money }
 import ./ownership { Account }
 import ./period { Period }
+import ./refusal { Refusal }
 import ./tally { cents_for }
 import ./terms { Name, Territory }
 
@@ -102,4 +103,18 @@ pub fn total_of(statements: [Statement]) -> Amount {
   var total = Amount.of(0)
   for statement in statements { total = total.plus(statement.amount) }
   total
+}
+
+// Money that's missing from a list of payments was paid by or to nobody that we could correct.
+pub fn refuse_unbalanced(statements: [Statement]) {
+  claim if succeeds {
+    every statement in statements { statement.adds_up() }
+  }
+
+  for at, statement in statements {
+    listed = statement.listed_amounts().sum()
+    if statement.paid is not none and Amount.of(listed) != statement.amount {
+      fail Refusal.unbalanced_statement(at + 1, statement.amount, listed)
+    }
+  }
 }
