@@ -84,24 +84,17 @@ pub spec fn correct_all(
     }
 }
 
-pub spec fn counted(statements: [Statement], with_splits: Set<Name>) -> [Statement] {
-  statements.filter(statement => not statement.is_skipped(with_splits))
-}
-
-// Returns a correction for each song that has statements which aren't skipped, in order of name.
+// Returns a correction for each song on the statements, in order of name.
 pub fn correct(
-  statements: [Statement],
+  statements: [read Statement],
   before: Ownership,
   after: Ownership,
-  with_splits: Set<Name>,  // A skippable statement only counts if it's for one of these songs.
 ) -> List<SongCorrection> {
   proved require money_limit.allows(statements)
   proved require every statement in statements { statement.adds_up() }
-  claim if succeeds {
-    correct_all(result, counted(statements, with_splits), before.terms, after.terms)
-  }
+  claim if succeeds { correct_all(result, statements, before.terms, after.terms) }
 
-  by_song = counted_by_song(statements, with_splits)
+  by_song = grouped_by_song(statements)
   prove every _, own in by_song {
     every statement in own { statement.adds_up() }
   }
@@ -114,7 +107,7 @@ pub fn correct(
   }
 
   prove songs.all_distinct(each => each.song)
-  prove every statement in counted(statements, with_splits) { names.has(statement.song) }
+  prove every statement in statements { names.has(statement.song) }
   songs
 }
 
@@ -124,17 +117,14 @@ spec fn are_by_song(groups: Map<Name, List<Statement>>, statements: [Statement])
   }
 }
 
-// A `filter` and a `group_by` would copy each of what may be millions of statements twice.
-fn counted_by_song(statements: [Statement], with_splits: Set<Name>) -> Map<Name, List<Statement>> {
-  claim are_by_song(result, counted(statements, with_splits))
+fn grouped_by_song(statements: [read Statement]) -> Map<Name, List<Statement>> {
+  claim are_by_song(result, statements)
 
   var by_song = Map<Name, List<Statement>>()
   for at, statement in statements {
-    invariant are_by_song(by_song, counted(statements[..at], with_splits))
+    invariant are_by_song(by_song, statements[..at])
 
-    if not statement.is_skipped(with_splits) {
-      by_song.get_or_insert(statement.song, []).push(statement)
-    }
+    by_song.get_or_insert(statement.song, []).push(statement)
   }
 
   by_song

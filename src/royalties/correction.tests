@@ -12,7 +12,7 @@ test "a collaborator gets her part of the song, and of the song that samples it"
   after = ownership_of(
     `{"A": [{"owners": {"Ann": "60%", "Bo": "30%"}, "disputed": {"hook": "10%"}}], ` + remix
   )
-  songs = correct([earned("Remix", 500), earned("A", 100)], before, after, Set())
+  songs = correct([earned("Remix", 500), earned("A", 100)], before, after)
 
   expect songs.map(song => "{song.song} {song.income}: {summary(song.lines)}") == [
     "A 100.00: Ann 100.00 > 60.00, Bo 0.00 > 30.00, (held) hook 0.00 > 10.00",
@@ -37,7 +37,7 @@ test "a bystander isn't billed for rounding" {
 test "a writer whose share grew isn't billed for rounding" {
   before = ownership_of(`{"A": [{"owners": {"Ann": "40%", "Bo": "10%", "Cy": "50%"}}]}`)
   after = ownership_of(`{"A": [{"owners": {"Ann": "50%", "Bo": "11%", "Cy": "39%"}}]}`)
-  line = balances(correct([earned("A", 0.71)], before, after, Set()))[1]
+  line = balances(correct([earned("A", 0.71)], before, after))[1]
   expect line.account == :person("Bo") and line.balance() >= 0
 }
 
@@ -49,8 +49,8 @@ test "income that was taken back is shared too" {
 
 test "income is refused if either ownership doesn't cover it" {
   owned = ownership_of(`{"A": [{"owners": {"Ann": "100%"}}]}`)
-  expect correct([earned("A", 1)], ownership_of(`{}`), owned, Set()) fails :unowned(:before, _)
-  expect correct([earned("A", 1)], owned, ownership_of(`{}`), Set()) fails :unowned(:after, _)
+  expect correct([earned("A", 1)], ownership_of(`{}`), owned) fails :unowned(:before, _)
+  expect correct([earned("A", 1)], owned, ownership_of(`{}`)) fails :unowned(:after, _)
 }
 
 test "listed payments count in place of the old ownership, statement by statement" {
@@ -62,7 +62,7 @@ test "listed payments count in place of the old ownership, statement by statemen
 
 test "no old ownership is needed when every payment is listed" {
   after = ownership_of(`{"A": [{"owners": {"Bo": "100%"}}]}`)
-  songs = correct([paid_out(6, `{"people": {"Ann": 6}}`)], ownership_of(`{}`), after, Set())
+  songs = correct([paid_out(6, `{"people": {"Ann": 6}}`)], ownership_of(`{}`), after)
   expect summary(songs[0].lines) == "Ann 6.00 > 0.00, Bo 0.00 > 6.00"
 }
 

@@ -11,6 +11,7 @@ import ./ownership { Account, Ownership }
 import ./payout { Earnings, is_part_of }
 import ./plan { Balance, Payday, Plan, Round }
 import ./refusal { Refusal, Side }
+import ./selection { Selection }
 import ./skipped { SkippedSong }
 import ./spelling
 import ./statement { Statement }
@@ -42,12 +43,8 @@ pub spec fn Case.counted(self) -> [Statement] {
   @statements.filter(statement => not @skips(statement))
 }
 
-internal fn Case.songs_with_splits(self) -> Set<Name> {
-  claim every song: Name {
-    result.has(song) == (@before.splits.has(song) or @changes.splits.has(song))
-  }
-
-  Set.of(@before.splits.keys() + @changes.splits.keys())
+internal spec fn Case.skipped(self) -> [Statement] {
+  @statements.filter(statement => @skips(statement))
 }
 
 pub data Report {
@@ -103,7 +100,7 @@ pub fn reconcile(case: Case) -> Report fails Refusal {
   claim if succeeds { net(result.balances) == 0 }
 
   // The statements that those leave out are listed, and no song with splits loses any income.
-  claim if succeeds { skipped.are_listed(result.skipped, case) }
+  claim if succeeds { skipped.are_listed(result.skipped, case.skipped()) }
   claim if succeeds {
     every each in result.skipped { not corrected.splits.has(each.song) }
   }
@@ -169,14 +166,13 @@ pub fn reconcile(case: Case) -> Report fails Refusal {
 
   before = checked(:before, case.before)
   after = checked(:after, case.before.with_changes(case.changes))
-  spelling.refuse_lookalikes(case)
+  selection = Selection.of(case)
+  spelling.refuse_lookalikes(case, selection)
   refuse_misspelled_changes(case)
   money_limit.check_statements(case.statements)
   statement.refuse_unbalanced(case.statements)
 
-  with_splits = case.songs_with_splits()
-  songs = correction.correct(case.statements, before, after, with_splits)
-  prove identical(correction.counted(case.statements, with_splits), case.counted())
+  songs = correction.correct(selection.counted, before, after)
   balances = totals.balances(songs)
   paydays = forecast.paydays(case.forecast, after)
   accounts = opening(balances, paydays)
@@ -188,11 +184,11 @@ pub fn reconcile(case: Case) -> Report fails Refusal {
   proof release_keeps_it_held(planned.rounds[0], accounts, case.recoupment_rate)
   proof forecast.rounds_pay_it(planned.rounds[1..], accounts, paydays, case.forecast, after.terms)
   Report {
-    skipped: skipped.find(case),
+    skipped: skipped.by_song(selection.skipped),
     songs,
     balances,
     plan: planned,
-    unmatched: unmatched.find(case),
+    unmatched: unmatched.find(case, selection.counted),
   }
 }
 

@@ -269,6 +269,7 @@ test "a deal's song matches a split, a sample or income, but not another deal or
         "paid": {"people": {"Ann": 1}}}],
       "forecast": [{"song": "Future", "territory": "US", "date": "2027-06-30", "amount": 0}]}
     `
-  expect unmatched.find(json.decode_strict<Case>(case))
+  decoded = json.decode_strict<Case>(case)
+  expect unmatched.find(decoded, Selection.of(decoded).counted)
     == Unmatched { songs: ["Ann", "Wake", "ebb"], territories: [] }
 }

@@ -4,51 +4,42 @@
 import ./amount { Amount }
 import ./money { Money }
 import ./money_limit
-import ./reconcile { Case }
 import ./statement { Statement }
 import ./terms { Name }
 
 pub data SkippedSong { song: Name, rows: Int, amount: Money }
 
-spec fn rows_of(song: Name, statements: [Statement], case: Case) -> Int {
-  statements.count(each => each.song == song and case.skips(each))
+spec fn rows_of(song: Name, statements: [Statement]) -> Int {
+  statements.count(each => each.song == song)
 }
 
-spec fn units_of(song: Name, statements: [Statement], case: Case) -> Int {
-  statements.sum(each => if each.song == song and case.skips(each) {
-    each.amount.units()
-  } else {
-    0
-  })
+spec fn units_of(song: Name, statements: [Statement]) -> Int {
+  statements.sum(each => if each.song == song { each.amount.units() } else { 0 })
 }
 
-// Whether these are just the songs on the skipped statements, once each and in order, with how many
-// of those each has and what they total.
-pub spec fn are_listed(songs: [SkippedSong], case: Case) -> Bool {
+// Whether these are just the songs on the statements, once each and in order, with how many
+// statements each has and what they total.
+pub spec fn are_listed(songs: [SkippedSong], statements: [Statement]) -> Bool {
   songs.map(each => each.song).is_sorted()
     and songs.all_distinct(each => each.song)
-    and (every statement in case.statements {
-      if case.skips(statement) {
-        any each in songs { each.song == statement.song }
-      }
+    and (every statement in statements {
+      any each in songs { each.song == statement.song }
     })
     and every each in songs {
       each.rows > 0
-        and each.rows == rows_of(each.song, case.statements, case)
-        and amount.is_nearest(each.amount.units, units_of(each.song, case.statements, case))
+        and each.rows == rows_of(each.song, statements)
+        and amount.is_nearest(each.amount.units, units_of(each.song, statements))
     }
 }
 
-// Returns the skipped songs in order of name.
-pub fn find(case: Case) -> List<SkippedSong> {
-  proved require money_limit.allows(case.statements)
-  claim are_listed(result, case)
+// Adds up the statements that were skipped, and returns their songs in order of name.
+pub fn by_song(statements: [read Statement]) -> List<SkippedSong> {
+  proved require money_limit.allows(statements)
+  claim are_listed(result, statements)
 
-  totals = totals_by_song(case)
+  totals = totals_by_song(statements)
   names = totals.keys().sorted()
-  prove every statement in case.statements {
-    if case.skips(statement) { totals.has(statement.song) and names.has(statement.song) }
-  }
+  prove every statement in statements { totals.has(statement.song) and names.has(statement.song) }
 
   songs = names.map(song => SkippedSong {
     song,
@@ -62,9 +53,9 @@ pub fn find(case: Case) -> List<SkippedSong> {
 
 data Total { rows: Int = 0, exact: Amount = Amount.of(0) }
 
-spec fn are_totals_of(totals: Map<Name, Total>, statements: [Statement], case: Case) -> Bool {
+spec fn are_totals_of(totals: Map<Name, Total>, statements: [Statement]) -> Bool {
   every song: Name {
-    (rows, units) = (rows_of(song, statements, case), units_of(song, statements, case))
+    (rows, units) = (rows_of(song, statements), units_of(song, statements))
     if totals.get(song) is some(total) {
       rows > 0 and total.rows == rows and total.exact.units() == units
     } else {
@@ -73,18 +64,15 @@ spec fn are_totals_of(totals: Map<Name, Total>, statements: [Statement], case: C
   }
 }
 
-fn totals_by_song(case: Case) -> Map<Name, Total> {
-  claim are_totals_of(result, case.statements, case)
+fn totals_by_song(statements: [read Statement]) -> Map<Name, Total> {
+  claim are_totals_of(result, statements)
 
-  with_splits = case.songs_with_splits()
   var totals = Map<Name, Total>()
-  for at, statement in case.statements {
-    invariant are_totals_of(totals, case.statements[..at], case)
+  for at, statement in statements {
+    invariant are_totals_of(totals, statements[..at])
 
-    if statement.is_skipped(with_splits) {
-      edit total = totals.get_or_insert(statement.song, Total {})
-      total = Total { rows: total.rows + 1, exact: total.exact.plus(statement.amount) }
-    }
+    edit total = totals.get_or_insert(statement.song, Total {})
+    total = Total { rows: total.rows + 1, exact: total.exact.plus(statement.amount) }
   }
 
   totals

@@ -1,7 +1,7 @@
 import json
 import ./fixtures { read_rows }
 import ./period { Period }
-import ./reconcile { Report, reconcile }
+import ./reconcile { Case, Report, reconcile }
 import ./refusal { Refusal }
 import ./statement { Payments, Statement }
 import ./terms { Terms, Territory }

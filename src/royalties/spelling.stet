@@ -3,24 +3,18 @@
 import unicode
 import ./reconcile { Case }
 import ./refusal { Refusal }
-import ./statement { Statement }
+import ./selection { Selection }
 import ./terms { Name, Terms }
 
 // Each kind has its own names, since a song may be named after its writer.
 type Names { songs: Set<Name> = Set(), people: Set<Name> = Set(), disputes: Set<Name> = Set() }
 
-pub fn refuse_lookalikes(case: Case) {
-  with_splits = case.songs_with_splits()
-  var names = Names {}, skipped = Set<Name>()
+pub fn refuse_lookalikes(case: Case, selection: Selection) {
+  var names = Names {}
   names.add_terms(case.before)
   names.add_terms(case.changes)
   for income in case.forecast { names.songs.add(income.song) }
-  for statement in case.statements {
-    if statement.is_skipped(with_splits) {
-      skipped.add(statement.song)
-      continue
-    }
-
+  for statement in selection.counted {
     names.songs.add(statement.song)
     if statement.paid is some(paid) {
       names.people.extend(paid.people.keys())
@@ -31,11 +25,8 @@ pub fn refuse_lookalikes(case: Case) {
   refuse_lookalikes_among(names.songs)
   refuse_lookalikes_among(names.people)
   refuse_lookalikes_among(names.disputes)
-
-  // Skipping "TIDE" would leave out some of Tide's income. No other spelling of a skipped song can
-  // move money, and a catalog may well have both an "Intro" and an "INTRO".
-  refuse_lookalikes_between(with_splits, skipped)
-  refuse_similar_titles(case.statements, with_splits)
+  refuse_skipped_lookalikes(selection)
+  refuse_similar_titles(selection)
 }
 
 fn Names.add_terms(edit self, terms: Terms) {
@@ -70,22 +61,26 @@ fn refuse_lookalikes_among(names: Set<Name>) {
   }
 }
 
-fn refuse_lookalikes_between(names: Set<Name>, others: Set<Name>) {
-  if others.is_empty() { return }
-  spellings = Spellings.of(names.keys().map(name => Text(name)))
-  for other in others {
-    if spellings.like(other).first() is some(first) { fail Refusal.two_spellings(first, other) }
+// Skipping "TIDE" would leave out some of Tide's income. No other spelling of a skipped song can
+// move money, and a catalog may well have both an "Intro" and an "INTRO".
+fn refuse_skipped_lookalikes(selection: Selection) {
+  if selection.skipped.is_empty() { return }
+
+  var songs = Set<Name>()
+  for statement in selection.skipped { songs.add(statement.song) }
+  spellings = Spellings.of(selection.songs_with_splits.map(song => Text(song)))
+  for song in songs {
+    if spellings.like(song).first() is some(first) { fail Refusal.two_spellings(first, song) }
   }
 }
 
 // If a file counts "TIDE (Live)" as Tide, skipping its "Tide (Live)" would leave out some of Tide's
 // income too.
-fn refuse_similar_titles(statements: [Statement], with_splits: Set<Name>) {
-  for statement in statements {
+fn refuse_similar_titles(selection: Selection) {
+  for statement in selection.skipped {
     similar = statement.similar_titles else continue
-    if not statement.is_skipped(with_splits) { continue }
     for title, song in similar.value {
-      if with_splits.has(song) { fail Refusal.two_spellings(title, statement.song) }
+      if selection.songs_with_splits.has(song) { fail Refusal.two_spellings(title, statement.song) }
     }
   }
 }

@@ -2,7 +2,8 @@
 fn check_people(names: [Name]) {
   var terms = Terms {}
   for name in names { terms.deals[name] = [] }
-  refuse_lookalikes(Case { before: terms, statements: [] })
+  case = Case { before: terms, statements: [] }
+  refuse_lookalikes(case, Selection.of(case))
 }
 
 test "each letter of each alphabet is refused beside its capital or its small form" {

@@ -24,10 +24,6 @@ pub data Statement {
 // its own. The row can't be skipped if one of them stands for a song with splits.
 pub type SimilarTitles = Frozen<Map<Text, Text>>
 
-internal fn Statement.is_skipped(self, with_splits: Set<Name>) -> Bool {
-  @is_skippable and not with_splits.has(@song)
-}
-
 pub data WrittenStatement is Json {
   song: Name,
   territory: Territory,

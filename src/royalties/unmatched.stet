@@ -1,6 +1,7 @@
 // Terms for a misspelled song or territory apply to nothing. They aren't refused, since deals list
 // whole catalogs and distributors have their own codes, so the report points them out.
 import ./reconcile { Case }
+import ./statement { Statement }
 import ./terms { Name, Split, Terms, Territory }
 
 // The names in the old and the new terms that match nothing. Each list is sorted, with no repeats.
@@ -62,49 +63,45 @@ pub spec fn are_listed(names: Unmatched, case: Case) -> Bool {
     }
 }
 
-pub fn find(case: Case) -> Unmatched {
+pub fn find(case: Case, counted: [read Statement]) -> Unmatched {
+  proved require identical(counted, case.counted())
   claim are_listed(result, case)
 
   Unmatched {
-    songs: in_order(unmatched_songs(case)),
-    territories: in_order(unmatched_territories(case)),
+    songs: in_order(unmatched_songs(case, counted)),
+    territories: in_order(unmatched_territories(case, counted)),
   }
 }
 
-fn unmatched_songs(case: Case) -> Set<Name> {
+fn unmatched_songs(case: Case, counted: [read Statement]) -> Set<Name> {
+  proved require identical(counted, case.counted())
   claim every song: Name { result.has(song) == is_unmatched_song(case, song) }
 
   songs_in_deals(case.before)
     .union(songs_in_deals(case.changes))
     .difference(songs_in_splits(case.before))
     .difference(songs_in_splits(case.changes))
-    .difference(songs_with_income(case))
+    .difference(songs_with_income(case, counted))
 }
 
-fn unmatched_territories(case: Case) -> Set<Territory> {
+fn unmatched_territories(case: Case, counted: [read Statement]) -> Set<Territory> {
+  proved require identical(counted, case.counted())
   claim every territory: Territory {
     result.has(territory) == is_unmatched_territory(case, territory)
   }
 
-  with_splits = case.songs_with_splits()
   var territories = territories_in_scopes(case.before).union(territories_in_scopes(case.changes))
-  for statement in case.statements {
-    if not statement.is_skipped(with_splits) { territories.swap_remove(statement.territory) }
-  }
-
+  for statement in counted { territories.swap_remove(statement.territory) }
   for income in case.forecast { territories.swap_remove(income.territory) }
   territories
 }
 
-fn songs_with_income(case: Case) -> Set<Name> {
+fn songs_with_income(case: Case, counted: [read Statement]) -> Set<Name> {
+  proved require identical(counted, case.counted())
   claim every song: Name { result.has(song) == has_income(case, song) }
 
-  with_splits = case.songs_with_splits()
   var songs = Set<Name>()
-  for statement in case.statements {
-    if not statement.is_skipped(with_splits) { songs.add(statement.song) }
-  }
-
+  for statement in counted { songs.add(statement.song) }
   for income in case.forecast { songs.add(income.song) }
   songs
 }
