@@ -1,5 +1,5 @@
 // Sends past income through the corrected ownership, and compares that with what was paid.
-import ./amount { Amount, cents_in, units_in }
+import ./amount { cents_in, units_in }
 import ./flow { Revenue }
 import ./line { Line, net, round_lines, shows }
 import ./money { Money }

@@ -7,6 +7,7 @@ import ./forecast { Income }
 import ./fraction { Fraction, Share }
 import ./line { Line, net }
 import ./money_limit
+import ./names { Names }
 import ./ownership { Account, Ownership }
 import ./payout { Earnings, is_part_of }
 import ./plan { Balance, Payday, Plan, Round }
@@ -15,7 +16,7 @@ import ./selection { Selection }
 import ./skipped { SkippedSong }
 import ./spelling
 import ./statement { Statement }
-import ./terms { Name, Terms }
+import ./terms { Terms }
 import ./totals
 import ./unmatched { Unmatched }
 
@@ -167,8 +168,9 @@ pub fn reconcile(case: Case) -> Report fails Refusal {
   before = checked(:before, case.before)
   after = checked(:after, case.before.with_changes(case.changes))
   selection = Selection.of(case)
-  spelling.refuse_lookalikes(case, selection)
-  refuse_misspelled_changes(case)
+  names = Names.of(case, selection.counted)
+  spelling.refuse_lookalikes(names, selection)
+  spelling.refuse_misspelled_changes(case, names)
   money_limit.check_statements(case.statements)
   statement.refuse_unbalanced(case.statements)
 
@@ -188,7 +190,7 @@ pub fn reconcile(case: Case) -> Report fails Refusal {
     songs,
     balances,
     plan: planned,
-    unmatched: unmatched.find(case, selection.counted),
+    unmatched: unmatched.find(case, selection.counted, names),
   }
 }
 
@@ -208,30 +210,6 @@ fn checked(side: Side, terms: Terms) -> Ownership {
   claim if succeeds { disputes.are_held(terms) } by { disputes.whole_terms_hold_them(terms) }
 
   Ownership.of(terms) catch flaw { fail Refusal.flawed(side, flaw) }
-}
-
-// A change under a misspelled name would apply to nothing, and the report would say that nobody is
-// owed anything.
-fn refuse_misspelled_changes(case: Case) {
-  var songs = Set.of(case.before.splits.keys()), earners = Set.of(case.before.deals.keys())
-  for statement in case.statements { songs.add(statement.song) }
-  for income in case.forecast { songs.add(income.song) }
-  for terms in [case.before, case.changes] {
-    for split in terms.splits.values().flat_map(splits => splits) {
-      songs.extend(split.samples.keys())
-      earners.extend(split.owners.keys())
-    }
-
-    for deal in terms.deals.values().flat_map(deals => deals) { earners.extend(deal.cuts.keys()) }
-  }
-
-  for song, _ in case.changes.splits {
-    if not songs.has(song) { fail Refusal.unknown_song(song) }
-  }
-
-  for earner, _ in case.changes.deals {
-    if not earners.has(earner) { fail Refusal.unknown_earner(earner) }
-  }
 }
 
 spec fn are_spare(amounts: Map<Account, Earnings>, balances: [Line]) -> Bool {

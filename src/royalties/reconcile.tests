@@ -270,6 +270,7 @@ test "a deal's song matches a split, a sample or income, but not another deal or
       "forecast": [{"song": "Future", "territory": "US", "date": "2027-06-30", "amount": 0}]}
     `
   decoded = json.decode_strict<Case>(case)
-  expect unmatched.find(decoded, Selection.of(decoded).counted)
+  counted = Selection.of(decoded).counted
+  expect unmatched.find(decoded, counted, Names.of(decoded, counted))
     == Unmatched { songs: ["Ann", "Wake", "ebb"], territories: [] }
 }

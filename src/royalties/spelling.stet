@@ -1,63 +1,23 @@
-// Names are compared exactly. So two spellings that look alike, or differ only in capitals, would
-// make two people of one, and bill one for the other's income.
+// Refuses a case for its misspellings. Names are compared exactly. So two spellings that look
+// alike, or differ only in capitals, would make two people of one, and bill one for the other's
+// income.
 import unicode
+import ./names { Kind, Names }
 import ./reconcile { Case }
 import ./refusal { Refusal }
 import ./selection { Selection }
-import ./terms { Name, Terms }
+import ./terms { Name }
 
-// Each kind has its own names, since a song may be named after its writer.
-type Names { songs: Set<Name> = Set(), people: Set<Name> = Set(), disputes: Set<Name> = Set() }
-
-pub fn refuse_lookalikes(case: Case, selection: Selection) {
-  var names = Names {}
-  names.add_terms(case.before)
-  names.add_terms(case.changes)
-  for income in case.forecast { names.songs.add(income.song) }
-  for statement in selection.counted {
-    names.songs.add(statement.song)
-    if statement.paid is some(paid) {
-      names.people.extend(paid.people.keys())
-      names.disputes.extend(paid.held.keys())
-    }
-  }
-
-  refuse_lookalikes_among(names.songs)
-  refuse_lookalikes_among(names.people)
-  refuse_lookalikes_among(names.disputes)
+pub fn refuse_lookalikes(names: Names, selection: Selection) {
+  for kind in Kind.all { refuse_lookalikes_among(names.of_kind(kind)) }
   refuse_skipped_lookalikes(selection)
   refuse_similar_titles(selection)
 }
 
-fn Names.add_terms(edit self, terms: Terms) {
-  for song, splits in terms.splits {
-    @songs.add(song)
-    for split in splits {
-      @songs.extend(split.samples.keys())
-      @people.extend(split.owners.keys())
-      @disputes.extend(split.disputed.keys())
-    }
-  }
-
-  for earner, deals in terms.deals {
-    @people.add(earner)
-    for deal in deals {
-      @songs.extend(deal.songs)
-      @people.extend(deal.cuts.keys())
-      @disputes.extend(deal.disputed.keys())
-    }
-  }
-}
-
 fn refuse_lookalikes_among(names: Set<Name>) {
-  var groups = Map<Text, List<Name>>()
+  var earlier = Spellings {}
   for name in names {
-    edit group = groups.get_or_insert(rough_key(name), [])
-    if group.first_where(other => are_one_name(other, name)) is some(first) {
-      fail Refusal.two_spellings(first, name)
-    }
-
-    group.push(name)
+    if earlier.add(name) is some(first) { fail Refusal.two_spellings(first, name) }
   }
 }
 
@@ -85,11 +45,33 @@ fn refuse_similar_titles(selection: Selection) {
   }
 }
 
-// Some names, filed so that it's quick to find those that another is a spelling of.
-pub type Spellings { groups: Map<Text, List<Text>> }
+// A change under a misspelled name would apply to nothing, and the report would say that nobody is
+// owed anything. A song isn't known just for being in a deal, which sends it no money.
+pub fn refuse_misspelled_changes(case: Case, names: Names) {
+  for song, _ in case.changes.splits {
+    can_earn = names.has(:sampled, song) or names.has(:has_income, song)
+    if not (can_earn or case.before.splits.has(song)) { fail Refusal.unknown_song(song) }
+  }
+
+  for earner, _ in case.changes.deals {
+    can_earn = names.has(:has_share, earner)
+    if not (can_earn or case.before.deals.has(earner)) { fail Refusal.unknown_earner(earner) }
+  }
+}
+
+// Some names, indexed so that it's quick to find those that another is a spelling of.
+pub type Spellings { groups: Map<Text, List<Text>> = Map() }
 
 pub fn Spellings.of(names: [Text]) -> Spellings {
   Spellings { groups: names.group_by(name => rough_key(name)) }
+}
+
+// Returns the first name that was already here and is a spelling of this one.
+fn Spellings.add(edit self, name: Text) -> Text? {
+  edit group = @groups.get_or_insert(rough_key(name), [])
+  first = copy group.first_where(other => are_one_name(other, name))
+  group.push(name)
+  first
 }
 
 pub fn Spellings.like(self, name: Str) -> List<Text> {

@@ -1,9 +1,12 @@
+import ./terms { Terms }
+
 // Checks a case that names just these people.
 fn check_people(names: [Name]) {
   var terms = Terms {}
   for name in names { terms.deals[name] = [] }
   case = Case { before: terms, statements: [] }
-  refuse_lookalikes(case, Selection.of(case))
+  selection = Selection.of(case)
+  refuse_lookalikes(Names.of(case, selection.counted), selection)
 }
 
 test "each letter of each alphabet is refused beside its capital or its small form" {

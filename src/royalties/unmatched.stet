@@ -1,8 +1,9 @@
 // Terms for a misspelled song or territory apply to nothing. They aren't refused, since deals list
 // whole catalogs and distributors have their own codes, so the report points them out.
+import ./names { Names, has_deal_for, has_income, has_sample_of }
 import ./reconcile { Case }
 import ./statement { Statement }
-import ./terms { Name, Split, Terms, Territory }
+import ./terms { Name, Terms, Territory }
 
 // The names in the old and the new terms that match nothing. Each list is sorted, with no repeats.
 // A statement that's skipped is no match.
@@ -13,16 +14,8 @@ pub data Unmatched {
 
 pub fn Unmatched.is_empty(self) -> Bool { @songs.is_empty() and @territories.is_empty() }
 
-spec fn has_deal_for(terms: Terms, song: Name) -> Bool {
-  any _, deals in terms.deals {
-    any deal in deals { deal.songs.has(song) }
-  }
-}
-
 spec fn is_in_splits(terms: Terms, song: Name) -> Bool {
-  terms.splits.has(song) or any _, splits in terms.splits {
-    any split in splits { split.samples.has(song) }
-  }
+  terms.splits.has(song) or has_sample_of(terms, song)
 }
 
 spec fn has_scope_for(terms: Terms, territory: Territory) -> Bool {
@@ -32,11 +25,6 @@ spec fn has_scope_for(terms: Terms, territory: Territory) -> Bool {
     or any _, deals in terms.deals {
       any deal in deals { deal.scope.territories.has(territory) }
     }
-}
-
-spec fn has_income(case: Case, song: Name) -> Bool {
-  case.statements.any(statement => statement.song == song and not case.skips(statement))
-    or case.forecast.any(income => income.song == song)
 }
 
 spec fn is_unmatched_song(case: Case, song: Name) -> Bool {
@@ -63,25 +51,20 @@ pub spec fn are_listed(names: Unmatched, case: Case) -> Bool {
     }
 }
 
-pub fn find(case: Case, counted: [read Statement]) -> Unmatched {
-  proved require identical(counted, case.counted())
+pub fn find(case: Case, counted: [read Statement], names: Names) -> Unmatched {
+  proved require identical(counted, case.counted()) and names.has_songs_of(case)
   claim are_listed(result, case)
 
   Unmatched {
-    songs: in_order(unmatched_songs(case, counted)),
+    songs: in_order(unmatched_songs(names)),
     territories: in_order(unmatched_territories(case, counted)),
   }
 }
 
-fn unmatched_songs(case: Case, counted: [read Statement]) -> Set<Name> {
-  proved require identical(counted, case.counted())
-  claim every song: Name { result.has(song) == is_unmatched_song(case, song) }
-
-  songs_in_deals(case.before)
-    .union(songs_in_deals(case.changes))
-    .difference(songs_in_splits(case.before))
-    .difference(songs_in_splits(case.changes))
-    .difference(songs_with_income(case, counted))
+fn unmatched_songs(names: Names) -> Set<Name> {
+  Set.of(names.in_role(:in_deal).filter(song => {
+    not (names.has(:has_splits, song) or names.has(:sampled, song) or names.has(:has_income, song))
+  }))
 }
 
 fn unmatched_territories(case: Case, counted: [read Statement]) -> Set<Territory> {
@@ -94,37 +77,6 @@ fn unmatched_territories(case: Case, counted: [read Statement]) -> Set<Territory
   for statement in counted { territories.swap_remove(statement.territory) }
   for income in case.forecast { territories.swap_remove(income.territory) }
   territories
-}
-
-fn songs_with_income(case: Case, counted: [read Statement]) -> Set<Name> {
-  proved require identical(counted, case.counted())
-  claim every song: Name { result.has(song) == has_income(case, song) }
-
-  var songs = Set<Name>()
-  for statement in counted { songs.add(statement.song) }
-  for income in case.forecast { songs.add(income.song) }
-  songs
-}
-
-fn songs_in_deals(terms: Terms) -> Set<Name> {
-  claim every song: Name { result.has(song) == has_deal_for(terms, song) }
-
-  Set.of(terms.deals.values().flat_map(deals => deals.flat_map(deal => deal.songs)))
-}
-
-fn songs_in_splits(terms: Terms) -> Set<Name> {
-  claim every song: Name { result.has(song) == is_in_splits(terms, song) }
-
-  samples = terms.splits.values().flat_map(splits => sampled_by(splits))
-  Set.of(terms.splits.keys() + samples)
-}
-
-fn sampled_by(splits: [Split]) -> List<Name> {
-  claim every song: Name {
-    result.has(song) == any split in splits { split.samples.has(song) }
-  }
-
-  splits.flat_map(split => split.samples.keys())
 }
 
 fn territories_in_scopes(terms: Terms) -> Set<Territory> {
