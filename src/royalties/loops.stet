@@ -1,21 +1,30 @@
 // Finds ownership that would send money round in a circle. Only links that are in force together
 // count, so two publishers may each take a cut from the other in different territories.
 //
-// Trying every song, territory and day would be too slow. So the search keeps only the groups that
-// could still loop: first with scopes ignored, then for each song, and then for each territory.
-// Territories are far fewer than songs, so those with no circle for any song are ruled out early.
+// Trying every song, territory and day would be too slow. So each step of the search keeps only
+// what could still loop, if all of the rules that it looks at were in force at once:
+// 1. Groups of payees, whatever their rules are limited to.
+// 2. Territories, for any song. They're far fewer than songs, so they're ruled out first.
+// 3. Groups for each song.
+// 4. Groups for that song, in each territory that's left.
+// Only then does it follow the links that are really in force, on each day that they change.
 part of ownership
 
-// The songs that a step of the search is for. A song of none is any that the deals don't name.
-type Songs = all | only(Name?)
+// All songs or territories, or just one. None stands for any that the rules don't name.
+type Choice<N: Owned> = all | only(N?)
 
-spec fn Songs.include(self, song: Name?) -> Bool { self is :all or self == :only(song) }
+// The rules that a step of the search looks at are those for these songs in these territories.
+data Focus { songs: Choice<Name> = :all, territories: Choice<Territory> = :all }
 
-spec fn Songs.meet(self, rule: Rule) -> Bool {
-  match self {
-    :all => true
-    :only(song) => schedule.allows(rule.songs, song)
-  }
+spec fn Focus.includes(self, song: Name?, territory: Territory?) -> Bool {
+  (@songs is :all or @songs == :only(song))
+    and (@territories is :all or @territories == :only(territory))
+}
+
+spec fn Focus.takes_in(self, rule: Rule) -> Bool {
+  not (@songs is :only(song) and not schedule.allows(rule.songs, song))
+    and not (@territories is :only(territory)
+      and not schedule.allows(rule.scope.territories, territory))
 }
 
 // Whether there's no loop among these payees, for this song on this occasion.
@@ -29,7 +38,7 @@ spec fn Ownership.is_clear(self, group: [Payee], song: Name?, occasion: Occasion
 fn Ownership.refuse_loops(self) {
   claim if succeeds { chain.never_loops(@terms) }
 
-  for group in @circles(@schedules.keys(), :all, _ => true) { @refuse_loops_among(group) }
+  for group in @circles(@schedules.keys(), Focus {}) { @refuse_loops_among(group) }
   proof only_payers_loop(self)
 }
 
@@ -45,7 +54,7 @@ fn Ownership.refuse_loops_among(self, group: [Payee]) {
 
   songs = @songs_to_try(group)
   for song in songs {
-    for circle in @circles(group, :only(song), _ => true) {
+    for circle in @circles(group, Focus { songs: :only(song) }) {
       @refuse_loops_for_song(circle, song, suspects)
     }
 
@@ -69,13 +78,13 @@ fn Ownership.suspect_territories(self, group: [Payee]) -> Set<Territory?> {
     }
   }
 
-  named = @rules(group, :all, _ => true).flat_map(rule => rule.scope.territories)
-  territories = any_and_each(named)
+  named = @rules_in_focus(group, Focus {}).flat_map(rule => rule.scope.territories)
+  territories = with_unnamed(named)
   var suspects = Set<Territory?>()
   for at, territory in territories {
     invariant every tried in territories[..at] { suspects.has(tried) or @is_clear_in(group, tried) }
 
-    if not @circles(group, :all, rule => covers(rule, territory)).is_empty() {
+    if not @circles(group, Focus { territories: :only(territory) }).is_empty() {
       suspects.add(territory)
     }
   }
@@ -111,10 +120,10 @@ fn Ownership.songs_to_try(self, group: [Payee]) -> List<Name?> {
     any tried in result { @treats_alike(group, tried, song) }
   }
 
-  rules = @rules(group, :all, _ => true)
+  rules = @rules_in_focus(group, Focus {})
   alike = StandIns.of(rules.map(rule => rule.songs))
   named = rules.flat_map(rule => rule.songs)
-  songs = any_and_each(named.map(song => alike.get(song)))
+  songs = with_unnamed(named.map(song => alike.get(song)))
   prove every song: Name { @treats_alike(group, alike.get(song), song) }
   prove every song: Name { named.has(song) or @treats_alike(group, none, song) }
   prove every song in named { songs.has(alike.get(song)) }
@@ -128,10 +137,11 @@ fn Ownership.refuse_loops_for_song(self, group: [Payee], song: Name?, suspects: 
     }
   }
 
-  named = @rules(group, :only(song), _ => true).flat_map(rule => rule.scope.territories)
-  territories = any_and_each(named.filter(territory => is_suspect(territory, suspects)))
+  named =
+    @rules_in_focus(group, Focus { songs: :only(song) }).flat_map(rule => rule.scope.territories)
+  territories = with_unnamed(named.filter(territory => is_suspect(territory, suspects)))
   for territory in territories {
-    for circle in @circles(group, :only(song), rule => covers(rule, territory)) {
+    for circle in @circles(group, Focus { songs: :only(song), territories: :only(territory) }) {
       @refuse_loops_in(circle, song, territory)
     }
 
@@ -154,7 +164,7 @@ fn Ownership.refuse_loops_in(self, group: [Payee], song: Name?, territory: Terri
     every day: DayNumber { @is_clear(group, song, Occasion { territory, day }) }
   }
 
-  rules = @rules(group, :only(song), rule => covers(rule, territory))
+  rules = @rules_in_focus(group, Focus { songs: :only(song), territories: :only(territory) })
   dates = rules.map(rule => Scope { from: rule.scope.from, through: rule.scope.through })
   occasions = Occasions.of(dates)
   for day in occasions.turning_days { @refuse_loop_on(group, song, Occasion { territory, day }) }
@@ -195,23 +205,13 @@ fn Ownership.links_from(
   (@portions(payer, song, occasion) else []).map(portion => (payer, portion.payee))
 }
 
-// The groups whose members would all reach themselves, if the chosen rules were in force at once.
-fn Ownership.circles(
-  self,
-  payees: [Payee],
-  songs: Songs,
-  is_chosen: fn(Rule) -> Bool,
-) -> List<List<Payee>> {
-  // Wherever only chosen rules apply, a loop has to be inside one of the groups.
+// The groups whose members would all reach themselves, if the rules in focus were in force at once.
+fn Ownership.circles(self, payees: [Payee], focus: Focus) -> List<List<Payee>> {
+  // For the songs and territories in focus, a loop has to be inside one of the groups.
   claim every song: Name? {
     every occasion: Occasion {
-      only_chosen_apply = songs.include(song) and every payee in payees {
-        every rule in rules_of(@schedules, payee) {
-          is_chosen(rule) or not rule.limits().apply(song, occasion)
-        }
-      }
-
-      if only_chosen_apply and every group in result { @is_clear(group, song, occasion) } {
+      if focus.includes(song, occasion.territory)
+          and every group in result { @is_clear(group, song, occasion) } {
         @is_clear(payees, song, occasion)
       }
     }
@@ -221,19 +221,17 @@ fn Ownership.circles(
   for at, payee in payees {
     invariant every payer in payees[..at] {
       every rule in rules_of(@schedules, payer) {
-        if songs.meet(rule) and is_chosen(rule) { has_rule(links, payer, rule) }
+        if focus.takes_in(rule) { has_rule(links, payer, rule) }
       }
     }
 
     spec before = links
-    rules = @rules_for(payee, songs)
+    rules = focus.pick_from(@schedules[payee])
     for done, rule in rules {
       invariant every link in before { links.has(link) }
-      invariant every each in rules[..done] {
-        if is_chosen(each) { has_rule(links, payee, each) }
-      }
+      invariant every each in rules[..done] { has_rule(links, payee, each) }
 
-      if is_chosen(rule) { add_rule(edit links, payee, rule) }
+      add_rule(edit links, payee, rule)
     }
   }
 
@@ -259,38 +257,36 @@ fn add_rule(edit links: Set<(Payee, Payee)>, payer: Payee, rule: Rule) {
 }
 
 // The rules are borrowed, since each may list a whole catalog.
-fn Ownership.rules(
-  self,
-  payees: [Payee],
-  songs: Songs,
-  is_chosen: fn(Rule) -> Bool,
-) -> List<read Rule> {
+fn Ownership.rules_in_focus(self, payees: [Payee], focus: Focus) -> List<read Rule> {
   claim every payee in payees {
     every rule in rules_of(@schedules, payee) {
-      if songs.meet(rule) and is_chosen(rule) {
+      if focus.takes_in(rule) {
         any kept in result { identical(kept, rule) }
       }
     }
   }
 
-  payees.flat_map(payee => @rules_for(payee, songs).filter(rule => is_chosen(rule)))
+  payees.flat_map(payee => focus.pick_from(@schedules[payee]))
 }
 
-fn Ownership.rules_for(self, payee: Payee, songs: Songs) -> List<read Rule> {
-  claim every rule in rules_of(@schedules, payee) {
-    if songs.meet(rule) {
+fn Focus.pick_from(self, own: Schedule<List<Portion>>) -> List<read Rule> {
+  claim every rule in own.entries {
+    if @takes_in(rule) {
       any kept in result { identical(kept, rule) }
     }
   }
 
-  own = @schedules[payee]
-  positions: List<Size> = match songs {
+  positions: List<Size> = match @songs {
     :all => List.filled_by(own.entries.size, at => at)
     :only(song) => own.positions_for(song)
   }
 
   var rules = List<read Rule>()
-  for at in positions { rules.push(own.entries[at]) }
+  for at in positions {
+    if @territories is :only(territory) and not covers(own.entries[at], territory) { continue }
+    rules.push(own.entries[at])
+  }
+
   rules
 }
 
@@ -301,7 +297,8 @@ fn covers(rule: Rule, territory: Territory?) -> Bool {
   listed.is_empty() or (territory is some(wanted) and listed.has(wanted))
 }
 
-fn any_and_each<N: Key + Copy + Owned>(names: [N]) -> List<N?> {
+// Each name once, after a none that stands for all of the unnamed ones.
+fn with_unnamed<N: Key + Copy + Owned>(names: [N]) -> List<N?> {
   claim result.has(none) and every name in names { result.has(name) }
 
   var all: List<N?> = [none]

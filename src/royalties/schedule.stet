@@ -189,8 +189,8 @@ fn file(edit index: Index, songs: [Name], territories: [Territory], period: Peri
     }
   }
 
-  places = each_or_any(territories)
-  keys = each_or_any(songs).flat_map(song => places.map(territory => (song, territory)))
+  places = index_keys(territories)
+  keys = index_keys(songs).flat_map(song => places.map(territory => (song, territory)))
   prove every key: (Name?, Territory?) {
     keys.has(key) == (is_listed(songs, key.0) and is_listed(territories, key.1))
   }
@@ -208,7 +208,7 @@ fn file(edit index: Index, songs: [Name], territories: [Territory], period: Peri
 }
 
 // The distinct names in a list, or just none if the list is empty and so has no limit.
-fn each_or_any<N: Key + Copy + Owned>(names: [N]) -> List<N?> {
+fn index_keys<N: Key + Copy + Owned>(names: [N]) -> List<N?> {
   claim every name: N? { result.has(name) == is_listed(names, name) }
 
   if names.is_empty() { [none] } else { Set.of(names).keys().map(name => some(name)) }
