@@ -99,14 +99,15 @@ spec fn applying(all: [Limits], specificity: Int, song: Name?, occasion: Occasio
   all.find_where(limits => limits.specificity() == specificity and limits.apply(song, occasion))
 }
 
-type Period { first: DayNumber, last: DayNumber, entry: Size }
+// The days on which an entry applies, and its position among the entries.
+type Tenure { first: DayNumber, last: DayNumber, entry: Size }
 
-fn period_of(scope: Scope, entry: Size) -> Period {
-  Period { first: first_day_of(scope), last: last_day_of(scope), entry }
+fn tenure_of(scope: Scope, entry: Size) -> Tenure {
+  Tenure { first: first_day_of(scope), last: last_day_of(scope), entry }
 }
 
-// The periods of the entries that name each song and territory. A none is for those that name none.
-type Index = Map<(Name?, Territory?), List<Period>>
+// The tenures of the entries that name each song and territory. A none is for those that name none.
+type Index = Map<(Name?, Territory?), List<Tenure>>
 
 spec fn is_listed<N: Equal>(listed: [N], name: N?) -> Bool {
   if name is some(wanted) { listed.has(wanted) } else { listed.is_empty() }
@@ -116,24 +117,24 @@ spec fn Limits.lists(self, key: (Name?, Territory?)) -> Bool {
   is_listed(@songs, key.0) and is_listed(@scope.territories, key.1)
 }
 
-spec fn is_filed(index: Index, key: (Name?, Territory?), period: Period) -> Bool {
-  index.get(key) is some(list) and list.has(period)
+spec fn is_indexed(index: Index, key: (Name?, Territory?), tenure: Tenure) -> Bool {
+  index.get(key) is some(list) and list.has(tenure)
 }
 
-spec fn belongs(all: [Limits], key: (Name?, Territory?), period: Period) -> Bool {
-  limits = all.get(period.entry) else return false
+spec fn belongs(all: [Limits], key: (Name?, Territory?), tenure: Tenure) -> Bool {
+  limits = all.get(tenure.entry) else return false
   limits.lists(key)
-    and period.first == first_day_of(limits.scope)
-    and period.last == last_day_of(limits.scope)
+    and tenure.first == first_day_of(limits.scope)
+    and tenure.last == last_day_of(limits.scope)
 }
 
 spec fn is_index_of(index: Index, all: [Limits]) -> Bool {
   every key: (Name?, Territory?) {
-    every period: Period { is_filed(index, key, period) == belongs(all, key, period) }
+    every tenure: Tenure { is_indexed(index, key, tenure) == belongs(all, key, tenure) }
   }
 }
 
-spec fn is_one_after_another(list: [Period]) -> Bool {
+spec fn is_one_after_another(list: [Tenure]) -> Bool {
   every later in 0..list.size {
     every at in 0..later {
       list[at].first <= list[later].first and list[at].last < list[later].first
@@ -145,47 +146,52 @@ spec fn with_stand_ins(all: [Limits], songs: StandIns<Name>) -> [Limits] {
   all.map(limits => Limits { ..limits, songs: limits.songs.map(song => songs.get(song)) })
 }
 
-// Each song is filed under its stand-in, or a catalog would have a key for every song in every
+// Each song is indexed under its stand-in, or a catalog would have a key for every song in every
 // territory.
 pub type Schedule<T: Owned> {
   pub readonly entries: List<Entry<T>>,
   songs: StandIns<Name>,
-  periods: Index,
+  index: Index,
 }
   claim every entry in @entries { @songs.suit(entry.songs) }
   claim every at, entry in @entries {
     every song in entry.songs { @songs.lists_with(song).has(at) }
   }
-  claim is_index_of(@periods, with_stand_ins(@entries.map(entry => entry.limits()), @songs))
-  claim every _, list in @periods { is_one_after_another(list) }
+  claim is_index_of(@index, with_stand_ins(@entries.map(entry => entry.limits()), @songs))
+  claim every _, list in @index { is_one_after_another(list) }
 
 pub spec fn Schedule.limits(self) -> [Limits] { @entries.map(entry => entry.limits()) }
 
-spec fn Schedule.filed_limits(self) -> [Limits] { with_stand_ins(@limits(), @songs) }
+spec fn Schedule.indexed_limits(self) -> [Limits] { with_stand_ins(@limits(), @songs) }
 
 pub fn Schedule.of(take entries: List<Entry<T>>) -> Schedule<T> {
   claim if succeeds { identical(result.entries, old entries) }
 
   songs = StandIns.of(entries.map(entry => entry.songs))
   spec all = with_stand_ins(entries.map(entry => entry.limits()), songs)
-  var periods = Index()
+  var index = Index()
   for at, entry in entries {
-    invariant is_index_of(periods, all[..at])
+    invariant is_index_of(index, all[..at])
 
-    period = period_of(entry.scope, at)
-    file(edit periods, entry.songs.map(song => songs.get(song)), entry.scope.territories, period)
+    tenure = tenure_of(entry.scope, at)
+    add_to_index(
+      edit index,
+      entry.songs.map(song => songs.get(song)),
+      entry.scope.territories,
+      tenure,
+    )
   }
 
-  sort_periods(edit periods)
-  Schedule { entries, songs, periods }
+  sort_index(edit index)
+  Schedule { entries, songs, index }
 }
 
-fn file(edit index: Index, songs: [Name], territories: [Territory], period: Period) {
+fn add_to_index(edit index: Index, songs: [Name], territories: [Territory], tenure: Tenure) {
   claim every key: (Name?, Territory?) {
-    every other: Period {
-      is_filed(index, key, other)
-        == (is_filed(old index, key, other)
-          or (other == period and is_listed(songs, key.0) and is_listed(territories, key.1)))
+    every other: Tenure {
+      is_indexed(index, key, other)
+        == (is_indexed(old index, key, other)
+          or (other == tenure and is_listed(songs, key.0) and is_listed(territories, key.1)))
     }
   }
 
@@ -197,13 +203,13 @@ fn file(edit index: Index, songs: [Name], territories: [Territory], period: Peri
 
   for at, each in keys {
     invariant every key: (Name?, Territory?) {
-      every other: Period {
-        is_filed(index, key, other)
-          == (is_filed(old index, key, other) or (other == period and keys[..at].has(key)))
+      every other: Tenure {
+        is_indexed(index, key, other)
+          == (is_indexed(old index, key, other) or (other == tenure and keys[..at].has(key)))
       }
     }
 
-    index.get_or_insert(each, []).push(period)
+    index.get_or_insert(each, []).push(tenure)
   }
 }
 
@@ -214,15 +220,15 @@ fn index_keys<N: Key + Copy + Owned>(names: [N]) -> List<N?> {
   if names.is_empty() { [none] } else { Set.of(names).keys().map(name => some(name)) }
 }
 
-fn sort_periods(edit index: Index) {
+fn sort_index(edit index: Index) {
   claim if succeeds {
     every _, list in index { is_one_after_another(list) }
   }
 
   claim if succeeds {
     every key: (Name?, Territory?) {
-      every period: Period {
-        is_filed(index, key, period) == is_filed(old index, key, period)
+      every tenure: Tenure {
+        is_indexed(index, key, tenure) == is_indexed(old index, key, tenure)
       }
     }
   }
@@ -234,11 +240,11 @@ fn sort_periods(edit index: Index) {
   }
 }
 
-fn sort_and_find_overlap(edit list: List<Period>) -> DayNumber? {
+fn sort_and_find_overlap(edit list: List<Tenure>) -> DayNumber? {
   claim if result is none { is_one_after_another(list) }
-  claim every period: Period { list.has(period) == (old list).has(period) }
+  claim every tenure: Tenure { list.has(tenure) == (old list).has(tenure) }
 
-  list.sort_by(period => period.first)
+  list.sort_by(tenure => tenure.first)
   for at in 1..list.size {
     if list[at].first <= list[at - 1].last { return list[at].first }
   }
@@ -279,7 +285,7 @@ pub fn Schedule.in_force(self, song: Name?, occasion: Occasion) -> read T? {
     else @find(none, none, occasion.day)
   proof {
     stand_in_is_alike(@limits(), @songs, song, occasion)
-    chosen_by_key(@filed_limits(), stand_in, occasion)
+    chosen_by_key(@indexed_limits(), stand_in, occasion)
   }
 
   @entries[try at].value
@@ -291,28 +297,28 @@ spec fn found(all: [Limits], song: Name?, territory: Territory?, day: DayNumber)
 }
 
 fn Schedule.find(self, song: Name?, territory: Territory?, day: DayNumber) -> Size? {
-  claim result == found(@filed_limits(), song, territory, day)
+  claim result == found(@indexed_limits(), song, territory, day)
 
   proof {
-    if found(@filed_limits(), song, territory, day) is some(at) {
+    if found(@indexed_limits(), song, territory, day) is some(at) {
       scope = @entries[at].scope
-      prove is_filed(@periods, (song, territory), period_of(scope, at))
+      prove is_indexed(@index, (song, territory), tenure_of(scope, at))
     }
   }
 
-  period = try period_on(try @periods.get((song, territory)), day)
-  period.entry
+  tenure = try tenure_on(try @index.get((song, territory)), day)
+  tenure.entry
 }
 
-fn period_on(periods: [Period], day: DayNumber) -> Period? {
-  proved require is_one_after_another(periods)
-  claim if result is some(period) { periods.has(period) and period.first <= day <= period.last }
-  claim every period in periods {
-    if period.first <= day <= period.last { result == period }
+fn tenure_on(tenures: [Tenure], day: DayNumber) -> Tenure? {
+  proved require is_one_after_another(tenures)
+  claim if result is some(tenure) { tenures.has(tenure) and tenure.first <= day <= tenure.last }
+  claim every tenure in tenures {
+    if tenure.first <= day <= tenure.last { result == tenure }
   }
 
-  period = try periods.get(periods.partition_point(period => period.first <= day) - 1)
-  if day <= period.last { period } else { none }
+  tenure = try tenures.get(tenures.partition_point(tenure => tenure.first <= day) - 1)
+  if day <= tenure.last { tenure } else { none }
 }
 
 // A day through which no entry starts or stops applying to this song in this territory.
@@ -333,30 +339,30 @@ pub fn Schedule.steady_through(self, song: Name, occasion: Occasion) -> DayNumbe
 
 fn Schedule.steady_under(self, song: Name?, territory: Territory?, day: DayNumber) -> DayNumber {
   claim result >= day
-  claim every limits in @filed_limits() {
+  claim every limits in @indexed_limits() {
     if limits.lists((song, territory)) {
       every later in day..=result { spans(limits.scope, later) == spans(limits.scope, day) }
     }
   }
 
-  prove every at, limits in @filed_limits() {
+  prove every at, limits in @indexed_limits() {
     if limits.lists((song, territory)) {
-      is_filed(@periods, (song, territory), period_of(limits.scope, at))
+      is_indexed(@index, (song, territory), tenure_of(limits.scope, at))
     }
   }
 
-  steady_among(@periods.get((song, territory)) else [], day)
+  steady_among(@index.get((song, territory)) else [], day)
 }
 
-fn steady_among(periods: [Period], day: DayNumber) -> DayNumber {
-  proved require is_one_after_another(periods)
+fn steady_among(tenures: [Tenure], day: DayNumber) -> DayNumber {
+  proved require is_one_after_another(tenures)
   claim result >= day
-  claim every period in periods {
-    period.last < day or result < period.first or (period.first <= day and result <= period.last)
+  claim every tenure in tenures {
+    tenure.last < day or result < tenure.first or (tenure.first <= day and result <= tenure.last)
   }
 
-  if period_on(periods, day) is some(current) { return current.last }
-  next = periods.get(periods.partition_point(period => period.first <= day)) else return last_day
+  if tenure_on(tenures, day) is some(current) { return current.last }
+  next = tenures.get(tenures.partition_point(tenure => tenure.first <= day)) else return last_day
   next.first - 1
 }
 

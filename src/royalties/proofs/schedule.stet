@@ -14,23 +14,23 @@ proof fn chosen_by_key(all: [Limits], song: Name?, occasion: Occasion) {
 }
 
 proof fn stand_in_is_alike(all: [Limits], songs: StandIns<Name>, song: Name?, occasion: Occasion) {
-  spec (filed, stand_in) = (with_stand_ins(all, songs), song.map(name => songs.get(name)))
+  spec (indexed, stand_in) = (with_stand_ins(all, songs), song.map(name => songs.get(name)))
 
   require every limits in all { songs.suit(limits.songs) }
 
   claim every at, limits in all {
-    filed[at].apply(stand_in, occasion) == limits.apply(song, occasion)
-      and filed[at].specificity() == limits.specificity()
+    indexed[at].apply(stand_in, occasion) == limits.apply(song, occasion)
+      and indexed[at].specificity() == limits.specificity()
   }
 
-  claim chosen(filed, stand_in, occasion) == chosen(all, song, occasion)
+  claim chosen(indexed, stand_in, occasion) == chosen(all, song, occasion)
 }
 
 pub proof fn has_no_ties<T: Owned>(checked: Schedule<T>) {
   spec all = checked.limits()
   claim never_tie(all)
 
-  none_filed_tie(checked)
+  none_indexed_tie(checked)
   prove every song: Name? {
     every occasion: Occasion {
       every later in 0..all.size {
@@ -42,11 +42,11 @@ pub proof fn has_no_ties<T: Owned>(checked: Schedule<T>) {
   }
 }
 
-proof fn none_filed_tie<T: Owned>(checked: Schedule<T>) {
-  spec all = checked.filed_limits()
+proof fn none_indexed_tie<T: Owned>(checked: Schedule<T>) {
+  spec all = checked.indexed_limits()
   claim never_tie(all)
 
-  // Two that tied would be filed under one key, whose periods don't overlap.
+  // Two that tied would be indexed under one key, whose tenures don't overlap.
   prove every song: Name? {
     every occasion: Occasion {
       every later in 0..all.size {
@@ -59,7 +59,7 @@ proof fn none_filed_tie<T: Owned>(checked: Schedule<T>) {
       if all[at].scope.territories.is_empty() { none } else { occasion.territory },
     )
 
-    prove is_filed(checked.periods, key, period_of(all[at].scope, at))
-    prove is_filed(checked.periods, key, period_of(all[later].scope, later))
+    prove is_indexed(checked.index, key, tenure_of(all[at].scope, at))
+    prove is_indexed(checked.index, key, tenure_of(all[later].scope, later))
   }
 }
