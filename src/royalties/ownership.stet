@@ -7,8 +7,9 @@ import time { DayNumber }
 import ./chain { Clause, Link }
 import ./cycles
 import ./fraction { Fraction, Share }
+import ./occasions { Occasions }
 import ./ratio
-import ./schedule { Entry, Occasion, Occasions, Schedule }
+import ./schedule { Entry, Occasion, Schedule }
 import ./stand_ins { StandIns }
 import ./terms { Deal, Name, Scope, Split, Terms, Territory }
 
