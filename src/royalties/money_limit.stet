@@ -1,6 +1,7 @@
-// The limit on a case's money. Whatever rounds a total to whole cents relies on it.
+// The limit on a case's money. Code that totals statements in cents requires `allows`.
 import ./amount { Amount, units_in }
 import ./money { Money }
+import ./reconcile { Case }
 import ./refusal { Refusal }
 import ./statement { Statement }
 
@@ -8,22 +9,50 @@ import ./statement { Statement }
 // differences of its amounts then fit in a Money, whose range is nine times this.
 pub const max_gross: Money = 10_000_000_000_000_000
 
-// The statements' amounts in all, ignoring signs.
-spec fn gross_units(statements: [Statement]) -> Int {
-  statements.sum(each => max(each.amount.units(), -each.amount.units()))
+// A statement and its listed payments in all, ignoring signs.
+spec fn gross_units(statement: Statement) -> Int {
+  opaque
+
+  claim result >= 0
+
+  own = max(statement.amount.units(), -statement.amount.units())
+  paid = statement.paid else return own
+  own + (paid.people.values() + paid.held.values()).sum(
+    each => units_in(max(each.units, -each.units))
+  )
 }
 
 pub spec fn allows(statements: [Statement]) -> Bool {
-  gross_units(statements) <= units_in(max_gross.units)
+  opaque
+  statements.sum(each => gross_units(each)) <= units_in(max_gross.units)
 }
 
-// Listed payments count toward the limit too, and so do statements that will be skipped.
+pub proof fn allows_each_part(case: Case) {
+  require allows(case.statements)
+  claim allows(case.counted()) and allows(case.skipped())
+
+  parts_add_up(case.statements, case)
+  unfold allows(case.statements)
+  unfold allows(case.counted())
+  unfold allows(case.skipped())
+}
+
+proof fn parts_add_up(statements: [Statement], case: Case) {
+  spec counted = statements.filter(each => not case.skips(each)).sum(each => gross_units(each))
+  spec skipped = statements.filter(each => case.skips(each)).sum(each => gross_units(each))
+  claim counted >= 0
+    and skipped >= 0
+    and counted + skipped == statements.sum(each => gross_units(each))
+
+  if statements.size > 0 { parts_add_up(statements[..statements.size - 1], case) }
+}
+
 pub fn check_statements(statements: [Statement]) {
   claim if succeeds { allows(statements) }
 
   var gross = Amount.of(0)
   for at, statement in statements {
-    invariant gross.units() >= gross_units(statements[..at])
+    invariant gross.units() == statements[..at].sum(each => gross_units(each))
 
     gross = gross.plus(gross_of(statement))
   }
@@ -32,10 +61,19 @@ pub fn check_statements(statements: [Statement]) {
 }
 
 fn gross_of(statement: Statement) -> Amount {
-  claim result.units() >= max(statement.amount.units(), -statement.amount.units())
+  claim result.units() == gross_units(statement)
 
   var gross = statement.amount.abs()
-  for payment in statement.listed_amounts() { gross = gross.plus(Amount.of(payment).abs()) }
+  paid = statement.paid else return gross
+  payments = paid.people.values() + paid.held.values()
+  for at, payment in payments {
+    invariant gross.units()
+      == statement.amount.abs().units()
+        + payments[..at].sum(each => units_in(max(each.units, -each.units)))
+
+    gross = gross.plus(Amount.of(payment).abs())
+  }
+
   gross
 }
 

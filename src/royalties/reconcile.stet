@@ -172,6 +172,7 @@ pub fn reconcile(case: Case) -> Report fails Refusal {
   spelling.refuse_lookalikes(names, selection)
   spelling.refuse_misspelled_changes(case, names)
   money_limit.check_statements(case.statements)
+  proof money_limit.allows_each_part(case)
   statement.refuse_unbalanced(case.statements)
 
   songs = correction.correct(selection.counted, before, after)

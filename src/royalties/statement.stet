@@ -3,6 +3,7 @@ import json { Json }
 import time { Date }
 import ./amount { Amount, units_in }
 import ./money { Money }
+import ./money_limit
 import ./ownership { Account }
 import ./period { Period }
 import ./refusal { Refusal }
@@ -89,10 +90,6 @@ internal fn Statement.listed_payments(self) -> List<(Account, Money)> {
     + paid.held.map((dispute, amount) => (Account.held(dispute), amount))
 }
 
-internal fn Statement.listed_amounts(self) -> List<Money> {
-  @listed_payments().map(((_, amount)) => amount)
-}
-
 pub fn total_of(statements: [Statement]) -> Amount {
   claim result.units() == statements.sum(statement => statement.amount.units())
 
@@ -103,12 +100,13 @@ pub fn total_of(statements: [Statement]) -> Amount {
 
 // Money that's missing from a list of payments was paid by or to nobody that we could correct.
 pub fn refuse_unbalanced(statements: [Statement]) {
+  proved require money_limit.allows(statements)
   claim if succeeds {
     every statement in statements { statement.adds_up() }
   }
 
   for at, statement in statements {
-    listed = statement.listed_amounts().sum()
+    listed = statement.listed_payments().sum(payment => payment.1)
     if statement.paid is not none and Amount.of(listed) != statement.amount {
       fail Refusal.unbalanced_statement(at + 1, statement.amount, listed)
     }

@@ -1,5 +1,6 @@
 // Terms for a misspelled song or territory apply to nothing. They aren't refused, since deals list
 // whole catalogs and distributors have their own codes, so the report points them out.
+import ./forecast { Income }
 import ./names { Names, has_deal_for, has_income, has_sample_of }
 import ./reconcile { Case }
 import ./statement { Statement }
@@ -73,9 +74,21 @@ fn unmatched_territories(case: Case, counted: [read Statement]) -> Set<Territory
     result.has(territory) == is_unmatched_territory(case, territory)
   }
 
-  var territories = territories_in_scopes(case.before).union(territories_in_scopes(case.changes))
-  for statement in counted { territories.swap_remove(statement.territory) }
-  for income in case.forecast { territories.swap_remove(income.territory) }
+  territories_in_scopes(case.before)
+    .union(territories_in_scopes(case.changes))
+    .difference(territories_with_income(case.forecast, counted))
+}
+
+fn territories_with_income(forecast: [Income], counted: [read Statement]) -> Set<Territory> {
+  claim every territory: Territory {
+    result.has(territory)
+      == (forecast.any(each => each.territory == territory)
+        or counted.any(each => each.territory == territory))
+  }
+
+  var territories = Set<Territory>()
+  for income in forecast { territories.add(income.territory) }
+  for statement in counted { territories.add(statement.territory) }
   territories
 }
 
