@@ -125,7 +125,6 @@ fn Ownership.songs_to_try(self, group: [Payee]) -> List<Name?> {
   named = rules.flat_map(rule => rule.songs)
   songs = with_unnamed(named.map(song => alike.get(song)))
   prove every song: Name { @treats_alike(group, alike.get(song), song) }
-  prove every song: Name { named.has(song) or @treats_alike(group, none, song) }
   prove every song in named { songs.has(alike.get(song)) }
   songs
 }

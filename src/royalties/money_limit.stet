@@ -32,9 +32,6 @@ pub proof fn allows_each_part(case: Case) {
   claim allows(case.counted()) and allows(case.skipped())
 
   parts_add_up(case.statements, case)
-  unfold allows(case.statements)
-  unfold allows(case.counted())
-  unfold allows(case.skipped())
 }
 
 proof fn parts_add_up(statements: [Statement], case: Case) {
