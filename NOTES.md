@@ -34,7 +34,6 @@
 These are the ones that neither SPEC.md nor README.md gives.
 
 ### Amounts
-- A case has one currency.
 - A case's statements and listed payments may come to 10^16 in all, exactly, ignoring signs and after
   any rates, and so may its forecast. That keeps every total within 64 bits.
 - One row that's far beyond that limit is refused by its file and line. A number of over 5,000 digits is
@@ -56,10 +55,6 @@ These are the ones that neither SPEC.md nor README.md gives.
   is. A skipped song is listed even if its rows total zero.
 
 ### Ownership
-- Terms that name a territory come before worldwide ones, and a deal that names the song comes before
-  both. Only one deal applies at a time. Two that are equally specific and overlap are refused.
-- A sample's share is inside the whole. A song that gives 20% to the song that it samples has 80% left
-  for its own writers.
 - What a sample earns is shown under the song that was streamed.
 - A deal for a song covers the person's share of that song, even when it arrives through a sample.
 - No publisher's cut is taken from a held share until it's released.
@@ -82,7 +77,6 @@ These are the ones that neither SPEC.md nor README.md gives.
   whatever the song, date or amount of the line that has it.
 
 ### The plan
-- A case is settled as one pool, so unrelated corrections belong in separate cases.
 - If a fund owes more than it holds, the rest comes from its future income, with no recoupment rate.
 - A person's debt is recouped from all of their forecast royalties. Nobody is asked for cash, and no
   interest is charged.

@@ -5,6 +5,7 @@ import /src/royalties/fixtures { edited }
 import ./helpers { other_songs }
 
 const readme: Str = embed "../../README.md"
+const first: Str = embed "../../examples/first.json"
 const tide: Str = embed "../../examples/tide.json"
 const tide_rows: Str = embed "../../examples/q2.csv"
 
@@ -17,6 +18,12 @@ fn report_for(case: Str, rows: Str) -> Text {
     ("examples/tide.json", case),
     ("examples/q2.csv", rows),
   ]).stdout
+}
+
+test "the first example runs as README.md shows it" with scenarios {
+  printed = run_main("examples/first.json", files: [("examples/first.json", first)])
+  expect printed.exit_code == 0 and printed.stdout.starts_with("Tide, which earned 100.00\n")
+  expect is_in_readme(first.lines()) and is_in_readme(printed.stdout.lines())
 }
 
 test "the example with a file runs as README.md shows it" with scenarios {
