@@ -1,4 +1,6 @@
 // The limit on a case's money. Code that totals statements in cents requires `allows`.
+part proofs/money_limit
+
 import ./amount { Amount, units_in }
 import ./money { Money }
 import ./reconcile { Case }
@@ -25,23 +27,6 @@ spec fn gross_units(statement: Statement) -> Int {
 pub spec fn allows(statements: [Statement]) -> Bool {
   opaque
   statements.sum(each => gross_units(each)) <= units_in(max_gross.units)
-}
-
-pub proof fn allows_each_part(case: Case) {
-  require allows(case.statements)
-  claim allows(case.counted()) and allows(case.skipped())
-
-  parts_add_up(case.statements, case)
-}
-
-proof fn parts_add_up(statements: [Statement], case: Case) {
-  spec counted = statements.filter(each => not case.skips(each)).sum(each => gross_units(each))
-  spec skipped = statements.filter(each => case.skips(each)).sum(each => gross_units(each))
-  claim counted >= 0
-    and skipped >= 0
-    and counted + skipped == statements.sum(each => gross_units(each))
-
-  if statements.size > 0 { parts_add_up(statements[..statements.size - 1], case) }
 }
 
 pub fn check_statements(statements: [Statement]) {
