@@ -14,8 +14,8 @@
 5. I never repay more than I was overpaid, or more of my royalties than the recoupment rate. If I wasn't
    overpaid, nothing is taken from me. Both go by the sum of my songs' balances, in cents.
 6. Every cent that's taken back goes to someone who is owed it, and nobody gets more than that.
-7. Nobody is billed because a name was typed in two ways. Two songs, two people or two disputes are
-   refused, naming both, if their names differ only in any mix of these:
+7. Nobody is billed because a name's capitals were typed in two ways. Two songs, two people or two disputes
+   are refused, naming both, if their names differ only in any mix of these:
    - Capitals, in any alphabet. "Weiß" is refused beside "Weiss", since "WEISS" is the capitals of both,
      and so is "ﬁ" beside "fi", and "ς" beside "σ". Turkish capitals count too, so "SILA" is refused beside
      "Sıla" or "Sila", and "İpek" beside "ipek". But "Sıla" and "Sila" differ, as do "İpek" and "Ipek".

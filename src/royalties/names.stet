@@ -1,5 +1,6 @@
 // The one walk through a case for its names. It records the role that each name has, so that a
-// check on names only has to say which roles it's about.
+// check on names only has to say which roles it's about. Territories have only one spelling, so
+// they're left to `unmatched`.
 import ./forecast { Income }
 import ./reconcile { Case }
 import ./statement { Statement }

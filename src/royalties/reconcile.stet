@@ -165,6 +165,7 @@ pub fn reconcile(case: Case) -> Report fails Refusal {
   // No deal or scope misses without a word.
   claim if succeeds { unmatched.are_listed(result.unmatched, case) }
 
+  // A case with several faults is refused for the first that these steps come to.
   before = checked(:before, case.before)
   after = checked(:after, case.before.with_changes(case.changes))
   selection = Selection.of(case)
