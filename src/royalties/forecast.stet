@@ -120,5 +120,11 @@ fn payday(date: Date, incomes: [Income], ownership: Ownership) -> Payday {
     earned[account] = amounts[at]
   }
 
+  // Without these steps, the claim takes a long search.
+  prove earned.values().sum(each => each.units) == amounts.sum().units
+  prove every account: Account {
+    tally.value_for(exact, account).is_near(earned.get(account)?.units else 0)
+  }
+
   Payday { date, earned }
 }
